@@ -1,0 +1,62 @@
+// The commands that arrive, one line of JSON each.
+import json { Json }
+import ./site { Instrument, Site }
+
+pub data Action { code: u8, argument: i32, safe_to_repeat: Bool, depends_on: List<u8> }
+pub type Task = set(code: u8, value: i32) | run(Action)
+pub data Command { id: Text, task: Task }
+
+pub fn Task.sets(self, setting: u8) -> Bool { self is :set(code, _) and code == setting }
+
+pub fn Task.depends_on(self, setting: u8) -> Bool {
+  self is :run(action) and action.depends_on.has(setting)
+}
+
+pub fn Task.is_unsafe_to_repeat(self) -> Bool { self is :run(action) and not action.safe_to_repeat }
+
+type Id = Text where not it.is_empty(), "can't be empty"
+
+data Line { id: Id, instrument: Text, set: Text?, value: i32?, run: Text?, argument: i32? }
+
+Line is Json
+
+pub data Invalid { id: Text?, problem: Text }
+
+// Returns the name of the instrument, and the command with its names looked up.
+pub fn parse(site: Site, text: [u8]) -> (Text, Command) {
+  line = json.decode_strict<Line>(text) catch e {
+    fail Invalid { id: find_id(text), problem: "{e}" }
+  }
+
+  instrument = site.instruments.get(line.instrument) else fail line.invalid("no such instrument")
+  (line.instrument, Command { id: line.id, task: line.task_for(instrument) })
+}
+
+fn Line.task_for(self, instrument: Instrument) -> Task {
+  match (@set, @value, @run, @argument) {
+    (some(name), some(value), none, none) => {
+      code = instrument.settings.get(name) else fail @invalid("no such setting")
+      :set(code, value)
+    }
+    (none, none, some(name), argument) => {
+      action = instrument.actions.get(name) else fail @invalid("no such action")
+      settings = action.depends_on else instrument.settings.keys()
+      :run(Action {
+        code: action.code,
+        argument: argument else 0,
+        safe_to_repeat: action.safe_to_repeat,
+        depends_on: settings.map(setting => instrument.settings[setting]),
+      })
+    }
+    else => fail @invalid("expected either set and value, or run and an optional argument")
+  }
+}
+
+fn Line.invalid(self, problem: Str) -> Invalid { Invalid { id: @id, problem } }
+
+data JustId { id: Text }
+
+JustId is Json
+
+// A line that's wrong in some other way may still say which command it was meant to be.
+fn find_id(text: [u8]) -> Text? { json.try_decode<JustId>(try text.utf8())?.id }

@@ -1,0 +1,39 @@
+import ./samples { demo_site }
+
+fn task_of(line: Str) -> Task { parse(demo_site(), line).1.task }
+
+test "names become the instrument's codes" {
+  expect parse(demo_site(), `{"id":"a","instrument":"probe","set":"interval","value":-5}`)
+    == ("probe", Command { id: "a", task: :set(2, -5) })
+  expect task_of(`{"id":"a","instrument":"probe","run":"sample","argument":4}`)
+    == :run(Action { code: 1, argument: 4, safe_to_repeat: true, depends_on: [1] })
+}
+
+test "an action depends on every setting unless the site lists some, or none" {
+  expect task_of(`{"id":"a","instrument":"lander","run":"drop_weight"}`)
+    == :run(Action { code: 2, argument: 0, safe_to_repeat: false, depends_on: [1] })
+  expect not task_of(`{"id":"a","instrument":"lander","run":"voltage"}`).depends_on(1)
+}
+
+test "a wrong command says what's wrong, and which command it was" {
+  (fields, problem) = each(
+    (`"instrument":"whale","run":"sample"`, "no such instrument"),
+    (`"instrument":"probe","run":"drop_weight"`, "no such action"),
+    (`"instrument":"probe","set":"delay","value":1`, "no such setting"),
+    (`"instrument":"probe","set":"gain"`, "expected either"),
+    (`"instrument":"probe","set":"gain","value":1,"run":"sample"`, "expected either"),
+    (`"instrument":"probe","run":"sample","value":1`, "expected either"),
+    (`"instrument":"probe","set":"gain","value":2147483648`, "value"),
+    (`"instrument":"probe","run":"sample","argumnet":1`, "argumnet"),
+  )
+
+  expect task_of("\{\"id\":\"a\",{fields}}") fails Invalid(e)
+    and e.id == "a"
+    and e.problem.contains(problem)
+}
+
+test "a command needs an id" {
+  expect task_of("hello") fails Invalid { id: none, .. }
+  expect task_of(`{"instrument":"probe","run":"sample"}`) fails Invalid { id: none, .. }
+  expect task_of(`{"id":"","instrument":"probe","run":"sample"}`) fails Invalid { .. }
+}

@@ -1,0 +1,44 @@
+// What the worker says about each command, one line of JSON each.
+import json
+import ./commands { Invalid }
+
+pub type Reason = battery | no_reply | setting_failed | instrument_forgot
+
+// `may_have_run` says that an earlier try went unanswered, and perhaps wasn't refused.
+pub data Refusal { error: i32, may_have_run: Bool = false }
+
+pub type Outcome =
+  | done(i32?)  // with an action's result
+  | refused(Refusal)
+  | replaced(Text)   // by the newer setting with this id
+  | not_run(Reason)  // It certainly wasn't carried out.
+  | unknown(Reason)  // It may have been.
+
+pub type Report =
+  | queued(id: Text)
+  | finished(id: Text, Outcome)
+  | duplicate(id: Text)
+  | rejected(line_number: Int, Invalid)
+
+pub fn Report.line(self) -> Text {
+  fields = match self {
+    :queued(id) => begin(id, "queued")
+    :duplicate(id) => begin(id, "duplicate")
+    :rejected(line_number, invalid) =>
+      begin(invalid.id, "rejected").put("line", line_number).put("problem", invalid.problem)
+    :finished(id, :done(none)) => begin(id, "done")
+    :finished(id, :done(some(value))) => begin(id, "done").put("result", value)
+    :finished(id, :refused(refusal)) =>
+      begin(id, "refused").put("error", refusal.error).put("may_have_run", refusal.may_have_run)
+    :finished(id, :replaced(newer)) => begin(id, "replaced").put("by", newer)
+    :finished(id, :not_run(reason)) => begin(id, "not_run").put("reason", reason.name)
+    :finished(id, :unknown(reason)) => begin(id, "unknown").put("reason", reason.name)
+  }
+
+  "{fields.finish()}\n"
+}
+
+fn begin(id: Str?, status: Str) -> json.Writer {
+  fields = if id is some(known) { json.object().put("id", known) } else { json.object() }
+  fields.put("status", status)
+}
