@@ -1,7 +1,20 @@
 // Sample data that the other tests share.
 import json
+import ./commands { Action, Command }
 import ./site { Site }
 
 pub const site_json: [u8] = embed "../demo/site.json"
 
 pub fn demo_site() -> Site { json.decode_strict<Site>(site_json) }
+
+pub fn setting(id: Str, code: u8, value: i32) -> Command { Command { id, task: :set(code, value) } }
+
+// Returns an action that's safe to repeat.
+pub fn reading(id: Str, depends_on: [u8] = []) -> Command {
+  Command { id, task: :run(Action { code: 1, argument: 0, safe_to_repeat: true, depends_on }) }
+}
+
+// Returns an action that isn't.
+pub fn release(id: Str, depends_on: [u8] = []) -> Command {
+  Command { id, task: :run(Action { code: 2, argument: 0, safe_to_repeat: false, depends_on }) }
+}
