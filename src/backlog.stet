@@ -1,10 +1,30 @@
 // One instrument's commands that have no outcome yet, in the order that they'll be carried out.
-import ./commands { Command }
+import ./commands { Command, Task }
+import ./reports { Outcome, Reason, Report }
+import ./wire { Item }
 
-// `open_tries` counts the frames that may have made the instrument carry the command out.
-pub data Entry { command: Command, open_tries: Size = 0 }
+pub data Entry {
+  command: Command,
+  tries: Size = 0,       // How many frames it has been in.
+  open_tries: Size = 0,  // How many of those may have made the instrument carry it out.
+}
 
-pub type Backlog { pub readonly entries: List<Entry> = [] }
+// Whether sending this again could do harm.
+pub fn Entry.is_in_doubt(self) -> Bool {
+  claim result == (@command.task is :run(action) and not action.safe_to_repeat and @open_tries > 0)
+
+  @command.task.is_unsafe_to_repeat() and @open_tries > 0
+}
+
+pub type Backlog {
+  pub readonly entries: List<Entry> = [],
+  // The settings whose latest command failed, so that the instrument may have the wrong value.
+  failed_settings: Set<u8> = Set(),
+}
+  // An action that isn't safe to repeat never has two tries that might both have worked.
+  claim every entry in @entries {
+    if entry.command.task is :run(action) and not action.safe_to_repeat { entry.open_tries <= 1 }
+  }
 
 pub fn Backlog.new() -> Backlog { Backlog {} }
 
@@ -53,4 +73,99 @@ fn find_replaceable(entries: [Entry], setting: u8) -> Size? {
   })
 
   if entries[at].command.task.sets(setting) and entries[at].open_tries == 0 { at } else { none }
+}
+
+// Returns how many of the first commands can share the next frame.
+pub fn Backlog.batch_size(self, capacity: Size) -> Size {
+  claim result <= capacity and result <= @entries.size
+  claim every entry in @entries[..result] { not entry.is_in_doubt() }
+
+  for at, entry in @entries {
+    if at == capacity or entry.is_in_doubt() or @is_blocked(entry.command.task) { return at }
+    if @entries[..at].any(earlier => not may_follow(earlier.command.task, entry.command.task)) {
+      return at
+    }
+  }
+
+  @entries.size
+}
+
+// Whether two commands can go in one frame. When a reply is lost, its whole frame may be repeated
+// or settled by one status query, and either has to be as good as hearing the reply.
+fn may_follow(earlier: Task, later: Task) -> Bool {
+  match later {
+    // A query for the earlier one couldn't tell what came of this.
+    _ if earlier.is_unsafe_to_repeat() => false
+    // A repeat of the earlier action would find the new value.
+    :set(setting, _) => not earlier.depends_on(setting)
+    // A query for this one couldn't recover an earlier action's result.
+    :run(action) => action.safe_to_repeat or earlier is :set(_, _)
+  }
+}
+
+// Whether this is an action that would run with a setting that didn't take.
+pub fn Backlog.is_blocked(self, task: Task) -> Bool {
+  task is :run(action) and action.depends_on.any(setting => @failed_settings.has(setting))
+}
+
+// Counts a try of the first `size` commands, and returns them as a frame's items.
+pub fn Backlog.send(edit self, size: Size) -> List<Item> {
+  require size <= @entries.size
+  proved require every entry in @entries[..size] { not entry.is_in_doubt() }
+  claim result.size == size and @entries.size == (old @entries).size
+  claim every at in 0..size {
+    @entries[at].command == (old @entries)[at].command
+      and @entries[at].open_tries == (old @entries)[at].open_tries + 1
+  }
+
+  var items = List<Item>()
+  for at in 0..size {
+    @entries[at].tries += 1
+    @entries[at].open_tries += 1
+    items.push(item_for(@entries[at].command.task))
+  }
+
+  items
+}
+
+fn item_for(task: Task) -> Item {
+  match task {
+    :set(setting, value) => :set(setting, value)
+    :run(action) if action.safe_to_repeat => :run(action.code, action.argument)
+    :run(action) => :run_once(action.code, action.argument)
+  }
+}
+
+// Notes the instrument's word that the latest try of this command had no effect.
+pub fn Backlog.close_try(edit self, at: Size) {
+  require at < @entries.size and @entries[at].open_tries > 0
+
+  @entries[at].open_tries -= 1
+}
+
+// Removes a command. This returns its report, so that none can leave without one.
+pub fn Backlog.finish(edit self, at: Size, outcome: Outcome) -> Report {
+  require at < @entries.size
+  claim result == :finished((old @entries)[at].command.id, outcome)
+  claim @entries == (old @entries)[..at] + (old @entries)[at + 1..]
+
+  Command { id, task } = @entries.remove(at).command
+  if task is :set(setting, _) {
+    if outcome is :done(_) {
+      @failed_settings.swap_remove(setting)
+    } else {
+      @failed_settings.add(setting)
+    }
+  }
+
+  :finished(id, outcome)
+}
+
+pub fn Backlog.give_up(edit self, at: Size, reason: Reason) -> Report {
+  require at < @entries.size
+
+  // Nobody is told that a command didn't run while it may have.
+  claim (result is :finished(_, :not_run(_))) == ((old @entries)[at].open_tries == 0)
+
+  @finish(at, if @entries[at].open_tries == 0 { :not_run(reason) } else { :unknown(reason) })
 }

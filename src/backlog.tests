@@ -20,6 +20,48 @@ test "an action keeps the setting that it depends on" {
   expect backlog.ids() == "a b d"
 }
 
+test "a setting that has been sent isn't replaced" {
+  var backlog = backlog_of([setting("a", 1, 10)])
+  expect backlog.send(1) == [:set(1, 10)]
+  expect backlog.add(setting("b", 1, 20)) is none
+  expect backlog.add(setting("c", 1, 30))?.id == "b"
+}
+
+test "a frame takes commands in order, as many as fit" {
+  var backlog = backlog_of([setting("a", 1, 10), reading("b", [1]), setting("c", 2, 5)])
+  expect backlog.batch_size(9) == 3 and backlog.batch_size(2) == 2
+  expect backlog.send(2) == [:set(1, 10), :run(1, 0)]
+}
+
+test "a frame ends before a setting that would spoil a repeat of it" {
+  expect backlog_of([reading("a", [1]), setting("b", 2, 5), setting("c", 1, 5)]).batch_size(9) == 2
+}
+
+test "an unsafe action ends its frame, and shares it only with settings" {
+  expect backlog_of([setting("a", 1, 5), release("b"), setting("c", 2, 5)]).batch_size(9) == 2
+  expect backlog_of([reading("a"), release("b")]).batch_size(9) == 1
+  expect backlog_of([release("a"), release("b")]).batch_size(9) == 1
+}
+
+test "an unsafe action isn't packed again until its try is closed" {
+  var backlog = backlog_of([release("a")])
+  expect backlog.send(1) == [:run_once(2, 0)]
+  expect backlog.batch_size(9) == 0
+  backlog.close_try(0)
+  expect backlog.batch_size(9) == 1
+}
+
+test "a failed setting blocks the actions that need it, until it's set again" {
+  var backlog = backlog_of([setting("a", 1, 5)])
+  expect backlog.give_up(0, :battery) == :finished("a", :not_run(:battery))
+  for command in [reading("b", [2]), reading("c", [1])] { _ = backlog.add(command) }
+  expect backlog.batch_size(9) == 1
+
+  _ = backlog.add(setting("d", 1, 6))
+  _ = backlog.finish(2, :done(none))
+  expect backlog.batch_size(9) == 2
+}
+
 type Code = u8 where it <= 2
 type Step = set(Code) | run(List<Code>)
 
