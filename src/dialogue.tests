@@ -1,0 +1,96 @@
+import ./samples { reading, release, setting }
+
+// A frame of n items costs 100 + 9 + 5 * n.
+fn limits_with(allowance_mj: Size) -> Limits {
+  Limits {
+    capacity: 3,
+    max_tries: 3,
+    battery: Battery { allowance_mj, wake_mj: 100, reply_byte_mj: 1 },
+  }
+}
+
+type Rig { dialogue: Dialogue, limits: Limits, reports: List<Report> = [] }
+
+fn rig_with(given: [Command], allowance_mj: Size = 100_000) -> Rig {
+  var dialogue = Dialogue.new(0), acknowledgments = List<Report>()
+  for command in given { dialogue.add(command, edit acknowledgments) }
+  Rig { dialogue, limits: limits_with(allowance_mj) }
+}
+
+fn Rig.send(edit self) -> List<Item> { @dialogue.next_frame(@limits, edit @reports) else [] }
+
+fn Rig.answer(edit self, answers: [Answer]) -> Bool {
+  @dialogue.hear(Reply { address: 1, number: @dialogue.number, answers }, edit @reports)
+}
+
+test "a replaced setting is reported at once" {
+  var dialogue = Dialogue.new(0), reports = List<Report>()
+  for id in ["a", "b"] { dialogue.add(setting(id, 1, 5), edit reports) }
+  expect reports == [:queued("a"), :queued("b"), :finished("a", :replaced("b"))]
+}
+
+test "one reply settles each command of its frame" {
+  var rig = rig_with([setting("a", 1, 5), reading("b", [1])])
+  expect rig.send() == [:set(1, 5), :run(1, 0)]
+  expect rig.answer([:done(0), :done(42)])
+  expect rig.reports == [:finished("a", :done(none)), :finished("b", :done(42))]
+  expect rig.send() == [] and rig.dialogue.spent_mj == 119
+}
+
+test "after a refused setting, only the actions that don't need it run" {
+  var rig = rig_with([setting("a", 1, -5), reading("b", [1]), reading("c")])
+  _ = rig.send()
+  expect rig.answer([:refused(7)])
+  expect rig.send() == [:run(1, 0)]
+  expect rig.reports
+    == [:finished("a", :refused(Refusal { error: 7 })), :finished("b", :not_run(:setting_failed))]
+}
+
+test "a refused retry admits that the first try may have run" {
+  var rig = rig_with([reading("a")])
+  expect rig.send() == rig.send()
+  expect rig.answer([:refused(7)])
+  expect rig.reports == [:finished("a", :refused(Refusal { error: 7, may_have_run: true }))]
+}
+
+test "a reply that doesn't fit the open frame is ignored" {
+  var rig = rig_with([reading("a"), reading("b")])
+  _ = rig.send()
+  expect not rig.answer([]) and not rig.answer([:done(1)])
+  expect not rig.answer([:done(1), :done(1), :refused(1)])
+  expect not rig.answer([:refused(1), :done(1)]) and not rig.answer([:done(1), :not_run])
+
+  stale = Reply { address: 1, number: rig.dialogue.number, answers: [:done(1), :done(2)] }
+  _ = rig.send()
+  expect not rig.dialogue.hear(stale, edit rig.reports)
+  expect rig.answer(stale.answers) and not rig.answer(stale.answers)
+}
+
+test "each command gets its own tries" {
+  var rig = rig_with([reading("a")])
+  expect rig.send() == [:run(1, 0)] and rig.send() == [:run(1, 0)]
+  rig.dialogue.add(setting("b", 1, 5), edit rig.reports)
+  expect rig.send() == [:run(1, 0), :set(1, 5)]
+  expect rig.send() == [:set(1, 5)]
+  expect rig.reports == [:queued("b"), :finished("a", :unknown(:no_reply))]
+}
+
+test "retries stop at the battery allowance, which may be spent exactly" {
+  var rig = rig_with([reading("a"), reading("b"), reading("c"), reading("d")], 124 + 114)
+  expect rig.send().size == 3
+  expect rig.send().size == 1
+  expect rig.send() == [] and rig.dialogue.spent_mj == 238
+  expect rig.reports == [
+    :finished("a", :unknown(:battery)),
+    :finished("b", :unknown(:battery)),
+    :finished("c", :unknown(:battery)),
+    :finished("d", :not_run(:battery)),
+  ]
+}
+
+test "frame numbers wrap around" {
+  var rig = Rig { dialogue: Dialogue.new(0xffff_ffff), limits: limits_with(1000) }
+  rig.dialogue.add(release("a"), edit rig.reports)
+  _ = rig.send()
+  expect rig.dialogue.number == 0 and rig.answer([:done(1)])
+}
