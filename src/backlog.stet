@@ -108,6 +108,13 @@ pub fn Backlog.is_blocked(self, task: Task) -> Bool {
   task is :run(action) and action.depends_on.any(setting => @failed_settings.has(setting))
 }
 
+// Returns the position of the action that needs a status query. Only settings share a frame with
+// such an action, so it can only be the first one.
+pub fn Backlog.find_doubt(self) -> Size? {
+  at = try @entries.find_where(entry => entry.command.task is :run(_))
+  if @entries[at].is_in_doubt() { at } else { none }
+}
+
 // Counts a try of the first `size` commands, and returns them as a frame's items.
 pub fn Backlog.send(edit self, size: Size) -> List<Item> {
   require size <= @entries.size
@@ -116,7 +123,10 @@ pub fn Backlog.send(edit self, size: Size) -> List<Item> {
   claim every at in 0..size {
     @entries[at].command == (old @entries)[at].command
       and @entries[at].open_tries == (old @entries)[at].open_tries + 1
+      and (result[at] is :run_once(_, _)) == @entries[at].command.task.is_unsafe_to_repeat()
   }
+
+  claim @entries[size..] == (old @entries)[size..]
 
   var items = List<Item>()
   for at in 0..size {

@@ -9,12 +9,16 @@ import ./wire { Answer, Item, Reply }
 // `capacity` is how many items fit in a frame.
 pub data Limits { capacity: Size, max_tries: Size, battery: Battery }
 
+// A frame holds the first commands of the backlog, or asks about the action at a position in it.
+type Frame = batch(size: Size) | query(at: Size)
+
 pub type Dialogue {
   pub readonly backlog: Backlog = Backlog.new(),
   pub readonly spent_mj: Int = 0,
   pub readonly number: u32,  // of the latest frame
-  // How many commands that frame holds, until it's answered or given up on.
-  awaited: Size? = none,
+  awaited: Frame? = none,    // That frame, until it's answered or taken as lost.
+  batch_number: u32 = 0,     // of the latest frame that held commands
+  queries: Size = 0,         // How many have been sent since that one.
 }
 
 pub fn Dialogue.new(number: u32) -> Dialogue { Dialogue { number } }
@@ -37,35 +41,77 @@ pub fn Dialogue.next_frame(edit self, limits: Limits, edit reports: List<Report>
 
   claim if result is none { @spent_mj == old @spent_mj and @backlog.entries.is_empty() }
 
+  // An action that isn't safe to repeat goes out only if no earlier try of it may have worked, and
+  // from then on it's in doubt.
+  claim if result is some(items) {
+    every at, item in items {
+      if item is :run_once(_, _) {
+        @backlog.entries[at].is_in_doubt()
+          and @backlog.entries[at].open_tries == 1
+          and (old @backlog.entries)[reports.size - old reports.size + at].open_tries == 0
+      }
+    }
+  }
+
+  // Each command that leaves the backlog gets a report.
+  claim @backlog.entries.size + reports.size == old (@backlog.entries.size + reports.size)
+
   @awaited = none
   while not @backlog.entries.is_empty() {
+    invariant reports.size >= old reports.size
+    invariant @backlog.entries.size + reports.size == old (@backlog.entries.size + reports.size)
+    invariant @backlog.entries == (old @backlog.entries)[reports.size - old reports.size..]
+
     match @plan(limits) {
       :give_up(reason) => reports.push(@backlog.give_up(0, reason))
-      :send(size) => {
-        @number +%= 1
-        @spent_mj += limits.battery.cost_mj(size)
-        @awaited = size
-        return @backlog.send(size)
-      }
+      :send(frame) => return @open(frame, limits.battery)
     }
   }
 
   none
 }
 
-type Plan = send(Size) | give_up(Reason)
+type Plan = send(Frame) | give_up(Reason)
 
+// Decides on a frame, or else why the first command has to be given up.
 fn Dialogue.plan(self, limits: Limits) -> Plan {
+  left_mj = limits.battery.allowance_mj - @spent_mj
+  query_mj = limits.battery.cost_mj(1)
+  if @backlog.find_doubt() is some(at) {
+    if @queries >= limits.max_tries { return :give_up(:no_reply) }
+    return if query_mj <= left_mj { :send(:query(at)) } else { :give_up(:battery) }
+  }
+
   first = @backlog.entries[0]
-  if first.is_in_doubt() or first.tries >= limits.max_tries { return :give_up(:no_reply) }
+  if first.tries >= limits.max_tries { return :give_up(:no_reply) }
   if @backlog.is_blocked(first.command.task) { return :give_up(:setting_failed) }
 
-  left_mj = limits.battery.allowance_mj - @spent_mj
   for size in reverse 1..=@backlog.batch_size(limits.capacity) {
-    if limits.battery.cost_mj(size) <= left_mj { return :send(size) }
+    // An unsafe action isn't started unless there would be energy left to ask about it.
+    last = @backlog.entries[size - 1].command.task
+    reserve_mj = if last.is_unsafe_to_repeat() { query_mj } else { 0 }
+    if limits.battery.cost_mj(size) + reserve_mj <= left_mj { return :send(:batch(size)) }
   }
 
   :give_up(:battery)
+}
+
+inline fn Dialogue.open(edit self, frame: Frame, battery: Battery) -> List<Item> {
+  @number +%= 1
+  @awaited = frame
+  items: List<Item> = match frame {
+    :batch(size) => {
+      (@batch_number, @queries) = (@number, 0)
+      @backlog.send(size)
+    }
+    :query(_) => {
+      @queries += 1
+      [:query(@batch_number)]
+    }
+  }
+
+  @spent_mj += battery.cost_mj(items.size)
+  items
 }
 
 // Returns false, and changes nothing, unless the reply answers the open frame.
@@ -73,15 +119,34 @@ pub fn Dialogue.hear(edit self, reply: Reply, edit reports: List<Report>) -> Boo
   claim @spent_mj == old @spent_mj
   claim if reply.number != old @number { not result }
   claim if not result { identical(self, old self) and reports == old reports }
+  claim @backlog.entries.size + reports.size == old (@backlog.entries.size + reports.size)
 
-  size = @awaited else return false
-  if reply.number != @number or not answers_batch(reply.answers, size) { return false }
+  // A command that stays is as much in doubt as before, unless the instrument says that it didn't
+  // run, or that it stopped at a refusal.
+  claim if not reply.answers.any(answer => answer is :not_run | :refused(_)) {
+    every entry in @backlog.entries { (old @backlog.entries).has(entry) }
+  }
+
+  if reply.number != @number { return false }
+  match (@awaited, reply.answers[..]) {
+    (some(:batch(size)), answers) if answers_batch(answers, size) => {
+      settle(edit @backlog, answers, edit reports)
+
+      // The instrument stopped at a refusal, and didn't get to these.
+      for at in 0..size - answers.size { @backlog.close_try(at) }
+    }
+    (some(:query(at)), [:not_run]) => @backlog.close_try(at)
+    (some(:query(at)), [:forgotten]) => reports.push(@backlog.give_up(at, :instrument_forgot))
+    (some(:query(at)), [answer]) => {
+      // The instrument only reaches the action once it has taken the settings before it.
+      var answers = List.filled(at, Answer.done(0))
+      answers.push(answer)
+      settle(edit @backlog, answers, edit reports)
+    }
+    else => return false
+  }
 
   @awaited = none
-  for answer in reply.answers { reports.push(settle_first(edit @backlog, answer)) }
-
-  // The instrument stopped at a refusal, and didn't get to these.
-  for at in 0..size - reply.answers.size { @backlog.close_try(at) }
   true
 }
 
@@ -95,13 +160,22 @@ fn answers_batch(answers: [Answer], size: Size) -> Bool {
   }
 }
 
-fn settle_first(edit backlog: Backlog, answer: Answer) -> Report {
-  first = backlog.entries[0]
-  outcome: Outcome = match answer {
-    :done(value) => :done(if first.command.task is :run(_) { value } else { none })
-    :refused(error) => :refused(Refusal { error, may_have_run: first.open_tries > 1 })
-    :not_run | :forgotten => panic("that answer doesn't settle a command")
-  }
+// Gives the first commands of the backlog these answers.
+fn settle(edit backlog: Backlog, answers: [Answer], edit reports: List<Report>) {
+  claim reports.size == old reports.size + answers.size
+  claim answers.size <= (old backlog.entries).size
+  claim backlog.entries == (old backlog.entries)[answers.size..]
 
-  backlog.finish(0, outcome)
+  for at, answer in answers {
+    invariant at <= (old backlog.entries).size and backlog.entries == (old backlog.entries)[at..]
+
+    first = backlog.entries[0]
+    outcome: Outcome = match answer {
+      :done(value) => :done(if first.command.task is :run(_) { value } else { none })
+      :refused(error) => :refused(Refusal { error, may_have_run: first.open_tries > 1 })
+      :not_run | :forgotten => panic("that answer doesn't settle a command")
+    }
+
+    reports.push(backlog.finish(0, outcome))
+  }
 }

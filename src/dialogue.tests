@@ -94,3 +94,65 @@ test "frame numbers wrap around" {
   _ = rig.send()
   expect rig.dialogue.number == 0 and rig.answer([:done(1)])
 }
+
+// Sends a setting and an unsafe action in frame 1, hears nothing, and asks about it.
+fn rig_in_doubt(allowance_mj: Size = 100_000) -> Rig {
+  var rig = rig_with([setting("a", 1, 5), release("b", [1])], allowance_mj)
+  expect rig.send() == [:set(1, 5), :run_once(2, 0)]
+  expect rig.send() == [:query(1)]
+  rig
+}
+
+test "a query that finds the action done settles its whole frame" {
+  var rig = rig_in_doubt()
+  expect rig.answer([:done(9)]) and rig.send() == []
+  expect rig.reports == [:finished("a", :done(none)), :finished("b", :done(9))]
+}
+
+test "a query can recover a refusal" {
+  var rig = rig_in_doubt()
+  expect rig.answer([:refused(4)]) and rig.send() == []
+  expect rig.reports[1] == :finished("b", :refused(Refusal { error: 4 }))
+}
+
+test "an action is retried once it's known not to have run, and then asked about afresh" {
+  var rig = rig_in_doubt()
+  expect rig.answer([:not_run])
+  expect rig.send() == [:set(1, 5), :run_once(2, 0)]
+  expect rig.send() == [:query(3)] and rig.reports == []
+}
+
+test "an action that the instrument has forgotten is never retried" {
+  var rig = rig_in_doubt()
+  expect rig.answer([:forgotten]) and rig.send() == [:set(1, 5)]
+  expect rig.reports == [:finished("b", :unknown(:instrument_forgot))]
+}
+
+test "unanswered queries leave the outcome unknown" {
+  var rig = rig_in_doubt()
+  expect rig.send() == [:query(1)] and rig.send() == [:query(1)] and rig.send() == []
+  expect rig.reports == [:finished("a", :unknown(:no_reply)), :finished("b", :unknown(:no_reply))]
+}
+
+test "even the last try is asked about" {
+  var rig = rig_with([release("a")])
+  for _ in 0..3 {
+    expect rig.send() == [:run_once(2, 0)] and rig.send() is [:query(_)] and rig.answer([:not_run])
+  }
+
+  expect rig.send() == [] and rig.reports == [:finished("a", :not_run(:no_reply))]
+}
+
+test "an unsafe action needs enough energy for one query" {
+  var short = rig_with([release("a")], 2 * 114 - 1)
+  expect short.send() == [] and short.reports == [:finished("a", :not_run(:battery))]
+
+  var enough = rig_in_doubt(119 + 114)
+  expect enough.send() == [] and enough.reports[1] == :finished("b", :unknown(:battery))
+}
+
+test "an unsafe action behind a refusal needs no query" {
+  var rig = rig_with([setting("a", 1, -5), release("b")])
+  _ = rig.send()
+  expect rig.answer([:refused(1)]) and rig.send() == [:run_once(2, 0)]
+}
