@@ -1,0 +1,146 @@
+// The timing of one instrument's dialogue. Each frame is packed, booked, sent and listened for.
+import ./commands { Command }
+import ./dialogue { Dialogue, Limits }
+import ./reports { Report }
+import ./site { Instrument, Modem, Site }
+import ./timeline { Shape, Slot, Timeline }
+import ./travel { Estimate }
+import ./wire { Reply, Request }
+
+// The pause before a retry doubles with each silence in a row, this many times.
+const max_doublings = 5
+
+// A frame that has to start between the start of its slot and `latest_start`, or not at all.
+pub data Outgoing { request: Request, slot: Slot, latest_start: Int }
+
+type Stage = idle | packed(Request) | booked(Request, Slot) | listening(until: Int)
+
+// `due` is when the reply would begin if sound took no time.
+data Sent { number: u32, due: Int }
+
+pub type Lane {
+  modem: Modem,
+  instrument: Instrument,
+  limits: Limits,
+  pub readonly dialogue: Dialogue,
+  pub readonly estimate: Estimate,
+  stage: Stage = :idle,
+  silences: Size = 0,
+  // A reply that's too late to settle anything still shows how far away the instrument is.
+  unanswered: List<Sent> = [],
+}
+
+pub fn Lane.new(site: Site, instrument: Instrument, dialogue: Dialogue) -> Lane {
+  Lane {
+    modem: site.modem,
+    instrument,
+    limits: Limits {
+      capacity: wire.capacity(site.modem.frame_bytes),
+      max_tries: site.max_tries,
+      battery: instrument.battery,
+    },
+    dialogue,
+    estimate: Estimate.new(
+      site.round_trip_ms(instrument.range_m),
+      site.round_trip_ms(instrument.range_error_m),
+      site.round_trip_ms(site.modem.reach_m) + site.modem.guard_ms,
+    ),
+  }
+}
+
+pub fn Lane.add(edit self, command: Command, edit reports: List<Report>) {
+  @dialogue.add(command, edit reports)
+}
+
+// Returns when the open frame will be taken as lost.
+pub fn Lane.deadline(self) -> Int? {
+  if @stage is :listening(until) { until } else { none }
+}
+
+// Packs the next frame, unless one is still on its way.
+pub fn Lane.pack(edit self, now: Int, edit reports: List<Report>) {
+  if @deadline() is some(until) and until <= now {
+    @silences += 1
+    @estimate.widen(@modem.guard_ms)
+    @stage = :idle
+  }
+
+  if @stage is :idle and @dialogue.next_frame(@limits, edit reports) is some(items) {
+    @stage = :packed(Request { address: @instrument.address, number: @dialogue.number, items })
+  }
+}
+
+// Books a slot for the packed frame, if there is one.
+pub fn Lane.book(edit self, edit timeline: Timeline, from: Int) -> Outgoing? {
+  // Every frame that's handed out has a booking of its own.
+  claim if result is some(outgoing) {
+    timeline.ever_booked
+      == old timeline.ever_booked + [outgoing.slot.transmission, outgoing.slot.window]
+  }
+
+  :packed(request) = copy @stage else return none
+  slot = timeline.book(from, @shape(request.items.size))
+  @stage = :booked(request, slot)
+
+  // Half of the guard is for the worker's own delay, and the rest for the link to the modem.
+  Outgoing { request, slot, latest_start: slot.transmission.start + @modem.guard_ms / 2 }
+}
+
+fn Lane.shape(self, items: Size) -> Shape {
+  spec send_air_ms = @modem.air_ms(wire.request_size(items))
+  spec reply_air_ms = @modem.air_ms(wire.reply_size(items))
+
+  // However late within the guard the frame starts, and wherever within the estimate the instrument
+  // is, both the frame and its reply fall in time that's booked for them.
+  claim every late_ms in 0..=Int(@modem.guard_ms) { late_ms + send_air_ms <= result.send_ms }
+  claim every late_ms in 0..=Int(@modem.guard_ms) {
+    every trip_ms in @estimate.shortest_ms()..=@estimate.longest_ms() {
+      spec begins = late_ms + send_air_ms + trip_ms + @instrument.turnaround_ms
+      (result.opens_ms <= begins or result.opens_ms == result.send_ms)
+        and begins + reply_air_ms <= result.closes_ms
+    }
+  }
+
+  guard_ms = Int(@modem.guard_ms)
+  send_ms = @modem.air_ms(wire.request_size(items)) + guard_ms
+  due_ms = @reply_due_ms(items)
+  Shape {
+    send_ms,
+    // Measurements include the link's delay, so a reply reaches the modem a little before they say.
+    opens_ms: max(due_ms + @estimate.shortest_ms() - guard_ms, send_ms),
+    closes_ms: due_ms + @estimate.longest_ms() + @modem.air_ms(wire.reply_size(items)) + guard_ms,
+  }
+}
+
+fn Lane.reply_due_ms(self, items: Size) -> Int {
+  @modem.air_ms(wire.request_size(items)) + @instrument.turnaround_ms
+}
+
+// Notes that the booked frame was handed to the modem.
+pub fn Lane.note_sent(edit self, at: Int) {
+  :booked(request, slot) = @stage else panic("only a booked frame is sent")
+  longest_ms = @estimate.limit_ms + @modem.air_ms(@modem.frame_bytes)
+  @unanswered.retain(sent => sent.due + longest_ms >= at)
+  @unanswered.push(Sent { number: request.number, due: at + @reply_due_ms(request.items.size) })
+
+  // The pause before a retry also lets a reply that missed its window count.
+  exchange_ms = slot.window.end - slot.transmission.start
+  @stage = :listening(slot.window.end + (exchange_ms << min(@silences, max_doublings)) / 2)
+}
+
+// Notes that the booked frame was held back because its slot had passed. It gets another.
+pub fn Lane.note_missed(edit self) {
+  :booked(request, _) = @stage else panic("only a booked frame is missed")
+  @stage = :packed(request)
+}
+
+// Takes a reply that ended at `at`.
+pub fn Lane.hear(edit self, at: Int, reply: Reply, edit reports: List<Report>) {
+  position = @unanswered.find_where(sent => sent.number == reply.number) else return
+  began = at - @modem.air_ms(wire.reply_size(reply.answers.size))
+
+  // Only the first arrival counts, since an echo has come a longer way.
+  @estimate.observe(began - @unanswered.remove(position).due)
+  @silences = 0
+  if @dialogue.hear(reply, edit reports) { @stage = :idle }
+}
