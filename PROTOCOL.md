@@ -30,3 +30,11 @@ Numbers are big-endian. A frame is for one instrument, and has one or more items
 - It carries out the items in order, answers each, and **stops at the first that it refuses**.
 - It remembers the frame number and the answer of its latest 0x03 item. It gives that answer to a query for that number, and "not run" to a query for any other.
 - If it may have lost that memory, as after a reset, it answers "forgotten" until it next gets a 0x03 item.
+
+## The modem
+The worker connects to the modem by TCP. Each line holds one frame, in hex.
+
+- `TX 07000001…` tells the modem to transmit that frame at once. It takes `preamble_ms`, and then the time for its bits at `bits_per_second`.
+- `RX 07000001…` says that the modem has just finished receiving that frame. The worker skips any other line.
+
+The link may delay a line by up to half of `guard_ms`, in each direction.

@@ -1,0 +1,158 @@
+// Runs the scheduler in real time. One task reads commands, one listens to the modem, and each
+// booked frame has one that waits for its slot. They all report to the task that owns the
+// scheduler, so that frames go out, and replies are timed, even while that one waits for its
+// output's reader.
+import error
+import io
+import net
+import queue
+import streams
+import system
+import tasks
+import ./lane { Outgoing }
+import ./modem
+import ./scheduler { Scheduler }
+
+type Event =
+  | input(List<u8>)
+  | input_ended
+  | sent(address: u8, at: Int)
+  | missed(address: u8)
+  | heard(at: Int, frame: List<u8>)
+  | broke(problem: LogLine)
+
+shared port Events = queue.Queue<Event> { handle }
+shared port Booked = queue.Queue<Outgoing> { handle }
+
+fn events(take request: queue.Request<Event>) -> queue.Response<Event> { Events.handle(request) }
+
+fn booked(take request: queue.Request<Outgoing>) -> queue.Response<Outgoing> {
+  Booked.handle(request)
+}
+
+// The queues have no limit, so this only fails once the worker is stopping and nobody is listening.
+fn announce(take event: Event) { _ = queue.put(events, event) }
+
+type Stopwatch { started: MonotonicTime }
+
+fn Stopwatch.now(self) -> Int { (Clock.monotonic() - @started).ms() }
+
+fn Stopwatch.time_until(self, at: Int) -> Duration {
+  @started + Duration.from_ms(at) - Clock.monotonic()
+}
+
+// Returns once the input has ended and every command has its outcome.
+pub fn run(take scheduler: Scheduler, link: net.Conn) {
+  watch = Stopwatch { started: Clock.monotonic() }
+  var planner = Planner { scheduler, watch }
+  with Events = queue.Queue<Event>.new(system.no_limit),
+      Booked = queue.Queue<Outgoing>.new(system.no_limit) {
+    tasks.cancel_when(
+      () => planner.run(),
+      () => {
+        _ = tasks.all(
+          () => tasks.workers(() => queue.pop(booked), outgoing => transmit(link, watch, outgoing)),
+          () => listen(link, watch),
+          read_input,
+        )
+      },
+    )
+  }
+}
+
+fn read_input() {
+  {
+    while io.read_stdin_chunk() is some(chunk) { announce(:input(chunk)) }
+    announce(:input_ended)
+  } catch e {
+    announce(:broke("can't read commands: {e}"))
+  }
+}
+
+fn listen(link: net.Conn, watch: Stopwatch) {
+  {
+    var frames = modem.FrameReader.new(:receive)
+    while frames.next(link) is some(frame) { announce(:heard(watch.now(), frame)) }
+    announce(:broke("the modem closed its link"))
+  } catch e {
+    announce(:broke("can't read from the modem: {e}"))
+  }
+}
+
+fn transmit(link: net.Conn, watch: Stopwatch, outgoing: Outgoing) {
+  if tasks.sleep(watch.time_until(outgoing.slot.transmission.start)) is not :woke { return }
+
+  address = outgoing.request.address
+  now = watch.now()
+  if now > outgoing.latest_start {
+    announce(:missed(address))
+    return
+  }
+
+  modem.write_frame(link, :transmit, outgoing.request.encode()) catch e {
+    announce(:broke("can't write to the modem: {e}"))
+    return
+  }
+
+  announce(:sent(address, now))
+}
+
+type Planner {
+  scheduler: Scheduler,
+  watch: Stopwatch,
+  lines: streams.LineReader = streams.LineReader.new(system.no_limit),
+  is_input_open: Bool = true,
+  problem: LogLine? = none,
+}
+
+fn Planner.run(edit self) {
+  while not tasks.is_canceled() {
+    // The time is read first, so that no frame is taken as lost while its reply is in the queue.
+    now = @watch.now()
+    for event in take queue.drain(events) { @handle(event) }
+    if @problem is none { @scheduler.pack(now) }
+
+    @print_reports()
+    if @problem is some(problem) { fail error.other(problem) }
+    if not @is_input_open and @scheduler.is_finished() { return }
+
+    for outgoing in take @scheduler.book(@watch.now()) { _ = queue.put(booked, outgoing) }
+    wait = @scheduler.deadline().map(deadline => @watch.time_until(deadline)) else forever
+    if wait > 0s {
+      _ = tasks.limit_waits(wait, () => queue.wait_for_item(events))
+    }
+  }
+}
+
+fn Planner.handle(edit self, take event: Event) {
+  match take event {
+    :input(chunk) => @read_lines(chunk)
+    :input_ended => {
+      @is_input_open = false
+      @read_lines([])
+    }
+    :sent(address, at) => @scheduler.note_sent(address, at)
+    :missed(address) => {
+      Log.line("too late for a slot, so the frame for address {address} waits for another")
+      @scheduler.note_missed(address)
+    }
+    :heard(at, frame) => @scheduler.hear(at, frame)
+    :broke(problem) => if @problem is none { @problem = problem }
+  }
+}
+
+fn Planner.read_lines(edit self, take chunk: List<u8>) {
+  while @lines.next_from_buffer(edit chunk, not @is_input_open) {
+    @scheduler.read_line(@lines.line())
+    _ = tasks.yield_now()  // A flood of commands mustn't make a frame miss its slot.
+  }
+}
+
+fn Planner.print_reports(edit self) {
+  for reports in @scheduler.reports.chunks(1000) {
+    io.write_stdout(reports.map(report => report.line()).join(""))
+    _ = tasks.yield_now()
+  }
+
+  @scheduler.note_printed()
+}
