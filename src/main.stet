@@ -6,6 +6,8 @@ import net
 import settings
 import system
 import ./scheduler { Scheduler }
+import ./sea { Percent, Sea }
+import ./simulator
 import ./site { Site }
 import ./worker
 
@@ -16,14 +18,22 @@ data Options {
 }
 
 type Command =
-  | run(Run)  // read commands from standard input, and print their outcomes
+  | run(Run)            // read commands from standard input, and print their outcomes
+  | simulate(Simulate)  // play the modem and the instruments, for trying the worker
 
 data Run {
   modem: settings.Peer,  // where the modem listens
 }
 
+data Simulate {
+  listen: net.Address,  // where to wait for the worker
+  loss: Percent = 0,    // the share of frames that are lost, in each direction
+  seed: u64 = 1,        // chooses the losses, and where exactly the instruments lie
+}
+
 Options is cli.Cli { site as "--site FILE", command as "COMMAND" }
 Run is cli.Cli { modem as "--modem HOST:PORT" }
+Simulate is cli.Cli { listen as "--listen HOST:PORT", loss as "--loss PERCENT" }
 
 fn run(site: Site, options: Run) {
   link = net.connect(options.modem.host, options.modem.port) catch e {
@@ -31,6 +41,11 @@ fn run(site: Site, options: Run) {
   }
 
   worker.run(Scheduler.new(site, u64(Random.below(Int.max_value()))), link)
+}
+
+fn simulate(site: Site, options: Simulate) {
+  listener = net.listen(options.listen.host, options.listen.port)
+  simulator.serve(Sea.new(site, options.loss, options.seed), listener)
 }
 
 fn report(exit_code: u8, message: Str) -> u8 {
@@ -42,6 +57,7 @@ fn main() -> u8 {
   site = settings.json_file<Site>(options.site.path()) catch e { return report(2, "{e}") }
   match options.command {
     :run(given) => run(site, given) catch e { return report(1, "{e}") }
+    :simulate(given) => simulate(site, given) catch e { return report(1, "{e}") }
   }
 
   0
