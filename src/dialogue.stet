@@ -23,6 +23,8 @@ pub type Dialogue {
 
 pub fn Dialogue.new(number: u32) -> Dialogue { Dialogue { number } }
 
+pub fn Dialogue.is_awaiting(self) -> Bool { @awaited is not none }
+
 pub fn Dialogue.add(edit self, command: Command, edit reports: List<Report>) {
   reports.push(:queued(command.id))
   if @backlog.add(command) is some(older) {

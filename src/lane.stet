@@ -57,6 +57,12 @@ pub fn Lane.deadline(self) -> Int? {
   if @stage is :listening(until) { until } else { none }
 }
 
+// Returns how long an exchange could take, wherever the instrument is.
+pub fn Lane.longest_exchange_ms(self) -> Int {
+  frame_ms = @modem.air_ms(@modem.frame_bytes) + @modem.guard_ms
+  2 * frame_ms + @instrument.turnaround_ms + @estimate.limit_ms
+}
+
 // Packs the next frame, unless one is still on its way.
 pub fn Lane.pack(edit self, now: Int, edit reports: List<Report>) {
   if @deadline() is some(until) and until <= now {

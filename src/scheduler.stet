@@ -18,17 +18,76 @@ pub type Scheduler {
   // These are never forgotten, so a caller who repeats a line can't repeat such an action.
   unsafe_ids: Set<Text> = Set(),
   lines_read: Size = 0,
+  // Until then, replies to an earlier run's frames may still be on their way.
+  quiet_until: Int? = none,
+  // These have left the site. If one comes back, what it has spent still counts.
+  retired: Map<Text, SavedInstrument> = Map(),
 }
 
-// Frame numbers start at random, so that an instrument's memory of an action from some earlier
-// worker isn't taken for one of ours.
-pub fn Scheduler.new(site: Site, seed: u64) -> Scheduler {
-  var rng = random.new(seed), lanes = Map<u8, Lane>()
-  for _, instrument in site.instruments {
-    lanes[instrument.address] = Lane.new(site, instrument, Dialogue.new(u32.wrap(rng.next())))
+// What has to outlast the worker. Times and travel estimates don't, since the ship may have moved.
+pub data Snapshot {
+  instruments: Map<Text, SavedInstrument> = Map(),
+  reports: List<Report> = [],
+  unsafe_ids: Set<Text> = Set(),
+  may_be_answered: Bool = false,
+}
+
+pub data SavedInstrument { address: u8, dialogue: Dialogue }
+
+// This instrument has commands waiting, but the site has dropped it or changed its address.
+pub data Stranded { instrument: Text }
+
+// Carries on from a snapshot, which is empty for a first run. Frames that were open count as lost.
+pub fn Scheduler.new(site: Site, seed: u64, take snapshot: Snapshot = Snapshot {}) -> Scheduler {
+  Snapshot { instruments, reports, unsafe_ids, may_be_answered } = take snapshot
+  var saved = instruments, scheduler = Scheduler { site, lanes: Map(), unsafe_ids }
+  for name, earlier in saved {
+    for entry in earlier.dialogue.backlog.entries {
+      if site.instruments.get(name)?.address != earlier.address {
+        fail Stranded { instrument: name }
+      }
+
+      scheduler.open_ids.add(entry.command.id)
+    }
   }
 
-  Scheduler { site, lanes }
+  // Frame numbers start at random, so that an instrument's memory of an action from some other
+  // worker isn't taken for one of ours.
+  var rng = random.new(seed)
+  for name, instrument in site.instruments {
+    dialogue = saved.swap_remove(name)?.dialogue else Dialogue.new(u32.wrap(rng.next()))
+    scheduler.lanes[instrument.address] = Lane.new(site, instrument, dialogue)
+  }
+
+  scheduler.retired = saved
+
+  // A complaint about a line would mean nothing to this run's input.
+  scheduler.reports = reports.filter(report => report is :queued(_) | :finished(_, _))
+  for report in scheduler.reports {
+    if report is :finished(id, _) { scheduler.open_ids.add(id) }
+  }
+
+  if may_be_answered {
+    scheduler.quiet_until = scheduler.lanes.map((_, lane) => lane.longest_exchange_ms()).max()
+  }
+
+  scheduler
+}
+
+pub fn Scheduler.snapshot(self) -> Snapshot {
+  var instruments = @retired
+  for name, instrument in @site.instruments {
+    address = instrument.address
+    instruments[name] = SavedInstrument { address, dialogue: @lanes[address].dialogue }
+  }
+
+  is_awaiting = @lanes.any((_, lane) => lane.dialogue.is_awaiting())
+  Snapshot {
+    instruments,
+    reports: @reports,
+    unsafe_ids: @unsafe_ids,
+    may_be_answered: is_awaiting or @quiet_until is not none,
+  }
 }
 
 pub fn Scheduler.read_line(edit self, line: [u8]) {
@@ -55,14 +114,16 @@ pub fn Scheduler.submit(edit self, instrument: Str, command: Command) {
 
 // Takes overdue frames as lost, and packs a frame for each instrument that's ready for one.
 pub fn Scheduler.pack(edit self, now: Int) {
+  if @quiet_until is some(until) and until <= now { @quiet_until = none }
   for _, edit lane in @lanes { lane.pack(now, edit @reports) }
 }
 
 // Books the packed frames. The caller has to follow each with `note_sent` or `note_missed`.
 pub fn Scheduler.book(edit self, now: Int) -> List<Outgoing> {
+  from = max(now, @quiet_until else now)
   var booked = List<Outgoing>()
   for _, edit lane in @lanes {
-    if lane.book(edit @timeline, now) is some(outgoing) { booked.push(outgoing) }
+    if lane.book(edit @timeline, from) is some(outgoing) { booked.push(outgoing) }
   }
 
   booked

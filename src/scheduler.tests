@@ -61,3 +61,54 @@ test "noise, and replies that nobody asked for, change nothing" (noise: List<u8>
   scheduler.hear(5, reply.encode())
   expect scheduler.reports == [:queued("a")]
 }
+
+fn restarted(scheduler: Scheduler, site: Site = demo_site()) -> Scheduler {
+  Scheduler.new(site, 2, scheduler.snapshot())
+}
+
+test "after a restart, an open unsafe action is asked about once the water is quiet" {
+  var first = new_scheduler()
+  first.submit("lander", release("a"))
+  first.pack(0)
+  number = first.book(0)[0].request.number
+
+  var second = restarted(first)
+  second.pack(0)
+  [query] = second.book(0) else panic("there's one instrument to call")
+  expect query.request.items == [:query(number)]
+  expect query.slot.transmission.start == 2 * (314 + 100) + 200 + 13_333 + 100
+}
+
+test "a restart with nothing open needs no pause, and repeats what may not have been printed" {
+  var first = new_scheduler()
+  first.submit("probe", reading("a"))
+  first.read_line("?")
+  first.complete_frames(0)
+
+  var second = restarted(first)
+  second.submit("probe", reading("a"))
+  expect second.reports == [:queued("a"), :finished("a", :done(1)), :duplicate("a")]
+  second.submit("probe", reading("b"))
+  second.pack(0)
+  expect second.book(0)[0].slot.transmission.start == 0
+}
+
+test "an instrument with commands waiting can't leave the site or change its address" {
+  var scheduler = new_scheduler(), site = demo_site()
+  scheduler.submit("lander", release("a"))
+  if each(true, false) {
+    _ = site.instruments.swap_remove("lander")
+  } else {
+    site.instruments["lander"].address = 9
+  }
+
+  expect restarted(scheduler, site) fails Stranded { instrument: "lander" }
+}
+
+test "an instrument that leaves the site and comes back has still spent its energy" {
+  var scheduler = new_scheduler(), without = demo_site()
+  scheduler.submit("lander", reading("a"))
+  scheduler.complete_frames(0)
+  _ = without.instruments.swap_remove("lander")
+  expect restarted(restarted(scheduler, without)).lanes[2].dialogue.spent_mj == 300 + 14 * 90
+}

@@ -29,6 +29,7 @@ type Voyage {
   scheduler: Scheduler,
   sea: Sea,
   now: Int = 0,
+  started: Int = 0,  // When the scheduler's own clock was at 0.
   late_ms: Int = 0,  // How long after the start of its slot a frame is sent.
   waiting: List<Outgoing> = [],
   given: List<(u8, Command)> = [],
@@ -64,15 +65,16 @@ fn Voyage.give(edit self, address: u8, kind: Kind, is_refused: Bool = false) {
 }
 
 fn Voyage.step(edit self) {
-  for frame in @sea.receive(@now) { @scheduler.hear(@now, frame) }
-  while @waiting.find_where(each => each.slot.transmission.start + @late_ms <= @now) is some(at) {
+  now = @now - @started
+  for frame in @sea.receive(@now) { @scheduler.hear(now, frame) }
+  while @waiting.find_where(each => each.slot.transmission.start + @late_ms <= now) is some(at) {
     request = @waiting.remove(at).request
     @happenings.append(@sea.transmit(@now, request.encode()))
-    @scheduler.note_sent(request.address, @now)
+    @scheduler.note_sent(request.address, now)
   }
 
-  @scheduler.pack(@now)
-  for outgoing in @scheduler.book(@now) {
+  @scheduler.pack(now)
+  for outgoing in @scheduler.book(now) {
     @planned.extend([outgoing.slot.transmission, outgoing.slot.window])
     @waiting.push(outgoing)
   }
@@ -91,11 +93,25 @@ fn Voyage.step(edit self) {
 fn Voyage.run(edit self, end: Int = Int.max_value()) {
   loop {
     @step()
-    starts = @waiting.map(outgoing => outgoing.slot.transmission.start + @late_ms)
-    next = (starts + [@sea.deadline(), @scheduler.deadline()].filter_map(time => time)).min()
-    if (next else return) > end { return }
-    @now = max(@now, next else return)
+    var times = @waiting.map(outgoing => @started + outgoing.slot.transmission.start + @late_ms)
+    if @scheduler.deadline() is some(deadline) { times.push(@started + deadline) }
+    if @sea.deadline() is some(deadline) { times.push(deadline) }
+
+    next = times.min() else return
+    if next > end { return }
+    @now = max(@now, next)
   }
+}
+
+fn Voyage.judge_plan(self) {
+  spans = @planned.sorted_by(span => span.start)
+  for at in 1..spans.size { expect spans[at - 1].end <= spans[at].start }
+}
+
+fn Voyage.restart(edit self) {
+  @judge_plan()
+  @scheduler = Scheduler.new(@site, 0, @scheduler.snapshot())
+  (@started, @waiting, @planned) = (@now, [], [])
 }
 
 // Returns the value that an action was meant to find: that of the last such setting before it.
@@ -138,9 +154,7 @@ fn Voyage.replay(self) -> List<List<i32>> {
 fn Voyage.finish_and_judge(edit self) {
   @run()
   expect @scheduler.is_finished() and @outcomes.size == @given.size
-
-  spans = @planned.sorted_by(span => span.start)
-  for at in 1..spans.size { expect spans[at - 1].end <= spans[at].start }
+  @judge_plan()
 
   for _, instrument in @site.instruments {
     expect @sea.spent_mj(instrument.address) <= instrument.battery.allowance_mj
@@ -164,7 +178,7 @@ type Address = u8 where it <= 2
 type Pause = Int where 0 <= it <= 20_000
 type Lateness = Int where 0 <= it <= 100
 
-type Step = give(Address, Kind) | give_bad(Address, Kind) | wait(Pause) | reset(Address)
+type Step = give(Address, Kind) | give_bad(Address, Kind) | wait(Pause) | reset(Address) | restart
 
 type Story = List<Step> where it.size <= 60
 
@@ -177,6 +191,7 @@ test "the rules hold whatever is lost" (story: Story, loss: Percent, late_ms: La
       :give(address, kind) => voyage.give(address, kind)
       :give_bad(address, kind) => voyage.give(address, kind, is_refused: true)
       :reset(address) => voyage.sea.reset(address)
+      :restart => voyage.restart()
       :wait(ms) => {
         end = voyage.now + ms
         voyage.run(end)
