@@ -1,4 +1,5 @@
 // One instrument's commands that have no outcome yet, in the order that they'll be carried out.
+import bytes { Bytes }
 import ./commands { Command, Task }
 import ./reports { Outcome, Reason, Report }
 import ./wire { Item }
@@ -25,6 +26,8 @@ pub type Backlog {
   claim every entry in @entries {
     if entry.command.task is :run(action) and not action.safe_to_repeat { entry.open_tries <= 1 }
   }
+
+pub Backlog is Bytes
 
 pub fn Backlog.new() -> Backlog { Backlog {} }
 

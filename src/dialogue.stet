@@ -1,5 +1,6 @@
 // The conversation with one instrument: what to send next, and what its replies mean. It has one
 // frame open at a time, and knows nothing about time.
+import bytes { Bytes }
 import ./backlog { Backlog }
 import ./commands { Command }
 import ./reports { Outcome, Reason, Refusal, Report }
@@ -21,8 +22,11 @@ pub type Dialogue {
   queries: Size = 0,         // How many have been sent since that one.
 }
 
+pub Dialogue is Bytes
+
 pub fn Dialogue.new(number: u32) -> Dialogue { Dialogue { number } }
 
+pub fn Dialogue.is_finished(self) -> Bool { @backlog.entries.is_empty() }
 pub fn Dialogue.is_awaiting(self) -> Bool { @awaited is not none }
 
 pub fn Dialogue.add(edit self, command: Command, edit reports: List<Report>) {

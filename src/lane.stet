@@ -63,17 +63,18 @@ pub fn Lane.longest_exchange_ms(self) -> Int {
   2 * frame_ms + @instrument.turnaround_ms + @estimate.limit_ms
 }
 
-// Packs the next frame, unless one is still on its way.
-pub fn Lane.pack(edit self, now: Int, edit reports: List<Report>) {
+// Packs the next frame, unless one is still on its way. Returns whether it did.
+pub fn Lane.pack(edit self, now: Int, edit reports: List<Report>) -> Bool {
   if @deadline() is some(until) and until <= now {
     @silences += 1
     @estimate.widen(@modem.guard_ms)
     @stage = :idle
   }
 
-  if @stage is :idle and @dialogue.next_frame(@limits, edit reports) is some(items) {
-    @stage = :packed(Request { address: @instrument.address, number: @dialogue.number, items })
-  }
+  if @stage is not :idle { return false }
+  items = @dialogue.next_frame(@limits, edit reports) else return false
+  @stage = :packed(Request { address: @instrument.address, number: @dialogue.number, items })
+  true
 }
 
 // Books a slot for the packed frame, if there is one.

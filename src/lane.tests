@@ -14,7 +14,7 @@ fn new_rig() -> Rig {
 }
 
 fn Rig.next(edit self, now: Int) -> Outgoing? {
-  @lane.pack(now, edit @reports)
+  _ = @lane.pack(now, edit @reports)
   @lane.book(edit @timeline, now)
 }
 

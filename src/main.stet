@@ -5,10 +5,11 @@ import io
 import net
 import settings
 import system
-import ./scheduler { Scheduler }
+import ./scheduler { Scheduler, Stranded }
 import ./sea { Percent, Sea }
 import ./simulator
 import ./site { Site }
+import ./store { Store }
 import ./worker
 
 // Sends commands to seabed instruments through an acoustic modem.
@@ -23,6 +24,7 @@ type Command =
 
 data Run {
   modem: settings.Peer,  // where the modem listens
+  state: cli.File,       // where to keep the queue and the energy that has been spent
 }
 
 data Simulate {
@@ -32,20 +34,26 @@ data Simulate {
 }
 
 Options is cli.Cli { site as "--site FILE", command as "COMMAND" }
-Run is cli.Cli { modem as "--modem HOST:PORT" }
+Run is cli.Cli { modem as "--modem HOST:PORT", state as "--state FOLDER" }
 Simulate is cli.Cli { listen as "--listen HOST:PORT", loss as "--loss PERCENT" }
 
 fn run(site: Site, options: Run) {
+  store = Store.open(options.state.path())
+  seed = u64(Random.below(Int.max_value()))
+  scheduler = Scheduler.new(site, seed, store.load()) catch Stranded(e) {
+    fail error.other("{e.instrument} has commands waiting, so it has to keep its name and address")
+  }
+
   link = net.connect(options.modem.host, options.modem.port) catch e {
     fail error.other("can't reach the modem: {e.detail()}")
   }
 
-  worker.run(Scheduler.new(site, u64(Random.below(Int.max_value()))), link)
+  worker.run(scheduler, store, link)
 }
 
 fn simulate(site: Site, options: Simulate) {
   listener = net.listen(options.listen.host, options.listen.port)
-  simulator.serve(Sea.new(site, options.loss, options.seed), listener)
+  simulator.serve(Sea.new(site, options.loss, options.seed), listener, line => Console.print(line))
 }
 
 fn report(exit_code: u8, message: Str) -> u8 {

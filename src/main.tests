@@ -9,7 +9,7 @@ import ./wire { Answer, Reply, Request }
 
 with scenarios
 
-const run_line = "run --site site.json --modem 127.0.0.1:7000"
+const run_line = "run --site site.json --modem 127.0.0.1:7000 --state state"
 const sample = `{"id":"s","instrument":"probe","run":"sample"}`
 const drop = `{"id":"d","instrument":"lander","run":"drop_weight"}`
 
@@ -75,6 +75,17 @@ test "a silence after an unsafe action brings a query" {
   })
 }
 
+test "when nothing is ever heard, an unsafe action is sent once and its outcome is unknown" {
+  with_site(() => {
+    worker = start_worker(drop)
+    worker.close_input()
+    expect next_request()?.items == [:run_once(2, 0)]
+    for _ in 0..8 { expect next_request(5m)?.items is some([:query(_)]) }
+    expect worker.wait_for_exit(5m) == 0
+    expect worker.stdout().contains(`{"id":"d","status":"unknown","reason":"no_reply"}`)
+  })
+}
+
 test "the modem's chatter is skipped" {
   with_site(() => {
     worker = start_worker("{sample}\n")
@@ -120,5 +131,58 @@ test "a worker that can't start says why" {
     write_file("site.json", site_json.replace("safe_to_repeat", "safe"))
     misspelled = run_command(run_line)
     expect misspelled.exit_code == 2 and misspelled.stderr.contains("safe")
+  })
+}
+
+test "a killed worker's successor asks about its unsafe action, and won't take it again" {
+  with_site(() => {
+    first = start_worker("{drop}\n")
+    action = next_request() else panic("the action is sent")
+    scenarios.power_loss()
+    expect first.stdout() == `{"id":"d","status":"queued"}` + "\n"
+
+    second = start_worker("{drop}\n")
+    second.close_input()
+    query = next_request()
+    expect query?.items == [:query(action.number)]
+    answer(query, [:done(5)])
+    expect second.wait_for_exit(1s) == 0
+    expect second.stdout().contains(`{"id":"d","status":"duplicate"}`)
+    expect second.stdout().contains(`{"id":"d","status":"done","result":5}`)
+
+    third = start_worker("")
+    third.close_input()
+    _ = next_request(1s)
+    expect third.wait_for_exit(1s) == 0 and third.stdout() == ""
+  })
+}
+
+test "nothing is acknowledged or sent unless it's saved" {
+  with_site(() => {
+    worker = start_worker("")
+    expect next_request(1s) is none
+    scenarios.set_disk_fault(:full)
+    worker.type_text("{drop}\n")
+    expect next_request() is none and worker.exit_code() == 1 and worker.stdout() == ""
+  })
+}
+
+test "a state that's in use, doesn't fit the site or is damaged is left alone" {
+  with_site(() => {
+    worker = start_worker("{drop}\n")
+    _ = next_request()
+    expect run_command(run_line).stderr.contains("another worker is using")
+    worker.signal(:kill)
+    wait(1s)
+
+    write_file("site.json", site_json.replace("lander", "crawler"))
+    expect run_command(run_line).stderr.contains(`"lander" has commands waiting`)
+
+    var saved = scenarios.read_file_bytes("state/snapshot") else panic("it was saved")
+    saved[saved.size / 2] ^= 1
+    write_file("state/snapshot", saved)
+    damaged = run_command(run_line)
+    expect damaged.exit_code == 1 and damaged.stderr.contains("is damaged")
+    expect scenarios.read_file_bytes("state/snapshot") == saved
   })
 }

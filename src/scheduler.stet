@@ -1,5 +1,6 @@
 // All of the instruments, sharing one modem. This uses no ports: the caller says what happened and
 // when, and is told what to transmit and what to report.
+import bytes { Bytes }
 import random
 import ./commands { Command }
 import ./dialogue { Dialogue }
@@ -14,9 +15,9 @@ pub type Scheduler {
   lanes: Map<u8, Lane>,  // by address
   timeline: Timeline = Timeline.new(),
   pub readonly reports: List<Report> = [],  // Those that haven't been printed yet.
-  open_ids: Set<Text> = Set(),
-  // These are never forgotten, so a caller who repeats a line can't repeat such an action.
-  unsafe_ids: Set<Text> = Set(),
+  // These are never forgotten, so after a crash a caller can send everything again without
+  // repeating an action, or undoing a newer setting with an older one.
+  used_ids: Set<Text> = Set(),
   lines_read: Size = 0,
   // Until then, replies to an earlier run's frames may still be on their way.
   quiet_until: Int? = none,
@@ -28,9 +29,11 @@ pub type Scheduler {
 pub data Snapshot {
   instruments: Map<Text, SavedInstrument> = Map(),
   reports: List<Report> = [],
-  unsafe_ids: Set<Text> = Set(),
+  used_ids: Set<Text> = Set(),
   may_be_answered: Bool = false,
 }
+
+pub Snapshot is Bytes { is_saved = true }
 
 pub data SavedInstrument { address: u8, dialogue: Dialogue }
 
@@ -39,16 +42,11 @@ pub data Stranded { instrument: Text }
 
 // Carries on from a snapshot, which is empty for a first run. Frames that were open count as lost.
 pub fn Scheduler.new(site: Site, seed: u64, take snapshot: Snapshot = Snapshot {}) -> Scheduler {
-  Snapshot { instruments, reports, unsafe_ids, may_be_answered } = take snapshot
-  var saved = instruments, scheduler = Scheduler { site, lanes: Map(), unsafe_ids }
+  Snapshot { instruments, reports, used_ids, may_be_answered } = take snapshot
+  var saved = instruments, scheduler = Scheduler { site, lanes: Map(), used_ids }
   for name, earlier in saved {
-    for entry in earlier.dialogue.backlog.entries {
-      if site.instruments.get(name)?.address != earlier.address {
-        fail Stranded { instrument: name }
-      }
-
-      scheduler.open_ids.add(entry.command.id)
-    }
+    is_in_site = site.instruments.get(name)?.address == earlier.address
+    if not is_in_site and not earlier.dialogue.is_finished() { fail Stranded { instrument: name } }
   }
 
   // Frame numbers start at random, so that an instrument's memory of an action from some other
@@ -63,9 +61,6 @@ pub fn Scheduler.new(site: Site, seed: u64, take snapshot: Snapshot = Snapshot {
 
   // A complaint about a line would mean nothing to this run's input.
   scheduler.reports = reports.filter(report => report is :queued(_) | :finished(_, _))
-  for report in scheduler.reports {
-    if report is :finished(id, _) { scheduler.open_ids.add(id) }
-  }
 
   if may_be_answered {
     scheduler.quiet_until = scheduler.lanes.map((_, lane) => lane.longest_exchange_ms()).max()
@@ -85,7 +80,7 @@ pub fn Scheduler.snapshot(self) -> Snapshot {
   Snapshot {
     instruments,
     reports: @reports,
-    unsafe_ids: @unsafe_ids,
+    used_ids: @used_ids,
     may_be_answered: is_awaiting or @quiet_until is not none,
   }
 }
@@ -102,20 +97,25 @@ pub fn Scheduler.read_line(edit self, line: [u8]) {
 }
 
 pub fn Scheduler.submit(edit self, instrument: Str, command: Command) {
-  if @unsafe_ids.has(command.id) or @open_ids.has(command.id) {
+  if not @used_ids.add(command.id) {
     @reports.push(:duplicate(command.id))
     return
   }
 
-  @open_ids.add(command.id)
-  if command.task.is_unsafe_to_repeat() { @unsafe_ids.add(command.id) }
   @lanes[@site.instruments[instrument].address].add(command, edit @reports)
 }
 
 // Takes overdue frames as lost, and packs a frame for each instrument that's ready for one.
-pub fn Scheduler.pack(edit self, now: Int) {
+// Returns whether it packed any. If so, a snapshot has to be saved before they're booked.
+pub fn Scheduler.pack(edit self, now: Int) -> Bool {
   if @quiet_until is some(until) and until <= now { @quiet_until = none }
-  for _, edit lane in @lanes { lane.pack(now, edit @reports) }
+
+  var has_packed = false
+  for _, edit lane in @lanes {
+    if lane.pack(now, edit @reports) { has_packed = true }
+  }
+
+  has_packed
 }
 
 // Books the packed frames. The caller has to follow each with `note_sent` or `note_missed`.
@@ -139,17 +139,12 @@ pub fn Scheduler.hear(edit self, at: Int, frame: [u8]) {
   lane.hear(at, reply, edit @reports)
 }
 
-// Forgets the reports, which frees the ids of the commands that they finished.
-pub fn Scheduler.note_printed(edit self) {
-  for report in @reports {
-    if report is :finished(id, _) { @open_ids.swap_remove(id) }
-  }
-
-  @reports.clear()
-}
+pub fn Scheduler.note_printed(edit self) { @reports.clear() }
 
 // Returns when `pack` has to be called again, even if nothing else happens.
 pub fn Scheduler.deadline(self) -> Int? { @lanes.filter_map((_, lane) => lane.deadline()).min() }
 
 // Whether every command's outcome has been printed.
-pub fn Scheduler.is_finished(self) -> Bool { @open_ids.is_empty() }
+pub fn Scheduler.is_finished(self) -> Bool {
+  @reports.is_empty() and @lanes.all((_, lane) => lane.dialogue.is_finished())
+}

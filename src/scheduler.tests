@@ -5,7 +5,7 @@ fn new_scheduler() -> Scheduler { Scheduler.new(demo_site(), 1) }
 
 // Sends whatever is waiting, and has every instrument answer it.
 fn Scheduler.complete_frames(edit self, now: Int) {
-  @pack(now)
+  _ = @pack(now)
   for outgoing in @book(now) {
     request = outgoing.request
     @note_sent(request.address, outgoing.slot.transmission.start)
@@ -18,7 +18,7 @@ test "a far instrument is called before a near one has answered" {
   var scheduler = new_scheduler()
   scheduler.submit("lander", reading("a"))
   scheduler.submit("probe", reading("b"))
-  scheduler.pack(0)
+  _ = scheduler.pack(0)
   [near, far] = scheduler.book(0) else panic("both are ready")
   expect far.slot.transmission.end <= near.slot.window.start
 
@@ -36,7 +36,7 @@ test "blank lines are skipped but counted, and a bad one doesn't stop the rest" 
   expect scheduler.reports[..] is [:rejected(2, _), :queued("a")]
 }
 
-test "an id is free again once its outcome is printed, unless its action is unsafe to repeat" {
+test "an id is only ever taken once" {
   var scheduler = new_scheduler()
   scheduler.submit("probe", reading("a"))
   scheduler.submit("lander", reading("a"))
@@ -50,13 +50,13 @@ test "an id is free again once its outcome is printed, unless its action is unsa
 
   scheduler.submit("probe", reading("a"))
   scheduler.submit("lander", release("b"))
-  expect scheduler.reports == [:queued("a"), :duplicate("b")]
+  expect scheduler.reports == [:duplicate("a"), :duplicate("b")]
 }
 
 test "noise, and replies that nobody asked for, change nothing" (noise: List<u8>, reply: Reply) {
   var scheduler = new_scheduler()
   scheduler.submit("probe", reading("a"))
-  scheduler.pack(0)
+  _ = scheduler.pack(0)
   scheduler.hear(5, noise)
   scheduler.hear(5, reply.encode())
   expect scheduler.reports == [:queued("a")]
@@ -69,11 +69,11 @@ fn restarted(scheduler: Scheduler, site: Site = demo_site()) -> Scheduler {
 test "after a restart, an open unsafe action is asked about once the water is quiet" {
   var first = new_scheduler()
   first.submit("lander", release("a"))
-  first.pack(0)
+  _ = first.pack(0)
   number = first.book(0)[0].request.number
 
   var second = restarted(first)
-  second.pack(0)
+  _ = second.pack(0)
   [query] = second.book(0) else panic("there's one instrument to call")
   expect query.request.items == [:query(number)]
   expect query.slot.transmission.start == 2 * (314 + 100) + 200 + 13_333 + 100
@@ -89,7 +89,7 @@ test "a restart with nothing open needs no pause, and repeats what may not have 
   second.submit("probe", reading("a"))
   expect second.reports == [:queued("a"), :finished("a", :done(1)), :duplicate("a")]
   second.submit("probe", reading("b"))
-  second.pack(0)
+  _ = second.pack(0)
   expect second.book(0)[0].slot.transmission.start == 0
 }
 

@@ -6,14 +6,14 @@ import ./sea { Happening, Sea }
 import ./wire { Answer, Item }
 
 // Serves one worker at a time. The instruments keep their state from one to the next.
-pub fn serve(take sea: Sea, listener: net.Conn) {
+pub fn serve(take sea: Sea, listener: net.Conn, print: fn(Str)) {
   started = Clock.monotonic()
   while listener.next_client() is :ok(link) {
-    serve_worker(edit sea, link, started) catch e { Log.line("lost the worker: {e}") }
+    serve_worker(edit sea, link, started, print) catch e { Log.line("lost the worker: {e}") }
   }
 }
 
-fn serve_worker(edit sea: Sea, link: net.Conn, started: MonotonicTime) {
+fn serve_worker(edit sea: Sea, link: net.Conn, started: MonotonicTime, print: fn(Str)) {
   var frames = modem.FrameReader.new(:transmit)
   _ = sea.receive(ms_since(started))  // These came while nobody was connected.
 
@@ -28,7 +28,7 @@ fn serve_worker(edit sea: Sea, link: net.Conn, started: MonotonicTime) {
     }
 
     frame = next else return
-    for happening in sea.transmit(ms_since(started), frame) { Console.print(describe(happening)) }
+    for happening in sea.transmit(ms_since(started), frame) { print(describe(happening)) }
   }
 }
 

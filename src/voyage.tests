@@ -73,7 +73,7 @@ fn Voyage.step(edit self) {
     @scheduler.note_sent(request.address, now)
   }
 
-  @scheduler.pack(now)
+  _ = @scheduler.pack(now)
   for outgoing in @scheduler.book(now) {
     @planned.extend([outgoing.slot.transmission, outgoing.slot.window])
     @waiting.push(outgoing)

@@ -1,7 +1,6 @@
 // Runs the scheduler in real time. One task reads commands, one listens to the modem, and each
-// booked frame has one that waits for its slot. They all report to the task that owns the
-// scheduler, so that frames go out, and replies are timed, even while that one waits for its
-// output's reader.
+// booked frame has one that waits for its slot. They all report to the planner, which owns the
+// scheduler. So frames go out, and replies are timed, even while it waits for the disk or a reader.
 import error
 import io
 import net
@@ -12,6 +11,7 @@ import tasks
 import ./lane { Outgoing }
 import ./modem
 import ./scheduler { Scheduler }
+import ./store { Store }
 
 type Event =
   | input(List<u8>)
@@ -42,13 +42,13 @@ fn Stopwatch.time_until(self, at: Int) -> Duration {
 }
 
 // Returns once the input has ended and every command has its outcome.
-pub fn run(take scheduler: Scheduler, link: net.Conn) {
+pub fn run(take scheduler: Scheduler, store: Store, link: net.Conn) {
   watch = Stopwatch { started: Clock.monotonic() }
   var planner = Planner { scheduler, watch }
   with Events = queue.Queue<Event>.new(system.no_limit),
       Booked = queue.Queue<Outgoing>.new(system.no_limit) {
     tasks.cancel_when(
-      () => planner.run(),
+      () => planner.run(store),
       () => {
         _ = tasks.all(
           () => tasks.workers(() => queue.pop(booked), outgoing => transmit(link, watch, outgoing)),
@@ -105,16 +105,22 @@ type Planner {
   problem: LogLine? = none,
 }
 
-fn Planner.run(edit self) {
+fn Planner.run(edit self, store: Store) {
   while not tasks.is_canceled() {
     // The time is read first, so that no frame is taken as lost while its reply is in the queue.
     now = @watch.now()
     for event in take queue.drain(events) { @handle(event) }
-    if @problem is none { @scheduler.pack(now) }
+    has_packed = @problem is none and @scheduler.pack(now)
 
+    // Nothing is transmitted or printed that a restart wouldn't know about.
+    if has_packed or not @scheduler.reports.is_empty() { store.save(@scheduler) }
     @print_reports()
-    if @problem is some(problem) { fail error.other(problem) }
-    if not @is_input_open and @scheduler.is_finished() { return }
+
+    if @problem is not none or (not @is_input_open and @scheduler.is_finished()) {
+      store.save(@scheduler)  // Without this, the next run would print the last reports again.
+      if @problem is some(problem) { fail error.other(problem) }
+      return
+    }
 
     for outgoing in take @scheduler.book(@watch.now()) { _ = queue.put(booked, outgoing) }
     wait = @scheduler.deadline().map(deadline => @watch.time_until(deadline)) else forever
