@@ -30,6 +30,11 @@ pub fn Dialogue.is_finished(self) -> Bool { @backlog.entries.is_empty() }
 pub fn Dialogue.is_awaiting(self) -> Bool { @awaited is not none }
 
 pub fn Dialogue.add(edit self, command: Command, edit reports: List<Report>) {
+  claim @spent_mj == old @spent_mj
+
+  // The command either lengthens the backlog, or replaces one that then gets a report.
+  claim @backlog.entries.size + reports.size == old (@backlog.entries.size + reports.size) + 2
+
   reports.push(:queued(command.id))
   if @backlog.add(command) is some(older) {
     reports.push(:finished(older.id, :replaced(command.id)))
@@ -57,6 +62,12 @@ pub fn Dialogue.next_frame(edit self, limits: Limits, edit reports: List<Report>
           and (old @backlog.entries)[reports.size - old reports.size + at].open_tries == 0
       }
     }
+  }
+
+  // Silence never lifts a doubt.
+  claim every at, entry in @backlog.entries {
+    spec earlier = (old @backlog.entries)[reports.size - old reports.size + at]
+    entry.command == earlier.command and entry.open_tries >= earlier.open_tries
   }
 
   // Each command that leaves the backlog gets a report.

@@ -23,7 +23,7 @@ pub type Lane {
   instrument: Instrument,
   limits: Limits,
   pub readonly dialogue: Dialogue,
-  pub readonly estimate: Estimate,
+  estimate: Estimate,
   stage: Stage = :idle,
   silences: Size = 0,
   // A reply that's too late to settle anything still shows how far away the instrument is.
@@ -83,6 +83,16 @@ pub fn Lane.book(edit self, edit timeline: Timeline, from: Int) -> Outgoing? {
   claim if result is some(outgoing) {
     timeline.ever_booked
       == old timeline.ever_booked + [outgoing.slot.transmission, outgoing.slot.window]
+  }
+
+  // That booking is the right size for the frame and its reply.
+  claim if result is some(outgoing) {
+    spec needed = (old self).shape(outgoing.request.items.size)
+    spec start = outgoing.slot.transmission.start
+    outgoing.slot.transmission.end == start + needed.send_ms
+      and outgoing.slot.window.start == start + needed.opens_ms
+      and outgoing.slot.window.end == start + needed.closes_ms
+      and outgoing.latest_start <= start + @modem.guard_ms
   }
 
   :packed(request) = copy @stage else return none
