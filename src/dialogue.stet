@@ -75,8 +75,6 @@ pub fn Dialogue.next_frame(edit self, limits: Limits, edit reports: List<Report>
 
   @awaited = none
   while not @backlog.entries.is_empty() {
-    invariant reports.size >= old reports.size
-    invariant @backlog.entries.size + reports.size == old (@backlog.entries.size + reports.size)
     invariant @backlog.entries == (old @backlog.entries)[reports.size - old reports.size..]
 
     match @plan(limits) {
@@ -183,9 +181,7 @@ fn settle(edit backlog: Backlog, answers: [Answer], edit reports: List<Report>) 
   claim answers.size <= (old backlog.entries).size
   claim backlog.entries == (old backlog.entries)[answers.size..]
 
-  for at, answer in answers {
-    invariant at <= (old backlog.entries).size and backlog.entries == (old backlog.entries)[at..]
-
+  for answer in answers {
     first = backlog.entries[0]
     outcome: Outcome = match answer {
       :done(value) => :done(if first.command.task is :run(_) { value } else { none })

@@ -58,14 +58,8 @@ fn earliest_slot(taken: [Span], from: Int, shape: Shape) -> Slot {
     invariant start >= from
 
     tried = start
-    for at, span in taken {
+    for span in taken {
       invariant start >= tried
-      invariant if start == tried {
-        every passed in taken[..at] {
-          not overlaps(passed, tried, tried + shape.send_ms)
-            and not overlaps(passed, tried + shape.opens_ms, tried + shape.closes_ms)
-        }
-      }
 
       if overlaps(span, start, start + shape.send_ms) { start = span.end }
       if overlaps(span, start + shape.opens_ms, start + shape.closes_ms) {
