@@ -112,6 +112,11 @@ fn Dialogue.plan(self, limits: Limits) -> Plan {
 }
 
 inline fn Dialogue.open(edit self, frame: Frame, battery: Battery) -> List<Item> {
+  proved require if frame is :batch(size) {
+    size <= @backlog.entries.size
+      and every entry in @backlog.entries[..size] { not entry.is_in_doubt() }
+  }
+
   @number +%= 1
   @awaited = frame
   items: List<Item> = match frame {
