@@ -1,7 +1,7 @@
 # Notes
 
 ## Open questions
-- **Which modem, and which instrument protocol?** SPEC.md names neither, so this project defines both.
+- **Which modem, and which instrument protocol?** SPEC.md names neither, so PROTOCOL.md defines both. Rule 3 relies on an instrument remembering its latest unsafe action, or admitting that it has forgotten.
 - **What is a battery allowance?** It's taken to be a total of energy for each instrument, which doesn't refill with time. The operator raises it in the site file.
 - **Should one command be able to use up a whole allowance?** It's assumed not, since an instrument may be out of reach for hours. So a command is also given up after the site's `max_tries`.
 - **Should an action run after a setting that it depends on has failed?** It's assumed not, which is the safer choice.
@@ -12,3 +12,19 @@
 3. An action that isn't safe to repeat is never carried out twice. If it goes unanswered, it's only sent again once the instrument has said that it didn't run.
 4. No instrument is made to spend more than its battery allowance.
 5. Every command gets one outcome, and that outcome is true.
+
+## Other rules
+- A setting counts as sent once it's packed, even while its frame waits for a slot. It counts as unsent again if the instrument says that it never got to it.
+- Once a setting is refused or given up, every action that depends on it is given up too, even a later one, until that setting is next done.
+- An action that fails, or whose outcome is unknown, doesn't hold back the commands after it.
+- A frame is for one instrument, which has one frame open at a time. An unsafe action ends its frame, and shares it only with settings.
+- Every frame is charged in full, even if it's never answered. An unsafe action is only sent if the allowance would also cover one status query.
+- A command that the allowance can't cover is given up at once, and doesn't wait for it to be raised.
+- Each try of an unsafe action gets up to `max_tries` status queries.
+- A retry waits half an exchange's length after its window closes, and that doubles with each silence in a row, up to 16 lengths. A late reply counts until the retry is packed.
+- A frame that would start more than half of `guard_ms` late is logged and waits for another slot, at no cost.
+- After a restart, frames that were open count as lost tries, and if there were any, nothing is sent until their replies must have passed. Travel estimates start again from the site file.
+- Spent energy is kept under the instrument's name, so a new name starts from nothing. The worker won't start if an instrument with commands waiting has lost its name or address.
+- A queued command keeps the code, the dependencies and the safety that the site file gave it when it arrived.
+- The worker doesn't reconnect to the modem. It saves and exits, for its supervisor to start it again.
+- A state folder takes one worker at a time. Nothing stops workers with different folders from sharing a modem, and they mustn't.
