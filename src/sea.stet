@@ -1,8 +1,11 @@
 // A simulated sea with the site's instruments on its bed, for trying the worker without hardware.
 // The instruments follow PROTOCOL.md. They refuse a negative value or argument with error 1, and an
 // action's result is how many actions that instrument has run.
+//
+// The sea works out time and energy for itself, from the bytes that it carries. If it shared the
+// worker's formulas, a slip in one would change both sides of a test.
 import random
-import ./site { Instrument, Site }
+import ./site { Battery, Instrument, Modem, Site }
 import ./wire { Answer, Item, Reply, Request }
 
 pub type Percent = Int where 0 <= it <= 100
@@ -40,7 +43,7 @@ pub fn Sea.new(site: Site, loss: Percent, seed: u64) -> Sea {
   for _, instrument in site.instruments {
     nearest = max(Int(instrument.range_m) - instrument.range_error_m, 0)
     farthest = min(Int(instrument.range_m) + instrument.range_error_m, site.modem.reach_m)
-    round_trip_ms = site.round_trip_ms(u32(rng.between(nearest, farthest)))
+    round_trip_ms = there_and_back_ms(site, rng.between(nearest, farthest))
     devices[instrument.address] = Device { instrument, round_trip_ms }
   }
 
@@ -50,20 +53,35 @@ pub fn Sea.new(site: Site, loss: Percent, seed: u64) -> Sea {
 // The modem starts to transmit a frame. Frames reach an instrument in order, so it can act at once,
 // and only its reply has to wait.
 pub fn Sea.transmit(edit self, now: Int, frame: [u8]) -> List<Happening> {
+  claim never uses Modem.air_ms
+  claim never uses Battery.cost_mj
+
   var happenings = List<Happening>()
-  end = now + @site.modem.air_ms(frame.size)
+  end = now + duration_ms(@site.modem, frame)
   @add_sound(Sound { start: now, end, frame: none }, edit happenings)
 
   request = wire.decode_request(frame) else return happenings
   if @rng.below(100) < @loss { return happenings + [:request_lost(request.address)] }
   edit device = @devices.get(request.address) else return happenings
   reply = device.answer(request, edit happenings).encode()
+  device.pay_for(reply)
   start = end + device.round_trip_ms + device.instrument.turnaround_ms
 
   if @rng.below(100) < @loss { return happenings + [:reply_lost(request.address)] }
-  sound = Sound { start, end: start + @site.modem.air_ms(reply.size), frame: reply }
+  sound = Sound { start, end: start + duration_ms(@site.modem, reply), frame: reply }
   @add_sound(sound, edit happenings)
   happenings
+}
+
+fn there_and_back_ms(site: Site, range_m: Int) -> Int {
+  path_m = 2 * range_m
+  1000 * path_m / site.sound_speed_m_per_s
+}
+
+// A frame lasts until the end of the millisecond that its last bit falls in.
+fn duration_ms(modem: Modem, frame: [u8]) -> Int {
+  bits = 8 * frame.size
+  modem.preamble_ms + (1000 * bits + modem.bits_per_second - 1) / modem.bits_per_second
 }
 
 fn Sea.add_sound(edit self, take sound: Sound, edit happenings: List<Happening>) {
@@ -106,8 +124,11 @@ fn Device.answer(edit self, request: Request, edit happenings: List<Happening>) 
     if answer is :refused(_) { break }
   }
 
-  @spent_mj += @instrument.battery.cost_mj(answers.size)
   Reply { address: request.address, number: request.number, answers }
+}
+
+fn Device.pay_for(edit self, reply: [u8]) {
+  @spent_mj += @instrument.battery.wake_mj + reply.size * @instrument.battery.reply_byte_mj
 }
 
 fn Device.recall(self, wanted: u32) -> Answer {
@@ -123,5 +144,5 @@ pub fn Sea.spent_mj(self, address: u8) -> Int { @devices[address].spent_mj }
 pub fn Sea.reset(edit self, address: u8) { @devices[address].memory = :forgotten }
 
 pub fn Sea.move(edit self, address: u8, range_m: u32) {
-  @devices[address].round_trip_ms = @site.round_trip_ms(range_m)
+  @devices[address].round_trip_ms = there_and_back_ms(@site, range_m)
 }

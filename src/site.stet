@@ -53,15 +53,26 @@ pub Site is Json
 fn are_distinct(codes: [u8]) -> Bool { Set.of(codes).size == codes.size }
 
 pub fn Site.round_trip_ms(self, range_m: u32) -> Int {
+  // It's the last whole millisecond before sound has gone there and back.
+  spec speed = Int(@sound_speed_m_per_s)
+  claim result * speed <= 1000 * 2 * range_m < (result + 1) * speed
+
   Int(range_m) * 2000 / Int(@sound_speed_m_per_s)
 }
 
 // Returns how long a frame takes to transmit, from either end.
 pub fn Modem.air_ms(self, bytes: Int) -> Int {
+  // After the preamble there's time for every bit, with less than a millisecond to spare.
+  spec bits_ms = result - @preamble_ms
+  claim (bits_ms - 1) * @bits_per_second < 1000 * 8 * bytes <= bits_ms * @bits_per_second
+
   Int(@preamble_ms) + (bytes * 8000).ceil_div(Int(@bits_per_second))
 }
 
 // Returns the energy that an instrument needs to wake up and answer this many items.
 pub fn Battery.cost_mj(self, items: Int) -> Int {
+  // A reply has an address, a number, five bytes for each item and a checksum (PROTOCOL.md).
+  claim result == @wake_mj + @reply_byte_mj * (1 + 4 + 5 * items + 4)
+
   Int(@wake_mj) + Int(@reply_byte_mj) * wire.reply_size(items)
 }

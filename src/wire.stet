@@ -30,6 +30,8 @@ pub fn capacity(frame_bytes: Size) -> Int {
 }
 
 pub fn Request.encode(self) -> List<u8> {
+  claim result.size == request_size(@items.size)  // A slot is booked for that many bytes.
+
   var body = List<u8>()
   for item in @items {
     (kind, code, value): (u8, u8, u32) = match item {
@@ -47,6 +49,8 @@ pub fn Request.encode(self) -> List<u8> {
 }
 
 pub fn Reply.encode(self) -> List<u8> {
+  claim result.size == reply_size(@answers.size)
+
   var body = List<u8>()
   for answer in @answers {
     (kind, value): (u8, i32) = match answer {
