@@ -20,6 +20,7 @@
 - A frame is for one instrument, which has one frame open at a time. An unsafe action ends its frame, and shares it only with settings.
 - Every frame is charged in full, even if it's never answered. An unsafe action is only sent if the allowance would also cover one status query.
 - A command that the allowance can't cover is given up at once, and doesn't wait for it to be raised.
+- A frame doesn't count toward a command's `max_tries` if its reply shows that the instrument stopped before that command.
 - Each try of an unsafe action gets up to `max_tries` status queries.
 - A retry waits half an exchange's length after its window closes, and that doubles with each silence in a row, up to 16 lengths. A late reply counts until the retry is packed.
 - A frame that would start more than half of `guard_ms` late is logged and waits for another slot, at no cost.

@@ -6,7 +6,7 @@ import ./wire { Item }
 
 pub data Entry {
   command: Command,
-  tries: Size = 0,       // How many frames it has been in.
+  tries: Size = 0,  // How many frames it has been in, apart from those that stopped short of it.
   open_tries: Size = 0,  // How many of those may have made the instrument carry it out.
 }
 
@@ -154,6 +154,15 @@ pub fn Backlog.close_try(edit self, at: Size) {
   require at < @entries.size and @entries[at].open_tries > 0
 
   @entries[at].open_tries -= 1
+}
+
+// Notes that the instrument stopped before it got to the first `count` commands. Nothing was lost,
+// so that frame doesn't count as one of their tries.
+pub fn Backlog.take_back(edit self, count: Size) {
+  for at in 0..count {
+    @entries[at].tries -= 1
+    @entries[at].open_tries -= 1
+  }
 }
 
 // Removes a command. This returns its report, so that none can leave without one.

@@ -151,9 +151,7 @@ pub fn Dialogue.hear(edit self, reply: Reply, edit reports: List<Report>) -> Boo
   match (@awaited, reply.answers[..]) {
     (some(:batch(size)), answers) if answers_batch(answers, size) => {
       settle(edit @backlog, answers, edit reports)
-
-      // The instrument stopped at a refusal, and didn't get to these.
-      for at in 0..size - answers.size { @backlog.close_try(at) }
+      @backlog.take_back(size - answers.size)  // These came after a refusal.
     }
     (some(:query(at)), [:not_run]) => @backlog.close_try(at)
     (some(:query(at)), [:forgotten]) => reports.push(@backlog.give_up(at, :instrument_forgot))

@@ -75,6 +75,17 @@ test "each command gets its own tries" {
   expect rig.reports == [:queued("b"), :finished("a", :unknown(:no_reply))]
 }
 
+test "a command isn't charged a try when the instrument stops short of it" {
+  var rig =
+    rig_with([reading("a"), reading("b"), reading("c"), each(reading("d"), setting("d", 1, 5))])
+  rig.limits.capacity = 4
+  for _ in 0..3 { expect rig.send().size > 1 and rig.answer([:refused(7)]) }
+
+  // Every frame was answered, so it still has all three tries.
+  for _ in 0..3 { expect rig.send().size == 1 }
+  expect rig.send() == [] and rig.reports[3] == :finished("d", :unknown(:no_reply))
+}
+
 test "retries stop at the battery allowance, which may be spent exactly" {
   var rig = rig_with([reading("a"), reading("b"), reading("c"), reading("d")], 124 + 114)
   expect rig.send().size == 3
