@@ -1,12 +1,14 @@
 // Runs the scheduler against the simulated sea, and judges it by what the instruments went through.
+// A witness checks each frame and outcome on the way.
 // A command's value or argument is its position in the story, so each item can be traced to it.
-import ./commands { Action, Command }
+import ./commands { Action, Command, Task }
 import ./lane { Outgoing }
-import ./reports { Outcome }
 import ./scheduler { Scheduler }
 import ./sea { Happening, Percent, Sea }
 import ./site { Battery, Instrument, Modem, Site }
 import ./timeline { Span }
+import ./wire { Answer }
+import ./witness { Case, Witness }
 
 // Instrument "0" has address 0, and so on.
 fn site_at(ranges_m: [u32], allowance_mj: Size = 1_000_000_000) -> Site {
@@ -28,45 +30,62 @@ type Voyage {
   site: Site,
   scheduler: Scheduler,
   sea: Sea,
+  witness: Witness,
   now: Int = 0,
   started: Int = 0,  // When the scheduler's own clock was at 0.
   late_ms: Int = 0,  // How long after the start of its slot a frame is sent.
   waiting: List<Outgoing> = [],
-  given: List<(u8, Command)> = [],
-  outcomes: Map<Text, Outcome> = Map(),
   happenings: List<Happening> = [],
   planned: List<Span> = [],
 }
 
 fn voyage_to(site: Site, loss: Percent = 0, seed: u64 = 1) -> Voyage {
-  Voyage { site, scheduler: Scheduler.new(site, seed), sea: Sea.new(site, loss, seed) }
+  Voyage {
+    site,
+    scheduler: Scheduler.new(site, seed),
+    sea: Sea.new(site, loss, seed),
+    witness: Witness.new(site),
+  }
 }
 
 type Code = u8 where it <= 1
 type Kind = set(Code) | read(depends_on: List<Code>) | release(depends_on: List<Code>)
 
 fn Voyage.give(edit self, address: u8, kind: Kind, is_refused: Bool = false) {
-  value = i32(if is_refused { -1 - @given.size } else { @given.size })
-  command = Command {
-    id: "{@given.size}",
-    task: match kind {
-      :set(code) => :set(code, value)
-      :read(codes) | :release(codes) => :run(Action {
-        code: 1,
-        argument: value,
-        safe_to_repeat: kind is :read(_),
-        depends_on: codes.map(code => u8(code)),
-      })
-    },
+  position = @witness.cases.size
+  value = i32(if is_refused { -1 - position } else { position })
+  task: Task = match kind {
+    :set(code) => :set(code, value)
+    :read(codes) | :release(codes) => :run(Action {
+      code: 1,
+      argument: value,
+      safe_to_repeat: kind is :read(_),
+      depends_on: codes.map(code => u8(code)),
+    })
   }
 
-  @scheduler.submit("{address}", command)
-  @given.push((address, command))
+  @witness.see_command(address, task)
+  @scheduler.submit("{address}", Command { id: "{position}", task })
+  @print_reports()
+}
+
+fn Voyage.print_reports(edit self) {
+  for report in @scheduler.reports {
+    if report is :finished(id, outcome) { @witness.see_outcome(id, outcome) }
+  }
+
+  @scheduler.note_printed()
+}
+
+fn Voyage.hear(edit self, frame: [u8]) {
+  if wire.decode_reply(frame) is some(reply) { @witness.see_reply(reply) }
+  @scheduler.hear(@now - @started, frame)
+  @print_reports()
 }
 
 fn Voyage.step(edit self) {
   now = @now - @started
-  for frame in @sea.receive(@now) { @scheduler.hear(now, frame) }
+  for frame in @sea.receive(@now) { @hear(frame) }
   while @waiting.find_where(each => each.slot.transmission.start + @late_ms <= now) is some(at) {
     request = @waiting.remove(at).request
     @happenings.append(@sea.transmit(@now, request.encode()))
@@ -74,19 +93,12 @@ fn Voyage.step(edit self) {
   }
 
   _ = @scheduler.pack(now)
+  @print_reports()
   for outgoing in @scheduler.book(now) {
+    @witness.see_request(outgoing.request)
     @planned.extend([outgoing.slot.transmission, outgoing.slot.window])
     @waiting.push(outgoing)
   }
-
-  for report in @scheduler.reports {
-    if report is :finished(id, outcome) {
-      expect not @outcomes.has(id)
-      @outcomes[id] = outcome
-    }
-  }
-
-  @scheduler.note_printed()
 }
 
 // Runs until `end`, or until nothing more will happen.
@@ -110,69 +122,96 @@ fn Voyage.judge_plan(self) {
 
 fn Voyage.restart(edit self) {
   @judge_plan()
+  @witness.see_restart()
   @scheduler = Scheduler.new(@site, 0, @scheduler.snapshot())
   (@started, @waiting, @planned) = (@now, [], [])
 }
 
-// Returns the value that an action was meant to find: that of the last such setting before it.
-fn Voyage.intended(self, position: Int, setting: u8) -> i32? {
-  for (address, command) in reverse @given[..position] {
-    if address == @given[position].0 and command.task is :set(code, value) and code == setting {
-      return value
-    }
-  }
-
-  none
+fn value_of(case: Case?) -> i32? {
+  if case?.task is some(:set(_, value)) { value } else { none }
 }
 
-// Replays what the instruments did, and returns the results that each command gave.
-fn Voyage.replay(self) -> List<List<i32>> {
-  var results = List.filled(@given.size, List<i32>()), settings = Map<(u8, u8), i32>()
-  for happening in @happenings {
-    :carried_out(address, item, :done(result)) = happening else continue
-    match item {
-      :query(_) => {}
-      :set(code, value) => {
-        settings[(address, code)] = value
-        results[value].push(result)
-      }
-      :run(_, position) | :run_once(_, position) => {
-        for code in [u8(0), 1] {
-          if @given[position].1.task.depends_on(code) {
-            expect settings.get((address, code)) == @intended(position, code)
-          }
-        }
+// What the instruments did: every answer that they gave to each command, and the values that their
+// settings were left with, by address and code.
+type Replay { answers: List<List<Answer>>, settings: Map<(u8, u8), i32> = Map() }
 
-        results[position].push(result)
+fn Voyage.replay(self) -> Replay {
+  cases = @witness.cases
+  var replay = Replay { answers: List.filled(cases.size, List<Answer>()) }
+  var newest = Map<u8, Int>()
+  for happening in @happenings {
+    :carried_out(address, item, answer) = happening else continue
+    :set(code, value) | :run(code, value) | :run_once(code, value) = item else continue
+    position = if value < 0 { -1 - value } else { Int(value) }
+    expect cases[position].address == address
+
+    // Apart from repeats, an instrument gets its commands in the order that they came.
+    if replay.answers[position].is_empty() {
+      expect position > (newest.get(address) else -1)
+      newest[address] = position
+    }
+
+    replay.answers[position].push(answer)
+    if answer is not :done(_) { continue }
+    match cases[position].task {
+      :set(_, _) => replay.settings[(address, code)] = value
+      :run(action) => for setting in action.depends_on {
+        intended = value_of(@witness.last_setting(address, setting, position))
+        expect replay.settings.get((address, setting)) == intended
       }
     }
   }
 
-  results
+  replay
+}
+
+fn judge_outcome(case: Case, answers: [Answer]) {
+  runs = answers.count(answer => answer is :done(_))
+  if case.task is :run(action) and not action.safe_to_repeat { expect answers.size <= 1 }
+  match case.outcome else panic("every command gets an outcome") {
+    :done(result) => expect answers.last() == :done(result else 0)
+    :refused(refusal) =>
+      expect answers.last() == :refused(refusal.error) and (runs == 0 or refusal.may_have_run)
+    :replaced(_) | :not_run(_) => expect answers.is_empty()
+    :unknown(_) => expect answers.size <= case.open
+  }
+}
+
+// A setting is left with the last value that was reported as done, or else with a later one that
+// the operator was told may have been carried out.
+fn Voyage.judge_setting(self, address: u8, setting: u8, found: i32?) {
+  var possible: List<i32?> = [none]
+  for case in @witness.cases {
+    :set(code, value) = case.task else continue
+    if case.address != address or code != setting { continue }
+    match case.outcome {
+      some(:done(_)) => possible = [value]
+      some(:refused(refusal)) if refusal.may_have_run => possible.push(value)
+      some(:unknown(_)) => possible.push(value)
+      else => {}
+    }
+  }
+
+  expect possible.has(found)
 }
 
 fn Voyage.finish_and_judge(edit self) {
   @run()
-  expect @scheduler.is_finished() and @outcomes.size == @given.size
+  expect @scheduler.is_finished()
   @judge_plan()
 
+  replay = @replay()
+  for position, case in @witness.cases { judge_outcome(case, replay.answers[position]) }
   for _, instrument in @site.instruments {
-    expect @sea.spent_mj(instrument.address) <= instrument.battery.allowance_mj
-  }
-
-  for position, results in @replay() {
-    command = @given[position].1
-    if command.task.is_unsafe_to_repeat() { expect results.size <= 1 }
-    match @outcomes[command.id] {
-      :done(some(result)) => expect results.last() == result
-      :done(none) => expect not results.is_empty()
-      :refused(_) | :replaced(_) | :not_run(_) => expect results.is_empty()
-      :unknown(_) => {}
+    address = instrument.address
+    expect @sea.spent_mj(address) <= instrument.battery.allowance_mj
+    for code in [u8(0), 1] {
+      @judge_setting(address, code, replay.settings.get((address, code)))
     }
   }
 }
 
-fn Voyage.count_done(self) -> Int { @outcomes.count((_, outcome) => outcome is :done(_)) }
+fn Voyage.count_done(self) -> Int { @witness.cases.count(case => case.outcome is some(:done(_))) }
 
 type Address = u8 where it <= 2
 type Pause = Int where 0 <= it <= 20_000

@@ -1,0 +1,191 @@
+// Watches a worker from outside, and checks each frame and outcome against what the worker had been
+// given and had heard by then. It's written from NOTES.md and PROTOCOL.md, and calls none of the
+// worker's logic. A command's id is its position in the story.
+import ./commands { Task }
+import ./reports { Outcome, Reason, Refusal }
+import ./site { Site }
+import ./wire { Answer, Item, Reply, Request }
+
+// What's known about one command.
+pub data Case {
+  address: u8,
+  task: Task,
+  unanswered: Int = 0,  // How many frames held it, and got no reply that counts.
+  open: Int = 0,        // How many frames may have made the instrument carry it out.
+  answer: Answer? = none,
+  outcome: Outcome? = none,
+}
+
+type Account {
+  left_mj: Int,
+  wake_mj: Int,
+  byte_mj: Int,
+  numbers: Set<u32> = Set(),
+  awaited: Request? = none,
+  // These describe the latest frame that held commands.
+  batch_number: u32? = none,
+  batch: List<Int> = [],
+  queries: Int = 0,
+}
+
+fn Account.price_mj(self, items: Int) -> Int { @wake_mj + @byte_mj * (9 + 5 * items) }
+
+pub type Witness { site: Site, accounts: Map<u8, Account>, pub readonly cases: List<Case> = [] }
+
+pub fn Witness.new(site: Site) -> Witness {
+  var accounts = Map<u8, Account>()
+  for _, instrument in site.instruments {
+    battery = instrument.battery
+    accounts[instrument.address] = Account {
+      left_mj: battery.allowance_mj,
+      wake_mj: battery.wake_mj,
+      byte_mj: battery.reply_byte_mj,
+    }
+  }
+
+  Witness { site, accounts }
+}
+
+pub fn Witness.see_command(edit self, address: u8, task: Task) {
+  @cases.push(Case { address, task })
+}
+
+pub fn Witness.see_restart(edit self) {
+  for _, edit account in @accounts { account.awaited = none }
+}
+
+fn Case.item(self) -> Item {
+  match @task {
+    :set(code, value) => :set(code, value)
+    :run(action) if action.safe_to_repeat => :run(action.code, action.argument)
+    :run(action) => :run_once(action.code, action.argument)
+  }
+}
+
+fn Case.is_unsafe(self) -> Bool { @item() is :run_once(_, _) }
+fn Case.is_in_doubt(self) -> Bool { @is_unsafe() and @open > 0 and @outcome is none }
+
+// Returns the positions of an instrument's commands that have no outcome.
+fn Witness.waiting(self, address: u8) -> List<Int> {
+  var positions = List<Int>()
+  for position, case in @cases {
+    if case.address == address and case.outcome is none { positions.push(position) }
+  }
+
+  positions
+}
+
+// Takes a frame that has just been packed.
+pub fn Witness.see_request(edit self, request: Request) {
+  waiting = @waiting(request.address)
+  edit account = @accounts[request.address]
+  expect account.numbers.add(request.number)
+  expect 9 + 6 * request.items.size <= @site.modem.frame_bytes
+  account.awaited = request
+  account.left_mj -= account.price_mj(request.items.size)
+  expect account.left_mj >= 0
+
+  if request.items[..] is [:query(number)] {
+    account.queries += 1
+    expect number == account.batch_number and account.queries <= @site.max_tries
+    expect @cases[account.batch[account.batch.size - 1]].is_in_doubt()
+    return
+  }
+
+  // A frame holds the oldest commands. None is sent while a status query is owed, so an unsafe
+  // action is only retried once the instrument has said that it didn't run.
+  expect not waiting.any(position => @cases[position].is_in_doubt())
+  (account.batch_number, account.queries) = (request.number, 0)
+  account.batch = copy waiting[..request.items.size]
+  for at, position in account.batch {
+    edit case = @cases[position]
+    case.unanswered += 1
+    case.open += 1
+    expect request.items[at] == case.item() and case.unanswered <= @site.max_tries
+    if case.is_unsafe() { expect account.left_mj >= account.price_mj(1) }
+  }
+}
+
+// Takes a reply as the worker hears it. Only the first reply to the latest frame counts.
+pub fn Witness.see_reply(edit self, reply: Reply) {
+  edit account = @accounts[reply.address]
+  if account.awaited?.number != reply.number { return }
+  is_query = account.awaited.take()?.items is some([:query(_)])
+
+  for at, position in account.batch {
+    edit case = @cases[position]
+    if not is_query {
+      case.unanswered -= 1
+      case.answer = reply.answers.get(at)
+      if case.answer is none { case.open -= 1 }
+    } else if at < account.batch.size - 1 {
+      if reply.answers[0] is :done(_) | :refused(_) { case.answer = :done(0) }
+    } else if reply.answers[0] is :not_run {
+      case.open -= 1
+    } else {
+      case.answer = reply.answers[0]
+    }
+  }
+}
+
+pub fn Witness.see_outcome(edit self, id: Str, outcome: Outcome) {
+  position = id.to_int() else panic("an id is a position")
+  case = copy @cases[position]
+  expect case.outcome is none
+
+  // An answer is passed on as it was given, and nothing else is reported in its place.
+  match case.answer {
+    some(:done(result)) => expect outcome == :done(if case.task is :run(_) { result } else { none })
+    some(:refused(error)) =>
+      expect outcome == :refused(Refusal { error, may_have_run: case.open > 1 })
+    some(:forgotten) => expect outcome == :unknown(:instrument_forgot)
+    some(:not_run) | none => match outcome {
+      :replaced(newer) => expect case.open == 0 and @may_replace(position, newer)
+      :not_run(reason) | :unknown(reason) => {
+        expect (outcome is :unknown(_)) == (case.open > 0)
+        expect @justifies(position, reason)
+        @accounts[case.address].awaited = none
+      }
+      :done(_) | :refused(_) => panic("command {id} was never answered")
+    }
+  }
+
+  @cases[position].outcome = outcome
+}
+
+fn Witness.may_replace(self, position: Int, newer_id: Str) -> Bool {
+  newer = newer_id.to_int() else return false
+  older = @cases[position]
+  :set(setting, _) = older.task else return false
+  position < newer
+    and @cases[newer].address == older.address
+    and (@cases[newer].task is :set(code, _) and code == setting)
+    and not @cases[position..newer].any(case => {
+      case.address == older.address and case.task is :run(action) and action.depends_on.has(setting)
+    })
+}
+
+// Whether this is a true reason to give up on a command that has no answer.
+fn Witness.justifies(self, position: Int, reason: Reason) -> Bool {
+  case = @cases[position]
+  account = @accounts[case.address]
+  is_query_owed = account.batch.any(other => @cases[other].is_in_doubt())
+  match reason {
+    :no_reply if is_query_owed => account.batch.has(position) and account.queries == @site.max_tries
+    :no_reply => case.unanswered == @site.max_tries
+    :battery if case.is_unsafe() and not is_query_owed => account.left_mj < 2 * account.price_mj(1)
+    :battery => account.left_mj < account.price_mj(1)
+    :setting_failed => case.task is :run(action) and action.depends_on.any(setting => {
+      @last_setting(case.address, setting, position)?.outcome
+        is some(:refused(_) | :not_run(_) | :unknown(_))
+    })
+    :instrument_forgot => false
+  }
+}
+
+// Returns the last command for this setting that was given before `end`.
+pub fn Witness.last_setting(self, address: u8, setting: u8, end: Int) -> Case? {
+  @cases[..end].last_where(case => {
+    case.address == address and case.task is :set(code, _) and code == setting
+  })
+}
