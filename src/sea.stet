@@ -35,6 +35,7 @@ pub type Sea {
   rng: random.Rng,
   devices: Map<u8, Device>,
   sounds: List<Sound> = [],
+  fickleness: Percent = 0,  // How often an instrument refuses a good command, with error 2.
 }
 
 // Each instrument lies somewhere within its range's stated error. `loss` applies in each direction.
@@ -63,7 +64,7 @@ pub fn Sea.transmit(edit self, now: Int, frame: [u8]) -> List<Happening> {
   request = wire.decode_request(frame) else return happenings
   if @rng.below(100) < @loss { return happenings + [:request_lost(request.address)] }
   edit device = @devices.get(request.address) else return happenings
-  reply = device.answer(request, edit happenings).encode()
+  reply = device.answer(request, @fickleness, edit @rng, edit happenings).encode()
   device.pay_for(reply)
   start = end + device.round_trip_ms + device.instrument.turnaround_ms
 
@@ -105,12 +106,19 @@ pub fn Sea.receive(edit self, now: Int) -> List<List<u8>> {
   frames
 }
 
-fn Device.answer(edit self, request: Request, edit happenings: List<Happening>) -> Reply {
+fn Device.answer(
+  edit self,
+  request: Request,
+  fickleness: Percent,
+  edit rng: random.Rng,
+  edit happenings: List<Happening>,
+) -> Reply {
   var answers = List<Answer>()
   for item in request.items {
     answer: Answer = match item {
       :query(number) => @recall(number)
       :set(_, value) | :run(_, value) | :run_once(_, value) if value < 0 => :refused(1)
+      _ if fickleness > 0 and rng.below(100) < fickleness => :refused(2)
       :set(_, _) => :done(0)
       :run(_, _) | :run_once(_, _) => {
         @actions_run +%= 1
@@ -141,6 +149,7 @@ fn Device.recall(self, wanted: u32) -> Answer {
 
 // These let a test look at an instrument, and interfere with it.
 pub fn Sea.spent_mj(self, address: u8) -> Int { @devices[address].spent_mj }
+pub fn Sea.set_fickleness(edit self, share: Percent) { @fickleness = share }
 pub fn Sea.reset(edit self, address: u8) { @devices[address].memory = :forgotten }
 
 pub fn Sea.move(edit self, address: u8, range_m: u32) {

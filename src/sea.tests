@@ -43,6 +43,14 @@ test "an instrument stops at a refusal" {
   expect sea.answers(9000) == [:done(0), :refused(1)]
 }
 
+test "a fickle instrument refuses what it did before, but still answers a query" {
+  var sea = calm_sea()
+  _ = sea.send(0, 1, 1, [:set(1, 5), :run_once(2, 0)])
+  sea.set_fickleness(100)
+  _ = sea.send(2000, 1, 2, [:query(1), :set(1, 5)])
+  expect sea.answers(9000) == [:done(0), :done(1), :done(1), :refused(2)]
+}
+
 test "an instrument remembers its latest unsafe action until it's reset" {
   var sea = calm_sea()
   _ = sea.send(0, 1, 1, [:run_once(2, 0)])

@@ -1,9 +1,12 @@
 // Runs the scheduler against the simulated sea, and judges it by what the instruments went through.
 // A witness checks each frame and outcome on the way.
 // A command's value or argument is its position in the story, so each item can be traced to it.
+import bytes
+import random
 import ./commands { Action, Command, Task }
 import ./lane { Outgoing }
-import ./scheduler { Scheduler }
+import ./reports { Reason }
+import ./scheduler { Scheduler, Snapshot }
 import ./sea { Happening, Percent, Sea }
 import ./site { Battery, Instrument, Modem, Site }
 import ./timeline { Span }
@@ -26,11 +29,19 @@ fn site_at(ranges_m: [u32], allowance_mj: Size = 1_000_000_000) -> Site {
   Site { modem: Modem { bits_per_second: 2400, preamble_ms: 100, frame_bytes: 33 }, instruments }
 }
 
+// How often a reply is held up or heard again, and how often the modem hears its own request.
+data Weather { late: Percent = 0, repeated: Percent = 0, echoed: Percent = 0 }
+
+data Straggler { at: Int, frame: List<u8> }
+
 type Voyage {
   site: Site,
   scheduler: Scheduler,
   sea: Sea,
   witness: Witness,
+  rng: random.Rng,
+  weather: Weather = Weather {},
+  stragglers: List<Straggler> = [],
   now: Int = 0,
   started: Int = 0,  // When the scheduler's own clock was at 0.
   late_ms: Int = 0,  // How long after the start of its slot a frame is sent.
@@ -45,6 +56,7 @@ fn voyage_to(site: Site, loss: Percent = 0, seed: u64 = 1) -> Voyage {
     scheduler: Scheduler.new(site, seed),
     sea: Sea.new(site, loss, seed),
     witness: Witness.new(site),
+    rng: random.new(seed +% 1),
   }
 }
 
@@ -83,19 +95,47 @@ fn Voyage.hear(edit self, frame: [u8]) {
   @print_reports()
 }
 
+// With this chance, has the frame heard later: a moment later, or several retries later.
+fn Voyage.may_delay(edit self, chance: Percent, frame: [u8]) -> Bool {
+  if @rng.below(100) >= chance { return false }
+  longest_ms = [1, 500, 10_000, 100_000][@rng.below(4)]
+  @stragglers.push(Straggler { at: @now + @rng.below(longest_ms), frame })
+  true
+}
+
+fn Voyage.listen(edit self) {
+  for frame in @sea.receive(@now) {
+    _ = @may_delay(@weather.repeated, frame)
+    if not @may_delay(@weather.late, frame) { @hear(frame) }
+  }
+
+  while @stragglers.find_where(each => each.at <= @now) is some(at) {
+    @hear(@stragglers.remove(at).frame)
+  }
+}
+
 fn Voyage.step(edit self) {
+  @listen()
+
   now = @now - @started
-  for frame in @sea.receive(@now) { @hear(frame) }
+  var missed = Set<u8>()
   while @waiting.find_where(each => each.slot.transmission.start + @late_ms <= now) is some(at) {
-    request = @waiting.remove(at).request
+    Outgoing { request, slot, .. } = @waiting.remove(at)
+    if now > slot.transmission.start + @late_ms {
+      missed.add(request.address)
+      @scheduler.note_missed(request.address)
+      continue
+    }
+
     @happenings.append(@sea.transmit(@now, request.encode()))
     @scheduler.note_sent(request.address, now)
+    _ = @may_delay(@weather.echoed, request.encode())
   }
 
   _ = @scheduler.pack(now)
   @print_reports()
   for outgoing in @scheduler.book(now) {
-    @witness.see_request(outgoing.request)
+    if not missed.has(outgoing.request.address) { @witness.see_request(outgoing.request) }
     @planned.extend([outgoing.slot.transmission, outgoing.slot.window])
     @waiting.push(outgoing)
   }
@@ -108,6 +148,7 @@ fn Voyage.run(edit self, end: Int = Int.max_value()) {
     var times = @waiting.map(outgoing => @started + outgoing.slot.transmission.start + @late_ms)
     if @scheduler.deadline() is some(deadline) { times.push(@started + deadline) }
     if @sea.deadline() is some(deadline) { times.push(deadline) }
+    times.extend(@stragglers.map(straggler => straggler.at))
 
     next = times.min() else return
     if next > end { return }
@@ -123,7 +164,8 @@ fn Voyage.judge_plan(self) {
 fn Voyage.restart(edit self) {
   @judge_plan()
   @witness.see_restart()
-  @scheduler = Scheduler.new(@site, 0, @scheduler.snapshot())
+  saved = bytes.try_decode<Snapshot>(bytes.encode(@scheduler.snapshot()))
+  @scheduler = Scheduler.new(@site, 0, saved else panic("a snapshot reads back"))
   (@started, @waiting, @planned) = (@now, [], [])
 }
 
@@ -221,26 +263,112 @@ type Step = give(Address, Kind) | give_bad(Address, Kind) | wait(Pause) | reset(
 
 type Story = List<Step> where it.size <= 60
 
+fn Voyage.take_step(edit self, step: Step) {
+  match step {
+    :give(address, kind) => @give(address, kind)
+    :give_bad(address, kind) => @give(address, kind, is_refused: true)
+    :reset(address) => @sea.reset(address)
+    :restart => @restart()
+    :wait(ms) => {
+      end = @now + ms
+      @run(end)
+      @now = end
+    }
+  }
+}
+
 test "the rules hold whatever is lost" (story: Story, loss: Percent, late_ms: Lateness, seed: u64) {
   allowance_mj = each(900, 1_000_000_000)
   var voyage = voyage_to(site_at([0, 900, 6000], allowance_mj), loss, seed)
   voyage.late_ms = late_ms
-  for step in story {
-    match step {
-      :give(address, kind) => voyage.give(address, kind)
-      :give_bad(address, kind) => voyage.give(address, kind, is_refused: true)
-      :reset(address) => voyage.sea.reset(address)
-      :restart => voyage.restart()
-      :wait(ms) => {
-        end = voyage.now + ms
-        voyage.run(end)
-        voyage.now = end
-      }
-    }
-  }
-
+  for step in story { voyage.take_step(step) }
   voyage.finish_and_judge()
   expect not voyage.happenings.has(:collision)
+}
+
+type Range = u32 where it <= 10_000
+
+// During a stall the worker does nothing, so it hears replies late and misses slots.
+type RoughStep = plain(Step) | move(Address, Range) | stall(Pause)
+
+type RoughStory = List<RoughStep> where it.size <= 60
+type Tries = u32 where 1 <= it <= 8
+
+data Conditions {
+  loss: Percent,
+  fickleness: Percent,
+  weather: Weather,
+  max_tries: Tries,
+  seed: u64,
+}
+
+fn rough_voyage(conditions: Conditions, allowance_mj: Size) -> Voyage {
+  var site = site_at([0, 900, 6000], allowance_mj)
+  site.max_tries = conditions.max_tries
+  var voyage = voyage_to(site, conditions.loss, conditions.seed)
+  voyage.weather = conditions.weather
+  voyage.sea.set_fickleness(conditions.fickleness)
+  voyage
+}
+
+fn Voyage.take_rough_step(edit self, step: RoughStep) {
+  match step {
+    :plain(plain) => @take_step(plain)
+    :move(address, range_m) => @sea.move(address, range_m)
+    :stall(ms) => @now += ms
+  }
+}
+
+// Replies may collide here, since they stray from their windows. The plan still mustn't overlap.
+test "the rules hold in a rough sea" (story: RoughStory, conditions: Conditions) {
+  var voyage = rough_voyage(conditions, each(900, 1_000_000_000))
+  for step in story { voyage.take_rough_step(step) }
+  voyage.finish_and_judge()
+}
+
+fn random_step(edit rng: random.Rng) -> RoughStep {
+  address = Address(rng.below(3))
+  codes = [Code(0), 1].filter(_ => rng.below(2) == 0)
+  match rng.below(100) {
+    0..=29 => :plain(:give(address, :set(Code(rng.below(2)))))
+    30..=49 => :plain(:give(address, :read(codes)))
+    50..=64 => :plain(:give(address, :release(codes)))
+    65..=67 => :plain(:give_bad(address, :set(Code(rng.below(2)))))
+    68..=70 => :plain(:reset(address))
+    71 => :plain(:restart)
+    72 => :move(address, Range(rng.below(10_001)))
+    73..=74 => :stall(Pause(rng.below(2000)))
+    else => :plain(:wait(Pause(rng.below(20_001))))
+  }
+}
+
+// Generated stories are short, and mostly extreme. This one keeps several commands in each frame.
+fn long_rough_voyage(seed: u64) -> Voyage {
+  weather = Weather { late: 15, repeated: 15, echoed: 15 }
+  conditions = Conditions { loss: 20, fickleness: 10, weather, max_tries: 3, seed }
+  var voyage = rough_voyage(conditions, 6500), rng = random.new(seed +% 2)
+  for _ in 0..300 { voyage.take_rough_step(random_step(edit rng)) }
+  voyage.finish_and_judge()
+  voyage
+}
+
+test "the rules hold on a long voyage in a rough sea" (seed: u64) { _ = long_rough_voyage(seed) }
+
+// If the stories stopped reaching a case, the judge would pass it without a word.
+test "a rough sea brings every kind of outcome" {
+  // A battery only runs out once, so it takes several voyages to see that in the middle of a retry.
+  voyages = List.filled_by(20, seed => long_rough_voyage(u64(seed)))
+  cases = voyages.flat_map(voyage => voyage.witness.cases)
+  for reason in Reason.all {
+    expect cases.any(case => case.outcome == :unknown(reason))
+    expect reason is :instrument_forgot or cases.any(case => case.outcome == :not_run(reason))
+  }
+
+  expect cases.any(case => case.outcome is some(:replaced(_)))
+  histories = voyages.flat_map(voyage => voyage.replay().answers)
+  expect histories.any(answers => answers[..] is [:done(_), :refused(_)])
+  expect histories.any(answers => answers[..] is [:refused(_), :done(_)])
+  expect voyages.any(voyage => voyage.happenings.has(:collision))
 }
 
 fn Voyage.give_routine(edit self, rounds: Int) {
