@@ -31,6 +31,14 @@ pub type Lane {
 }
 
 pub fn Lane.new(site: Site, instrument: Instrument, dialogue: Dialogue) -> Lane {
+  // The first estimate covers every range that the site file allows.
+  claim every range_m: u32 {
+    if (Int(range_m) - instrument.range_m).abs() <= instrument.range_error_m
+        and range_m <= site.modem.reach_m {
+      result.estimate.shortest_ms() <= site.round_trip_ms(range_m) <= result.estimate.longest_ms()
+    }
+  }
+
   Lane {
     modem: site.modem,
     instrument,
@@ -42,7 +50,7 @@ pub fn Lane.new(site: Site, instrument: Instrument, dialogue: Dialogue) -> Lane 
     dialogue,
     estimate: Estimate.new(
       site.round_trip_ms(instrument.range_m),
-      site.round_trip_ms(instrument.range_error_m),
+      site.round_trip_error_ms(instrument.range_error_m),
       site.round_trip_ms(site.modem.reach_m) + site.modem.guard_ms,
     ),
   }

@@ -36,6 +36,13 @@ test "a slot covers the frame, the estimate and the guard" {
   expect rig.next(0) is none
 }
 
+test "rounding doesn't leave the far end of a survey outside the first estimate" {
+  var site = demo_site(), instrument = copy site.instruments["lander"]
+  site.sound_speed_m_per_s = 1400
+  (instrument.range_m, instrument.range_error_m) = (2, 1)
+  expect Lane.new(site, instrument, Dialogue.new(0)).estimate.longest_ms() == 4  // 6 m take 4.3 ms.
+}
+
 test "a reply refines the estimate, and its echo doesn't" {
   var rig = new_rig()
   _ = rig.send(0)

@@ -80,7 +80,7 @@ fn there_and_back_ms(site: Site, range_m: Int) -> Int {
 }
 
 // A frame lasts until the end of the millisecond that its last bit falls in.
-fn duration_ms(modem: Modem, frame: [u8]) -> Int {
+pub fn duration_ms(modem: Modem, frame: [u8]) -> Int {
   bits = 8 * frame.size
   modem.preamble_ms + (1000 * bits + modem.bits_per_second - 1) / modem.bits_per_second
 }

@@ -60,6 +60,12 @@ pub fn Site.round_trip_ms(self, range_m: u32) -> Int {
   Int(range_m) * 2000 / Int(@sound_speed_m_per_s)
 }
 
+// Returns how far off a round trip may be, if its range is off by this much. It's rounded up, since
+// the round trip itself has been rounded down.
+pub fn Site.round_trip_error_ms(self, error_m: u32) -> Int {
+  (Int(error_m) * 2000).ceil_div(Int(@sound_speed_m_per_s))
+}
+
 // Returns how long a frame takes to transmit, from either end.
 pub fn Modem.air_ms(self, bytes: Int) -> Int {
   // After the preamble there's time for every bit, with less than a millisecond to spare.

@@ -9,7 +9,7 @@ import ./reports { Reason }
 import ./scheduler { Scheduler, Snapshot }
 import ./sea { Happening, Percent, Sea }
 import ./site { Battery, Instrument, Modem, Site }
-import ./timeline { Span }
+import ./timeline { Slot, Span }
 import ./wire { Answer }
 import ./witness { Case, Witness }
 
@@ -32,7 +32,8 @@ fn site_at(ranges_m: [u32], allowance_mj: Size = 1_000_000_000) -> Site {
 // How often a reply is held up or heard again, and how often the modem hears its own request.
 data Weather { late: Percent = 0, repeated: Percent = 0, echoed: Percent = 0 }
 
-data Straggler { at: Int, frame: List<u8> }
+// A frame on its way from the modem to the worker.
+data Arrival { at: Int, frame: List<u8> }
 
 type Voyage {
   site: Site,
@@ -41,11 +42,15 @@ type Voyage {
   witness: Witness,
   rng: random.Rng,
   weather: Weather = Weather {},
-  stragglers: List<Straggler> = [],
+  arrivals: List<Arrival> = [],
   now: Int = 0,
   started: Int = 0,  // When the scheduler's own clock was at 0.
   late_ms: Int = 0,  // How long after the start of its slot a frame is sent.
+  link_ms: Int = 0,  // How long the link to the modem takes, in each direction.
   waiting: List<Outgoing> = [],
+  // Of the frames sent since the restart, by address and number.
+  slots: Map<(u8, u32), Slot> = Map(),
+  strays: Int = 0,  // How many frames and replies fell outside the time that was booked for them.
   happenings: List<Happening> = [],
   planned: List<Span> = [],
 }
@@ -99,18 +104,45 @@ fn Voyage.hear(edit self, frame: [u8]) {
 fn Voyage.may_delay(edit self, chance: Percent, frame: [u8]) -> Bool {
   if @rng.below(100) >= chance { return false }
   longest_ms = [1, 500, 10_000, 100_000][@rng.below(4)]
-  @stragglers.push(Straggler { at: @now + @rng.below(longest_ms), frame })
+  @arrivals.push(Arrival { at: @now + @rng.below(longest_ms), frame })
   true
+}
+
+fn Voyage.note_sound(edit self, start: Int, end: Int, booked: Span) {
+  if start - @started < booked.start or end - @started > booked.end { @strays += 1 }
+}
+
+fn Voyage.time_reply(edit self, frame: [u8]) {
+  reply = wire.decode_reply(frame) else panic("the sea damages nothing")
+  Slot { transmission, window } = @slots.get((reply.address, reply.number)) else return
+
+  // A close instrument may begin to answer during the guard after its own request.
+  start = if window.start == transmission.end { transmission.start } else { window.start }
+  @note_sound(@now - sea.duration_ms(@site.modem, frame), @now, Span { start, end: window.end })
+}
+
+fn Voyage.transmit(edit self, outgoing: Outgoing) {
+  Outgoing { request, slot, .. } = outgoing
+  frame = request.encode()
+  start = @now + @link_ms
+  @happenings.append(@sea.transmit(start, frame))
+  @note_sound(start, start + sea.duration_ms(@site.modem, frame), slot.transmission)
+  @slots[(request.address, request.number)] = slot
+  @scheduler.note_sent(request.address, @now - @started)
+  _ = @may_delay(@weather.echoed, frame)
 }
 
 fn Voyage.listen(edit self) {
   for frame in @sea.receive(@now) {
+    @time_reply(frame)
     _ = @may_delay(@weather.repeated, frame)
-    if not @may_delay(@weather.late, frame) { @hear(frame) }
+    if not @may_delay(@weather.late, frame) {
+      @arrivals.push(Arrival { at: @now + @link_ms, frame })
+    }
   }
 
-  while @stragglers.find_where(each => each.at <= @now) is some(at) {
-    @hear(@stragglers.remove(at).frame)
+  while @arrivals.find_where(each => each.at <= @now) is some(at) {
+    @hear(@arrivals.remove(at).frame)
   }
 }
 
@@ -120,16 +152,13 @@ fn Voyage.step(edit self) {
   now = @now - @started
   var missed = Set<u8>()
   while @waiting.find_where(each => each.slot.transmission.start + @late_ms <= now) is some(at) {
-    Outgoing { request, slot, .. } = @waiting.remove(at)
-    if now > slot.transmission.start + @late_ms {
-      missed.add(request.address)
-      @scheduler.note_missed(request.address)
-      continue
+    outgoing = @waiting.remove(at)
+    if now > outgoing.slot.transmission.start + @late_ms {
+      missed.add(outgoing.request.address)
+      @scheduler.note_missed(outgoing.request.address)
+    } else {
+      @transmit(outgoing)
     }
-
-    @happenings.append(@sea.transmit(@now, request.encode()))
-    @scheduler.note_sent(request.address, now)
-    _ = @may_delay(@weather.echoed, request.encode())
   }
 
   _ = @scheduler.pack(now)
@@ -148,7 +177,7 @@ fn Voyage.run(edit self, end: Int = Int.max_value()) {
     var times = @waiting.map(outgoing => @started + outgoing.slot.transmission.start + @late_ms)
     if @scheduler.deadline() is some(deadline) { times.push(@started + deadline) }
     if @sea.deadline() is some(deadline) { times.push(deadline) }
-    times.extend(@stragglers.map(straggler => straggler.at))
+    times.extend(@arrivals.map(arrival => arrival.at))
 
     next = times.min() else return
     if next > end { return }
@@ -166,7 +195,7 @@ fn Voyage.restart(edit self) {
   @witness.see_restart()
   saved = bytes.try_decode<Snapshot>(bytes.encode(@scheduler.snapshot()))
   @scheduler = Scheduler.new(@site, 0, saved else panic("a snapshot reads back"))
-  (@started, @waiting, @planned) = (@now, [], [])
+  (@started, @waiting, @planned, @slots) = (@now, [], [], Map())
 }
 
 fn value_of(case: Case?) -> i32? {
@@ -283,10 +312,61 @@ test "the rules hold whatever is lost" (story: Story, loss: Percent, late_ms: La
   voyage.late_ms = late_ms
   for step in story { voyage.take_step(step) }
   voyage.finish_and_judge()
-  expect not voyage.happenings.has(:collision)
+  expect not voyage.happenings.has(:collision) and voyage.strays == 0
 }
 
 type Range = u32 where it <= 10_000
+type Rate = u32 where 20 <= it <= 100_000
+type Guard = u32 where 1 <= it <= 300
+type FrameBytes = u8 where it >= 15
+type Speed = u32 where 1400 <= it <= 1600
+type Small = u32 where it <= 500
+
+data Survey { range_m: Range, range_error_m: Small, turnaround_ms: Small, battery: Battery }
+
+data Plan {
+  bits_per_second: Rate,
+  preamble_ms: Small,
+  frame_bytes: FrameBytes,
+  guard_ms: Guard,
+  sound_speed_m_per_s: Speed,
+  surveys: [Survey; 3],
+}
+
+fn site_for(plan: Plan) -> Site {
+  Plan { bits_per_second, preamble_ms, frame_bytes, guard_ms, sound_speed_m_per_s, surveys } = plan
+  var instruments = Map<Text, Instrument>()
+  for at, survey in surveys {
+    Survey { range_m, range_error_m, turnaround_ms, battery } = survey
+    instruments["{at}"] = Instrument {
+      address: u8(at),
+      range_m,
+      range_error_m,
+      turnaround_ms,
+      battery,
+    }
+  }
+
+  modem = Modem { bits_per_second, preamble_ms, frame_bytes, guard_ms }
+  Site { modem, sound_speed_m_per_s, instruments }
+}
+
+// A slow modem or a thin guard leaves no room for a slip in a frame's duration, and an odd battery
+// leaves none for one in its cost.
+test "on any site, every sound keeps to its booking" (
+  plan: Plan,
+  story: Story,
+  loss: Percent,
+  seed: u64,
+) {
+  var voyage = voyage_to(site_for(plan), loss, seed)
+  voyage.late_ms = each(0, plan.guard_ms / 2)
+  voyage.link_ms = each(0, plan.guard_ms / 2)
+  voyage.give_routine(2)
+  for step in story { voyage.take_step(step) }
+  voyage.finish_and_judge()
+  expect not voyage.happenings.has(:collision) and voyage.strays == 0
+}
 
 // During a stall the worker does nothing, so it hears replies late and misses slots.
 type RoughStep = plain(Step) | move(Address, Range) | stall(Pause)
