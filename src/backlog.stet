@@ -26,6 +26,40 @@ pub type Backlog {
   claim every entry in @entries {
     if entry.command.task is :run(action) and not action.safe_to_repeat { entry.open_tries <= 1 }
   }
+  // The commands that may have been carried out are the first ones, and can be repeated together.
+  // allow(slow-guard): The inner loop only runs for those, and they all fitted in one frame.
+  claim every later in 0..@entries.size {
+    if @entries[later].open_tries > 0 {
+      every earlier in 0..later {
+        @entries[earlier].open_tries >= @entries[later].open_tries
+          and can_share(@entries[earlier].command.task, @entries[later].command.task)
+      }
+    }
+  }
+
+// Only settings come before an unsafe action in a frame, and nothing comes after it. No setting
+// comes after an action that depends on it.
+pub spec fn can_share(earlier: Task, later: Task) -> Bool {
+  not earlier.is_unsafe_to_repeat()
+    and not (earlier is :run(_) and later.is_unsafe_to_repeat())
+    and not (later is :set(setting, _) and earlier.depends_on(setting))
+}
+
+// Whether the first `size` commands could go in a frame now.
+pub spec fn is_batch(entries: [Entry], size: Int) -> Bool {
+  0 <= size <= entries.size and every later in 0..size {
+    not entries[later].is_in_doubt() and every earlier in 0..later {
+      can_share(entries[earlier].command.task, entries[later].command.task)
+    }
+  }
+}
+
+// Whether each of the first `size` commands has an open try that none of the rest has.
+pub spec fn is_on_its_way(entries: [Entry], size: Int) -> Bool {
+  0 <= size <= entries.size and every at in 0..size {
+    entries[at].open_tries > if size < entries.size { entries[size].open_tries } else { 0 }
+  }
+}
 
 pub Backlog is Bytes
 
@@ -52,6 +86,11 @@ pub fn Backlog.add(edit self, command: Command) -> Command? {
         and replaced == (old @entries)[at].command
         and @entries == (old @entries)[..at] + (old @entries)[at + 1..] + [Entry { command }]
     }
+  }
+
+  // A command that may have been carried out keeps its position, by which its frame knows it.
+  claim every at, entry in old @entries {
+    if entry.open_tries > 0 { @entries[at] == entry }
   }
 
   // A setting that's repeated at once always replaces the unsent one.
@@ -81,7 +120,7 @@ fn find_replaceable(entries: [Entry], setting: u8) -> Size? {
 // Returns how many of the first commands can share the next frame.
 pub fn Backlog.batch_size(self, capacity: Size) -> Size {
   claim result <= capacity and result <= @entries.size
-  claim every entry in @entries[..result] { not entry.is_in_doubt() }
+  claim is_batch(@entries, result)
 
   for at, entry in @entries {
     if at == capacity or entry.is_in_doubt() or @is_blocked(entry.command.task) { return at }
@@ -114,6 +153,9 @@ pub fn Backlog.is_blocked(self, task: Task) -> Bool {
 // Returns the position of the action that needs a status query. Only settings share a frame with
 // such an action, so it can only be the first one.
 pub fn Backlog.find_doubt(self) -> Size? {
+  claim if result is some(found) { found < @entries.size }
+  claim every at, entry in @entries { entry.is_in_doubt() == (result == at) }
+
   at = try @entries.find_where(entry => entry.command.task is :run(_))
   if @entries[at].is_in_doubt() { at } else { none }
 }
@@ -121,7 +163,7 @@ pub fn Backlog.find_doubt(self) -> Size? {
 // Counts a try of the first `size` commands, and returns them as a frame's items.
 pub fn Backlog.send(edit self, size: Size) -> List<Item> {
   require size <= @entries.size
-  proved require every entry in @entries[..size] { not entry.is_in_doubt() }
+  proved require is_batch(@entries, size)
   claim result.size == size and @entries.size == (old @entries).size
   claim every at in 0..size {
     @entries[at].command == (old @entries)[at].command
@@ -149,9 +191,10 @@ fn item_for(task: Task) -> Item {
   }
 }
 
-// Notes the instrument's word that the latest try of this command had no effect.
+// Notes the instrument's word that the action that's in doubt didn't run.
 pub fn Backlog.close_try(edit self, at: Size) {
   require at < @entries.size and @entries[at].open_tries > 0
+  proved require @entries[at].is_in_doubt()
 
   @entries[at].open_tries -= 1
 }
@@ -159,6 +202,14 @@ pub fn Backlog.close_try(edit self, at: Size) {
 // Notes that the instrument stopped before it got to the first `count` commands. Nothing was lost,
 // so that frame doesn't count as one of their tries.
 pub fn Backlog.take_back(edit self, count: Size) {
+  proved require is_on_its_way(@entries, count)
+  claim @entries.size == (old @entries).size and @entries[count..] == (old @entries)[count..]
+  claim every at in 0..count {
+    @entries[at].command == (old @entries)[at].command
+      and @entries[at].tries == (old @entries)[at].tries - 1
+      and @entries[at].open_tries == (old @entries)[at].open_tries - 1
+  }
+
   for at in 0..count {
     @entries[at].tries -= 1
     @entries[at].open_tries -= 1

@@ -6,13 +6,33 @@ pub data Action { code: u8, argument: i32, safe_to_repeat: Bool, depends_on: Lis
 pub type Task = set(code: u8, value: i32) | run(Action)
 pub data Command { id: Text, task: Task }
 
-pub fn Task.sets(self, setting: u8) -> Bool { self is :set(code, _) and code == setting }
+// Claims use these three as well as code does, so each has a claim that pins its meaning.
+pub fn Task.sets(self, setting: u8) -> Bool {
+  claim result == match self {
+    :set(code, _) => code == setting
+    :run(_) => false
+  }
+
+  self is :set(code, _) and code == setting
+}
 
 pub fn Task.depends_on(self, setting: u8) -> Bool {
+  claim result == match self {
+    :set(_, _) => false
+    :run(action) => action.depends_on.has(setting)
+  }
+
   self is :run(action) and action.depends_on.has(setting)
 }
 
-pub fn Task.is_unsafe_to_repeat(self) -> Bool { self is :run(action) and not action.safe_to_repeat }
+pub fn Task.is_unsafe_to_repeat(self) -> Bool {
+  claim result == match self {
+    :set(_, _) => false
+    :run(action) => not action.safe_to_repeat
+  }
+
+  self is :run(action) and not action.safe_to_repeat
+}
 
 type Id = Text where not it.is_empty(), "can't be empty"
 

@@ -1,7 +1,7 @@
 // The conversation with one instrument: what to send next, and what its replies mean. It has one
 // frame open at a time, and knows nothing about time.
 import bytes { Bytes }
-import ./backlog { Backlog }
+import ./backlog { Backlog, Entry, is_batch, is_on_its_way }
 import ./commands { Command }
 import ./reports { Outcome, Reason, Refusal, Report }
 import ./site { Battery }
@@ -21,6 +21,13 @@ pub type Dialogue {
   batch_number: u32 = 0,     // of the latest frame that held commands
   queries: Size = 0,         // How many have been sent since that one.
 }
+  // The positions in an open frame are still those of the commands that it was packed for.
+  claim if @awaited is some(:batch(size)) {
+    is_on_its_way(@backlog.entries, size) and @batch_number == @number
+  }
+  claim if @awaited is some(:query(at)) {
+    at < @backlog.entries.size and @backlog.entries[at].is_in_doubt()
+  }
 
 pub Dialogue is Bytes
 
@@ -31,6 +38,12 @@ pub fn Dialogue.is_awaiting(self) -> Bool { @awaited is not none }
 
 pub fn Dialogue.add(edit self, command: Command, edit reports: List<Report>) {
   claim @spent_mj == old @spent_mj
+
+  // The open frame, and every command that may be in it, are left as they were.
+  claim identical(self, Dialogue { ..old self, backlog: @backlog })
+  claim every at, entry in old @backlog.entries {
+    if entry.open_tries > 0 { @backlog.entries[at] == entry }
+  }
 
   // The command either lengthens the backlog, or replaces one that then gets a report.
   claim @backlog.entries.size + reports.size == old (@backlog.entries.size + reports.size) + 2
@@ -63,6 +76,21 @@ pub fn Dialogue.next_frame(edit self, limits: Limits, edit reports: List<Report>
       }
     }
   }
+
+  // While an action is in doubt, all that goes out is a query about the frame that held it.
+  claim if result is some(items) {
+    spec left = (old @backlog.entries)[reports.size - old reports.size..]
+    if left.any(entry => entry.is_in_doubt()) {
+      items == [:query(old @batch_number)]
+        and @batch_number == old @batch_number
+        and @awaited is some(:query(_))
+    } else {
+      @awaited is some(:batch(size)) and size == items.size
+    }
+  }
+
+  // A reply to an earlier frame can't pass for the reply to this one.
+  claim @number == if result is none { old @number } else { old @number +% 1 }
 
   // Silence never lifts a doubt.
   claim every at, entry in @backlog.entries {
@@ -112,9 +140,9 @@ fn Dialogue.plan(self, limits: Limits) -> Plan {
 }
 
 inline fn Dialogue.open(edit self, frame: Frame, battery: Battery) -> List<Item> {
-  proved require if frame is :batch(size) {
-    size <= @backlog.entries.size
-      and every entry in @backlog.entries[..size] { not entry.is_in_doubt() }
+  proved require match frame {
+    :batch(size) => is_batch(@backlog.entries, size)
+    :query(at) => at < @backlog.entries.size and @backlog.entries[at].is_in_doubt()
   }
 
   @number +%= 1
@@ -145,6 +173,29 @@ pub fn Dialogue.hear(edit self, reply: Reply, edit reports: List<Report>) -> Boo
   // run, or that it stopped at a refusal.
   claim if not reply.answers.any(answer => answer is :not_run | :refused(_)) {
     every entry in @backlog.entries { (old @backlog.entries).has(entry) }
+  }
+
+  // The reply to a batch closes one try of each command in that frame that it has no answer for,
+  // since the instrument stopped at a refusal. It leaves the rest alone.
+  claim if result and old @awaited is some(:batch(size)) {
+    spec answered = reply.answers.size
+    @backlog.entries.size == (old @backlog.entries).size - answered
+      and (answered == size or (answered < size and reply.answers.last() is some(:refused(_))))
+      and every at, entry in @backlog.entries {
+        spec earlier = (old @backlog.entries)[answered + at]
+        spec closed = if answered + at < size { 1 } else { 0 }
+        entry.command == earlier.command and entry.open_tries == earlier.open_tries - closed
+      }
+  }
+
+  // The reply to a query lifts the doubt of the action that was asked about, or ends it.
+  claim if result and old @awaited is some(:query(at)) {
+    spec earlier = old @backlog.entries
+    @backlog.entries == match reply.answers[0] {
+      :not_run => earlier.with_item_at(at, Entry { ..earlier[at], open_tries: 0 })
+      :forgotten => earlier.without(at)
+      :done(_) | :refused(_) => earlier[at + 1..]
+    }
   }
 
   if reply.number != @number { return false }
