@@ -20,7 +20,7 @@ pub fn Entry.is_in_doubt(self) -> Bool {
 pub type Backlog {
   pub readonly entries: List<Entry> = [],
   // The settings whose latest command failed, so that the instrument may have the wrong value.
-  failed_settings: Set<u8> = Set(),
+  pub readonly failed_settings: Set<u8> = Set(),
 }
   // An action that isn't safe to repeat never has two tries that might both have worked.
   claim every entry in @entries {
@@ -61,12 +61,17 @@ pub spec fn is_on_its_way(entries: [Entry], size: Int) -> Bool {
   }
 }
 
+// Whether one of the first `count` commands is for this setting.
+pub spec fn is_set_by(entries: [Entry], count: Int, setting: u8) -> Bool {
+  any at in 0..min(count, entries.size) { entries[at].command.task.sets(setting) }
+}
+
 pub Backlog is Bytes
 
 pub fn Backlog.new() -> Backlog { Backlog {} }
 
 // Whether a command for this setting, added at the end, may take the place of the one at `at`.
-spec fn is_replaceable(entries: [Entry], at: Int, setting: u8) -> Bool {
+pub spec fn is_replaceable(entries: [Entry], at: Int, setting: u8) -> Bool {
   0 <= at < entries.size
     and entries[at].command.task is :set(code, _)
     and code == setting
@@ -121,6 +126,9 @@ fn find_replaceable(entries: [Entry], setting: u8) -> Size? {
 pub fn Backlog.batch_size(self, capacity: Size) -> Size {
   claim result <= capacity and result <= @entries.size
   claim is_batch(@entries, result)
+  claim if capacity > 0 and @entries.first() is some(first) {
+    (result == 0) == (first.is_in_doubt() or @is_blocked(first.command.task))
+  }
 
   for at, entry in @entries {
     if at == capacity or entry.is_in_doubt() or @is_blocked(entry.command.task) { return at }
@@ -167,6 +175,7 @@ pub fn Backlog.send(edit self, size: Size) -> List<Item> {
   claim result.size == size and @entries.size == (old @entries).size
   claim every at in 0..size {
     @entries[at].command == (old @entries)[at].command
+      and @entries[at].tries == (old @entries)[at].tries + 1
       and @entries[at].open_tries == (old @entries)[at].open_tries + 1
       and (result[at] is :run_once(_, _)) == @entries[at].command.task.is_unsafe_to_repeat()
   }

@@ -1,14 +1,14 @@
 // The conversation with one instrument: what to send next, and what its replies mean. It has one
 // frame open at a time, and knows nothing about time.
 import bytes { Bytes }
-import ./backlog { Backlog, Entry, is_batch, is_on_its_way }
+import ./backlog { Backlog, Entry, is_batch, is_on_its_way, is_replaceable, is_set_by }
 import ./commands { Command }
 import ./reports { Outcome, Reason, Refusal, Report }
 import ./site { Battery }
 import ./wire { Answer, Item, Reply }
 
 // `capacity` is how many items fit in a frame.
-pub data Limits { capacity: Size, max_tries: Size, battery: Battery }
+pub data Limits { capacity: Size, max_tries: Size, battery: Battery } where capacity >= 1
 
 // A frame holds the first commands of the backlog, or asks about the action at a position in it.
 type Frame = batch(size: Size) | query(at: Size)
@@ -48,10 +48,54 @@ pub fn Dialogue.add(edit self, command: Command, edit reports: List<Report>) {
   // The command either lengthens the backlog, or replaces one that then gets a report.
   claim @backlog.entries.size + reports.size == old (@backlog.entries.size + reports.size) + 2
 
+  // It's acknowledged under its own id, and a command that's reported as replaced is the one that
+  // left.
+  claim (old reports + [:queued(command.id)]).is_prefix_of(reports)
+  claim if reports.size == old reports.size + 1 {
+    @backlog.entries == old @backlog.entries + [Entry { command }]
+  } else {
+    command.task is :set(setting, _) and any at, older in old @backlog.entries {
+      is_replaceable(old @backlog.entries, at, setting)
+        and reports[old reports.size + 1..] == [:finished(older.command.id, :replaced(command.id))]
+        and @backlog.entries == (old @backlog.entries).without(at) + [Entry { command }]
+    }
+  }
+
   reports.push(:queued(command.id))
   if @backlog.add(command) is some(older) {
     reports.push(:finished(older.id, :replaced(command.id)))
   }
+}
+
+// Whether this is a true reason to give up on the command at `at`, after those before it.
+spec fn Dialogue.has_reason(self, at: Int, limits: Limits, reason: Reason) -> Bool {
+  entries = @backlog.entries
+  entry = entries.get(at) else return false
+  task = entry.command.task
+  match reason {
+    :no_reply if any later in at..entries.size { entries[later].is_in_doubt() } =>
+      @queries >= limits.max_tries
+    :no_reply => entry.tries >= limits.max_tries
+    :battery => {
+      price_mj = limits.battery.cost_mj(1)
+      query_mj = if task.is_unsafe_to_repeat() and entry.open_tries == 0 { price_mj } else { 0 }
+      @spent_mj + price_mj + query_mj > limits.battery.allowance_mj
+    }
+    :setting_failed => task is :run(action) and any setting in action.depends_on {
+      @backlog.failed_settings.has(setting) or is_set_by(entries, at, setting)
+    }
+    :instrument_forgot => false
+  }
+}
+
+// Whether this is a true report of giving up on that command.
+spec fn Dialogue.may_give_up(self, at: Int, limits: Limits, report: Report) -> Bool {
+  entry = @backlog.entries.get(at) else return false
+  :finished(id, outcome) = report else return false
+  :not_run(reason) | :unknown(reason) = outcome else return false
+  id == entry.command.id
+    and (outcome is :unknown(_)) == (entry.open_tries > 0)
+    and @has_reason(at, limits, reason)
 }
 
 // Takes any open frame as lost, and returns the items of the next. On the way it gives up on the
@@ -101,12 +145,45 @@ pub fn Dialogue.next_frame(edit self, limits: Limits, edit reports: List<Report>
   // Each command that leaves the backlog gets a report.
   claim @backlog.entries.size + reports.size == old (@backlog.entries.size + reports.size)
 
+  // That report has its id and a true reason. So a command is retried until there is such a reason.
+  claim (old reports).is_prefix_of(reports)
+  claim every at in 0..reports.size - old reports.size {
+    (old self).may_give_up(at, limits, reports[old reports.size + at])
+  }
+
+  // A batch counts as one try of each command in it, and a query as a try of none.
+  claim every at, entry in @backlog.entries {
+    spec earlier = (old @backlog.entries)[reports.size - old reports.size + at]
+    spec tried = if @awaited is some(:batch(size)) and at < size { 1 } else { 0 }
+    entry.tries == earlier.tries + tried and entry.open_tries == earlier.open_tries + tried
+  }
+
+  claim if @awaited is some(frame) {
+    @queries == if frame is :query(_) { old @queries + 1 } else { 0 }
+  }
+
   @awaited = none
   while not @backlog.entries.is_empty() {
     invariant @backlog.entries == (old @backlog.entries)[reports.size - old reports.size..]
+    invariant (old reports).is_prefix_of(reports)
+    invariant every setting: u8 {
+      @backlog.failed_settings.has(setting)
+        == ((old @backlog.failed_settings).has(setting)
+          or is_set_by(old @backlog.entries, reports.size - old reports.size, setting))
+    }
+
+    invariant every at in 0..reports.size - old reports.size {
+      (old self).may_give_up(at, limits, reports[old reports.size + at])
+    }
 
     match @plan(limits) {
-      :give_up(reason) => reports.push(@backlog.give_up(0, reason))
+      :give_up(reason) => {
+        prove (old self).has_reason(reports.size - old reports.size, limits, reason) by {
+          cases reason
+        }
+
+        reports.push(@backlog.give_up(0, reason))
+      }
       :send(frame) => return @open(frame, limits.battery)
     }
   }
@@ -118,6 +195,12 @@ type Plan = send(Frame) | give_up(Reason)
 
 // Decides on a frame, or else why the first command has to be given up.
 fn Dialogue.plan(self, limits: Limits) -> Plan {
+  claim if result is :give_up(reason) { @has_reason(0, limits, reason) }
+  claim if result is :send(frame) {
+    spec items = if frame is :batch(size) { size } else { 1 }
+    @spent_mj + limits.battery.cost_mj(items) <= limits.battery.allowance_mj
+  }
+
   left_mj = limits.battery.allowance_mj - @spent_mj
   query_mj = limits.battery.cost_mj(1)
   if @backlog.find_doubt() is some(at) {
@@ -162,10 +245,40 @@ inline fn Dialogue.open(edit self, frame: Frame, battery: Battery) -> List<Item>
   items
 }
 
+// Whether these answers are what PROTOCOL.md allows for this frame.
+spec fn Frame.is_answered_by(self, answers: [Answer]) -> Bool {
+  :batch(size) = self else return answers.size == 1
+  1 <= answers.size <= size and every at, answer in answers {
+    match answer {
+      :done(_) => at < answers.size - 1 or answers.size == size
+      :refused(_) => at == answers.size - 1
+      :not_run | :forgotten => false
+    }
+  }
+}
+
+// Whether this report passes on the instrument's answer to this command.
+spec fn passes_on(report: Report, entry: Entry, answer: Answer) -> Bool {
+  report is :finished(id, outcome) and id == entry.command.id and match answer {
+    :done(value) if entry.command.task is :run(_) => outcome == :done(value)
+    :done(_) => outcome == :done(none)
+    :refused(error) => outcome == :refused(Refusal { error, may_have_run: entry.open_tries > 1 })
+    :forgotten => outcome == :unknown(:instrument_forgot)
+    :not_run => false
+  }
+}
+
 // Returns false, and changes nothing, unless the reply answers the open frame.
 pub fn Dialogue.hear(edit self, reply: Reply, edit reports: List<Report>) -> Bool {
   claim @spent_mj == old @spent_mj
-  claim if reply.number != old @number { not result }
+  claim result
+    == (reply.number == old @number
+      and old @awaited is some(frame)
+      and frame.is_answered_by(reply.answers))
+  claim if result {
+    @awaited is none and @number == old @number and @batch_number == old @batch_number
+  }
+
   claim if not result { identical(self, old self) and reports == old reports }
   claim @backlog.entries.size + reports.size == old (@backlog.entries.size + reports.size)
 
@@ -184,7 +297,9 @@ pub fn Dialogue.hear(edit self, reply: Reply, edit reports: List<Report>) -> Boo
       and every at, entry in @backlog.entries {
         spec earlier = (old @backlog.entries)[answered + at]
         spec closed = if answered + at < size { 1 } else { 0 }
-        entry.command == earlier.command and entry.open_tries == earlier.open_tries - closed
+        entry.command == earlier.command
+          and entry.open_tries == earlier.open_tries - closed
+          and entry.tries == earlier.tries - closed
       }
   }
 
@@ -195,6 +310,23 @@ pub fn Dialogue.hear(edit self, reply: Reply, edit reports: List<Report>) -> Boo
       :not_run => earlier.with_item_at(at, Entry { ..earlier[at], open_tries: 0 })
       :forgotten => earlier.without(at)
       :done(_) | :refused(_) => earlier[at + 1..]
+    }
+  }
+
+  // Each command that leaves is reported under its own id, with the answer that was given to it.
+  claim (old reports).is_prefix_of(reports)
+  claim if result {
+    spec earlier = old @backlog.entries
+    spec added = reports[old reports.size..]
+    match old @awaited {
+      some(:query(at)) => every place, report in added {
+        if place < added.size - 1 {
+          earlier[place].command.task is :set(_, _) and passes_on(report, earlier[place], :done(0))
+        } else {
+          passes_on(report, earlier[at], reply.answers[0])
+        }
+      }
+      else => every at, report in added { passes_on(report, earlier[at], reply.answers[at]) }
     }
   }
 
@@ -234,6 +366,10 @@ fn settle(edit backlog: Backlog, answers: [Answer], edit reports: List<Report>) 
   claim reports.size == old reports.size + answers.size
   claim answers.size <= (old backlog.entries).size
   claim backlog.entries == (old backlog.entries)[answers.size..]
+  claim (old reports).is_prefix_of(reports)
+  claim every at, answer in answers {
+    passes_on(reports[old reports.size + at], (old backlog.entries)[at], answer)
+  }
 
   for answer in answers {
     first = backlog.entries[0]
