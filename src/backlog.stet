@@ -66,6 +66,24 @@ pub spec fn is_set_by(entries: [Entry], count: Int, setting: u8) -> Bool {
   any at in 0..min(count, entries.size) { entries[at].command.task.sets(setting) }
 }
 
+// Whether this item asks for exactly this task.
+pub spec fn asks_for(item: Item, task: Task) -> Bool {
+  match task {
+    :set(setting, value) => item == :set(setting, value)
+    :run(action) if action.safe_to_repeat => item == :run(action.code, action.argument)
+    :run(action) => item == :run_once(action.code, action.argument)
+  }
+}
+
+// Whether none of the first `size` commands depends on a setting that has failed.
+pub spec fn Backlog.is_clear(self, size: Int) -> Bool {
+  every at in 0..min(size, @entries.size) {
+    every setting: u8 {
+      not (@entries[at].command.task.depends_on(setting) and @failed_settings.has(setting))
+    }
+  }
+}
+
 pub Backlog is Bytes
 
 pub fn Backlog.new() -> Backlog { Backlog {} }
@@ -125,7 +143,7 @@ fn find_replaceable(entries: [Entry], setting: u8) -> Size? {
 // Returns how many of the first commands can share the next frame.
 pub fn Backlog.batch_size(self, capacity: Size) -> Size {
   claim result <= capacity and result <= @entries.size
-  claim is_batch(@entries, result)
+  claim is_batch(@entries, result) and @is_clear(result)
   claim if capacity > 0 and @entries.first() is some(first) {
     (result == 0) == (first.is_in_doubt() or @is_blocked(first.command.task))
   }
@@ -177,7 +195,7 @@ pub fn Backlog.send(edit self, size: Size) -> List<Item> {
     @entries[at].command == (old @entries)[at].command
       and @entries[at].tries == (old @entries)[at].tries + 1
       and @entries[at].open_tries == (old @entries)[at].open_tries + 1
-      and (result[at] is :run_once(_, _)) == @entries[at].command.task.is_unsafe_to_repeat()
+      and asks_for(result[at], @entries[at].command.task)
   }
 
   claim @entries[size..] == (old @entries)[size..]
@@ -230,6 +248,16 @@ pub fn Backlog.finish(edit self, at: Size, outcome: Outcome) -> Report {
   require at < @entries.size
   claim result == :finished((old @entries)[at].command.id, outcome)
   claim @entries == (old @entries)[..at] + (old @entries)[at + 1..]
+
+  // A setting has failed unless its latest command was done.
+  claim every setting: u8 {
+    @failed_settings.has(setting)
+      == if (old @entries)[at].command.task.sets(setting) {
+        outcome is not :done(_)
+      } else {
+        (old @failed_settings).has(setting)
+      }
+  }
 
   Command { id, task } = @entries.remove(at).command
   if task is :set(setting, _) {

@@ -1,7 +1,7 @@
 // The conversation with one instrument: what to send next, and what its replies mean. It has one
 // frame open at a time, and knows nothing about time.
 import bytes { Bytes }
-import ./backlog { Backlog, Entry, is_batch, is_on_its_way, is_replaceable, is_set_by }
+import ./backlog { Backlog, Entry, asks_for, is_batch, is_on_its_way, is_replaceable, is_set_by }
 import ./commands { Command }
 import ./reports { Outcome, Reason, Refusal, Report }
 import ./site { Battery }
@@ -38,6 +38,8 @@ pub fn Dialogue.is_awaiting(self) -> Bool { @awaited is not none }
 
 pub fn Dialogue.add(edit self, command: Command, edit reports: List<Report>) {
   claim @spent_mj == old @spent_mj
+
+  claim identical(@backlog.failed_settings, old @backlog.failed_settings)
 
   // The open frame, and every command that may be in it, are left as they were.
   claim identical(self, Dialogue { ..old self, backlog: @backlog })
@@ -131,6 +133,19 @@ pub fn Dialogue.next_frame(edit self, limits: Limits, edit reports: List<Report>
     } else {
       @awaited is some(:batch(size)) and size == items.size
     }
+  }
+
+  // A batch is the oldest commands, in order and as they were given. None of them depends on a
+  // setting that has failed, and a setting that's given up has failed.
+  claim if result is some(items) and @awaited is some(:batch(size)) {
+    @backlog.is_clear(size)
+      and every at, item in items { asks_for(item, @backlog.entries[at].command.task) }
+  }
+
+  claim every setting: u8 {
+    @backlog.failed_settings.has(setting)
+      == ((old @backlog.failed_settings).has(setting)
+        or is_set_by(old @backlog.entries, reports.size - old reports.size, setting))
   }
 
   // A reply to an earlier frame can't pass for the reply to this one.
@@ -313,6 +328,24 @@ pub fn Dialogue.hear(edit self, reply: Reply, edit reports: List<Report>) -> Boo
     }
   }
 
+  // A setting has failed if it was refused, and has recovered if it was done.
+  claim every setting: u8 {
+    spec earlier = old @backlog.entries
+    spec settled = if reply.answers[..] is [:forgotten] {
+      0
+    } else {
+      reports.size - old reports.size
+    }
+
+    @backlog.failed_settings.has(setting)
+      == if is_set_by(earlier, settled, setting) {
+        reply.answers.last() is some(:refused(_))
+          and earlier[settled - 1].command.task.sets(setting)
+      } else {
+        (old @backlog.failed_settings).has(setting)
+      }
+  }
+
   // Each command that leaves is reported under its own id, with the answer that was given to it.
   claim (old reports).is_prefix_of(reports)
   claim if result {
@@ -363,12 +396,23 @@ fn answers_batch(answers: [Answer], size: Size) -> Bool {
 
 // Gives the first commands of the backlog these answers.
 fn settle(edit backlog: Backlog, answers: [Answer], edit reports: List<Report>) {
+  proved require every at in 0..answers.size - 1 { answers[at] is :done(_) }
   claim reports.size == old reports.size + answers.size
   claim answers.size <= (old backlog.entries).size
   claim backlog.entries == (old backlog.entries)[answers.size..]
   claim (old reports).is_prefix_of(reports)
   claim every at, answer in answers {
     passes_on(reports[old reports.size + at], (old backlog.entries)[at], answer)
+  }
+
+  claim every setting: u8 {
+    backlog.failed_settings.has(setting)
+      == if is_set_by(old backlog.entries, answers.size, setting) {
+        answers.last() is some(:refused(_))
+          and (old backlog.entries)[answers.size - 1].command.task.sets(setting)
+      } else {
+        (old backlog.failed_settings).has(setting)
+      }
   }
 
   for answer in answers {
