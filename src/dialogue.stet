@@ -1,5 +1,7 @@
 // The conversation with one instrument: what to send next, and what its replies mean. It has one
 // frame open at a time, and knows nothing about time.
+part proofs/trial
+
 import bytes { Bytes }
 import ./backlog { Backlog, Entry, asks_for, is_batch, is_on_its_way, is_replaceable, is_set_by }
 import ./commands { Command }
@@ -109,7 +111,10 @@ pub fn Dialogue.next_frame(edit self, limits: Limits, edit reports: List<Report>
       and @spent_mj <= limits.battery.allowance_mj
   }
 
-  claim if result is none { @spent_mj == old @spent_mj and @backlog.entries.is_empty() }
+  claim if result is some(items) { 1 <= items.size <= limits.capacity }
+  claim if result is none {
+    @awaited is none and @spent_mj == old @spent_mj and @backlog.entries.is_empty()
+  }
 
   // An action that isn't safe to repeat goes out only if no earlier try of it may have worked, and
   // from then on it's in doubt.
@@ -134,6 +139,8 @@ pub fn Dialogue.next_frame(edit self, limits: Limits, edit reports: List<Report>
       @awaited is some(:batch(size)) and size == items.size
     }
   }
+
+  claim if @awaited is some(:query(_)) { reports.size == old reports.size }
 
   // A batch is the oldest commands, in order and as they were given. None of them depends on a
   // setting that has failed, and a setting that's given up has failed.
@@ -185,6 +192,12 @@ pub fn Dialogue.next_frame(edit self, limits: Limits, edit reports: List<Report>
       @backlog.failed_settings.has(setting)
         == ((old @backlog.failed_settings).has(setting)
           or is_set_by(old @backlog.entries, reports.size - old reports.size, setting))
+    }
+
+    invariant if reports.size > old reports.size
+        and @backlog.entries.any(entry => entry.is_in_doubt()) {
+      @queries >= limits.max_tries
+        or @spent_mj + limits.battery.cost_mj(1) > limits.battery.allowance_mj
     }
 
     invariant every at in 0..reports.size - old reports.size {

@@ -167,3 +167,26 @@ test "an unsafe action behind a refusal needs no query" {
   _ = rig.send()
   expect rig.answer([:refused(1)]) and rig.send() == [:run_once(2, 0)]
 }
+
+fn carrying_out(results: [i32]) -> Reception { Reception { results, error: 7 } }
+
+fn Trial.hear_latest(edit self) {
+  @hear(Reply { address: 1, number: @dialogue.number, answers: @answers else [] })
+}
+
+// A model that did nothing would keep its claims too.
+test "the model instrument fires on a retry, and a query then settles the action" {
+  var trial = Trial.new(0)
+  limits = limits_with(100_000)
+  trial.give(release("a"))
+  trial.send(limits, none)
+  trial.send(limits, carrying_out([]))
+  expect trial.answers == [:not_run] and trial.fired.is_empty()
+  trial.hear_latest()
+
+  trial.send(limits, carrying_out([9]))
+  trial.send(limits, carrying_out([]))
+  expect trial.answers == [:done(9)] and trial.fired.has("a")
+  trial.hear_latest()
+  expect trial.dialogue.is_finished()
+}
