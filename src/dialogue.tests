@@ -176,7 +176,7 @@ fn Trial.hear_latest(edit self) {
 
 // A model that did nothing would keep its claims too.
 test "the model instrument fires on a retry, and a query then settles the action" {
-  var trial = Trial.new(0)
+  var trial = Trial.new(0, 1, none)
   limits = limits_with(100_000)
   trial.give(release("a"))
   trial.send(limits, none)
@@ -189,4 +189,18 @@ test "the model instrument fires on a retry, and a query then settles the action
   expect trial.answers == [:done(9)] and trial.fired.has("a")
   trial.hear_latest()
   expect trial.dialogue.is_finished()
+}
+
+test "the model instrument takes a setting, and later refuses its repeat" {
+  var trial = Trial.new(0, 1, none)
+  limits = limits_with(100_000)
+  for command in [setting("a", 1, 5), reading("b", [1]), setting("c", 1, 6)] { trial.give(command) }
+  trial.send(limits, carrying_out([0, 9]))
+  expect trial.done == 2 and trial.held == 5 and trial.given["b"] == 5
+
+  trial.send(limits, carrying_out([]))
+  trial.hear_latest()
+  trial.send(limits, carrying_out([0]))
+  trial.hear_latest()
+  expect trial.dialogue.is_finished() and trial.held == 6 and not trial.has_reused_number
 }

@@ -10,15 +10,31 @@ pub data Reception { results: List<i32>, error: i32 }
 
 pub type Trial {
   dialogue: Dialogue,
-  given: Set<Text> = Set(),
   memory: Memory = :nothing,
   answers: List<Answer>? = none,  // to the latest frame, if it arrived
   done: Size = 0,                 // How many items of the latest batch were carried out.
   fired: Set<Text> = Set(),       // The unsafe actions that have been carried out.
   has_fired_twice: Bool = false,
+
+  // This may be any setting, so what's proved of its values holds for them all.
+  setting: u8,
+  held: i32?,                      // The value that the instrument has.
+  wanted: i32?,                    // The value that was given last.
+  settled: ProofOnly<i32?>,        // The last that has left the backlog without being replaced.
+  given: Map<Text, i32?> = Map(),  // The value that was wanted when each id was given.
+  has_found_wrong_value: Bool = false,
+  // A query can mistake an old action for a new one if frame numbers have gone all the way round.
+  has_reused_number: Bool = false,
 }
   // No unsafe action is carried out twice.
   claim not @has_fired_twice
+  // Each run of an action that depends on the setting finds the last value given before that
+  // action.
+  claim @has_reused_number or not @has_found_wrong_value
+  // Once the backlog is empty, the setting has the value that was given last, unless it has failed.
+  claim if @dialogue.is_finished() and not @dialogue.backlog.failed_settings.has(@setting) {
+    @has_reused_number or @held == @wanted
+  }
   // The rest say why. Ids are distinct, and an action that has fired is in doubt until it leaves.
   claim every id in @fired { @given.has(id) }
   claim every at, entry in @dialogue.backlog.entries {
@@ -44,14 +60,128 @@ pub type Trial {
           and (answers.last() is some(:refused(_))) == (@done < size)
       }
   }
+  // Carrying out the backlog in order would give each action its value.
+  claim @wanted
+    == value_after(@dialogue.backlog.entries, @dialogue.backlog.entries.size, @setting, @settled)
+  claim every at, entry in @dialogue.backlog.entries {
+    if entry.command.task.depends_on(@setting) {
+      @given.get(entry.command.id) is some(value)
+        and value == value_after(@dialogue.backlog.entries, at, @setting, @settled)
+    }
+  }
+  // The instrument has the value from the latest batch, if that set one. Otherwise it has the
+  // settled value, unless the setting has failed or an earlier batch may have changed it.
+  claim every at in 0..@done {
+    at < @dialogue.backlog.entries.size and @dialogue.backlog.entries[at].open_tries > 0
+  }
+  claim @has_reused_number
+    or if is_set_by(@dialogue.backlog.entries, @done, @setting) {
+      @held == value_after(@dialogue.backlog.entries, @done, @setting, @settled)
+    } else {
+      @held == @settled or @dialogue.may_have_changed(@setting)
+    }
+  // It only tells a query that an action was reached if it was.
+  claim every at, entry in @dialogue.backlog.entries {
+    if entry.is_in_doubt() and not @has_reused_number {
+      if @memory is :action(number, _) and number == @dialogue.batch_number {
+        at <= @done <= at + 1
+      }
+    }
+  }
+  claim if @dialogue.awaited is some(:query(at)) and @answers is some([:done(_) | :refused(_)]) {
+    @has_reused_number or at <= @done <= at + 1
+  }
 
-pub fn Trial.new(number: u32) -> Trial { Trial { dialogue: Dialogue.new(number) } }
+// Returns the value that a setting would have after the first `count` commands.
+spec fn value_after(entries: [Entry], count: Int, setting: u8, initial: i32?) -> i32? {
+  claim is_set_by(entries, count, setting) or result == initial
+
+  if count <= 0 or count > entries.size { return initial }
+  if entries[count - 1].command.task is :set(code, value) and code == setting { return value }
+  value_after(entries, count - 1, setting, initial)
+}
+
+// Two backlogs that agree on a value go on agreeing for as long as they have the same commands.
+proof fn keep_agreeing(
+  a: [Entry],
+  a_start: Int,
+  a_initial: i32?,
+  b: [Entry],
+  b_start: Int,
+  b_initial: i32?,
+  count: Int,
+  setting: u8,
+) {
+  require 0 <= a_start <= a.size - count and 0 <= b_start <= b.size - count
+  require value_after(a, a_start, setting, a_initial) == value_after(b, b_start, setting, b_initial)
+  require every at in b_start..b_start + count {
+    b[at].command == a[at - b_start + a_start].command
+  }
+
+  claim every at in b_start..=b_start + count {
+    value_after(b, at, setting, b_initial)
+      == value_after(a, at - b_start + a_start, setting, a_initial)
+  }
+
+  if count > 0 {
+    keep_agreeing(a, a_start, a_initial, b, b_start, b_initial, count - 1, setting)
+  }
+}
+
+// Dropping a command changes no value before it, nor any after it unless it was for this setting.
+proof fn dropped(before: [Entry], gone: Int, after: [Entry], setting: u8, initial: i32?) {
+  require 0 <= gone < before.size and before.without(gone).is_prefix_of(after)
+  claim every at in 0..=gone {
+    value_after(after, at, setting, initial) == value_after(before, at, setting, initial)
+  }
+
+  claim before[gone].command.task.sets(setting) or every at in gone..before.size {
+    value_after(after, at, setting, initial) == value_after(before, at + 1, setting, initial)
+  }
+
+  keep_agreeing(before, 0, initial, after, 0, initial, gone, setting)
+  if not before[gone].command.task.sets(setting) {
+    keep_agreeing(before, gone + 1, initial, after, gone, initial, before.size - gone - 1, setting)
+  }
+}
+
+// Whether the setting has failed, or has an open try in some batch before the one that's awaited.
+spec fn Dialogue.may_have_changed(self, setting: u8) -> Bool {
+  size = if @awaited is some(:batch(awaited)) { awaited } else { 0 }
+  @backlog.failed_settings.has(setting) or any at, entry in @backlog.entries {
+    entry.command.task.sets(setting) and entry.open_tries > if at < size { 1 } else { 0 }
+  }
+}
+
+pub fn Trial.new(number: u32, setting: u8, value: i32?) -> Trial {
+  Trial {
+    dialogue: Dialogue.new(number),
+    setting,
+    held: value,
+    wanted: value,
+    settled: proof_only(value),
+  }
+}
 
 // Like the scheduler, this takes each id only once.
 pub fn Trial.give(edit self, command: Command) {
-  if not @given.add(command.id) { return }
+  if @given.has(command.id) { return }
+  @given[command.id] = @wanted
+  if command.task is :set(code, value) and code == @setting { @wanted = value }
   var reports = List<Report>()
+  spec before = @dialogue.backlog.entries
   @dialogue.add(command, edit reports)
+  spec after = @dialogue.backlog.entries
+
+  // Either the command was only appended, or it took the place of the setting at `gone`.
+  proof if after.size > before.size {
+    keep_agreeing(before, 0, @settled, after, 0, @settled, before.size, @setting)
+  } else if command.task is :set(code, _)
+      and range_list(0, before.size).first_where(
+        at => is_replaceable(before, at, code) and after == before.without(at) + [Entry { command }]
+      ) is some(gone) {
+    dropped(before, gone, after, @setting, @settled)
+  }
 }
 
 pub fn Trial.reset_instrument(edit self) { @memory = :forgotten }
@@ -60,15 +190,34 @@ pub fn Trial.reset_instrument(edit self) { @memory = :forgotten }
 // arrive in order, so the instrument can act at once. The limits may change, as at a restart.
 pub fn Trial.send(edit self, limits: Limits, reception: Reception?) {
   var reports = List<Report>()
+  spec before = @dialogue.backlog.entries
+  spec initial: i32? = @settled
   frame = @dialogue.next_frame(limits, edit reports)
+  @settled = proof_only(value_after(before, reports.size, @setting, initial))
+  proof keep_agreeing(
+    before,
+    reports.size,
+    initial,
+    @dialogue.backlog.entries,
+    0,
+    @settled,
+    before.size - reports.size,
+    @setting,
+  )
   @answers = none
-  items = frame else return
+  items = frame else {
+    @done = 0
+    return
+  }
+
   if items[..] is [:query(number)] {
     if reception is not none { @answers = [@memory.recall(number)] }
     return
   }
 
   @done = 0
+  if @memory is :action(number, _) and number == @dialogue.number { @has_reused_number = true }
+  prove @has_reused_number or @held == @settled or @dialogue.may_have_changed(@setting)
   Reception { results, error } = reception else return
   @done = min(results.size, items.size)
   var answers = results[..@done].map(value => Answer.done(value))
@@ -93,6 +242,21 @@ pub fn Trial.send(edit self, limits: Limits, reception: Reception?) {
     }
   }
 
+  spec found = @held
+  for at in 0..@done {
+    invariant @has_reused_number or not @has_found_wrong_value
+    invariant @held
+      == if is_set_by(@dialogue.backlog.entries, at, @setting) {
+        value_after(@dialogue.backlog.entries, at, @setting, @settled)
+      } else {
+        found
+      }
+
+    if items[at] is :set(code, value) and code == @setting { @held = value }
+    Command { id, task } = @dialogue.backlog.entries[at].command
+    if task.depends_on(@setting) and @held != @given[id] { @has_found_wrong_value = true }
+  }
+
   @answers = answers
 }
 
@@ -109,5 +273,18 @@ fn Memory.recall(self, wanted: u32) -> Answer {
 pub fn Trial.hear(edit self, reply: Reply) {
   if reply.number == @dialogue.number and @answers != reply.answers { return }
   var reports = List<Report>()
-  if @dialogue.hear(reply, edit reports) { @done = 0 }
+  spec before = @dialogue.backlog.entries
+  spec initial: i32? = @settled
+  spec frame = @dialogue.awaited
+  if not @dialogue.hear(reply, edit reports) { return }
+
+  @done = 0
+  spec after = @dialogue.backlog.entries
+  if reply.answers[..] is [:forgotten] {
+    proof if frame is some(:query(at)) { dropped(before, at, after, @setting, initial) }
+    return
+  }
+
+  @settled = proof_only(value_after(before, reports.size, @setting, initial))
+  proof keep_agreeing(before, reports.size, initial, after, 0, @settled, after.size, @setting)
 }
