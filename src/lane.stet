@@ -29,8 +29,25 @@ pub type Lane {
   // A reply that's too late to settle anything still shows how far away the instrument is.
   unanswered: List<Sent> = [],
 }
+  claim @limits.battery == @instrument.battery
+  // Spent energy is never forgotten, and never grows past the allowance in the site file.
+  claim every method {
+    identical(@instrument, old @instrument)
+      and @dialogue.spent_mj >= old @dialogue.spent_mj
+      and (@dialogue.spent_mj == old @dialogue.spent_mj
+        or @dialogue.spent_mj <= @instrument.battery.allowance_mj)
+  }
+  // The only frame that can go out is the one that the dialogue is waiting on.
+  claim if @stage is :packed(request) | :booked(request, _) {
+    request.address == @instrument.address
+      and request.number == @dialogue.number
+      and @dialogue.is_awaiting()
+  }
 
 pub fn Lane.new(site: Site, instrument: Instrument, dialogue: Dialogue) -> Lane {
+  claim identical(result.instrument, instrument) and identical(result.dialogue, dialogue)
+  claim result.modem == site.modem and result.limits.max_tries == site.max_tries
+
   // The first estimate covers every range that the site file allows.
   claim every range_m: u32 {
     if (Int(range_m) - instrument.range_m).abs() <= instrument.range_error_m
@@ -73,6 +90,14 @@ pub fn Lane.longest_exchange_ms(self) -> Int {
 
 // Packs the next frame, unless one is still on its way. Returns whether it did.
 pub fn Lane.pack(edit self, now: Int, edit reports: List<Report>) -> Bool {
+  // A frame is only packed once the last one is answered or overdue, and it's paid for.
+  claim if result {
+    (old @stage is :idle or (old @stage is :listening(until) and until <= now))
+      and @stage is :packed(request)
+      and @dialogue.spent_mj
+        == old @dialogue.spent_mj + @instrument.battery.cost_mj(request.items.size)
+  }
+
   if @deadline() is some(until) and until <= now {
     @silences += 1
     @estimate.widen(@modem.guard_ms)
@@ -87,6 +112,16 @@ pub fn Lane.pack(edit self, now: Int, edit reports: List<Report>) -> Bool {
 
 // Books a slot for the packed frame, if there is one.
 pub fn Lane.book(edit self, edit timeline: Timeline, from: Int) -> Outgoing? {
+  // A packed frame is handed out, and not again unless it misses its slot.
+  claim (result is not none) == (old @stage is :packed(_))
+  claim if result is some(outgoing) {
+    old @stage == :packed(outgoing.request)
+      and @stage is :booked(_, _)
+      and outgoing.slot.transmission.start >= from
+  } else {
+    timeline.ever_booked == old timeline.ever_booked
+  }
+
   // Every frame that's handed out has a booking of its own.
   claim if result is some(outgoing) {
     timeline.ever_booked

@@ -24,6 +24,15 @@ pub type Scheduler {
   // These have left the site. If one comes back, what it has spent still counts.
   retired: Map<Text, SavedInstrument> = Map(),
 }
+  // There's one timeline for the whole run, so a new booking is apart from every earlier one.
+  claim every method {
+    (old @timeline.ever_booked).is_prefix_of(@timeline.ever_booked)
+  }
+  claim every method {
+    every id in old @used_ids { @used_ids.has(id) }
+  }
+  // No report is dropped or changed before it has been printed.
+  claim every method except [note_printed] { (old @reports).is_prefix_of(@reports) }
 
 // What has to outlast the worker. Times and travel estimates don't, since the ship may have moved.
 pub data Snapshot {
@@ -97,6 +106,13 @@ pub fn Scheduler.read_line(edit self, line: [u8]) {
 }
 
 pub fn Scheduler.submit(edit self, instrument: Str, command: Command) {
+  claim @used_ids.has(command.id)
+  claim if (old @used_ids).has(command.id) {
+    identical(@lanes, old @lanes) and @reports == old @reports + [:duplicate(command.id)]
+  } else {
+    (old @reports + [:queued(command.id)]).is_prefix_of(@reports)
+  }
+
   if not @used_ids.add(command.id) {
     @reports.push(:duplicate(command.id))
     return
@@ -120,6 +136,15 @@ pub fn Scheduler.pack(edit self, now: Int) -> Bool {
 
 // Books the packed frames. The caller has to follow each with `note_sent` or `note_missed`.
 pub fn Scheduler.book(edit self, now: Int) -> List<Outgoing> {
+  // Each frame has its own two places on the timeline, and none starts during a restart's pause.
+  spec earlier = (old @timeline.ever_booked).size
+  claim @timeline.ever_booked.size == earlier + 2 * result.size
+  claim every at, outgoing in result {
+    @timeline.ever_booked[earlier + 2 * at] == outgoing.slot.transmission
+      and @timeline.ever_booked[earlier + 2 * at + 1] == outgoing.slot.window
+      and outgoing.slot.transmission.start >= max(now, @quiet_until else now)
+  }
+
   from = max(now, @quiet_until else now)
   var booked = List<Outgoing>()
   for _, edit lane in @lanes {

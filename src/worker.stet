@@ -41,6 +41,9 @@ fn Stopwatch.time_until(self, at: Int) -> Duration {
   @started + Duration.from_ms(at) - Clock.monotonic()
 }
 
+// Returns false if the worker is stopping.
+fn Stopwatch.sleep_until(self, at: Int) -> Bool { tasks.sleep(@time_until(at)) is :woke }
+
 // Returns once the input has ended and every command has its outcome.
 pub fn run(take scheduler: Scheduler, store: Store, link: net.Conn) {
   watch = Stopwatch { started: Clock.monotonic() }
@@ -80,7 +83,15 @@ fn listen(link: net.Conn, watch: Stopwatch) {
 }
 
 fn transmit(link: net.Conn, watch: Stopwatch, outgoing: Outgoing) {
-  if tasks.sleep(watch.time_until(outgoing.slot.transmission.start)) is not :woke { return }
+  // A frame is written at most once, after waiting for its slot, and only if it's still in time.
+  claim modem.write_frame.calls.size <= 1
+  claim before modem.write_frame(_, _, _) {
+    Stopwatch.sleep_until(_, outgoing.slot.transmission.start) returned true
+      and last Stopwatch.now(_) returned time
+      and time <= outgoing.latest_start
+  }
+
+  if not watch.sleep_until(outgoing.slot.transmission.start) { return }
 
   address = outgoing.request.address
   now = watch.now()
@@ -106,13 +117,21 @@ type Planner {
 }
 
 fn Planner.run(edit self, store: Store) {
+  // Nothing is transmitted or printed that a restart wouldn't know about.
+  claim before Scheduler.book(_, _) {
+    after Scheduler.pack(_, _) returned true { Store.save returned _ }
+  }
+
+  claim before Planner.print_reports(planner) {
+    planner.scheduler.reports.is_empty()
+      or (last Store.save(_, saved) returned _ and identical(saved, planner.scheduler))
+  }
+
   while not tasks.is_canceled() {
     // The time is read first, so that no frame is taken as lost while its reply is in the queue.
     now = @watch.now()
     for event in take queue.drain(events) { @handle(event) }
     has_packed = @problem is none and @scheduler.pack(now)
-
-    // Nothing is transmitted or printed that a restart wouldn't know about.
     if has_packed or not @scheduler.reports.is_empty() { store.save(@scheduler) }
     @print_reports()
 
