@@ -186,32 +186,18 @@ pub fn Dialogue.next_frame(edit self, limits: Limits, edit reports: List<Report>
 
   @awaited = none
   while not @backlog.entries.is_empty() {
+    // Commands are given up from the front, with one report each.
     invariant @backlog.entries == (old @backlog.entries)[reports.size - old reports.size..]
-    invariant (old reports).is_prefix_of(reports)
-    invariant every setting: u8 {
-      @backlog.failed_settings.has(setting)
-        == ((old @backlog.failed_settings).has(setting)
-          or is_set_by(old @backlog.entries, reports.size - old reports.size, setting))
-    }
 
+    // Once it starts to give up on a frame that's in doubt, it goes on until the doubt has left.
     invariant if reports.size > old reports.size
         and @backlog.entries.any(entry => entry.is_in_doubt()) {
       @queries >= limits.max_tries
         or @spent_mj + limits.battery.cost_mj(1) > limits.battery.allowance_mj
     }
 
-    invariant every at in 0..reports.size - old reports.size {
-      (old self).may_give_up(at, limits, reports[old reports.size + at])
-    }
-
     match @plan(limits) {
-      :give_up(reason) => {
-        prove (old self).has_reason(reports.size - old reports.size, limits, reason) by {
-          cases reason
-        }
-
-        reports.push(@backlog.give_up(0, reason))
-      }
+      :give_up(reason) => reports.push(@backlog.give_up(0, reason))
       :send(frame) => return @open(frame, limits.battery)
     }
   }

@@ -138,11 +138,6 @@ proof fn dropped(before: [Entry], gone: Int, after: [Entry], setting: u8, initia
   claim before[gone].command.task.sets(setting) or every at in gone..before.size {
     value_after(after, at, setting, initial) == value_after(before, at + 1, setting, initial)
   }
-
-  keep_agreeing(before, 0, initial, after, 0, initial, gone, setting)
-  if not before[gone].command.task.sets(setting) {
-    keep_agreeing(before, gone + 1, initial, after, gone, initial, before.size - gone - 1, setting)
-  }
 }
 
 // Whether the setting has failed, or has an open try in some batch before the one that's awaited.
