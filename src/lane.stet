@@ -90,6 +90,8 @@ pub fn Lane.longest_exchange_ms(self) -> Int {
 
 // Packs the next frame, unless one is still on its way. Returns whether it did.
 pub fn Lane.pack(edit self, now: Int, edit reports: List<Report>) -> Bool {
+  claim result == (@dialogue.number != old @dialogue.number)
+
   // A frame is only packed once the last one is answered or overdue, and it's paid for.
   claim if result {
     (old @stage is :idle or (old @stage is :listening(until) and until <= now))

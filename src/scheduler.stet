@@ -124,6 +124,10 @@ pub fn Scheduler.submit(edit self, instrument: Str, command: Command) {
 // Takes overdue frames as lost, and packs a frame for each instrument that's ready for one.
 // Returns whether it packed any. If so, a snapshot has to be saved before they're booked.
 pub fn Scheduler.pack(edit self, now: Int) -> Bool {
+  claim result == any address, lane in @lanes {
+    lane.dialogue.number != (old @lanes)[address].dialogue.number
+  }
+
   if @quiet_until is some(until) and until <= now { @quiet_until = none }
 
   var has_packed = false

@@ -79,6 +79,22 @@ test "after a restart, an open unsafe action is asked about once the water is qu
   expect query.slot.transmission.start == 2 * (314 + 100) + 200 + 13_333 + 100
 }
 
+test "a second restart during that pause keeps it, even if the open frame has been given up" {
+  var site = demo_site()
+  site.max_tries = 1
+  var first = Scheduler.new(site, 1)
+  first.submit("lander", reading("a"))
+  _ = first.pack(0)
+
+  var second = restarted(first, site)
+  expect not second.pack(0) and second.reports.has(:finished("a", :unknown(:no_reply)))
+
+  var third = restarted(second, site)
+  third.submit("probe", reading("b"))
+  _ = third.pack(0)
+  expect third.book(0)[0].slot.transmission.start == 2 * (314 + 100) + 200 + 13_333 + 100
+}
+
 test "a restart with nothing open needs no pause, and repeats what may not have been printed" {
   var first = new_scheduler()
   first.submit("probe", reading("a"))

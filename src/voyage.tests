@@ -38,6 +38,7 @@ data Arrival { at: Int, frame: List<u8> }
 type Voyage {
   site: Site,
   scheduler: Scheduler,
+  saved: Snapshot = Snapshot {},  // This is saved when the worker would, and a restart has no more.
   sea: Sea,
   witness: Witness,
   rng: random.Rng,
@@ -83,10 +84,11 @@ fn Voyage.give(edit self, address: u8, kind: Kind, is_refused: Bool = false) {
 
   @witness.see_command(address, task)
   @scheduler.submit("{address}", Command { id: "{position}", task })
-  @print_reports()
+  @save_and_print()
 }
 
-fn Voyage.print_reports(edit self) {
+fn Voyage.save_and_print(edit self, has_packed: Bool = false) {
+  if has_packed or not @scheduler.reports.is_empty() { @saved = @scheduler.snapshot() }
   for report in @scheduler.reports {
     if report is :finished(id, outcome) { @witness.see_outcome(id, outcome) }
   }
@@ -97,7 +99,7 @@ fn Voyage.print_reports(edit self) {
 fn Voyage.hear(edit self, frame: [u8]) {
   if wire.decode_reply(frame) is some(reply) { @witness.see_reply(reply) }
   @scheduler.hear(@now - @started, frame)
-  @print_reports()
+  @save_and_print()
 }
 
 // With this chance, has the frame heard later: a moment later, or several retries later.
@@ -161,8 +163,7 @@ fn Voyage.step(edit self) {
     }
   }
 
-  _ = @scheduler.pack(now)
-  @print_reports()
+  @save_and_print(@scheduler.pack(now))
   for outgoing in @scheduler.book(now) {
     if not missed.has(outgoing.request.address) { @witness.see_request(outgoing.request) }
     @planned.extend([outgoing.slot.transmission, outgoing.slot.window])
@@ -193,8 +194,12 @@ fn Voyage.judge_plan(self) {
 fn Voyage.restart(edit self) {
   @judge_plan()
   @witness.see_restart()
-  saved = bytes.try_decode<Snapshot>(bytes.encode(@scheduler.snapshot()))
+  saved = bytes.try_decode<Snapshot>(bytes.encode(@saved))
   @scheduler = Scheduler.new(@site, 0, saved else panic("a snapshot reads back"))
+
+  // It prints the last saved reports again, unchanged, and the witness has seen those.
+  expect @scheduler.reports == @saved.reports
+  @scheduler.note_printed()
   (@started, @waiting, @planned, @slots) = (@now, [], [], Map())
 }
 

@@ -46,6 +46,10 @@ fn Stopwatch.sleep_until(self, at: Int) -> Bool { tasks.sleep(@time_until(at)) i
 
 // Returns once the input has ended and every command has its outcome.
 pub fn run(take scheduler: Scheduler, store: Store, link: net.Conn) {
+  // These are the only ways out, so the claims on `transmit` and `Planner.run` cover it all.
+  claim never uses modem.write_frame except [transmit]
+  claim never uses io.write_stdout except [Planner.print_reports]
+
   watch = Stopwatch { started: Clock.monotonic() }
   var planner = Planner { scheduler, watch }
   with Events = queue.Queue<Event>.new(system.no_limit),
