@@ -92,10 +92,11 @@ pub fn Lane.longest_exchange_ms(self) -> Int {
 pub fn Lane.pack(edit self, now: Int, edit reports: List<Report>) -> Bool {
   claim result == (@dialogue.number != old @dialogue.number)
 
-  // A frame is only packed once the last one is answered or overdue, and it's paid for.
+  // A frame is packed just when the last one is answered or overdue, and there's something to send.
+  spec was_ready = old @stage is :idle or (old @stage is :listening(end) and end <= now)
+  claim result == (was_ready and not @dialogue.is_finished())
   claim if result {
-    (old @stage is :idle or (old @stage is :listening(until) and until <= now))
-      and @stage is :packed(request)
+    @stage is :packed(request)
       and @dialogue.spent_mj
         == old @dialogue.spent_mj + @instrument.battery.cost_mj(request.items.size)
   }
