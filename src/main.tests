@@ -157,6 +157,25 @@ test "a killed worker's successor asks about its unsafe action, and won't take i
   })
 }
 
+test "however often the link breaks during a restart's pause, the action is still asked about" {
+  with_site(() => {
+    var worker = start_worker("{drop}\n")
+    action = next_request() else panic("the action is sent")
+    for _ in 0..10 {
+      close("modem")
+      expect worker.wait_for_exit(1s) == 1
+      worker = start_worker("")
+      expect next_request(1s) is none
+    }
+
+    query = next_request()
+    expect query?.items == [:query(action.number)]
+    answer(query, [:done(5)])
+    wait(1s)
+    expect worker.stdout() == `{"id":"d","status":"done","result":5}` + "\n"
+  })
+}
+
 test "nothing is acknowledged or sent unless it's saved" {
   with_site(() => {
     worker = start_worker("")
