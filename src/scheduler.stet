@@ -128,6 +128,9 @@ pub fn Scheduler.pack(edit self, now: Int) -> Bool {
     lane.dialogue.number != (old @lanes)[address].dialogue.number
   }
 
+  // Nothing can be sent during a restart's pause, so no try or energy is spent in it.
+  claim if old @quiet_until is some(end) and now < end { identical(self, old self) }
+
   if @quiet_until is some(until) and until <= now { @quiet_until = none }
 
   var has_packed = false

@@ -320,6 +320,32 @@ test "the rules hold whatever is lost" (story: Story, loss: Percent, late_ms: La
   expect not voyage.happenings.has(:collision) and voyage.strays == 0
 }
 
+// Returns the energy that the next run would take to have been spent, on all of the instruments.
+fn Voyage.charged_mj(self) -> Int {
+  @saved.instruments.values().sum(saved => saved.dialogue.spent_mj)
+}
+
+type Lifetimes = List<Pause> where it.size <= 20
+
+// Every try and query is charged for, so a run that's charged nothing has used up none.
+test "a run that transmits nothing costs nothing" (
+  story: Story,
+  lifetimes: Lifetimes,
+  loss: Percent,
+  seed: u64,
+) {
+  var voyage = voyage_to(site_at([0, 900, 6000]), loss, seed)
+  for step in story { voyage.take_step(step) }
+  for lifetime in lifetimes {
+    voyage.restart()
+    before_mj = voyage.charged_mj()
+    voyage.take_step(:wait(lifetime))
+    expect voyage.slots.is_empty() == (voyage.charged_mj() == before_mj)
+  }
+
+  voyage.finish_and_judge()
+}
+
 type Range = u32 where it <= 10_000
 type Rate = u32 where 20 <= it <= 100_000
 type Guard = u32 where 1 <= it <= 300
