@@ -26,7 +26,7 @@
 - Each try of an unsafe action gets up to `max_tries` status queries.
 - A retry waits half an exchange's length after its window closes, and that doubles with each silence in a row, up to 16 lengths. A late reply counts until the retry is packed.
 - A frame that would start more than half of `guard_ms` late is logged and waits for another slot, at no cost.
-- After a restart, frames that were open count as lost tries, and if there were any, nothing is sent until their replies must have passed. Travel estimates start again from the site file.
+- After a restart, frames that were open count as lost tries, and if there were any, nothing is packed, sent or given up until their replies must have passed, by the site file as it is now. So another restart during that pause costs no try and no energy. Travel estimates start again from the site file.
 - Spent energy is kept under the instrument's name, so a new name starts from nothing. The worker won't start if an instrument with commands waiting has lost its name or address.
 - A queued command keeps the code, the dependencies and the safety that the site file gave it when it arrived.
 - The worker doesn't reconnect to the modem. It saves and exits, for its supervisor to start it again.

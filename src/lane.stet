@@ -47,6 +47,7 @@ pub type Lane {
 pub fn Lane.new(site: Site, instrument: Instrument, dialogue: Dialogue) -> Lane {
   claim identical(result.instrument, instrument) and identical(result.dialogue, dialogue)
   claim result.modem == site.modem and result.limits.max_tries == site.max_tries
+  claim result.is_idle()
 
   // The first estimate covers every range that the site file allows.
   claim every range_m: u32 {
@@ -76,6 +77,8 @@ pub fn Lane.new(site: Site, instrument: Instrument, dialogue: Dialogue) -> Lane 
 pub fn Lane.add(edit self, command: Command, edit reports: List<Report>) {
   @dialogue.add(command, edit reports)
 }
+
+pub spec fn Lane.is_idle(self) -> Bool { @stage is :idle }
 
 // Returns when the open frame will be taken as lost.
 pub fn Lane.deadline(self) -> Int? {

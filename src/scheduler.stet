@@ -31,6 +31,8 @@ pub type Scheduler {
   claim every method {
     every id in old @used_ids { @used_ids.has(id) }
   }
+  // No frame is on its way during a restart's pause.
+  claim every _, lane in @lanes { @quiet_until is none or lane.is_idle() }
   // No report is dropped or changed before it has been printed.
   claim every method except [note_printed] { (old @reports).is_prefix_of(@reports) }
 
@@ -62,6 +64,8 @@ pub fn Scheduler.new(site: Site, seed: u64, take snapshot: Snapshot = Snapshot {
   // worker isn't taken for one of ours.
   var rng = random.new(seed)
   for name, instrument in site.instruments {
+    invariant every _, lane in scheduler.lanes { lane.is_idle() }
+
     dialogue = saved.swap_remove(name)?.dialogue else Dialogue.new(u32.wrap(rng.next()))
     scheduler.lanes[instrument.address] = Lane.new(site, instrument, dialogue)
   }
@@ -131,7 +135,8 @@ pub fn Scheduler.pack(edit self, now: Int) -> Bool {
   // Nothing can be sent during a restart's pause, so no try or energy is spent in it.
   claim if old @quiet_until is some(end) and now < end { identical(self, old self) }
 
-  if @quiet_until is some(until) and until <= now { @quiet_until = none }
+  if @quiet_until is some(until) and now < until { return false }
+  @quiet_until = none
 
   var has_packed = false
   for _, edit lane in @lanes {
@@ -143,19 +148,20 @@ pub fn Scheduler.pack(edit self, now: Int) -> Bool {
 
 // Books the packed frames. The caller has to follow each with `note_sent` or `note_missed`.
 pub fn Scheduler.book(edit self, now: Int) -> List<Outgoing> {
-  // Each frame has its own two places on the timeline, and none starts during a restart's pause.
+  claim @quiet_until is none or result.is_empty()
+
+  // Each frame has its own two places on the timeline.
   spec earlier = (old @timeline.ever_booked).size
   claim @timeline.ever_booked.size == earlier + 2 * result.size
   claim every at, outgoing in result {
     @timeline.ever_booked[earlier + 2 * at] == outgoing.slot.transmission
       and @timeline.ever_booked[earlier + 2 * at + 1] == outgoing.slot.window
-      and outgoing.slot.transmission.start >= max(now, @quiet_until else now)
+      and outgoing.slot.transmission.start >= now
   }
 
-  from = max(now, @quiet_until else now)
   var booked = List<Outgoing>()
   for _, edit lane in @lanes {
-    if lane.book(edit @timeline, from) is some(outgoing) { booked.push(outgoing) }
+    if lane.book(edit @timeline, now) is some(outgoing) { booked.push(outgoing) }
   }
 
   booked
@@ -174,7 +180,9 @@ pub fn Scheduler.hear(edit self, at: Int, frame: [u8]) {
 pub fn Scheduler.note_printed(edit self) { @reports.clear() }
 
 // Returns when `pack` has to be called again, even if nothing else happens.
-pub fn Scheduler.deadline(self) -> Int? { @lanes.filter_map((_, lane) => lane.deadline()).min() }
+pub fn Scheduler.deadline(self) -> Int? {
+  @quiet_until else @lanes.filter_map((_, lane) => lane.deadline()).min()
+}
 
 // Whether every command's outcome has been printed.
 pub fn Scheduler.is_finished(self) -> Bool {

@@ -66,6 +66,9 @@ fn restarted(scheduler: Scheduler, site: Site = demo_site()) -> Scheduler {
   Scheduler.new(site, 2, scheduler.snapshot())
 }
 
+// Two full frames with their guards, the turnaround, and the longest round trip with its guard.
+const pause_ms = 2 * (314 + 100) + 200 + 13_333 + 100
+
 test "after a restart, an open unsafe action is asked about once the water is quiet" {
   var first = new_scheduler()
   first.submit("lander", release("a"))
@@ -73,13 +76,14 @@ test "after a restart, an open unsafe action is asked about once the water is qu
   number = first.book(0)[0].request.number
 
   var second = restarted(first)
-  _ = second.pack(0)
-  [query] = second.book(0) else panic("there's one instrument to call")
+  expect not second.pack(pause_ms - 1) and second.book(pause_ms - 1).is_empty()
+  expect second.deadline() == pause_ms and second.pack(pause_ms)
+  [query] = second.book(pause_ms) else panic("there's one instrument to call")
   expect query.request.items == [:query(number)]
-  expect query.slot.transmission.start == 2 * (314 + 100) + 200 + 13_333 + 100
+  expect query.slot.transmission.start == pause_ms
 }
 
-test "a second restart during that pause keeps it, even if the open frame has been given up" {
+test "a second restart during that pause keeps it, and only then is the open frame given up" {
   var site = demo_site()
   site.max_tries = 1
   var first = Scheduler.new(site, 1)
@@ -87,12 +91,18 @@ test "a second restart during that pause keeps it, even if the open frame has be
   _ = first.pack(0)
 
   var second = restarted(first, site)
-  expect not second.pack(0) and second.reports.has(:finished("a", :unknown(:no_reply)))
+  expect not second.pack(0) and second.reports == [:queued("a")]
 
   var third = restarted(second, site)
   third.submit("probe", reading("b"))
-  _ = third.pack(0)
-  expect third.book(0)[0].slot.transmission.start == 2 * (314 + 100) + 200 + 13_333 + 100
+  expect not third.pack(pause_ms - 1) and third.pack(pause_ms)
+  expect third.reports.has(:finished("a", :unknown(:no_reply)))
+  expect third.book(pause_ms)[0].slot.transmission.start == pause_ms
+}
+
+test "a saved pause is kept even if no frame is open" {
+  paused = Scheduler.new(demo_site(), 1, Snapshot { may_be_answered: true })
+  expect restarted(paused).deadline() == pause_ms
 }
 
 test "a restart with nothing open needs no pause, and repeats what may not have been printed" {
