@@ -19,7 +19,7 @@ pub fn Entry.is_in_doubt(self) -> Bool {
 }
 
 pub type Backlog {
-  pub readonly entries: List<Entry> = [],
+  pub readonly entries: Deque<Entry> = Deque(),
   // The settings whose latest command failed, so that the instrument may have the wrong value.
   pub readonly failed_settings: Set<u8> = Set(),
 }
@@ -37,6 +37,13 @@ pub type Backlog {
       }
     }
   }
+
+// The entries as a list, which a claim can slice and join.
+pub spec fn Backlog.waiting(self) -> List<Entry> {
+  claim result.size == @entries.size and every at in 0..result.size { result[at] == @entries[at] }
+
+  @entries.items()
+}
 
 // Only settings come before an unsafe action in a frame, and nothing comes after it. No setting
 // comes after an action that depends on it.
@@ -56,7 +63,7 @@ pub spec fn is_batch(entries: [Entry], size: Int) -> Bool {
 }
 
 // Whether each of the first `size` commands has an open try that none of the rest has.
-pub spec fn is_on_its_way(entries: [Entry], size: Int) -> Bool {
+pub spec fn is_on_its_way(entries: Deque<Entry>, size: Int) -> Bool {
   0 <= size <= entries.size and every at in 0..size {
     entries[at].open_tries > if size < entries.size { entries[size].open_tries } else { 0 }
   }
@@ -78,9 +85,9 @@ pub spec fn asks_for(item: Item, task: Task) -> Bool {
 
 // Whether none of the first `size` commands depends on a setting that has failed.
 pub spec fn Backlog.is_clear(self, size: Int) -> Bool {
-  every at in 0..min(size, @entries.size) {
+  every at in 0..min(size, @waiting().size) {
     every setting: u8 {
-      not (@entries[at].command.task.depends_on(setting) and @failed_settings.has(setting))
+      not (@waiting()[at].command.task.depends_on(setting) and @failed_settings.has(setting))
     }
   }
 }
@@ -103,23 +110,23 @@ pub spec fn is_replaceable(entries: [Entry], at: Int, setting: u8) -> Bool {
 // Adds a command at the end, and returns the older setting that it replaces, if any.
 pub fn Backlog.add(edit self, command: Command) -> Command? {
   // Nothing else is dropped, changed or reordered.
-  claim if result is none { @entries == old @entries + [Entry { command }] }
+  claim if result is none { @waiting() == old @waiting() + [Entry { command }] }
   claim if result is some(replaced) {
-    command.task is :set(setting, _) and any at in 0..(old @entries).size {
-      is_replaceable(old @entries, at, setting)
-        and replaced == (old @entries)[at].command
-        and @entries == (old @entries)[..at] + (old @entries)[at + 1..] + [Entry { command }]
+    command.task is :set(setting, _) and any at in 0..(old @waiting()).size {
+      is_replaceable(old @waiting(), at, setting)
+        and replaced == (old @waiting())[at].command
+        and @waiting() == (old @waiting())[..at] + (old @waiting())[at + 1..] + [Entry { command }]
     }
   }
 
   // A command that may have been carried out keeps its position, by which its frame knows it.
-  claim every at, entry in old @entries {
-    if entry.open_tries > 0 { @entries[at] == entry }
+  claim every at, entry in old @waiting() {
+    if entry.open_tries > 0 { @waiting()[at] == entry }
   }
 
   // A setting that's repeated at once always replaces the unsent one.
   claim if command.task is :set(setting, _) {
-    if is_replaceable(old @entries, (old @entries).size - 1, setting) { result is not none }
+    if is_replaceable(old @waiting(), (old @waiting()).size - 1, setting) { result is not none }
   }
 
   var replaced: Command? = none
@@ -127,32 +134,35 @@ pub fn Backlog.add(edit self, command: Command) -> Command? {
     replaced = @entries.remove(at).command
   }
 
-  @entries.push(Entry { command })
+  @entries.push_back(Entry { command })
   replaced
 }
 
-fn find_replaceable(entries: [Entry], setting: u8) -> Size? {
-  claim if result is some(found) { is_replaceable(entries, found, setting) }
+fn find_replaceable(entries: Deque<Entry>, setting: u8) -> Size? {
+  claim if result is some(found) { is_replaceable(entries.items(), found, setting) }
 
-  at = try entries.find_last_where(entry => {
-    entry.command.task.sets(setting) or entry.command.task.depends_on(setting)
-  })
+  for at, entry in reverse entries {
+    if entry.command.task.depends_on(setting) { return none }
+    if entry.command.task.sets(setting) {
+      return if entry.open_tries == 0 { at } else { none }
+    }
+  }
 
-  if entries[at].command.task.sets(setting) and entries[at].open_tries == 0 { at } else { none }
+  none
 }
 
 // Returns how many of the first commands can share the next frame.
 pub fn Backlog.batch_size(self, capacity: Size) -> Size {
-  claim result <= capacity and result <= @entries.size
-  claim is_batch(@entries, result) and @is_clear(result)
-  claim if capacity > 0 and @entries.first() is some(first) {
+  claim result <= capacity and result <= @waiting().size
+  claim is_batch(@waiting(), result) and @is_clear(result)
+  claim if capacity > 0 and @waiting().first() is some(first) {
     (result == 0) == (first.is_in_doubt() or @is_blocked(first.command.task))
   }
 
   for at, entry in @entries {
     if at == capacity or entry.is_in_doubt() or @is_blocked(entry.command.task) { return at }
-    if @entries[..at].any(earlier => not may_follow(earlier.command.task, entry.command.task)) {
-      return at
+    for earlier in 0..at {
+      if not may_follow(@entries[earlier].command.task, entry.command.task) { return at }
     }
   }
 
@@ -180,29 +190,49 @@ pub fn Backlog.is_blocked(self, task: Task) -> Bool {
 // Returns the position of the action that needs a status query. Only settings share a frame with
 // such an action, so it can only be the first one.
 pub fn Backlog.find_doubt(self) -> Size? {
-  claim if result is some(found) { found < @entries.size }
-  claim every at, entry in @entries { entry.is_in_doubt() == (result == at) }
+  claim if result is some(found) { found < @waiting().size }
+  claim every at, entry in @waiting() { entry.is_in_doubt() == (result == at) }
 
-  at = try @entries.find_where(entry => entry.command.task is :run(_))
-  if @entries[at].is_in_doubt() { at } else { none }
+  for at, entry in @entries {
+    if entry.command.task is :run(_) {
+      return if entry.is_in_doubt() { at } else { none }
+    }
+  }
+
+  none
+}
+
+// Whether all that has changed is that each of the first `count` commands has `extra` more tries.
+spec fn has_more_tries(before: Deque<Entry>, after: Deque<Entry>, count: Int, extra: Int) -> Bool {
+  after.size == before.size and every at in 0..after.size {
+    if at >= count {
+      after[at] == before[at]
+    } else {
+      after[at].command == before[at].command
+        and after[at].tries == before[at].tries + extra
+        and after[at].open_tries == before[at].open_tries + extra
+    }
+  }
 }
 
 // Counts a try of the first `size` commands, and returns them as a frame's items.
 pub fn Backlog.send(edit self, size: Size) -> List<Item> {
   require size <= @entries.size
-  proved require is_batch(@entries, size)
-  claim result.size == size and @entries.size == (old @entries).size
+  proved require is_batch(@waiting(), size)
+  claim result.size == size and @waiting().size == (old @waiting()).size
   claim every at in 0..size {
-    @entries[at].command == (old @entries)[at].command
-      and @entries[at].tries == (old @entries)[at].tries + 1
-      and @entries[at].open_tries == (old @entries)[at].open_tries + 1
-      and asks_for(result[at], @entries[at].command.task)
+    @waiting()[at].command == (old @waiting())[at].command
+      and @waiting()[at].tries == (old @waiting())[at].tries + 1
+      and @waiting()[at].open_tries == (old @waiting())[at].open_tries + 1
+      and asks_for(result[at], @waiting()[at].command.task)
   }
 
-  claim @entries[size..] == (old @entries)[size..]
+  claim @waiting()[size..] == (old @waiting())[size..]
 
   var items = List<Item>()
   for at in 0..size {
+    invariant has_more_tries(old @entries, @entries, at, 1)
+
     @entries[at].tries += 1
     @entries[at].open_tries += 1
     items.push(item_for(@entries[at].command.task))
@@ -222,7 +252,7 @@ fn item_for(task: Task) -> Item {
 // Notes the instrument's word that the action that's in doubt didn't run.
 pub fn Backlog.close_try(edit self, at: Size) {
   require at < @entries.size and @entries[at].open_tries > 0
-  proved require @entries[at].is_in_doubt()
+  proved require @waiting()[at].is_in_doubt()
 
   @entries[at].open_tries -= 1
 }
@@ -231,14 +261,17 @@ pub fn Backlog.close_try(edit self, at: Size) {
 // so that frame doesn't count as one of their tries.
 pub fn Backlog.take_back(edit self, count: Size) {
   proved require is_on_its_way(@entries, count)
-  claim @entries.size == (old @entries).size and @entries[count..] == (old @entries)[count..]
+  claim @waiting().size == (old @waiting()).size
+    and @waiting()[count..] == (old @waiting())[count..]
   claim every at in 0..count {
-    @entries[at].command == (old @entries)[at].command
-      and @entries[at].tries == (old @entries)[at].tries - 1
-      and @entries[at].open_tries == (old @entries)[at].open_tries - 1
+    @waiting()[at].command == (old @waiting())[at].command
+      and @waiting()[at].tries == (old @waiting())[at].tries - 1
+      and @waiting()[at].open_tries == (old @waiting())[at].open_tries - 1
   }
 
   for at in 0..count {
+    invariant has_more_tries(old @entries, @entries, at, -1)
+
     @entries[at].tries -= 1
     @entries[at].open_tries -= 1
   }
@@ -247,8 +280,8 @@ pub fn Backlog.take_back(edit self, count: Size) {
 // Removes a command. This returns its report, so that none can leave without one.
 pub fn Backlog.finish(edit self, at: Size, take outcome: Outcome) -> Report {
   require at < @entries.size
-  claim result == :finished((old @entries)[at].command.id, outcome)
-  claim @entries == (old @entries)[..at] + (old @entries)[at + 1..]
+  claim result == :finished((old @waiting())[at].command.id, outcome)
+  claim @waiting() == (old @waiting())[..at] + (old @waiting())[at + 1..]
 
   // Its work doesn't grow with the commands that wait behind this one.
   claim cost.steps() <= 100 * (at + 1)
@@ -256,7 +289,7 @@ pub fn Backlog.finish(edit self, at: Size, take outcome: Outcome) -> Report {
   // A setting has failed unless its latest command was done.
   claim every setting: u8 {
     @failed_settings.has(setting)
-      == if (old @entries)[at].command.task.sets(setting) {
+      == if (old @waiting())[at].command.task.sets(setting) {
         outcome is not :done(_)
       } else {
         (old @failed_settings).has(setting)
@@ -264,6 +297,10 @@ pub fn Backlog.finish(edit self, at: Size, take outcome: Outcome) -> Report {
   }
 
   Command { id, task } = @entries.remove(at).command
+  prove every kept in 0..@entries.size {
+    @entries[kept] == (old @entries)[if kept < at { kept } else { kept + 1 }]
+  }
+
   if task is :set(setting, _) {
     if outcome is :done(_) {
       @failed_settings.swap_remove(setting)
@@ -279,7 +316,7 @@ pub fn Backlog.give_up(edit self, at: Size, reason: Reason) -> Report {
   require at < @entries.size
 
   // Nobody is told that a command didn't run while it may have.
-  claim (result is :finished(_, :not_run(_))) == ((old @entries)[at].open_tries == 0)
+  claim (result is :finished(_, :not_run(_))) == ((old @waiting())[at].open_tries == 0)
 
   @finish(at, if @entries[at].open_tries == 0 { :not_run(reason) } else { :unknown(reason) })
 }

@@ -45,23 +45,23 @@ pub fn Dialogue.add(edit self, command: Command, edit reports: List<Report>) {
 
   // The open frame, and every command that may be in it, are left as they were.
   claim identical(self, Dialogue { ..old self, backlog: @backlog })
-  claim every at, entry in old @backlog.entries {
-    if entry.open_tries > 0 { @backlog.entries[at] == entry }
+  claim every at, entry in old @backlog.waiting() {
+    if entry.open_tries > 0 { @backlog.waiting()[at] == entry }
   }
 
   // The command either lengthens the backlog, or replaces one that then gets a report.
-  claim @backlog.entries.size + reports.size == old (@backlog.entries.size + reports.size) + 2
+  claim @backlog.waiting().size + reports.size == old (@backlog.waiting().size + reports.size) + 2
 
   // It's acknowledged under its own id, and a command that's reported as replaced is the one that
   // left.
   claim (old reports + [:queued(command.id)]).is_prefix_of(reports)
   claim if reports.size == old reports.size + 1 {
-    @backlog.entries == old @backlog.entries + [Entry { command }]
+    @backlog.waiting() == old @backlog.waiting() + [Entry { command }]
   } else {
-    command.task is :set(setting, _) and any at, older in old @backlog.entries {
-      is_replaceable(old @backlog.entries, at, setting)
+    command.task is :set(setting, _) and any at, older in old @backlog.waiting() {
+      is_replaceable(old @backlog.waiting(), at, setting)
         and reports[old reports.size + 1..] == [:finished(older.command.id, :replaced(command.id))]
-        and @backlog.entries == (old @backlog.entries).without(at) + [Entry { command }]
+        and @backlog.waiting() == (old @backlog.waiting()).without(at) + [Entry { command }]
     }
   }
 
@@ -73,7 +73,7 @@ pub fn Dialogue.add(edit self, command: Command, edit reports: List<Report>) {
 
 // Whether this is a true reason to give up on the command at `at`, after those before it.
 spec fn Dialogue.has_reason(self, at: Int, limits: Limits, reason: Reason) -> Bool {
-  entries = @backlog.entries
+  entries = @backlog.waiting()
   entry = entries.get(at) else return false
   task = entry.command.task
   match reason {
@@ -94,7 +94,7 @@ spec fn Dialogue.has_reason(self, at: Int, limits: Limits, reason: Reason) -> Bo
 
 // Whether this is a true report of giving up on that command.
 spec fn Dialogue.may_give_up(self, at: Int, limits: Limits, report: Report) -> Bool {
-  entry = @backlog.entries.get(at) else return false
+  entry = @backlog.waiting().get(at) else return false
   :finished(id, outcome) = report else return false
   :not_run(reason) | :unknown(reason) = outcome else return false
   id == entry.command.id
@@ -113,7 +113,7 @@ pub fn Dialogue.next_frame(edit self, limits: Limits, edit reports: List<Report>
 
   claim if result is some(items) { 1 <= items.size <= limits.capacity }
   claim if result is none {
-    @awaited is none and @spent_mj == old @spent_mj and @backlog.entries.is_empty()
+    @awaited is none and @spent_mj == old @spent_mj and @backlog.waiting().is_empty()
   }
 
   // An action that isn't safe to repeat goes out only if no earlier try of it may have worked, and
@@ -121,16 +121,16 @@ pub fn Dialogue.next_frame(edit self, limits: Limits, edit reports: List<Report>
   claim if result is some(items) {
     every at, item in items {
       if item is :run_once(_, _) {
-        @backlog.entries[at].is_in_doubt()
-          and @backlog.entries[at].open_tries == 1
-          and (old @backlog.entries)[reports.size - old reports.size + at].open_tries == 0
+        @backlog.waiting()[at].is_in_doubt()
+          and @backlog.waiting()[at].open_tries == 1
+          and (old @backlog.waiting())[reports.size - old reports.size + at].open_tries == 0
       }
     }
   }
 
   // While an action is in doubt, all that goes out is a query about the frame that held it.
   claim if result is some(items) {
-    spec left = (old @backlog.entries)[reports.size - old reports.size..]
+    spec left = (old @backlog.waiting())[reports.size - old reports.size..]
     if left.any(entry => entry.is_in_doubt()) {
       items == [:query(old @batch_number)]
         and @batch_number == old @batch_number
@@ -146,26 +146,26 @@ pub fn Dialogue.next_frame(edit self, limits: Limits, edit reports: List<Report>
   // setting that has failed, and a setting that's given up has failed.
   claim if result is some(items) and @awaited is some(:batch(size)) {
     @backlog.is_clear(size)
-      and every at, item in items { asks_for(item, @backlog.entries[at].command.task) }
+      and every at, item in items { asks_for(item, @backlog.waiting()[at].command.task) }
   }
 
   claim every setting: u8 {
     @backlog.failed_settings.has(setting)
       == ((old @backlog.failed_settings).has(setting)
-        or is_set_by(old @backlog.entries, reports.size - old reports.size, setting))
+        or is_set_by(old @backlog.waiting(), reports.size - old reports.size, setting))
   }
 
   // A reply to an earlier frame can't pass for the reply to this one.
   claim @number == if result is none { old @number } else { old @number +% 1 }
 
   // Silence never lifts a doubt.
-  claim every at, entry in @backlog.entries {
-    spec earlier = (old @backlog.entries)[reports.size - old reports.size + at]
+  claim every at, entry in @backlog.waiting() {
+    spec earlier = (old @backlog.waiting())[reports.size - old reports.size + at]
     entry.command == earlier.command and entry.open_tries >= earlier.open_tries
   }
 
   // Each command that leaves the backlog gets a report.
-  claim @backlog.entries.size + reports.size == old (@backlog.entries.size + reports.size)
+  claim @backlog.waiting().size + reports.size == old (@backlog.waiting().size + reports.size)
 
   // That report has its id and a true reason. So a command is retried until there is such a reason.
   claim (old reports).is_prefix_of(reports)
@@ -174,8 +174,8 @@ pub fn Dialogue.next_frame(edit self, limits: Limits, edit reports: List<Report>
   }
 
   // A batch counts as one try of each command in it, and a query as a try of none.
-  claim every at, entry in @backlog.entries {
-    spec earlier = (old @backlog.entries)[reports.size - old reports.size + at]
+  claim every at, entry in @backlog.waiting() {
+    spec earlier = (old @backlog.waiting())[reports.size - old reports.size + at]
     spec tried = if @awaited is some(:batch(size)) and at < size { 1 } else { 0 }
     entry.tries == earlier.tries + tried and entry.open_tries == earlier.open_tries + tried
   }
@@ -187,11 +187,11 @@ pub fn Dialogue.next_frame(edit self, limits: Limits, edit reports: List<Report>
   @awaited = none
   while not @backlog.entries.is_empty() {
     // Commands are given up from the front, with one report each.
-    invariant @backlog.entries == (old @backlog.entries)[reports.size - old reports.size..]
+    invariant @backlog.waiting() == (old @backlog.waiting())[reports.size - old reports.size..]
 
     // Once it starts to give up on a frame that's in doubt, it goes on until the doubt has left.
     invariant if reports.size > old reports.size
-        and @backlog.entries.any(entry => entry.is_in_doubt()) {
+        and @backlog.waiting().any(entry => entry.is_in_doubt()) {
       @queries >= limits.max_tries
         or @spent_mj + limits.battery.cost_mj(1) > limits.battery.allowance_mj
     }
@@ -238,8 +238,8 @@ fn Dialogue.plan(self, limits: Limits) -> Plan {
 
 inline fn Dialogue.open(edit self, frame: Frame, battery: Battery) -> List<Item> {
   proved require match frame {
-    :batch(size) => is_batch(@backlog.entries, size)
-    :query(at) => at < @backlog.entries.size and @backlog.entries[at].is_in_doubt()
+    :batch(size) => is_batch(@backlog.waiting(), size)
+    :query(at) => at < @backlog.waiting().size and @backlog.waiting()[at].is_in_doubt()
   }
 
   @number +%= 1
@@ -294,22 +294,22 @@ pub fn Dialogue.hear(edit self, reply: Reply, edit reports: List<Report>) -> Boo
   }
 
   claim if not result { identical(self, old self) and reports == old reports }
-  claim @backlog.entries.size + reports.size == old (@backlog.entries.size + reports.size)
+  claim @backlog.waiting().size + reports.size == old (@backlog.waiting().size + reports.size)
 
   // A command that stays is as much in doubt as before, unless the instrument says that it didn't
   // run, or that it stopped at a refusal.
   claim if not reply.answers.any(answer => answer is :not_run | :refused(_)) {
-    every entry in @backlog.entries { (old @backlog.entries).has(entry) }
+    every entry in @backlog.waiting() { (old @backlog.waiting()).has(entry) }
   }
 
   // The reply to a batch closes one try of each command in that frame that it has no answer for,
   // since the instrument stopped at a refusal. It leaves the rest alone.
   claim if result and old @awaited is some(:batch(size)) {
     spec answered = reply.answers.size
-    @backlog.entries.size == (old @backlog.entries).size - answered
+    @backlog.waiting().size == (old @backlog.waiting()).size - answered
       and (answered == size or (answered < size and reply.answers.last() is some(:refused(_))))
-      and every at, entry in @backlog.entries {
-        spec earlier = (old @backlog.entries)[answered + at]
+      and every at, entry in @backlog.waiting() {
+        spec earlier = (old @backlog.waiting())[answered + at]
         spec closed = if answered + at < size { 1 } else { 0 }
         entry.command == earlier.command
           and entry.open_tries == earlier.open_tries - closed
@@ -319,8 +319,8 @@ pub fn Dialogue.hear(edit self, reply: Reply, edit reports: List<Report>) -> Boo
 
   // The reply to a query lifts the doubt of the action that was asked about, or ends it.
   claim if result and old @awaited is some(:query(at)) {
-    spec earlier = old @backlog.entries
-    @backlog.entries == match reply.answers[0] {
+    spec earlier = old @backlog.waiting()
+    @backlog.waiting() == match reply.answers[0] {
       :not_run => earlier.with_item_at(at, Entry { ..earlier[at], open_tries: 0 })
       :forgotten => earlier.without(at)
       :done(_) | :refused(_) => earlier[at + 1..]
@@ -329,7 +329,7 @@ pub fn Dialogue.hear(edit self, reply: Reply, edit reports: List<Report>) -> Boo
 
   // A setting has failed if it was refused, and has recovered if it was done.
   claim every setting: u8 {
-    spec earlier = old @backlog.entries
+    spec earlier = old @backlog.waiting()
     spec settled = if reply.answers[..] is [:forgotten] {
       0
     } else {
@@ -348,7 +348,7 @@ pub fn Dialogue.hear(edit self, reply: Reply, edit reports: List<Report>) -> Boo
   // Each command that leaves is reported under its own id, with the answer that was given to it.
   claim (old reports).is_prefix_of(reports)
   claim if result {
-    spec earlier = old @backlog.entries
+    spec earlier = old @backlog.waiting()
     spec added = reports[old reports.size..]
     match old @awaited {
       some(:query(at)) => every place, report in added {
@@ -397,18 +397,18 @@ fn answers_batch(answers: [Answer], size: Size) -> Bool {
 fn settle(edit backlog: Backlog, answers: [Answer], edit reports: List<Report>) {
   proved require every at in 0..answers.size - 1 { answers[at] is :done(_) }
   claim reports.size == old reports.size + answers.size
-  claim answers.size <= (old backlog.entries).size
-  claim backlog.entries == (old backlog.entries)[answers.size..]
+  claim answers.size <= (old backlog.waiting()).size
+  claim backlog.waiting() == (old backlog.waiting())[answers.size..]
   claim (old reports).is_prefix_of(reports)
   claim every at, answer in answers {
-    passes_on(reports[old reports.size + at], (old backlog.entries)[at], answer)
+    passes_on(reports[old reports.size + at], (old backlog.waiting())[at], answer)
   }
 
   claim every setting: u8 {
     backlog.failed_settings.has(setting)
-      == if is_set_by(old backlog.entries, answers.size, setting) {
+      == if is_set_by(old backlog.waiting(), answers.size, setting) {
         answers.last() is some(:refused(_))
-          and (old backlog.entries)[answers.size - 1].command.task.sets(setting)
+          and (old backlog.waiting())[answers.size - 1].command.task.sets(setting)
       } else {
         (old backlog.failed_settings).has(setting)
       }

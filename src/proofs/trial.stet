@@ -37,16 +37,16 @@ pub type Trial {
   }
   // The rest say why. Ids are distinct, and an action that has fired is in doubt until it leaves.
   claim every id in @fired { @given.has(id) }
-  claim every at, entry in @dialogue.backlog.entries {
+  claim every at, entry in @dialogue.backlog.waiting() {
     @given.has(entry.command.id) and every earlier in 0..at {
-      @dialogue.backlog.entries[earlier].command.id != entry.command.id
+      @dialogue.backlog.waiting()[earlier].command.id != entry.command.id
     }
   }
-  claim every at, entry in @dialogue.backlog.entries {
+  claim every at, entry in @dialogue.backlog.waiting() {
     if @fired.has(entry.command.id) { entry.is_in_doubt() and at < @done }
   }
   // The instrument never says that such an action didn't run.
-  claim every at, entry in @dialogue.backlog.entries {
+  claim every at, entry in @dialogue.backlog.waiting() {
     if entry.is_in_doubt() and at < @done {
       (@memory is :forgotten
           or (@memory is :action(number, :done(_)) and number == @dialogue.batch_number))
@@ -61,27 +61,31 @@ pub type Trial {
       }
   }
   // Carrying out the backlog in order would give each action its value.
-  claim @wanted
-    == value_after(@dialogue.backlog.entries, @dialogue.backlog.entries.size, @setting, @settled)
-  claim every at, entry in @dialogue.backlog.entries {
+  claim @wanted == value_after(
+    @dialogue.backlog.waiting(),
+    @dialogue.backlog.waiting().size,
+    @setting,
+    @settled,
+  )
+  claim every at, entry in @dialogue.backlog.waiting() {
     if entry.command.task.depends_on(@setting) {
       @given.get(entry.command.id) is some(value)
-        and value == value_after(@dialogue.backlog.entries, at, @setting, @settled)
+        and value == value_after(@dialogue.backlog.waiting(), at, @setting, @settled)
     }
   }
   // The instrument has the value from the latest batch, if that set one. Otherwise it has the
   // settled value, unless the setting has failed or an earlier batch may have changed it.
   claim every at in 0..@done {
-    at < @dialogue.backlog.entries.size and @dialogue.backlog.entries[at].open_tries > 0
+    at < @dialogue.backlog.waiting().size and @dialogue.backlog.waiting()[at].open_tries > 0
   }
   claim @has_reused_number
-    or if is_set_by(@dialogue.backlog.entries, @done, @setting) {
-      @held == value_after(@dialogue.backlog.entries, @done, @setting, @settled)
+    or if is_set_by(@dialogue.backlog.waiting(), @done, @setting) {
+      @held == value_after(@dialogue.backlog.waiting(), @done, @setting, @settled)
     } else {
       @held == @settled or @dialogue.may_have_changed(@setting)
     }
   // It only tells a query that an action was reached if it was.
-  claim every at, entry in @dialogue.backlog.entries {
+  claim every at, entry in @dialogue.backlog.waiting() {
     if entry.is_in_doubt() and not @has_reused_number {
       if @memory is :action(number, _) and number == @dialogue.batch_number {
         at <= @done <= at + 1
@@ -143,7 +147,7 @@ proof fn dropped(before: [Entry], gone: Int, after: [Entry], setting: u8, initia
 // Whether the setting has failed, or has an open try in some batch before the one that's awaited.
 spec fn Dialogue.may_have_changed(self, setting: u8) -> Bool {
   size = if @awaited is some(:batch(awaited)) { awaited } else { 0 }
-  @backlog.failed_settings.has(setting) or any at, entry in @backlog.entries {
+  @backlog.failed_settings.has(setting) or any at, entry in @backlog.waiting() {
     entry.command.task.sets(setting) and entry.open_tries > if at < size { 1 } else { 0 }
   }
 }
@@ -164,9 +168,9 @@ pub fn Trial.give(edit self, command: Command) {
   @given[command.id] = @wanted
   if command.task is :set(code, value) and code == @setting { @wanted = value }
   var reports = List<Report>()
-  spec before = @dialogue.backlog.entries
+  spec before = @dialogue.backlog.waiting()
   @dialogue.add(command, edit reports)
-  spec after = @dialogue.backlog.entries
+  spec after = @dialogue.backlog.waiting()
 
   // Either the command was only appended, or it took the place of the setting at `gone`.
   proof if after.size > before.size {
@@ -185,7 +189,7 @@ pub fn Trial.reset_instrument(edit self) { @memory = :forgotten }
 // arrive in order, so the instrument can act at once. The limits may change, as at a restart.
 pub fn Trial.send(edit self, limits: Limits, reception: Reception?) {
   var reports = List<Report>()
-  spec before = @dialogue.backlog.entries
+  spec before = @dialogue.backlog.waiting()
   spec initial: i32? = @settled
   frame = @dialogue.next_frame(limits, edit reports)
   @settled = proof_only(value_after(before, reports.size, @setting, initial))
@@ -193,7 +197,7 @@ pub fn Trial.send(edit self, limits: Limits, reception: Reception?) {
     before,
     reports.size,
     initial,
-    @dialogue.backlog.entries,
+    @dialogue.backlog.waiting(),
     0,
     @settled,
     before.size - reports.size,
@@ -226,7 +230,7 @@ pub fn Trial.send(edit self, limits: Limits, reception: Reception?) {
       @memory == :action(@dialogue.number, answers[at - 1]) and every id: Text {
         @fired.has(id)
           == ((old @fired).has(id)
-            or (at <= @done and id == @dialogue.backlog.entries[at - 1].command.id))
+            or (at <= @done and id == @dialogue.backlog.waiting()[at - 1].command.id))
       }
     }
 
@@ -241,8 +245,8 @@ pub fn Trial.send(edit self, limits: Limits, reception: Reception?) {
   for at in 0..@done {
     invariant @has_reused_number or not @has_found_wrong_value
     invariant @held
-      == if is_set_by(@dialogue.backlog.entries, at, @setting) {
-        value_after(@dialogue.backlog.entries, at, @setting, @settled)
+      == if is_set_by(@dialogue.backlog.waiting(), at, @setting) {
+        value_after(@dialogue.backlog.waiting(), at, @setting, @settled)
       } else {
         found
       }
@@ -268,13 +272,13 @@ fn Memory.recall(self, wanted: u32) -> Answer {
 pub fn Trial.hear(edit self, reply: Reply) {
   if reply.number == @dialogue.number and @answers != reply.answers { return }
   var reports = List<Report>()
-  spec before = @dialogue.backlog.entries
+  spec before = @dialogue.backlog.waiting()
   spec initial: i32? = @settled
   spec frame = @dialogue.awaited
   if not @dialogue.hear(reply, edit reports) { return }
 
   @done = 0
-  spec after = @dialogue.backlog.entries
+  spec after = @dialogue.backlog.waiting()
   if reply.answers[..] is [:forgotten] {
     proof if frame is some(:query(at)) { dropped(before, at, after, @setting, initial) }
     return
