@@ -38,6 +38,17 @@ pub fn Dialogue.new(number: u32) -> Dialogue { Dialogue { number } }
 pub fn Dialogue.is_finished(self) -> Bool { @backlog.entries.is_empty() }
 pub fn Dialogue.is_awaiting(self) -> Bool { @awaited is not none }
 
+// Whether these are the items of the open frame, so that its reply is read as an answer to them.
+pub spec fn Dialogue.awaits_answers_to(self, items: [Item]) -> Bool {
+  match @awaited {
+    some(:batch(size)) => items.size == size and every at, item in items {
+      @backlog.waiting().get(at) is some(entry) and asks_for(item, entry.command.task)
+    }
+    some(:query(_)) => items == [:query(@batch_number)]
+    none => false
+  }
+}
+
 pub fn Dialogue.add(edit self, command: Command, edit reports: List<Report>) {
   claim @spent_mj == old @spent_mj
 

@@ -41,7 +41,12 @@ pub type Lane {
   claim if @stage is :packed(request) | :booked(request, _) {
     request.address == @instrument.address
       and request.number == @dialogue.number
-      and @dialogue.is_awaiting()
+      and @dialogue.awaits_answers_to(request.items)
+  }
+  claim if @stage is :booked(_, slot) { slot.transmission.start < slot.window.end }
+  // A frame can't go out again, unpaid for and unchecked, unless it's said to have missed its slot.
+  claim every method except [pack, note_missed] {
+    if @stage is :packed(_) { @stage == old @stage }
   }
 
 pub fn Lane.new(site: Site, instrument: Instrument, dialogue: Dialogue) -> Lane {
@@ -102,6 +107,8 @@ pub fn Lane.pack(edit self, now: Int, edit reports: List<Report>) -> Bool {
     @stage is :packed(request)
       and @dialogue.spent_mj
         == old @dialogue.spent_mj + @instrument.battery.cost_mj(request.items.size)
+  } else {
+    @stage is :idle or @stage == old @stage
   }
 
   if @deadline() is some(until) and until <= now {
@@ -184,6 +191,9 @@ fn Lane.reply_due_ms(self, items: Size) -> Int {
 
 // Notes that the booked frame was handed to the modem.
 pub fn Lane.note_sent(edit self, at: Int) {
+  // It's taken as lost at some time, but not before its window has closed.
+  claim old @stage is :booked(_, booked) and @deadline() is some(end) and end >= booked.window.end
+
   :booked(request, slot) = @stage else panic("only a booked frame is sent")
   longest_ms = @estimate.limit_ms + @modem.air_ms(@modem.frame_bytes)
   @unanswered.retain(sent => sent.due + longest_ms >= at)

@@ -48,7 +48,8 @@ fn Stopwatch.sleep_until(self, at: Int) -> Bool { tasks.sleep(@time_until(at)) i
 pub fn run(take scheduler: Scheduler, store: Store, link: net.Conn) {
   // These are the only ways out, so the claims on `transmit` and `Planner.run` cover it all.
   claim never uses modem.write_frame except [transmit]
-  claim never uses io.write_stdout except [Planner.print_reports]
+  claim never uses net.Net.write except [modem.write_frame]
+  claim never uses Stdout except [Planner.print_reports]
 
   watch = Stopwatch { started: Clock.monotonic() }
   var planner = Planner { scheduler, watch }
@@ -94,6 +95,9 @@ fn transmit(link: net.Conn, watch: Stopwatch, outgoing: Outgoing) {
       and last Stopwatch.now(_) returned time
       and time <= outgoing.latest_start
   }
+
+  // A frame that's said to be missed is sent again, so none of it may have been written.
+  claim before announce(event) { event is not :missed(_) or modem.write_frame never called }
 
   if not watch.sleep_until(outgoing.slot.transmission.start) { return }
 
