@@ -148,7 +148,11 @@ pub fn Lane.book(edit self, edit timeline: Timeline, from: Int) -> Outgoing? {
     outgoing.slot.transmission.end == start + needed.send_ms
       and outgoing.slot.window.start == start + needed.opens_ms
       and outgoing.slot.window.end == start + needed.closes_ms
-      and outgoing.latest_start <= start + @modem.guard_ms
+  }
+
+  // Even the latest start is within the guard once the link has added its half (PROTOCOL.md).
+  claim if result is some(outgoing) {
+    0 <= 2 * (outgoing.latest_start - outgoing.slot.transmission.start) <= @modem.guard_ms
   }
 
   :packed(request) = copy @stage else return none
@@ -164,10 +168,11 @@ fn Lane.shape(self, items: Size) -> Shape {
   spec reply_air_ms = @modem.air_ms(wire.reply_size(items))
 
   // However late within the guard the frame starts, and wherever within the estimate the instrument
-  // is, both the frame and its reply fall in time that's booked for them.
+  // is, both the frame and its reply fall in time that's booked for them. The link's delays may
+  // have made the estimate up to a guard too long.
   claim every late_ms in 0..=Int(@modem.guard_ms) { late_ms + send_air_ms <= result.send_ms }
   claim every late_ms in 0..=Int(@modem.guard_ms) {
-    every trip_ms in @estimate.shortest_ms()..=@estimate.longest_ms() {
+    every trip_ms in @estimate.shortest_ms() - @modem.guard_ms..=@estimate.longest_ms() {
       spec begins = late_ms + send_air_ms + trip_ms + @instrument.turnaround_ms
       (result.opens_ms <= begins or result.opens_ms == result.send_ms)
         and begins + reply_air_ms <= result.closes_ms

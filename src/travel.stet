@@ -33,7 +33,9 @@ pub fn Estimate.observe(edit self, measured_ms: Int) {
 // Learns from a silence. The reply may have missed its window and been drowned out, so the next
 // window is about twice as wide.
 pub fn Estimate.widen(edit self, step_ms: Size) {
-  claim @shortest_ms() <= old @shortest_ms() and @longest_ms() >= old @longest_ms()
+  // So enough silences cover all that the modem can reach.
+  claim @shortest_ms() <= max(old @shortest_ms() - step_ms, 0)
+  claim @longest_ms() >= min(old @longest_ms() + step_ms, old @limit_ms)
 
   @error_ms = min(@error_ms * 2 + step_ms, @limit_ms)
 }
