@@ -84,6 +84,12 @@ pub fn Lane.add(edit self, command: Command, edit reports: List<Report>) {
 }
 
 pub spec fn Lane.is_idle(self) -> Bool { @stage is :idle }
+pub spec fn Lane.is_packed(self) -> Bool { @stage is :packed(_) }
+
+// Whether the last frame is answered or overdue.
+pub spec fn Lane.is_ready(self, now: Int) -> Bool {
+  @stage is :idle or (@stage is :listening(until) and until <= now)
+}
 
 // Returns when the open frame will be taken as lost.
 pub fn Lane.deadline(self) -> Int? {
@@ -100,9 +106,8 @@ pub fn Lane.longest_exchange_ms(self) -> Int {
 pub fn Lane.pack(edit self, now: Int, edit reports: List<Report>) -> Bool {
   claim result == (@dialogue.number != old @dialogue.number)
 
-  // A frame is packed just when the last one is answered or overdue, and there's something to send.
-  spec was_ready = old @stage is :idle or (old @stage is :listening(end) and end <= now)
-  claim result == (was_ready and not @dialogue.is_finished())
+  // A frame is packed just when the lane is ready, and there's something to send.
+  claim result == ((old self).is_ready(now) and not @dialogue.is_finished())
   claim if result {
     @stage is :packed(request)
       and @dialogue.spent_mj
@@ -126,7 +131,7 @@ pub fn Lane.pack(edit self, now: Int, edit reports: List<Report>) -> Bool {
 // Books a slot for the packed frame, if there is one.
 pub fn Lane.book(edit self, edit timeline: Timeline, from: Int) -> Outgoing? {
   // A packed frame is handed out, and not again unless it misses its slot.
-  claim (result is not none) == (old @stage is :packed(_))
+  claim (result is not none) == old @is_packed() and not @is_packed()
   claim if result is some(outgoing) {
     old @stage == :packed(outgoing.request)
       and @stage is :booked(_, _)

@@ -135,11 +135,27 @@ pub fn Scheduler.pack(edit self, now: Int) -> Bool {
   // Nothing can be sent during a restart's pause, so no try or energy is spent in it.
   claim if old @quiet_until is some(end) and now < end { identical(self, old self) }
 
+  // After that, no instrument that's ready for its commands is passed over.
+  claim (@quiet_until is none) == ((old @quiet_until else now) <= now)
+  claim every address, lane in @lanes {
+    if @quiet_until is none and (old @lanes)[address].is_ready(now) {
+      lane.is_packed() or lane.dialogue.is_finished()
+    }
+  }
+
   if @quiet_until is some(until) and now < until { return false }
   @quiet_until = none
 
   var has_packed = false
   for _, edit lane in @lanes {
+    invariant every address, earlier in old @lanes {
+      if _rest.has(address) {
+        identical(@lanes[address], earlier)
+      } else if earlier.is_ready(now) {
+        @lanes[address].is_packed() or @lanes[address].dialogue.is_finished()
+      }
+    }
+
     if lane.pack(now, edit @reports) { has_packed = true }
   }
 
@@ -149,6 +165,7 @@ pub fn Scheduler.pack(edit self, now: Int) -> Bool {
 // Books the packed frames. The caller has to follow each with `note_sent` or `note_missed`.
 pub fn Scheduler.book(edit self, now: Int) -> List<Outgoing> {
   claim @quiet_until is none or result.is_empty()
+  claim every _, lane in @lanes { not lane.is_packed() }
 
   // Each frame has its own two places on the timeline.
   spec earlier = (old @timeline.ever_booked).size
@@ -181,6 +198,11 @@ pub fn Scheduler.note_printed(edit self) { @reports.clear() }
 
 // Returns when `pack` has to be called again, even if nothing else happens.
 pub fn Scheduler.deadline(self) -> Int? {
+  claim if @quiet_until is not none { result == @quiet_until }
+  claim every _, lane in @lanes {
+    if lane.deadline() is some(due) { result is some(soonest) and soonest <= due }
+  }
+
   @quiet_until else @lanes.filter_map((_, lane) => lane.deadline()).min()
 }
 
