@@ -53,6 +53,8 @@ pub data Stranded { instrument: Text }
 
 // Carries on from a snapshot, which is empty for a first run. Frames that were open count as lost.
 pub fn Scheduler.new(site: Site, seed: u64, take snapshot: Snapshot = Snapshot {}) -> Scheduler {
+  claim if succeeds { identical(result.used_ids, snapshot.used_ids) }
+
   Snapshot { instruments, reports, used_ids, may_be_answered } = take snapshot
   var saved = instruments, scheduler = Scheduler { site, lanes: Map(), used_ids }
   for name, earlier in saved {
@@ -83,6 +85,12 @@ pub fn Scheduler.new(site: Site, seed: u64, take snapshot: Snapshot = Snapshot {
 }
 
 pub fn Scheduler.snapshot(self) -> Snapshot {
+  claim identical(result.used_ids, @used_ids) and result.reports == @reports
+
+  // The next run is told to pause if any reply may still be on its way.
+  claim @quiet_until is none or result.may_be_answered
+  claim every _, lane in @lanes { not lane.dialogue.is_awaiting() or result.may_be_answered }
+
   var instruments = @retired
   for name, instrument in @site.instruments {
     address = instrument.address
