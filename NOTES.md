@@ -1,6 +1,11 @@
 # Notes
 
 ## Open questions
+- **Should a rejected line hold back the actions after it?** It's assumed not, since it was never queued. So if a setting has a typo, such as `"value":"600"`, a `drop_weight` after it runs with the old value. The alternative is to count that setting as failed, which only works if the line still names its instrument and setting.
+- **Should a caller be able to ask for an outcome again?** An outcome is forgotten once it's written to standard output. If the reader dies first, or a power cut takes the end of an output file, sending the command again only gets `duplicate`. The alternative is to save each outcome with its id, and repeat it.
+- **Is a new name at the same address a new instrument?** It's assumed so. A mere renaming therefore forgets its spent energy and its failed settings, against rules 2 and 4. The alternative is to keep them by address, which would burden a replacement with them.
+- **Should a frame that was waiting for its slot when the worker stopped count as a try?** It does, since after a crash nobody can tell whether it went out. With `max_tries` at 1, its command can end as `unknown` without having been sent. The alternative is to refund it on an orderly exit.
+- **May an id ever be forgotten?** It's assumed not, so every save grows with the life of the state folder. The alternative is to keep ids for a stated time.
 - **Which modem, and which instrument protocol?** SPEC.md names neither, so PROTOCOL.md defines both. Rule 3 relies on an instrument remembering its latest unsafe action, or admitting that it has forgotten.
 - **Can an instrument hear one request twice, as an echo?** It's assumed not. PROTOCOL.md doesn't ask it to ignore a frame number that it has just seen, so an intact echo would break rules 3 and 4. If that can happen, the firmware has to drop it.
 - **Does an instrument keep its settings through a reset?** It's assumed so. The worker doesn't send them again, so otherwise a reset would break rule 2.
@@ -10,7 +15,7 @@
 
 ## Rules that must always hold
 1. A planned reply window never overlaps another one or a transmission.
-2. A newer setting replaces an unsent older one only if no action between them depends on it, so every action runs with the settings that were given before it.
+2. A newer setting replaces an unsent older one only if no action between them depends on it, so every action runs with the settings that were queued before it.
 3. An action that isn't safe to repeat is never carried out twice. If it goes unanswered, it's only sent again once the instrument has said that it didn't run.
 4. No instrument is made to spend more than its battery allowance.
 5. Every command gets one outcome, and that outcome is true.
@@ -27,7 +32,8 @@
 - A retry waits half an exchange's length after its window closes, and that doubles with each silence in a row, up to 16 lengths. A late reply counts until the retry is packed.
 - A frame that would start more than half of `guard_ms` late is logged and waits for another slot, at no cost.
 - After a restart, frames that were open count as lost tries, and if there were any, nothing is packed, sent or given up until their replies must have passed, by the site file as it is now. So another restart during that pause costs no try and no energy. Travel estimates start again from the site file.
-- Spent energy is kept under the instrument's name, so a new name starts from nothing. The worker won't start if an instrument with commands waiting has lost its name or address.
+- Spent energy and failed settings are kept under the instrument's name, so a new name starts from nothing. The worker won't start if an instrument with commands waiting has lost its name or address.
 - A queued command keeps the code, the dependencies and the safety that the site file gave it when it arrived.
+- A line is checked before its id is, so a command that's sent again after its action has left the site file is `rejected`, even if it ran.
 - The worker doesn't reconnect to the modem. It saves and exits, for its supervisor to start it again.
 - A state folder takes one worker at a time. Nothing stops workers with different folders from sharing a modem, and they mustn't.

@@ -33,9 +33,9 @@ Each line of standard output has an `id` and a `status`. A command is first `que
 | `not_run` | It was given up, and certainly wasn't carried out |
 | `unknown` | It was given up, and may have been carried out |
 
-The last two have a `reason`: `no_reply`, `battery`, `setting_failed` or `instrument_forgot`.
+The last two have a `reason`: `no_reply`, `battery`, `setting_failed` or `instrument_forgot`. A `rejected` setting doesn't hold back later actions, so wait for its `queued` before you send one that needs it.
 
-**Stop it at any time,** even by a power cut. The next run with the same `--state` carries on, and may print the last few lines again. If you're unsure which commands it took, send them all again with the same ids.
+**Stop it at any time,** even by a power cut. The next run with the same `--state` carries on, and may print the last few lines again. If you're unsure which commands it took, send them all again with the same ids. An outcome that was printed and then lost by the reader, or with the end of an output file, may not be printed again.
 
 ## The site file
 [demo/site.json](demo/site.json) is an example. These are its fields, with defaults in parentheses.
@@ -49,21 +49,21 @@ The last two have a `reason`: `no_reply`, `battery`, `setting_failed` or `instru
 | an action | `code`, `safe_to_repeat` (false), and `depends_on`, a list of settings (all of them) |
 
 ## What's proved, and what's only tested
-The rules are those in [NOTES.md](NOTES.md). The proofs don't rule out a panic. Those for rules 2 to 5 are about one instrument's queue and the frames made from it. It's only tested that the code around them passes each command, frame, reply and report to the right place unchanged.
+The rules are those in [NOTES.md](NOTES.md). The proofs don't rule out a panic. Those for rules 2 to 5 are mostly about one instrument's queue and the frames made from it. It's only tested that the code around them passes each command, frame, reply and report to the right place unchanged.
 
 | Rule | Proved | Only tested |
 |-|-|-|
-| 1. No overlaps | A run has one timeline, on which no two transmissions or reply windows overlap. Every frame is booked there, with room for itself and for a reply that's within the travel estimate. The first estimate covers the site file's ranges, and a frame's duration covers its bits. A frame is only written after waiting for its slot, and if the clock then hadn't passed its latest start. | That the wait lasts until the slot, and that each booked frame is sent, once. That replies are timed correctly, and estimates converge. The length of the pause after a restart, and when one is needed. |
-| 2. Settings | A new command drops nothing but an unsent older value of the same setting, and only if no action after that depends on it. *Against the model,* every run of an action finds the settings that were given before it, and a setting is left with its last value unless it has failed. | That a line's names become the right codes, dependencies and safety. |
+| 1. No overlaps | A run has one timeline, on which no two transmissions or reply windows overlap. Every frame is booked there, with room for itself and for a reply that's within the travel estimate, allowing for the link's delay. The first estimate covers the site file's ranges, and a frame's duration covers its bits. A frame is only written after waiting for its slot, and if the clock then hadn't passed its latest start. | That the wait lasts until the slot, and that each booked frame is sent, once. That replies are timed correctly, and estimates converge. That a restart pauses when it needs to, and for long enough. |
+| 2. Settings | A new command drops nothing but an unsent older value of the same setting, and only if no action after that depends on it. *Against the model,* every run of an action finds the settings that were queued before it, and a setting is left with its last value unless it has failed. | That a line's names become the right codes, dependencies and safety. |
 | 3. Unsafe actions | While an unsafe action is in doubt, its instrument is sent nothing but status queries. It's only cleared for a retry if a query is answered "not run", or the reply to its own frame stops at a refusal before it. *Against the model,* none is carried out twice. | That the frames' bytes say what was meant. |
-| 4. Batteries | Each frame is charged for waking its instrument and for every byte of a full reply. None is packed that would take the total past the allowance. | That the total survives a restart. |
-| 5. Outcomes | Each command that leaves an instrument's queue gets one report, with its own id. That has the answer that the reply gave to that command, or the setting that replaced it, or a true reason for giving up. One that's given up is `unknown` if a try of it may have worked, and otherwise `not_run`. A used id is never queued again. | That every command leaves in the end, and that each report is printed as the right JSON. |
-| Saving | Frames that have been packed are saved before they're booked, and reports are saved before they're printed. | That a save holds everything, survives a power cut, and is read back. |
+| 4. Batteries | Each frame is charged for waking its instrument and for every byte of a full reply. None is packed that would take the total past the allowance, and no try or energy is spent during a restart's pause. | That the total survives a restart. |
+| 5. Outcomes | Each command that leaves an instrument's queue gets one report, with its own id. That has the answer that the reply gave to that command, or the setting that replaced it, or a true reason for giving up. One that's given up is `unknown` if it was packed in a frame that may have worked, and otherwise `not_run`. A used id is never queued again. | That every command leaves in the end, and that each report is printed as the right JSON. |
+| Saving | Frames that have been packed are saved before they're booked, and reports are saved before they're printed. A snapshot is made with every used id and unprinted report, and a run starts with its snapshot's ids. | That a save holds the queues and the spent energy, survives a power cut, and is read back. |
 
 **The model** is src/proofs/trial.stet: one instrument that follows PROTOCOL.md, and may refuse any command or forget its latest unsafe action. Any request or reply may be lost, and any reply may be late or repeated. It assumes that requests arrive in order and at most once, and that nothing but the worker changes a setting. Rule 2 also assumes that no frame gets the number of the action that the instrument remembers, which would take 2³² frames, or very bad luck with a new state folder's random first number.
 
 **Checked at run time:** the site file's rules, a snapshot's checksum, and that a snapshot's open frames fit its queues.
 
-**The tests.** src/voyage.tests runs generated stories against the simulated sea, which works out time and energy for itself. They have generated sites, losses, random refusals, late and repeated replies, a modem that hears its own requests, instruments that move or reset, stalls and restarts. They're judged by what the instruments did, and src/witness.tests checks each frame and outcome on the way. src/together.tests runs the whole program with kills, power cuts and failing disks. The scripts in test/ run it in real time, with up to 256 instruments and 100,000 commands. It hasn't met a real modem.
+**The tests.** src/voyage.tests runs generated stories against the simulated sea, which works out time and energy for itself. They have generated sites, losses, random refusals, late and repeated replies, a modem that hears its own requests, instruments that move or reset, stalls and restarts. They're judged by what the instruments did, and src/witness.tests checks each frame and outcome on the way. src/together.tests runs the whole program with kills, power cuts and failing disks. The scripts in test/ run it in real time, with up to 256 instruments and 300,000 commands. It hasn't met a real modem.
 
-Each save rewrites the whole queue and every id used so far. With a million commands waiting, that's 37 MB for each frame, and the worker needs 500 MB of memory.
+Each save rewrites the whole queue and every id used so far. With a million commands waiting, that's 37 MB for each frame, and the worker needs 700 MB of memory.
