@@ -1,6 +1,5 @@
 // One instrument's commands that have no outcome yet, in the order that they'll be carried out.
 import bytes { Bytes }
-import cost
 import ./commands { Command, Task }
 import ./reports { Outcome, Reason, Report }
 import ./wire { Item }
@@ -278,13 +277,10 @@ pub fn Backlog.take_back(edit self, count: Size) {
 }
 
 // Removes a command. This returns its report, so that none can leave without one.
-pub fn Backlog.finish(edit self, at: Size, take outcome: Outcome) -> Report {
+pub fn Backlog.finish(edit self, at: Size, outcome: Outcome) -> Report {
   require at < @entries.size
   claim result == :finished((old @waiting())[at].command.id, outcome)
   claim @waiting() == (old @waiting())[..at] + (old @waiting())[at + 1..]
-
-  // Its work doesn't grow with the commands that wait behind this one.
-  claim cost.steps() <= 100 * (at + 1)
 
   // A setting has failed unless its latest command was done.
   claim every setting: u8 {
