@@ -18,3 +18,7 @@ pub fn reading(id: Str, depends_on: [u8] = []) -> Command {
 pub fn release(id: Str, depends_on: [u8] = []) -> Command {
   Command { id, task: :run(Action { code: 2, argument: 0, safe_to_repeat: false, depends_on }) }
 }
+
+pub fn action_line(id: Str, instrument: Str, action: Str) -> Text {
+  json.object().put("id", id).put("instrument", instrument).put("run", action).finish()
+}

@@ -1,7 +1,11 @@
-import ./samples { demo_site, reading, release }
+import ./samples { action_line, demo_site }
 import ./wire { Reply }
 
 fn new_scheduler() -> Scheduler { Scheduler.new(demo_site(), 1) }
+
+fn Scheduler.give(edit self, id: Str, instrument: Str, action: Str) {
+  @read_line(action_line(id, instrument, action))
+}
 
 // Sends whatever is waiting, and has every instrument answer it.
 fn Scheduler.complete_frames(edit self, now: Int) {
@@ -16,8 +20,8 @@ fn Scheduler.complete_frames(edit self, now: Int) {
 
 test "a far instrument is called before a near one has answered" {
   var scheduler = new_scheduler()
-  scheduler.submit("lander", reading("a"))
-  scheduler.submit("probe", reading("b"))
+  scheduler.give("a", "lander", "voltage")
+  scheduler.give("b", "probe", "sample")
   _ = scheduler.pack(0)
   [near, far] = scheduler.book(0) else panic("both are ready")
   expect far.slot.transmission.end <= near.slot.window.start
@@ -38,9 +42,9 @@ test "blank lines are skipped but counted, and a bad one doesn't stop the rest" 
 
 test "an id is only ever taken once" {
   var scheduler = new_scheduler()
-  scheduler.submit("probe", reading("a"))
-  scheduler.submit("lander", reading("a"))
-  scheduler.submit("lander", release("b"))
+  scheduler.give("a", "probe", "sample")
+  scheduler.give("a", "lander", "voltage")
+  scheduler.give("b", "lander", "drop_weight")
   expect scheduler.reports == [:queued("a"), :duplicate("a"), :queued("b")]
 
   scheduler.complete_frames(0)
@@ -48,14 +52,14 @@ test "an id is only ever taken once" {
   scheduler.note_printed()
   expect scheduler.is_finished()
 
-  scheduler.submit("probe", reading("a"))
-  scheduler.submit("lander", release("b"))
+  scheduler.give("a", "probe", "sample")
+  scheduler.give("b", "lander", "drop_weight")
   expect scheduler.reports == [:duplicate("a"), :duplicate("b")]
 }
 
 test "noise, and replies that nobody asked for, change nothing" (noise: List<u8>, reply: Reply) {
   var scheduler = new_scheduler()
-  scheduler.submit("probe", reading("a"))
+  scheduler.give("a", "probe", "sample")
   _ = scheduler.pack(0)
   scheduler.hear(5, noise)
   scheduler.hear(5, reply.encode())
@@ -71,7 +75,7 @@ const pause_ms = 2 * (314 + 100) + 200 + 13_333 + 100
 
 test "after a restart, an open unsafe action is asked about once the water is quiet" {
   var first = new_scheduler()
-  first.submit("lander", release("a"))
+  first.give("a", "lander", "drop_weight")
   _ = first.pack(0)
   number = first.book(0)[0].request.number
 
@@ -87,14 +91,14 @@ test "a second restart during that pause keeps it, and only then is the open fra
   var site = demo_site()
   site.max_tries = 1
   var first = Scheduler.new(site, 1)
-  first.submit("lander", reading("a"))
+  first.give("a", "lander", "voltage")
   _ = first.pack(0)
 
   var second = restarted(first, site)
   expect not second.pack(0) and second.reports == [:queued("a")]
 
   var third = restarted(second, site)
-  third.submit("probe", reading("b"))
+  third.give("b", "probe", "sample")
   expect not third.pack(pause_ms - 1) and third.pack(pause_ms)
   expect third.reports.has(:finished("a", :unknown(:no_reply)))
   expect third.book(pause_ms)[0].slot.transmission.start == pause_ms
@@ -107,21 +111,21 @@ test "a saved pause is kept even if no frame is open" {
 
 test "a restart with nothing open needs no pause, and repeats what may not have been printed" {
   var first = new_scheduler()
-  first.submit("probe", reading("a"))
+  first.give("a", "probe", "sample")
   first.read_line("?")
   first.complete_frames(0)
 
   var second = restarted(first)
-  second.submit("probe", reading("a"))
+  second.give("a", "probe", "sample")
   expect second.reports == [:queued("a"), :finished("a", :done(1)), :duplicate("a")]
-  second.submit("probe", reading("b"))
+  second.give("b", "probe", "sample")
   _ = second.pack(0)
   expect second.book(0)[0].slot.transmission.start == 0
 }
 
 test "an instrument with commands waiting can't leave the site or change its address" {
   var scheduler = new_scheduler(), site = demo_site()
-  scheduler.submit("lander", release("a"))
+  scheduler.give("a", "lander", "drop_weight")
   if each(true, false) {
     _ = site.instruments.swap_remove("lander")
   } else {
@@ -133,7 +137,7 @@ test "an instrument with commands waiting can't leave the site or change its add
 
 test "an instrument that leaves the site and comes back has still spent its energy" {
   var scheduler = new_scheduler(), without = demo_site()
-  scheduler.submit("lander", reading("a"))
+  scheduler.give("a", "lander", "voltage")
   scheduler.complete_frames(0)
   _ = without.instruments.swap_remove("lander")
   expect restarted(restarted(scheduler, without)).lanes[2].dialogue.spent_mj == 300 + 14 * 90

@@ -2,8 +2,9 @@
 // A witness checks each frame and outcome on the way.
 // A command's value or argument is its position in the story, so each item can be traced to it.
 import bytes
+import json
 import random
-import ./commands { Action, Command, Task }
+import ./commands { Action, Task }
 import ./lane { Outgoing }
 import ./reports { Reason }
 import ./scheduler { Scheduler, Snapshot }
@@ -13,17 +14,33 @@ import ./timeline { Slot, Span }
 import ./wire { Answer }
 import ./witness { Case, Witness }
 
+// Every instrument has settings 0 and 1, and an action for each choice of them to depend on, once
+// as safe to repeat and once as not.
+fn action_code(is_safe: Bool, depends_on: [u8]) -> u8 {
+  u8((if is_safe { 0 } else { 4 }) + Set.of(depends_on).keys().sum(code => 1 << Int(code)))
+}
+
+fn equipped(take instrument: Instrument) -> Instrument {
+  instrument.settings = Map.of_pairs([("setting-0", u8(0)), ("setting-1", 1)])
+  choices: List<List<u8>> = [[], [0], [1], [0, 1]]
+  for safe_to_repeat in [true, false] {
+    for codes in choices {
+      code = action_code(safe_to_repeat, codes)
+      depends_on = codes.map(setting => "setting-{setting}")
+      instrument.actions["action-{code}"] = site.Action { code, safe_to_repeat, depends_on }
+    }
+  }
+
+  instrument
+}
+
 // Instrument "0" has address 0, and so on.
 fn site_at(ranges_m: [u32], allowance_mj: Size = 1_000_000_000) -> Site {
   var instruments = Map<Text, Instrument>()
   for address, range_m in ranges_m {
     battery = Battery { allowance_mj, wake_mj: 100, reply_byte_mj: 1 }
-    instruments["{address}"] = Instrument {
-      address: u8(address),
-      range_m,
-      turnaround_ms: 50,
-      battery,
-    }
+    instruments["{address}"] =
+      equipped(Instrument { address: u8(address), range_m, turnaround_ms: 50, battery })
   }
 
   Site { modem: Modem { bits_per_second: 2400, preamble_ms: 100, frame_bytes: 33 }, instruments }
@@ -74,17 +91,25 @@ fn Voyage.give(edit self, address: u8, kind: Kind, is_refused: Bool = false) {
   value = i32(if is_refused { -1 - position } else { position })
   task: Task = match kind {
     :set(code) => :set(code, value)
-    :read(codes) | :release(codes) => :run(Action {
-      code: 1,
-      argument: value,
-      safe_to_repeat: kind is :read(_),
-      depends_on: codes.map(code => u8(code)),
-    })
+    :read(codes) | :release(codes) => {
+      (safe_to_repeat, depends_on) = (kind is :read(_), codes.map(code => u8(code)))
+      code = action_code(safe_to_repeat, depends_on)
+      :run(Action { code, argument: value, safe_to_repeat, depends_on })
+    }
   }
 
   @witness.see_command(address, task)
-  @scheduler.submit("{address}", Command { id: "{position}", task })
+  @scheduler.read_line(line_for(position, "{address}", task))
   @save_and_print()
+}
+
+fn line_for(id: Int, instrument: Str, task: Task) -> Text {
+  line = json.object().put("id", "{id}").put("instrument", instrument)
+  match task {
+    :set(code, value) => line.put("set", "setting-{code}").put("value", value).finish()
+    :run(action) =>
+      line.put("run", "action-{action.code}").put("argument", action.argument).finish()
+  }
 }
 
 fn Voyage.save_and_print(edit self, has_packed: Bool = false) {
@@ -369,13 +394,8 @@ fn site_for(plan: Plan) -> Site {
   var instruments = Map<Text, Instrument>()
   for at, survey in surveys {
     Survey { range_m, range_error_m, turnaround_ms, battery } = survey
-    instruments["{at}"] = Instrument {
-      address: u8(at),
-      range_m,
-      range_error_m,
-      turnaround_ms,
-      battery,
-    }
+    instruments["{at}"] =
+      equipped(Instrument { address: u8(at), range_m, range_error_m, turnaround_ms, battery })
   }
 
   modem = Modem { bits_per_second, preamble_ms, frame_bytes, guard_ms }
