@@ -22,3 +22,9 @@ pub fn release(id: Str, depends_on: [u8] = []) -> Command {
 pub fn action_line(id: Str, instrument: Str, action: Str) -> Text {
   json.object().put("id", id).put("instrument", instrument).put("run", action).finish()
 }
+
+// `value` is JSON.
+pub fn setting_line(id: Str, instrument: Str, setting: Str, value: Str) -> Text {
+  line = json.object().put("id", id).put("instrument", instrument).put("set", setting)
+  line.raw("value", value).finish()
+}

@@ -3,7 +3,7 @@ import net
 import sim
 import server/scenarios { HostProcess, run_command, start_command, wait, write_file }
 import ./main
-import ./samples { demo_site, site_json }
+import ./samples { action_line, demo_site, setting_line, site_json }
 import ./sea { Sea }
 import ./simulator
 
@@ -65,6 +65,70 @@ test "a slow disk delays frames, but none misses its slot or collides" {
     result = run_command(run_line, input: demo_commands)
     expect result.exit_code == 0 and result.stderr == "" and result.stdout.count(`"done"`) == 5
     expect sea.stdout().lines().size == 5
+  })
+}
+
+fn delay(id: Str, value: Str) -> Text { setting_line(id, "lander", "delay", value) }
+fn drop_weight(id: Str) -> Text { action_line(id, "lander", "drop_weight") }
+fn voltage(id: Str) -> Text { action_line(id, "lander", "voltage") }
+
+// Gives a worker these lines at once, and returns what it printed once it has finished.
+fn run_worker(lines: [Text]) -> Text {
+  result = run_command(run_line, input: lines.join("\n"))
+  expect result.exit_code == 0
+  result.stdout
+}
+
+test "a rejected setting holds back the actions after it, until it's set again" {
+  with_sea("", sea => {
+    printed = outcomes(run_worker([
+      delay("a", "5"),
+      delay("b", `"600"`),
+      drop_weight("c"),
+      voltage("v"),
+      delay("d", "600"),
+      drop_weight("e"),
+    ]))
+
+    expect printed[0].starts_with(`{"id":"b","status":"rejected","line":2,`)
+    expect printed[1..] == [
+      `{"id":"a","status":"done"}`,
+      `{"id":"c","status":"not_run","reason":"setting_failed"}`,
+      `{"id":"v","status":"done","result":1}`,
+      `{"id":"d","status":"done"}`,
+      `{"id":"e","status":"done","result":2}`,
+    ]
+
+    expect sea.stdout() == """
+      address 2: set 1 to 5: done
+      address 2: run 1 with 0: done
+      address 2: set 1 to 600: done
+      address 2: run 2 once with 0: done
+
+      """
+  })
+}
+
+test "a rejected setting spares the actions before it, outlasts the run, and leaves its id free" {
+  with_sea("", _ => {
+    first = run_worker([delay("a", "5"), drop_weight("b"), delay("c", `"600"`)])
+    expect first.contains(`{"id":"b","status":"done","result":1}`) and first.count(`"c"`) == 1
+
+    second = run_worker([drop_weight("d"), delay("c", "600"), drop_weight("e")])
+    expect second.contains(`{"id":"c","status":"queued"}`)
+    expect outcomes(second) == [
+      `{"id":"d","status":"not_run","reason":"setting_failed"}`,
+      `{"id":"c","status":"done"}`,
+      `{"id":"e","status":"done","result":2}`,
+    ]
+  })
+}
+
+test "a misspelled setting holds nothing back" {
+  with_sea("", _ => {
+    printed = outcomes(run_worker([setting_line("a", "lander", "dealy", "600"), drop_weight("b")]))
+    expect printed[0].starts_with(`{"id":"a","status":"rejected","line":1,`)
+    expect printed[1..] == [`{"id":"b","status":"done","result":1}`]
   })
 }
 
