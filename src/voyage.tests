@@ -100,6 +100,39 @@ fn Voyage.give(edit self, address: u8, kind: Kind, is_refused: Bool = false) {
 
   @witness.see_command(address, task)
   @scheduler.read_line(line_for(position, "{address}", task))
+  expect @scheduler.reports.first() == :queued("{position}")
+  @save_and_print()
+}
+
+// The ways to spoil a line. Those that leave it naming its setting have to hold back later actions.
+table Flaw           | names_setting: Bool | good: Str        | bad: Str {
+  quoted_value       | true                | `"value":VALUE`  | `"value":"VALUE"`
+  huge_value         | true                | `"value":VALUE`  | `"value":1e999`
+  no_value           | true                | `,"value":VALUE` | ""
+  two_values         | true                | `"value":`       | `"value":1,"value":`
+  no_id              | true                | `"id":"ID",`     | ""
+  two_ids            | true                | `"id":`          | `"id":"x","id":`
+  numeric_id         | true                | `"ID"`           | "ID"
+  half_a_character   | true                | `"ID"`           | `"\ud800","note":1`
+  unknown_field      | true                | `"value":`       | `"vaule":`
+  also_an_action     | true                | `"value":`       | `"run":"action-0","value":`
+  unknown_setting    | false               | `"set":"`        | `"set":"no-`
+  unknown_instrument | false               | `"instrument":"` | `"instrument":"no-`
+  run_for_set        | false               | `"set":`         | `"run":`
+  cut_short          | false               | `VALUE}`         | "VALUE"
+}
+
+// The line has the id that the next command will get, since it mustn't use that up.
+fn Voyage.give_flawed(edit self, address: u8, code: u8, flaw: Flaw) {
+  position = @witness.cases.size
+  id = if flaw.names_setting { position + 1 } else { position }
+  task: Task = :set(code, i32(position))
+  good = flaw.good.replace("ID", "{id}").replace("VALUE", "{position}")
+  bad = flaw.bad.replace("ID", "{id}").replace("VALUE", "{position}")
+
+  if flaw.names_setting { @witness.see_rejected(address, task) }
+  @scheduler.read_line(line_for(id, "{address}", task).replace(good, bad))
+  expect @scheduler.reports[..] is [:rejected(_, _)]
   @save_and_print()
 }
 
@@ -222,8 +255,8 @@ fn Voyage.restart(edit self) {
   saved = bytes.try_decode<Snapshot>(bytes.encode(@saved))
   @scheduler = Scheduler.new(@site, 0, saved else panic("a snapshot reads back"))
 
-  // It prints the last saved reports again, unchanged, and the witness has seen those.
-  expect @scheduler.reports == @saved.reports
+  // It prints the last saved reports on commands again, unchanged, and the witness has seen those.
+  expect @scheduler.reports == @saved.reports.filter(report => report is not :rejected(_, _))
   @scheduler.note_printed()
   (@started, @waiting, @planned, @slots) = (@now, [], [], Map())
 }
@@ -267,6 +300,11 @@ fn Voyage.replay(self) -> Replay {
 }
 
 fn judge_outcome(case: Case, answers: [Answer]) {
+  if case.is_rejected {
+    expect answers.is_empty()
+    return
+  }
+
   runs = answers.count(answer => answer is :done(_))
   if case.task is :run(action) and not action.safe_to_repeat { expect answers.size <= 1 }
   match case.outcome else panic("every command gets an outcome") {
@@ -318,7 +356,13 @@ type Address = u8 where it <= 2
 type Pause = Int where 0 <= it <= 20_000
 type Lateness = Int where 0 <= it <= 100
 
-type Step = give(Address, Kind) | give_bad(Address, Kind) | wait(Pause) | reset(Address) | restart
+type Step =
+  | give(Address, Kind)
+  | give_bad(Address, Kind)
+  | give_flawed(Address, Code, Flaw)
+  | wait(Pause)
+  | reset(Address)
+  | restart
 
 type Story = List<Step> where it.size <= 60
 
@@ -326,6 +370,7 @@ fn Voyage.take_step(edit self, step: Step) {
   match step {
     :give(address, kind) => @give(address, kind)
     :give_bad(address, kind) => @give(address, kind, is_refused: true)
+    :give_flawed(address, code, flaw) => @give_flawed(address, code, flaw)
     :reset(address) => @sea.reset(address)
     :restart => @restart()
     :wait(ms) => {
@@ -469,6 +514,7 @@ fn random_step(edit rng: random.Rng) -> RoughStep {
     71 => :plain(:restart)
     72 => :move(address, Range(rng.below(10_001)))
     73..=74 => :stall(Pause(rng.below(2000)))
+    75..=77 => :plain(:give_flawed(address, Code(rng.below(2)), Flaw.all[rng.below(Flaw.all.size)]))
     else => :plain(:wait(Pause(rng.below(20_001))))
   }
 }

@@ -6,10 +6,11 @@ import ./reports { Outcome, Reason, Refusal }
 import ./site { Site }
 import ./wire { Answer, Item, Reply, Request }
 
-// What's known about one command.
+// What's known about one command, or about a rejected line that was meant to change a setting.
 pub data Case {
   address: u8,
   task: Task,
+  is_rejected: Bool = false,
   unanswered: Int = 0,  // How many frames held it, and got no reply that counts.
   open: Int = 0,        // How many frames may have made the instrument carry it out.
   answer: Answer? = none,
@@ -50,6 +51,10 @@ pub fn Witness.see_command(edit self, address: u8, task: Task) {
   @cases.push(Case { address, task })
 }
 
+pub fn Witness.see_rejected(edit self, address: u8, task: Task) {
+  @cases.push(Case { address, task, is_rejected: true })
+}
+
 pub fn Witness.see_restart(edit self) {
   for _, edit account in @accounts { account.awaited = none }
 }
@@ -62,6 +67,12 @@ fn Case.item(self) -> Item {
   }
 }
 
+fn Case.is_waiting(self) -> Bool { not @is_rejected and @outcome is none }
+
+fn Case.has_failed(self) -> Bool {
+  @is_rejected or @outcome is some(:refused(_) | :not_run(_) | :unknown(_))
+}
+
 fn Case.is_unsafe(self) -> Bool { @item() is :run_once(_, _) }
 fn Case.is_in_doubt(self) -> Bool { @is_unsafe() and @open > 0 and @outcome is none }
 
@@ -69,7 +80,7 @@ fn Case.is_in_doubt(self) -> Bool { @is_unsafe() and @open > 0 and @outcome is n
 fn Witness.waiting(self, address: u8) -> List<Int> {
   var positions = List<Int>()
   for position, case in @cases {
-    if case.address == address and case.outcome is none { positions.push(position) }
+    if case.address == address and case.is_waiting() { positions.push(position) }
   }
 
   positions
@@ -131,7 +142,7 @@ pub fn Witness.see_reply(edit self, reply: Reply) {
 pub fn Witness.see_outcome(edit self, id: Str, outcome: Outcome) {
   position = id.to_int() else panic("an id is a position")
   case = copy @cases[position]
-  expect case.outcome is none
+  expect case.is_waiting()
 
   // An answer is passed on as it was given, and nothing else is reported in its place.
   match case.answer {
@@ -176,14 +187,13 @@ fn Witness.justifies(self, position: Int, reason: Reason) -> Bool {
     :battery if case.is_unsafe() and not is_query_owed => account.left_mj < 2 * account.price_mj(1)
     :battery => account.left_mj < account.price_mj(1)
     :setting_failed => case.task is :run(action) and action.depends_on.any(setting => {
-      @last_setting(case.address, setting, position)?.outcome
-        is some(:refused(_) | :not_run(_) | :unknown(_))
+      @last_setting(case.address, setting, position) is some(last) and last.has_failed()
     })
     :instrument_forgot => false
   }
 }
 
-// Returns the last command for this setting that was given before `end`.
+// Returns the last line for this setting that was given before `end`.
 pub fn Witness.last_setting(self, address: u8, setting: u8, end: Int) -> Case? {
   @cases[..end].last_where(case => {
     case.address == address and case.task is :set(code, _) and code == setting
