@@ -1,7 +1,6 @@
 # Notes
 
 ## Open questions
-- **Should a rejected line hold back the actions after it?** It's assumed not, since it was never queued. So if a setting has a typo, such as `"value":"600"`, a `drop_weight` after it runs with the old value. The alternative is to count that setting as failed, which only works if the line still names its instrument and setting.
 - **Should a caller be able to ask for an outcome again?** An outcome is forgotten once it's written to standard output. If the reader dies first, or a power cut takes the end of an output file, sending the command again only gets `duplicate`. The alternative is to save each outcome with its id, and repeat it.
 - **Is a new name at the same address a new instrument?** It's assumed so. A mere renaming therefore forgets its spent energy and its failed settings, against rules 2 and 4. The alternative is to keep them by address, which would burden a replacement with them.
 - **Should a frame that was waiting for its slot when the worker stopped count as a try?** It does, since after a crash nobody can tell whether it went out. With `max_tries` at 1, its command can end as `unknown` without having been sent. The alternative is to refund it on an orderly exit.
@@ -15,7 +14,7 @@
 
 ## Rules that must always hold
 1. A planned reply window never overlaps another one or a transmission.
-2. A newer setting replaces an unsent older one only if no action between them depends on it, so every action runs with the settings that were queued before it.
+2. A newer setting replaces an unsent older one only if no action between them depends on it, so every action runs with the settings that were queued before it. It never runs with an outdated value, whether the latest line before it for that setting was queued or rejected, if that line names its instrument and setting.
 3. An action that isn't safe to repeat is never carried out twice. If it goes unanswered, it's only sent again once the instrument has said that it didn't run.
 4. No instrument is made to spend more than its battery allowance.
 5. Every command gets one outcome, and that outcome is true.
@@ -23,6 +22,7 @@
 ## Other rules
 - A setting counts as sent once it's packed, even while its frame waits for a slot. It counts as unsent again if the instrument says that it never got to it.
 - Once a setting is refused or given up, every action that depends on it is given up too, even a later one, until that setting is next done.
+- A rejected line that has `instrument` or `set` more than once counts against every setting that it could mean.
 - An action that fails, or whose outcome is unknown, doesn't hold back the commands after it.
 - A frame is for one instrument, which has one frame open at a time. An unsafe action ends its frame, and shares it only with settings.
 - Every frame is charged in full, even if it's never answered. An unsafe action is only sent if the allowance would also cover one status query.

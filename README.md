@@ -33,7 +33,9 @@ Each line of standard output has an `id` and a `status`. A command is first `que
 | `not_run` | It was given up, and certainly wasn't carried out |
 | `unknown` | It was given up, and may have been carried out |
 
-The last two have a `reason`: `no_reply`, `battery`, `setting_failed` or `instrument_forgot`. A `rejected` setting doesn't hold back later actions, so wait for its `queued` before you send one that needs it.
+The last two have a `reason`: `no_reply`, `battery`, `setting_failed` or `instrument_forgot`.
+
+**A `rejected` setting counts as failed,** at its place in the order and each time that it's sent. Later actions that depend on it are `not_run`, even after a restart, until a later command for that setting is done. That takes a line that's a JSON object, with an `instrument` from the site file and one of that instrument's settings as its `set`. **Any other rejected line holds nothing back,** so after a misspelled name or broken JSON, an action runs with the old value. To be sure, wait for a setting's `queued` before you send an action that needs it. A rejected line doesn't use up its id.
 
 **Stop it at any time,** even by a power cut. The next run with the same `--state` carries on, and may print the last few lines again. If you're unsure which commands it took, send them all again with the same ids. An outcome that was printed and then lost by the reader, or with the end of an output file, may not be printed again.
 

@@ -8,6 +8,8 @@ pub data Entry {
   command: Command,
   tries: Size = 0,  // How many frames it has been in, apart from those that stopped short of it.
   open_tries: Size = 0,  // How many of those may have made the instrument carry it out.
+  // Whether it's an action that came while a setting that it depends on stood rejected.
+  follows_rejection: Bool = false,
 }
 
 // Whether sending this again could do harm.
@@ -21,6 +23,8 @@ pub type Backlog {
   pub readonly entries: Deque<Entry> = Deque(),
   // The settings whose latest command failed, so that the instrument may have the wrong value.
   pub readonly failed_settings: Set<u8> = Set(),
+  // The settings whose latest line was rejected. These only affect the actions that come next.
+  pub readonly rejected_settings: Set<u8> = Set(),
 }
   // An action that isn't safe to repeat never has two tries that might both have worked.
   claim every entry in @entries {
@@ -82,10 +86,10 @@ pub spec fn asks_for(item: Item, task: Task) -> Bool {
   }
 }
 
-// Whether none of the first `size` commands depends on a setting that has failed.
+// Whether none of the first `size` commands depends on a setting that has failed or was rejected.
 pub spec fn Backlog.is_clear(self, size: Int) -> Bool {
   every at in 0..min(size, @waiting().size) {
-    every setting: u8 {
+    not @waiting()[at].follows_rejection and every setting: u8 {
       not (@waiting()[at].command.task.depends_on(setting) and @failed_settings.has(setting))
     }
   }
@@ -106,15 +110,22 @@ pub spec fn is_replaceable(entries: [Entry], at: Int, setting: u8) -> Bool {
     }
 }
 
+// The entry that a command gets if it's added now.
+pub spec fn Backlog.entry_for(self, command: Command) -> Entry {
+  follows_rejection = any setting in @rejected_settings { command.task.depends_on(setting) }
+  Entry { command, follows_rejection }
+}
+
 // Adds a command at the end, and returns the older setting that it replaces, if any.
 pub fn Backlog.add(edit self, command: Command) -> Command? {
   // Nothing else is dropped, changed or reordered.
-  claim if result is none { @waiting() == old @waiting() + [Entry { command }] }
+  spec added = (old self).entry_for(command)
+  claim if result is none { @waiting() == old @waiting() + [added] }
   claim if result is some(replaced) {
     command.task is :set(setting, _) and any at in 0..(old @waiting()).size {
       is_replaceable(old @waiting(), at, setting)
         and replaced == (old @waiting())[at].command
-        and @waiting() == (old @waiting())[..at] + (old @waiting())[at + 1..] + [Entry { command }]
+        and @waiting() == (old @waiting())[..at] + (old @waiting())[at + 1..] + [added]
     }
   }
 
@@ -133,9 +144,14 @@ pub fn Backlog.add(edit self, command: Command) -> Command? {
     replaced = @entries.remove(at).command
   }
 
-  @entries.push_back(Entry { command })
+  // From here on, this command's outcome decides whether its setting has failed.
+  if command.task is :set(setting, _) { @rejected_settings.swap_remove(setting) }
+  follows_rejection = @rejected_settings.any(setting => command.task.depends_on(setting))
+  @entries.push_back(Entry { command, follows_rejection })
   replaced
 }
+
+pub fn Backlog.note_rejected(edit self, setting: u8) { @rejected_settings.add(setting) }
 
 fn find_replaceable(entries: Deque<Entry>, setting: u8) -> Size? {
   claim if result is some(found) { is_replaceable(entries.items(), found, setting) }
@@ -155,11 +171,11 @@ pub fn Backlog.batch_size(self, capacity: Size) -> Size {
   claim result <= capacity and result <= @waiting().size
   claim is_batch(@waiting(), result) and @is_clear(result)
   claim if capacity > 0 and @waiting().first() is some(first) {
-    (result == 0) == (first.is_in_doubt() or @is_blocked(first.command.task))
+    (result == 0) == (first.is_in_doubt() or @is_blocked(first))
   }
 
   for at, entry in @entries {
-    if at == capacity or entry.is_in_doubt() or @is_blocked(entry.command.task) { return at }
+    if at == capacity or entry.is_in_doubt() or @is_blocked(entry) { return at }
     for earlier in 0..at {
       if not may_follow(@entries[earlier].command.task, entry.command.task) { return at }
     }
@@ -182,8 +198,10 @@ fn may_follow(earlier: Task, later: Task) -> Bool {
 }
 
 // Whether this is an action that would run with a setting that didn't take.
-pub fn Backlog.is_blocked(self, task: Task) -> Bool {
-  task is :run(action) and action.depends_on.any(setting => @failed_settings.has(setting))
+pub fn Backlog.is_blocked(self, entry: Entry) -> Bool {
+  entry.follows_rejection
+    or (entry.command.task is :run(action)
+      and action.depends_on.any(setting => @failed_settings.has(setting)))
 }
 
 // Returns the position of the action that needs a status query. Only settings share a frame with

@@ -74,6 +74,32 @@ fn Line.task_for(self, instrument: Instrument) -> Task {
 
 fn Line.invalid(self, problem: Str) -> Invalid { Invalid { id: @id, problem } }
 
+// Returns the settings that a rejected line was meant to change, by address and code. There's one
+// at most, unless the line has `instrument` or `set` more than once.
+pub fn settings_named(site: Site, text: [u8]) -> List<(u8, u8)> {
+  options = json.Options { allow_duplicates: true, keep_deeper_raw: true }
+  line = json.parse_with(text, options) catch _ { return [] }
+  names = texts_at(line, "set")
+  var settings = List<(u8, u8)>()
+  for instrument_name in texts_at(line, "instrument") {
+    instrument = site.instruments.get(instrument_name) else continue
+    for name, code in instrument.settings {
+      if names.has(name) { settings.push((instrument.address, code)) }
+    }
+  }
+
+  settings
+}
+
+fn texts_at(line: json.Doc, field: Str) -> Set<Text> {
+  var texts = Set<Text>()
+  for member in line.root().as_object() else json.no_members {
+    if member.name == field and member.value.as_text() is some(text) { texts.add(text) }
+  }
+
+  texts
+}
+
 data JustId { id: Text }
 
 JustId is Json

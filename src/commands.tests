@@ -37,3 +37,15 @@ test "a command needs an id" {
   expect task_of(`{"instrument":"probe","run":"sample"}`) fails Invalid { id: none, .. }
   expect task_of(`{"id":"","instrument":"probe","run":"sample"}`) fails Invalid { .. }
 }
+
+test "a rejected line names a setting if it's a JSON object, however odd the rest of it is" {
+  value = each(`"5"`, "[".repeat(20_000) + "]".repeat(20_000), "9".repeat(400), `{"a":1,"a":2}`)
+  line = `{"instrument":"probe","s\u0065t":"interval","value":` + value + "}"
+  expect settings_named(demo_site(), line) == [(1, 2)]
+  expect settings_named(demo_site(), each("[{line}]", "{line},", line[1..])) == []
+}
+
+test "a line that repeats its instrument or its setting names each that it could mean" {
+  line = `{"instrument":"probe","set":"gain","set":"delay","set":7,"instrument":"lander"}`
+  expect settings_named(demo_site(), line) == [(1, 1), (2, 1)]
+}

@@ -66,13 +66,14 @@ pub fn Dialogue.add(edit self, command: Command, edit reports: List<Report>) {
   // It's acknowledged under its own id, and a command that's reported as replaced is the one that
   // left.
   claim (old reports + [:queued(command.id)]).is_prefix_of(reports)
+  spec added = (old @backlog).entry_for(command)
   claim if reports.size == old reports.size + 1 {
-    @backlog.waiting() == old @backlog.waiting() + [Entry { command }]
+    @backlog.waiting() == old @backlog.waiting() + [added]
   } else {
     command.task is :set(setting, _) and any at, older in old @backlog.waiting() {
       is_replaceable(old @backlog.waiting(), at, setting)
         and reports[old reports.size + 1..] == [:finished(older.command.id, :replaced(command.id))]
-        and @backlog.waiting() == (old @backlog.waiting()).without(at) + [Entry { command }]
+        and @backlog.waiting() == (old @backlog.waiting()).without(at) + [added]
     }
   }
 
@@ -81,6 +82,8 @@ pub fn Dialogue.add(edit self, command: Command, edit reports: List<Report>) {
     reports.push(:finished(older.id, :replaced(command.id)))
   }
 }
+
+pub fn Dialogue.note_rejected(edit self, setting: u8) { @backlog.note_rejected(setting) }
 
 // Whether this is a true reason to give up on the command at `at`, after those before it.
 spec fn Dialogue.has_reason(self, at: Int, limits: Limits, reason: Reason) -> Bool {
@@ -96,6 +99,7 @@ spec fn Dialogue.has_reason(self, at: Int, limits: Limits, reason: Reason) -> Bo
       query_mj = if task.is_unsafe_to_repeat() and entry.open_tries == 0 { price_mj } else { 0 }
       @spent_mj + price_mj + query_mj > limits.battery.allowance_mj
     }
+    :setting_failed if entry.follows_rejection => true
     :setting_failed => task is :run(action) and any setting in action.depends_on {
       @backlog.failed_settings.has(setting) or is_set_by(entries, at, setting)
     }
@@ -235,7 +239,7 @@ fn Dialogue.plan(self, limits: Limits) -> Plan {
 
   first = @backlog.entries[0]
   if first.tries >= limits.max_tries { return :give_up(:no_reply) }
-  if @backlog.is_blocked(first.command.task) { return :give_up(:setting_failed) }
+  if @backlog.is_blocked(first) { return :give_up(:setting_failed) }
 
   for size in reverse 1..=@backlog.batch_size(limits.capacity) {
     // An unsafe action isn't started unless there would be energy left to ask about it.

@@ -83,6 +83,8 @@ pub fn Lane.add(edit self, command: Command, edit reports: List<Report>) {
   @dialogue.add(command, edit reports)
 }
 
+pub fn Lane.note_rejected(edit self, setting: u8) { @dialogue.note_rejected(setting) }
+
 pub spec fn Lane.is_idle(self) -> Bool { @stage is :idle }
 pub spec fn Lane.is_packed(self) -> Bool { @stage is :packed(_) }
 

@@ -2,7 +2,7 @@
 // when, and is told what to transmit and what to report.
 import bytes { Bytes }
 import random
-import ./commands { Command }
+import ./commands { Command, Invalid }
 import ./dialogue { Dialogue }
 import ./lane { Lane, Outgoing }
 import ./reports { Report }
@@ -110,11 +110,18 @@ pub fn Scheduler.read_line(edit self, line: [u8]) {
   @lines_read += 1
   if line.trim().is_empty() { return }
   (instrument, command) = commands.parse(@site, line) catch invalid {
-    @reports.push(:rejected(@lines_read, invalid))
+    @reject(line, invalid)
     return
   }
 
   @submit(instrument, command)
+}
+
+fn Scheduler.reject(edit self, line: [u8], invalid: Invalid) {
+  @reports.push(:rejected(@lines_read, invalid))
+  for (address, setting) in commands.settings_named(@site, line) {
+    @lanes[address].note_rejected(setting)
+  }
 }
 
 pub fn Scheduler.submit(edit self, instrument: Str, command: Command) {

@@ -169,6 +169,7 @@ pub fn Trial.give(edit self, command: Command) {
   if command.task is :set(code, value) and code == @setting { @wanted = value }
   var reports = List<Report>()
   spec before = @dialogue.backlog.waiting()
+  spec added = @dialogue.backlog.entry_for(command)
   @dialogue.add(command, edit reports)
   spec after = @dialogue.backlog.waiting()
 
@@ -177,7 +178,7 @@ pub fn Trial.give(edit self, command: Command) {
     keep_agreeing(before, 0, @settled, after, 0, @settled, before.size, @setting)
   } else if command.task is :set(code, _)
       and range_list(0, before.size).first_where(
-        at => is_replaceable(before, at, code) and after == before.without(at) + [Entry { command }]
+        at => is_replaceable(before, at, code) and after == before.without(at) + [added]
       ) is some(gone) {
     dropped(before, gone, after, @setting, @settled)
   }
