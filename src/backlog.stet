@@ -19,6 +19,11 @@ pub fn Entry.is_in_doubt(self) -> Bool {
   @command.task.is_unsafe_to_repeat() and @open_tries > 0
 }
 
+// Whether two entries differ in nothing but their tries.
+pub spec fn Entry.is_for_same(self, other: Entry) -> Bool {
+  @command == other.command and @follows_rejection == other.follows_rejection
+}
+
 pub type Backlog {
   pub readonly entries: Deque<Entry> = Deque(),
   // The settings whose latest command failed, so that the instrument may have the wrong value.
@@ -225,7 +230,7 @@ spec fn has_more_tries(before: Deque<Entry>, after: Deque<Entry>, count: Int, ex
     if at >= count {
       after[at] == before[at]
     } else {
-      after[at].command == before[at].command
+      after[at].is_for_same(before[at])
         and after[at].tries == before[at].tries + extra
         and after[at].open_tries == before[at].open_tries + extra
     }
@@ -238,7 +243,7 @@ pub fn Backlog.send(edit self, size: Size) -> List<Item> {
   proved require is_batch(@waiting(), size)
   claim result.size == size and @waiting().size == (old @waiting()).size
   claim every at in 0..size {
-    @waiting()[at].command == (old @waiting())[at].command
+    @waiting()[at].is_for_same((old @waiting())[at])
       and @waiting()[at].tries == (old @waiting())[at].tries + 1
       and @waiting()[at].open_tries == (old @waiting())[at].open_tries + 1
       and asks_for(result[at], @waiting()[at].command.task)
@@ -281,7 +286,7 @@ pub fn Backlog.take_back(edit self, count: Size) {
   claim @waiting().size == (old @waiting()).size
     and @waiting()[count..] == (old @waiting())[count..]
   claim every at in 0..count {
-    @waiting()[at].command == (old @waiting())[at].command
+    @waiting()[at].is_for_same((old @waiting())[at])
       and @waiting()[at].tries == (old @waiting())[at].tries - 1
       and @waiting()[at].open_tries == (old @waiting())[at].open_tries - 1
   }

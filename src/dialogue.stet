@@ -54,6 +54,12 @@ pub fn Dialogue.add(edit self, command: Command, edit reports: List<Report>) {
 
   claim identical(@backlog.failed_settings, old @backlog.failed_settings)
 
+  // A rejected line stands until the next command for its setting.
+  claim every setting: u8 {
+    @backlog.rejected_settings.has(setting)
+      == ((old @backlog.rejected_settings).has(setting) and not command.task.sets(setting))
+  }
+
   // The open frame, and every command that may be in it, are left as they were.
   claim identical(self, Dialogue { ..old self, backlog: @backlog })
   claim every at, entry in old @backlog.waiting() {
@@ -83,7 +89,18 @@ pub fn Dialogue.add(edit self, command: Command, edit reports: List<Report>) {
   }
 }
 
-pub fn Dialogue.note_rejected(edit self, setting: u8) { @backlog.note_rejected(setting) }
+pub fn Dialogue.note_rejected(edit self, setting: u8) {
+  // The commands that are already waiting aren't affected.
+  claim @backlog.waiting() == old @backlog.waiting()
+  claim identical(@backlog.failed_settings, old @backlog.failed_settings)
+  claim identical(self, Dialogue { ..old self, backlog: @backlog })
+  claim every other: u8 {
+    @backlog.rejected_settings.has(other)
+      == (other == setting or (old @backlog.rejected_settings).has(other))
+  }
+
+  @backlog.note_rejected(setting)
+}
 
 // Whether this is a true reason to give up on the command at `at`, after those before it.
 spec fn Dialogue.has_reason(self, at: Int, limits: Limits, reason: Reason) -> Bool {
@@ -170,13 +187,15 @@ pub fn Dialogue.next_frame(edit self, limits: Limits, edit reports: List<Report>
         or is_set_by(old @backlog.waiting(), reports.size - old reports.size, setting))
   }
 
+  claim identical(@backlog.rejected_settings, old @backlog.rejected_settings)
+
   // A reply to an earlier frame can't pass for the reply to this one.
   claim @number == if result is none { old @number } else { old @number +% 1 }
 
   // Silence never lifts a doubt.
   claim every at, entry in @backlog.waiting() {
     spec earlier = (old @backlog.waiting())[reports.size - old reports.size + at]
-    entry.command == earlier.command and entry.open_tries >= earlier.open_tries
+    entry.is_for_same(earlier) and entry.open_tries >= earlier.open_tries
   }
 
   // Each command that leaves the backlog gets a report.
@@ -300,6 +319,7 @@ spec fn passes_on(report: Report, entry: Entry, answer: Answer) -> Bool {
 // Returns false, and changes nothing, unless the reply answers the open frame.
 pub fn Dialogue.hear(edit self, reply: Reply, edit reports: List<Report>) -> Bool {
   claim @spent_mj == old @spent_mj
+  claim identical(@backlog.rejected_settings, old @backlog.rejected_settings)
   claim result
     == (reply.number == old @number
       and old @awaited is some(frame)
@@ -326,7 +346,7 @@ pub fn Dialogue.hear(edit self, reply: Reply, edit reports: List<Report>) -> Boo
       and every at, entry in @backlog.waiting() {
         spec earlier = (old @backlog.waiting())[answered + at]
         spec closed = if answered + at < size { 1 } else { 0 }
-        entry.command == earlier.command
+        entry.is_for_same(earlier)
           and entry.open_tries == earlier.open_tries - closed
           and entry.tries == earlier.tries - closed
       }

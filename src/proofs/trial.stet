@@ -23,6 +23,9 @@ pub type Trial {
   settled: ProofOnly<i32?>,        // The last that has left the backlog without being replaced.
   given: Map<Text, i32?> = Map(),  // The value that was wanted when each id was given.
   has_found_wrong_value: Bool = false,
+  is_rejected: Bool = false,  // Whether the latest line for the setting was rejected.
+  given_while_rejected: Set<Text> = Set(),
+  has_ignored_rejection: Bool = false,
   // A query can mistake an old action for a new one if frame numbers have gone all the way round.
   has_reused_number: Bool = false,
 }
@@ -31,6 +34,8 @@ pub type Trial {
   // Each run of an action that depends on the setting finds the last value given before that
   // action.
   claim @has_reused_number or not @has_found_wrong_value
+  // No such action runs if the latest line before it for the setting was rejected.
+  claim not @has_ignored_rejection
   // Once the backlog is empty, the setting has the value that was given last, unless it has failed.
   claim if @dialogue.is_finished() and not @dialogue.backlog.failed_settings.has(@setting) {
     @has_reused_number or @held == @wanted
@@ -59,6 +64,14 @@ pub type Trial {
         answers.size == min(@done + 1, size)
           and (answers.last() is some(:refused(_))) == (@done < size)
       }
+  }
+  // The backlog knows which actions came after a rejected line.
+  claim @is_rejected == @dialogue.backlog.rejected_settings.has(@setting)
+  claim every id in @given_while_rejected { @given.has(id) }
+  claim every entry in @dialogue.backlog.waiting() {
+    if entry.command.task.depends_on(@setting) and @given_while_rejected.has(entry.command.id) {
+      entry.follows_rejection
+    }
   }
   // Carrying out the backlog in order would give each action its value.
   claim @wanted == value_after(
@@ -166,7 +179,11 @@ pub fn Trial.new(number: u32, setting: u8, value: i32?) -> Trial {
 pub fn Trial.give(edit self, command: Command) {
   if @given.has(command.id) { return }
   @given[command.id] = @wanted
-  if command.task is :set(code, value) and code == @setting { @wanted = value }
+  if @is_rejected { @given_while_rejected.add(command.id) }
+  if command.task is :set(code, value) and code == @setting {
+    (@wanted, @is_rejected) = (value, false)
+  }
+
   var reports = List<Report>()
   spec before = @dialogue.backlog.waiting()
   spec added = @dialogue.backlog.entry_for(command)
@@ -182,6 +199,11 @@ pub fn Trial.give(edit self, command: Command) {
       ) is some(gone) {
     dropped(before, gone, after, @setting, @settled)
   }
+}
+
+pub fn Trial.reject(edit self, setting: u8) {
+  if setting == @setting { @is_rejected = true }
+  @dialogue.note_rejected(setting)
 }
 
 pub fn Trial.reset_instrument(edit self) { @memory = :forgotten }
@@ -245,6 +267,7 @@ pub fn Trial.send(edit self, limits: Limits, reception: Reception?) {
   spec found = @held
   for at in 0..@done {
     invariant @has_reused_number or not @has_found_wrong_value
+    invariant not @has_ignored_rejection
     invariant @held
       == if is_set_by(@dialogue.backlog.waiting(), at, @setting) {
         value_after(@dialogue.backlog.waiting(), at, @setting, @settled)
@@ -255,6 +278,7 @@ pub fn Trial.send(edit self, limits: Limits, reception: Reception?) {
     if items[at] is :set(code, value) and code == @setting { @held = value }
     Command { id, task } = @dialogue.backlog.entries[at].command
     if task.depends_on(@setting) and @held != @given[id] { @has_found_wrong_value = true }
+    if task.depends_on(@setting) and @given_while_rejected.has(id) { @has_ignored_rejection = true }
   }
 
   @answers = answers
