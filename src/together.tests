@@ -132,6 +132,23 @@ test "a misspelled setting holds nothing back" {
   })
 }
 
+test "a duplicate repeats its outcome, and another command under its id is rejected" {
+  with_sea("", sea => {
+    expect outcomes(run_worker([drop_weight("a"), drop_weight("a")]))
+      == [`{"id":"a","status":"duplicate"}`, `{"id":"a","status":"done","result":1}`]
+
+    again = `{"id":"a","instrument":"lander","run":"drop_weight","argument":0}`
+    expect run_worker([again, delay("a", "600"), drop_weight("b")]).lines() == [
+      `{"id":"a","status":"duplicate","outcome":{"status":"done","result":1}}`,
+      `{"id":"a","status":"rejected","line":2,"problem":"its id was used for a different command"}`,
+      `{"id":"b","status":"queued"}`,
+      `{"id":"b","status":"not_run","reason":"setting_failed"}`,
+    ]
+
+    expect sea.stdout() == "address 2: run 2 once with 0: done\n"
+  })
+}
+
 const remote_run_line = "run --site site.json --modem seabed:7000 --state state"
 const drop = `{"id":"drop","instrument":"lander","run":"drop_weight"}`
 
