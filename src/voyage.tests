@@ -6,7 +6,7 @@ import json
 import random
 import ./commands { Action, Task }
 import ./lane { Outgoing }
-import ./reports { Reason }
+import ./reports { Reason, Report }
 import ./scheduler { Scheduler, Snapshot }
 import ./sea { Happening, Percent, Sea }
 import ./site { Battery, Instrument, Modem, Site }
@@ -15,19 +15,19 @@ import ./wire { Answer }
 import ./witness { Case, Witness }
 
 // Every instrument has settings 0 and 1, and an action for each choice of them to depend on, once
-// as safe to repeat and once as not.
+// as safe to repeat and once as not. Both kinds are named after their codes, so some share a name.
 fn action_code(is_safe: Bool, depends_on: [u8]) -> u8 {
   u8((if is_safe { 0 } else { 4 }) + Set.of(depends_on).keys().sum(code => 1 << Int(code)))
 }
 
 fn equipped(take instrument: Instrument) -> Instrument {
-  instrument.settings = Map.of_pairs([("setting-0", u8(0)), ("setting-1", 1)])
+  instrument.settings = Map.of_pairs([("code-0", u8(0)), ("code-1", 1)])
   choices: List<List<u8>> = [[], [0], [1], [0, 1]]
   for safe_to_repeat in [true, false] {
     for codes in choices {
       code = action_code(safe_to_repeat, codes)
-      depends_on = codes.map(setting => "setting-{setting}")
-      instrument.actions["action-{code}"] = site.Action { code, safe_to_repeat, depends_on }
+      depends_on = codes.map(setting => "code-{setting}")
+      instrument.actions["code-{code}"] = site.Action { code, safe_to_repeat, depends_on }
     }
   }
 
@@ -115,7 +115,7 @@ table Flaw           | names_setting: Bool | good: Str        | bad: Str {
   numeric_id         | true                | `"ID"`           | "ID"
   half_a_character   | true                | `"ID"`           | `"\ud800","note":1`
   unknown_field      | true                | `"value":`       | `"vaule":`
-  also_an_action     | true                | `"value":`       | `"run":"action-0","value":`
+  also_an_action     | true                | `"value":`       | `"run":"code-0","value":`
   unknown_setting    | false               | `"set":"`        | `"set":"no-`
   unknown_instrument | false               | `"instrument":"` | `"instrument":"no-`
   run_for_set        | false               | `"set":`         | `"run":`
@@ -136,12 +136,58 @@ fn Voyage.give_flawed(edit self, address: u8, code: u8, flaw: Flaw) {
   @save_and_print()
 }
 
+// Returns the position of a command that has been queued, if any has.
+fn Voyage.pick(self, choice: u8) -> Int? {
+  var queued = List<Int>()
+  for position, case in @witness.cases {
+    if not case.is_rejected { queued.push(position) }
+  }
+
+  if queued.is_empty() { none } else { queued[choice % queued.size] }
+}
+
+// The answer holds the outcome that was printed for this very command, if one has been.
+fn Voyage.send_again(edit self, position: Int) {
+  case = copy @witness.cases[position]
+  id_field = `"id":"` + "{position}" + `",`
+  printed = case.outcome.map(outcome => Report.finished("{position}", outcome).line())
+  outcome = printed.map(line => `,"outcome":` + line.trim().replace(id_field, "")) else ""
+
+  @scheduler.read_line(line_for(position, "{case.address}", case.task))
+  expect @scheduler.reports.map(report => report.line())
+    == ["\{{id_field}\"status\":\"duplicate\"{outcome}}\n"]
+  @save_and_print()
+}
+
+type Difference = instrument | kind | name | number
+
+// Sends a line that has a command's id, and differs from it in just one way.
+fn Voyage.reuse_id(edit self, position: Int, difference: Difference) {
+  case = copy @witness.cases[position]
+  address = if difference is :instrument { (case.address + 1) % 3 } else { case.address }
+  fresh = i32(@witness.cases.size)
+  task: Task = match (difference, case.task) {
+    (:instrument, same) => same
+    (:kind, :set(code, argument)) =>
+      :run(Action { code, argument, safe_to_repeat: true, depends_on: [] })
+    (:kind, :run(action)) => :set(action.code % 2, action.argument)
+    (:name, :set(code, value)) => :set(code ^ 1, value)
+    (:name, :run(action)) => :run(Action { ..action, code: action.code ^ 1 })
+    (:number, :set(code, _)) => :set(code, fresh)
+    (:number, :run(action)) => :run(Action { ..action, argument: fresh })
+  }
+
+  if task is :set(_, _) { @witness.see_rejected(address, task) }
+  @scheduler.read_line(line_for(position, "{address}", task))
+  expect @scheduler.reports[..] is [:rejected(_, invalid)] and invalid.id == "{position}"
+  @save_and_print()
+}
+
 fn line_for(id: Int, instrument: Str, task: Task) -> Text {
   line = json.object().put("id", "{id}").put("instrument", instrument)
   match task {
-    :set(code, value) => line.put("set", "setting-{code}").put("value", value).finish()
-    :run(action) =>
-      line.put("run", "action-{action.code}").put("argument", action.argument).finish()
+    :set(code, value) => line.put("set", "code-{code}").put("value", value).finish()
+    :run(action) => line.put("run", "code-{action.code}").put("argument", action.argument).finish()
   }
 }
 
@@ -256,7 +302,8 @@ fn Voyage.restart(edit self) {
   @scheduler = Scheduler.new(@site, 0, saved else panic("a snapshot reads back"))
 
   // It prints the last saved reports on commands again, unchanged, and the witness has seen those.
-  expect @scheduler.reports == @saved.reports.filter(report => report is not :rejected(_, _))
+  expect @scheduler.reports
+    == @saved.reports.filter(report => report is :queued(_) | :finished(_, _))
   @scheduler.note_printed()
   (@started, @waiting, @planned, @slots) = (@now, [], [], Map())
 }
@@ -360,6 +407,8 @@ type Step =
   | give(Address, Kind)
   | give_bad(Address, Kind)
   | give_flawed(Address, Code, Flaw)
+  | send_again(choice: u8)
+  | reuse_id(choice: u8, Difference)
   | wait(Pause)
   | reset(Address)
   | restart
@@ -371,6 +420,8 @@ fn Voyage.take_step(edit self, step: Step) {
     :give(address, kind) => @give(address, kind)
     :give_bad(address, kind) => @give(address, kind, is_refused: true)
     :give_flawed(address, code, flaw) => @give_flawed(address, code, flaw)
+    :send_again(choice) => if @pick(choice) is some(position) { @send_again(position) }
+    :reuse_id(choice, how) => if @pick(choice) is some(position) { @reuse_id(position, how) }
     :reset(address) => @sea.reset(address)
     :restart => @restart()
     :wait(ms) => {
@@ -515,6 +566,8 @@ fn random_step(edit rng: random.Rng) -> RoughStep {
     72 => :move(address, Range(rng.below(10_001)))
     73..=74 => :stall(Pause(rng.below(2000)))
     75..=77 => :plain(:give_flawed(address, Code(rng.below(2)), Flaw.all[rng.below(Flaw.all.size)]))
+    78..=80 => :plain(:send_again(u8(rng.below(256))))
+    81 => :plain(:reuse_id(u8(rng.below(256)), Difference.all[rng.below(4)]))
     else => :plain(:wait(Pause(rng.below(20_001))))
   }
 }
