@@ -1,7 +1,6 @@
 # Notes
 
 ## Open questions
-- **Should a caller be able to ask for an outcome again?** An outcome is forgotten once it's written to standard output. If the reader dies first, or a power cut takes the end of an output file, sending the command again only gets `duplicate`. The alternative is to save each outcome with its id, and repeat it.
 - **Is a new name at the same address a new instrument?** It's assumed so. A mere renaming therefore forgets its spent energy and its failed settings, against rules 2 and 4. The alternative is to keep them by address, which would burden a replacement with them.
 - **Should a frame that was waiting for its slot when the worker stopped count as a try?** It does, since after a crash nobody can tell whether it went out. With `max_tries` at 1, its command can end as `unknown` without having been sent. The alternative is to refund it on an orderly exit.
 - **May an id ever be forgotten?** It's assumed not, so every save grows with the life of the state folder. The alternative is to keep ids for a stated time.
@@ -18,6 +17,7 @@
 3. An action that isn't safe to repeat is never carried out twice. If it goes unanswered, it's only sent again once the instrument has said that it didn't run.
 4. No instrument is made to spend more than its battery allowance.
 5. Every command gets one outcome, and that outcome is true.
+6. A command that's sent again is never carried out again, and any outcome that it repeats is that command's own.
 
 ## Other rules
 - A setting counts as sent once it's packed, even while its frame waits for a slot. It counts as unsent again if the instrument says that it never got to it.
@@ -34,6 +34,7 @@
 - After a restart, frames that were open count as lost tries, and if there were any, nothing is packed, sent or given up until their replies must have passed, by the site file as it is now. So another restart during that pause costs no try and no energy. Travel estimates start again from the site file.
 - Spent energy and failed settings are kept under the instrument's name, so a new name starts from nothing. The worker won't start if an instrument with commands waiting has lost its name or address.
 - A queued command keeps the code, the dependencies and the safety that the site file gave it when it arrived.
+- Whether two lines are the same command goes by the name of the setting or action, and not by its code.
 - A line is checked before its id is, so a command that's sent again after its action has left the site file is `rejected`, even if it ran.
 - The worker doesn't reconnect to the modem. It saves and exits, for its supervisor to start it again.
 - A state folder takes one worker at a time. Nothing stops workers with different folders from sharing a modem, and they mustn't.

@@ -26,7 +26,7 @@ Each line of standard output has an `id` and a `status`. A command is first `que
 |-|-|
 | `queued` | It's saved, and will get an outcome |
 | `rejected` | It wasn't queued, because input line `line` has this `problem`. There's an `id` only if the line had one |
-| `duplicate` | It wasn't queued, because its id has been used before |
+| `duplicate` | It wasn't queued, because the same command came before with this id. Once that has an outcome, `outcome` repeats its report, without the id |
 | `done` | It was carried out. An action has a `result` |
 | `refused` | The instrument refused it with this `error`. If `may_have_run` is true, an earlier try went unanswered |
 | `replaced` | It was dropped for the newer setting `by` |
@@ -37,7 +37,11 @@ The last two have a `reason`: `no_reply`, `battery`, `setting_failed` or `instru
 
 **A `rejected` setting counts as failed,** at its place in the order and each time that it's sent. Later actions that depend on it are `not_run`, even after a restart, until a later command for that setting is done. That takes a line that's a JSON object, with an `instrument` from the site file and one of that instrument's settings as its `set`. **Any other rejected line holds nothing back,** so after a misspelled name or broken JSON, an action runs with the old value. To be sure, wait for a setting's `queued` before you send an action that needs it. A rejected line doesn't use up its id.
 
-**Stop it at any time,** even by a power cut. The next run with the same `--state` carries on, and may print the last few lines again. If you're unsure which commands it took, send them all again with the same ids. An outcome that was printed and then lost by the reader, or with the end of an output file, may not be printed again.
+**Stop it at any time,** even by a power cut. The next run with the same `--state` carries on, and may print the last few lines again. If you're unsure which commands it took, send them all again with the same ids. That also recovers an outcome that the reader has lost:
+
+    {"id":"drop","status":"duplicate","outcome":{"status":"done","result":2}}
+
+The same command means the same instrument, setting or action, and value or argument, where a missing argument is 0. A different command under a used id is `rejected`. An id that was saved by a version that kept no outcomes gets a bare `duplicate`, whatever command it comes with.
 
 ## The site file
 [demo/site.json](demo/site.json) is an example. These are its fields, with defaults in parentheses.
@@ -68,4 +72,4 @@ The rules are those in [NOTES.md](NOTES.md). The proofs don't rule out a panic. 
 
 **The tests.** src/voyage.tests runs generated stories against the simulated sea, which works out time and energy for itself. They have generated sites, losses, random refusals, late and repeated replies, a modem that hears its own requests, instruments that move or reset, stalls and restarts. They're judged by what the instruments did, and src/witness.tests checks each frame and outcome on the way. src/together.tests runs the whole program with kills, power cuts and failing disks. The scripts in test/ run it in real time, with up to 256 instruments and 300,000 commands. It hasn't met a real modem.
 
-Each save rewrites the whole queue and every id used so far. With a million commands waiting, that's 37 MB for each frame, and the worker needs 700 MB of memory.
+Each save rewrites the whole queue and every id used so far, with its command and outcome. With a million commands waiting, that's 69 MB for each frame, and the worker needs 920 MB of memory. Once they've finished, it's 42 MB.

@@ -6,6 +6,11 @@ pub data Action { code: u8, argument: i32, safe_to_repeat: Bool, depends_on: Lis
 pub type Task = set(code: u8, value: i32) | run(Action)
 pub data Command { id: Text, task: Task }
 
+// What a line asks for, in its own words. Two lines are the same command if these are equal,
+// whatever the site file said about those names each time.
+pub data Order { instrument: Text, subject: Subject, number: i32 }
+pub type Subject = setting(Text) | action(Text)
+
 // Claims use these three as well as code does, so each has a claim that pins its meaning.
 pub fn Task.sets(self, setting: u8) -> Bool {
   claim result == match self {
@@ -42,33 +47,43 @@ Line is Json
 
 pub data Invalid { id: Text?, problem: Text }
 
-// Returns the name of the instrument, and the command with its names looked up.
-pub fn parse(site: Site, text: [u8]) -> (Text, Command) {
+// Returns what the line asks for, and the command with its names looked up.
+pub fn parse(site: Site, text: [u8]) -> (Order, Command) {
   line = json.decode_strict<Line>(text) catch e {
     fail Invalid { id: find_id(text), problem: "{e}" }
   }
 
   instrument = site.instruments.get(line.instrument) else fail line.invalid("no such instrument")
-  (line.instrument, Command { id: line.id, task: line.task_for(instrument) })
+  order = line.order()
+  (order, Command { id: line.id, task: line.task_for(order, instrument) })
 }
 
-fn Line.task_for(self, instrument: Instrument) -> Task {
-  match (@set, @value, @run, @argument) {
-    (some(name), some(value), none, none) => {
+fn Line.order(self) -> Order {
+  (subject, number): (Subject, i32) = match (@set, @value, @run, @argument) {
+    (some(name), some(value), none, none) => (:setting(name), value)
+    (none, none, some(name), argument) => (:action(name), argument else 0)
+    else => fail @invalid("expected either set and value, or run and an optional argument")
+  }
+
+  Order { instrument: @instrument, subject, number }
+}
+
+fn Line.task_for(self, order: Order, instrument: Instrument) -> Task {
+  match order.subject {
+    :setting(name) => {
       code = instrument.settings.get(name) else fail @invalid("no such setting")
-      :set(code, value)
+      :set(code, order.number)
     }
-    (none, none, some(name), argument) => {
+    :action(name) => {
       action = instrument.actions.get(name) else fail @invalid("no such action")
       settings = action.depends_on else instrument.settings.keys()
       :run(Action {
         code: action.code,
-        argument: argument else 0,
+        argument: order.number,
         safe_to_repeat: action.safe_to_repeat,
         depends_on: settings.map(setting => instrument.settings[setting]),
       })
     }
-    else => fail @invalid("expected either set and value, or run and an optional argument")
   }
 }
 

@@ -4,7 +4,10 @@ fn task_of(line: Str) -> Task { parse(demo_site(), line).1.task }
 
 test "names become the instrument's codes" {
   expect parse(demo_site(), `{"id":"a","instrument":"probe","set":"interval","value":-5}`)
-    == ("probe", Command { id: "a", task: :set(2, -5) })
+    == (
+      Order { instrument: "probe", subject: :setting("interval"), number: -5 },
+      Command { id: "a", task: :set(2, -5) },
+    )
   expect task_of(`{"id":"a","instrument":"probe","run":"sample","argument":4}`)
     == :run(Action { code: 1, argument: 4, safe_to_repeat: true, depends_on: [1] })
 }

@@ -18,24 +18,32 @@ pub type Report =
   | queued(id: Text)
   | finished(id: Text, Outcome)
   | duplicate(id: Text)
+  | repeated(id: Text, Outcome)  // a duplicate of a command that has this outcome
   | rejected(line_number: Int, Invalid)
 
 pub fn Report.line(self) -> Text {
   fields = match self {
     :queued(id) => begin(id, "queued")
+    :finished(id, outcome) => outcome.fields(id)
     :duplicate(id) => begin(id, "duplicate")
+    :repeated(id, outcome) => begin(id, "duplicate").object("outcome", outcome.fields(none))
     :rejected(line_number, invalid) =>
       begin(invalid.id, "rejected").put("line", line_number).put("problem", invalid.problem)
-    :finished(id, :done(none)) => begin(id, "done")
-    :finished(id, :done(some(value))) => begin(id, "done").put("result", value)
-    :finished(id, :refused(refusal)) =>
-      begin(id, "refused").put("error", refusal.error).put("may_have_run", refusal.may_have_run)
-    :finished(id, :replaced(newer)) => begin(id, "replaced").put("by", newer)
-    :finished(id, :not_run(reason)) => begin(id, "not_run").put("reason", reason.name)
-    :finished(id, :unknown(reason)) => begin(id, "unknown").put("reason", reason.name)
   }
 
   "{fields.finish()}\n"
+}
+
+fn Outcome.fields(self, id: Str?) -> json.Writer {
+  match self {
+    :done(none) => begin(id, "done")
+    :done(some(value)) => begin(id, "done").put("result", value)
+    :refused(refusal) =>
+      begin(id, "refused").put("error", refusal.error).put("may_have_run", refusal.may_have_run)
+    :replaced(newer) => begin(id, "replaced").put("by", newer)
+    :not_run(reason) => begin(id, "not_run").put("reason", reason.name)
+    :unknown(reason) => begin(id, "unknown").put("reason", reason.name)
+  }
 }
 
 fn begin(id: Str?, status: Str) -> json.Writer {

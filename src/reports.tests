@@ -3,6 +3,7 @@ fn shown(report: Report) -> Text { report.line().trim_suffix("\n") }
 test shown {
   :queued("a\n")                                    => `{"id":"a\n","status":"queued"}`
   :duplicate("a")                                   => `{"id":"a","status":"duplicate"}`
+  :repeated("a", :replaced("b"))                    => `{"id":"a","status":"duplicate","outcome":{"status":"replaced","by":"b"}}`
   :rejected(3, Invalid { id: none, problem: "no" }) => `{"status":"rejected","line":3,"problem":"no"}`
   :finished("a", :done(none))                       => `{"id":"a","status":"done"}`
   :finished("a", :done(-7))                         => `{"id":"a","status":"done","result":-7}`

@@ -2,9 +2,10 @@
 // when, and is told what to transmit and what to report.
 import bytes { Bytes }
 import random
-import ./commands { Command, Invalid }
+import ./commands { Command, Invalid, Order }
 import ./dialogue { Dialogue }
 import ./lane { Lane, Outgoing }
+import ./ledger { Ledger }
 import ./reports { Report }
 import ./site { Site }
 import ./timeline { Timeline }
@@ -15,9 +16,7 @@ pub type Scheduler {
   lanes: Map<u8, Lane>,  // by address
   timeline: Timeline = Timeline.new(),
   pub readonly reports: List<Report> = [],  // Those that haven't been printed yet.
-  // These are never forgotten, so after a crash a caller can send everything again without
-  // repeating an action, or undoing a newer setting with an older one.
-  used_ids: Set<Text> = Set(),
+  ledger: Ledger,
   lines_read: Size = 0,
   // Until then, replies to an earlier run's frames may still be on their way.
   quiet_until: Int? = none,
@@ -29,7 +28,7 @@ pub type Scheduler {
     (old @timeline.ever_booked).is_prefix_of(@timeline.ever_booked)
   }
   claim every method {
-    every id in old @used_ids { @used_ids.has(id) }
+    every id, _ in old @ledger.records { @ledger.records.has(id) }
   }
   // No frame is on its way during a restart's pause.
   claim every _, lane in @lanes { @quiet_until is none or lane.is_idle() }
@@ -40,11 +39,27 @@ pub type Scheduler {
 pub data Snapshot {
   instruments: Map<Text, SavedInstrument> = Map(),
   reports: List<Report> = [],
+  ledger: Ledger = Ledger.new(),
+  may_be_answered: Bool = false,
+}
+
+pub Snapshot is Bytes {
+  is_saved = true
+  version = 2
+  fn upgrade(take old: SnapshotV1) -> Snapshot {
+    SnapshotV1 { instruments, reports, used_ids, may_be_answered } = take old
+    Snapshot { instruments, reports, ledger: Ledger.of_bare_ids(used_ids), may_be_answered }
+  }
+}
+
+data SnapshotV1 {
+  instruments: Map<Text, SavedInstrument> = Map(),
+  reports: List<Report> = [],
   used_ids: Set<Text> = Set(),
   may_be_answered: Bool = false,
 }
 
-pub Snapshot is Bytes { is_saved = true }
+pub SnapshotV1 is Bytes
 
 pub data SavedInstrument { address: u8, dialogue: Dialogue }
 
@@ -53,10 +68,10 @@ pub data Stranded { instrument: Text }
 
 // Carries on from a snapshot, which is empty for a first run. Frames that were open count as lost.
 pub fn Scheduler.new(site: Site, seed: u64, take snapshot: Snapshot = Snapshot {}) -> Scheduler {
-  claim if succeeds { identical(result.used_ids, snapshot.used_ids) }
+  claim if succeeds { identical(result.ledger, snapshot.ledger) }
 
-  Snapshot { instruments, reports, used_ids, may_be_answered } = take snapshot
-  var saved = instruments, scheduler = Scheduler { site, lanes: Map(), used_ids }
+  Snapshot { instruments, reports, ledger, may_be_answered } = take snapshot
+  var saved = instruments, scheduler = Scheduler { site, lanes: Map(), ledger }
   for name, earlier in saved {
     is_in_site = site.instruments.get(name)?.address == earlier.address
     if not is_in_site and not earlier.dialogue.is_finished() { fail Stranded { instrument: name } }
@@ -85,7 +100,7 @@ pub fn Scheduler.new(site: Site, seed: u64, take snapshot: Snapshot = Snapshot {
 }
 
 pub fn Scheduler.snapshot(self) -> Snapshot {
-  claim identical(result.used_ids, @used_ids) and result.reports == @reports
+  claim identical(result.ledger, @ledger) and result.reports == @reports
 
   // The next run is told to pause if any reply may still be on its way.
   claim @quiet_until is none or result.may_be_answered
@@ -101,7 +116,7 @@ pub fn Scheduler.snapshot(self) -> Snapshot {
   Snapshot {
     instruments,
     reports: @reports,
-    used_ids: @used_ids,
+    ledger: @ledger,
     may_be_answered: is_awaiting or @quiet_until is not none,
   }
 }
@@ -109,12 +124,12 @@ pub fn Scheduler.snapshot(self) -> Snapshot {
 pub fn Scheduler.read_line(edit self, line: [u8]) {
   @lines_read += 1
   if line.trim().is_empty() { return }
-  (instrument, command) = commands.parse(@site, line) catch invalid {
+  (order, command) = commands.parse(@site, line) catch invalid {
     @reject(line, invalid)
     return
   }
 
-  @submit(instrument, command)
+  @submit(line, order, command)
 }
 
 fn Scheduler.reject(edit self, line: [u8], invalid: Invalid) {
@@ -124,20 +139,18 @@ fn Scheduler.reject(edit self, line: [u8], invalid: Invalid) {
   }
 }
 
-pub fn Scheduler.submit(edit self, instrument: Str, command: Command) {
-  claim @used_ids.has(command.id)
-  claim if (old @used_ids).has(command.id) {
-    identical(@lanes, old @lanes) and @reports == old @reports + [:duplicate(command.id)]
-  } else {
-    (old @reports + [:queued(command.id)]).is_prefix_of(@reports)
+fn Scheduler.submit(edit self, line: [u8], order: Order, command: Command) {
+  match @ledger.admit(command.id, order) {
+    :duplicate(none) => @reports.push(:duplicate(command.id))
+    :duplicate(some(outcome)) => @reports.push(:repeated(command.id, outcome))
+    :different =>
+      @reject(line, Invalid { id: command.id, problem: "its id was used for a different command" })
+    :new => {
+      known = @reports.size
+      @lanes[@site.instruments[order.instrument].address].add(command, edit @reports)
+      @ledger.note_outcomes(@reports[known..])
+    }
   }
-
-  if not @used_ids.add(command.id) {
-    @reports.push(:duplicate(command.id))
-    return
-  }
-
-  @lanes[@site.instruments[instrument].address].add(command, edit @reports)
 }
 
 // Takes overdue frames as lost, and packs a frame for each instrument that's ready for one.
@@ -161,6 +174,7 @@ pub fn Scheduler.pack(edit self, now: Int) -> Bool {
   if @quiet_until is some(until) and now < until { return false }
   @quiet_until = none
 
+  known = @reports.size
   var has_packed = false
   for _, edit lane in @lanes {
     invariant every address, earlier in old @lanes {
@@ -174,6 +188,7 @@ pub fn Scheduler.pack(edit self, now: Int) -> Bool {
     if lane.pack(now, edit @reports) { has_packed = true }
   }
 
+  @ledger.note_outcomes(@reports[known..])
   has_packed
 }
 
@@ -206,7 +221,9 @@ pub fn Scheduler.note_missed(edit self, address: u8) { @lanes[address].note_miss
 pub fn Scheduler.hear(edit self, at: Int, frame: [u8]) {
   reply = wire.decode_reply(frame) else return
   edit lane = @lanes.get(reply.address) else return
+  known = @reports.size
   lane.hear(at, reply, edit @reports)
+  @ledger.note_outcomes(@reports[known..])
 }
 
 pub fn Scheduler.note_printed(edit self) { @reports.clear() }

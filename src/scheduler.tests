@@ -1,4 +1,5 @@
 import ./samples { action_line, demo_site }
+import ./site { Action }
 import ./wire { Reply }
 
 fn new_scheduler() -> Scheduler { Scheduler.new(demo_site(), 1) }
@@ -45,7 +46,7 @@ test "an id is only ever taken once" {
   scheduler.give("a", "probe", "sample")
   scheduler.give("a", "lander", "voltage")
   scheduler.give("b", "lander", "drop_weight")
-  expect scheduler.reports == [:queued("a"), :duplicate("a"), :queued("b")]
+  expect scheduler.reports[..] is [:queued("a"), :rejected(2, _), :queued("b")]
 
   scheduler.complete_frames(0)
   expect not scheduler.is_finished()
@@ -54,7 +55,19 @@ test "an id is only ever taken once" {
 
   scheduler.give("a", "probe", "sample")
   scheduler.give("b", "lander", "drop_weight")
-  expect scheduler.reports == [:duplicate("a"), :duplicate("b")]
+  expect scheduler.reports == [:repeated("a", :done(1)), :repeated("b", :done(1))]
+}
+
+test "a line is the same command after its action's entry in the site file has changed" {
+  var first = new_scheduler(), site = demo_site()
+  first.give("a", "lander", "voltage")
+  first.complete_frames(0)
+  first.note_printed()
+  site.instruments["lander"].actions["voltage"] = Action { code: 9 }
+
+  var second = restarted(first, site)
+  second.give("a", "lander", "voltage")
+  expect second.reports == [:repeated("a", :done(1))]
 }
 
 test "noise, and replies that nobody asked for, change nothing" (noise: List<u8>, reply: Reply) {
@@ -117,7 +130,7 @@ test "a restart with nothing open needs no pause, and repeats what may not have 
 
   var second = restarted(first)
   second.give("a", "probe", "sample")
-  expect second.reports == [:queued("a"), :finished("a", :done(1)), :duplicate("a")]
+  expect second.reports == [:queued("a"), :finished("a", :done(1)), :repeated("a", :done(1))]
   second.give("b", "probe", "sample")
   _ = second.pack(0)
   expect second.book(0)[0].slot.transmission.start == 0

@@ -1,4 +1,5 @@
-import ./samples { demo_site }
+import ./samples { action_line, demo_site }
+import ./wire { Reply }
 
 // The first version of the worker saved this, and was killed. Nothing had been answered, and it had
 // a batch open for the probe and a status query for the lander.
@@ -11,4 +12,20 @@ test "a snapshot from before the dialogue had its claims is still read" {
   [probe, lander] = scheduler.book(now) else panic("both have commands waiting")
   expect probe.request.items == [:set(1, 1), :run(1, 0)]
   expect lander.request.items == [:query(lander.request.number -% 2)]
+}
+
+test "an id from before outcomes were kept gets a bare duplicate, whatever it's sent with" {
+  var scheduler = Scheduler.new(demo_site(), 1, decode(first_snapshot) else panic("it's whole"))
+  _ = scheduler.pack(1_000_000)
+  request = scheduler.book(1_000_000)[0].request
+  scheduler.note_sent(1, 1_000_000)
+  reply = Reply { address: 1, number: request.number, answers: [:done(0), :done(7)] }
+  scheduler.hear(1_001_000, reply.encode())
+  :finished(id, :done(7)) = scheduler.reports[scheduler.reports.size - 1] else panic("it's done")
+
+  var next =
+    Scheduler.new(demo_site(), 1, decode(encode(scheduler.snapshot())) else panic("it's whole"))
+  next.note_printed()
+  next.read_line(each(action_line(id, "probe", "sample"), action_line(id, "lander", "voltage")))
+  expect next.reports == [:duplicate(id)]
 }

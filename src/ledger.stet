@@ -1,0 +1,41 @@
+// Every id that has been used, what it was used for, and what came of that. None is ever forgotten,
+// so after a crash a caller can send everything again without repeating an action, or undoing a
+// newer setting with an older one.
+import bytes { Bytes }
+import ./commands { Order }
+import ./reports { Outcome, Report }
+
+pub data Record { order: Order, outcome: Outcome? = none }
+
+// An id has no record if it was saved by a version that only kept ids.
+pub type Ledger { pub readonly records: Map<Text, Record?> = Map() }
+
+pub Ledger is Bytes
+
+pub fn Ledger.new() -> Ledger { Ledger {} }
+
+pub fn Ledger.of_bare_ids(ids: Set<Text>) -> Ledger {
+  var ledger = Ledger.new()
+  for id in ids { ledger.records[id] = none }
+  ledger
+}
+
+pub type Admission = new | duplicate(Outcome?) | different
+
+// Says how an order stands to the one that has its id. If there's none, the id becomes its own.
+pub fn Ledger.admit(edit self, id: Str, order: Order) -> Admission {
+  used = @records.get(id) else {
+    @records[id] = Record { order }
+    return :new
+  }
+
+  record = used else return :duplicate(none)
+  if record.order == order { :duplicate(record.outcome) } else { :different }
+}
+
+pub fn Ledger.note_outcomes(edit self, reports: [Report]) {
+  for report in reports {
+    :finished(id, outcome) = report else continue
+    if edit @records[id] is some(record) { record.outcome = outcome }
+  }
+}
