@@ -15,6 +15,8 @@ pub Ledger is Bytes
 pub fn Ledger.new() -> Ledger { Ledger {} }
 
 pub fn Ledger.of_bare_ids(ids: Set<Text>) -> Ledger {
+  claim every id in ids { result.records.has(id) and result.records[id] is none }
+
   var ledger = Ledger.new()
   for id in ids { ledger.records[id] = none }
   ledger
@@ -24,6 +26,26 @@ pub type Admission = new | duplicate(Outcome?) | different
 
 // Says how an order stands to the one that has its id. If there's none, the id becomes its own.
 pub fn Ledger.admit(edit self, id: Str, order: Order) -> Admission {
+  claim result == match (old @records).get(id) {
+    none => :new
+    some(none) => :duplicate(none)
+    some(some(record)) => if record.order == order {
+      :duplicate(record.outcome)
+    } else {
+      :different
+    }
+  }
+
+  claim if result is :new {
+    @records.get(id) is some(some(added)) and added == Record { order }
+  } else {
+    identical(self, old self)
+  }
+
+  claim every other: Text {
+    other == id or @records.get(other) == (old @records).get(other)
+  }
+
   used = @records.get(id) else {
     @records[id] = Record { order }
     return :new
@@ -34,6 +56,20 @@ pub fn Ledger.admit(edit self, id: Str, order: Order) -> Admission {
 }
 
 pub fn Ledger.note_outcomes(edit self, reports: [Report]) {
+  // An id keeps its order, and can only get an outcome that was reported under that id.
+  claim every id, earlier in old @records {
+    @records.has(id)
+      and @records[id]?.order == earlier?.order
+      and (@records[id]?.outcome == earlier?.outcome
+        or (@records[id]?.outcome is some(outcome) and reports.has(:finished(id, outcome))))
+  }
+
+  claim every report in reports {
+    if report is :finished(id, _) and @records.get(id) is some(some(record)) {
+      record.outcome is not none
+    }
+  }
+
   for report in reports {
     :finished(id, outcome) = report else continue
     if edit @records[id] is some(record) { record.outcome = outcome }

@@ -132,7 +132,18 @@ pub fn Scheduler.read_line(edit self, line: [u8]) {
   @submit(line, order, command)
 }
 
+spec fn Scheduler.has_same_commands(self, other: Scheduler) -> Bool {
+  every address, lane in @lanes {
+    other.lanes.has(address)
+      and lane.dialogue.backlog.waiting() == other.lanes[address].dialogue.backlog.waiting()
+  }
+}
+
 fn Scheduler.reject(edit self, line: [u8], invalid: Invalid) {
+  // The line gets one report, queues and drops nothing, and doesn't use up its id.
+  claim @reports == old @reports + [:rejected(@lines_read, invalid)]
+  claim @has_same_commands(old self) and identical(@ledger, old @ledger)
+
   @reports.push(:rejected(@lines_read, invalid))
   for (address, setting) in commands.settings_named(@site, line) {
     @lanes[address].note_rejected(setting)
@@ -140,6 +151,24 @@ fn Scheduler.reject(edit self, line: [u8], invalid: Invalid) {
 }
 
 fn Scheduler.submit(edit self, line: [u8], order: Order, command: Command) {
+  claim @ledger.records.has(command.id)
+
+  // A used id queues nothing, and only repeats an outcome to the order that it belongs to.
+  claim match (old @ledger.records).get(command.id) {
+    none => (old @reports + [:queued(command.id)]).is_prefix_of(@reports)
+    some(some(record)) if record.order != order =>
+      @reports[old @reports.size..] is [:rejected(_, _)] and @has_same_commands(old self)
+    some(record) => identical(@lanes, old @lanes)
+      and @reports
+        == old @reports + [
+          if record?.outcome is some(outcome) {
+            :repeated(command.id, outcome)
+          } else {
+            :duplicate(command.id)
+          },
+        ]
+  }
+
   match @ledger.admit(command.id, order) {
     :duplicate(none) => @reports.push(:duplicate(command.id))
     :duplicate(some(outcome)) => @reports.push(:repeated(command.id, outcome))
