@@ -149,6 +149,40 @@ test "a duplicate repeats its outcome, and another command under its id is rejec
   })
 }
 
+fn write_lander(name: Str, allowance_mj: Int) {
+  rest = `, "wake_mj": 300, "reply_byte_mj": 90`
+  site = site_json.replace("lander", name).replace("500000{rest}", "{allowance_mj}{rest}")
+  write_file("site.json", site)
+}
+
+test "spent energy follows an instrument to a new name, and back" {
+  with_sea("", _ => {
+    runs: List<(Str, Int, Str)> = [
+      ("lander", 2000, `"status":"done","result":1`),
+      ("lander-north", 2000, `"status":"not_run","reason":"battery"`),
+      ("lander-north", 4000, `"status":"done","result":2`),
+      ("lander", 4000, `"status":"not_run","reason":"battery"`),
+    ]
+
+    for id, (name, allowance_mj, outcome) in runs {
+      write_lander(name, allowance_mj)
+      expect outcomes(run_worker([action_line("{id}", name, "voltage")]))
+        == ["\{\"id\":\"{id}\",{outcome}}"]
+    }
+  })
+}
+
+test "a failed setting follows an instrument to a new name" {
+  with_sea("", _ => {
+    expect outcomes(run_worker([delay("a", "-1")]))
+      == [`{"id":"a","status":"refused","error":1,"may_have_run":false}`]
+
+    write_lander("lander-north", 500_000)
+    expect outcomes(run_worker([action_line("b", "lander-north", "drop_weight")]))
+      == [`{"id":"b","status":"not_run","reason":"setting_failed"}`]
+  })
+}
+
 const remote_run_line = "run --site site.json --modem seabed:7000 --state state"
 const drop = `{"id":"drop","instrument":"lander","run":"drop_weight"}`
 
