@@ -1,6 +1,6 @@
-import ./samples { action_line, demo_site }
-import ./site { Action }
-import ./wire { Reply }
+import ./samples { action_line, demo_site, setting_line }
+import ./site { Action, Instrument }
+import ./wire { Reply, Request }
 
 fn new_scheduler() -> Scheduler { Scheduler.new(demo_site(), 1) }
 
@@ -8,15 +8,18 @@ fn Scheduler.give(edit self, id: Str, instrument: Str, action: Str) {
   @read_line(action_line(id, instrument, action))
 }
 
-// Sends whatever is waiting, and has every instrument answer it.
-fn Scheduler.complete_frames(edit self, now: Int) {
+// Sends whatever is waiting, and has every instrument answer it. Returns what was sent.
+fn Scheduler.complete_frames(edit self, now: Int) -> ignorable List<Request> {
   _ = @pack(now)
-  for outgoing in @book(now) {
+  booked = @book(now)
+  for outgoing in booked {
     request = outgoing.request
     @note_sent(request.address, outgoing.slot.transmission.start)
     reply = Reply { address: request.address, number: request.number, answers: [:done(1)] }
     @hear(outgoing.slot.window.end, reply.encode())
   }
+
+  booked.map(outgoing => outgoing.request)
 }
 
 test "a far instrument is called before a near one has answered" {
@@ -154,4 +157,38 @@ test "an instrument that leaves the site and comes back has still spent its ener
   scheduler.complete_frames(0)
   _ = without.instruments.swap_remove("lander")
   expect restarted(restarted(scheduler, without)).lanes[2].dialogue.spent_mj == 300 + 14 * 90
+}
+
+type Name = lander | probe | crawler | buoy
+data Run { names: [Name; 2], rejects: [Bool; 2] }
+type Runs = List<Run> where it.size <= 12
+
+// Two landers stay where they are, and each run may call them anything, even by each other's names.
+test "no naming lets an instrument overspend, or act after a rejected setting" (runs: Runs) {
+  var snapshot = Snapshot {}, spent_mj = [0, 0], is_rejected = [false, false]
+  var lander = copy demo_site().instruments["lander"]
+  lander.battery.allowance_mj = 5000
+  for number, run in runs.filter(each => each.names[0] != each.names[1]) {
+    var site = Site { ..demo_site(), instruments: Map() }
+    for at, name in run.names {
+      site.instruments[name.name] = Instrument { ..lander, address: u8(at) }
+    }
+
+    var scheduler = Scheduler.new(site, u64(number), snapshot)
+    for at, name in run.names {
+      if run.rejects[at] {
+        scheduler.read_line(setting_line("", name.name, "delay", "1"))
+      }
+
+      is_rejected[at] = is_rejected[at] or run.rejects[at]
+      scheduler.give("{number}-{at}", name.name, "drop_weight")
+    }
+
+    for request in scheduler.complete_frames(0) {
+      spent_mj[request.address] += 1560
+      expect spent_mj[request.address] <= 5000 and not is_rejected[request.address]
+    }
+
+    snapshot = scheduler.snapshot()
+  }
 }

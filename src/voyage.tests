@@ -7,7 +7,7 @@ import random
 import ./commands { Action, Task }
 import ./lane { Outgoing }
 import ./reports { Reason, Report }
-import ./scheduler { Scheduler, Snapshot }
+import ./scheduler { Scheduler, Snapshot, Stranded }
 import ./sea { Happening, Percent, Sea }
 import ./site { Battery, Instrument, Modem, Site }
 import ./timeline { Slot, Span }
@@ -99,7 +99,7 @@ fn Voyage.give(edit self, address: u8, kind: Kind, is_refused: Bool = false) {
   }
 
   @witness.see_command(address, task)
-  @scheduler.read_line(line_for(position, "{address}", task))
+  @scheduler.read_line(line_for(position, @name_at(address), task))
   expect @scheduler.reports.first() == :queued("{position}")
   @save_and_print()
 }
@@ -131,7 +131,7 @@ fn Voyage.give_flawed(edit self, address: u8, code: u8, flaw: Flaw) {
   bad = flaw.bad.replace("ID", "{id}").replace("VALUE", "{position}")
 
   if flaw.names_setting { @witness.see_rejected(address, task) }
-  @scheduler.read_line(line_for(id, "{address}", task).replace(good, bad))
+  @scheduler.read_line(line_for(id, @name_at(address), task).replace(good, bad))
   expect @scheduler.reports[..] is [:rejected(_, _)]
   @save_and_print()
 }
@@ -153,7 +153,7 @@ fn Voyage.send_again(edit self, position: Int) {
   printed = case.outcome.map(outcome => Report.finished("{position}", outcome).line())
   outcome = printed.map(line => `,"outcome":` + line.trim().replace(id_field, "")) else ""
 
-  @scheduler.read_line(line_for(position, "{case.address}", case.task))
+  @scheduler.read_line(line_for(position, @name_at(case.address), case.task))
   expect @scheduler.reports.map(report => report.line())
     == ["\{{id_field}\"status\":\"duplicate\"{outcome}}\n"]
   @save_and_print()
@@ -178,9 +178,14 @@ fn Voyage.reuse_id(edit self, position: Int, difference: Difference) {
   }
 
   if task is :set(_, _) { @witness.see_rejected(address, task) }
-  @scheduler.read_line(line_for(position, "{address}", task))
+  @scheduler.read_line(line_for(position, @name_at(address), task))
   expect @scheduler.reports[..] is [:rejected(_, invalid)] and invalid.id == "{position}"
   @save_and_print()
+}
+
+fn Voyage.name_at(self, address: u8) -> Text {
+  @site.instruments.keys().first_where(name => @site.instruments[name].address == address)
+    else panic("no instrument leaves")
 }
 
 fn line_for(id: Int, instrument: Str, task: Task) -> Text {
@@ -299,13 +304,27 @@ fn Voyage.restart(edit self) {
   @judge_plan()
   @witness.see_restart()
   saved = bytes.try_decode<Snapshot>(bytes.encode(@saved))
-  @scheduler = Scheduler.new(@site, 0, saved else panic("a snapshot reads back"))
+  @scheduler = Scheduler.new(@site, @rng.next(), saved else panic("a snapshot reads back"))
 
   // It prints the last saved reports on commands again, unchanged, and the witness has seen those.
   expect @scheduler.reports
     == @saved.reports.filter(report => report is :queued(_) | :finished(_, _))
   @scheduler.note_printed()
   (@started, @waiting, @planned, @slots) = (@now, [], [], Map())
+}
+
+// The sea and the witness know an instrument by its address, so to them this is a plain restart.
+fn Voyage.rename(edit self, address: u8, name: Str) {
+  earlier = @name_at(address)
+  if name == earlier { return }
+  var site = @site
+  site.instruments[name] = site.instruments.swap_remove(earlier) else panic("it was there")
+  if @witness.waiting(address).is_empty() {
+    @site = site
+    @restart()
+  } else {
+    expect Scheduler.new(site, 0, @saved) fails Stranded(e) and e.instrument == earlier
+  }
 }
 
 fn value_of(case: Case?) -> i32? {
@@ -403,6 +422,12 @@ type Address = u8 where it <= 2
 type Pause = Int where 0 <= it <= 20_000
 type Lateness = Int where 0 <= it <= 100
 
+table Suffix | text: Str {
+  plain      | ""
+  north      | "-north"
+  south      | "-south"
+}
+
 type Step =
   | give(Address, Kind)
   | give_bad(Address, Kind)
@@ -412,6 +437,7 @@ type Step =
   | wait(Pause)
   | reset(Address)
   | restart
+  | rename(Address, Suffix)
 
 type Story = List<Step> where it.size <= 60
 
@@ -424,6 +450,7 @@ fn Voyage.take_step(edit self, step: Step) {
     :reuse_id(choice, how) => if @pick(choice) is some(position) { @reuse_id(position, how) }
     :reset(address) => @sea.reset(address)
     :restart => @restart()
+    :rename(address, suffix) => @rename(address, "{address}{suffix.text}")
     :wait(ms) => {
       end = @now + ms
       @run(end)
@@ -568,6 +595,7 @@ fn random_step(edit rng: random.Rng) -> RoughStep {
     75..=77 => :plain(:give_flawed(address, Code(rng.below(2)), Flaw.all[rng.below(Flaw.all.size)]))
     78..=80 => :plain(:send_again(u8(rng.below(256))))
     81 => :plain(:reuse_id(u8(rng.below(256)), Difference.all[rng.below(4)]))
+    82 => :plain(:rename(address, Suffix.all[rng.below(3)]))
     else => :plain(:wait(Pause(rng.below(20_001))))
   }
 }

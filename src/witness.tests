@@ -77,7 +77,7 @@ fn Case.is_unsafe(self) -> Bool { @item() is :run_once(_, _) }
 fn Case.is_in_doubt(self) -> Bool { @is_unsafe() and @open > 0 and @outcome is none }
 
 // Returns the positions of an instrument's commands that have no outcome.
-fn Witness.waiting(self, address: u8) -> List<Int> {
+pub fn Witness.waiting(self, address: u8) -> List<Int> {
   var positions = List<Int>()
   for position, case in @cases {
     if case.address == address and case.is_waiting() { positions.push(position) }
