@@ -1,7 +1,7 @@
 # Notes
 
 ## Open questions
-- **Is a new name at the same address a new instrument?** It's assumed so. A mere renaming therefore forgets its spent energy and its failed settings, against rules 2 and 4. The alternative is to keep them by address, which would burden a replacement with them.
+- **Which instrument is which, when a name stays in the site file but its old address gets another?** Swapping two names looks just like swapping two addresses. It's assumed that either may have happened, so each instrument takes the higher spent energy of its name and its address, and the failed settings of both. That can burden a new instrument at an address that another has just left. Ids go with the name.
 - **Should a frame that was waiting for its slot when the worker stopped count as a try?** It does, since after a crash nobody can tell whether it went out. With `max_tries` at 1, its command can end as `unknown` without having been sent. The alternative is to refund it on an orderly exit.
 - **May an id ever be forgotten?** It's assumed not, so every save grows with the life of the state folder. The alternative is to keep ids for a stated time.
 - **Which modem, and which instrument protocol?** SPEC.md names neither, so PROTOCOL.md defines both. Rule 3 relies on an instrument remembering its latest unsafe action, or admitting that it has forgotten.
@@ -15,7 +15,7 @@
 1. A planned reply window never overlaps another one or a transmission.
 2. A newer setting replaces an unsent older one only if no action between them depends on it, so every action runs with the settings that were queued before it. It never runs with an outdated value, whether the latest line before it for that setting was queued or rejected, if that line names its instrument and setting.
 3. An action that isn't safe to repeat is never carried out twice. If it goes unanswered, it's only sent again once the instrument has said that it didn't run.
-4. No instrument is made to spend more than its battery allowance.
+4. No instrument is made to spend more than its battery allowance, even if it's renamed.
 5. Every command gets one outcome, and that outcome is true.
 6. A command that's sent again is never carried out again, and any outcome that it repeats is that command's own.
 
@@ -32,7 +32,8 @@
 - A retry waits half an exchange's length after its window closes, and that doubles with each silence in a row, up to 16 lengths. A late reply counts until the retry is packed.
 - A frame that would start more than half of `guard_ms` late is logged and waits for another slot, at no cost.
 - After a restart, frames that were open count as lost tries, and if there were any, nothing is packed, sent or given up until their replies must have passed, by the site file as it is now. So another restart during that pause costs no try and no energy. Travel estimates start again from the site file.
-- Spent energy and failed settings are kept under the instrument's name, so a new name starts from nothing. The worker won't start if an instrument with commands waiting has lost its name or address.
+- An address that an instrument has moved from has no past, unless another took it in the same change to the site file. Nor has a name that was given up in a renaming.
+- If an earlier version saved an instrument under several names, what they spent is added up, and a setting that had failed under any of them has failed.
 - A queued command keeps the code, the dependencies and the safety that the site file gave it when it arrived.
 - Whether two lines are the same command goes by the name of the setting or action, and not by its code.
 - A line is checked before its id is, so a command that's sent again after its action has left the site file is `rejected`, even if it ran.

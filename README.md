@@ -54,6 +54,8 @@ The same command means the same instrument, setting or action, and value or argu
 | `battery` | `allowance_mj` in total, and what an exchange costs: `wake_mj`, plus `reply_byte_mj` for each byte of the reply |
 | an action | `code`, `safe_to_repeat` (false), and `depends_on`, a list of settings (all of them) |
 
+**Renaming.** If one name has left the site file and another is at its address, that's the same instrument. Its spent energy, its failed settings and its ids carry over, also when it's renamed back. So a replacement needs a higher allowance, as a new battery does. A name that moves to another address keeps its past too, but **a new name at a new address starts from nothing.** The worker won't start if an instrument with commands waiting has lost its name or address.
+
 ## What's proved, and what's only tested
 The rules are those in [NOTES.md](NOTES.md). The proofs don't rule out a panic. Those for rules 2 to 5 are mostly about one instrument's queue and the frames made from it. It's only tested that the code around them passes each command, frame, reply and report to the right place unchanged.
 

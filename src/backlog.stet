@@ -171,6 +171,11 @@ fn find_replaceable(entries: Deque<Entry>, setting: u8) -> Size? {
   none
 }
 
+pub fn Backlog.inherit(edit self, failed: Set<u8>, rejected: Set<u8>) {
+  @failed_settings.add_all(failed)
+  @rejected_settings.add_all(rejected)
+}
+
 // Returns how many of the first commands can share the next frame.
 pub fn Backlog.batch_size(self, capacity: Size) -> Size {
   claim result <= capacity and result <= @waiting().size

@@ -102,6 +102,25 @@ pub fn Dialogue.note_rejected(edit self, setting: u8) {
   @backlog.note_rejected(setting)
 }
 
+// What still counts against an instrument once its commands have finished.
+pub data Past {
+  spent_mj: Int = 0,
+  failed_settings: Set<u8> = Set(),
+  rejected_settings: Set<u8> = Set(),
+}
+
+pub fn Past.add(edit self, dialogue: Dialogue) {
+  @spent_mj += dialogue.spent_mj
+  @failed_settings.add_all(dialogue.backlog.failed_settings)
+  @rejected_settings.add_all(dialogue.backlog.rejected_settings)
+}
+
+// Takes the worse of its own past and this one, which may already include it.
+pub fn Dialogue.inherit(edit self, past: Past) {
+  @spent_mj = max(@spent_mj, past.spent_mj)
+  @backlog.inherit(past.failed_settings, past.rejected_settings)
+}
+
 // Whether this is a true reason to give up on the command at `at`, after those before it.
 spec fn Dialogue.has_reason(self, at: Int, limits: Limits, reason: Reason) -> Bool {
   entries = @backlog.waiting()

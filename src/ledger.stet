@@ -55,6 +55,26 @@ pub fn Ledger.admit(edit self, id: Str, order: Order) -> Admission {
   if record.order == order { :duplicate(record.outcome) } else { :different }
 }
 
+// Whether the two have the same ids, orders and outcomes, apart from the instruments' names.
+pub spec fn Ledger.is_renaming_of(self, other: Ledger) -> Bool {
+  (every id, _ in @records { other.records.has(id) }) and every id, earlier in other.records {
+    @records.has(id)
+      and @records[id]?.order.subject == earlier?.order.subject
+      and @records[id]?.order.number == earlier?.order.number
+      and @records[id]?.outcome == earlier?.outcome
+  }
+}
+
+pub fn Ledger.rename_instrument(edit self, from: Str, to: Str) {
+  claim @is_renaming_of(old self)
+
+  for _, edit used in @records {
+    if edit used is some(record) and record.order.instrument == from {
+      record.order.instrument = to
+    }
+  }
+}
+
 pub fn Ledger.note_outcomes(edit self, reports: [Report]) {
   // An id keeps its order, and can only get an outcome that was reported under that id.
   claim every id, earlier in old @records {

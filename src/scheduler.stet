@@ -3,7 +3,7 @@
 import bytes { Bytes }
 import random
 import ./commands { Command, Invalid, Order }
-import ./dialogue { Dialogue }
+import ./dialogue { Dialogue, Past }
 import ./lane { Lane, Outgoing }
 import ./ledger { Ledger }
 import ./reports { Report }
@@ -20,7 +20,7 @@ pub type Scheduler {
   lines_read: Size = 0,
   // Until then, replies to an earlier run's frames may still be on their way.
   quiet_until: Int? = none,
-  // These have left the site. If one comes back, what it has spent still counts.
+  // These have left the site. If one comes back, by its name or its address, its past still counts.
   retired: Map<Text, SavedInstrument> = Map(),
 }
   // There's one timeline for the whole run, so a new booking is apart from every earlier one.
@@ -68,13 +68,17 @@ pub data Stranded { instrument: Text }
 
 // Carries on from a snapshot, which is empty for a first run. Frames that were open count as lost.
 pub fn Scheduler.new(site: Site, seed: u64, take snapshot: Snapshot = Snapshot {}) -> Scheduler {
-  claim if succeeds { identical(result.ledger, snapshot.ledger) }
+  claim if succeeds { result.ledger.is_renaming_of(snapshot.ledger) }
 
   Snapshot { instruments, reports, ledger, may_be_answered } = take snapshot
   var saved = instruments, scheduler = Scheduler { site, lanes: Map(), ledger }
+
+  // An address has several names' pasts if it was renamed under a version that kept them apart.
+  var pasts = Map<u8, Past>()
   for name, earlier in saved {
     is_in_site = site.instruments.get(name)?.address == earlier.address
     if not is_in_site and not earlier.dialogue.is_finished() { fail Stranded { instrument: name } }
+    pasts.get_or_insert(earlier.address, Past {}).add(earlier.dialogue)
   }
 
   // Frame numbers start at random, so that an instrument's memory of an action from some other
@@ -83,11 +87,21 @@ pub fn Scheduler.new(site: Site, seed: u64, take snapshot: Snapshot = Snapshot {
   for name, instrument in site.instruments {
     invariant every _, lane in scheduler.lanes { lane.is_idle() }
 
-    dialogue = saved.swap_remove(name)?.dialogue else Dialogue.new(u32.wrap(rng.next()))
+    // If its name and its address have different pasts, either may be its own.
+    var dialogue = saved.swap_remove(name)?.dialogue else Dialogue.new(u32.wrap(rng.next()))
+    if pasts.get(instrument.address) is some(past) { dialogue.inherit(past) }
     scheduler.lanes[instrument.address] = Lane.new(site, instrument, dialogue)
   }
 
-  scheduler.retired = saved
+  // The other names have left the site. An instrument at the address of one is the same instrument.
+  names = Map.of(site.instruments.keys(), name => (site.instruments[name].address, name))
+  for name, earlier in saved {
+    if names.get(earlier.address) is some(new_name) {
+      scheduler.ledger.rename_instrument(name, new_name)
+    } else {
+      scheduler.retired[name] = earlier
+    }
+  }
 
   // A complaint about a line would mean nothing to this run's input.
   scheduler.reports = reports.filter(report => report is :queued(_) | :finished(_, _))

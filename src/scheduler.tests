@@ -192,3 +192,52 @@ test "no naming lets an instrument overspend, or act after a rejected setting" (
     snapshot = scheduler.snapshot()
   }
 }
+
+// Returns a site with these names and addresses, and a lander at each.
+fn landers(places: [(Str, u8)]) -> Site {
+  var site = Site { ..demo_site(), instruments: Map() }
+  for (name, address) in places {
+    site.instruments[name] = Instrument { ..demo_site().instruments["lander"], address }
+  }
+
+  site
+}
+
+// The lander has spent 1560 mJ at address 2.
+fn used_scheduler() -> Scheduler {
+  var scheduler = new_scheduler()
+  scheduler.give("a", "lander", "voltage")
+  scheduler.complete_frames(0)
+  scheduler.note_printed()
+  scheduler
+}
+
+test "an instrument keeps its past under a new name or at a new address, but not both" {
+  (name, address, spent_mj): (Str, u8, Int) =
+    each(("north", 2, 1560), ("lander", 9, 1560), ("north", 9, 0))
+  var scheduler = used_scheduler()
+  if each(true, false) { scheduler = restarted(scheduler, landers([])) }
+
+  // A second restart mustn't count anything twice.
+  for _ in 0..2 {
+    scheduler = restarted(scheduler, landers([(name, address)]))
+    expect scheduler.lanes[address].dialogue.spent_mj == spent_mj
+  }
+
+  scheduler.give("a", name, "voltage")
+  expect (scheduler.reports[..] is [:repeated("a", _)]) == (spent_mj > 0)
+}
+
+test "a name that has been given up is new again" {
+  renamed = restarted(used_scheduler(), landers([("north", 2)]))
+  var scheduler = restarted(renamed, landers([("north", 2), ("lander", 9)]))
+  scheduler.give("a", "lander", "voltage")
+  expect scheduler.lanes[9].dialogue.spent_mj == 0 and scheduler.reports[..] is [:rejected(_, _)]
+}
+
+test "what an earlier version saved under each of an instrument's names is added up" {
+  var snapshot = used_scheduler().snapshot()
+  snapshot.instruments["north"] = snapshot.instruments["lander"]
+  site = landers([(each("lander", "north", "south"), 2)])
+  expect restarted(Scheduler.new(site, 2, snapshot), site).lanes[2].dialogue.spent_mj == 3120
+}
