@@ -109,14 +109,34 @@ pub data Past {
   rejected_settings: Set<u8> = Set(),
 }
 
-pub fn Past.add(edit self, dialogue: Dialogue) {
-  @spent_mj += dialogue.spent_mj
-  @failed_settings.add_all(dialogue.backlog.failed_settings)
-  @rejected_settings.add_all(dialogue.backlog.rejected_settings)
+pub fn Dialogue.past(self) -> Past {
+  Past {
+    spent_mj: @spent_mj,
+    failed_settings: @backlog.failed_settings,
+    rejected_settings: @backlog.rejected_settings,
+  }
+}
+
+// Whether all that counts in the other past counts in this one too.
+pub spec fn Past.covers(self, other: Past) -> Bool {
+  @spent_mj >= other.spent_mj
+    and (every setting in other.failed_settings { @failed_settings.has(setting) })
+    and (every setting in other.rejected_settings { @rejected_settings.has(setting) })
+}
+
+pub fn Past.add(edit self, other: Past) {
+  require @spent_mj >= 0 and other.spent_mj >= 0
+  claim @covers(old self) and @covers(other)
+
+  @spent_mj += other.spent_mj
+  @failed_settings.add_all(other.failed_settings)
+  @rejected_settings.add_all(other.rejected_settings)
 }
 
 // Takes the worse of its own past and this one, which may already include it.
 pub fn Dialogue.inherit(edit self, past: Past) {
+  claim @past().covers(past) and @past().covers(old @past())
+
   @spent_mj = max(@spent_mj, past.spent_mj)
   @backlog.inherit(past.failed_settings, past.rejected_settings)
 }

@@ -70,22 +70,31 @@ pub data Stranded { instrument: Text }
 pub fn Scheduler.new(site: Site, seed: u64, take snapshot: Snapshot = Snapshot {}) -> Scheduler {
   claim if succeeds { result.ledger.is_renaming_of(snapshot.ledger) }
 
+  // Whatever an instrument is called, it starts with all that was saved at its address.
+  claim if succeeds {
+    every _, earlier in snapshot.instruments {
+      if result.lanes.get(earlier.address) is some(lane) {
+        lane.dialogue.past().covers(earlier.dialogue.past())
+      }
+    }
+  }
+
   Snapshot { instruments, reports, ledger, may_be_answered } = take snapshot
   var saved = instruments, scheduler = Scheduler { site, lanes: Map(), ledger }
-
-  // An address has several names' pasts if it was renamed under a version that kept them apart.
-  var pasts = Map<u8, Past>()
   for name, earlier in saved {
     is_in_site = site.instruments.get(name)?.address == earlier.address
     if not is_in_site and not earlier.dialogue.is_finished() { fail Stranded { instrument: name } }
-    pasts.get_or_insert(earlier.address, Past {}).add(earlier.dialogue)
   }
 
   // Frame numbers start at random, so that an instrument's memory of an action from some other
   // worker isn't taken for one of ours.
   var rng = random.new(seed)
+  pasts = pasts_by_address(saved)
   for name, instrument in site.instruments {
     invariant every _, lane in scheduler.lanes { lane.is_idle() }
+    invariant every address, lane in scheduler.lanes {
+      if pasts.get(address) is some(past) { lane.dialogue.past().covers(past) }
+    }
 
     // If its name and its address have different pasts, either may be its own.
     var dialogue = saved.swap_remove(name)?.dialogue else Dialogue.new(u32.wrap(rng.next()))
@@ -111,6 +120,20 @@ pub fn Scheduler.new(site: Site, seed: u64, take snapshot: Snapshot = Snapshot {
   }
 
   scheduler
+}
+
+// An address has several names if it was renamed under a version that kept their pasts apart.
+fn pasts_by_address(instruments: Map<Text, SavedInstrument>) -> Map<u8, Past> {
+  claim every _, saved in instruments {
+    result.get(saved.address) is some(past) and past.covers(saved.dialogue.past())
+  }
+
+  var pasts = Map<u8, Past>()
+  for _, saved in instruments {
+    pasts.get_or_insert(saved.address, Past {}).add(saved.dialogue.past())
+  }
+
+  pasts
 }
 
 pub fn Scheduler.snapshot(self) -> Snapshot {
