@@ -183,6 +183,27 @@ test "a failed setting follows an instrument to a new name" {
   })
 }
 
+test "an unanswered action that has since been marked unsafe isn't sent again" {
+  with_sea("", sea => {
+    // The worker is gone before the reply comes.
+    first = start_command(run_line)
+    for id in ["a", "b"] {
+      first.type_text("{voltage(id)}\n")
+      wait(1s)
+    }
+
+    first.signal(:kill)
+    wait(1s)
+    write_file("site.json", site_json.replace(`true, "depends_on": []`, `false, "depends_on": []`))
+    expect outcomes(run_worker([])) == [
+      `{"id":"a","status":"unknown","reason":"no_reply"}`,
+      `{"id":"b","status":"done","result":2}`,
+    ]
+
+    expect sea.stdout() == "address 2: run 1 with 0: done\naddress 2: run 1 once with 0: done\n"
+  })
+}
+
 const remote_run_line = "run --site site.json --modem seabed:7000 --state state"
 const drop = `{"id":"drop","instrument":"lander","run":"drop_weight"}`
 
