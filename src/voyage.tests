@@ -92,8 +92,9 @@ fn Voyage.give(edit self, address: u8, kind: Kind, is_refused: Bool = false) {
   task: Task = match kind {
     :set(code) => :set(code, value)
     :read(codes) | :release(codes) => {
-      (safe_to_repeat, depends_on) = (kind is :read(_), codes.map(code => u8(code)))
-      code = action_code(safe_to_repeat, depends_on)
+      depends_on = codes.map(code => u8(code))
+      code = action_code(kind is :read(_), depends_on)
+      safe_to_repeat = @site.instruments[@name_at(address)].actions["code-{code}"].safe_to_repeat
       :run(Action { code, argument: value, safe_to_repeat, depends_on })
     }
   }
@@ -196,9 +197,10 @@ fn line_for(id: Int, instrument: Str, task: Task) -> Text {
   }
 }
 
-fn Voyage.save_and_print(edit self, has_packed: Bool = false) {
+// The witness has already seen the first `seen` reports.
+fn Voyage.save_and_print(edit self, has_packed: Bool = false, seen: Size = 0) {
   if has_packed or not @scheduler.reports.is_empty() { @saved = @scheduler.snapshot() }
-  for report in @scheduler.reports {
+  for report in @scheduler.reports[seen..] {
     if report is :finished(id, outcome) { @witness.see_outcome(id, outcome) }
   }
 
@@ -302,14 +304,14 @@ fn Voyage.judge_plan(self) {
 
 fn Voyage.restart(edit self) {
   @judge_plan()
-  @witness.see_restart()
+  @witness.see_restart(@site)
   saved = bytes.try_decode<Snapshot>(bytes.encode(@saved))
   @scheduler = Scheduler.new(@site, @rng.next(), saved else panic("a snapshot reads back"))
 
-  // It prints the last saved reports on commands again, unchanged, and the witness has seen those.
-  expect @scheduler.reports
-    == @saved.reports.filter(report => report is :queued(_) | :finished(_, _))
-  @scheduler.note_printed()
+  // It prints the last saved reports on commands again, unchanged.
+  repeated = @saved.reports.filter(report => report is :queued(_) | :finished(_, _))
+  expect @scheduler.reports.first_items(repeated.size) == repeated
+  @save_and_print(seen: repeated.size)
   (@started, @waiting, @planned, @slots) = (@now, [], [], Map())
 }
 
@@ -325,6 +327,12 @@ fn Voyage.rename(edit self, address: u8, name: Str) {
   } else {
     expect Scheduler.new(site, 0, @saved) fails Stranded(e) and e.instrument == earlier
   }
+}
+
+// Restarts with an action marked as unsafe if it began as safe, and as safe if it began as unsafe.
+fn Voyage.correct(edit self, address: u8, code: u8) {
+  @site.instruments[@name_at(address)].actions["code-{code}"].safe_to_repeat = code >= 4
+  @restart()
 }
 
 fn value_of(case: Case?) -> i32? {
@@ -428,6 +436,8 @@ table Suffix | text: Str {
   south      | "-south"
 }
 
+type ActionCode = u8 where it <= 7
+
 type Step =
   | give(Address, Kind)
   | give_bad(Address, Kind)
@@ -437,6 +447,7 @@ type Step =
   | wait(Pause)
   | reset(Address)
   | restart
+  | correct(Address, ActionCode)
   | rename(Address, Suffix)
 
 type Story = List<Step> where it.size <= 60
@@ -450,6 +461,7 @@ fn Voyage.take_step(edit self, step: Step) {
     :reuse_id(choice, how) => if @pick(choice) is some(position) { @reuse_id(position, how) }
     :reset(address) => @sea.reset(address)
     :restart => @restart()
+    :correct(address, code) => @correct(address, code)
     :rename(address, suffix) => @rename(address, "{address}{suffix.text}")
     :wait(ms) => {
       end = @now + ms
@@ -596,6 +608,7 @@ fn random_step(edit rng: random.Rng) -> RoughStep {
     78..=80 => :plain(:send_again(u8(rng.below(256))))
     81 => :plain(:reuse_id(u8(rng.below(256)), Difference.all[rng.below(4)]))
     82 => :plain(:rename(address, Suffix.all[rng.below(3)]))
+    83 => :plain(:correct(address, ActionCode(rng.below(8))))
     else => :plain(:wait(Pause(rng.below(20_001))))
   }
 }
@@ -623,6 +636,7 @@ test "a rough sea brings every kind of outcome" {
   }
 
   expect cases.any(case => case.outcome is some(:replaced(_)))
+  expect cases.any(case => case.is_withdrawn)
   histories = voyages.flat_map(voyage => voyage.replay().answers)
   expect histories.any(answers => answers[..] is [:done(_), :refused(_)])
   expect histories.any(answers => answers[..] is [:refused(_), :done(_)])

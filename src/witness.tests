@@ -1,7 +1,7 @@
 // Watches a worker from outside, and checks each frame and outcome against what the worker had been
 // given and had heard by then. It's written from NOTES.md and PROTOCOL.md, and calls none of the
 // worker's logic. A command's id is its position in the story.
-import ./commands { Task }
+import ./commands { Action, Task }
 import ./reports { Outcome, Reason, Refusal }
 import ./site { Site }
 import ./wire { Answer, Item, Reply, Request }
@@ -13,6 +13,7 @@ pub data Case {
   is_rejected: Bool = false,
   unanswered: Int = 0,  // How many frames held it, and got no reply that counts.
   open: Int = 0,        // How many frames may have made the instrument carry it out.
+  is_withdrawn: Bool = false,  // It may have worked as a safe action, and is now an unsafe one.
   answer: Answer? = none,
   outcome: Outcome? = none,
 }
@@ -55,8 +56,21 @@ pub fn Witness.see_rejected(edit self, address: u8, task: Task) {
   @cases.push(Case { address, task, is_rejected: true })
 }
 
-pub fn Witness.see_restart(edit self) {
+pub fn Witness.see_restart(edit self, site: Site) {
   for _, edit account in @accounts { account.awaited = none }
+  for _, instrument in site.instruments {
+    for position in @waiting(instrument.address) {
+      edit case = @cases[position]
+      :run(action) = copy case.task else continue
+      is_unsafe_now = instrument.actions.any((_, now) => now.code == action.code and not now.safe_to_repeat)
+      if not action.safe_to_repeat or not is_unsafe_now { continue }
+      if case.open > 0 {
+        case.is_withdrawn = true
+      } else {
+        case.task = :run(Action { ..action, safe_to_repeat: false })
+      }
+    }
+  }
 }
 
 fn Case.item(self) -> Item {
@@ -110,6 +124,7 @@ pub fn Witness.see_request(edit self, request: Request) {
   account.batch = copy waiting[..request.items.size]
   for at, position in account.batch {
     edit case = @cases[position]
+    expect not case.is_withdrawn
     case.unanswered += 1
     case.open += 1
     expect request.items[at] == case.item() and case.unanswered <= @site.max_tries
@@ -182,6 +197,7 @@ fn Witness.justifies(self, position: Int, reason: Reason) -> Bool {
   account = @accounts[case.address]
   is_query_owed = account.batch.any(other => @cases[other].is_in_doubt())
   match reason {
+    _ if case.is_withdrawn => reason is :no_reply
     :no_reply if is_query_owed => account.batch.has(position) and account.queries == @site.max_tries
     :no_reply => case.unanswered == @site.max_tries
     :battery if case.is_unsafe() and not is_query_owed => account.left_mj < 2 * account.price_mj(1)
