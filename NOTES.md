@@ -31,10 +31,10 @@
 - Each try of an unsafe action gets up to `max_tries` status queries.
 - A retry waits half an exchange's length after its window closes, and that doubles with each silence in a row, up to 16 lengths. A late reply counts until the retry is packed.
 - A frame that would start more than half of `guard_ms` late is logged and waits for another slot, at no cost.
-- After a restart, frames that were open count as lost tries, and if there were any, nothing is packed, sent or given up until their replies must have passed, by the site file as it is now. So another restart during that pause costs no try and no energy. Travel estimates start again from the site file.
+- After a restart, frames that were open count as lost tries, and if there were any, nothing is packed, sent or given up until their replies must have passed, by the site file as it is now. So another restart during that pause costs no try and no energy. Only an action that ends as `unknown` because it's now marked unsafe doesn't wait. Travel estimates start again from the site file.
 - An address that an instrument has moved from has no past, unless another took it in the same change to the site file. Nor has a name that was given up in a renaming.
 - If an earlier version saved an instrument under several names, what they spent is added up, and a setting that had failed under any of them has failed.
-- A queued command keeps the code, the dependencies and the safety that the site file gave it when it arrived.
+- A queued command keeps the code and the dependencies that the site file gave it when it arrived.
 - Whether two lines are the same command goes by the name of the setting or action, and not by its code.
 - A line is checked before its id is, so a command that's sent again after its action has left the site file is `rejected`, even if it ran.
 - The worker doesn't reconnect to the modem. It saves and exits, for its supervisor to start it again.

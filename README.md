@@ -54,6 +54,8 @@ The same command means the same instrument, setting or action, and value or argu
 | `battery` | `allowance_mj` in total, and what an exchange costs: `wake_mj`, plus `reply_byte_mj` for each byte of the reply |
 | an action | `code`, `safe_to_repeat` (false), and `depends_on`, a list of settings (all of them) |
 
+**Correcting `safe_to_repeat`.** A waiting action is unsafe if it was queued as unsafe, or if the site file now says that of its code. If it has already gone out as safe and may have worked, the instrument can't be asked about it, so it ends as `unknown` for `no_reply`.
+
 **Renaming.** If one name has left the site file and another is at its address, that's the same instrument. Its spent energy, its failed settings and its ids carry over, also when it's renamed back. So a replacement needs a higher allowance, as a new battery does. A name that moves to another address keeps its past too, but **a new name at a new address starts from nothing.** The worker won't start if an instrument with commands waiting has lost its name or address.
 
 ## What's proved, and what's only tested

@@ -304,6 +304,12 @@ pub fn Backlog.take_back(edit self, count: Size) {
   }
 }
 
+pub fn Backlog.mark_unsafe(edit self, at: Size) {
+  require at < @entries.size and @entries[at].open_tries == 0
+
+  if edit @entries[at].command.task is :run(action) { action.safe_to_repeat = false }
+}
+
 // Removes a command. This returns its report, so that none can leave without one.
 pub fn Backlog.finish(edit self, at: Size, outcome: Outcome) -> Report {
   require at < @entries.size

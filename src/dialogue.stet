@@ -141,6 +141,32 @@ pub fn Dialogue.inherit(edit self, past: Past) {
   @backlog.inherit(past.failed_settings, past.rejected_settings)
 }
 
+// Makes the waiting actions that have these codes unsafe to repeat. This is for the start of a run,
+// when any open frame is as good as lost.
+pub fn Dialogue.mark_unsafe(edit self, codes: Set<u8>, edit reports: List<Report>) {
+  var at = 0
+  while at < @backlog.entries.size {
+    if @backlog.entries[at].command.task is :run(action)
+        and action.safe_to_repeat
+        and codes.has(action.code) {
+      @mark_unsafe_at(at, edit reports)
+    } else {
+      at += 1
+    }
+  }
+}
+
+// An instrument only remembers an action that was sent as unsafe, so it can't be asked about one
+// that has gone out as safe.
+fn Dialogue.mark_unsafe_at(edit self, at: Size, edit reports: List<Report>) {
+  @awaited = none
+  if @backlog.entries[at].open_tries > 0 {
+    reports.push(@backlog.give_up(at, :no_reply))
+  } else {
+    @backlog.mark_unsafe(at)
+  }
+}
+
 // Whether this is a true reason to give up on the command at `at`, after those before it.
 spec fn Dialogue.has_reason(self, at: Int, limits: Limits, reason: Reason) -> Bool {
   entries = @backlog.waiting()

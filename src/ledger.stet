@@ -55,18 +55,20 @@ pub fn Ledger.admit(edit self, id: Str, order: Order) -> Admission {
   if record.order == order { :duplicate(record.outcome) } else { :different }
 }
 
-// Whether the two have the same ids, orders and outcomes, apart from the instruments' names.
-pub spec fn Ledger.is_renaming_of(self, other: Ledger) -> Bool {
-  (every id, _ in @records { other.records.has(id) }) and every id, earlier in other.records {
+// Whether this has the ids and orders of the earlier one, apart from the instruments' names, and
+// its outcomes, apart from those in `reports`.
+pub spec fn Ledger.is_sequel_to(self, earlier: Ledger, reports: [Report]) -> Bool {
+  (every id, _ in @records { earlier.records.has(id) }) and every id, was in earlier.records {
     @records.has(id)
-      and @records[id]?.order.subject == earlier?.order.subject
-      and @records[id]?.order.number == earlier?.order.number
-      and @records[id]?.outcome == earlier?.outcome
+      and @records[id]?.order.subject == was?.order.subject
+      and @records[id]?.order.number == was?.order.number
+      and (@records[id]?.outcome == was?.outcome
+        or (@records[id]?.outcome is some(outcome) and reports.has(:finished(id, outcome))))
   }
 }
 
 pub fn Ledger.rename_instrument(edit self, from: Str, to: Str) {
-  claim @is_renaming_of(old self)
+  claim @is_sequel_to(old self, [])
 
   for _, edit used in @records {
     if edit used is some(record) and record.order.instrument == from {

@@ -68,7 +68,7 @@ pub data Stranded { instrument: Text }
 
 // Carries on from a snapshot, which is empty for a first run. Frames that were open count as lost.
 pub fn Scheduler.new(site: Site, seed: u64, take snapshot: Snapshot = Snapshot {}) -> Scheduler {
-  claim if succeeds { result.ledger.is_renaming_of(snapshot.ledger) }
+  claim if succeeds { result.ledger.is_sequel_to(snapshot.ledger, result.reports) }
 
   // Whatever an instrument is called, it starts with all that was saved at its address.
   claim if succeeds {
@@ -86,6 +86,10 @@ pub fn Scheduler.new(site: Site, seed: u64, take snapshot: Snapshot = Snapshot {
     if not is_in_site and not earlier.dialogue.is_finished() { fail Stranded { instrument: name } }
   }
 
+  // A complaint about a line would mean nothing to this run's input.
+  scheduler.reports = reports.filter(report => report is :queued(_) | :finished(_, _))
+  known = scheduler.reports.size
+
   // Frame numbers start at random, so that an instrument's memory of an action from some other
   // worker isn't taken for one of ours.
   var rng = random.new(seed)
@@ -99,8 +103,11 @@ pub fn Scheduler.new(site: Site, seed: u64, take snapshot: Snapshot = Snapshot {
     // If its name and its address have different pasts, either may be its own.
     var dialogue = saved.swap_remove(name)?.dialogue else Dialogue.new(u32.wrap(rng.next()))
     if pasts.get(instrument.address) is some(past) { dialogue.inherit(past) }
+    dialogue.mark_unsafe(instrument.unsafe_codes(), edit scheduler.reports)
     scheduler.lanes[instrument.address] = Lane.new(site, instrument, dialogue)
   }
+
+  scheduler.ledger.note_outcomes(scheduler.reports[known..])
 
   // The other names have left the site. An instrument at the address of one is the same instrument.
   names = Map.of(site.instruments.keys(), name => (site.instruments[name].address, name))
@@ -111,9 +118,6 @@ pub fn Scheduler.new(site: Site, seed: u64, take snapshot: Snapshot = Snapshot {
       scheduler.retired[name] = earlier
     }
   }
-
-  // A complaint about a line would mean nothing to this run's input.
-  scheduler.reports = reports.filter(report => report is :queued(_) | :finished(_, _))
 
   if may_be_answered {
     scheduler.quiet_until = scheduler.lanes.map((_, lane) => lane.longest_exchange_ms()).max()

@@ -241,3 +241,21 @@ test "what an earlier version saved under each of an instrument's names is added
   site = landers([(each("lander", "north", "south"), 2)])
   expect restarted(Scheduler.new(site, 2, snapshot), site).lanes[2].dialogue.spent_mj == 3120
 }
+
+test "of a lost frame, only the actions that are now unsafe are dropped, whatever they're called" {
+  var first = new_scheduler(), site = demo_site()
+  first.read_line(setting_line("a", "probe", "gain", "1"))
+  for id in ["b", "c"] { first.give(id, "probe", "sample") }
+  first.read_line(setting_line("d", "probe", "interval", "2"))
+  _ = first.pack(0)
+  first.give("e", "probe", "sample")
+  first.note_printed()
+  site.instruments["probe"].actions = Map.of_pairs([("core", Action { code: 1 })])
+
+  var second = restarted(first, site)
+  expect second.reports
+    == [:finished("b", :unknown(:no_reply)), :finished("c", :unknown(:no_reply))]
+  expect second.ledger.records["b"]?.outcome == :unknown(:no_reply)
+  expect restarted(second, site).deadline() == pause_ms and second.pack(pause_ms)
+  expect second.book(pause_ms)[0].request.items == [:set(1, 1), :set(2, 2), :run_once(1, 0)]
+}

@@ -52,6 +52,10 @@ pub Site is Json
 
 fn are_distinct(codes: [u8]) -> Bool { Set.of(codes).size == codes.size }
 
+pub fn Instrument.unsafe_codes(self) -> Set<u8> {
+  Set.of(@actions.filter_map((_, action) => if action.safe_to_repeat { none } else { action.code }))
+}
+
 pub fn Site.round_trip_ms(self, range_m: u32) -> Int {
   // It's the last whole millisecond before sound has gone there and back.
   spec speed = Int(@sound_speed_m_per_s)

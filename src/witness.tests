@@ -11,8 +11,8 @@ pub data Case {
   address: u8,
   task: Task,
   is_rejected: Bool = false,
-  unanswered: Int = 0,  // How many frames held it, and got no reply that counts.
-  open: Int = 0,        // How many frames may have made the instrument carry it out.
+  unanswered: Int = 0,         // How many frames held it, and got no reply that counts.
+  open: Int = 0,               // How many frames may have made the instrument carry it out.
   is_withdrawn: Bool = false,  // It may have worked as a safe action, and is now an unsafe one.
   answer: Answer? = none,
   outcome: Outcome? = none,
@@ -62,7 +62,8 @@ pub fn Witness.see_restart(edit self, site: Site) {
     for position in @waiting(instrument.address) {
       edit case = @cases[position]
       :run(action) = copy case.task else continue
-      is_unsafe_now = instrument.actions.any((_, now) => now.code == action.code and not now.safe_to_repeat)
+      is_unsafe_now =
+        instrument.actions.any((_, now) => now.code == action.code and not now.safe_to_repeat)
       if not action.safe_to_repeat or not is_unsafe_now { continue }
       if case.open > 0 {
         case.is_withdrawn = true
