@@ -1,6 +1,6 @@
 // One instrument's commands that have no outcome yet, in the order that they'll be carried out.
 import bytes { Bytes }
-import ./commands { Command, Task }
+import ./commands { Action, Command, Task }
 import ./reports { Outcome, Reason, Report }
 import ./wire { Item }
 
@@ -22,6 +22,12 @@ pub fn Entry.is_in_doubt(self) -> Bool {
 // Whether two entries differ in nothing but their tries.
 pub spec fn Entry.is_for_same(self, other: Entry) -> Bool {
   @command == other.command and @follows_rejection == other.follows_rejection
+}
+
+pub spec fn Entry.as_unsafe(self) -> Entry {
+  :run(action) = @command.task else return self
+  task: Task = :run(Action { ..action, safe_to_repeat: false })
+  Entry { ..self, command: Command { id: @command.id, task } }
 }
 
 pub type Backlog {
@@ -306,6 +312,7 @@ pub fn Backlog.take_back(edit self, count: Size) {
 
 pub fn Backlog.mark_unsafe(edit self, at: Size) {
   require at < @entries.size and @entries[at].open_tries == 0
+  claim @waiting() == (old @waiting()).with_item_at(at, (old @waiting())[at].as_unsafe())
 
   if edit @entries[at].command.task is :run(action) { action.safe_to_repeat = false }
 }

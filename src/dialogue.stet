@@ -144,6 +144,15 @@ pub fn Dialogue.inherit(edit self, past: Past) {
 // Makes the waiting actions that have these codes unsafe to repeat. This is for the start of a run,
 // when any open frame is as good as lost.
 pub fn Dialogue.mark_unsafe(edit self, codes: Set<u8>, edit reports: List<Report>) {
+  claim identical(@past(), old @past())
+  claim every entry in @backlog.waiting() {
+    if entry.command.task is :run(action) and codes.has(action.code) { not action.safe_to_repeat }
+  }
+
+  // Each command that leaves the backlog gets a report.
+  claim (old reports).is_prefix_of(reports)
+  claim @backlog.waiting().size + reports.size == old (@backlog.waiting().size + reports.size)
+
   var at = 0
   while at < @backlog.entries.size {
     if @backlog.entries[at].command.task is :run(action)
@@ -159,6 +168,20 @@ pub fn Dialogue.mark_unsafe(edit self, codes: Set<u8>, edit reports: List<Report
 // An instrument only remembers an action that was sent as unsafe, so it can't be asked about one
 // that has gone out as safe.
 fn Dialogue.mark_unsafe_at(edit self, at: Size, edit reports: List<Report>) {
+  require at < @backlog.entries.size
+  proved require @backlog.waiting()[at].command.task is :run(action) and action.safe_to_repeat
+  claim identical(@past(), old @past())
+  claim identical(self, Dialogue { ..old self, backlog: @backlog, awaited: none })
+
+  spec earlier = old @backlog.waiting()
+  claim if earlier[at].open_tries > 0 {
+    @backlog.waiting() == earlier.without(at)
+      and reports == old reports + [:finished(earlier[at].command.id, :unknown(:no_reply))]
+  } else {
+    @backlog.waiting() == earlier.with_item_at(at, earlier[at].as_unsafe())
+      and reports == old reports
+  }
+
   @awaited = none
   if @backlog.entries[at].open_tries > 0 {
     reports.push(@backlog.give_up(at, :no_reply))

@@ -204,3 +204,17 @@ test "the model instrument takes a setting, and later refuses its repeat" {
   trial.hear_latest()
   expect trial.dialogue.is_finished() and trial.held == 6 and not trial.has_reused_number
 }
+
+test "the model knows which actions follow a rejected line, and which have run as safe" {
+  var trial = Trial.new(0, 1, none)
+  limits = limits_with(100_000)
+  trial.give(reading("a", [1]))
+  trial.reject(1)
+  trial.give(reading("b", [1]))
+  trial.send(limits, carrying_out([9, 9]))
+  expect trial.ran_as_safe.keys() == ["a"] and trial.given_while_rejected.keys() == ["b"]
+
+  trial.mark_unsafe(0)
+  trial.send(limits, carrying_out([9]))
+  expect trial.dialogue.is_finished() and trial.answers is none
+}

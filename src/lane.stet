@@ -88,6 +88,16 @@ pub fn Lane.note_rejected(edit self, setting: u8) { @dialogue.note_rejected(sett
 pub spec fn Lane.is_idle(self) -> Bool { @stage is :idle }
 pub spec fn Lane.is_packed(self) -> Bool { @stage is :packed(_) }
 
+pub spec fn Lane.heeds_unsafe_actions(self) -> Bool {
+  every entry in @dialogue.backlog.waiting() {
+    if entry.command.task is :run(waiting) and waiting.safe_to_repeat {
+      every _, action in @instrument.actions {
+        action.code != waiting.code or action.safe_to_repeat
+      }
+    }
+  }
+}
+
 // Whether the last frame is answered or overdue.
 pub spec fn Lane.is_ready(self, now: Int) -> Bool {
   @stage is :idle or (@stage is :listening(until) and until <= now)

@@ -70,6 +70,11 @@ pub data Stranded { instrument: Text }
 pub fn Scheduler.new(site: Site, seed: u64, take snapshot: Snapshot = Snapshot {}) -> Scheduler {
   claim if succeeds { result.ledger.is_sequel_to(snapshot.ledger, result.reports) }
 
+  // No waiting action counts as safe to repeat if the site file now says that it isn't.
+  claim if succeeds {
+    every _, lane in result.lanes { lane.heeds_unsafe_actions() }
+  }
+
   // Whatever an instrument is called, it starts with all that was saved at its address.
   claim if succeeds {
     every _, earlier in snapshot.instruments {
@@ -95,7 +100,7 @@ pub fn Scheduler.new(site: Site, seed: u64, take snapshot: Snapshot = Snapshot {
   var rng = random.new(seed)
   pasts = pasts_by_address(saved)
   for name, instrument in site.instruments {
-    invariant every _, lane in scheduler.lanes { lane.is_idle() }
+    invariant every _, lane in scheduler.lanes { lane.is_idle() and lane.heeds_unsafe_actions() }
     invariant every address, lane in scheduler.lanes {
       if pasts.get(address) is some(past) { lane.dialogue.past().covers(past) }
     }

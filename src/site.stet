@@ -53,6 +53,8 @@ pub Site is Json
 fn are_distinct(codes: [u8]) -> Bool { Set.of(codes).size == codes.size }
 
 pub fn Instrument.unsafe_codes(self) -> Set<u8> {
+  claim every _, action in @actions { action.safe_to_repeat or result.has(action.code) }
+
   Set.of(@actions.filter_map((_, action) => if action.safe_to_repeat { none } else { action.code }))
 }
 

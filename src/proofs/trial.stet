@@ -11,9 +11,10 @@ pub data Reception { results: List<i32>, error: i32 }
 pub type Trial {
   dialogue: Dialogue,
   memory: Memory = :nothing,
-  answers: List<Answer>? = none,  // to the latest frame, if it arrived
-  done: Size = 0,                 // How many items of the latest batch were carried out.
-  fired: Set<Text> = Set(),       // The unsafe actions that have been carried out.
+  answers: List<Answer>? = none,   // to the latest frame, if it arrived
+  done: Size = 0,                  // How many items of the latest batch were carried out.
+  fired: Set<Text> = Set(),        // The unsafe actions that have been carried out.
+  ran_as_safe: Set<Text> = Set(),  // The other actions that have been.
   has_fired_twice: Bool = false,
 
   // This may be any setting, so what's proved of its values holds for them all.
@@ -29,7 +30,7 @@ pub type Trial {
   // A query can mistake an old action for a new one if frame numbers have gone all the way round.
   has_reused_number: Bool = false,
 }
-  // No unsafe action is carried out twice.
+  // No unsafe action is carried out twice, even if it was safe the first time.
   claim not @has_fired_twice
   // Each run of an action that depends on the setting finds the last value given before that
   // action.
@@ -64,6 +65,15 @@ pub type Trial {
         answers.size == min(@done + 1, size)
           and (answers.last() is some(:refused(_))) == (@done < size)
       }
+  }
+  // An action that has run as safe is still safe, and has an open try that no reply will close.
+  claim every id in @ran_as_safe { @given.has(id) }
+  claim every at, entry in @dialogue.backlog.waiting() {
+    if @ran_as_safe.has(entry.command.id) {
+      not entry.command.task.is_unsafe_to_repeat()
+        and entry.open_tries
+          > if @dialogue.awaited is some(:batch(size)) and @done <= at < size { 1 } else { 0 }
+    }
   }
   // The backlog knows which actions came after a rejected line.
   claim @is_rejected == @dialogue.backlog.rejected_settings.has(@setting)
@@ -118,7 +128,7 @@ spec fn value_after(entries: [Entry], count: Int, setting: u8, initial: i32?) ->
   value_after(entries, count - 1, setting, initial)
 }
 
-// Two backlogs that agree on a value go on agreeing for as long as they have the same commands.
+// Two backlogs that agree on a value go on agreeing for as long as they set the same values.
 proof fn keep_agreeing(
   a: [Entry],
   a_start: Int,
@@ -132,7 +142,8 @@ proof fn keep_agreeing(
   require 0 <= a_start <= a.size - count and 0 <= b_start <= b.size - count
   require value_after(a, a_start, setting, a_initial) == value_after(b, b_start, setting, b_initial)
   require every at in b_start..b_start + count {
-    b[at].command == a[at - b_start + a_start].command
+    (first, second) = (a[at - b_start + a_start].command.task, b[at].command.task)
+    first == second or (first is :run(_) and second is :run(_))
   }
 
   claim every at in b_start..=b_start + count {
@@ -206,6 +217,23 @@ pub fn Trial.reject(edit self, setting: u8) {
   @dialogue.note_rejected(setting)
 }
 
+// A restart may find any waiting action marked as unsafe.
+pub fn Trial.mark_unsafe(edit self, at: Size) {
+  entry = @dialogue.backlog.entries.get(at) else return
+  if not (entry.command.task is :run(action) and action.safe_to_repeat) { return }
+  var reports = List<Report>()
+  spec before = @dialogue.backlog.waiting()
+  @dialogue.mark_unsafe_at(at, edit reports)
+  spec after = @dialogue.backlog.waiting()
+  if reports.is_empty() {
+    proof keep_agreeing(before, 0, @settled, after, 0, @settled, before.size, @setting)
+    return
+  }
+
+  proof dropped(before, at, after, @setting, @settled)
+  if at < @done { @done -= 1 }
+}
+
 pub fn Trial.reset_instrument(edit self) { @memory = :forgotten }
 
 // Takes any open frame as lost and sends the next, which is lost too if `reception` is none. Frames
@@ -260,7 +288,9 @@ pub fn Trial.send(edit self, limits: Limits, reception: Reception?) {
     if items[at] is :run_once(_, _) {
       @memory = :action(@dialogue.number, answer)
       id = @dialogue.backlog.entries[at].command.id
-      if answer is :done(_) and not @fired.add(id) { @has_fired_twice = true }
+      if answer is :done(_) and (not @fired.add(id) or @ran_as_safe.has(id)) {
+        @has_fired_twice = true
+      }
     }
   }
 
@@ -268,6 +298,12 @@ pub fn Trial.send(edit self, limits: Limits, reception: Reception?) {
   for at in 0..@done {
     invariant @has_reused_number or not @has_found_wrong_value
     invariant not @has_ignored_rejection
+    invariant every id in @ran_as_safe {
+      (old @ran_as_safe).has(id) or any earlier in 0..at {
+        items[earlier] is :run(_, _) and id == @dialogue.backlog.waiting()[earlier].command.id
+      }
+    }
+
     invariant @held
       == if is_set_by(@dialogue.backlog.waiting(), at, @setting) {
         value_after(@dialogue.backlog.waiting(), at, @setting, @settled)
@@ -277,6 +313,7 @@ pub fn Trial.send(edit self, limits: Limits, reception: Reception?) {
 
     if items[at] is :set(code, value) and code == @setting { @held = value }
     Command { id, task } = @dialogue.backlog.entries[at].command
+    if items[at] is :run(_, _) { @ran_as_safe.add(id) }
     if task.depends_on(@setting) and @held != @given[id] { @has_found_wrong_value = true }
     if task.depends_on(@setting) and @given_while_rejected.has(id) { @has_ignored_rejection = true }
   }
