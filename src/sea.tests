@@ -59,3 +59,13 @@ test "an instrument remembers its latest unsafe action until it's reset" {
   _ = sea.send(4000, 1, 3, [:query(1)])
   expect sea.answers(9000) == [:done(1), :done(1), :not_run, :forgotten]
 }
+
+test "an echo of a request is ignored" {
+  var sea = calm_sea()
+  expect sea.send(0, 2, 7, [:run_once(2, 0)]) == [:carried_out(2, :run_once(2, 0), :done(1))]
+  expect sea.send(1000, 2, 7, [:run_once(2, 0)]) == []
+  expect sea.answers(9000) == [:done(1)]
+
+  _ = sea.send(9000, 2, 8, [:query(7)])
+  expect sea.answers(18_000) == [:done(1)]
+}
