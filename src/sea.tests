@@ -69,3 +69,38 @@ test "an echo of a request is ignored" {
   _ = sea.send(9000, 2, 8, [:query(7)])
   expect sea.answers(18_000) == [:done(1)]
 }
+
+type Address = u8 where 1 <= it <= 2
+type Items = List<Item> where 1 <= it.size <= 9
+
+// An echo is of the latest frame to its instrument, though others may have been called since.
+type Event = request(Address, Items) | echo(Address) | reset(Address)
+
+test "echoes change nothing that an instrument does, says or spends" (
+  events: List<Event>,
+  first: u32,
+) {
+  var echoing = calm_sea(), quiet = calm_sea(), latest = Map<u8, Request>()
+  for at, event in events {
+    now = 10_000 * at
+    match event {
+      :request(address, items) => {
+        // Both instruments count from the same number, which mustn't make one ignore its frames.
+        number = (latest.get(address)?.number else first) +% 1
+        latest[address] = Request { address, number, items }
+        happenings = quiet.send(now, address, number, items)
+        expect not happenings.is_empty() and echoing.send(now, address, number, items) == happenings
+      }
+      :echo(address) => if latest.get(address) is some(request) {
+        expect echoing.transmit(now, request.encode()) == []
+      }
+      :reset(address) => {
+        echoing.reset(address)
+        quiet.reset(address)
+      }
+    }
+
+    expect echoing.receive(now + 9000) == quiet.receive(now + 9000)
+    expect echoing.spent_mj(1) == quiet.spent_mj(1) and echoing.spent_mj(2) == quiet.spent_mj(2)
+  }
+}
