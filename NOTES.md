@@ -5,8 +5,7 @@
 - **Should a frame that was waiting for its slot when the worker stopped count as a try?** It does, since after a crash nobody can tell whether it went out. With `max_tries` at 1, its command can end as `unknown` without having been sent. The alternative is to refund it on an orderly exit.
 - **May an id ever be forgotten?** It's assumed not, so every save grows with the life of the state folder. The alternative is to keep ids for a stated time.
 - **Which modem, and which instrument protocol?** SPEC.md names neither, so PROTOCOL.md defines both. Rule 3 relies on an instrument remembering its latest unsafe action, or admitting that it has forgotten.
-- **Can an instrument hear one request twice, as an echo?** It's assumed not. PROTOCOL.md doesn't ask it to ignore a frame number that it has just seen, so an intact echo would break rules 3 and 4. If that can happen, the firmware has to drop it.
-- **Does an instrument keep its settings through a reset?** It's assumed so. The worker doesn't send them again, so otherwise a reset would break rule 2.
+- **Can an echo reach an instrument after its next frame has?** It's assumed not. PROTOCOL.md only has it ignore the last number that it accepted, so such an echo would be carried out, against rules 2 to 4. The next frame can follow about a second later for an instrument at 600 m. If echoes can be that late, firmware has to remember its last few numbers.
 - **What is a battery allowance?** It's taken to be a total of energy for each instrument, which doesn't refill with time. The operator raises it in the site file.
 - **Should one command be able to use up a whole allowance?** It's assumed not, since an instrument may be out of reach for hours. So a command is also given up after the site's `max_tries`.
 - **Should an action run after a setting that it depends on has failed?** It's assumed not, which is the safer choice.

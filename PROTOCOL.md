@@ -27,9 +27,11 @@ Numbers are big-endian. A frame is for one instrument, and has one or more items
 
 ## Instruments
 - An instrument ignores a damaged frame, and starts its reply a fixed *turnaround* after a good one ends.
+- It **ignores a frame whose number is that of the last frame that it accepted**, and sends no reply, since that's an echo.
 - It carries out the items in order, answers each, and **stops at the first that it refuses**.
 - It remembers the frame number and the answer of its latest 0x03 item. It gives that answer to a query for that number, and "not run" to a query for any other.
 - If it may have lost that memory, as after a reset, it answers "forgotten" until it next gets a 0x03 item.
+- Its **settings have to survive a reset**, since the worker won't send them again.
 
 ## The modem
 The worker connects to the modem by TCP. Each line holds one frame, in hex.

@@ -22,6 +22,7 @@ type Device {
   instrument: Instrument,
   round_trip_ms: Int,
   memory: Memory = :nothing,
+  last_number: u32? = none,  // of the last frame that it accepted
   actions_run: i32 = 0,
   spent_mj: Int = 0,
 }
@@ -64,6 +65,8 @@ pub fn Sea.transmit(edit self, now: Int, frame: [u8]) -> List<Happening> {
   request = wire.decode_request(frame) else return happenings
   if @rng.below(100) < @loss { return happenings + [:request_lost(request.address)] }
   edit device = @devices.get(request.address) else return happenings
+  if device.last_number == request.number { return happenings }
+  device.last_number = request.number
   reply = device.answer(request, @fickleness, edit @rng, edit happenings).encode()
   device.pay_for(reply)
   start = end + device.round_trip_ms + device.instrument.turnaround_ms
