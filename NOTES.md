@@ -2,13 +2,7 @@
 
 ## Open questions
 - **Which instrument is which, when a name stays in the site file but its old address gets another?** Swapping two names looks just like swapping two addresses. It's assumed that either may have happened, so each instrument takes the higher spent energy of its name and its address, and the failed settings of both. That can burden a new instrument at an address that another has just left. Ids go with the name.
-- **Should a frame that was waiting for its slot when the worker stopped count as a try?** It does, since after a crash nobody can tell whether it went out. With `max_tries` at 1, its command can end as `unknown` without having been sent. The alternative is to refund it on an orderly exit.
-- **May an id ever be forgotten?** It's assumed not, so every save grows with the life of the state folder. The alternative is to keep ids for a stated time.
-- **Which modem, and which instrument protocol?** SPEC.md names neither, so PROTOCOL.md defines both. Rule 3 relies on an instrument remembering its latest unsafe action, or admitting that it has forgotten.
 - **Can an echo reach an instrument after its next frame has?** It's assumed not. PROTOCOL.md only has it ignore the last number that it accepted, so such an echo would be carried out, against rules 2 to 4. The next frame can follow about a second later for an instrument at 600 m. If echoes can be that late, firmware has to remember its last few numbers.
-- **What is a battery allowance?** It's taken to be a total of energy for each instrument, which doesn't refill with time. The operator raises it in the site file.
-- **Should one command be able to use up a whole allowance?** It's assumed not, since an instrument may be out of reach for hours. So a command is also given up after the site's `max_tries`.
-- **Should an action run after a setting that it depends on has failed?** It's assumed not, which is the safer choice.
 
 ## Rules that must always hold
 1. A planned reply window never overlaps another one or a transmission.
@@ -24,16 +18,19 @@
 - A rejected line that has `instrument` or `set` more than once counts against every setting that it could mean.
 - An action that fails, or whose outcome is unknown, doesn't hold back the commands after it.
 - A frame is for one instrument, which has one frame open at a time. An unsafe action ends its frame, and shares it only with settings.
+- An allowance is a total, which doesn't refill with time. The operator raises it in the site file.
 - Every frame is charged in full, even if it's never answered. An unsafe action is only sent if the allowance would also cover one status query.
 - A command that the allowance can't cover is given up at once, and doesn't wait for it to be raised.
 - A frame doesn't count toward a command's `max_tries` if its reply shows that the instrument stopped before that command.
 - Each try of an unsafe action gets up to `max_tries` status queries.
 - A retry waits half an exchange's length after its window closes, and that doubles with each silence in a row, up to 16 lengths. A late reply counts until the retry is packed.
 - A frame that would start more than half of `guard_ms` late is logged and waits for another slot, at no cost.
-- After a restart, frames that were open count as lost tries, and if there were any, nothing is packed, sent or given up until their replies must have passed, by the site file as it is now. So another restart during that pause costs no try and no energy. Only an action that ends as `unknown` because it's now marked unsafe doesn't wait. Travel estimates start again from the site file.
+- After a restart, frames that were open count as lost tries, even one that was still waiting for its slot. With `max_tries` at 1, its command can end as `unknown` without having been sent.
+- If any frames were open at a restart, nothing is packed, sent or given up until their replies must have passed, by the site file as it is now. So another restart during that pause costs no try and no energy. Only an action that ends as `unknown` because it's now marked unsafe doesn't wait. Travel estimates start again from the site file.
 - An address that an instrument has moved from has no past, unless another took it in the same change to the site file. Nor has a name that was given up in a renaming.
 - If an earlier version saved an instrument under several names, what they spent is added up, and a setting that had failed under any of them has failed.
 - A queued command keeps the code and the dependencies that the site file gave it when it arrived.
+- An id is never forgotten.
 - Whether two lines are the same command goes by the name of the setting or action, and not by its code.
 - A line is checked before its id is, so a command that's sent again after its action has left the site file is `rejected`, even if it ran.
 - The worker doesn't reconnect to the modem. It saves and exits, for its supervisor to start it again.
