@@ -1,5 +1,6 @@
 #!/usr/bin/env python3
-"""Has the built worker give up on a long queue, which mustn't take much longer than reading it."""
+"""Has the built worker give up on a long queue, which mustn't take much longer than reading it.
+Then it renames the instrument and sends the queue again, to get every outcome back."""
 import json
 import os
 import socket
@@ -11,7 +12,7 @@ PROGRAM, PORT = os.environ["PROGRAM"], int(os.environ["PORT"])
 RUN = [PROGRAM, "run", "--site", "site.json", "--modem", f"127.0.0.1:{PORT}", "--state", "state"]
 
 
-def write_site(allowance_mj):
+def write_site(allowance_mj, name="probe"):
     probe = {
         "address": 1,
         "range_m": 100,
@@ -21,7 +22,7 @@ def write_site(allowance_mj):
     }
     modem = {"bits_per_second": 9600, "preamble_ms": 10, "frame_bytes": 15, "reach_m": 300}
     with open("site.json", "w") as file:
-        json.dump({"modem": modem, "max_tries": 1000, "instruments": {"probe": probe}}, file)
+        json.dump({"modem": modem, "max_tries": 1000, "instruments": {name: probe}}, file)
 
 
 def queue_commands():
@@ -33,9 +34,13 @@ def queue_commands():
             worker.kill()
 
 
-with open("commands", "w") as file:
-    for number in range(COMMANDS):
-        print(json.dumps({"id": str(number), "instrument": "probe", "run": "sample"}), file=file)
+def write_commands(name="probe"):
+    with open("commands", "w") as file:
+        for number in range(COMMANDS):
+            print(json.dumps({"id": str(number), "instrument": name, "run": "sample"}), file=file)
+
+
+write_commands()
 
 # This modem never answers.
 with socket.create_server(("127.0.0.1", PORT)):
@@ -47,9 +52,17 @@ with socket.create_server(("127.0.0.1", PORT)):
     write_site(allowance_mj=0)
     output = subprocess.check_output(RUN, stdin=subprocess.DEVNULL, timeout=10 + 10 * reading_seconds)
 
+    write_site(allowance_mj=0, name="sonde")
+    write_commands(name="sonde")
+    repeated = subprocess.check_output(RUN, stdin=open("commands"), timeout=10 + 10 * reading_seconds)
+
 # A frame holds one command, so only the first was ever sent.
 outcomes = [report for report in map(json.loads, output.splitlines()) if report["status"] != "queued"]
 assert outcomes == [
     {"id": str(number), "status": "not_run" if number else "unknown", "reason": "battery"}
     for number in range(COMMANDS)
+]
+assert list(map(json.loads, repeated.splitlines())) == [
+    {"id": report["id"], "status": "duplicate", "outcome": {"status": report["status"], "reason": "battery"}}
+    for report in outcomes
 ]
