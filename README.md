@@ -56,7 +56,7 @@ The same command means the same instrument, setting or action, and value or argu
 
 **Correcting `safe_to_repeat`.** A waiting action is unsafe if it was queued as unsafe, or if the site file now says that of its code. If it has already gone out as safe and may have worked, the instrument can't be asked about it, so it ends as `unknown` for `no_reply`.
 
-**Renaming.** If one name has left the site file and another is at its address, that's the same instrument. Its spent energy, its failed settings and its ids carry over, also when it's renamed back. So a replacement needs a higher allowance, as a new battery does. A name that moves to another address keeps its past too, but **a new name at a new address starts from nothing.** The worker won't start if an instrument with commands waiting has lost its name or address.
+**Renaming.** If one name has left the site file and another is at its address, that's the same instrument. Its spent energy, its failed settings and its ids carry over, also when it's renamed back. So a replacement needs a higher allowance, as a new battery does. A name that moves to another address keeps its past too, and if two names or addresses are swapped, each takes the worse of the two pasts. But **a new name at a new address starts from nothing.** The worker won't start if an instrument with commands waiting has lost its name or address.
 
 ## What's proved, and what's only tested
 The rules are those in [NOTES.md](NOTES.md). The proofs don't rule out a panic. Those for rules 2 to 5 are mostly about one instrument's queue and the frames made from it. It's only tested that the code around them passes each command, frame, reply and report to the right place unchanged.
@@ -64,16 +64,17 @@ The rules are those in [NOTES.md](NOTES.md). The proofs don't rule out a panic. 
 | Rule | Proved | Only tested |
 |-|-|-|
 | 1. No overlaps | A run has one timeline, on which no two transmissions or reply windows overlap. Every frame is booked there, with room for itself and for a reply that's within the travel estimate, allowing for the link's delay. The first estimate covers the site file's ranges, and a frame's duration covers its bits. A frame is only written after waiting for its slot, and if the clock then hadn't passed its latest start. | That the wait lasts until the slot, and that each booked frame is sent, once. That replies are timed correctly, and estimates converge. That a restart pauses when it needs to, and for long enough. |
-| 2. Settings | A new command drops nothing but an unsent older value of the same setting, and only if no action after that depends on it. *Against the model,* every run of an action finds the settings that were queued before it, and a setting is left with its last value unless it has failed. | That a line's names become the right codes, dependencies and safety. |
-| 3. Unsafe actions | While an unsafe action is in doubt, its instrument is sent nothing but status queries. It's only cleared for a retry if a query is answered "not run", or the reply to its own frame stops at a refusal before it. *Against the model,* none is carried out twice. | That the frames' bytes say what was meant. |
-| 4. Batteries | Each frame is charged for waking its instrument and for every byte of a full reply. None is packed that would take the total past the allowance, and no try or energy is spent during a restart's pause. | That the total survives a restart. |
-| 5. Outcomes | Each command that leaves an instrument's queue gets one report, with its own id. That has the answer that the reply gave to that command, or the setting that replaced it, or a true reason for giving up. One that's given up is `unknown` if it was packed in a frame that may have worked, and otherwise `not_run`. A used id is never queued again. | That every command leaves in the end, and that each report is printed as the right JSON. |
-| Saving | Frames that have been packed are saved before they're booked, and reports are saved before they're printed. A snapshot is made with every used id and unprinted report, and a run starts with its snapshot's ids. | That a save holds the queues and the spent energy, survives a power cut, and is read back. |
+| 2. Settings | A new command drops nothing but an unsent older value of the same setting, and only if no action after that depends on it. *Against the model,* every run of an action finds the settings that were queued before it, none runs if the latest line before it for one of its settings was rejected, and a setting is left with its last queued value unless it has failed. A rejected line queues and drops nothing, and doesn't use up its id. | That a line's names become the right codes, dependencies and safety. Which setting a rejected line counts against. |
+| 3. Unsafe actions | While an unsafe action is in doubt, its instrument is sent nothing but status queries. It's only cleared for a retry if a query is answered "not run", or the reply to its own frame stops at a refusal before it. A run starts with no waiting action counted as safe if the site file says that its code isn't. *Against the model,* no action is carried out again once it's unsafe, even if it was safe the first time. | That the frames' bytes say what was meant. |
+| 4. Batteries | Each frame is charged for waking its instrument and for every byte of a full reply. None is packed that would take the total past the allowance, and no try or energy is spent during a restart's pause. Whatever an instrument is called, a run starts it with at least the spent energy, and all the failed and rejected settings, that its snapshot has at that address. | That it starts with no more than it should, that several names' energy is added up, and that a name keeps its past at a new address. |
+| 5. Outcomes | Each command that leaves an instrument's queue gets one report, with its own id. That has the answer that the reply gave to that command, or the setting that replaced it, or a true reason for giving up. One that's given up is `unknown` if it was packed in a frame that may have worked, and otherwise `not_run`. | That every command leaves in the end, and that each report is printed as the right JSON. |
+| 6. Duplicates | A used id is never queued again. If its command was recorded, a different one is rejected, and the same one gets the recorded outcome. Only an outcome that was reported under an id is recorded for it. | That every outcome is recorded, that a line is read as the right command, and that ids follow a renaming. |
+| Saving | Frames that have been packed are saved before they're booked, and reports are saved before they're printed. A snapshot is made with every used id, its recorded command and outcome, and every unprinted report, and a run starts with its snapshot's ids. | That a save holds the queues and the spent energy, survives a power cut, and is read back. |
 
-**The model** is src/proofs/trial.stet: one instrument that follows PROTOCOL.md, and may refuse any command or forget its latest unsafe action. Any request or reply may be lost, and any reply may be late or repeated. It assumes that requests arrive in order and at most once, and that nothing but the worker changes a setting. Rule 2 also assumes that no frame gets the number of the action that the instrument remembers, which would take 2³² frames, or very bad luck with a new state folder's random first number.
+**The model** is src/proofs/trial.stet: one instrument that follows PROTOCOL.md, and may refuse any command or forget its latest unsafe action. Any request or reply may be lost, and any reply may be late or repeated. A line for any setting may be rejected, and any waiting action marked unsafe. It assumes that requests arrive in order and are accepted at most once, so that an echo comes before the next frame, and that nothing but the worker changes a setting. It leaves out renaming. Rule 2 also assumes that no frame gets the number of the action that the instrument remembers, which would take 2³² frames, or very bad luck with the random first number of a new state folder or a new name.
 
 **Checked at run time:** the site file's rules, a snapshot's checksum, and that a snapshot's open frames fit its queues.
 
-**The tests.** src/voyage.tests runs generated stories against the simulated sea, which works out time and energy for itself. They have generated sites, losses, random refusals, late and repeated replies, a modem that hears its own requests, instruments that move or reset, stalls and restarts. They're judged by what the instruments did, and src/witness.tests checks each frame and outcome on the way. src/together.tests runs the whole program with kills, power cuts and failing disks. The scripts in test/ run it in real time, with up to 256 instruments and 300,000 commands. It hasn't met a real modem.
+**The tests.** src/voyage.tests runs generated stories against the simulated sea, which works out time and energy for itself. They have generated sites, losses, random refusals, late and repeated replies, a modem that hears its own requests, instruments that move or reset, spoiled and repeated lines, stalls, and restarts that rename an instrument or correct an action's safety. They're judged by what the instruments did, and src/witness.tests checks each frame and outcome on the way. src/together.tests runs the whole program with kills, power cuts and failing disks. The scripts in test/ run it in real time, with up to 256 instruments and 300,000 commands. It hasn't met a real modem.
 
 Each save rewrites the whole queue and every id used so far, with its command and outcome. With a million commands waiting, that's 69 MB for each frame, and the worker needs 920 MB of memory. Once they've finished, it's 42 MB.
