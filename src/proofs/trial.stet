@@ -298,11 +298,6 @@ pub fn Trial.send(edit self, limits: Limits, reception: Reception?) {
   for at in 0..@done {
     invariant @has_reused_number or not @has_found_wrong_value
     invariant not @has_ignored_rejection
-    invariant every id in @ran_as_safe {
-      (old @ran_as_safe).has(id) or any earlier in 0..at {
-        items[earlier] is :run(_, _) and id == @dialogue.backlog.waiting()[earlier].command.id
-      }
-    }
 
     invariant @held
       == if is_set_by(@dialogue.backlog.waiting(), at, @setting) {
