@@ -113,8 +113,8 @@ table Flaw           | names_setting: Bool | good: Str        | bad: Str {
   two_values         | true                | `"value":`       | `"value":1,"value":`
   no_id              | true                | `"id":"ID",`     | ""
   two_ids            | true                | `"id":`          | `"id":"x","id":`
-  numeric_id         | true                | `"ID"`           | "ID"
-  half_a_character   | true                | `"ID"`           | `"\ud800","note":1`
+  numeric_id         | true                | `"id":"ID"`      | `"id":ID`
+  half_a_character   | true                | `"id":"ID"`      | `"id":"\ud800","note":1`
   unknown_field      | true                | `"value":`       | `"vaule":`
   also_an_action     | true                | `"value":`       | `"run":"code-0","value":`
   unknown_setting    | false               | `"set":"`        | `"set":"no-`
