@@ -1,21 +1,27 @@
 # Notes
 
 ## Open questions
-- **Which instrument is which, when a name stays in the site file but its old address gets another?** Swapping two names looks just like swapping two addresses. It's assumed that either may have happened, so each instrument takes the higher spent energy of its name and its address, and the failed settings of both. That can burden a new instrument at an address that another has just left. Ids go with the name.
-- **Can an echo reach an instrument after its next frame has?** It's assumed not. PROTOCOL.md only has it ignore the last number that it accepted, so such an echo would be carried out, against rules 2 to 4. The next frame can follow about a second later for an instrument at 600 m. If echoes can be that late, firmware has to remember its last few numbers.
+- **Which reason does a command get if it's withdrawn while under way, and the instrument then shows that it didn't run?** It's no longer under way, but it's assumed that "any other ending is as today" still applies. So it ends for `cancelled` or `expired` where it would have been packed again, but for `setting_failed`, `no_reply` or `battery` if it would have been given up anyway. It's `not_run` either way, and is never sent again.
 
 ## Rules that must always hold
 1. A planned reply window never overlaps another one or a transmission.
-2. A newer setting replaces an unsent older one only if no action between them depends on it, so every action runs with the settings that were queued before it. It never runs with an outdated value, whether the latest line before it for that setting was queued or rejected, if that line names its instrument and setting.
+2. A newer setting replaces an unsent older one only if no action between them depends on it, so every action runs with the settings that were queued before it. It never runs with an outdated value, whether the latest line before it for that setting was queued or rejected, if that line names its instrument and setting. That holds whatever is hurried or withdrawn.
 3. An action that isn't safe to repeat is never carried out twice. If it goes unanswered, it's only sent again once the instrument has said that it didn't run.
 4. No instrument is made to spend more than its battery allowance, even if it's renamed.
 5. Every command gets one outcome, and that outcome is true.
 6. A command that's sent again is never carried out again, and any outcome that it repeats is that command's own.
+7. Once a command is cancelled or has expired, it's never packed again, even after a restart.
 
 ## Other rules
 - A setting counts as sent once it's packed, even while its frame waits for a slot. It counts as unsent again if the instrument says that it never got to it.
 - Once a setting is refused or given up, every action that depends on it is given up too, even a later one, until that setting is next done.
 - A rejected line that has `instrument` or `set` more than once counts against every setting that it could mean.
+- An action that follows a withdrawn setting is given up when its turn comes, and not at once. It stays held back even if a later command for that setting is hurried.
+- A withdrawn command that has ended no longer orders the others. It doesn't keep a setting from being replaced, and an urgent command takes nothing along for its sake.
+- Withdrawing a command undoes nothing. A setting that it replaced stays replaced, and the commands that it took along stay urgent.
+- A time limit counts from when the worker reads the line. Setting the machine's clock while the worker runs doesn't affect it, and a stop counts as no time if the clock has gone back.
+- `null` is a bad value for `urgent` and `expires_in_s`.
+- A rejected `cancel` line has no `id` in its report unless it had an `id` field, so it can't be taken for the command's own rejection.
 - An action that fails, or whose outcome is unknown, doesn't hold back the commands after it.
 - A frame is for one instrument, which has one frame open at a time. An unsafe action ends its frame, and shares it only with settings.
 - An allowance is a total, which doesn't refill with time. The operator raises it in the site file.
@@ -26,7 +32,8 @@
 - A retry waits half an exchange's length after its window closes, and that doubles with each silence in a row, up to 16 lengths. A late reply counts until the retry is packed.
 - A frame that would start more than half of `guard_ms` late is logged and waits for another slot, at no cost.
 - After a restart, frames that were open count as lost tries, even one that was still waiting for its slot. With `max_tries` at 1, its command can end as `unknown` without having been sent.
-- If any frames were open at a restart, nothing is packed, sent or given up until their replies must have passed, by the site file as it is now. So another restart during that pause costs no try and no energy. Only an action that ends as `unknown` because it's now marked unsafe doesn't wait. Travel estimates start again from the site file.
+- If any frames were open at a restart, nothing is packed, sent or given up until their replies must have passed, by the site file as it is now. So another restart during that pause costs no try and no energy. Only two endings don't wait: an action's that's `unknown` because it's now marked unsafe, and a withdrawn command's that isn't under way. Travel estimates start again from the site file.
+- A new instrument at an address that another leaves in the same change to the site file takes that one's spent energy and failed settings. If names are swapped, ids go with the name.
 - An address that an instrument has moved from has no past, unless another took it in the same change to the site file. Nor has a name that was given up in a renaming.
 - If an earlier version saved an instrument under several names, what they spent is added up, and a setting that had failed under any of them has failed.
 - A queued command keeps the code and the dependencies that the site file gave it when it arrived.

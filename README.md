@@ -14,6 +14,8 @@ That takes about ten seconds, and tmp/sea.log shows what the instruments did. Gi
 
 The worker runs until its input has ended and every command has an outcome, and then exits with 0. It exits with 2 for a bad option or site file, and with 1 if the modem's link, the state folder or the output fails. [PROTOCOL.md](PROTOCOL.md) says what a real modem and instruments have to do.
 
+**Late echoes.** An instrument only ignores an echo of the last frame that it accepted. An echo that arrives after its next frame would be carried out again, even if it holds an unsafe action. The next frame can follow about a second later at 600 m, so where echoes can be that late, firmware has to remember its last few frame numbers.
+
 ## Commands and outcomes
 Each line of standard input changes a setting or runs an action. Values and arguments are signed 32-bit numbers. An instrument carries out its commands in the order that they came.
 
