@@ -19,6 +19,8 @@ pub fn Entry.is_in_doubt(self) -> Bool {
   @command.task.is_unsafe_to_repeat() and @open_tries > 0
 }
 
+pub fn Entry.is_under_way(self) -> Bool { @open_tries > 0 }
+
 // Whether two entries differ in nothing but their tries.
 pub spec fn Entry.is_for_same(self, other: Entry) -> Bool {
   @command == other.command and @follows_rejection == other.follows_rejection
@@ -27,7 +29,16 @@ pub spec fn Entry.is_for_same(self, other: Entry) -> Bool {
 pub spec fn Entry.as_unsafe(self) -> Entry {
   :run(action) = @command.task else return self
   task: Task = :run(Action { ..action, safe_to_repeat: false })
-  Entry { ..self, command: Command { id: @command.id, task } }
+  Entry { ..self, command: Command { ..@command, task } }
+}
+
+pub spec fn Entry.as_urgent(self) -> Entry {
+  Entry { ..self, command: Command { ..@command, is_urgent: true } }
+}
+
+// The entry that this one becomes if it replaces that one.
+pub spec fn Entry.replacing(self, older: Entry) -> Entry {
+  if older.command.is_urgent { @as_urgent() } else { self }
 }
 
 pub type Backlog {
@@ -136,7 +147,7 @@ pub fn Backlog.add(edit self, command: Command) -> Command? {
     command.task is :set(setting, _) and any at in 0..(old @waiting()).size {
       is_replaceable(old @waiting(), at, setting)
         and replaced == (old @waiting())[at].command
-        and @waiting() == (old @waiting())[..at] + (old @waiting())[at + 1..] + [added]
+        and @waiting() == (old @waiting()).without(at) + [added.replacing((old @waiting())[at])]
     }
   }
 
@@ -158,8 +169,50 @@ pub fn Backlog.add(edit self, command: Command) -> Command? {
   // From here on, this command's outcome decides whether its setting has failed.
   if command.task is :set(setting, _) { @rejected_settings.swap_remove(setting) }
   follows_rejection = @rejected_settings.any(setting => command.task.depends_on(setting))
-  @entries.push_back(Entry { command, follows_rejection })
+  is_urgent = command.is_urgent or replaced?.is_urgent == true
+  @entries.push_back(Entry { command: Command { ..command, is_urgent }, follows_rejection })
   replaced
+}
+
+// If the last command is urgent, moves it up to just behind the last other one that's urgent or
+// under way. It takes along the commands that it must follow.
+pub fn Backlog.hurry_last(edit self) {
+  last = @entries.last() else return
+  if not last.command.is_urgent or last.is_under_way() { return }
+
+  var taken = List<Entry>(), passed = List<Entry>(), needs = Needs {}
+  while @entries.last() is some(next)
+      and (taken.is_empty() or not (next.command.is_urgent or next.is_under_way())) {
+    var entry = @entries.remove(@entries.size - 1)
+    if taken.is_empty() or needs.must_follow(entry.command.task) {
+      needs.add(entry.command.task)
+      entry.command.is_urgent = true
+      taken.push(entry)
+    } else {
+      passed.push(entry)
+    }
+  }
+
+  while taken.pop() is some(entry) { @entries.push_back(entry) }
+  while passed.pop() is some(entry) { @entries.push_back(entry) }
+}
+
+// The settings that some commands change, and those that they depend on.
+type Needs { changed: Set<u8> = Set(), depended_on: Set<u8> = Set() }
+
+fn Needs.add(edit self, task: Task) {
+  match task {
+    :set(setting, _) => @changed.add(setting)
+    :run(action) => @depended_on.extend(action.depends_on)
+  }
+}
+
+// Whether any of those commands must follow this earlier one.
+fn Needs.must_follow(self, earlier: Task) -> Bool {
+  match earlier {
+    :set(setting, _) => @changed.has(setting) or @depended_on.has(setting)
+    :run(action) => action.depends_on.any(setting => @changed.has(setting))
+  }
 }
 
 pub fn Backlog.note_rejected(edit self, setting: u8) { @rejected_settings.add(setting) }
@@ -183,15 +236,19 @@ pub fn Backlog.inherit(edit self, failed: Set<u8>, rejected: Set<u8>) {
 }
 
 // Returns how many of the first commands can share the next frame.
-pub fn Backlog.batch_size(self, capacity: Size) -> Size {
+pub fn Backlog.batch_size(self, capacity: Size, max_tries: Size) -> Size {
   claim result <= capacity and result <= @waiting().size
   claim is_batch(@waiting(), result) and @is_clear(result)
+  claim every at in 0..result { @waiting()[at].tries < max_tries }
   claim if capacity > 0 and @waiting().first() is some(first) {
-    (result == 0) == (first.is_in_doubt() or @is_blocked(first))
+    (result == 0) == (first.is_in_doubt() or @is_blocked(first) or first.tries >= max_tries)
   }
 
   for at, entry in @entries {
     if at == capacity or entry.is_in_doubt() or @is_blocked(entry) { return at }
+
+    // An urgent command has passed it since its last try.
+    if entry.tries >= max_tries { return at }
     for earlier in 0..at {
       if not may_follow(@entries[earlier].command.task, entry.command.task) { return at }
     }
@@ -333,7 +390,7 @@ pub fn Backlog.finish(edit self, at: Size, outcome: Outcome) -> Report {
       }
   }
 
-  Command { id, task } = @entries.remove(at).command
+  Command { id, task, .. } = @entries.remove(at).command
   prove every kept in 0..@entries.size {
     @entries[kept] == (old @entries)[if kept < at { kept } else { kept + 1 }]
   }

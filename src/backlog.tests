@@ -1,9 +1,14 @@
-import ./samples { reading, release, setting }
+import ./samples { hurried, reading, release, setting }
 
 fn backlog_of(given: [Command]) -> Backlog {
   var backlog = Backlog.new()
-  for command in given { _ = backlog.add(command) }
+  for command in given { backlog.give(command) }
   backlog
+}
+
+fn Backlog.give(edit self, command: Command) {
+  _ = @add(command)
+  @hurry_last()
 }
 
 fn Backlog.ids(self) -> Text { @entries.map(entry => entry.command.id).join(" ") }
@@ -29,37 +34,62 @@ test "a setting that has been sent isn't replaced" {
 
 test "a frame takes commands in order, as many as fit" {
   var backlog = backlog_of([setting("a", 1, 10), reading("b", [1]), setting("c", 2, 5)])
-  expect backlog.batch_size(9) == 3 and backlog.batch_size(2) == 2
+  expect backlog.batch_size(9, 8) == 3 and backlog.batch_size(2, 8) == 2
   expect backlog.send(2) == [:set(1, 10), :run(1, 0)]
 }
 
 test "a frame ends before a setting that would spoil a repeat of it" {
-  expect backlog_of([reading("a", [1]), setting("b", 2, 5), setting("c", 1, 5)]).batch_size(9) == 2
+  expect backlog_of([reading("a", [1]), setting("b", 2, 5), setting("c", 1, 5)]).batch_size(9, 8)
+    == 2
 }
 
 test "an unsafe action ends its frame, and shares it only with settings" {
-  expect backlog_of([setting("a", 1, 5), release("b"), setting("c", 2, 5)]).batch_size(9) == 2
-  expect backlog_of([reading("a"), release("b")]).batch_size(9) == 1
-  expect backlog_of([release("a"), release("b")]).batch_size(9) == 1
+  expect backlog_of([setting("a", 1, 5), release("b"), setting("c", 2, 5)]).batch_size(9, 8) == 2
+  expect backlog_of([reading("a"), release("b")]).batch_size(9, 8) == 1
+  expect backlog_of([release("a"), release("b")]).batch_size(9, 8) == 1
 }
 
 test "an unsafe action isn't packed again until its try is closed" {
   var backlog = backlog_of([release("a")])
   expect backlog.send(1) == [:run_once(2, 0)]
-  expect backlog.batch_size(9) == 0
+  expect backlog.batch_size(9, 8) == 0
   backlog.close_try(0)
-  expect backlog.batch_size(9) == 1
+  expect backlog.batch_size(9, 8) == 1
 }
 
 test "a failed setting blocks the actions that need it, until it's set again" {
   var backlog = backlog_of([setting("a", 1, 5)])
   expect backlog.give_up(0, :battery) == :finished("a", :not_run(:battery))
   for command in [reading("b", [2]), reading("c", [1])] { _ = backlog.add(command) }
-  expect backlog.batch_size(9) == 1
+  expect backlog.batch_size(9, 8) == 1
 
   _ = backlog.add(setting("d", 1, 6))
   _ = backlog.finish(2, :done(none))
-  expect backlog.batch_size(9) == 2
+  expect backlog.batch_size(9, 8) == 2
+}
+
+test "an urgent command takes along what it must follow, and what that must follow" {
+  var backlog = backlog_of([
+    setting("a", 3, 1),
+    setting("b", 2, 1),
+    release("c"),
+    reading("d", [1, 2]),
+    reading("e", [2]),
+    hurried(setting("f", 1, 1)),
+  ])
+  expect backlog.ids() == "b d f a c e"
+  expect backlog.entries.map(entry => entry.command.is_urgent).count(is_urgent => is_urgent) == 3
+}
+
+test "an urgent command stays behind the last that's under way or urgent" {
+  var backlog = backlog_of([reading("a"), reading("b")])
+  _ = backlog.send(1)
+  backlog.give(hurried(reading("c")))
+  expect backlog.ids() == "a c b"
+
+  backlog.take_back(1)
+  backlog.give(hurried(reading("d")))
+  expect backlog.ids() == "a c d b"
 }
 
 type Code = u8 where it <= 2

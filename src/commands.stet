@@ -4,7 +4,7 @@ import ./site { Instrument, Site }
 
 pub data Action { code: u8, argument: i32, safe_to_repeat: Bool, depends_on: List<u8> }
 pub type Task = set(code: u8, value: i32) | run(Action)
-pub data Command { id: Text, task: Task }
+pub data Command { id: Text, task: Task, is_urgent: Bool = false }
 
 // What a line asks for, in its own words. Two lines are the same command if these are equal,
 // whatever the site file said about those names each time.
@@ -41,7 +41,15 @@ pub fn Task.is_unsafe_to_repeat(self) -> Bool {
 
 type Id = Text where not it.is_empty(), "can't be empty"
 
-data Line { id: Id, instrument: Text, set: Text?, value: i32?, run: Text?, argument: i32? }
+data Line {
+  id: Id,
+  instrument: Text,
+  set: Text?,
+  value: i32?,
+  run: Text?,
+  argument: i32?,
+  urgent: Bool = false,
+}
 
 Line is Json
 
@@ -55,7 +63,7 @@ pub fn parse(site: Site, text: [u8]) -> (Order, Command) {
 
   instrument = site.instruments.get(line.instrument) else fail line.invalid("no such instrument")
   order = line.order()
-  (order, Command { id: line.id, task: line.task_for(order, instrument) })
+  (order, Command { id: line.id, task: line.task_for(order, instrument), is_urgent: line.urgent })
 }
 
 fn Line.order(self) -> Order {

@@ -28,6 +28,9 @@ test "a wrong command says what's wrong, and which command it was" {
     (`"instrument":"probe","run":"sample","value":1`, "expected either"),
     (`"instrument":"probe","set":"gain","value":2147483648`, "value"),
     (`"instrument":"probe","run":"sample","argumnet":1`, "argumnet"),
+    (`"instrument":"probe","run":"sample","urgent":"yes"`, "urgent"),
+    (`"instrument":"probe","run":"sample","urgent":1`, "urgent"),
+    (`"instrument":"probe","run":"sample","urgent":null`, "urgent"),
   )
 
   expect task_of("\{\"id\":\"a\",{fields}}") fails Invalid(e)

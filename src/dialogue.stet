@@ -79,7 +79,7 @@ pub fn Dialogue.add(edit self, command: Command, edit reports: List<Report>) {
     command.task is :set(setting, _) and any at, older in old @backlog.waiting() {
       is_replaceable(old @backlog.waiting(), at, setting)
         and reports[old reports.size + 1..] == [:finished(older.command.id, :replaced(command.id))]
-        and @backlog.waiting() == (old @backlog.waiting()).without(at) + [added]
+        and @backlog.waiting() == (old @backlog.waiting()).without(at) + [added.replacing(older)]
     }
   }
 
@@ -88,6 +88,8 @@ pub fn Dialogue.add(edit self, command: Command, edit reports: List<Report>) {
     reports.push(:finished(older.id, :replaced(command.id)))
   }
 }
+
+pub fn Dialogue.hurry_last(edit self) { @backlog.hurry_last() }
 
 pub fn Dialogue.note_rejected(edit self, setting: u8) {
   // The commands that are already waiting aren't affected.
@@ -348,7 +350,7 @@ fn Dialogue.plan(self, limits: Limits) -> Plan {
   if first.tries >= limits.max_tries { return :give_up(:no_reply) }
   if @backlog.is_blocked(first) { return :give_up(:setting_failed) }
 
-  for size in reverse 1..=@backlog.batch_size(limits.capacity) {
+  for size in reverse 1..=@backlog.batch_size(limits.capacity, limits.max_tries) {
     // An unsafe action isn't started unless there would be energy left to ask about it.
     last = @backlog.entries[size - 1].command.task
     reserve_mj = if last.is_unsafe_to_repeat() { query_mj } else { 0 }

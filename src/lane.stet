@@ -81,6 +81,7 @@ pub fn Lane.new(site: Site, instrument: Instrument, dialogue: Dialogue) -> Lane 
 
 pub fn Lane.add(edit self, command: Command, edit reports: List<Report>) {
   @dialogue.add(command, edit reports)
+  @dialogue.hurry_last()
 }
 
 pub fn Lane.note_rejected(edit self, setting: u8) { @dialogue.note_rejected(setting) }

@@ -19,6 +19,8 @@ pub fn release(id: Str, depends_on: [u8] = []) -> Command {
   Command { id, task: :run(Action { code: 2, argument: 0, safe_to_repeat: false, depends_on }) }
 }
 
+pub fn hurried(command: Command) -> Command { Command { ..command, is_urgent: true } }
+
 pub fn action_line(id: Str, instrument: Str, action: Str) -> Text {
   json.object().put("id", id).put("instrument", instrument).put("run", action).finish()
 }
@@ -28,3 +30,10 @@ pub fn setting_line(id: Str, instrument: Str, setting: Str, value: Str) -> Text 
   line = json.object().put("id", id).put("instrument", instrument).put("set", setting)
   line.raw("value", value).finish()
 }
+
+// Adds a field to a line. `value` is JSON.
+pub fn with_field(line: Str, name: Str, value: Str) -> Text {
+  "{line.trim_suffix("}")},{json.quote(name)}:{value}}"
+}
+
+pub fn urgent(line: Str) -> Text { with_field(line, "urgent", "true") }

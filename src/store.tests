@@ -1,4 +1,4 @@
-import ./samples { action_line, demo_site }
+import ./samples { action_line, demo_site, urgent }
 import ./wire { Reply }
 
 // The first version of the worker saved this, and was killed. Nothing had been answered, and it had
@@ -28,4 +28,15 @@ test "an id from before outcomes were kept gets a bare duplicate, whatever it's 
   next.note_printed()
   next.read_line(each(action_line(id, "probe", "sample"), action_line(id, "lander", "voltage")))
   expect next.reports == [:duplicate(id)]
+}
+
+// The last version before commands could be hurried or withdrawn saved this. The probe's `s` was
+// done, the lander's `v` was under way, and `d` and `w` were waiting behind it.
+const second_snapshot: [u8] = embed "golden/second.snapshot"
+
+test "an urgent command passes those that an earlier version left waiting" {
+  var scheduler = Scheduler.new(demo_site(), 1, decode(second_snapshot) else panic("it's whole"))
+  scheduler.read_line(urgent(action_line("u", "lander", "voltage")))
+  _ = scheduler.pack(1_000_000)
+  expect scheduler.book(1_000_000)[0].request.items == [:run(1, 0), :run(1, 0), :set(1, 600)]
 }

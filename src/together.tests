@@ -3,7 +3,7 @@ import net
 import sim
 import server/scenarios { HostProcess, run_command, start_command, wait, write_file }
 import ./main
-import ./samples { action_line, demo_site, setting_line, site_json }
+import ./samples { action_line, demo_site, setting_line, site_json, urgent }
 import ./sea { Sea }
 import ./simulator
 
@@ -201,6 +201,92 @@ test "an unanswered action that has since been marked unsafe isn't sent again" {
     ]
 
     expect sea.stdout() == "address 2: run 1 with 0: done\naddress 2: run 1 once with 0: done\n"
+  })
+}
+
+fn gain(id: Str, value: Str) -> Text { setting_line(id, "probe", "gain", value) }
+fn interval(id: Str, value: Str) -> Text { setting_line(id, "probe", "interval", value) }
+fn sample(id: Str) -> Text { action_line(id, "probe", "sample") }
+
+// Gives a running worker these lines at once.
+fn type_lines(worker: HostProcess, lines: [Text]) { worker.type_text(lines.join("\n") + "\n") }
+
+// Returns a worker that has just sent its first frame, for these lines.
+fn start_worker(lines: [Text]) -> HostProcess {
+  worker = start_command(run_line)
+  type_lines(worker, lines)
+  wait(300ms)
+  worker
+}
+
+// Returns all of a worker's outcomes, once it has finished.
+fn finish(worker: HostProcess) -> List<Text> {
+  worker.close_input()
+  expect worker.wait_for_exit(5m) == 0
+  outcomes(worker.stdout())
+}
+
+test "an urgent action goes first, with its setting" {
+  with_sea("", _ => {
+    worker =
+      start_worker([voltage("v1"), voltage("v2"), delay("d", "600"), urgent(drop_weight("w"))])
+
+    // An exchange with the lander takes about 4.5 s.
+    wait(6s)
+    expect outcomes(worker.stdout()).size == 2
+    wait(4s)
+    expect outcomes(worker.stdout()) == [
+      `{"id":"d","status":"done"}`,
+      `{"id":"w","status":"done","result":1}`,
+      `{"id":"v1","status":"done","result":2}`,
+      `{"id":"v2","status":"done","result":3}`,
+    ]
+  })
+}
+
+test "hurrying keeps each action's values, and a replacement stays urgent" {
+  with_sea("", sea => {
+    first = start_worker([
+      interval("i", "9"),
+      gain("g1", "1"),
+      sample("s1"),
+      gain("g2", "2"),
+      urgent(sample("s2")),
+    ])
+    expect finish(first).size == 5
+    expect sea.stdout() == """
+      address 1: set 1 to 1: done
+      address 1: run 1 with 0: done
+      address 1: set 1 to 2: done
+      address 1: run 1 with 0: done
+      address 1: set 2 to 9: done
+
+      """
+
+    worker = start_worker([sample("s3"), urgent(interval("i1", "1")), interval("i2", "2")])
+    expect sea.stdout().lines()[5..]
+      == ["address 1: set 2 to 2: done", "address 1: run 1 with 0: done"]
+    expect finish(worker) == [
+      `{"id":"i1","status":"replaced","by":"i2"}`,
+      `{"id":"i2","status":"done"}`,
+      `{"id":"s3","status":"done","result":3}`,
+    ]
+  })
+}
+
+test "urgent commands wait for the one that's under way, and a duplicate may differ in urgency" {
+  with_sea("", _ => {
+    worker = start_worker([voltage("v1")])
+    type_lines(worker, [voltage("v2"), urgent(drop_weight("w")), urgent(voltage("v3"))])
+    expect finish(worker) == [
+      `{"id":"v1","status":"done","result":1}`,
+      `{"id":"w","status":"done","result":2}`,
+      `{"id":"v3","status":"done","result":3}`,
+      `{"id":"v2","status":"done","result":4}`,
+    ]
+
+    expect run_worker([urgent(voltage("v2"))]).lines()
+      == [`{"id":"v2","status":"duplicate","outcome":{"status":"done","result":4}}`]
   })
 }
 

@@ -7,6 +7,7 @@ import random
 import ./commands { Action, Task }
 import ./lane { Outgoing }
 import ./reports { Reason, Report }
+import ./samples { urgent }
 import ./scheduler { Scheduler, Snapshot, Stranded }
 import ./sea { Happening, Percent, Sea }
 import ./site { Battery, Instrument, Modem, Site }
@@ -86,7 +87,13 @@ fn voyage_to(site: Site, loss: Percent = 0, seed: u64 = 1) -> Voyage {
 type Code = u8 where it <= 1
 type Kind = set(Code) | read(depends_on: List<Code>) | release(depends_on: List<Code>)
 
-fn Voyage.give(edit self, address: u8, kind: Kind, is_refused: Bool = false) {
+fn Voyage.give(
+  edit self,
+  address: u8,
+  kind: Kind,
+  is_refused: Bool = false,
+  is_urgent: Bool = false,
+) {
   position = @witness.cases.size
   value = i32(if is_refused { -1 - position } else { position })
   task: Task = match kind {
@@ -99,10 +106,13 @@ fn Voyage.give(edit self, address: u8, kind: Kind, is_refused: Bool = false) {
     }
   }
 
-  @witness.see_command(address, task)
-  @scheduler.read_line(line_for(position, @name_at(address), task))
+  var line = line_for(position, @name_at(address), task)
+  if is_urgent { line = urgent(line) }
+  @witness.see_command(address, task, is_urgent)
+  @scheduler.read_line(line)
   expect @scheduler.reports.first() == :queued("{position}")
   @save_and_print()
+  @witness.place_latest()
 }
 
 // The ways to spoil a line. Those that leave it naming its setting have to hold back later actions.
@@ -116,6 +126,7 @@ table Flaw           | names_setting: Bool | good: Str        | bad: Str {
   numeric_id         | true                | `"id":"ID"`      | `"id":ID`
   half_a_character   | true                | `"id":"ID"`      | `"id":"\ud800","note":1`
   unknown_field      | true                | `"value":`       | `"vaule":`
+  bad_urgency        | true                | `"value":`       | `"urgent":"yes","value":`
   also_an_action     | true                | `"value":`       | `"run":"code-0","value":`
   unknown_setting    | false               | `"set":"`        | `"set":"no-`
   unknown_instrument | false               | `"instrument":"` | `"instrument":"no-`
@@ -152,9 +163,11 @@ fn Voyage.send_again(edit self, position: Int) {
   case = copy @witness.cases[position]
   id_field = `"id":"` + "{position}" + `",`
   printed = case.outcome.map(outcome => Report.finished("{position}", outcome).line())
-  outcome = printed.map(line => `,"outcome":` + line.trim().replace(id_field, "")) else ""
+  outcome = printed.map(text => `,"outcome":` + text.trim().replace(id_field, "")) else ""
 
-  @scheduler.read_line(line_for(position, @name_at(case.address), case.task))
+  // The witness isn't told, since a duplicate mustn't change its command.
+  line = line_for(position, @name_at(case.address), case.task)
+  @scheduler.read_line(if @rng.below(2) == 0 { line } else { urgent(line) })
   expect @scheduler.reports.map(report => report.line())
     == ["\{{id_field}\"status\":\"duplicate\"{outcome}}\n"]
   @save_and_print()
@@ -245,7 +258,8 @@ fn Voyage.transmit(edit self, outgoing: Outgoing) {
   _ = @may_delay(@weather.echoed, frame)
 }
 
-fn Voyage.listen(edit self) {
+// Returns whether the worker heard anything.
+fn Voyage.listen(edit self) -> Bool {
   for frame in @sea.receive(@now) {
     @time_reply(frame)
     _ = @may_delay(@weather.repeated, frame)
@@ -254,14 +268,15 @@ fn Voyage.listen(edit self) {
     }
   }
 
+  pending = @arrivals.size
   while @arrivals.find_where(each => each.at <= @now) is some(at) {
     @hear(@arrivals.remove(at).frame)
   }
+
+  @arrivals.size < pending
 }
 
 fn Voyage.step(edit self) {
-  @listen()
-
   now = @now - @started
   var missed = Set<u8>()
   while @waiting.find_where(each => each.slot.transmission.start + @late_ms <= now) is some(at) {
@@ -283,8 +298,9 @@ fn Voyage.step(edit self) {
 }
 
 // Runs until `end`, or until nothing more will happen.
-fn Voyage.run(edit self, end: Int = Int.max_value()) {
+fn Voyage.run(edit self, end: Int = Int.max_value(), stops_at_reply: Bool = false) {
   loop {
+    if @listen() and stops_at_reply { return }
     @step()
     var times = @waiting.map(outgoing => @started + outgoing.slot.transmission.start + @late_ms)
     if @scheduler.deadline() is some(deadline) { times.push(@started + deadline) }
@@ -353,10 +369,10 @@ fn Voyage.replay(self) -> Replay {
     position = if value < 0 { -1 - value } else { Int(value) }
     expect cases[position].address == address
 
-    // Apart from repeats, an instrument gets its commands in the order that they came.
+    // Apart from repeats, only an urgent command reaches its instrument before an older one.
     if replay.answers[position].is_empty() {
       expect position > (newest.get(address) else -1)
-      newest[address] = position
+      if not cases[position].is_urgent { newest[address] = position }
     }
 
     replay.answers[position].push(answer)
@@ -438,10 +454,21 @@ table Suffix | text: Str {
 
 type ActionCode = u8 where it <= 7
 
+// A line may be read between a reply and the next frame, when a command has just stopped being
+// under way.
+type Timing = at_once | at_reply
+
+fn Voyage.act(edit self, timing: Timing, action: fn(edit Voyage)) {
+  if timing is :at_reply { @run(stops_at_reply: true) }
+  action(edit self)
+  if timing is :at_reply { @step() }
+}
+
 type Step =
   | give(Address, Kind)
   | give_bad(Address, Kind)
   | give_flawed(Address, Code, Flaw)
+  | hurry(Address, Kind, Timing)
   | send_again(choice: u8)
   | reuse_id(choice: u8, Difference)
   | wait(Pause)
@@ -457,6 +484,8 @@ fn Voyage.take_step(edit self, step: Step) {
     :give(address, kind) => @give(address, kind)
     :give_bad(address, kind) => @give(address, kind, is_refused: true)
     :give_flawed(address, code, flaw) => @give_flawed(address, code, flaw)
+    :hurry(address, kind, timing) =>
+      @act(timing, voyage => voyage.give(address, kind, is_urgent: true))
     :send_again(choice) => if @pick(choice) is some(position) { @send_again(position) }
     :reuse_id(choice, how) => if @pick(choice) is some(position) { @reuse_id(position, how) }
     :reset(address) => @sea.reset(address)
@@ -595,7 +624,9 @@ test "the rules hold in a rough sea" (story: RoughStory, conditions: Conditions)
 fn random_step(edit rng: random.Rng) -> RoughStep {
   address = Address(rng.below(3))
   codes = [Code(0), 1].filter(_ => rng.below(2) == 0)
-  match rng.below(100) {
+  kind = [Kind.set(Code(rng.below(2))), :read(codes), :release(codes)][rng.below(3)]
+  timing = Timing.all[rng.below(2)]
+  match rng.below(112) {
     0..=29 => :plain(:give(address, :set(Code(rng.below(2)))))
     30..=49 => :plain(:give(address, :read(codes)))
     50..=64 => :plain(:give(address, :release(codes)))
@@ -609,6 +640,7 @@ fn random_step(edit rng: random.Rng) -> RoughStep {
     81 => :plain(:reuse_id(u8(rng.below(256)), Difference.all[rng.below(4)]))
     82 => :plain(:rename(address, Suffix.all[rng.below(3)]))
     83 => :plain(:correct(address, ActionCode(rng.below(8))))
+    84..=95 => :plain(:hurry(address, kind, timing))
     else => :plain(:wait(Pause(rng.below(20_001))))
   }
 }
@@ -682,4 +714,21 @@ test "instruments that are far from their surveyed ranges are found" {
   voyage.give_routine(10)
   voyage.finish_and_judge()
   expect voyage.happenings.count(happening => happening is :collision) == learning
+}
+
+// Only a command at the front of the queue could have used up its tries, until one could be passed.
+test "a command that's passed after its last try gets no more" {
+  var site = site_at([900])
+  site.max_tries = 1
+  var voyage = voyage_to(site)
+  voyage.give(0, :release([]))
+
+  // The frame is packed and never sent, so a status query finds that the action didn't run.
+  _ = voyage.scheduler.pack(0)
+  voyage.witness.see_request(voyage.scheduler.book(0)[0].request)
+  voyage.save_and_print(has_packed: true)
+  voyage.restart()
+  voyage.take_step(:hurry(0, :set(0), :at_reply))
+  voyage.finish_and_judge()
+  expect voyage.witness.cases.map(case => case.outcome) == [:not_run(:no_reply), :done(none)]
 }

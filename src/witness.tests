@@ -11,6 +11,7 @@ pub data Case {
   address: u8,
   task: Task,
   is_rejected: Bool = false,
+  is_urgent: Bool = false,
   unanswered: Int = 0,         // How many frames held it, and got no reply that counts.
   open: Int = 0,               // How many frames may have made the instrument carry it out.
   is_withdrawn: Bool = false,  // It may have worked as a safe action, and is now an unsafe one.
@@ -22,6 +23,7 @@ type Account {
   left_mj: Int,
   wake_mj: Int,
   byte_mj: Int,
+  queue: List<Int> = [],  // The commands that have no outcome, in the order that they should go.
   numbers: Set<u32> = Set(),
   awaited: Request? = none,
   // These describe the latest frame that held commands.
@@ -48,8 +50,39 @@ pub fn Witness.new(site: Site) -> Witness {
   Witness { site, accounts }
 }
 
-pub fn Witness.see_command(edit self, address: u8, task: Task) {
-  @cases.push(Case { address, task })
+pub fn Witness.see_command(edit self, address: u8, task: Task, is_urgent: Bool) {
+  @accounts[address].queue.push(@cases.size)
+  @cases.push(Case { address, task, is_urgent })
+}
+
+fn must_follow(later: Task, earlier: Task) -> Bool {
+  match (later, earlier) {
+    (:run(action), :set(setting, _)) | (:set(setting, _), :run(action)) =>
+      action.depends_on.has(setting)
+    (:set(one, _), :set(other, _)) => one == other
+    (:run(_), :run(_)) => false
+  }
+}
+
+// Puts the latest command in its place, once anything that it replaces has been reported.
+pub fn Witness.place_latest(edit self) {
+  latest = @cases.size - 1
+  if not @cases[latest].is_urgent { return }
+  address = @cases[latest].address
+  others = @waiting(address).filter(position => position != latest)
+  last_ahead = others.find_last_where(other => @cases[other].is_urgent or @cases[other].open > 0)
+  start = last_ahead.map(at => at + 1) else 0
+
+  var taken: List<Int> = [latest]
+  for other in reverse others[start..] {
+    if taken.any(later => must_follow(@cases[later].task, @cases[other].task)) {
+      taken.insert(0, other)
+      @cases[other].is_urgent = true
+    }
+  }
+
+  passed = others[start..].filter(other => not taken.has(other))
+  @accounts[address].queue = others[..start] + taken + passed
 }
 
 pub fn Witness.see_rejected(edit self, address: u8, task: Task) {
@@ -92,14 +125,7 @@ fn Case.is_unsafe(self) -> Bool { @item() is :run_once(_, _) }
 fn Case.is_in_doubt(self) -> Bool { @is_unsafe() and @open > 0 and @outcome is none }
 
 // Returns the positions of an instrument's commands that have no outcome.
-pub fn Witness.waiting(self, address: u8) -> List<Int> {
-  var positions = List<Int>()
-  for position, case in @cases {
-    if case.address == address and case.is_waiting() { positions.push(position) }
-  }
-
-  positions
-}
+pub fn Witness.waiting(self, address: u8) -> List<Int> { @accounts[address].queue }
 
 // Takes a frame that has just been packed.
 pub fn Witness.see_request(edit self, request: Request) {
@@ -118,7 +144,7 @@ pub fn Witness.see_request(edit self, request: Request) {
     return
   }
 
-  // A frame holds the oldest commands. None is sent while a status query is owed, so an unsafe
+  // A frame holds the first commands. None is sent while a status query is owed, so an unsafe
   // action is only retried once the instrument has said that it didn't run.
   expect not waiting.any(position => @cases[position].is_in_doubt())
   (account.batch_number, account.queries) = (request.number, 0)
@@ -167,7 +193,10 @@ pub fn Witness.see_outcome(edit self, id: Str, outcome: Outcome) {
       expect outcome == :refused(Refusal { error, may_have_run: case.open > 1 })
     some(:forgotten) => expect outcome == :unknown(:instrument_forgot)
     some(:not_run) | none => match outcome {
-      :replaced(newer) => expect case.open == 0 and @may_replace(position, newer)
+      :replaced(newer) => {
+        expect case.open == 0 and @may_replace(position, newer)
+        if case.is_urgent { @cases[@cases.size - 1].is_urgent = true }
+      }
       :not_run(reason) | :unknown(reason) => {
         expect (outcome is :unknown(_)) == (case.open > 0)
         expect @justifies(position, reason)
@@ -178,6 +207,7 @@ pub fn Witness.see_outcome(edit self, id: Str, outcome: Outcome) {
   }
 
   @cases[position].outcome = outcome
+  @accounts[case.address].queue.retain(other => other != position)
 }
 
 fn Witness.may_replace(self, position: Int, newer_id: Str) -> Bool {

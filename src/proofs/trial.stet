@@ -307,7 +307,7 @@ pub fn Trial.send(edit self, limits: Limits, reception: Reception?) {
       }
 
     if items[at] is :set(code, value) and code == @setting { @held = value }
-    Command { id, task } = @dialogue.backlog.entries[at].command
+    Command { id, task, .. } = @dialogue.backlog.entries[at].command
     if items[at] is :run(_, _) { @ran_as_safe.add(id) }
     if task.depends_on(@setting) and @held != @given[id] { @has_found_wrong_value = true }
     if task.depends_on(@setting) and @given_while_rejected.has(id) { @has_ignored_rejection = true }
