@@ -8,8 +8,10 @@ pub data Entry {
   command: Command,
   tries: Size = 0,  // How many frames it has been in, apart from those that stopped short of it.
   open_tries: Size = 0,  // How many of those may have made the instrument carry it out.
-  // Whether it's an action that came while a setting that it depends on stood rejected.
+  // Whether it's an action, and the latest line before it for a setting that it depends on was
+  // rejected, or has ended by being withdrawn.
   follows_rejection: Bool = false,
+  withdrawal: Reason? = none,  // Why it was first withdrawn, if that was while it was under way.
 }
 
 // Whether sending this again could do harm.
@@ -23,7 +25,9 @@ pub fn Entry.is_under_way(self) -> Bool { @open_tries > 0 }
 
 // Whether two entries differ in nothing but their tries.
 pub spec fn Entry.is_for_same(self, other: Entry) -> Bool {
-  @command == other.command and @follows_rejection == other.follows_rejection
+  @command == other.command
+    and @follows_rejection == other.follows_rejection
+    and @withdrawal == other.withdrawal
 }
 
 pub spec fn Entry.as_unsafe(self) -> Entry {
@@ -45,7 +49,8 @@ pub type Backlog {
   pub readonly entries: Deque<Entry> = Deque(),
   // The settings whose latest command failed, so that the instrument may have the wrong value.
   pub readonly failed_settings: Set<u8> = Set(),
-  // The settings whose latest line was rejected. These only affect the actions that come next.
+  // The settings whose latest line was rejected, or has ended by being withdrawn. These only affect
+  // the actions that come next.
   pub readonly rejected_settings: Set<u8> = Set(),
 }
   // An action that isn't safe to repeat never has two tries that might both have worked.
@@ -413,4 +418,50 @@ pub fn Backlog.give_up(edit self, at: Size, reason: Reason) -> Report {
   claim (result is :finished(_, :not_run(_))) == ((old @waiting())[at].open_tries == 0)
 
   @finish(at, if @entries[at].open_tries == 0 { :not_run(reason) } else { :unknown(reason) })
+}
+
+// This looks from both ends at once, so that it's quick to cancel a long queue from either.
+pub fn Backlog.find(self, id: Str) -> Size? {
+  for at in 0..(@entries.size + 1) / 2 {
+    opposite = @entries.size - 1 - at
+    if @entries[at].command.id == id { return at }
+    if @entries[opposite].command.id == id { return opposite }
+  }
+
+  none
+}
+
+// Ends a command, unless it's under way. Then it's only marked, so that its answer still counts.
+pub fn Backlog.withdraw(edit self, at: Size, reason: Reason) -> Report? {
+  require at < @entries.size
+
+  first_reason = @entries[at].withdrawal else reason
+  if not @entries[at].is_under_way() { return @end_withdrawn(at, first_reason) }
+  @entries[at].withdrawal = first_reason
+  none
+}
+
+// Removes a command from wherever it stands.
+pub fn Backlog.end_withdrawn(edit self, at: Size, reason: Reason) -> Report {
+  require at < @entries.size
+
+  @hold_back_after(at)
+  if @entries[at].is_under_way() { return @give_up(at, reason) }
+
+  // The instrument still has the value that earlier actions need, so `failed_settings` mustn't
+  // hold them back.
+  :finished(@entries.remove(at).command.id, :not_run(reason))
+}
+
+// If this command is a setting, holds back the actions that were meant to find its value.
+fn Backlog.hold_back_after(edit self, at: Size) {
+  require at < @entries.size
+
+  :set(setting, _) = copy @entries[at].command.task else return
+  for later in at + 1..@entries.size {
+    if @entries[later].command.task.sets(setting) { return }
+    if @entries[later].command.task.depends_on(setting) { @entries[later].follows_rejection = true }
+  }
+
+  @rejected_settings.add(setting)
 }

@@ -97,6 +97,22 @@ fn Line.task_for(self, order: Order, instrument: Instrument) -> Task {
 
 fn Line.invalid(self, problem: Str) -> Invalid { Invalid { id: @id, problem } }
 
+data Cancellation { cancel: Text }
+data JustCancel { cancel: json.RawJson }
+
+Cancellation is Json
+JustCancel is Json
+
+// Returns the id that a line cancels, or none if it has no `cancel` field.
+pub fn parse_cancellation(text: [u8]) -> Text? {
+  _ = try json.try_decode<JustCancel>(try text.utf8())
+  cancellation = json.decode_strict<Cancellation>(text) catch e {
+    fail Invalid { id: find_id(text), problem: "{e}" }
+  }
+
+  cancellation.cancel
+}
+
 // Returns the settings that a rejected line was meant to change, by address and code. There's one
 // at most, unless the line has `instrument` or `set` more than once.
 pub fn settings_named(site: Site, text: [u8]) -> List<(u8, u8)> {

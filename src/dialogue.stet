@@ -91,6 +91,14 @@ pub fn Dialogue.add(edit self, command: Command, edit reports: List<Report>) {
 
 pub fn Dialogue.hurry_last(edit self) { @backlog.hurry_last() }
 
+// Returns false, and changes nothing, unless a command with this id is waiting.
+pub fn Dialogue.cancel(edit self, id: Str, edit reports: List<Report>) -> Bool {
+  at = @backlog.find(id) else return false
+  reports.push(:cancelling(id))
+  if @backlog.withdraw(at, :cancelled) is some(report) { reports.push(report) }
+  true
+}
+
 pub fn Dialogue.note_rejected(edit self, setting: u8) {
   // The commands that are already waiting aren't affected.
   claim @backlog.waiting() == old @backlog.waiting()
@@ -211,6 +219,7 @@ spec fn Dialogue.has_reason(self, at: Int, limits: Limits, reason: Reason) -> Bo
       @backlog.failed_settings.has(setting) or is_set_by(entries, at, setting)
     }
     :instrument_forgot => false
+    :cancelled => entry.withdrawal == reason
   }
 }
 
@@ -322,6 +331,7 @@ pub fn Dialogue.next_frame(edit self, limits: Limits, edit reports: List<Report>
 
     match @plan(limits) {
       :give_up(reason) => reports.push(@backlog.give_up(0, reason))
+      :end_withdrawn(at, reason) => reports.push(@backlog.end_withdrawn(at, reason))
       :send(frame) => return @open(frame, limits.battery)
     }
   }
@@ -329,9 +339,10 @@ pub fn Dialogue.next_frame(edit self, limits: Limits, edit reports: List<Report>
   none
 }
 
-type Plan = send(Frame) | give_up(Reason)
+type Plan = send(Frame) | give_up(Reason) | end_withdrawn(at: Size, Reason)
 
-// Decides on a frame, or else why the first command has to be given up.
+// Decides on a frame, or else why the first command has to be given up. If the frame would hold a
+// withdrawn command, that has to end first.
 fn Dialogue.plan(self, limits: Limits) -> Plan {
   claim if result is :give_up(reason) { @has_reason(0, limits, reason) }
   claim if result is :send(frame) {
@@ -354,7 +365,12 @@ fn Dialogue.plan(self, limits: Limits) -> Plan {
     // An unsafe action isn't started unless there would be energy left to ask about it.
     last = @backlog.entries[size - 1].command.task
     reserve_mj = if last.is_unsafe_to_repeat() { query_mj } else { 0 }
-    if limits.battery.cost_mj(size) + reserve_mj <= left_mj { return :send(:batch(size)) }
+    if limits.battery.cost_mj(size) + reserve_mj > left_mj { continue }
+    for at in 0..size {
+      if @backlog.entries[at].withdrawal is some(reason) { return :end_withdrawn(at, reason) }
+    }
+
+    return :send(:batch(size))
   }
 
   :give_up(:battery)

@@ -168,6 +168,57 @@ test "an unsafe action behind a refusal needs no query" {
   expect rig.answer([:refused(1)]) and rig.send() == [:run_once(2, 0)]
 }
 
+fn Rig.cancel(edit self, id: Str) {
+  var reports = List<Report>()
+  expect @dialogue.cancel(id, edit reports) and reports == [:cancelling(id)]
+}
+
+test "a retry closes up over a cancelled command, and has room for another" {
+  var rig = rig_with([setting("a", 1, 5), reading("b"), setting("c", 2, 6), setting("d", 3, 7)])
+  _ = rig.send()
+  rig.cancel("b")
+  expect rig.send() == [:set(1, 5), :set(2, 6), :set(3, 7)]
+  expect rig.reports == [:finished("b", :unknown(:cancelled))]
+}
+
+test "a cancelled setting that turns out to be done holds nothing back" {
+  var rig = rig_in_doubt()
+  rig.dialogue.add(reading("c", [1]), edit rig.reports)
+  rig.cancel("a")
+  expect rig.send() == [:query(1)] and rig.answer([:done(9)]) and rig.send() == [:run(1, 0)]
+}
+
+test "an action isn't retried without its cancelled setting" {
+  var rig = rig_in_doubt()
+  rig.cancel("a")
+  expect rig.answer([:not_run]) and rig.send() == []
+  expect rig.reports
+    == [:finished("a", :unknown(:cancelled)), :finished("b", :not_run(:setting_failed))]
+}
+
+test "the retry of an older value doesn't make up for a cancelled one" {
+  var rig = rig_with([setting("a", 1, 5)])
+  _ = rig.send()
+  for command in [setting("b", 1, 6), reading("c", [1])] {
+    rig.dialogue.add(command, edit rig.reports)
+  }
+
+  expect rig.send().size == 3
+  rig.cancel("b")
+  expect rig.send() == [:set(1, 5)] and rig.answer([:done(0)]) and rig.send() == []
+  expect rig.reports.last() == :finished("c", :unknown(:setting_failed))
+}
+
+test "a cancelled command that wouldn't have been packed again ends as any other would" {
+  (allowance_mj, max_tries, reason): (Size, Size, Reason) =
+    each((114, 3, :battery), (1000, 1, :no_reply), (1000, 3, :cancelled))
+  var rig = rig_with([reading("a")], allowance_mj)
+  rig.limits.max_tries = max_tries
+  _ = rig.send()
+  rig.cancel("a")
+  expect rig.send() == [] and rig.reports == [:finished("a", :unknown(reason))]
+}
+
 fn carrying_out(results: [i32]) -> Reception { Reception { results, error: 7 } }
 
 fn Trial.hear_latest(edit self) {

@@ -84,6 +84,10 @@ pub fn Lane.add(edit self, command: Command, edit reports: List<Report>) {
   @dialogue.hurry_last()
 }
 
+pub fn Lane.cancel(edit self, id: Str, edit reports: List<Report>) -> Bool {
+  @dialogue.cancel(id, edit reports)
+}
+
 pub fn Lane.note_rejected(edit self, setting: u8) { @dialogue.note_rejected(setting) }
 
 pub spec fn Lane.is_idle(self) -> Bool { @stage is :idle }

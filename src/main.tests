@@ -4,7 +4,7 @@ import sim
 import server/scenarios {
   HostProcess, close, listen_at, run_command, start_command, wait, write_bytes, write_file,
 }
-import ./samples { site_json }
+import ./samples { cancel_line, site_json }
 import ./wire { Answer, Reply, Request }
 
 with scenarios
@@ -203,5 +203,49 @@ test "a state that's in use, doesn't fit the site or is damaged is left alone" {
     damaged = run_command(run_line)
     expect damaged.exit_code == 1 and damaged.stderr.contains("is damaged")
     expect scenarios.read_file_bytes("state/snapshot") == saved
+  })
+}
+
+type Fate = no_loss | reply_lost | request_lost | request_lost_and_killed
+
+test "an action that's cancelled on its way gets its true outcome, and isn't sent again" {
+  fate = each(Fate.all)
+  with_site(() => {
+    var worker = start_worker("{drop}\n")
+    action = next_request() else panic("the action is sent")
+    worker.type_text("{cancel_line("d")}\n".repeat(2))
+    wait(100ms)
+    expect worker.stdout().lines()[1..].join("") == `{"id":"d","status":"cancelling"}`.repeat(2)
+    if fate is :request_lost_and_killed {
+      scenarios.kill()
+      worker = start_worker("")
+    }
+
+    has_run = fate is :no_loss | :reply_lost
+    if fate is :no_loss {
+      answer(action, [:done(1)])
+    } else {
+      query = next_request()
+      expect query?.items == [:query(action.number)]
+      answer(query, [if has_run { :done(1) } else { :not_run }])
+    }
+
+    expect next_request(5m) is none
+    expect worker.stdout().lines().last()
+      == if has_run {
+        `{"id":"d","status":"done","result":1}`
+      } else {
+        `{"id":"d","status":"not_run","reason":"cancelled"}`
+      }
+  })
+}
+
+test "a cancellation isn't acknowledged unless it's saved" {
+  with_site(() => {
+    worker = start_worker("{drop}\n")
+    _ = next_request()
+    scenarios.set_disk_fault(:full)
+    worker.type_text("{cancel_line("d")}\n")
+    expect worker.wait_for_exit(1s) == 1 and not worker.stdout().contains("cancelling")
   })
 }

@@ -2,7 +2,7 @@
 import json
 import ./commands { Invalid }
 
-pub type Reason = battery | no_reply | setting_failed | instrument_forgot
+pub type Reason = battery | no_reply | setting_failed | instrument_forgot | cancelled
 
 // `may_have_run` says that an earlier try went unanswered, and perhaps wasn't refused.
 pub data Refusal { error: i32, may_have_run: Bool = false }
@@ -20,6 +20,12 @@ pub type Report =
   | duplicate(id: Text)
   | repeated(id: Text, Outcome)  // a duplicate of a command that has this outcome
   | rejected(line_number: Int, Invalid)
+  | cancelling(id: Text)
+  // to cancel this command. An old id may have no outcome on record.
+  | too_late(id: Text, Outcome?)
+
+// Whether this tells of a change to a command, and doesn't only answer a line.
+pub fn Report.is_news(self) -> Bool { self is :queued(_) | :cancelling(_) | :finished(_, _) }
 
 pub fn Report.line(self) -> Text {
   fields = match self {
@@ -27,6 +33,9 @@ pub fn Report.line(self) -> Text {
     :finished(id, outcome) => outcome.fields(id)
     :duplicate(id) => begin(id, "duplicate")
     :repeated(id, outcome) => begin(id, "duplicate").object("outcome", outcome.fields(none))
+    :cancelling(id) => begin(id, "cancelling")
+    :too_late(id, none) => begin(id, "finished")
+    :too_late(id, some(outcome)) => begin(id, "finished").object("outcome", outcome.fields(none))
     :rejected(line_number, invalid) =>
       begin(invalid.id, "rejected").put("line", line_number).put("problem", invalid.problem)
   }

@@ -2,6 +2,7 @@ fn shown(report: Report) -> Text { report.line().trim_suffix("\n") }
 
 test shown {
   :queued("a\n")                                    => `{"id":"a\n","status":"queued"}`
+  :too_late("a", none)                              => `{"id":"a","status":"finished"}`
   :duplicate("a")                                   => `{"id":"a","status":"duplicate"}`
   :repeated("a", :replaced("b"))                    => `{"id":"a","status":"duplicate","outcome":{"status":"replaced","by":"b"}}`
   :rejected(3, Invalid { id: none, problem: "no" }) => `{"status":"rejected","line":3,"problem":"no"}`

@@ -36,4 +36,6 @@ pub fn with_field(line: Str, name: Str, value: Str) -> Text {
   "{line.trim_suffix("}")},{json.quote(name)}:{value}}"
 }
 
+pub fn cancel_line(id: Str) -> Text { json.object().put("cancel", id).finish() }
+
 pub fn urgent(line: Str) -> Text { with_field(line, "urgent", "true") }

@@ -92,7 +92,7 @@ pub fn Scheduler.new(site: Site, seed: u64, take snapshot: Snapshot = Snapshot {
   }
 
   // A complaint about a line would mean nothing to this run's input.
-  scheduler.reports = reports.filter(report => report is :queued(_) | :finished(_, _))
+  scheduler.reports = reports.filter(report => report.is_news())
   known = scheduler.reports.size
 
   // Frame numbers start at random, so that an instrument's memory of an action from some other
@@ -171,11 +171,38 @@ pub fn Scheduler.read_line(edit self, line: [u8]) {
   @lines_read += 1
   if line.trim().is_empty() { return }
   (order, command) = commands.parse(@site, line) catch invalid {
-    @reject(line, invalid)
+    @read_other_line(line, invalid)
     return
   }
 
   @submit(line, order, command)
+}
+
+// Takes a line that isn't a command, for the reason in `invalid`.
+fn Scheduler.read_other_line(edit self, line: [u8], invalid: Invalid) {
+  id = commands.parse_cancellation(line) catch bad { return @reject(line, bad) }
+  if id is some(cancelled) { @cancel(line, cancelled) } else { @reject(line, invalid) }
+}
+
+fn Scheduler.cancel(edit self, line: [u8], id: Str) {
+  record = copy @ledger.records.get(id) else {
+    @reject(line, Invalid { id: none, problem: "no command has that id" })
+    return
+  }
+
+  if record?.outcome is none {
+    known = @reports.size
+    for name, instrument in @site.instruments {
+      // An id that has no record may be waiting at any instrument.
+      if record is some(kept) and kept.order.instrument != name { continue }
+      if @lanes[instrument.address].cancel(id, edit @reports) {
+        @ledger.note_outcomes(@reports[known..])
+        return
+      }
+    }
+  }
+
+  @reports.push(:too_late(id, record?.outcome))
 }
 
 spec fn Scheduler.has_same_commands(self, other: Scheduler) -> Bool {

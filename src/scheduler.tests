@@ -1,4 +1,4 @@
-import ./samples { action_line, demo_site, setting_line }
+import ./samples { action_line, cancel_line, demo_site, setting_line }
 import ./site { Action, Instrument }
 import ./wire { Reply, Request }
 
@@ -258,4 +258,37 @@ test "of a lost frame, only the actions that are now unsafe are dropped, whateve
   expect second.ledger.records["b"]?.outcome == :unknown(:no_reply)
   expect restarted(second, site).deadline() == pause_ms and second.pack(pause_ms)
   expect second.book(pause_ms)[0].request.items == [:set(1, 1), :set(2, 2), :run_once(1, 0)]
+}
+
+test "a cancellation with anything else in it is rejected, and withdraws nothing" {
+  var scheduler = new_scheduler()
+  scheduler.give("a", "probe", "sample")
+  scheduler.read_line(
+    each(
+      `{"cancel":"a","urgent":true}`,
+      `{"cancel":"a","note":null}`,
+      `{"cancel":"a","cancel":"a"}`,
+      `{"cancel":["a"]}`,
+      `{"cancel":null}`,
+      `{"cancel":""}`,
+      `{"id":"b","instrument":"probe","run":"sample","cancel":"a"}`,
+      `{"id":"b","instrument":"probe","run":"sample","cancel":null}`,
+    )
+  )
+  expect scheduler.reports[..] is [:queued("a"), :rejected(2, invalid)] and invalid.id != "a"
+  expect scheduler.complete_frames(0).size == 1
+}
+
+test "a command that isn't under way is cancelled even during a restart's pause" {
+  var first = new_scheduler()
+  first.give("a", "lander", "voltage")
+  _ = first.pack(0)
+  first.give("b", "lander", "voltage")
+  first.note_printed()
+
+  var second = restarted(first)
+  for id in ["a", "b"] { second.read_line(cancel_line(id)) }
+  expect second.reports
+    == [:cancelling("a"), :cancelling("b"), :finished("b", :not_run(:cancelled))]
+  expect restarted(second).reports == second.reports
 }

@@ -1,4 +1,4 @@
-import ./samples { action_line, demo_site, urgent }
+import ./samples { action_line, cancel_line, demo_site, urgent }
 import ./wire { Reply }
 
 // The first version of the worker saved this, and was killed. Nothing had been answered, and it had
@@ -39,4 +39,31 @@ test "an urgent command passes those that an earlier version left waiting" {
   scheduler.read_line(urgent(action_line("u", "lander", "voltage")))
   _ = scheduler.pack(1_000_000)
   expect scheduler.book(1_000_000)[0].request.items == [:run(1, 0), :run(1, 0), :set(1, 600)]
+}
+
+test "the commands that an earlier version left waiting can be cancelled" {
+  var scheduler = Scheduler.new(demo_site(), 1, decode(second_snapshot) else panic("it's whole"))
+  scheduler.note_printed()
+  for id in ["s", "v", "d"] { scheduler.read_line(cancel_line(id)) }
+  expect not scheduler.pack(1_000_000)
+    and scheduler.reports == [
+      :too_late("s", :done(1)),
+      :cancelling("v"),
+      :cancelling("d"),
+      :finished("d", :not_run(:cancelled)),
+      :finished("v", :unknown(:cancelled)),
+      :finished("w", :not_run(:setting_failed)),
+    ]
+}
+
+test "so can those from before outcomes were kept, which are then finished without one" {
+  snapshot = decode(first_snapshot) else panic("it's whole")
+  id = snapshot.instruments["probe"].dialogue.backlog.entries[1].command.id
+  var scheduler = Scheduler.new(demo_site(), 1, snapshot)
+  scheduler.note_printed()
+  scheduler.read_line(cancel_line(id))
+  _ = scheduler.pack(1_000_000)
+  scheduler.read_line(cancel_line(id))
+  expect scheduler.reports
+    == [:cancelling(id), :finished(id, :unknown(:cancelled)), :too_late(id, none)]
 }

@@ -3,7 +3,7 @@ import net
 import sim
 import server/scenarios { HostProcess, run_command, start_command, wait, write_file }
 import ./main
-import ./samples { action_line, demo_site, setting_line, site_json, urgent }
+import ./samples { action_line, cancel_line, demo_site, setting_line, site_json, urgent }
 import ./sea { Sea }
 import ./simulator
 
@@ -287,6 +287,57 @@ test "urgent commands wait for the one that's under way, and a duplicate may dif
 
     expect run_worker([urgent(voltage("v2"))]).lines()
       == [`{"id":"v2","status":"duplicate","outcome":{"status":"done","result":4}}`]
+  })
+}
+
+test "a waiting action is cancelled at once, and a finished command can't be" {
+  with_sea("", sea => {
+    expect finish(start_worker([delay("d", "600"), drop_weight("w"), cancel_line("w")])) == [
+      `{"id":"w","status":"cancelling"}`,
+      `{"id":"w","status":"not_run","reason":"cancelled"}`,
+      `{"id":"d","status":"done"}`,
+    ]
+
+    expect run_worker([cancel_line("d"), drop_weight("w"), cancel_line("x")]).lines() == [
+      `{"id":"d","status":"finished","outcome":{"status":"done"}}`,
+      `{"id":"w","status":"duplicate","outcome":{"status":"not_run","reason":"cancelled"}}`,
+      `{"status":"rejected","line":3,"problem":"no command has that id"}`,
+    ]
+
+    expect sea.stdout() == "address 2: set 1 to 600: done\n"
+  })
+}
+
+test "a cancelled setting holds back the actions from there to the next setting, and no others" {
+  with_sea("", sea => {
+    worker = start_worker([
+      gain("g1", "1"),
+      sample("s1"),
+      gain("g2", "2"),
+      sample("s2"),
+      cancel_line("g2"),
+      urgent(sample("s3")),
+      gain("g3", "3"),
+      sample("s4"),
+    ])
+    expect finish(worker).sorted() == [
+      `{"id":"g1","status":"done"}`,
+      `{"id":"g2","status":"cancelling"}`,
+      `{"id":"g2","status":"not_run","reason":"cancelled"}`,
+      `{"id":"g3","status":"done"}`,
+      `{"id":"s1","status":"done","result":1}`,
+      `{"id":"s2","status":"not_run","reason":"setting_failed"}`,
+      `{"id":"s3","status":"not_run","reason":"setting_failed"}`,
+      `{"id":"s4","status":"done","result":2}`,
+    ]
+
+    expect sea.stdout() == """
+      address 1: set 1 to 1: done
+      address 1: run 1 with 0: done
+      address 1: set 1 to 3: done
+      address 1: run 1 with 0: done
+
+      """
   })
 }
 

@@ -7,7 +7,7 @@ import random
 import ./commands { Action, Task }
 import ./lane { Outgoing }
 import ./reports { Reason, Report }
-import ./samples { urgent }
+import ./samples { cancel_line, urgent }
 import ./scheduler { Scheduler, Snapshot, Stranded }
 import ./sea { Happening, Percent, Sea }
 import ./site { Battery, Instrument, Modem, Site }
@@ -173,6 +173,27 @@ fn Voyage.send_again(edit self, position: Int) {
   @save_and_print()
 }
 
+// A command that has an outcome keeps it. Any other is withdrawn, and ends unless it's under way.
+fn Voyage.cancel(edit self, position: Int) {
+  case = copy @witness.cases[position]
+  @scheduler.read_line(cancel_line("{position}"))
+  if case.outcome is some(outcome) {
+    expect @scheduler.reports == [:too_late("{position}", outcome)]
+  } else {
+    @witness.see_withdrawal(position, :cancelled)
+    expect @scheduler.reports.first() == :cancelling("{position}")
+    expect @scheduler.reports.size == if case.open > 0 { 1 } else { 2 }
+  }
+
+  @save_and_print()
+}
+
+// Cancels one of the commands that an instrument has waiting, if it has any.
+fn Voyage.cancel_waiting(edit self, address: u8, choice: u8) {
+  waiting = @witness.waiting(address)
+  if not waiting.is_empty() { @cancel(waiting[choice % waiting.size]) }
+}
+
 type Difference = instrument | kind | name | number
 
 // Sends a line that has a command's id, and differs from it in just one way.
@@ -325,7 +346,8 @@ fn Voyage.restart(edit self) {
   @scheduler = Scheduler.new(@site, @rng.next(), saved else panic("a snapshot reads back"))
 
   // It prints the last saved reports on commands again, unchanged.
-  repeated = @saved.reports.filter(report => report is :queued(_) | :finished(_, _))
+  repeated =
+    @saved.reports.filter(report => report is :queued(_) | :cancelling(_) | :finished(_, _))
   expect @scheduler.reports.first_items(repeated.size) == repeated
   @save_and_print(seen: repeated.size)
   (@started, @waiting, @planned, @slots) = (@now, [], [], Map())
@@ -469,6 +491,8 @@ type Step =
   | give_bad(Address, Kind)
   | give_flawed(Address, Code, Flaw)
   | hurry(Address, Kind, Timing)
+  | cancel(choice: u8)
+  | cancel_waiting(Address, choice: u8, Timing)
   | send_again(choice: u8)
   | reuse_id(choice: u8, Difference)
   | wait(Pause)
@@ -486,6 +510,9 @@ fn Voyage.take_step(edit self, step: Step) {
     :give_flawed(address, code, flaw) => @give_flawed(address, code, flaw)
     :hurry(address, kind, timing) =>
       @act(timing, voyage => voyage.give(address, kind, is_urgent: true))
+    :cancel(choice) => if @pick(choice) is some(position) { @cancel(position) }
+    :cancel_waiting(address, choice, timing) =>
+      @act(timing, voyage => voyage.cancel_waiting(address, choice))
     :send_again(choice) => if @pick(choice) is some(position) { @send_again(position) }
     :reuse_id(choice, how) => if @pick(choice) is some(position) { @reuse_id(position, how) }
     :reset(address) => @sea.reset(address)
@@ -626,7 +653,7 @@ fn random_step(edit rng: random.Rng) -> RoughStep {
   codes = [Code(0), 1].filter(_ => rng.below(2) == 0)
   kind = [Kind.set(Code(rng.below(2))), :read(codes), :release(codes)][rng.below(3)]
   timing = Timing.all[rng.below(2)]
-  match rng.below(112) {
+  match rng.below(124) {
     0..=29 => :plain(:give(address, :set(Code(rng.below(2)))))
     30..=49 => :plain(:give(address, :read(codes)))
     50..=64 => :plain(:give(address, :release(codes)))
@@ -641,6 +668,8 @@ fn random_step(edit rng: random.Rng) -> RoughStep {
     82 => :plain(:rename(address, Suffix.all[rng.below(3)]))
     83 => :plain(:correct(address, ActionCode(rng.below(8))))
     84..=95 => :plain(:hurry(address, kind, timing))
+    96..=97 => :plain(:cancel(u8(rng.below(256))))
+    98..=105 => :plain(:cancel_waiting(address, u8(rng.below(8)), timing))
     else => :plain(:wait(Pause(rng.below(20_001))))
   }
 }
@@ -668,7 +697,7 @@ test "a rough sea brings every kind of outcome" {
   }
 
   expect cases.any(case => case.outcome is some(:replaced(_)))
-  expect cases.any(case => case.is_withdrawn)
+  expect cases.any(case => case.is_outlawed)
   histories = voyages.flat_map(voyage => voyage.replay().answers)
   expect histories.any(answers => answers[..] is [:done(_), :refused(_)])
   expect histories.any(answers => answers[..] is [:refused(_), :done(_)])

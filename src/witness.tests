@@ -12,9 +12,11 @@ pub data Case {
   task: Task,
   is_rejected: Bool = false,
   is_urgent: Bool = false,
-  unanswered: Int = 0,         // How many frames held it, and got no reply that counts.
-  open: Int = 0,               // How many frames may have made the instrument carry it out.
-  is_withdrawn: Bool = false,  // It may have worked as a safe action, and is now an unsafe one.
+  unanswered: Int = 0,        // How many frames held it, and got no reply that counts.
+  open: Int = 0,              // How many frames may have made the instrument carry it out.
+  is_outlawed: Bool = false,  // It may have worked as a safe action, and is now an unsafe one.
+  withdrawal: Reason? = none,
+  is_due_to_end: Bool = false,  // It was withdrawn while it wasn't under way.
   answer: Answer? = none,
   outcome: Outcome? = none,
 }
@@ -85,6 +87,12 @@ pub fn Witness.place_latest(edit self) {
   @accounts[address].queue = others[..start] + taken + passed
 }
 
+pub fn Witness.see_withdrawal(edit self, position: Int, reason: Reason) {
+  edit case = @cases[position]
+  case.withdrawal = case.withdrawal else reason
+  case.is_due_to_end = case.open == 0
+}
+
 pub fn Witness.see_rejected(edit self, address: u8, task: Task) {
   @cases.push(Case { address, task, is_rejected: true })
 }
@@ -99,7 +107,7 @@ pub fn Witness.see_restart(edit self, site: Site) {
         instrument.actions.any((_, now) => now.code == action.code and not now.safe_to_repeat)
       if not action.safe_to_repeat or not is_unsafe_now { continue }
       if case.open > 0 {
-        case.is_withdrawn = true
+        case.is_outlawed = true
       } else {
         case.task = :run(Action { ..action, safe_to_repeat: false })
       }
@@ -151,7 +159,7 @@ pub fn Witness.see_request(edit self, request: Request) {
   account.batch = copy waiting[..request.items.size]
   for at, position in account.batch {
     edit case = @cases[position]
-    expect not case.is_withdrawn
+    expect not case.is_outlawed and case.withdrawal is none
     case.unanswered += 1
     case.open += 1
     expect request.items[at] == case.item() and case.unanswered <= @site.max_tries
@@ -200,7 +208,7 @@ pub fn Witness.see_outcome(edit self, id: Str, outcome: Outcome) {
       :not_run(reason) | :unknown(reason) => {
         expect (outcome is :unknown(_)) == (case.open > 0)
         expect @justifies(position, reason)
-        @accounts[case.address].awaited = none
+        if not case.is_due_to_end { @accounts[case.address].awaited = none }
       }
       :done(_) | :refused(_) => panic("command {id} was never answered")
     }
@@ -218,8 +226,20 @@ fn Witness.may_replace(self, position: Int, newer_id: Str) -> Bool {
     and @cases[newer].address == older.address
     and (@cases[newer].task is :set(code, _) and code == setting)
     and not @cases[position..newer].any(case => {
-      case.address == older.address and case.task is :run(action) and action.depends_on.has(setting)
+      case.address == older.address
+        and case.is_waiting()
+        and (case.task is :run(action) and action.depends_on.has(setting))
     })
+}
+
+// Whether a command has a try left, and is near enough to the front for a frame to hold it.
+fn Witness.could_pack(self, position: Int) -> Bool {
+  case = @cases[position]
+  items = 1 + (@waiting(case.address).find(position) else panic("it's waiting"))
+  case.unanswered < @site.max_tries
+    and 9 + 6 * items <= @site.modem.frame_bytes
+    and @accounts[case.address].price_mj(items) <= @accounts[case.address].left_mj
+    and not @justifies(position, :setting_failed)
 }
 
 // Whether this is a true reason to give up on a command that has no answer.
@@ -228,7 +248,9 @@ fn Witness.justifies(self, position: Int, reason: Reason) -> Bool {
   account = @accounts[case.address]
   is_query_owed = account.batch.any(other => @cases[other].is_in_doubt())
   match reason {
-    _ if case.is_withdrawn => reason is :no_reply
+    _ if case.is_outlawed => reason is :no_reply
+    _ if case.is_due_to_end => reason == case.withdrawal
+    :cancelled => reason == case.withdrawal and not is_query_owed and @could_pack(position)
     :no_reply if is_query_owed => account.batch.has(position) and account.queries == @site.max_tries
     :no_reply => case.unanswered == @site.max_tries
     :battery if case.is_unsafe() and not is_query_owed => account.left_mj < 2 * account.price_mj(1)
