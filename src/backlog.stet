@@ -23,6 +23,13 @@ pub fn Entry.is_in_doubt(self) -> Bool {
 
 pub fn Entry.is_under_way(self) -> Bool { @open_tries > 0 }
 
+// Returns when it has to be withdrawn, unless it already has been.
+pub fn Entry.expiry(self) -> Int? {
+  if @withdrawal is none { @command.expires_at } else { none }
+}
+
+pub fn Entry.is_overdue(self, now_ms: Int) -> Bool { @expiry() is some(due) and due <= now_ms }
+
 // Whether two entries differ in nothing but their tries.
 pub spec fn Entry.is_for_same(self, other: Entry) -> Bool {
   @command == other.command
@@ -52,6 +59,8 @@ pub type Backlog {
   // The settings whose latest line was rejected, or has ended by being withdrawn. These only affect
   // the actions that come next.
   pub readonly rejected_settings: Set<u8> = Set(),
+  // No command expires before this, though the one that would have then may be gone.
+  pub readonly next_expiry: Int? = none,
 }
   // An action that isn't safe to repeat never has two tries that might both have worked.
   claim every entry in @entries {
@@ -174,6 +183,7 @@ pub fn Backlog.add(edit self, command: Command) -> Command? {
   // From here on, this command's outcome decides whether its setting has failed.
   if command.task is :set(setting, _) { @rejected_settings.swap_remove(setting) }
   follows_rejection = @rejected_settings.any(setting => command.task.depends_on(setting))
+  if command.expires_at is some(due) { @next_expiry = min(due, @next_expiry else due) }
   is_urgent = command.is_urgent or replaced?.is_urgent == true
   @entries.push_back(Entry { command: Command { ..command, is_urgent }, follows_rejection })
   replaced
@@ -439,6 +449,28 @@ pub fn Backlog.withdraw(edit self, at: Size, reason: Reason) -> Report? {
   if not @entries[at].is_under_way() { return @end_withdrawn(at, first_reason) }
   @entries[at].withdrawal = first_reason
   none
+}
+
+// Withdraws the commands whose time is up, and returns whether there were any. Those that end are
+// removed together, since one at a time would take minutes in a long queue.
+pub fn Backlog.expire(edit self, now_ms: Int, edit reports: List<Report>) -> Bool {
+  if not (@next_expiry is some(due) and due <= now_ms) { return false }
+
+  var has_expired = false
+  for at in 0..@entries.size {
+    if not @entries[at].is_overdue(now_ms) { continue }
+    has_expired = true
+    if @entries[at].is_under_way() {
+      @entries[at].withdrawal = :expired
+    } else {
+      @hold_back_after(at)
+      reports.push(:finished(@entries[at].command.id, :not_run(:expired)))
+    }
+  }
+
+  @entries.retain(entry => not entry.is_overdue(now_ms))
+  @next_expiry = @entries.filter_map(entry => entry.expiry()).min()
+  has_expired
 }
 
 // Removes a command from wherever it stands.

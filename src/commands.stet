@@ -4,7 +4,13 @@ import ./site { Instrument, Site }
 
 pub data Action { code: u8, argument: i32, safe_to_repeat: Bool, depends_on: List<u8> }
 pub type Task = set(code: u8, value: i32) | run(Action)
-pub data Command { id: Text, task: Task, is_urgent: Bool = false }
+
+pub data Command {
+  id: Text,
+  task: Task,
+  is_urgent: Bool = false,
+  expires_at: Int? = none,  // by the LimitClock
+}
 
 // What a line asks for, in its own words. Two lines are the same command if these are equal,
 // whatever the site file said about those names each time.
@@ -41,6 +47,8 @@ pub fn Task.is_unsafe_to_repeat(self) -> Bool {
 
 type Id = Text where not it.is_empty(), "can't be empty"
 
+type Seconds = Int where 1 <= it <= 100_000_000
+
 data Line {
   id: Id,
   instrument: Text,
@@ -49,21 +57,30 @@ data Line {
   run: Text?,
   argument: i32?,
   urgent: Bool = false,
+  expires_in_s: Seconds??,  // This tells a null, which is a bad value, from a missing field.
 }
 
 Line is Json
 
 pub data Invalid { id: Text?, problem: Text }
 
-// Returns what the line asks for, and the command with its names looked up.
-pub fn parse(site: Site, text: [u8]) -> (Order, Command) {
+// Returns what the line asks for, and the command with its names looked up. Its time limit counts
+// from `now_ms`.
+pub fn parse(site: Site, text: [u8], now_ms: Int) -> (Order, Command) {
   line = json.decode_strict<Line>(text) catch e {
     fail Invalid { id: find_id(text), problem: "{e}" }
   }
 
   instrument = site.instruments.get(line.instrument) else fail line.invalid("no such instrument")
   order = line.order()
-  (order, Command { id: line.id, task: line.task_for(order, instrument), is_urgent: line.urgent })
+  task = line.task_for(order, instrument)
+  (order, Command { id: line.id, task, is_urgent: line.urgent, expires_at: line.expiry(now_ms) })
+}
+
+fn Line.expiry(self, now_ms: Int) -> Int? {
+  given = try @expires_in_s
+  seconds = given else fail @invalid("expires_in_s can't be null")
+  now_ms + 1000 * seconds
 }
 
 fn Line.order(self) -> Order {

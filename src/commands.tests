@@ -1,9 +1,9 @@
-import ./samples { demo_site }
+import ./samples { action_line, demo_site, limited }
 
-fn task_of(line: Str) -> Task { parse(demo_site(), line).1.task }
+fn task_of(line: Str) -> Task { parse(demo_site(), line, 0).1.task }
 
 test "names become the instrument's codes" {
-  expect parse(demo_site(), `{"id":"a","instrument":"probe","set":"interval","value":-5}`)
+  expect parse(demo_site(), `{"id":"a","instrument":"probe","set":"interval","value":-5}`, 0)
     == (
       Order { instrument: "probe", subject: :setting("interval"), number: -5 },
       Command { id: "a", task: :set(2, -5) },
@@ -31,11 +31,24 @@ test "a wrong command says what's wrong, and which command it was" {
     (`"instrument":"probe","run":"sample","urgent":"yes"`, "urgent"),
     (`"instrument":"probe","run":"sample","urgent":1`, "urgent"),
     (`"instrument":"probe","run":"sample","urgent":null`, "urgent"),
+    (`"instrument":"probe","run":"sample","expires_in_s":0`, "expires_in_s"),
+    (`"instrument":"probe","run":"sample","expires_in_s":-1`, "expires_in_s"),
+    (`"instrument":"probe","run":"sample","expires_in_s":100000001`, "expires_in_s"),
+    (`"instrument":"probe","run":"sample","expires_in_s":1.5`, "expires_in_s"),
+    (`"instrument":"probe","run":"sample","expires_in_s":"5"`, "expires_in_s"),
+    (`"instrument":"probe","run":"sample","expires_in_s":true`, "expires_in_s"),
+    (`"instrument":"probe","run":"sample","expires_in_s":null`, "expires_in_s"),
   )
 
   expect task_of("\{\"id\":\"a\",{fields}}") fails Invalid(e)
     and e.id == "a"
     and e.problem.contains(problem)
+}
+
+test "a time limit counts from when its line is read" {
+  seconds = each(1, 100_000_000)
+  line = limited(action_line("a", "probe", "sample"), seconds)
+  expect parse(demo_site(), line, 7).1.expires_at == 7 + 1000 * seconds
 }
 
 test "a command needs an id" {

@@ -99,6 +99,10 @@ pub fn Dialogue.cancel(edit self, id: Str, edit reports: List<Report>) -> Bool {
   true
 }
 
+pub fn Dialogue.expire(edit self, now_ms: Int, edit reports: List<Report>) -> Bool {
+  @backlog.expire(now_ms, edit reports)
+}
+
 pub fn Dialogue.note_rejected(edit self, setting: u8) {
   // The commands that are already waiting aren't affected.
   claim @backlog.waiting() == old @backlog.waiting()
@@ -219,7 +223,7 @@ spec fn Dialogue.has_reason(self, at: Int, limits: Limits, reason: Reason) -> Bo
       @backlog.failed_settings.has(setting) or is_set_by(entries, at, setting)
     }
     :instrument_forgot => false
-    :cancelled => entry.withdrawal == reason
+    :cancelled | :expired => entry.withdrawal == reason
   }
 }
 

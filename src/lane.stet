@@ -88,6 +88,10 @@ pub fn Lane.cancel(edit self, id: Str, edit reports: List<Report>) -> Bool {
   @dialogue.cancel(id, edit reports)
 }
 
+pub fn Lane.expire(edit self, now_ms: Int, edit reports: List<Report>) -> Bool {
+  @dialogue.expire(now_ms, edit reports)
+}
+
 pub fn Lane.note_rejected(edit self, setting: u8) { @dialogue.note_rejected(setting) }
 
 pub spec fn Lane.is_idle(self) -> Bool { @stage is :idle }

@@ -4,7 +4,7 @@ import sim
 import server/scenarios {
   HostProcess, close, listen_at, run_command, start_command, wait, write_bytes, write_file,
 }
-import ./samples { cancel_line, site_json }
+import ./samples { action_line, cancel_line, limited, site_json }
 import ./wire { Answer, Reply, Request }
 
 with scenarios
@@ -247,5 +247,45 @@ test "a cancellation isn't acknowledged unless it's saved" {
     scenarios.set_disk_fault(:full)
     worker.type_text("{cancel_line("d")}\n")
     expect worker.wait_for_exit(1s) == 1 and not worker.stdout().contains("cancelling")
+  })
+}
+
+fn voltage(id: Str) -> Text { action_line(id, "lander", "voltage") }
+
+test "a deaf instrument's commands expire with no more input, whatever the date is set to" {
+  jump = each(0s, 1h, -1h)
+  with_site(() => {
+    worker = start_worker("{limited(voltage("v1"), 2)}\n")
+    expect next_request()?.items == [:run(1, 0)]
+    worker.type_text("{limited(voltage("v2"), 1)}\n")
+    wait(100ms)
+    scenarios.move_clock(jump)
+    wait(850ms)
+    expect worker.stdout().lines().size == 2
+    wait(100ms)
+    expect worker.stdout().lines()[2..] == [`{"id":"v2","status":"not_run","reason":"expired"}`]
+
+    // The first withdrawal gives the reason, and the retry is due after 7.2 s.
+    wait(5s)
+    worker.type_text("{cancel_line("v1")}\n")
+    wait(1s)
+    expect worker.stdout().lines()[3..] == [`{"id":"v1","status":"cancelling"}`]
+    wait(300ms)
+    expect worker.stdout().lines()[4..] == [`{"id":"v1","status":"unknown","reason":"expired"}`]
+    expect next_request(5m) is none
+  })
+}
+
+test "a command that expired on its way isn't retried, even if the clock is set back in a stop" {
+  with_site(() => {
+    _ = start_worker("{limited(voltage("v"), 2)}\n")
+    _ = next_request()
+    wait(3s)
+    scenarios.kill()
+    scenarios.move_clock(-1h)
+
+    second = start_worker("")
+    expect next_request(5m) is none
+    expect second.stdout() == `{"id":"v","status":"unknown","reason":"expired"}` + "\n"
   })
 }

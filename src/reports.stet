@@ -2,7 +2,7 @@
 import json
 import ./commands { Invalid }
 
-pub type Reason = battery | no_reply | setting_failed | instrument_forgot | cancelled
+pub type Reason = battery | no_reply | setting_failed | instrument_forgot | cancelled | expired
 
 // `may_have_run` says that an earlier try went unanswered, and perhaps wasn't refused.
 pub data Refusal { error: i32, may_have_run: Bool = false }

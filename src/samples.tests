@@ -39,3 +39,4 @@ pub fn with_field(line: Str, name: Str, value: Str) -> Text {
 pub fn cancel_line(id: Str) -> Text { json.object().put("cancel", id).finish() }
 
 pub fn urgent(line: Str) -> Text { with_field(line, "urgent", "true") }
+pub fn limited(line: Str, seconds: Int) -> Text { with_field(line, "expires_in_s", "{seconds}") }

@@ -6,6 +6,7 @@ import ./commands { Command, Invalid, Order }
 import ./dialogue { Dialogue, Past }
 import ./lane { Lane, Outgoing }
 import ./ledger { Ledger }
+import ./limit_clock { LimitClock, Reading }
 import ./reports { Report }
 import ./site { Site }
 import ./timeline { Timeline }
@@ -17,6 +18,7 @@ pub type Scheduler {
   timeline: Timeline = Timeline.new(),
   pub readonly reports: List<Report> = [],  // Those that haven't been printed yet.
   ledger: Ledger,
+  clock: LimitClock,
   lines_read: Size = 0,
   // Until then, replies to an earlier run's frames may still be on their way.
   quiet_until: Int? = none,
@@ -35,12 +37,13 @@ pub type Scheduler {
   // No report is dropped or changed before it has been printed.
   claim every method except [note_printed] { (old @reports).is_prefix_of(@reports) }
 
-// What has to outlast the worker. Times and travel estimates don't, since the ship may have moved.
+// What has to outlast the worker. Slots and travel estimates don't, since the ship may have moved.
 pub data Snapshot {
   instruments: Map<Text, SavedInstrument> = Map(),
   reports: List<Report> = [],
   ledger: Ledger = Ledger.new(),
   may_be_answered: Bool = false,
+  clock: Reading = Reading {},
 }
 
 pub Snapshot is Bytes {
@@ -84,8 +87,9 @@ pub fn Scheduler.new(site: Site, seed: u64, take snapshot: Snapshot = Snapshot {
     }
   }
 
-  Snapshot { instruments, reports, ledger, may_be_answered } = take snapshot
-  var saved = instruments, scheduler = Scheduler { site, lanes: Map(), ledger }
+  Snapshot { instruments, reports, ledger, may_be_answered, clock } = take snapshot
+  var saved = instruments
+  var scheduler = Scheduler { site, lanes: Map(), ledger, clock: LimitClock.new(clock) }
   for name, earlier in saved {
     is_in_site = site.instruments.get(name)?.address == earlier.address
     if not is_in_site and not earlier.dialogue.is_finished() { fail Stranded { instrument: name } }
@@ -164,13 +168,31 @@ pub fn Scheduler.snapshot(self) -> Snapshot {
     reports: @reports,
     ledger: @ledger,
     may_be_answered: is_awaiting or @quiet_until is not none,
+    clock: @clock.latest,
   }
+}
+
+// The time limits of the lines that come next count from now. `date` is by the machine's clock.
+pub fn Scheduler.note_time(edit self, now: Int, date: Moment) { @clock.note_time(now, date) }
+
+// Notes the time, and withdraws the commands whose time is up. Returns whether there were any. If
+// so, a snapshot has to be saved, even if there's nothing to report.
+pub fn Scheduler.expire(edit self, now: Int, date: Moment) -> Bool {
+  @clock.note_time(now, date)
+  known = @reports.size
+  var has_expired = false
+  for _, edit lane in @lanes {
+    if lane.expire(@clock.latest.ms, edit @reports) { has_expired = true }
+  }
+
+  @ledger.note_outcomes(@reports[known..])
+  has_expired
 }
 
 pub fn Scheduler.read_line(edit self, line: [u8]) {
   @lines_read += 1
   if line.trim().is_empty() { return }
-  (order, command) = commands.parse(@site, line) catch invalid {
+  (order, command) = commands.parse(@site, line, @clock.latest.ms) catch invalid {
     @read_other_line(line, invalid)
     return
   }
@@ -338,6 +360,11 @@ pub fn Scheduler.deadline(self) -> Int? {
   }
 
   @quiet_until else @lanes.filter_map((_, lane) => lane.deadline()).min()
+}
+
+// Returns when `expire` has to be called again.
+pub fn Scheduler.next_expiry(self) -> Int? {
+  @clock.time_of(try @lanes.filter_map((_, lane) => lane.dialogue.backlog.next_expiry).min())
 }
 
 // Whether every command's outcome has been printed.

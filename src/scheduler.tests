@@ -1,4 +1,4 @@
-import ./samples { action_line, cancel_line, demo_site, setting_line }
+import ./samples { action_line, cancel_line, demo_site, limited, setting_line }
 import ./site { Action, Instrument }
 import ./wire { Reply, Request }
 
@@ -291,4 +291,25 @@ test "a command that isn't under way is cancelled even during a restart's pause"
   expect second.reports
     == [:cancelling("a"), :cancelling("b"), :finished("b", :not_run(:cancelled))]
   expect restarted(second).reports == second.reports
+}
+
+test "a time limit doesn't pass to a replacement" {
+  var scheduler = new_scheduler()
+  scheduler.note_time(0, Moment.epoch())
+  scheduler.read_line(limited(setting_line("a", "probe", "gain", "1"), 1))
+  scheduler.read_line(setting_line("b", "probe", "gain", "2"))
+  expect not scheduler.expire(5000, Moment.from_ms(5000)) and scheduler.next_expiry() is none
+}
+
+test "a stop counts by the machine's clock as it was last set, and never for less than nothing" {
+  (stop, left_ms): (Duration, Int) = each((3s, 5000), (0s, 8000), (-1h, 8000))
+  set_to = Moment.from_seconds(each(50, 1_800_000_000))
+  var first = new_scheduler()
+  first.note_time(500, Moment.from_seconds(1_000_000))
+  first.read_line(limited(action_line("a", "probe", "sample"), 10))
+  expect not first.expire(2500, set_to) and first.next_expiry() == 10_500
+
+  var second = restarted(first)
+  expect not second.expire(40, set_to + stop) and second.next_expiry() == 40 + left_ms
+  expect not second.expire(39 + left_ms, set_to) and second.expire(40 + left_ms, set_to)
 }

@@ -3,7 +3,7 @@ import net
 import sim
 import server/scenarios { HostProcess, run_command, start_command, wait, write_file }
 import ./main
-import ./samples { action_line, cancel_line, demo_site, setting_line, site_json, urgent }
+import ./samples { action_line, cancel_line, demo_site, limited, setting_line, site_json, urgent }
 import ./sea { Sea }
 import ./simulator
 
@@ -338,6 +338,25 @@ test "a cancelled setting holds back the actions from there to the next setting,
       address 1: run 1 with 0: done
 
       """
+  })
+}
+
+test "a time limit runs out while the worker is stopped" {
+  with_sea("", sea => {
+    first = start_worker([voltage("v")])
+    type_lines(first, [limited(drop_weight("w"), 3)])
+    wait(100ms)
+    expect first.stdout().contains(`{"id":"w","status":"queued"}`)
+    first.signal(:kill)
+    wait(5s)
+
+    expect outcomes(run_worker([cancel_line("w")])) == [
+      `{"id":"w","status":"not_run","reason":"expired"}`,
+      `{"id":"w","status":"finished","outcome":{"status":"not_run","reason":"expired"}}`,
+      `{"id":"v","status":"done","result":2}`,
+    ]
+
+    expect not sea.stdout().contains("once")
   })
 }
 

@@ -7,7 +7,7 @@ import random
 import ./commands { Action, Task }
 import ./lane { Outgoing }
 import ./reports { Reason, Report }
-import ./samples { cancel_line, urgent }
+import ./samples { cancel_line, limited, urgent }
 import ./scheduler { Scheduler, Snapshot, Stranded }
 import ./sea { Happening, Percent, Sea }
 import ./site { Battery, Instrument, Modem, Site }
@@ -84,6 +84,7 @@ fn voyage_to(site: Site, loss: Percent = 0, seed: u64 = 1) -> Voyage {
   }
 }
 
+type Limit = Int where 1 <= it <= 30  // in seconds
 type Code = u8 where it <= 1
 type Kind = set(Code) | read(depends_on: List<Code>) | release(depends_on: List<Code>)
 
@@ -93,6 +94,7 @@ fn Voyage.give(
   kind: Kind,
   is_refused: Bool = false,
   is_urgent: Bool = false,
+  limit: Limit? = none,
 ) {
   position = @witness.cases.size
   value = i32(if is_refused { -1 - position } else { position })
@@ -108,7 +110,8 @@ fn Voyage.give(
 
   var line = line_for(position, @name_at(address), task)
   if is_urgent { line = urgent(line) }
-  @witness.see_command(address, task, is_urgent)
+  if limit is some(seconds) { line = limited(line, seconds) }
+  @witness.see_command(address, task, is_urgent, limit.map(seconds => @now + 1000 * seconds))
   @scheduler.read_line(line)
   expect @scheduler.reports.first() == :queued("{position}")
   @save_and_print()
@@ -116,22 +119,24 @@ fn Voyage.give(
 }
 
 // The ways to spoil a line. Those that leave it naming its setting have to hold back later actions.
-table Flaw           | names_setting: Bool | good: Str        | bad: Str {
-  quoted_value       | true                | `"value":VALUE`  | `"value":"VALUE"`
-  huge_value         | true                | `"value":VALUE`  | `"value":1e999`
-  no_value           | true                | `,"value":VALUE` | ""
-  two_values         | true                | `"value":`       | `"value":1,"value":`
-  no_id              | true                | `"id":"ID",`     | ""
-  two_ids            | true                | `"id":`          | `"id":"x","id":`
-  numeric_id         | true                | `"id":"ID"`      | `"id":ID`
-  half_a_character   | true                | `"id":"ID"`      | `"id":"\ud800","note":1`
-  unknown_field      | true                | `"value":`       | `"vaule":`
-  bad_urgency        | true                | `"value":`       | `"urgent":"yes","value":`
-  also_an_action     | true                | `"value":`       | `"run":"code-0","value":`
-  unknown_setting    | false               | `"set":"`        | `"set":"no-`
-  unknown_instrument | false               | `"instrument":"` | `"instrument":"no-`
-  run_for_set        | false               | `"set":`         | `"run":`
-  cut_short          | false               | `VALUE}`         | "VALUE"
+table Flaw            | names_setting: Bool | good: Str        | bad: Str {
+  quoted_value        | true                | `"value":VALUE`  | `"value":"VALUE"`
+  huge_value          | true                | `"value":VALUE`  | `"value":1e999`
+  no_value            | true                | `,"value":VALUE` | ""
+  two_values          | true                | `"value":`       | `"value":1,"value":`
+  no_id               | true                | `"id":"ID",`     | ""
+  two_ids             | true                | `"id":`          | `"id":"x","id":`
+  numeric_id          | true                | `"id":"ID"`      | `"id":ID`
+  half_a_character    | true                | `"id":"ID"`      | `"id":"\ud800","note":1`
+  unknown_field       | true                | `"value":`       | `"vaule":`
+  bad_urgency         | true                | `"value":`       | `"urgent":"yes","value":`
+  no_time             | true                | `"value":`       | `"expires_in_s":0,"value":`
+  also_a_cancellation | true                | `"value":`       | `"cancel":"0","value":`
+  also_an_action      | true                | `"value":`       | `"run":"code-0","value":`
+  unknown_setting     | false               | `"set":"`        | `"set":"no-`
+  unknown_instrument  | false               | `"instrument":"` | `"instrument":"no-`
+  run_for_set         | false               | `"set":`         | `"run":`
+  cut_short           | false               | `VALUE}`         | "VALUE"
 }
 
 // The line has the id that the next command will get, since it mustn't use that up.
@@ -167,7 +172,7 @@ fn Voyage.send_again(edit self, position: Int) {
 
   // The witness isn't told, since a duplicate mustn't change its command.
   line = line_for(position, @name_at(case.address), case.task)
-  @scheduler.read_line(if @rng.below(2) == 0 { line } else { urgent(line) })
+  @scheduler.read_line(if @rng.below(2) == 0 { line } else { limited(urgent(line), 1) })
   expect @scheduler.reports.map(report => report.line())
     == ["\{{id_field}\"status\":\"duplicate\"{outcome}}\n"]
   @save_and_print()
@@ -232,13 +237,20 @@ fn line_for(id: Int, instrument: Str, task: Task) -> Text {
 }
 
 // The witness has already seen the first `seen` reports.
-fn Voyage.save_and_print(edit self, has_packed: Bool = false, seen: Size = 0) {
-  if has_packed or not @scheduler.reports.is_empty() { @saved = @scheduler.snapshot() }
+fn Voyage.save_and_print(edit self, has_changed: Bool = false, seen: Size = 0) {
+  if has_changed or not @scheduler.reports.is_empty() { @saved = @scheduler.snapshot() }
   for report in @scheduler.reports[seen..] {
     if report is :finished(id, outcome) { @witness.see_outcome(id, outcome) }
   }
 
   @scheduler.note_printed()
+}
+
+// Like the worker, a story does this before it reads a line or packs a frame.
+fn Voyage.expire(edit self) {
+  ending = @witness.see_time(@now)
+  @save_and_print(@scheduler.expire(@now - @started, Moment.from_ms(@now)))
+  expect ending.all(position => @witness.cases[position].outcome == :not_run(:expired))
 }
 
 fn Voyage.hear(edit self, frame: [u8]) {
@@ -298,6 +310,7 @@ fn Voyage.listen(edit self) -> Bool {
 }
 
 fn Voyage.step(edit self) {
+  @expire()
   now = @now - @started
   var missed = Set<u8>()
   while @waiting.find_where(each => each.slot.transmission.start + @late_ms <= now) is some(at) {
@@ -325,6 +338,7 @@ fn Voyage.run(edit self, end: Int = Int.max_value(), stops_at_reply: Bool = fals
     @step()
     var times = @waiting.map(outgoing => @started + outgoing.slot.transmission.start + @late_ms)
     if @scheduler.deadline() is some(deadline) { times.push(@started + deadline) }
+    if @scheduler.next_expiry() is some(deadline) { times.push(@started + deadline) }
     if @sea.deadline() is some(deadline) { times.push(deadline) }
     times.extend(@arrivals.map(arrival => arrival.at))
 
@@ -482,6 +496,7 @@ type Timing = at_once | at_reply
 
 fn Voyage.act(edit self, timing: Timing, action: fn(edit Voyage)) {
   if timing is :at_reply { @run(stops_at_reply: true) }
+  @expire()
   action(edit self)
   if timing is :at_reply { @step() }
 }
@@ -491,6 +506,7 @@ type Step =
   | give_bad(Address, Kind)
   | give_flawed(Address, Code, Flaw)
   | hurry(Address, Kind, Timing)
+  | give_limited(Address, Kind, Limit, is_urgent: Bool)
   | cancel(choice: u8)
   | cancel_waiting(Address, choice: u8, Timing)
   | send_again(choice: u8)
@@ -504,12 +520,15 @@ type Step =
 type Story = List<Step> where it.size <= 60
 
 fn Voyage.take_step(edit self, step: Step) {
+  @expire()
   match step {
     :give(address, kind) => @give(address, kind)
     :give_bad(address, kind) => @give(address, kind, is_refused: true)
     :give_flawed(address, code, flaw) => @give_flawed(address, code, flaw)
     :hurry(address, kind, timing) =>
       @act(timing, voyage => voyage.give(address, kind, is_urgent: true))
+    :give_limited(address, kind, limit, is_urgent) =>
+      @give(address, kind, is_urgent: is_urgent, limit: limit)
     :cancel(choice) => if @pick(choice) is some(position) { @cancel(position) }
     :cancel_waiting(address, choice, timing) =>
       @act(timing, voyage => voyage.cancel_waiting(address, choice))
@@ -653,7 +672,7 @@ fn random_step(edit rng: random.Rng) -> RoughStep {
   codes = [Code(0), 1].filter(_ => rng.below(2) == 0)
   kind = [Kind.set(Code(rng.below(2))), :read(codes), :release(codes)][rng.below(3)]
   timing = Timing.all[rng.below(2)]
-  match rng.below(124) {
+  match rng.below(140) {
     0..=29 => :plain(:give(address, :set(Code(rng.below(2)))))
     30..=49 => :plain(:give(address, :read(codes)))
     50..=64 => :plain(:give(address, :release(codes)))
@@ -666,10 +685,11 @@ fn random_step(edit rng: random.Rng) -> RoughStep {
     78..=80 => :plain(:send_again(u8(rng.below(256))))
     81 => :plain(:reuse_id(u8(rng.below(256)), Difference.all[rng.below(4)]))
     82 => :plain(:rename(address, Suffix.all[rng.below(3)]))
-    83 => :plain(:correct(address, ActionCode(rng.below(8))))
+    83 | 116..=118 => :plain(:correct(address, ActionCode(rng.below(8))))
     84..=95 => :plain(:hurry(address, kind, timing))
     96..=97 => :plain(:cancel(u8(rng.below(256))))
     98..=105 => :plain(:cancel_waiting(address, u8(rng.below(8)), timing))
+    106..=115 => :plain(:give_limited(address, kind, Limit(rng.between(1, 30)), rng.below(3) == 0))
     else => :plain(:wait(Pause(rng.below(20_001))))
   }
 }
@@ -755,7 +775,7 @@ test "a command that's passed after its last try gets no more" {
   // The frame is packed and never sent, so a status query finds that the action didn't run.
   _ = voyage.scheduler.pack(0)
   voyage.witness.see_request(voyage.scheduler.book(0)[0].request)
-  voyage.save_and_print(has_packed: true)
+  voyage.save_and_print(has_changed: true)
   voyage.restart()
   voyage.take_step(:hurry(0, :set(0), :at_reply))
   voyage.finish_and_judge()

@@ -12,6 +12,7 @@ pub data Case {
   task: Task,
   is_rejected: Bool = false,
   is_urgent: Bool = false,
+  expires_at: Int? = none,
   unanswered: Int = 0,        // How many frames held it, and got no reply that counts.
   open: Int = 0,              // How many frames may have made the instrument carry it out.
   is_outlawed: Bool = false,  // It may have worked as a safe action, and is now an unsafe one.
@@ -52,9 +53,9 @@ pub fn Witness.new(site: Site) -> Witness {
   Witness { site, accounts }
 }
 
-pub fn Witness.see_command(edit self, address: u8, task: Task, is_urgent: Bool) {
+pub fn Witness.see_command(edit self, address: u8, task: Task, is_urgent: Bool, expires_at: Int?) {
   @accounts[address].queue.push(@cases.size)
-  @cases.push(Case { address, task, is_urgent })
+  @cases.push(Case { address, task, is_urgent, expires_at })
 }
 
 fn must_follow(later: Task, earlier: Task) -> Bool {
@@ -91,6 +92,20 @@ pub fn Witness.see_withdrawal(edit self, position: Int, reason: Reason) {
   edit case = @cases[position]
   case.withdrawal = case.withdrawal else reason
   case.is_due_to_end = case.open == 0
+}
+
+// Withdraws the commands whose time is up, and returns those that have to end at once.
+pub fn Witness.see_time(edit self, now: Int) -> List<Int> {
+  var ending = List<Int>()
+  for position in @accounts.values().flat_map(account => account.queue) {
+    case = copy @cases[position]
+    if case.withdrawal is none and case.expires_at is some(due) and due <= now {
+      @see_withdrawal(position, :expired)
+      if case.open == 0 { ending.push(position) }
+    }
+  }
+
+  ending
 }
 
 pub fn Witness.see_rejected(edit self, address: u8, task: Task) {
@@ -250,7 +265,8 @@ fn Witness.justifies(self, position: Int, reason: Reason) -> Bool {
   match reason {
     _ if case.is_outlawed => reason is :no_reply
     _ if case.is_due_to_end => reason == case.withdrawal
-    :cancelled => reason == case.withdrawal and not is_query_owed and @could_pack(position)
+    :cancelled | :expired =>
+      reason == case.withdrawal and not is_query_owed and @could_pack(position)
     :no_reply if is_query_owed => account.batch.has(position) and account.queries == @site.max_tries
     :no_reply => case.unanswered == @site.max_tries
     :battery if case.is_unsafe() and not is_query_owed => account.left_mj < 2 * account.price_mj(1)

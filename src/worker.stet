@@ -138,9 +138,15 @@ fn Planner.run(edit self, store: Store) {
   while not tasks.is_canceled() {
     // The time is read first, so that no frame is taken as lost while its reply is in the queue.
     now = @watch.now()
+
+    // A command whose time is up mustn't be cancelled or replaced instead. Nor may it be packed, if
+    // its time runs out while a flood of lines is read.
+    var has_expired = @scheduler.expire(now, Clock.now())
     for event in take queue.drain(events) { @handle(event) }
+    if @scheduler.expire(@watch.now(), Clock.now()) { has_expired = true }
+
     has_packed = @problem is none and @scheduler.pack(now)
-    if has_packed or not @scheduler.reports.is_empty() { store.save(@scheduler) }
+    if has_packed or has_expired or not @scheduler.reports.is_empty() { store.save(@scheduler) }
     @print_reports()
 
     if @problem is not none or (not @is_input_open and @scheduler.is_finished()) {
@@ -150,7 +156,8 @@ fn Planner.run(edit self, store: Store) {
     }
 
     for outgoing in take @scheduler.book(@watch.now()) { _ = queue.put(booked, outgoing) }
-    wait = @scheduler.deadline().map(deadline => @watch.time_until(deadline)) else forever
+    soonest = [@scheduler.deadline(), @scheduler.next_expiry()].filter_map(time => time).min()
+    wait = soonest.map(deadline => @watch.time_until(deadline)) else forever
     if wait > 0s {
       _ = tasks.limit_waits(wait, () => queue.wait_for_item(events))
     }
@@ -175,6 +182,7 @@ fn Planner.handle(edit self, take event: Event) {
 }
 
 fn Planner.read_lines(edit self, take chunk: List<u8>) {
+  @scheduler.note_time(@watch.now(), Clock.now())
   while @lines.next_from_buffer(edit chunk, not @is_input_open) {
     @scheduler.read_line(@lines.line())
     _ = tasks.yield_now()  // A flood of commands mustn't make a frame miss its slot.
