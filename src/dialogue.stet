@@ -3,7 +3,10 @@
 part proofs/trial
 
 import bytes { Bytes }
-import ./backlog { Backlog, Entry, asks_for, is_batch, is_on_its_way, is_replaceable, is_set_by }
+import ./backlog {
+  Backlog, Entry, asks_for, ending_marks, first_are_kept, hurried_order, latest_set, must_follow,
+  positions, under_way_count, is_batch, is_on_its_way, is_replaceable, is_set_by,
+}
 import ./commands { Command }
 import ./reports { Outcome, Reason, Refusal, Report }
 import ./site { Battery }
@@ -89,10 +92,48 @@ pub fn Dialogue.add(edit self, command: Command, edit reports: List<Report>) {
   }
 }
 
-pub fn Dialogue.hurry_last(edit self) { @backlog.hurry_last() }
+// Whether only the backlog has changed, and the commands that are under way still have their places
+// in it.
+pub spec fn Dialogue.keeps_frame_of(self, earlier: Dialogue) -> Bool {
+  before = earlier.backlog.waiting()
+  identical(self, Dialogue { ..earlier, backlog: @backlog })
+    and (every at, entry in before {
+      if entry.open_tries > 0 {
+        at < @backlog.waiting().size
+          and @backlog.waiting()[at].command == entry.command
+          and @backlog.waiting()[at].open_tries == entry.open_tries
+      }
+    })
+    and every at, entry in @backlog.waiting() {
+      at < before.size and entry.open_tries == before[at].open_tries
+    }
+}
+
+pub fn Dialogue.hurry_last(edit self) {
+  claim @keeps_frame_of(old self) and @backlog.has_hurried(old @backlog)
+
+  @backlog.hurry_last()
+}
 
 // Returns false, and changes nothing, unless a command with this id is waiting.
 pub fn Dialogue.cancel(edit self, id: Str, edit reports: List<Report>) -> Bool {
+  claim @keeps_frame_of(old self)
+  claim result == any entry in old @backlog.waiting() { entry.command.id == id }
+  claim if not result { identical(self, old self) and reports == old reports }
+  claim if result {
+    (old reports + [:cancelling(id)]).is_prefix_of(reports)
+      and reports.size <= old reports.size + 2
+      and any at, entry in old @backlog.waiting() {
+        entry.command.id == id
+          and @backlog.has_withdrawn(
+            old @backlog,
+            at,
+            :cancelled,
+            reports.get(old reports.size + 1),
+          )
+      }
+  }
+
   at = @backlog.find(id) else return false
   reports.push(:cancelling(id))
   if @backlog.withdraw(at, :cancelled) is some(report) { reports.push(report) }
@@ -100,6 +141,15 @@ pub fn Dialogue.cancel(edit self, id: Str, edit reports: List<Report>) -> Bool {
 }
 
 pub fn Dialogue.expire(edit self, now_ms: Int, edit reports: List<Report>) -> Bool {
+  claim @keeps_frame_of(old self) and @backlog.has_expired(old @backlog, now_ms)
+  claim every entry in @backlog.waiting() { not entry.is_overdue(now_ms) }
+  claim (old reports).is_prefix_of(reports)
+
+  proof first_are_kept(
+    ending_marks(@backlog.waiting(), now_ms),
+    0,
+    under_way_count(@backlog.waiting()),
+  )
   @backlog.expire(now_ms, edit reports)
 }
 
@@ -204,14 +254,12 @@ fn Dialogue.mark_unsafe_at(edit self, at: Size, edit reports: List<Report>) {
   }
 }
 
-// Whether this is a true reason to give up on the command at `at`, after those before it.
-spec fn Dialogue.has_reason(self, at: Int, limits: Limits, reason: Reason) -> Bool {
-  entries = @backlog.waiting()
-  entry = entries.get(at) else return false
+// Whether this is a true reason to give up on the first command.
+spec fn Dialogue.has_reason(self, limits: Limits, reason: Reason) -> Bool {
+  entry = @backlog.waiting().first() else return false
   task = entry.command.task
   match reason {
-    :no_reply if any later in at..entries.size { entries[later].is_in_doubt() } =>
-      @queries >= limits.max_tries
+    :no_reply if @has_doubt() => @queries >= limits.max_tries
     :no_reply => entry.tries >= limits.max_tries
     :battery => {
       price_mj = limits.battery.cost_mj(1)
@@ -219,26 +267,67 @@ spec fn Dialogue.has_reason(self, at: Int, limits: Limits, reason: Reason) -> Bo
       @spent_mj + price_mj + query_mj > limits.battery.allowance_mj
     }
     :setting_failed if entry.follows_rejection => true
-    :setting_failed => task is :run(action) and any setting in action.depends_on {
-      @backlog.failed_settings.has(setting) or is_set_by(entries, at, setting)
-    }
-    :instrument_forgot => false
-    :cancelled | :expired => entry.withdrawal == reason
+    :setting_failed => task is :run(action)
+      and any setting in action.depends_on { @backlog.failed_settings.has(setting) }
+    :instrument_forgot | :cancelled | :expired => false
   }
 }
 
-// Whether this is a true report of giving up on that command.
-spec fn Dialogue.may_give_up(self, at: Int, limits: Limits, report: Report) -> Bool {
-  entry = @backlog.waiting().get(at) else return false
-  :finished(id, outcome) = report else return false
-  :not_run(reason) | :unknown(reason) = outcome else return false
-  id == entry.command.id
-    and (outcome is :unknown(_)) == (entry.open_tries > 0)
-    and @has_reason(at, limits, reason)
+spec fn Dialogue.has_doubt(self) -> Bool {
+  any entry in @backlog.waiting() { entry.is_in_doubt() }
 }
 
-// Takes any open frame as lost, and returns the items of the next. On the way it gives up on the
-// commands that can't be sent.
+spec fn Dialogue.may_query(self, limits: Limits) -> Bool {
+  @queries < limits.max_tries
+    and @spent_mj + limits.battery.cost_mj(1) <= limits.battery.allowance_mj
+}
+
+// Whether this is a true report of ending that command unanswered.
+spec fn is_ending(report: Report, entry: Entry, reason: Reason) -> Bool {
+  report == :finished(
+    entry.command.id,
+    if entry.open_tries > 0 { :unknown(reason) } else { :not_run(reason) },
+  )
+}
+
+// Whether this is the earlier dialogue with its first command given up, for a true reason.
+spec fn Dialogue.has_given_up(self, earlier: Dialogue, limits: Limits, report: Report) -> Bool {
+  first = earlier.backlog.waiting().first() else return false
+  :finished(_, :not_run(reason) | :unknown(reason)) = report else return false
+  is_ending(report, first, reason)
+    and earlier.has_reason(limits, reason)
+    and @backlog.waiting() == earlier.backlog.waiting()[1..]
+    and identical(@backlog.rejected_settings, earlier.backlog.rejected_settings)
+    and every setting: u8 {
+      @backlog.failed_settings.has(setting)
+        == (earlier.backlog.failed_settings.has(setting) or first.command.task.sets(setting))
+    }
+}
+
+// Whether the next frame could hold the command at `at`, if that hadn't been withdrawn.
+spec fn Dialogue.could_pack(self, at: Int, limits: Limits) -> Bool {
+  0 <= at < limits.capacity
+    and not @has_doubt()
+    and is_batch(@backlog.waiting(), at + 1)
+    and @backlog.is_clear(at + 1)
+    and @backlog.waiting()[at].tries < limits.max_tries
+}
+
+// Whether this is the earlier dialogue with one command given up, or ended because it's withdrawn
+// and would otherwise have been packed.
+spec fn Dialogue.has_ended_one(self, earlier: Dialogue, limits: Limits, report: Report) -> Bool {
+  identical(self, Dialogue { ..earlier, backlog: @backlog, awaited: none })
+    and @backlog.waiting().size == earlier.backlog.waiting().size - 1
+    and (@has_given_up(earlier, limits, report) or any at, entry in earlier.backlog.waiting() {
+      entry.withdrawal is some(reason)
+        and is_ending(report, entry, reason)
+        and earlier.could_pack(at, limits)
+        and @backlog.has_lost(earlier.backlog, at)
+    })
+}
+
+// Takes any open frame as lost, and returns the items of the next. On the way it ends the commands
+// that can't or mustn't be sent.
 pub fn Dialogue.next_frame(edit self, limits: Limits, edit reports: List<Report>) -> List<Item>? {
   // Every frame is paid for, since a silence doesn't show that the instrument slept through it.
   claim if result is some(items) {
@@ -246,9 +335,76 @@ pub fn Dialogue.next_frame(edit self, limits: Limits, edit reports: List<Report>
       and @spent_mj <= limits.battery.allowance_mj
   }
 
-  claim if result is some(items) { 1 <= items.size <= limits.capacity }
+  claim if result is some(items) {
+    1 <= items.size <= limits.capacity and @awaits_answers_to(items)
+  }
+
   claim if result is none {
     @awaited is none and @spent_mj == old @spent_mj and @backlog.waiting().is_empty()
+  }
+
+  claim if @awaited is some(:query(_)) { reports.size == old reports.size }
+
+  // A reply to an earlier frame can't pass for the reply to this one.
+  claim @number == if result is none { old @number } else { old @number +% 1 }
+
+  // Each command that leaves the backlog gets a report.
+  claim (old reports).is_prefix_of(reports)
+  claim @backlog.waiting().size + reports.size == old (@backlog.waiting().size + reports.size)
+
+  // A frame holds no withdrawn command, and none that has had all of its tries.
+  claim if @awaited is some(:batch(size)) {
+    every at in 0..size {
+      @backlog.waiting()[at].withdrawal is none and @backlog.waiting()[at].tries <= limits.max_tries
+    }
+  }
+
+  @awaited = none
+  while not @is_finished() {
+    // Once it starts to give up on a frame that's in doubt, it goes on until the doubt has left.
+    invariant if reports.size > old reports.size and @has_doubt() { not @may_query(limits) }
+
+    if @advance(limits, edit reports) is some(items) { return items }
+  }
+
+  none
+}
+
+// Takes any open frame as lost. Then it either returns the items of the next, or ends one command.
+fn Dialogue.advance(edit self, limits: Limits, edit reports: List<Report>) -> List<Item>? {
+  require not @is_finished()
+  spec earlier = old @backlog.waiting()
+
+  // A command only ends with a report that has its id and a true reason. So it's retried until
+  // there is such a reason, or it has been withdrawn.
+  claim if result is none {
+    reports.size == old reports.size + 1
+      and (old reports).is_prefix_of(reports)
+      and @has_ended_one(old self, limits, reports[old reports.size])
+  }
+
+  claim if result is some(items) {
+    reports == old reports
+      and 1 <= items.size <= limits.capacity
+      and @number == old @number +% 1
+      and @spent_mj == old @spent_mj + limits.battery.cost_mj(items.size)
+      and @spent_mj <= limits.battery.allowance_mj
+      and identical(@backlog.failed_settings, old @backlog.failed_settings)
+      and identical(@backlog.rejected_settings, old @backlog.rejected_settings)
+  }
+
+  // While an action is in doubt, all that goes out is a query about the frame that held it.
+  claim if (old self).has_doubt() { (result is not none) == (old self).may_query(limits) }
+  claim if result is none and @has_doubt() { (old self).has_doubt() }
+  claim if result is some(items) {
+    if (old self).has_doubt() {
+      items == [:query(old @batch_number)]
+        and @batch_number == old @batch_number
+        and @awaited is some(:query(_))
+        and @queries == old @queries + 1
+    } else {
+      @awaited is some(:batch(size)) and size == items.size and @queries == 0
+    }
   }
 
   // An action that isn't safe to repeat goes out only if no earlier try of it may have worked, and
@@ -258,86 +414,37 @@ pub fn Dialogue.next_frame(edit self, limits: Limits, edit reports: List<Report>
       if item is :run_once(_, _) {
         @backlog.waiting()[at].is_in_doubt()
           and @backlog.waiting()[at].open_tries == 1
-          and (old @backlog.waiting())[reports.size - old reports.size + at].open_tries == 0
+          and earlier[at].open_tries == 0
       }
     }
   }
 
-  // While an action is in doubt, all that goes out is a query about the frame that held it.
-  claim if result is some(items) {
-    spec left = (old @backlog.waiting())[reports.size - old reports.size..]
-    if left.any(entry => entry.is_in_doubt()) {
-      items == [:query(old @batch_number)]
-        and @batch_number == old @batch_number
-        and @awaited is some(:query(_))
-    } else {
-      @awaited is some(:batch(size)) and size == items.size
+  // A batch is the first commands, in order and as they were given. None of them is withdrawn, is
+  // out of tries, or depends on a setting that has failed.
+  claim if result is some(items) and @awaited is some(:batch(size)) {
+    @backlog.is_clear(size) and every at, item in items {
+      asks_for(item, @backlog.waiting()[at].command.task)
+        and @backlog.waiting()[at].withdrawal is none
+        and @backlog.waiting()[at].tries <= limits.max_tries
     }
   }
 
-  claim if @awaited is some(:query(_)) { reports.size == old reports.size }
-
-  // A batch is the oldest commands, in order and as they were given. None of them depends on a
-  // setting that has failed, and a setting that's given up has failed.
-  claim if result is some(items) and @awaited is some(:batch(size)) {
-    @backlog.is_clear(size)
-      and every at, item in items { asks_for(item, @backlog.waiting()[at].command.task) }
-  }
-
-  claim every setting: u8 {
-    @backlog.failed_settings.has(setting)
-      == ((old @backlog.failed_settings).has(setting)
-        or is_set_by(old @backlog.waiting(), reports.size - old reports.size, setting))
-  }
-
-  claim identical(@backlog.rejected_settings, old @backlog.rejected_settings)
-
-  // A reply to an earlier frame can't pass for the reply to this one.
-  claim @number == if result is none { old @number } else { old @number +% 1 }
-
-  // Silence never lifts a doubt.
-  claim every at, entry in @backlog.waiting() {
-    spec earlier = (old @backlog.waiting())[reports.size - old reports.size + at]
-    entry.is_for_same(earlier) and entry.open_tries >= earlier.open_tries
-  }
-
-  // Each command that leaves the backlog gets a report.
-  claim @backlog.waiting().size + reports.size == old (@backlog.waiting().size + reports.size)
-
-  // That report has its id and a true reason. So a command is retried until there is such a reason.
-  claim (old reports).is_prefix_of(reports)
-  claim every at in 0..reports.size - old reports.size {
-    (old self).may_give_up(at, limits, reports[old reports.size + at])
-  }
-
-  // A batch counts as one try of each command in it, and a query as a try of none.
-  claim every at, entry in @backlog.waiting() {
-    spec earlier = (old @backlog.waiting())[reports.size - old reports.size + at]
-    spec tried = if @awaited is some(:batch(size)) and at < size { 1 } else { 0 }
-    entry.tries == earlier.tries + tried and entry.open_tries == earlier.open_tries + tried
-  }
-
-  claim if @awaited is some(frame) {
-    @queries == if frame is :query(_) { old @queries + 1 } else { 0 }
+  // A batch counts as one try of each command in it, and a query as a try of none. So silence never
+  // lifts a doubt.
+  claim if result is not none {
+    @backlog.waiting().size == earlier.size and every at, entry in @backlog.waiting() {
+      spec tried = if @awaited is some(:batch(size)) and at < size { 1 } else { 0 }
+      entry.is_for_same(earlier[at])
+        and entry.tries == earlier[at].tries + tried
+        and entry.open_tries == earlier[at].open_tries + tried
+    }
   }
 
   @awaited = none
-  while not @backlog.entries.is_empty() {
-    // Commands are given up from the front, with one report each.
-    invariant @backlog.waiting() == (old @backlog.waiting())[reports.size - old reports.size..]
-
-    // Once it starts to give up on a frame that's in doubt, it goes on until the doubt has left.
-    invariant if reports.size > old reports.size
-        and @backlog.waiting().any(entry => entry.is_in_doubt()) {
-      @queries >= limits.max_tries
-        or @spent_mj + limits.battery.cost_mj(1) > limits.battery.allowance_mj
-    }
-
-    match @plan(limits) {
-      :give_up(reason) => reports.push(@backlog.give_up(0, reason))
-      :end_withdrawn(at, reason) => reports.push(@backlog.end_withdrawn(at, reason))
-      :send(frame) => return @open(frame, limits.battery)
-    }
+  match @plan(limits) {
+    :give_up(reason) => reports.push(@backlog.give_up(0, reason))
+    :end_withdrawn(at, reason) => reports.push(@backlog.end_withdrawn(at, reason))
+    :send(frame) => return @open(frame, limits.battery)
   }
 
   none
@@ -348,7 +455,15 @@ type Plan = send(Frame) | give_up(Reason) | end_withdrawn(at: Size, Reason)
 // Decides on a frame, or else why the first command has to be given up. If the frame would hold a
 // withdrawn command, that has to end first.
 fn Dialogue.plan(self, limits: Limits) -> Plan {
-  claim if result is :give_up(reason) { @has_reason(0, limits, reason) }
+  claim if result is :give_up(reason) { @has_reason(limits, reason) }
+  claim if result is :end_withdrawn(at, reason) {
+    @could_pack(at, limits) and @backlog.waiting()[at].withdrawal == reason
+  }
+
+  claim if result is :send(:batch(size)) {
+    every at in 0..size { @backlog.waiting()[at].withdrawal is none }
+  }
+
   claim if result is :send(frame) {
     spec items = if frame is :batch(size) { size } else { 1 }
     @spent_mj + limits.battery.cost_mj(items) <= limits.battery.allowance_mj

@@ -1,4 +1,4 @@
-import ./samples { reading, release, setting }
+import ./samples { hurried, reading, release, setting }
 
 // A frame of n items costs 100 + 9 + 5 * n.
 fn limits_with(allowance_mj: Size) -> Limits {
@@ -268,4 +268,22 @@ test "the model knows which actions follow a rejected line, and which have run a
   trial.mark_unsafe(0)
   trial.send(limits, carrying_out([9]))
   expect trial.dialogue.is_finished() and trial.answers is none
+}
+
+test "the model hurries, cancels and expires" {
+  var trial = Trial.new(0, 1, none)
+  limits = limits_with(100_000)
+  stale = Command { ..setting("c", 1, 6), expires_at: 10 }
+  for command in [reading("a"), setting("b", 1, 5), hurried(reading("u", [1])), stale] {
+    trial.give(command)
+    trial.hurry_last()
+  }
+
+  trial.expire(10)
+  trial.send(limits, carrying_out([0, 9]))
+  expect trial.held == 5 and trial.ran_as_safe.keys() == ["u"]
+
+  trial.cancel("u")
+  trial.send(limits, carrying_out([0, 9]))
+  expect trial.withdrawn.keys() == ["c", "u"] and trial.ran_as_safe.keys() == ["u", "a"]
 }

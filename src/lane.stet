@@ -89,6 +89,8 @@ pub fn Lane.cancel(edit self, id: Str, edit reports: List<Report>) -> Bool {
 }
 
 pub fn Lane.expire(edit self, now_ms: Int, edit reports: List<Report>) -> Bool {
+  claim @heeds_time(now_ms)
+
   @dialogue.expire(now_ms, edit reports)
 }
 
@@ -104,6 +106,13 @@ pub spec fn Lane.heeds_unsafe_actions(self) -> Bool {
         action.code != waiting.code or action.safe_to_repeat
       }
     }
+  }
+}
+
+// Whether every waiting command whose time is up has been withdrawn.
+pub spec fn Lane.heeds_time(self, now_ms: Int) -> Bool {
+  every entry in @dialogue.backlog.waiting() {
+    if entry.command.expires_at is some(due) and due <= now_ms { entry.withdrawal is not none }
   }
 }
 

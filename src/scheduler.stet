@@ -178,6 +178,8 @@ pub fn Scheduler.note_time(edit self, now: Int, date: Moment) { @clock.note_time
 // Notes the time, and withdraws the commands whose time is up. Returns whether there were any. If
 // so, a snapshot has to be saved, even if there's nothing to report.
 pub fn Scheduler.expire(edit self, now: Int, date: Moment) -> Bool {
+  claim every _, lane in @lanes { lane.heeds_time(@clock.latest.ms) }
+
   @clock.note_time(now, date)
   known = @reports.size
   var has_expired = false
@@ -207,6 +209,15 @@ fn Scheduler.read_other_line(edit self, line: [u8], invalid: Invalid) {
 }
 
 fn Scheduler.cancel(edit self, line: [u8], id: Str) {
+  // An unused id is rejected, and a command that has an outcome only has it repeated.
+  claim match (old @ledger.records).get(id) {
+    none => @reports[old @reports.size..] is [:rejected(_, _)] and @has_same_commands(old self)
+    some(record) => if record?.outcome is some(outcome) {
+      identical(self, Scheduler { ..old self, reports: @reports })
+        and @reports == old @reports + [:too_late(id, outcome)]
+    }
+  }
+
   record = copy @ledger.records.get(id) else {
     @reject(line, Invalid { id: none, problem: "no command has that id" })
     return
@@ -364,6 +375,14 @@ pub fn Scheduler.deadline(self) -> Int? {
 
 // Returns when `expire` has to be called again.
 pub fn Scheduler.next_expiry(self) -> Int? {
+  claim every _, lane in @lanes {
+    every entry in lane.dialogue.backlog.waiting() {
+      if entry.expiry() is some(due) and @clock.time_of(due) returns time {
+        result is some(soonest) and soonest <= time
+      }
+    }
+  }
+
   @clock.time_of(try @lanes.filter_map((_, lane) => lane.dialogue.backlog.next_expiry).min())
 }
 

@@ -130,6 +130,16 @@ fn Planner.run(edit self, store: Store) {
     after Scheduler.pack(_, _) returned true { Store.save returned _ }
   }
 
+  claim before Scheduler.book(_, _) {
+    after Scheduler.expire(_, _, _) returned true { Store.save returned _ }
+  }
+
+  // Nothing is packed without a look at the time limits, after the latest line has been read.
+  claim before Scheduler.pack(_, _) {
+    Scheduler.expire returned _
+      and after Planner.handle(_, _) returned _ { Scheduler.expire returned _ }
+  }
+
   claim before Planner.print_reports(planner) {
     planner.scheduler.reports.is_empty()
       or (last Store.save(_, saved) returned _ and identical(saved, planner.scheduler))

@@ -27,6 +27,10 @@ pub type Trial {
   is_rejected: Bool = false,  // Whether the latest line for the setting was rejected.
   given_while_rejected: Set<Text> = Set(),
   has_ignored_rejection: Bool = false,
+  // Whether the last command for the setting has ended by being withdrawn.
+  is_withdrawn: ProofOnly<Bool> = proof_only(false),
+  withdrawn: Set<Text> = Set(),  // The commands that were cancelled or expired while they waited.
+  has_packed_withdrawn: Bool = false,
   // A query can mistake an old action for a new one if frame numbers have gone all the way round.
   has_reused_number: Bool = false,
 }
@@ -37,9 +41,12 @@ pub type Trial {
   claim @has_reused_number or not @has_found_wrong_value
   // No such action runs if the latest line before it for the setting was rejected.
   claim not @has_ignored_rejection
-  // Once the backlog is empty, the setting has the value that was given last, unless it has failed.
+  // No command is packed once it has been cancelled, or its time has been found to be up.
+  claim not @has_packed_withdrawn
+  // Once the backlog is empty, the setting has the value that was given last, unless it has failed
+  // or been withdrawn.
   claim if @dialogue.is_finished() and not @dialogue.backlog.failed_settings.has(@setting) {
-    @has_reused_number or @held == @wanted
+    @has_reused_number or @is_withdrawn or @held == @wanted
   }
   // The rest say why. Ids are distinct, and an action that has fired is in doubt until it leaves.
   claim every id in @fired { @given.has(id) }
@@ -75,23 +82,28 @@ pub type Trial {
           > if @dialogue.awaited is some(:batch(size)) and @done <= at < size { 1 } else { 0 }
     }
   }
-  // The backlog knows which actions came after a rejected line.
-  claim @is_rejected == @dialogue.backlog.rejected_settings.has(@setting)
+  // The backlog knows which commands were withdrawn, and which actions came after a rejected line.
+  claim every id in @withdrawn { @given.has(id) }
+  claim every entry in @dialogue.backlog.waiting() {
+    if @withdrawn.has(entry.command.id) { entry.withdrawal is not none }
+  }
+  claim (@is_rejected or @is_withdrawn) == @dialogue.backlog.rejected_settings.has(@setting)
   claim every id in @given_while_rejected { @given.has(id) }
   claim every entry in @dialogue.backlog.waiting() {
     if entry.command.task.depends_on(@setting) and @given_while_rejected.has(entry.command.id) {
       entry.follows_rejection
     }
   }
-  // Carrying out the backlog in order would give each action its value.
-  claim @wanted == value_after(
-    @dialogue.backlog.waiting(),
-    @dialogue.backlog.waiting().size,
-    @setting,
-    @settled,
-  )
+  // Carrying out the backlog in order would give each action its value, unless it's held back.
+  claim @is_withdrawn
+    or @wanted == value_after(
+      @dialogue.backlog.waiting(),
+      @dialogue.backlog.waiting().size,
+      @setting,
+      @settled,
+    )
   claim every at, entry in @dialogue.backlog.waiting() {
-    if entry.command.task.depends_on(@setting) {
+    if entry.command.task.depends_on(@setting) and not entry.follows_rejection {
       @given.get(entry.command.id) is some(value)
         and value == value_after(@dialogue.backlog.waiting(), at, @setting, @settled)
     }
@@ -168,6 +180,115 @@ proof fn dropped(before: [Entry], gone: Int, after: [Entry], setting: u8, initia
   }
 }
 
+// Whether `after` holds the commands from these positions in `before`, and none has passed one that
+// it must follow.
+spec fn is_reordering(before: [Entry], after: [Entry], origins: [Int]) -> Bool {
+  origins.size == after.size
+    and (every at, origin in origins {
+      0 <= origin < before.size and after[at].command.task == before[origin].command.task
+    })
+    and every later in 0..origins.size {
+      every earlier in 0..later {
+        origins[earlier] < origins[later]
+          or (origins[earlier] > origins[later]
+            and not must_follow(after[earlier].command.task, after[later].command.task))
+      }
+    }
+}
+
+// Whether the command is still there that gave the setting its value after the first `count`.
+spec fn keeps_source(before: [Entry], count: Int, origins: [Int], setting: u8) -> Bool {
+  latest_set(before, count, setting) < 0 or origins.has(latest_set(before, count, setting))
+}
+
+proof fn is_from_latest(entries: [Entry], count: Int, setting: u8, initial: i32?) {
+  require 0 <= count <= entries.size
+
+  spec source = latest_set(entries, count, setting)
+  claim if source < 0 {
+    value_after(entries, count, setting, initial) == initial
+  } else {
+    entries[source].command.task is :set(_, value)
+      and value_after(entries, count, setting, initial) == value
+  }
+
+  if count > 0 { is_from_latest(entries, count - 1, setting, initial) }
+}
+
+// Two places have the same value if the same commands for the setting are before them.
+proof fn keeps_value(
+  before: [Entry],
+  origin: Int,
+  after: [Entry],
+  at: Int,
+  origins: [Int],
+  setting: u8,
+  initial: i32?,
+) {
+  require is_reordering(before, after, origins)
+    and 0 <= origin <= before.size
+    and 0 <= at <= after.size
+  require every place, entry in after {
+    if entry.command.task.sets(setting) { (place < at) == (origins[place] < origin) }
+  }
+
+  require keeps_source(before, origin, origins, setting)
+  claim value_after(after, at, setting, initial) == value_after(before, origin, setting, initial)
+
+  is_from_latest(before, origin, setting, initial)
+  is_from_latest(after, at, setting, initial)
+  if origins.find(latest_set(before, origin, setting)) is some(place) {
+    prove place == latest_set(after, at, setting)
+  }
+}
+
+// A reordering changes no value that an action finds, or that's left at the end, unless it leaves
+// out the command that set that value.
+proof fn reordered(before: [Entry], after: [Entry], origins: [Int], setting: u8, initial: i32?) {
+  require is_reordering(before, after, origins)
+  claim every at, origin in origins {
+    if after[at].command.task.depends_on(setting)
+        and keeps_source(before, origin, origins, setting) {
+      value_after(after, at, setting, initial) == value_after(before, origin, setting, initial)
+    }
+  } by {
+    keeps_value(before, origin, after, at, origins, setting, initial)
+  }
+
+  claim if keeps_source(before, before.size, origins, setting) {
+    value_after(after, after.size, setting, initial)
+      == value_after(before, before.size, setting, initial)
+  } by {
+    keeps_value(before, before.size, after, after.size, origins, setting, initial)
+  }
+}
+
+// Withdrawing one command only changes the values that were to come from it.
+proof fn lost(earlier: Backlog, gone: Int, backlog: Backlog, setting: u8, initial: i32?) {
+  require backlog.has_lost(earlier, gone)
+
+  spec before = earlier.waiting()
+  spec after = backlog.waiting()
+  claim every at, entry in after {
+    if entry.command.task.depends_on(setting) and not entry.follows_rejection {
+      value_after(after, at, setting, initial)
+        == value_after(before, if at < gone { at } else { at + 1 }, setting, initial)
+    }
+  }
+
+  claim latest_set(before, before.size, setting) == gone
+    or value_after(after, after.size, setting, initial)
+      == value_after(before, before.size, setting, initial)
+
+  origins = range_list(0, before.size).without(gone)
+  prove every origin in 0..before.size {
+    origin == gone or origins[if origin < gone { origin } else { origin - 1 }] == origin
+  }
+
+  prove every origin in 0..before.size { origin == gone or origins.has(origin) }
+  reordered(before, after, origins, setting, initial)
+}
+
 // Whether the setting has failed, or has an open try in some batch before the one that's awaited.
 spec fn Dialogue.may_have_changed(self, setting: u8) -> Bool {
   size = if @awaited is some(:batch(awaited)) { awaited } else { 0 }
@@ -192,7 +313,7 @@ pub fn Trial.give(edit self, command: Command) {
   @given[command.id] = @wanted
   if @is_rejected { @given_while_rejected.add(command.id) }
   if command.task is :set(code, value) and code == @setting {
-    (@wanted, @is_rejected) = (value, false)
+    (@wanted, @is_rejected, @is_withdrawn) = (value, false, proof_only(false))
   }
 
   var reports = List<Report>()
@@ -206,7 +327,8 @@ pub fn Trial.give(edit self, command: Command) {
     keep_agreeing(before, 0, @settled, after, 0, @settled, before.size, @setting)
   } else if command.task is :set(code, _)
       and range_list(0, before.size).first_where(
-        at => is_replaceable(before, at, code) and after == before.without(at) + [added]
+        at => is_replaceable(before, at, code)
+          and after == before.without(at) + [added.replacing(before[at])]
       ) is some(gone) {
     dropped(before, gone, after, @setting, @settled)
   }
@@ -215,6 +337,69 @@ pub fn Trial.give(edit self, command: Command) {
 pub fn Trial.reject(edit self, setting: u8) {
   if setting == @setting { @is_rejected = true }
   @dialogue.note_rejected(setting)
+}
+
+pub fn Trial.hurry_last(edit self) {
+  spec before = @dialogue.backlog.waiting()
+  @dialogue.hurry_last()
+  spec after = @dialogue.backlog.waiting()
+  proof if after != before {
+    spec origins = hurried_order(before)
+    prove is_reordering(before, after, origins)
+    prove every origin in 0..before.size { origins.has(origin) }
+    reordered(before, after, origins, @setting, @settled)
+    keep_agreeing(before, 0, @settled, after, 0, @settled, @done, @setting)
+  }
+}
+
+pub fn Trial.cancel(edit self, id: Str) {
+  var reports = List<Report>()
+  spec earlier = @dialogue.backlog
+  spec before = earlier.waiting()
+  if not @dialogue.cancel(id, edit reports) { return }
+  @withdrawn.add(id)
+
+  spec after = @dialogue.backlog.waiting()
+  spec gone = before.find_where(entry => entry.command.id == id) else 0
+  spec has_ended = before[gone].open_tries == 0
+  prove @dialogue.backlog.has_withdrawn(earlier, gone, :cancelled, reports.get(1))
+  @is_withdrawn =
+    proof_only(@is_withdrawn or (has_ended and latest_set(before, before.size, @setting) == gone))
+  proof if not has_ended {
+    keep_agreeing(before, 0, @settled, after, 0, @settled, before.size, @setting)
+  } else {
+    lost(earlier, gone, @dialogue.backlog, @setting, @settled)
+    keep_agreeing(before, 0, @settled, after, 0, @settled, @done, @setting)
+  }
+}
+
+pub fn Trial.expire(edit self, now_ms: Int) {
+  var reports = List<Report>()
+  spec before = @dialogue.backlog.waiting()
+  for at, entry in @dialogue.backlog.entries {
+    invariant every id in @withdrawn {
+      (old @withdrawn).has(id) or any other in 0..at {
+        before[other].command.id == id
+          and before[other].command.expires_at is some(due)
+          and due <= now_ms
+      }
+    }
+
+    if entry.command.expires_at is some(due) and due <= now_ms { @withdrawn.add(entry.command.id) }
+  }
+
+  prove every entry in before {
+    if @withdrawn.has(entry.command.id) { entry.withdrawal is not none or entry.is_overdue(now_ms) }
+  }
+
+  _ = @dialogue.expire(now_ms, edit reports)
+
+  spec after = @dialogue.backlog.waiting()
+  spec origins = positions(ending_marks(before, now_ms), 0, false)
+  @is_withdrawn =
+    proof_only(@is_withdrawn or not keeps_source(before, before.size, origins, @setting))
+  proof reordered(before, after, origins, @setting, @settled)
+  proof keep_agreeing(before, 0, @settled, after, 0, @settled, @done, @setting)
 }
 
 // A restart may find any waiting action marked as unsafe.
@@ -236,36 +421,78 @@ pub fn Trial.mark_unsafe(edit self, at: Size) {
 
 pub fn Trial.reset_instrument(edit self) { @memory = :forgotten }
 
-// Takes any open frame as lost and sends the next, which is lost too if `reception` is none. Frames
-// arrive in order, so the instrument can act at once. The limits may change, as at a restart.
-pub fn Trial.send(edit self, limits: Limits, reception: Reception?) {
-  var reports = List<Report>()
-  spec before = @dialogue.backlog.waiting()
+// Carries on with a dialogue that has just ended one of its commands.
+fn Trial.note_ending(edit self, take dialogue: Dialogue, limits: Limits, report: Report) {
+  proved require dialogue.has_ended_one(@dialogue, limits, report)
+
+  spec earlier = @dialogue.backlog
+  spec before = earlier.waiting()
+  spec after = dialogue.backlog.waiting()
   spec initial: i32? = @settled
-  frame = @dialogue.next_frame(limits, edit reports)
-  @settled = proof_only(value_after(before, reports.size, @setting, initial))
+  spec is_given_up = dialogue.has_given_up(@dialogue, limits, report)
+  spec gone =
+    range_list(0, before.size).first_where(at => dialogue.backlog.has_lost(earlier, at)) else 0
+  doubt = @dialogue.backlog.find_doubt()
+  prove if doubt is some(at) { before[at].is_in_doubt() and is_given_up }
+
+  // What became of the latest batch only matters while a query may ask about it.
+  @done = if doubt is not none { max(@done - 1, 0) } else { 0 }
+  @dialogue = dialogue
+  @answers = none
+  @settled =
+    proof_only(if is_given_up { value_after(before, 1, @setting, initial) } else { initial })
+  @is_withdrawn = proof_only(
+    @is_withdrawn or (not is_given_up and latest_set(before, before.size, @setting) == gone)
+  )
+  proof if is_given_up {
+    keep_agreeing(before, 1, initial, after, 0, @settled, after.size, @setting)
+    prove every at in 1..before.size { before[at] == after[at - 1] }
+    prove every at in 0..after.size { after[at] == before[at + 1] }
+    prove if is_set_by(after, @done, @setting) { is_set_by(before, @done + 1, @setting) }
+  } else {
+    lost(earlier, gone, @dialogue.backlog, @setting, initial)
+    prove every at, entry in before {
+      if at != gone {
+        kept = after[if at < gone { at } else { at - 1 }]
+        kept.command == entry.command and kept.open_tries == entry.open_tries
+      }
+    }
+  }
+}
+
+// Takes any open frame as lost, and either ends a command or sends the next frame, which is lost
+// too if `reception` is none. Frames arrive in order, so the instrument can act at once. The limits
+// may change, as at a restart.
+pub fn Trial.advance(edit self, limits: Limits, reception: Reception?) {
+  if @dialogue.is_finished() { return }
+  var dialogue = @dialogue, reports = List<Report>()
+  spec before = dialogue.backlog.waiting()
+  items =
+    dialogue.advance(limits, edit reports) else return @note_ending(dialogue, limits, reports[0])
+  @dialogue = dialogue
+  @answers = none
   proof keep_agreeing(
     before,
-    reports.size,
-    initial,
+    0,
+    @settled,
     @dialogue.backlog.waiting(),
     0,
     @settled,
-    before.size - reports.size,
+    before.size,
     @setting,
   )
-  @answers = none
-  items = frame else {
-    @done = 0
-    return
-  }
-
   if items[..] is [:query(number)] {
     if reception is not none { @answers = [@memory.recall(number)] }
     return
   }
 
   @done = 0
+  for at in 0..items.size {
+    invariant not @has_packed_withdrawn
+
+    if @withdrawn.has(@dialogue.backlog.entries[at].command.id) { @has_packed_withdrawn = true }
+  }
+
   if @memory is :action(number, _) and number == @dialogue.number { @has_reused_number = true }
   prove @has_reused_number or @held == @settled or @dialogue.may_have_changed(@setting)
   Reception { results, error } = reception else return
@@ -314,6 +541,14 @@ pub fn Trial.send(edit self, limits: Limits, reception: Reception?) {
   }
 
   @answers = answers
+}
+
+// Advances as far as the next frame, as `Dialogue.next_frame` does.
+pub fn Trial.send(edit self, limits: Limits, reception: Reception?) {
+  loop {
+    @advance(limits, reception)
+    if @dialogue.is_finished() or @dialogue.is_awaiting() { return }
+  }
 }
 
 fn Memory.recall(self, wanted: u32) -> Answer {
