@@ -1,4 +1,6 @@
 // One instrument's commands that have no outcome yet, in the order that they'll be carried out.
+part hurrying, withdrawing, expiring
+
 import bytes { Bytes }
 import ./commands { Action, Command, Task }
 import ./reports { Outcome, Reason, Report }
@@ -116,6 +118,37 @@ pub spec fn is_set_by(entries: [Entry], count: Int, setting: u8) -> Bool {
   any at in 0..min(count, entries.size) { entries[at].command.task.sets(setting) }
 }
 
+// Returns the position of the last of the first `count` commands that's for this setting, or -1.
+pub spec fn latest_set(entries: [Entry], count: Int, setting: u8) -> Int {
+  claim result == -1
+    or (0 <= result < min(count, entries.size) and entries[result].command.task.sets(setting))
+  claim every at in result + 1..min(count, entries.size) {
+    not entries[at].command.task.sets(setting)
+  }
+
+  if count <= 0 { return -1 }
+  if count <= entries.size and entries[count - 1].command.task.sets(setting) { return count - 1 }
+  latest_set(entries, count - 1, setting)
+}
+
+// Returns the positions from `start` on that have this mark, in order.
+pub spec fn positions(marks: [Bool], start: Int, mark: Bool) -> [Int] {
+  decreases marks.size - start
+  claim result.size <= max(marks.size - start, 0)
+  claim every at in result { 0 <= start <= at < marks.size and marks[at] == mark }
+  claim every later in 0..result.size {
+    every earlier in 0..later { result[earlier] < result[later] }
+  }
+
+  claim if start >= 0 {
+    every at in start..marks.size { marks[at] != mark or result.has(at) }
+  }
+
+  if start < 0 or start >= marks.size { return [] }
+  rest = positions(marks, start + 1, mark)
+  if marks[start] == mark { [start] + rest } else { rest }
+}
+
 // Whether this item asks for exactly this task.
 pub spec fn asks_for(item: Item, task: Task) -> Bool {
   match task {
@@ -190,185 +223,6 @@ pub fn Backlog.add(edit self, command: Command) -> Command? {
   is_urgent = command.is_urgent or replaced?.is_urgent == true
   @entries.push_back(Entry { command: Command { ..command, is_urgent }, follows_rejection })
   replaced
-}
-
-// Whether a command has to stay behind one that came before it.
-pub spec fn must_follow(later: Task, earlier: Task) -> Bool {
-  match earlier {
-    :set(setting, _) => later.sets(setting) or later.depends_on(setting)
-    :run(_) => later is :set(setting, _) and earlier.depends_on(setting)
-  }
-}
-
-// Returns the position of the last of the first `count` commands that's for this setting, or -1.
-pub spec fn latest_set(entries: [Entry], count: Int, setting: u8) -> Int {
-  claim result == -1
-    or (0 <= result < min(count, entries.size) and entries[result].command.task.sets(setting))
-  claim every at in result + 1..min(count, entries.size) {
-    not entries[at].command.task.sets(setting)
-  }
-
-  if count <= 0 { return -1 }
-  if count <= entries.size and entries[count - 1].command.task.sets(setting) { return count - 1 }
-  latest_set(entries, count - 1, setting)
-}
-
-// Returns the positions from `start` on that have this mark, in order.
-pub spec fn positions(marks: [Bool], start: Int, mark: Bool) -> [Int] {
-  decreases marks.size - start
-  claim result.size <= max(marks.size - start, 0)
-  claim every at in result { 0 <= start <= at < marks.size and marks[at] == mark }
-  claim every later in 0..result.size {
-    every earlier in 0..later { result[earlier] < result[later] }
-  }
-
-  claim if start >= 0 {
-    every at in start..marks.size { marks[at] != mark or result.has(at) }
-  }
-
-  if start < 0 or start >= marks.size { return [] }
-  rest = positions(marks, start + 1, mark)
-  if marks[start] == mark { [start] + rest } else { rest }
-}
-
-// Returns where the commands begin that an urgent one passes or takes along, if it's at `at`.
-pub spec fn hurried_start(entries: [Entry], at: Int) -> Int {
-  claim if 0 <= at <= entries.size {
-    0 <= result <= at
-      and (result == 0
-        or entries[result - 1].command.is_urgent
-        or entries[result - 1].open_tries > 0)
-      and every between in result..at {
-        not entries[between].command.is_urgent and entries[between].open_tries == 0
-      }
-  }
-
-  if at <= 0 or at > entries.size { return 0 }
-  if entries[at - 1].command.is_urgent or entries[at - 1].open_tries > 0 { return at }
-  hurried_start(entries, at - 1)
-}
-
-// Whether this is the last command, or one that it must follow, directly or through others.
-pub spec fn is_taken_along(entries: [Entry], at: Int) -> Bool {
-  decreases entries.size - at
-
-  0 <= at < entries.size
-    and (at == entries.size - 1 or any later in at + 1..entries.size {
-      must_follow(entries[later].command.task, entries[at].command.task)
-        and is_taken_along(entries, later)
-    })
-}
-
-pub spec fn taken_marks(entries: [Entry]) -> [Bool] {
-  claim result.size == entries.size
-    and every at in 0..entries.size { result[at] == is_taken_along(entries, at) }
-
-  range_list(0, entries.size).map(at => is_taken_along(entries, at))
-}
-
-// Returns where each command was before the last one was hurried.
-pub spec fn hurried_order(entries: [Entry]) -> [Int] {
-  start = hurried_start(entries, entries.size - 1)
-  marks = taken_marks(entries)
-  range_list(0, start) + positions(marks, start, true) + positions(marks, start, false)
-}
-
-// Whether this is the earlier backlog with its last command hurried, if that's urgent.
-pub spec fn Backlog.has_hurried(self, earlier: Backlog) -> Bool {
-  before = earlier.waiting()
-  if not identical(self, Backlog { ..earlier, entries: @entries }) { return false }
-  if not (before.last() is some(last) and last.command.is_urgent and last.open_tries == 0) {
-    return @waiting() == before
-  }
-
-  start = hurried_start(before, before.size - 1)
-  order = hurried_order(before)
-  @waiting().size == before.size and order.size == before.size and every at, origin in order {
-    @waiting()[at]
-      == if origin >= start and is_taken_along(before, origin) {
-        before[origin].as_urgent()
-      } else {
-        before[origin]
-      }
-  }
-}
-
-// If the last command is urgent, moves it up to just behind the last other one that's urgent or
-// under way. It takes along the commands that it must follow.
-pub fn Backlog.hurry_last(edit self) {
-  spec before = old @waiting()
-  spec start = hurried_start(before, before.size - 1)
-  claim @has_hurried(old self)
-
-  last = @entries.last() else return
-  if not last.command.is_urgent or last.is_under_way() { return }
-
-  spec marks = taken_marks(before)
-  var taken = Deque<Entry>(), passed = Deque<Entry>(), needs = Needs {}
-  while @entries.last() is some(next)
-      and (taken.is_empty() or not (next.command.is_urgent or next.is_under_way())) {
-    invariant start <= @entries.size <= before.size and @entries.items() == before[..@entries.size]
-    invariant @entries.size + taken.size + passed.size == before.size
-    invariant taken.is_empty() == (@entries.size == before.size)
-    invariant taken.size == positions(marks, @entries.size, true).size
-      and every at in 0..taken.size {
-        taken[at] == before[positions(marks, @entries.size, true)[at]].as_urgent()
-      }
-
-    invariant passed.size == positions(marks, @entries.size, false).size
-      and every at in 0..passed.size {
-        passed[at] == before[positions(marks, @entries.size, false)[at]]
-      }
-
-    invariant every earlier in 0..@entries.size {
-      needs.must_follow(before[earlier].command.task) == any later in @entries.size..before.size {
-        must_follow(before[later].command.task, before[earlier].command.task)
-          and is_taken_along(before, later)
-      }
-    }
-
-    var entry = @entries.remove(@entries.size - 1)
-    prove marks[@entries.size] == (taken.is_empty() or needs.must_follow(entry.command.task))
-    if taken.is_empty() or needs.must_follow(entry.command.task) {
-      needs.add(entry.command.task)
-      entry.command.is_urgent = true
-      taken.push_front(entry)
-    } else {
-      passed.push_front(entry)
-    }
-  }
-
-  prove @entries.size == start
-  append(edit @entries, taken)
-  append(edit @entries, passed)
-}
-
-fn append(edit entries: Deque<Entry>, take more: Deque<Entry>) {
-  claim entries.items() == old entries.items() + old more.items()
-
-  for entry in take more.into_list() { entries.push_back(entry) }
-}
-
-// The settings that some commands change, and those that they depend on.
-type Needs { changed: Set<u8> = Set(), depended_on: Set<u8> = Set() }
-
-fn Needs.add(edit self, task: Task) {
-  claim every earlier: Task {
-    @must_follow(earlier) == ((old self).must_follow(earlier) or must_follow(task, earlier))
-  }
-
-  match task {
-    :set(setting, _) => @changed.add(setting)
-    :run(action) => @depended_on.extend(action.depends_on)
-  }
-}
-
-// Whether any of those commands must follow this earlier one.
-fn Needs.must_follow(self, earlier: Task) -> Bool {
-  match earlier {
-    :set(setting, _) => @changed.has(setting) or @depended_on.has(setting)
-    :run(action) => action.depends_on.any(setting => @changed.has(setting))
-  }
 }
 
 pub fn Backlog.note_rejected(edit self, setting: u8) { @rejected_settings.add(setting) }
@@ -569,275 +423,4 @@ pub fn Backlog.give_up(edit self, at: Size, reason: Reason) -> Report {
   claim (result is :finished(_, :not_run(_))) == ((old @waiting())[at].open_tries == 0)
 
   @finish(at, if @entries[at].open_tries == 0 { :not_run(reason) } else { :unknown(reason) })
-}
-
-// This looks from both ends at once, so that it's quick to cancel a long queue from either.
-pub fn Backlog.find(self, id: Str) -> Size? {
-  claim match result {
-    some(at) => at < @waiting().size and @waiting()[at].command.id == id
-    none => every entry in @waiting() { entry.command.id != id }
-  }
-
-  for at in 0..(@entries.size + 1) / 2 {
-    opposite = @entries.size - 1 - at
-    if @entries[at].command.id == id { return at }
-    if @entries[opposite].command.id == id { return opposite }
-  }
-
-  none
-}
-
-// Whether the command at `at` is an action that's meant to find the value of the one at `source`.
-pub spec fn needs_value(entries: [Entry], at: Int, source: Int) -> Bool {
-  0 <= source < at < entries.size
-    and entries[source].command.task is :set(setting, _)
-    and entries[at].command.task.depends_on(setting)
-    and latest_set(entries, at, setting) == source
-}
-
-pub spec fn Entry.held_back_if(self, is_held_back: Bool) -> Entry {
-  Entry { ..self, follows_rejection: @follows_rejection or is_held_back }
-}
-
-// Whether this is the earlier backlog without one command. If that was a setting, just the actions
-// that were meant to find its value are held back, including those that are still to come.
-pub spec fn Backlog.has_lost(self, earlier: Backlog, gone: Int) -> Bool {
-  before = earlier.waiting()
-  0 <= gone < before.size
-    and @waiting().size == before.size - 1
-    and (every at, entry in @waiting() {
-      origin = if at < gone { at } else { at + 1 }
-      entry == before[origin].held_back_if(needs_value(before, origin, gone))
-    })
-    and every setting: u8 {
-      @rejected_settings.has(setting)
-          == (earlier.rejected_settings.has(setting)
-            or latest_set(before, before.size, setting) == gone)
-        and @failed_settings.has(setting)
-          == (earlier.failed_settings.has(setting)
-            or (before[gone].open_tries > 0 and before[gone].command.task.sets(setting)))
-    }
-}
-
-// Whether this is the earlier backlog with one command withdrawn, and `report` says how it ended.
-pub spec fn Backlog.has_withdrawn(
-  self,
-  earlier: Backlog,
-  at: Int,
-  reason: Reason,
-  report: Report?,
-) -> Bool {
-  entry = earlier.waiting().get(at) else return false
-  first_reason = entry.withdrawal else reason
-  if entry.open_tries == 0 {
-    return report == :finished(entry.command.id, :not_run(first_reason)) and @has_lost(earlier, at)
-  }
-
-  report is none
-    and @waiting()
-      == earlier.waiting().with_item_at(at, Entry { ..entry, withdrawal: first_reason })
-    and identical(@failed_settings, earlier.failed_settings)
-    and identical(@rejected_settings, earlier.rejected_settings)
-}
-
-// Ends a command, unless it's under way. Then it's only marked, so that its answer still counts.
-pub fn Backlog.withdraw(edit self, at: Size, reason: Reason) -> Report? {
-  require at < @entries.size
-  claim @has_withdrawn(old self, at, reason, result)
-
-  first_reason = @entries[at].withdrawal else reason
-  if not @entries[at].is_under_way() { return @end_withdrawn(at, first_reason) }
-  @entries[at].withdrawal = first_reason
-  none
-}
-
-// Says of each command whether it has to end at once, since its time is up and it isn't under way.
-pub spec fn ending_marks(entries: [Entry], now_ms: Int) -> [Bool] {
-  claim result.size == entries.size and every at, entry in entries {
-    result[at]
-      == (entry.open_tries == 0
-        and entry.withdrawal is none
-        and entry.command.expires_at is some(due)
-        and due <= now_ms)
-  }
-
-  entries.map(
-    entry => entry.open_tries == 0
-      and entry.withdrawal is none
-      and entry.command.expires_at is some(due)
-      and due <= now_ms
-  )
-}
-
-// What becomes of the command at `at` when those of the first `count` expire whose time is up.
-pub spec fn after_expiry(entries: [Entry], at: Int, count: Int, now_ms: Int) -> Entry {
-  require 0 <= at < entries.size and count <= entries.size
-
-  entry = entries[at]
-  if entry.open_tries > 0 {
-    return if at < count and entry.is_overdue(now_ms) {
-      Entry { ..entry, withdrawal: :expired }
-    } else {
-      entry
-    }
-  }
-
-  entry.held_back_if(any source in 0..count {
-    ending_marks(entries, now_ms)[source] and needs_value(entries, at, source)
-  })
-}
-
-// Whether this is the earlier backlog with just those commands withdrawn whose time is up.
-pub spec fn Backlog.has_expired(self, earlier: Backlog, now_ms: Int) -> Bool {
-  before = earlier.waiting()
-  marks = ending_marks(before, now_ms)
-  kept = positions(marks, 0, false)
-  @waiting().size == kept.size
-    and (every at, origin in kept {
-      @waiting()[at] == after_expiry(before, origin, before.size, now_ms)
-    })
-    and identical(@failed_settings, earlier.failed_settings)
-    and every setting: u8 {
-      source = latest_set(before, before.size, setting)
-      @rejected_settings.has(setting)
-        == (earlier.rejected_settings.has(setting) or (source >= 0 and marks[source]))
-    }
-}
-
-// Returns the reports of the first `count` commands that end at once as expired.
-pub spec fn expiry_reports(entries: [Entry], count: Int, now_ms: Int) -> [Report] {
-  if count <= 0 or count > entries.size { return [] }
-  earlier = expiry_reports(entries, count - 1, now_ms)
-  if not ending_marks(entries, now_ms)[count - 1] { return earlier }
-  earlier + [:finished(entries[count - 1].command.id, :not_run(:expired))]
-}
-
-// Withdraws the commands whose time is up, and returns whether there were any. Those that end are
-// removed together, since one at a time would take minutes in a long queue.
-pub fn Backlog.expire(edit self, now_ms: Int, edit reports: List<Report>) -> Bool {
-  spec before = old @waiting()
-  claim @has_expired(old self, now_ms)
-  claim every entry in @waiting() { not entry.is_overdue(now_ms) }
-  claim result == any entry in before { entry.is_overdue(now_ms) }
-  claim reports == old reports + expiry_reports(before, before.size, now_ms)
-
-  if not (@next_expiry is some(due) and due <= now_ms) {
-    proof first_are_kept(ending_marks(before, now_ms), 0, before.size)
-    return false
-  }
-
-  var has_expired = false
-  for at in 0..@entries.size {
-    invariant @entries.size == before.size and every other in 0..before.size {
-      @entries[other] == after_expiry(before, other, at, now_ms)
-    }
-
-    invariant every setting: u8 {
-      source = latest_set(before, before.size, setting)
-      @rejected_settings.has(setting)
-        == ((old @rejected_settings).has(setting)
-          or (0 <= source < at and ending_marks(before, now_ms)[source]))
-    }
-
-    invariant identical(@failed_settings, old @failed_settings) and @next_expiry == old @next_expiry
-    invariant has_expired == any other in 0..at { before[other].is_overdue(now_ms) }
-    invariant reports == old reports + expiry_reports(before, at, now_ms)
-
-    if not @entries[at].is_overdue(now_ms) { continue }
-    has_expired = true
-    if @entries[at].is_under_way() {
-      @entries[at].withdrawal = :expired
-    } else {
-      @hold_back_after(at)
-      reports.push(:finished(@entries[at].command.id, :not_run(:expired)))
-    }
-  }
-
-  proof kept_in_order(@entries.items(), ending_marks(before, now_ms), 0, now_ms)
-  @entries.retain(entry => not entry.is_overdue(now_ms))
-  spec kept = positions(ending_marks(before, now_ms), 0, false)
-  prove @entries.size == kept.size and every at, origin in kept {
-    @entries[at].open_tries == before[origin].open_tries
-      and @entries[at].command == before[origin].command
-  }
-
-  @next_expiry = @entries.filter_map(entry => entry.expiry()).min()
-  has_expired
-}
-
-// The positions up to the first mark are all there, in their own places.
-pub proof fn first_are_kept(marks: [Bool], start: Int, end: Int) {
-  require 0 <= start <= end <= marks.size and every at in start..end { not marks[at] }
-  decreases end - start
-  claim positions(marks, start, false) == range_list(start, end) + positions(marks, end, false)
-
-  if start < end { first_are_kept(marks, start + 1, end) }
-}
-
-// Returns how many commands come before the first that isn't under way.
-pub spec fn under_way_count(entries: [Entry]) -> Int {
-  entries.find_where(entry => entry.open_tries == 0) else entries.size
-}
-
-proof fn kept_in_order(entries: [Entry], marks: [Bool], start: Int, now_ms: Int) {
-  require 0 <= start <= entries.size and marks.size == entries.size
-  require every at, entry in entries { marks[at] == entry.is_overdue(now_ms) }
-  decreases entries.size - start
-
-  spec kept = entries[start..].filter(entry => not entry.is_overdue(now_ms))
-  claim kept.size == positions(marks, start, false).size
-    and every at, origin in positions(marks, start, false) { kept[at] == entries[origin] }
-
-  if start < entries.size {
-    kept_in_order(entries, marks, start + 1, now_ms)
-    prove entries[start..] == [entries[start]] + entries[start + 1..]
-  }
-}
-
-// Removes a command from wherever it stands.
-pub fn Backlog.end_withdrawn(edit self, at: Size, reason: Reason) -> Report {
-  require at < @entries.size
-  spec entry = (old @waiting())[at]
-  claim result == :finished(
-    entry.command.id,
-    if entry.open_tries == 0 { :not_run(reason) } else { :unknown(reason) },
-  )
-  claim @has_lost(old self, at)
-
-  @hold_back_after(at)
-  if @entries[at].is_under_way() { return @give_up(at, reason) }
-
-  // The instrument still has the value that earlier actions need, so `failed_settings` mustn't
-  // hold them back.
-  :finished(@entries.remove(at).command.id, :not_run(reason))
-}
-
-// If this command is a setting, holds back the actions that were meant to find its value.
-fn Backlog.hold_back_after(edit self, at: Size) {
-  require at < @entries.size
-  spec before = old @waiting()
-  claim @waiting().size == before.size and every other, entry in @waiting() {
-    entry == before[other].held_back_if(needs_value(before, other, at))
-  }
-
-  claim every setting: u8 {
-    @rejected_settings.has(setting)
-      == ((old @rejected_settings).has(setting) or latest_set(before, before.size, setting) == at)
-  }
-
-  claim identical(@failed_settings, old @failed_settings) and @next_expiry == old @next_expiry
-
-  :set(setting, _) = copy @entries[at].command.task else return
-  for later in at + 1..@entries.size {
-    invariant latest_set(before, later, setting) == at
-    invariant @entries.size == before.size and every other in 0..before.size {
-      @entries[other]
-        == before[other].held_back_if(other < later and needs_value(before, other, at))
-    }
-
-    if @entries[later].command.task.sets(setting) { return }
-    if @entries[later].command.task.depends_on(setting) { @entries[later].follows_rejection = true }
-  }
-
-  @rejected_settings.add(setting)
 }
