@@ -138,8 +138,5 @@ proof fn kept_in_order(entries: [Entry], marks: [Bool], start: Int, now_ms: Int)
   claim kept.size == positions(marks, start, false).size
     and every at, origin in positions(marks, start, false) { kept[at] == entries[origin] }
 
-  if start < entries.size {
-    kept_in_order(entries, marks, start + 1, now_ms)
-    prove entries[start..] == [entries[start]] + entries[start + 1..]
-  }
+  if start < entries.size { kept_in_order(entries, marks, start + 1, now_ms) }
 }

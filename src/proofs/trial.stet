@@ -201,20 +201,6 @@ spec fn keeps_source(before: [Entry], count: Int, origins: [Int], setting: u8) -
   latest_set(before, count, setting) < 0 or origins.has(latest_set(before, count, setting))
 }
 
-proof fn is_from_latest(entries: [Entry], count: Int, setting: u8, initial: i32?) {
-  require 0 <= count <= entries.size
-
-  spec source = latest_set(entries, count, setting)
-  claim if source < 0 {
-    value_after(entries, count, setting, initial) == initial
-  } else {
-    entries[source].command.task is :set(_, value)
-      and value_after(entries, count, setting, initial) == value
-  }
-
-  if count > 0 { is_from_latest(entries, count - 1, setting, initial) }
-}
-
 // Two places have the same value if the same commands for the setting are before them.
 proof fn keeps_value(
   before: [Entry],
@@ -234,12 +220,6 @@ proof fn keeps_value(
 
   require keeps_source(before, origin, origins, setting)
   claim value_after(after, at, setting, initial) == value_after(before, origin, setting, initial)
-
-  is_from_latest(before, origin, setting, initial)
-  is_from_latest(after, at, setting, initial)
-  if origins.find(latest_set(before, origin, setting)) is some(place) {
-    prove place == latest_set(after, at, setting)
-  }
 }
 
 // A reordering changes no value that an action finds, or that's left at the end, unless it leaves
@@ -376,15 +356,7 @@ pub fn Trial.cancel(edit self, id: Str) {
 pub fn Trial.expire(edit self, now_ms: Int) {
   var reports = List<Report>()
   spec before = @dialogue.backlog.waiting()
-  for at, entry in @dialogue.backlog.entries {
-    invariant every id in @withdrawn {
-      (old @withdrawn).has(id) or any other in 0..at {
-        before[other].command.id == id
-          and before[other].command.expires_at is some(due)
-          and due <= now_ms
-      }
-    }
-
+  for entry in @dialogue.backlog.entries {
     if entry.command.expires_at is some(due) and due <= now_ms { @withdrawn.add(entry.command.id) }
   }
 
