@@ -4,8 +4,8 @@ part proofs/trial
 
 import bytes { Bytes }
 import ./backlog {
-  Backlog, Entry, asks_for, ending_marks, first_are_kept, hurried_order, latest_set, must_follow,
-  positions, under_way_count, is_batch, is_on_its_way, is_replaceable, is_set_by,
+  Backlog, Entry, asks_for, ending_marks, expiry_reports, first_are_kept, hurried_order, latest_set,
+  must_follow, positions, under_way_count, is_batch, is_on_its_way, is_replaceable, is_set_by,
 }
 import ./commands { Command }
 import ./reports { Outcome, Reason, Refusal, Report }
@@ -143,7 +143,8 @@ pub fn Dialogue.cancel(edit self, id: Str, edit reports: List<Report>) -> Bool {
 pub fn Dialogue.expire(edit self, now_ms: Int, edit reports: List<Report>) -> Bool {
   claim @keeps_frame_of(old self) and @backlog.has_expired(old @backlog, now_ms)
   claim every entry in @backlog.waiting() { not entry.is_overdue(now_ms) }
-  claim (old reports).is_prefix_of(reports)
+  spec before = old @backlog.waiting()
+  claim reports == old reports + expiry_reports(before, before.size, now_ms)
 
   proof first_are_kept(
     ending_marks(@backlog.waiting(), now_ms),
