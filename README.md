@@ -57,7 +57,7 @@ A command is *under way* from when it's packed until it has an outcome, or the i
 
 **A `cancel` line** withdraws the command with that id, and gets `cancelling` or `finished`. It's `rejected` if the id is unused or the line has any other field. A command that isn't under way ends at once, as `not_run`. One that's under way is never packed again, but its reply and status queries still count, so it may be `done` or `refused`. Otherwise it ends for `cancelled` where it would have been packed again, unless it's given up for another reason first.
 
-**A frame that's already packed still goes out,** even if it's still waiting for its slot, or has missed one and waits for another. A frame is packed as soon as its instrument is free, so a command for an idle instrument is under way by the time that it's `queued`. Neither a cancellation nor a time limit can stop that frame, so **`cancelling` doesn't mean that a command won't run.** Only its outcome says.
+**A frame that's already packed still goes out,** even if it's still waiting for its slot, or has missed one and waits for another. A frame is packed as soon as its instrument is free, so outside a restart's pause, a command for an idle instrument is under way by the time that it's `queued`. Neither a cancellation nor a time limit can stop that frame, so **`cancelling` doesn't mean that a command won't run.** Only its outcome says.
 
 **`expires_in_s`,** from 1 to 100000000, withdraws a command that has no outcome that many seconds after it was queued, with the reason `expired` and no `cancelling` line. Time while the worker is stopped counts, by the machine's clock. The first withdrawal gives the reason, and a limit doesn't pass to a replacement.
 
