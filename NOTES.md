@@ -1,7 +1,7 @@
 # Notes
 
 ## Open questions
-- **Which reason does a command get if it's withdrawn while under way, and the instrument then shows that it didn't run?** It's no longer under way, but it's assumed that "any other ending is as today" still applies. So it ends for `cancelled` or `expired` where it would have been packed again, but for `setting_failed`, `no_reply` or `battery` if it would have been given up anyway. It's `not_run` either way, and is never sent again.
+- **Is a setting with `if_changed` sent if it replaces an unsent one that has no such field?** The ticket says both that the first isn't transmitted and that the second is, which matters after an instrument has been replaced. It's assumed that it's sent if the two have the same value, since that value was asked for outright. If they differ, it can be `unchanged`, and then neither is sent.
 
 ## Rules that must always hold
 1. A planned reply window never overlaps another one or a transmission.
@@ -11,12 +11,19 @@
 5. Every command gets one outcome, and that outcome is true.
 6. A command that's sent again is never carried out again, and any outcome that it repeats is that command's own.
 7. Once a command is cancelled or has expired, it's never packed again, even after a restart.
+8. An `unchanged` setting was never transmitted, and cost no energy.
+9. Input that doesn't use `if_changed` is handled as it was before there was such a field.
 
 ## Other rules
 - A setting counts as sent once it's packed, even while its frame waits for a slot. It counts as unsent again if the instrument says that it never got to it.
-- Once a setting is refused or given up, every action that depends on it is given up too, even a later one, until that setting is next done.
+- Once a setting is refused or given up, every action that depends on it is given up too, even a later one, until that setting is next done or `unchanged`.
+- A setting is found to be `unchanged` when its turn comes to be packed, and no earlier command for that setting is waiting. Until then it can be replaced, hurried or withdrawn like any other.
+- A setting that has been packed is never `unchanged`, even if the instrument stopped before it.
+- A setting's value is forgotten when a command for it ends as `unknown`, or is refused with `may_have_run`. Any other failure, or a rejected line, leaves it known.
+- Values are remembered by the setting's code. They're forgotten if the instrument's address changes, or if its new name or its old one also belongs to another instrument, as when names are swapped.
 - A rejected line that has `instrument` or `set` more than once counts against every setting that it could mean.
 - An action that follows a withdrawn setting is given up when its turn comes, and not at once. It stays held back even if a later command for that setting is hurried.
+- A command that's withdrawn while under way, and then turns out not to have run, ends for `setting_failed`, `no_reply` or `battery` if it would have been given up anyway.
 - A withdrawn command that has ended no longer orders the others. It doesn't keep a setting from being replaced, and an urgent command takes nothing along for its sake.
 - Withdrawing a command undoes nothing. A setting that it replaced stays replaced, and the commands that it took along stay urgent.
 - A time limit counts from when the worker reads the line. Setting the machine's clock while the worker runs doesn't affect it, and a stop counts as no time if the clock has gone back.
