@@ -39,6 +39,13 @@ pub spec fn Entry.is_for_same(self, other: Entry) -> Bool {
     and @withdrawal == other.withdrawal
 }
 
+// Whether this is the earlier entry with `extra` more tries, all of them open.
+pub spec fn Entry.has_tried(self, earlier: Entry, extra: Int) -> Bool {
+  @is_for_same(earlier)
+    and @tries == earlier.tries + extra
+    and @open_tries == earlier.open_tries + extra
+}
+
 pub spec fn Entry.as_unsafe(self) -> Entry {
   :run(action) = @command.task else return self
   task: Task = :run(Action { ..action, safe_to_repeat: false })
@@ -305,13 +312,7 @@ pub fn Backlog.find_doubt(self) -> Size? {
 // Whether all that has changed is that each of the first `count` commands has `extra` more tries.
 spec fn has_more_tries(before: Deque<Entry>, after: Deque<Entry>, count: Int, extra: Int) -> Bool {
   after.size == before.size and every at in 0..after.size {
-    if at >= count {
-      after[at] == before[at]
-    } else {
-      after[at].is_for_same(before[at])
-        and after[at].tries == before[at].tries + extra
-        and after[at].open_tries == before[at].open_tries + extra
-    }
+    if at >= count { after[at] == before[at] } else { after[at].has_tried(before[at], extra) }
   }
 }
 

@@ -327,9 +327,67 @@ spec fn Dialogue.has_ended_one(self, earlier: Dialogue, limits: Limits, report: 
     })
 }
 
+// Whether this is the earlier dialogue with a frame of these items packed and paid for.
+spec fn Dialogue.has_packed(self, earlier: Dialogue, limits: Limits, items: [Item]) -> Bool {
+  1 <= items.size <= limits.capacity
+    and @number == earlier.number +% 1
+    and @spent_mj == earlier.spent_mj + limits.battery.cost_mj(items.size)
+    and @spent_mj <= limits.battery.allowance_mj
+    and identical(@backlog.failed_settings, earlier.backlog.failed_settings)
+    and identical(@backlog.rejected_settings, earlier.backlog.rejected_settings)
+    and if earlier.has_doubt() {
+      @has_packed_query(earlier, limits, items)
+    } else {
+      @has_packed_batch(earlier, limits, items)
+    }
+}
+
+// While an action is in doubt, all that goes out is a query about the frame that held it. That
+// counts as a try of no command, so silence never lifts a doubt.
+spec fn Dialogue.has_packed_query(self, earlier: Dialogue, limits: Limits, items: [Item]) -> Bool {
+  earlier.may_query(limits)
+    and items == [:query(earlier.batch_number)]
+    and @batch_number == earlier.batch_number
+    and @awaited is some(:query(_))
+    and @queries == earlier.queries + 1
+    and @backlog.waiting() == earlier.backlog.waiting()
+}
+
+// A batch is the first commands, in order and as they were given, and counts as one try of each.
+// None of them is withdrawn, is out of tries, or depends on a setting that has failed.
+spec fn Dialogue.has_packed_batch(self, earlier: Dialogue, limits: Limits, items: [Item]) -> Bool {
+  (before, after) = (earlier.backlog.waiting(), @backlog.waiting())
+  (@awaited is some(:batch(size)) and size == items.size)
+    and @queries == 0
+    and items.size <= after.size == before.size
+    and @backlog.is_clear(items.size)
+    and (every at, item in items {
+      asks_for(item, after[at].command.task)
+        and after[at].withdrawal is none
+        and after[at].tries <= limits.max_tries
+    })
+    and every at, entry in after {
+      entry.has_tried(before[at], if at < items.size { 1 } else { 0 })
+    }
+}
+
 // Takes any open frame as lost, and returns the items of the next. On the way it ends the commands
 // that can't or mustn't be sent.
 pub fn Dialogue.next_frame(edit self, limits: Limits, edit reports: List<Report>) -> List<Item>? {
+  spec start = old self
+
+  // All that it does is to end commands one by one, each with a report that has its id and a true
+  // reason, and then to pack a frame from the rest. So a command is retried until there is such a
+  // reason, or it has been withdrawn.
+  claim (old reports).is_prefix_of(reports)
+  claim start.has_ended_in_turn(limits, reports[old reports.size..])
+  claim if result is some(items) {
+    @has_packed(start.after_steps(reports.size - old reports.size, limits), limits, items)
+  } else {
+    spec rest = start.after_steps(reports.size - old reports.size, limits)
+    identical(self, Dialogue { ..rest, awaited: none })
+  }
+
   // Every frame is paid for, since a silence doesn't show that the instrument slept through it.
   claim if result is some(items) {
     @spent_mj == old @spent_mj + limits.battery.cost_mj(items.size)
@@ -344,70 +402,6 @@ pub fn Dialogue.next_frame(edit self, limits: Limits, edit reports: List<Report>
     @awaited is none and @spent_mj == old @spent_mj and @backlog.waiting().is_empty()
   }
 
-  claim if @awaited is some(:query(_)) { reports.size == old reports.size }
-
-  // A reply to an earlier frame can't pass for the reply to this one.
-  claim @number == if result is none { old @number } else { old @number +% 1 }
-
-  // Each command that leaves the backlog gets a report.
-  claim (old reports).is_prefix_of(reports)
-  claim @backlog.waiting().size + reports.size == old (@backlog.waiting().size + reports.size)
-
-  // A frame holds no withdrawn command, and none that has had all of its tries.
-  claim if @awaited is some(:batch(size)) {
-    every at in 0..size {
-      @backlog.waiting()[at].withdrawal is none and @backlog.waiting()[at].tries <= limits.max_tries
-    }
-  }
-
-  @awaited = none
-  while not @is_finished() {
-    // Once it starts to give up on a frame that's in doubt, it goes on until the doubt has left.
-    invariant if reports.size > old reports.size and @has_doubt() { not @may_query(limits) }
-
-    if @advance(limits, edit reports) is some(items) { return items }
-  }
-
-  none
-}
-
-// Takes any open frame as lost. Then it either returns the items of the next, or ends one command.
-fn Dialogue.advance(edit self, limits: Limits, edit reports: List<Report>) -> List<Item>? {
-  require not @is_finished()
-  spec earlier = old @backlog.waiting()
-
-  // A command only ends with a report that has its id and a true reason. So it's retried until
-  // there is such a reason, or it has been withdrawn.
-  claim if result is none {
-    reports.size == old reports.size + 1
-      and (old reports).is_prefix_of(reports)
-      and @has_ended_one(old self, limits, reports[old reports.size])
-  }
-
-  claim if result is some(items) {
-    reports == old reports
-      and 1 <= items.size <= limits.capacity
-      and @number == old @number +% 1
-      and @spent_mj == old @spent_mj + limits.battery.cost_mj(items.size)
-      and @spent_mj <= limits.battery.allowance_mj
-      and identical(@backlog.failed_settings, old @backlog.failed_settings)
-      and identical(@backlog.rejected_settings, old @backlog.rejected_settings)
-  }
-
-  // While an action is in doubt, all that goes out is a query about the frame that held it.
-  claim if (old self).has_doubt() { (result is not none) == (old self).may_query(limits) }
-  claim if result is none and @has_doubt() { (old self).has_doubt() }
-  claim if result is some(items) {
-    if (old self).has_doubt() {
-      items == [:query(old @batch_number)]
-        and @batch_number == old @batch_number
-        and @awaited is some(:query(_))
-        and @queries == old @queries + 1
-    } else {
-      @awaited is some(:batch(size)) and size == items.size and @queries == 0
-    }
-  }
-
   // An action that isn't safe to repeat goes out only if no earlier try of it may have worked, and
   // from then on it's in doubt.
   claim if result is some(items) {
@@ -415,40 +409,115 @@ fn Dialogue.advance(edit self, limits: Limits, edit reports: List<Report>) -> Li
       if item is :run_once(_, _) {
         @backlog.waiting()[at].is_in_doubt()
           and @backlog.waiting()[at].open_tries == 1
-          and earlier[at].open_tries == 0
+          and any earlier in start.backlog.waiting() {
+            earlier.command == @backlog.waiting()[at].command and earlier.open_tries == 0
+          }
       }
     }
   }
 
-  // A batch is the first commands, in order and as they were given. None of them is withdrawn, is
-  // out of tries, or depends on a setting that has failed.
-  claim if result is some(items) and @awaited is some(:batch(size)) {
-    @backlog.is_clear(size) and every at, item in items {
-      asks_for(item, @backlog.waiting()[at].command.task)
-        and @backlog.waiting()[at].withdrawal is none
-        and @backlog.waiting()[at].tries <= limits.max_tries
+  // While an action is in doubt, all that goes out is a query about the frame that held it. Once no
+  // more can be sent, the action ends as unknown.
+  claim if start.has_doubt() and start.may_query(limits) {
+    result is some(items) and @has_packed_query(start, limits, items)
+  } else {
+    @awaited is not some(:query(_)) and every entry in start.backlog.waiting() {
+      if entry.is_in_doubt() { ends_unknown(reports[old reports.size..], entry.command.id) }
     }
   }
 
-  // A batch counts as one try of each command in it, and a query as a try of none. So silence never
-  // lifts a doubt.
-  claim if result is not none {
-    @backlog.waiting().size == earlier.size and every at, entry in @backlog.waiting() {
-      spec tried = if @awaited is some(:batch(size)) and at < size { 1 } else { 0 }
-      entry.is_for_same(earlier[at])
-        and entry.tries == earlier[at].tries + tried
-        and entry.open_tries == earlier[at].open_tries + tried
+  claim if @awaited is some(:query(_)) { reports.size == old reports.size }
+
+  // A reply to an earlier frame can't pass for the reply to this one.
+  claim @number == if result is none { old @number } else { old @number +% 1 }
+
+  // Each command that leaves the backlog gets a report.
+  claim @backlog.waiting().size + reports.size == old (@backlog.waiting().size + reports.size)
+
+  // A frame holds no withdrawn command, none that has had all of its tries, and none that depends
+  // on a setting that has failed.
+  claim if @awaited is some(:batch(size)) {
+    @backlog.is_clear(size) and every at in 0..size {
+      @backlog.waiting()[at].withdrawal is none and @backlog.waiting()[at].tries <= limits.max_tries
+    }
+  }
+
+  while not @is_finished() {
+    invariant (old reports).is_prefix_of(reports)
+    invariant identical(self, start.after_steps(reports.size - old reports.size, limits))
+    invariant start.has_ended_in_turn(limits, reports[old reports.size..])
+    invariant every entry in @backlog.waiting() {
+      any earlier in start.backlog.waiting() {
+        earlier.command == entry.command and earlier.open_tries == entry.open_tries
+      }
+    }
+
+    // Once it starts to give up on a frame that's in doubt, it goes on until the doubt has left.
+    invariant if reports.size > old reports.size and (@has_doubt() or start.has_doubt()) {
+      not start.may_query(limits)
+    }
+
+    invariant @queries == start.queries and @spent_mj == start.spent_mj
+    invariant every entry in start.backlog.waiting() {
+      if entry.is_in_doubt() {
+        @backlog.waiting().has(entry) or ends_unknown(reports[old reports.size..], entry.command.id)
+      }
+    }
+
+    match take @advance(limits) {
+      :ended(report) => reports.push(report)
+      :packed(items) => return items
     }
   }
 
   @awaited = none
-  match @plan(limits) {
-    :give_up(reason) => reports.push(@backlog.give_up(0, reason))
-    :end_withdrawn(at, reason) => reports.push(@backlog.end_withdrawn(at, reason))
-    :send(frame) => return @open(frame, limits.battery)
+  none
+}
+
+spec fn ends_unknown(reports: [Report], id: Str) -> Bool {
+  any report in reports { report is :finished(ended, :unknown(_)) and ended == id }
+}
+
+// Whether each of these reports is true of one step from this dialogue, in order.
+spec fn Dialogue.has_ended_in_turn(self, limits: Limits, reports: [Report]) -> Bool {
+  every at, report in reports {
+    @after_steps(at + 1, limits).has_ended_one(@after_steps(at, limits), limits, report)
+  }
+}
+
+// These two only give claims a name for each dialogue on the way to a frame.
+spec fn Dialogue.after_steps(self, count: Int, limits: Limits) -> Dialogue {
+  if count <= 0 { return self }
+  earlier = @after_steps(count - 1, limits)
+  earlier.after_step(limits) else earlier
+}
+
+fn Dialogue.after_step(self, limits: Limits) -> Dialogue? {
+  if @is_finished() { return none }
+  var next = self
+  _ = next.advance(limits)
+  next
+}
+
+type Step = packed(List<Item>) | ended(Report)
+
+// Takes any open frame as lost. Then it either packs the next, or ends one command.
+fn Dialogue.advance(edit self, limits: Limits) -> Step {
+  require not @is_finished()
+  claim match result {
+    :packed(items) => @has_packed(old self, limits, items)
+    :ended(report) => @has_ended_one(old self, limits, report)
   }
 
-  none
+  claim if (old self).has_doubt() { (result is :packed(_)) == (old self).may_query(limits) }
+  claim if result is :ended(_) and @has_doubt() { (old self).has_doubt() }
+
+  @awaited = none
+  match @plan(limits) {
+    :give_up(reason) => :ended(@backlog.give_up(0, reason))
+    :end_withdrawn(at, reason) => :ended(@backlog.end_withdrawn(at, reason))
+    :send(frame) => :packed(@open(frame, limits.battery))
+  }
 }
 
 type Plan = send(Frame) | give_up(Reason) | end_withdrawn(at: Size, Reason)

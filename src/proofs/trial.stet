@@ -432,15 +432,18 @@ fn Trial.note_ending(edit self, take dialogue: Dialogue, limits: Limits, report:
   }
 }
 
-// Takes any open frame as lost, and either ends a command or sends the next frame, which is lost
-// too if `reception` is none. Frames arrive in order, so the instrument can act at once. The limits
-// may change, as at a restart.
-pub fn Trial.advance(edit self, limits: Limits, reception: Reception?) {
-  if @dialogue.is_finished() { return }
-  var dialogue = @dialogue, reports = List<Report>()
-  spec before = dialogue.backlog.waiting()
-  items =
-    dialogue.advance(limits, edit reports) else return @note_ending(dialogue, limits, reports[0])
+// Carries on with a dialogue that has just packed a frame, which is lost if `reception` is none.
+// Frames arrive in order, so the instrument can act at once.
+fn Trial.note_frame(
+  edit self,
+  take dialogue: Dialogue,
+  limits: Limits,
+  items: [Item],
+  reception: Reception?,
+) {
+  proved require dialogue.has_packed(@dialogue, limits, items)
+
+  spec before = @dialogue.backlog.waiting()
   @dialogue = dialogue
   @answers = none
   proof keep_agreeing(
@@ -456,6 +459,10 @@ pub fn Trial.advance(edit self, limits: Limits, reception: Reception?) {
   if items[..] is [:query(number)] {
     if reception is not none { @answers = [@memory.recall(number)] }
     return
+  }
+
+  prove every at, entry in @dialogue.backlog.waiting() {
+    if entry.is_in_doubt() { at == items.size - 1 and items[at] is :run_once(_, _) }
   }
 
   @done = 0
@@ -515,12 +522,19 @@ pub fn Trial.advance(edit self, limits: Limits, reception: Reception?) {
   @answers = answers
 }
 
-// Advances as far as the next frame, as `Dialogue.next_frame` does.
+// Takes any open frame as lost, and sends the next by the same call as the worker. The limits may
+// change, as at a restart.
 pub fn Trial.send(edit self, limits: Limits, reception: Reception?) {
-  loop {
-    @advance(limits, reception)
-    if @dialogue.is_finished() or @dialogue.is_awaiting() { return }
+  var dialogue = @dialogue, reports = List<Report>()
+  frame = dialogue.next_frame(limits, edit reports)
+  for at, report in reports {
+    invariant identical(@dialogue, (old @dialogue).after_steps(at, limits))
+
+    @note_ending(@dialogue.after_step(limits) else panic("a command ended"), limits, report)
   }
+
+  if frame is some(items) { return @note_frame(dialogue, limits, items, reception) }
+  @dialogue = dialogue
 }
 
 fn Memory.recall(self, wanted: u32) -> Answer {
