@@ -3,7 +3,7 @@ part hurrying, withdrawing, expiring
 
 import bytes { Bytes }
 import ./commands { Action, Command, Task }
-import ./reports { Outcome, Reason, Report }
+import ./reports { Outcome, Reason, Refusal, Report }
 import ./wire { Item }
 
 pub data Entry {
@@ -70,6 +70,9 @@ pub type Backlog {
   pub readonly rejected_settings: Set<u8> = Set(),
   // No command expires before this, though the one that would have then may be gone.
   pub readonly next_expiry: Int? = none,
+  // The value of each setting's latest command that was done, unless one that has ended since may
+  // have changed it. A command that's still waiting may have too.
+  pub readonly known_values: Map<u8, i32> = Map(),
 }
   // An action that isn't safe to repeat never has two tries that might both have worked.
   claim every entry in @entries {
@@ -252,6 +255,8 @@ pub fn Backlog.inherit(edit self, failed: Set<u8>, rejected: Set<u8>) {
   @rejected_settings.add_all(rejected)
 }
 
+pub fn Backlog.assume_values(edit self, values: Map<u8, i32>) { @known_values = values }
+
 // Returns how many of the first commands can share the next frame.
 pub fn Backlog.batch_size(self, capacity: Size, max_tries: Size) -> Size {
   claim result <= capacity and result <= @waiting().size
@@ -401,16 +406,28 @@ pub fn Backlog.finish(edit self, at: Size, outcome: Outcome) -> Report {
       }
   }
 
+  // A value is known once it's done, and until a command ends that may have changed it.
+  claim every setting: u8 {
+    @known_values.get(setting) == match ((old @waiting())[at].command.task, outcome) {
+      (:set(code, value), :done(_)) if code == setting => some(value)
+      (:set(code, _), :unknown(_) | :refused(Refusal { may_have_run: true, .. }))
+        if code == setting => none
+      else => (old @known_values).get(setting)
+    }
+  }
+
   Command { id, task, .. } = @entries.remove(at).command
   prove every kept in 0..@entries.size {
     @entries[kept] == (old @entries)[if kept < at { kept } else { kept + 1 }]
   }
 
-  if task is :set(setting, _) {
+  if task is :set(setting, value) {
     if outcome is :done(_) {
       @failed_settings.swap_remove(setting)
+      @known_values[setting] = value
     } else {
       @failed_settings.add(setting)
+      if outcome.is_uncertain() { _ = @known_values.swap_remove(setting) }
     }
   }
 

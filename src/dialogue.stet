@@ -206,6 +206,12 @@ pub fn Dialogue.inherit(edit self, past: Past) {
   @backlog.inherit(past.failed_settings, past.rejected_settings)
 }
 
+pub fn Dialogue.assume_values(edit self, values: Map<u8, i32>) {
+  claim identical(@past(), old @past()) and identical(@backlog.known_values, values)
+
+  @backlog.assume_values(values)
+}
+
 // Makes the waiting actions that have these codes unsafe to repeat. This is for the start of a run,
 // when any open frame is as good as lost.
 pub fn Dialogue.mark_unsafe(edit self, codes: Set<u8>, edit reports: List<Report>) {

@@ -219,6 +219,48 @@ test "a cancelled command that wouldn't have been packed again ends as any other
   expect rig.send() == [] and rig.reports == [:finished("a", :unknown(reason))]
 }
 
+fn Rig.give(edit self, command: Command) {
+  var acknowledgments = List<Report>()
+  @dialogue.add(command, edit acknowledgments)
+}
+
+// Setting 1 is known to be 5.
+fn rig_knowing(given: [Command]) -> Rig {
+  var rig = rig_with([setting("first", 1, 5)])
+  expect rig.send().size == 1 and rig.answer([:done(0)])
+  rig.reports.clear()
+  for command in given { rig.give(command) }
+  rig
+}
+
+fn Rig.known(self, code: u8) -> i32? { @dialogue.backlog.known_values.get(code) }
+
+test "a value is known from the latest command that was done, even if a query told of that" {
+  var rig = rig_knowing([setting("a", 1, 6), release("b")])
+  expect rig.send().size == 2 and rig.send() is [:query(_)] and rig.known(1) == 5
+  expect rig.answer([:done(9)]) and rig.known(1) == 6 and rig.known(2) is none
+}
+
+test "a refusal leaves a value known, unless an earlier try went unanswered" {
+  (tries, known): (Int, i32?) = each((1, 5), (2, none))
+  var rig = rig_knowing([setting("a", 1, 6)])
+  for _ in 0..tries { _ = rig.send() }
+  expect rig.answer([:refused(7)]) and rig.known(1) == known
+}
+
+test "a setting that's given up or cancelled leaves a value known, unless it was sent" {
+  (tries, known): (Int, i32?) = each((0, 5), (1, none))
+  var rig = rig_knowing([setting("a", 1, 6)])
+  for _ in 0..tries { _ = rig.send() }
+  if each(true, false) {
+    rig.limits = limits_with(0)
+  } else {
+    expect rig.dialogue.cancel("a", edit rig.reports)
+  }
+
+  expect rig.send() == [] and rig.known(1) == known
+}
+
 fn carrying_out(results: [i32]) -> Reception { Reception { results, error: 7 } }
 
 fn Trial.hear_latest(edit self) {

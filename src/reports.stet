@@ -14,6 +14,11 @@ pub type Outcome =
   | not_run(Reason)  // It certainly wasn't carried out.
   | unknown(Reason)  // It may have been.
 
+// Whether the command may have been carried out, though it isn't known to have been.
+pub fn Outcome.is_uncertain(self) -> Bool {
+  self is :unknown(_) or (self is :refused(refusal) and refusal.may_have_run)
+}
+
 pub type Report =
   | queued(id: Text)
   | finished(id: Text, Outcome)

@@ -103,6 +103,7 @@ pub fn Scheduler.new(site: Site, seed: u64, take snapshot: Snapshot = Snapshot {
   // worker isn't taken for one of ours.
   var rng = random.new(seed)
   pasts = pasts_by_address(saved)
+  values = Map.of(site.instruments.keys(), name => (name, values_kept(site, saved, name)))
   for name, instrument in site.instruments {
     invariant every _, lane in scheduler.lanes { lane.is_idle() and lane.heeds_unsafe_actions() }
     invariant every address, lane in scheduler.lanes {
@@ -112,6 +113,7 @@ pub fn Scheduler.new(site: Site, seed: u64, take snapshot: Snapshot = Snapshot {
     // If its name and its address have different pasts, either may be its own.
     var dialogue = saved.swap_remove(name)?.dialogue else Dialogue.new(u32.wrap(rng.next()))
     if pasts.get(instrument.address) is some(past) { dialogue.inherit(past) }
+    dialogue.assume_values(values[name])
     dialogue.mark_unsafe(instrument.unsafe_codes(), edit scheduler.reports)
     scheduler.lanes[instrument.address] = Lane.new(site, instrument, dialogue)
   }
@@ -147,6 +149,19 @@ fn pasts_by_address(instruments: Map<Text, SavedInstrument>) -> Map<u8, Past> {
   }
 
   pasts
+}
+
+// Returns the values that an instrument is still known to have. A wrong one would spoil its
+// actions, so there are none unless it has kept its address, and either kept its name or plainly
+// been renamed.
+fn values_kept(site: Site, saved: Map<Text, SavedInstrument>, name: Str) -> Map<u8, i32> {
+  for old_name, earlier in saved {
+    if earlier.address != site.instruments[name].address { continue }
+    is_renamed = not site.instruments.has(old_name) and not saved.has(name)
+    if old_name == name or is_renamed { return earlier.dialogue.backlog.known_values }
+  }
+
+  Map()
 }
 
 pub fn Scheduler.snapshot(self) -> Snapshot {

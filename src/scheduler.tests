@@ -242,6 +242,33 @@ test "what an earlier version saved under each of an instrument's names is added
   expect restarted(Scheduler.new(site, 2, snapshot), site).lanes[2].dialogue.spent_mj == 3120
 }
 
+// The delay is 1 at address 1, where "a" is, and 2 at address 2, where "b" is.
+fn two_set_landers() -> Scheduler {
+  var scheduler = Scheduler.new(landers([("a", 1), ("b", 2)]), 1)
+  scheduler.read_line(setting_line("one", "a", "delay", "1"))
+  scheduler.read_line(setting_line("two", "b", "delay", "2"))
+  scheduler.complete_frames(0)
+  scheduler
+}
+
+test "values are kept by an instrument that's plainly the same one, and by no other" {
+  (places, delays): (List<(Str, u8)>, List<i32?>) = each(
+    ([("a", 1), ("b", 2)], [1, 2]),
+    ([("c", 1), ("d", 2)], [1, 2]),
+    ([("a", 9), ("b", 2)], [none, 2]),
+    ([("a", 2), ("b", 1)], [none, none]),
+    ([("a", 9), ("c", 1)], [none, none]),
+    ([("b", 1), ("c", 2)], [none, none]),
+    ([("a", 2)], [none]),
+  )
+  var scheduler = two_set_landers()
+  if each(true, false) { scheduler = restarted(scheduler, landers([])) }
+  for _ in 0..2 {
+    scheduler = restarted(scheduler, landers(places))
+    expect scheduler.lanes.map((_, lane) => lane.dialogue.backlog.known_values.get(1)) == delays
+  }
+}
+
 test "of a lost frame, only the actions that are now unsafe are dropped, whatever they're called" {
   var first = new_scheduler(), site = demo_site()
   first.read_line(setting_line("a", "probe", "gain", "1"))
