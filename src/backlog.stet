@@ -14,6 +14,7 @@ pub data Entry {
   // rejected, or has ended by being withdrawn.
   follows_rejection: Bool = false,
   withdrawal: Reason? = none,  // Why it was first withdrawn, if that was while it was under way.
+  was_packed: Bool = false,  // Whether it has been in any frame, even one that stopped short of it.
 }
 
 // Whether sending this again could do harm.
@@ -44,6 +45,7 @@ pub spec fn Entry.has_tried(self, earlier: Entry, extra: Int) -> Bool {
   @is_for_same(earlier)
     and @tries == earlier.tries + extra
     and @open_tries == earlier.open_tries + extra
+    and @was_packed == (earlier.was_packed or extra > 0)
 }
 
 pub spec fn Entry.as_unsafe(self) -> Entry {
@@ -58,7 +60,10 @@ pub spec fn Entry.as_urgent(self) -> Entry {
 
 // The entry that this one becomes if it replaces that one.
 pub spec fn Entry.replacing(self, older: Entry) -> Entry {
-  if older.command.is_urgent { @as_urgent() } else { self }
+  is_urgent = @command.is_urgent or older.command.is_urgent
+  is_owed = not older.command.if_changed and older.command.task == @command.task
+  if_changed = @command.if_changed and not is_owed
+  Entry { ..self, command: Command { ..@command, is_urgent, if_changed } }
 }
 
 pub type Backlog {
@@ -231,7 +236,15 @@ pub fn Backlog.add(edit self, command: Command) -> Command? {
   follows_rejection = @rejected_settings.any(setting => command.task.depends_on(setting))
   if command.expires_at is some(due) { @next_expiry = min(due, @next_expiry else due) }
   is_urgent = command.is_urgent or replaced?.is_urgent == true
-  @entries.push_back(Entry { command: Command { ..command, is_urgent }, follows_rejection })
+
+  // A value that was asked for outright still goes out, since the instrument may be a new one.
+  is_owed = replaced is some(older) and not older.if_changed and older.task == command.task
+  if_changed = command.if_changed and not is_owed
+  @entries.push_back(Entry {
+    command: Command { ..command, is_urgent, if_changed },
+    follows_rejection,
+  })
+
   replaced
 }
 
@@ -299,6 +312,35 @@ pub fn Backlog.is_blocked(self, entry: Entry) -> Bool {
       and action.depends_on.any(setting => @failed_settings.has(setting)))
 }
 
+// Whether the command at `at` is a setting that needn't be sent. It mustn't have been packed, and
+// no command before it may change the value that the instrument is known to have.
+pub spec fn Backlog.is_unchanged(self, at: Int) -> Bool {
+  entry = @waiting().get(at) else return false
+  :set(setting, value) = entry.command.task else return false
+  entry.command.if_changed
+    and not entry.was_packed
+    and entry.open_tries == 0
+    and @known_values.get(setting) == value
+    and not is_set_by(@waiting(), at, setting)
+}
+
+// Returns the first such setting in a batch of `size` commands, or just after it, where it may be
+// all that keeps the batch from growing.
+pub fn Backlog.find_unchanged(self, size: Size) -> Size? {
+  claim if result is some(found) { found <= size and @is_unchanged(found) }
+  claim every at in 0..(result else size + 1) { not @is_unchanged(at) }
+
+  for at in 0..min(size + 1, @entries.size) {
+    entry = @entries[at]
+    if not entry.command.if_changed or entry.was_packed or entry.is_under_way() { continue }
+    :set(setting, value) = entry.command.task else continue
+    is_preceded = any earlier in 0..at { @entries[earlier].command.task.sets(setting) }
+    if @known_values.get(setting) == value and not is_preceded { return at }
+  }
+
+  none
+}
+
 // Returns the position of the action that needs a status query. Only settings share a frame with
 // such an action, so it can only be the first one.
 pub fn Backlog.find_doubt(self) -> Size? {
@@ -327,9 +369,7 @@ pub fn Backlog.send(edit self, size: Size) -> List<Item> {
   proved require is_batch(@waiting(), size)
   claim result.size == size and @waiting().size == (old @waiting()).size
   claim every at in 0..size {
-    @waiting()[at].is_for_same((old @waiting())[at])
-      and @waiting()[at].tries == (old @waiting())[at].tries + 1
-      and @waiting()[at].open_tries == (old @waiting())[at].open_tries + 1
+    @waiting()[at].has_tried((old @waiting())[at], 1)
       and asks_for(result[at], @waiting()[at].command.task)
   }
 
@@ -341,6 +381,7 @@ pub fn Backlog.send(edit self, size: Size) -> List<Item> {
 
     @entries[at].tries += 1
     @entries[at].open_tries += 1
+    @entries[at].was_packed = true
     items.push(item_for(@entries[at].command.task))
   }
 
@@ -369,11 +410,7 @@ pub fn Backlog.take_back(edit self, count: Size) {
   proved require is_on_its_way(@entries, count)
   claim @waiting().size == (old @waiting()).size
     and @waiting()[count..] == (old @waiting())[count..]
-  claim every at in 0..count {
-    @waiting()[at].is_for_same((old @waiting())[at])
-      and @waiting()[at].tries == (old @waiting())[at].tries - 1
-      and @waiting()[at].open_tries == (old @waiting())[at].open_tries - 1
-  }
+  claim every at in 0..count { @waiting()[at].has_tried((old @waiting())[at], -1) }
 
   for at in 0..count {
     invariant has_more_tries(old @entries, @entries, at, -1)
@@ -396,11 +433,11 @@ pub fn Backlog.finish(edit self, at: Size, outcome: Outcome) -> Report {
   claim result == :finished((old @waiting())[at].command.id, outcome)
   claim @waiting() == (old @waiting())[..at] + (old @waiting())[at + 1..]
 
-  // A setting has failed unless its latest command was done.
+  // A setting has failed unless its latest command was done or unchanged.
   claim every setting: u8 {
     @failed_settings.has(setting)
       == if (old @waiting())[at].command.task.sets(setting) {
-        outcome is not :done(_)
+        outcome is not :done(_) | :unchanged
       } else {
         (old @failed_settings).has(setting)
       }
@@ -409,7 +446,7 @@ pub fn Backlog.finish(edit self, at: Size, outcome: Outcome) -> Report {
   // A value is known once it's done, and until a command ends that may have changed it.
   claim every setting: u8 {
     @known_values.get(setting) == match ((old @waiting())[at].command.task, outcome) {
-      (:set(code, value), :done(_)) if code == setting => some(value)
+      (:set(code, value), :done(_) | :unchanged) if code == setting => some(value)
       (:set(code, _), :unknown(_) | :refused(Refusal { may_have_run: true, .. }))
         if code == setting => none
       else => (old @known_values).get(setting)
@@ -422,7 +459,7 @@ pub fn Backlog.finish(edit self, at: Size, outcome: Outcome) -> Report {
   }
 
   if task is :set(setting, value) {
-    if outcome is :done(_) {
+    if outcome is :done(_) | :unchanged {
       @failed_settings.swap_remove(setting)
       @known_values[setting] = value
     } else {

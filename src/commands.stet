@@ -9,7 +9,8 @@ pub data Command {
   id: Text,
   task: Task,
   is_urgent: Bool = false,
-  expires_at: Int? = none,  // by the LimitClock
+  expires_at: Int? = none,   // by the LimitClock
+  if_changed: Bool = false,  // Whether it's a setting that needn't be sent if it has that value.
 }
 
 // What a line asks for, in its own words. Two lines are the same command if these are equal,
@@ -58,6 +59,7 @@ data Line {
   argument: i32?,
   urgent: Bool = false,
   expires_in_s: Seconds??,  // This tells a null, which is a bad value, from a missing field.
+  if_changed: Bool??,
 }
 
 Line is Json
@@ -74,7 +76,14 @@ pub fn parse(site: Site, text: [u8], now_ms: Int) -> (Order, Command) {
   instrument = site.instruments.get(line.instrument) else fail line.invalid("no such instrument")
   order = line.order()
   task = line.task_for(order, instrument)
-  (order, Command { id: line.id, task, is_urgent: line.urgent, expires_at: line.expiry(now_ms) })
+  (expires_at, if_changed) = (line.expiry(now_ms), line.is_only_if_changed())
+  (order, Command { id: line.id, task, is_urgent: line.urgent, expires_at, if_changed })
+}
+
+fn Line.is_only_if_changed(self) -> Bool {
+  given = @if_changed else return false
+  if @set is none { fail @invalid("if_changed is only for a setting") }
+  given else fail @invalid("if_changed can't be null")
 }
 
 fn Line.expiry(self, now_ms: Int) -> Int? {

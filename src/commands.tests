@@ -38,6 +38,11 @@ test "a wrong command says what's wrong, and which command it was" {
     (`"instrument":"probe","run":"sample","expires_in_s":"5"`, "expires_in_s"),
     (`"instrument":"probe","run":"sample","expires_in_s":true`, "expires_in_s"),
     (`"instrument":"probe","run":"sample","expires_in_s":null`, "expires_in_s"),
+    (`"instrument":"probe","run":"sample","if_changed":true`, "if_changed"),
+    (`"instrument":"probe","run":"sample","if_changed":false`, "if_changed"),
+    (`"instrument":"probe","run":"sample","if_changed":null`, "if_changed"),
+    (`"instrument":"probe","set":"gain","value":1,"if_changed":1`, "if_changed"),
+    (`"instrument":"probe","set":"gain","value":1,"if_changed":null`, "if_changed"),
   )
 
   expect task_of("\{\"id\":\"a\",{fields}}") fails Invalid(e)

@@ -522,14 +522,19 @@ fn Dialogue.advance(edit self, limits: Limits) -> Step {
   match @plan(limits) {
     :give_up(reason) => :ended(@backlog.give_up(0, reason))
     :end_withdrawn(at, reason) => :ended(@backlog.end_withdrawn(at, reason))
+    :end_unchanged(at) => :ended(@backlog.finish(at, :unchanged))
     :send(frame) => :packed(@open(frame, limits.battery))
   }
 }
 
-type Plan = send(Frame) | give_up(Reason) | end_withdrawn(at: Size, Reason)
+type Plan =
+  | send(Frame)
+  | give_up(Reason)
+  | end_withdrawn(at: Size, Reason)
+  | end_unchanged(at: Size)
 
 // Decides on a frame, or else why the first command has to be given up. If the frame would hold a
-// withdrawn command, that has to end first.
+// withdrawn command or an unchanged setting, or stop at such a setting, that has to end first.
 fn Dialogue.plan(self, limits: Limits) -> Plan {
   claim if result is :give_up(reason) { @has_reason(limits, reason) }
   claim if result is :end_withdrawn(at, reason) {
@@ -552,11 +557,14 @@ fn Dialogue.plan(self, limits: Limits) -> Plan {
     return if query_mj <= left_mj { :send(:query(at)) } else { :give_up(:battery) }
   }
 
+  full_size = @backlog.batch_size(limits.capacity, limits.max_tries)
+  if @backlog.find_unchanged(full_size) is some(at) { return :end_unchanged(at) }
+
   first = @backlog.entries[0]
   if first.tries >= limits.max_tries { return :give_up(:no_reply) }
   if @backlog.is_blocked(first) { return :give_up(:setting_failed) }
 
-  for size in reverse 1..=@backlog.batch_size(limits.capacity, limits.max_tries) {
+  for size in reverse 1..=full_size {
     // An unsafe action isn't started unless there would be energy left to ask about it.
     last = @backlog.entries[size - 1].command.task
     reserve_mj = if last.is_unsafe_to_repeat() { query_mj } else { 0 }

@@ -1,4 +1,4 @@
-import ./samples { hurried, reading, release, setting }
+import ./samples { hurried, reading, release, setting, unless_known }
 
 // A frame of n items costs 100 + 9 + 5 * n.
 fn limits_with(allowance_mj: Size) -> Limits {
@@ -259,6 +259,45 @@ test "a setting that's given up or cancelled leaves a value known, unless it was
   }
 
   expect rig.send() == [] and rig.known(1) == known
+}
+
+fn again(id: Str) -> Command { unless_known(setting(id, 1, 5)) }
+
+test "the commands on either side of an unchanged setting share a frame, even a retry" {
+  var rig = rig_knowing([reading("a", [1])])
+  if each(true, false) { _ = rig.send() }
+  for command in [again("b"), reading("c", [1]), again("d"), setting("e", 2, 6)] {
+    rig.give(command)
+  }
+
+  expect rig.send() == [:run(1, 0), :run(1, 0), :set(2, 6)]
+  expect rig.reports == [:finished("b", :unchanged), :finished("d", :unchanged)]
+}
+
+test "a setting is sent if one that's waiting before it changes the value" {
+  var rig = rig_knowing([setting("a", 1, 6), reading("b", [1]), again("c")])
+  expect rig.send().size == 2 and rig.answer([:done(0), :done(1)]) and rig.send() == [:set(1, 5)]
+}
+
+test "an unchanged setting makes up for a failed one, but only for the actions after it" {
+  var rig = rig_knowing([setting("a", 1, 6), reading("b", [1]), again("c"), release("d", [1])])
+  expect rig.send().size == 2 and rig.answer([:refused(7)]) and rig.send() == [:run_once(2, 0)]
+  expect rig.reports[1..] == [:finished("b", :not_run(:setting_failed)), :finished("c", :unchanged)]
+}
+
+test "a setting that has been transmitted isn't unchanged, even if it was never reached" {
+  var rig = rig_with([setting("a", 1, 5), reading("b")])
+  _ = rig.send()
+  rig.give(again("c"))
+  expect rig.send() == [:set(1, 5), :run(1, 0), :set(1, 5)] and rig.answer([:done(0), :refused(7)])
+  expect rig.known(1) == 5 and rig.send() == [:set(1, 5)]
+}
+
+test "a replacement is sent if its value was asked for outright, and can be unchanged otherwise" {
+  (older, sent): (Command, List<Item>) =
+    each((setting("a", 1, 5), [:set(1, 5)]), (setting("a", 1, 6), []), (again("a"), []))
+  var rig = rig_knowing([older, again("b"), again("c")])
+  expect rig.send() == sent
 }
 
 fn carrying_out(results: [i32]) -> Reception { Reception { results, error: 7 } }

@@ -13,6 +13,7 @@ pub type Outcome =
   | replaced(Text)   // by the newer setting with this id
   | not_run(Reason)  // It certainly wasn't carried out.
   | unknown(Reason)  // It may have been.
+  | unchanged        // It's a setting that wasn't sent, since the instrument had that value.
 
 // Whether the command may have been carried out, though it isn't known to have been.
 pub fn Outcome.is_uncertain(self) -> Bool {
@@ -57,6 +58,7 @@ fn Outcome.fields(self, id: Str?) -> json.Writer {
     :replaced(newer) => begin(id, "replaced").put("by", newer)
     :not_run(reason) => begin(id, "not_run").put("reason", reason.name)
     :unknown(reason) => begin(id, "unknown").put("reason", reason.name)
+    :unchanged => begin(id, "unchanged")
   }
 }
 

@@ -21,6 +21,8 @@ pub fn release(id: Str, depends_on: [u8] = []) -> Command {
 
 pub fn hurried(command: Command) -> Command { Command { ..command, is_urgent: true } }
 
+pub fn unless_known(command: Command) -> Command { Command { ..command, if_changed: true } }
+
 pub fn action_line(id: Str, instrument: Str, action: Str) -> Text {
   json.object().put("id", id).put("instrument", instrument).put("run", action).finish()
 }
@@ -39,4 +41,5 @@ pub fn with_field(line: Str, name: Str, value: Str) -> Text {
 pub fn cancel_line(id: Str) -> Text { json.object().put("cancel", id).finish() }
 
 pub fn urgent(line: Str) -> Text { with_field(line, "urgent", "true") }
+pub fn if_changed(line: Str) -> Text { with_field(line, "if_changed", "true") }
 pub fn limited(line: Str, seconds: Int) -> Text { with_field(line, "expires_in_s", "{seconds}") }

@@ -1,6 +1,7 @@
-import ./samples { action_line, cancel_line, demo_site, limited, setting_line }
+import ./samples { action_line, cancel_line, demo_site, if_changed, limited, setting_line }
+import ./sea { Sea }
 import ./site { Action, Instrument }
-import ./wire { Reply, Request }
+import ./wire { Item, Reply, Request }
 
 fn new_scheduler() -> Scheduler { Scheduler.new(demo_site(), 1) }
 
@@ -266,6 +267,33 @@ test "values are kept by an instrument that's plainly the same one, and by no ot
   for _ in 0..2 {
     scheduler = restarted(scheduler, landers(places))
     expect scheduler.lanes.map((_, lane) => lane.dialogue.backlog.known_values.get(1)) == delays
+  }
+}
+
+test "twelve rounds of the same gain and a sample take three frames" {
+  var scheduler = new_scheduler(), sea = Sea.new(demo_site(), 0, 1), frames = List<List<Item>>()
+  for round in 1..=12 {
+    scheduler.read_line(if_changed(setting_line("g{round}", "probe", "gain", "2")))
+    scheduler.give("s{round}", "probe", "sample")
+  }
+
+  var now = 0
+  while scheduler.pack(now) {
+    request = scheduler.book(now)[0].request
+    frames.push(request.items)
+    scheduler.note_sent(1, now)
+    _ = sea.transmit(now, request.encode())
+    now += 5000
+    for reply in sea.receive(now) { scheduler.hear(now, reply) }
+  }
+
+  sample: Item = :run(1, 0)
+  expect frames == [[:set(1, 2), sample], List.filled(9, sample), [sample, sample]]
+  for round in 1..=12 {
+    expect scheduler.reports.has(
+      :finished("g{round}", if round == 1 { :done(none) } else { :unchanged })
+    )
+    expect scheduler.reports.has(:finished("s{round}", :done(i32(round))))
   }
 }
 

@@ -3,7 +3,10 @@ import net
 import sim
 import server/scenarios { HostProcess, run_command, start_command, wait, write_file }
 import ./main
-import ./samples { action_line, cancel_line, demo_site, limited, setting_line, site_json, urgent }
+import ./samples {
+  action_line, cancel_line, demo_site, if_changed, limited, setting_line, site_json, urgent,
+  with_field,
+}
 import ./sea { Sea }
 import ./simulator
 
@@ -357,6 +360,101 @@ test "a time limit runs out while the worker is stopped" {
     ]
 
     expect not sea.stdout().contains("once")
+  })
+}
+
+test "a setting is only left out if it has the field, and the instrument has its value" {
+  with_sea("", sea => {
+    worker = start_command(run_line)
+    for line in [
+      if_changed(gain("g1", "2")),
+      if_changed(gain("g2", "2")),
+      if_changed(gain("g3", "3")),
+      with_field(gain("g4", "3"), "if_changed", "false"),
+    ] {
+      type_lines(worker, [line])
+      wait(5s)
+    }
+
+    expect finish(worker) == [
+      `{"id":"g1","status":"done"}`,
+      `{"id":"g2","status":"unchanged"}`,
+      `{"id":"g3","status":"done"}`,
+      `{"id":"g4","status":"done"}`,
+    ]
+
+    expect worker.stdout().lines()[2] == `{"id":"g2","status":"queued"}`
+    expect sea.stdout() == """
+      address 1: set 1 to 2: done
+      address 1: set 1 to 3: done
+      address 1: set 1 to 3: done
+
+      """
+  })
+}
+
+test "a value outlasts a renaming, and an unchanged setting keeps its outcome" {
+  with_sea("", sea => {
+    expect outcomes(run_worker([delay("d1", "600")])) == [`{"id":"d1","status":"done"}`]
+
+    write_lander("lander-north", 500_000)
+    d2 = setting_line("d2", "lander-north", "delay", "600")
+    expect finish(start_worker([if_changed(d2), action_line("w", "lander-north", "drop_weight")]))
+      == [`{"id":"d2","status":"unchanged"}`, `{"id":"w","status":"done","result":1}`]
+    expect run_worker([d2, cancel_line("d2")]).lines() == [
+      `{"id":"d2","status":"duplicate","outcome":{"status":"unchanged"}}`,
+      `{"id":"d2","status":"finished","outcome":{"status":"unchanged"}}`,
+    ]
+
+    expect sea.stdout() == "address 2: set 1 to 600: done\naddress 2: run 2 once with 0: done\n"
+  })
+}
+
+test "a value isn't taken for another setting's, or another instrument's" {
+  with_sea("", _ => {
+    _ = run_worker([gain("g", "7")])
+    expect outcomes(run_worker([if_changed(interval("i", "7")), if_changed(delay("d", "7"))]))
+      == [`{"id":"i","status":"done"}`, `{"id":"d","status":"done"}`]
+  })
+}
+
+test "an unchanged setting needs no energy" {
+  with_sea("", sea => {
+    write_lander("lander", 2000)
+    expect outcomes(run_worker([delay("d1", "600")])) == [`{"id":"d1","status":"done"}`]
+    expect outcomes(run_worker([if_changed(delay("d2", "600"))]))
+      == [`{"id":"d2","status":"unchanged"}`]
+    expect outcomes(run_worker([if_changed(delay("d3", "601"))]))
+      == [`{"id":"d3","status":"not_run","reason":"battery"}`]
+    expect sea.stdout() == "address 2: set 1 to 600: done\n"
+  })
+}
+
+test "if_changed has to be true or false, and on a setting" {
+  with_sea("", sea => {
+    printed = run_worker([
+      if_changed(sample("a")),
+      with_field(gain("b", "2"), "if_changed", `"yes"`),
+      with_field(gain("c", "2"), "if_changed", "null"),
+    ])
+    expect printed.lines().size == 3 and printed.count(`"status":"rejected"`) == 3
+    expect sea.stdout() == ""
+  })
+}
+
+// The last version that remembered no values saved this, once it had set the probe's gain to 2.
+const third_snapshot: [u8] = embed "golden/third.snapshot"
+
+test "an earlier version's state folder opens with no values known" {
+  with_sea("", sea => {
+    write_file("state/snapshot", third_snapshot)
+    expect outcomes(run_worker([gain("old", "2"), if_changed(gain("g", "2"))])) == [
+      `{"id":"old","status":"duplicate","outcome":{"status":"done"}}`,
+      `{"id":"g","status":"done"}`,
+    ]
+
+    expect outcomes(run_worker([if_changed(gain("h", "2"))])) == [`{"id":"h","status":"unchanged"}`]
+    expect sea.stdout() == "address 1: set 1 to 2: done\n"
   })
 }
 

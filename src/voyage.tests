@@ -437,7 +437,7 @@ fn judge_outcome(case: Case, answers: [Answer]) {
     :done(result) => expect answers.last() == :done(result else 0)
     :refused(refusal) =>
       expect answers.last() == :refused(refusal.error) and (runs == 0 or refusal.may_have_run)
-    :replaced(_) | :not_run(_) => expect answers.is_empty()
+    :replaced(_) | :not_run(_) | :unchanged => expect answers.is_empty()
     :unknown(_) => expect answers.size <= case.open
   }
 }

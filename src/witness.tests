@@ -225,7 +225,7 @@ pub fn Witness.see_outcome(edit self, id: Str, outcome: Outcome) {
         expect @justifies(position, reason)
         if not case.is_due_to_end { @accounts[case.address].awaited = none }
       }
-      :done(_) | :refused(_) => panic("command {id} was never answered")
+      :done(_) | :refused(_) | :unchanged => panic("command {id} was never answered")
     }
   }
 
