@@ -1,13 +1,14 @@
 // Runs the scheduler against the simulated sea, and judges it by what the instruments went through.
 // A witness checks each frame and outcome on the way.
 // A command's value or argument is its position in the story, so each item can be traced to it.
+// Only a setting that repeats an earlier value is traced by its place in its frame.
 import bytes
 import json
 import random
 import ./commands { Action, Task }
 import ./lane { Outgoing }
 import ./reports { Reason, Report }
-import ./samples { cancel_line, limited, urgent }
+import ./samples { cancel_line, if_changed, limited, urgent }
 import ./scheduler { Scheduler, Snapshot, Stranded }
 import ./sea { Happening, Percent, Sea }
 import ./site { Battery, Instrument, Modem, Site }
@@ -71,6 +72,8 @@ type Voyage {
   slots: Map<(u8, u32), Slot> = Map(),
   strays: Int = 0,  // How many frames and replies fell outside the time that was booked for them.
   happenings: List<Happening> = [],
+  repeats: Map<Int, Int> = Map(),  // The position of such a setting, by its place in `happenings`.
+  held: Map<(u8, u8), i32> = Map(),  // The values that the instruments have, by address and code.
   planned: List<Span> = [],
 }
 
@@ -87,6 +90,9 @@ fn voyage_to(site: Site, loss: Percent = 0, seed: u64 = 1) -> Voyage {
 type Limit = Int where 1 <= it <= 30  // in seconds
 type Code = u8 where it <= 1
 type Kind = set(Code) | read(depends_on: List<Code>) | release(depends_on: List<Code>)
+type LinesBack = Int where 0 <= it <= 2
+
+data Repeat { lines_back: LinesBack, has_field: Bool, is_urgent: Bool, limit: Limit? }
 
 fn Voyage.give(
   edit self,
@@ -108,10 +114,39 @@ fn Voyage.give(
     }
   }
 
+  @give_task(address, task, is_urgent, limit)
+}
+
+// Sets the value of a recent line for this setting again, or a new one if there's no such line.
+fn Voyage.repeat(edit self, address: u8, code: u8, repeat: Repeat) {
+  lines = @witness.cases.filter(
+    case => case.address == address and case.task is :set(set, _) and set == code
+  )
+  task =
+    lines.get(lines.size - 1 - repeat.lines_back)?.task else :set(code, i32(@witness.cases.size))
+  @give_task(address, task, repeat.is_urgent, repeat.limit, repeat.has_field)
+}
+
+fn Voyage.give_task(
+  edit self,
+  address: u8,
+  task: Task,
+  is_urgent: Bool,
+  limit: Limit?,
+  has_field: Bool = false,
+) {
+  position = @witness.cases.size
   var line = line_for(position, @name_at(address), task)
+  if has_field { line = if_changed(line) }
   if is_urgent { line = urgent(line) }
   if limit is some(seconds) { line = limited(line, seconds) }
-  @witness.see_command(address, task, is_urgent, limit.map(seconds => @now + 1000 * seconds))
+  @witness.see_command(
+    address,
+    task,
+    is_urgent,
+    limit.map(seconds => @now + 1000 * seconds),
+    has_field,
+  )
   @scheduler.read_line(line)
   expect @scheduler.reports.first() == :queued("{position}")
   @save_and_print()
@@ -131,6 +166,7 @@ table Flaw            | names_setting: Bool | good: Str        | bad: Str {
   unknown_field       | true                | `"value":`       | `"vaule":`
   bad_urgency         | true                | `"value":`       | `"urgent":"yes","value":`
   no_time             | true                | `"value":`       | `"expires_in_s":0,"value":`
+  bad_if_changed      | true                | `"value":`       | `"if_changed":1,"value":`
   also_a_cancellation | true                | `"value":`       | `"cancel":"0","value":`
   also_an_action      | true                | `"value":`       | `"run":"code-0","value":`
   unknown_setting     | false               | `"set":"`        | `"set":"no-`
@@ -171,7 +207,8 @@ fn Voyage.send_again(edit self, position: Int) {
   outcome = printed.map(text => `,"outcome":` + text.trim().replace(id_field, "")) else ""
 
   // The witness isn't told, since a duplicate mustn't change its command.
-  line = line_for(position, @name_at(case.address), case.task)
+  var line = line_for(position, @name_at(case.address), case.task)
+  if case.task is :set(_, _) and @rng.below(2) == 0 { line = if_changed(line) }
   @scheduler.read_line(if @rng.below(2) == 0 { line } else { limited(urgent(line), 1) })
   expect @scheduler.reports.map(report => report.line())
     == ["\{{id_field}\"status\":\"duplicate\"{outcome}}\n"]
@@ -240,7 +277,12 @@ fn line_for(id: Int, instrument: Str, task: Task) -> Text {
 fn Voyage.save_and_print(edit self, has_changed: Bool = false, seen: Size = 0) {
   if has_changed or not @scheduler.reports.is_empty() { @saved = @scheduler.snapshot() }
   for report in @scheduler.reports[seen..] {
-    if report is :finished(id, outcome) { @witness.see_outcome(id, outcome) }
+    :finished(id, outcome) = report else continue
+    @witness.see_outcome(id, outcome)
+    if outcome is :unchanged {
+      case = @witness.cases[id.to_int() else panic("an id is a position")]
+      expect case.task is :set(code, value) and @held.get((case.address, code)) == value
+    }
   }
 
   @scheduler.note_printed()
@@ -284,11 +326,29 @@ fn Voyage.transmit(edit self, outgoing: Outgoing) {
   Outgoing { request, slot, .. } = outgoing
   frame = request.encode()
   start = @now + @link_ms
-  @happenings.append(@sea.transmit(start, frame))
+  @note_happenings(request.address, @sea.transmit(start, frame))
   @note_sound(start, start + sea.duration_ms(@site.modem, frame), slot.transmission)
   @slots[(request.address, request.number)] = slot
   @scheduler.note_sent(request.address, @now - @started)
   _ = @may_delay(@weather.echoed, frame)
+}
+
+fn Voyage.note_happenings(edit self, address: u8, happenings: [Happening]) {
+  var at = 0
+  for happening in happenings {
+    if happening is :carried_out(_, :set(code, value), answer) {
+      position = @witness.batch(address)[at]
+      if position != position_for(value) { @repeats[@happenings.size] = position }
+      if answer is :done(_) { @held[(address, code)] = value }
+    }
+
+    if happening is :carried_out(_, _, _) { at += 1 }
+    @happenings.push(happening)
+  }
+}
+
+fn position_for(value: i32) -> Int {
+  if value < 0 { -1 - value } else { Int(value) }
 }
 
 // Returns whether the worker heard anything.
@@ -399,10 +459,10 @@ fn Voyage.replay(self) -> Replay {
   cases = @witness.cases
   var replay = Replay { answers: List.filled(cases.size, List<Answer>()) }
   var newest = Map<u8, Int>()
-  for happening in @happenings {
+  for at, happening in @happenings {
     :carried_out(address, item, answer) = happening else continue
     :set(code, value) | :run(code, value) | :run_once(code, value) = item else continue
-    position = if value < 0 { -1 - value } else { Int(value) }
+    position = @repeats.get(at) else position_for(value)
     expect cases[position].address == address
 
     // Apart from repeats, only an urgent command reaches its instrument before an older one.
@@ -442,15 +502,15 @@ fn judge_outcome(case: Case, answers: [Answer]) {
   }
 }
 
-// A setting is left with the last value that was reported as done, or else with a later one that
-// the operator was told may have been carried out.
+// A setting is left with the last value that was reported as done or unchanged, or else with a
+// later one that the operator was told may have been carried out.
 fn Voyage.judge_setting(self, address: u8, setting: u8, found: i32?) {
   var possible: List<i32?> = [none]
   for case in @witness.cases {
     :set(code, value) = case.task else continue
     if case.address != address or code != setting { continue }
     match case.outcome {
-      some(:done(_)) => possible = [value]
+      some(:done(_) | :unchanged) => possible = [value]
       some(:refused(refusal)) if refusal.may_have_run => possible.push(value)
       some(:unknown(_)) => possible.push(value)
       else => {}
@@ -507,6 +567,7 @@ type Step =
   | give_flawed(Address, Code, Flaw)
   | hurry(Address, Kind, Timing)
   | give_limited(Address, Kind, Limit, is_urgent: Bool)
+  | repeat(Address, Code, Repeat)
   | cancel(choice: u8)
   | cancel_waiting(Address, choice: u8, Timing)
   | send_again(choice: u8)
@@ -529,6 +590,7 @@ fn Voyage.take_step(edit self, step: Step) {
       @act(timing, voyage => voyage.give(address, kind, is_urgent: true))
     :give_limited(address, kind, limit, is_urgent) =>
       @give(address, kind, is_urgent: is_urgent, limit: limit)
+    :repeat(address, code, repeat) => @repeat(address, code, repeat)
     :cancel(choice) => if @pick(choice) is some(position) { @cancel(position) }
     :cancel_waiting(address, choice, timing) =>
       @act(timing, voyage => voyage.cancel_waiting(address, choice))
@@ -672,7 +734,7 @@ fn random_step(edit rng: random.Rng) -> RoughStep {
   codes = [Code(0), 1].filter(_ => rng.below(2) == 0)
   kind = [Kind.set(Code(rng.below(2))), :read(codes), :release(codes)][rng.below(3)]
   timing = Timing.all[rng.below(2)]
-  match rng.below(140) {
+  match rng.below(170) {
     0..=29 => :plain(:give(address, :set(Code(rng.below(2)))))
     30..=49 => :plain(:give(address, :read(codes)))
     50..=64 => :plain(:give(address, :release(codes)))
@@ -690,6 +752,12 @@ fn random_step(edit rng: random.Rng) -> RoughStep {
     96..=97 => :plain(:cancel(u8(rng.below(256))))
     98..=105 => :plain(:cancel_waiting(address, u8(rng.below(8)), timing))
     106..=115 => :plain(:give_limited(address, kind, Limit(rng.between(1, 30)), rng.below(3) == 0))
+    140..=169 => :plain(:repeat(address, Code(rng.below(2)), Repeat {
+      lines_back: LinesBack(rng.below(3)),
+      has_field: rng.below(5) > 0,
+      is_urgent: rng.below(5) == 0,
+      limit: if rng.below(5) == 0 { Limit(rng.between(1, 30)) } else { none },
+    }))
     else => :plain(:wait(Pause(rng.below(20_001))))
   }
 }
@@ -717,6 +785,8 @@ test "a rough sea brings every kind of outcome" {
   }
 
   expect cases.any(case => case.outcome is some(:replaced(_)))
+  expect cases.any(case => case.outcome == :unchanged)
+  expect cases.any(case => case.if_changed and case.outcome is some(:done(_)))
   expect cases.any(case => case.is_outlawed)
   histories = voyages.flat_map(voyage => voyage.replay().answers)
   expect histories.any(answers => answers[..] is [:done(_), :refused(_)])

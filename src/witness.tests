@@ -13,6 +13,8 @@ pub data Case {
   is_rejected: Bool = false,
   is_urgent: Bool = false,
   expires_at: Int? = none,
+  if_changed: Bool = false,
+  was_packed: Bool = false,
   unanswered: Int = 0,        // How many frames held it, and got no reply that counts.
   open: Int = 0,              // How many frames may have made the instrument carry it out.
   is_outlawed: Bool = false,  // It may have worked as a safe action, and is now an unsafe one.
@@ -28,6 +30,7 @@ type Account {
   byte_mj: Int,
   queue: List<Int> = [],  // The commands that have no outcome, in the order that they should go.
   numbers: Set<u32> = Set(),
+  values: Map<u8, i32> = Map(),  // Those that the outcomes so far show the instrument to have.
   awaited: Request? = none,
   // These describe the latest frame that held commands.
   batch_number: u32? = none,
@@ -53,9 +56,16 @@ pub fn Witness.new(site: Site) -> Witness {
   Witness { site, accounts }
 }
 
-pub fn Witness.see_command(edit self, address: u8, task: Task, is_urgent: Bool, expires_at: Int?) {
+pub fn Witness.see_command(
+  edit self,
+  address: u8,
+  task: Task,
+  is_urgent: Bool,
+  expires_at: Int?,
+  if_changed: Bool,
+) {
   @accounts[address].queue.push(@cases.size)
-  @cases.push(Case { address, task, is_urgent, expires_at })
+  @cases.push(Case { address, task, is_urgent, expires_at, if_changed })
 }
 
 fn must_follow(later: Task, earlier: Task) -> Bool {
@@ -150,9 +160,30 @@ fn Case.is_in_doubt(self) -> Bool { @is_unsafe() and @open > 0 and @outcome is n
 // Returns the positions of an instrument's commands that have no outcome.
 pub fn Witness.waiting(self, address: u8) -> List<Int> { @accounts[address].queue }
 
+// Returns the positions of the commands in the latest frame that held any.
+pub fn Witness.batch(self, address: u8) -> List<Int> { @accounts[address].batch }
+
+// Whether a waiting command is a setting that needn't be sent.
+fn Witness.is_needless(self, position: Int) -> Bool {
+  case = @cases[position]
+  :set(setting, value) = case.task else return false
+  first = @waiting(case.address)
+    .first_where(other => @cases[other].task is :set(code, _) and code == setting)
+  case.if_changed
+    and not case.was_packed
+    and first == position
+    and @accounts[case.address].values.get(setting) == value
+}
+
 // Takes a frame that has just been packed.
 pub fn Witness.see_request(edit self, request: Request) {
   waiting = @waiting(request.address)
+
+  // A frame doesn't hold a needless setting, or stop at one.
+  if request.items[..] is not [:query(_)] {
+    expect not waiting.first_items(request.items.size + 1).any(position => @is_needless(position))
+  }
+
   edit account = @accounts[request.address]
   expect account.numbers.add(request.number)
   expect 9 + 6 * request.items.size <= @site.modem.frame_bytes
@@ -177,6 +208,7 @@ pub fn Witness.see_request(edit self, request: Request) {
     expect not case.is_outlawed and case.withdrawal is none
     case.unanswered += 1
     case.open += 1
+    case.was_packed = true
     expect request.items[at] == case.item() and case.unanswered <= @site.max_tries
     if case.is_unsafe() { expect account.left_mj >= account.price_mj(1) }
   }
@@ -219,13 +251,29 @@ pub fn Witness.see_outcome(edit self, id: Str, outcome: Outcome) {
       :replaced(newer) => {
         expect case.open == 0 and @may_replace(position, newer)
         if case.is_urgent { @cases[@cases.size - 1].is_urgent = true }
+        if not case.if_changed and case.task == @cases[@cases.size - 1].task {
+          @cases[@cases.size - 1].if_changed = false
+        }
+      }
+      :unchanged => {
+        expect @is_needless(position)
+        @accounts[case.address].awaited = none
       }
       :not_run(reason) | :unknown(reason) => {
         expect (outcome is :unknown(_)) == (case.open > 0)
         expect @justifies(position, reason)
         if not case.is_due_to_end { @accounts[case.address].awaited = none }
       }
-      :done(_) | :refused(_) | :unchanged => panic("command {id} was never answered")
+      :done(_) | :refused(_) => panic("command {id} was never answered")
+    }
+  }
+
+  if case.task is :set(setting, value) {
+    edit values = @accounts[case.address].values
+    match outcome {
+      :done(_) => values[setting] = value
+      :unknown(_) | :refused(Refusal { may_have_run: true, .. }) => _ = values.swap_remove(setting)
+      else => {}
     }
   }
 
@@ -265,6 +313,7 @@ fn Witness.justifies(self, position: Int, reason: Reason) -> Bool {
   match reason {
     _ if case.is_outlawed => reason is :no_reply
     _ if case.is_due_to_end => reason == case.withdrawal
+    _ if @is_needless(position) => false
     :cancelled | :expired =>
       reason == case.withdrawal and not is_query_owed and @could_pack(position)
     :no_reply if is_query_owed => account.batch.has(position) and account.queries == @site.max_tries
