@@ -146,6 +146,15 @@ pub spec fn latest_set(entries: [Entry], count: Int, setting: u8) -> Int {
   latest_set(entries, count - 1, setting)
 }
 
+// Returns the value that a setting would have after the first `count` commands.
+pub spec fn value_after(entries: [Entry], count: Int, setting: u8, initial: i32?) -> i32? {
+  claim is_set_by(entries, count, setting) or result == initial
+
+  if count <= 0 or count > entries.size { return initial }
+  if entries[count - 1].command.task is :set(code, value) and code == setting { return value }
+  value_after(entries, count - 1, setting, initial)
+}
+
 // Returns the positions from `start` on that have this mark, in order.
 pub spec fn positions(marks: [Bool], start: Int, mark: Bool) -> [Int] {
   decreases marks.size - start
@@ -220,6 +229,8 @@ pub fn Backlog.add(edit self, command: Command) -> Command? {
   claim every at, entry in old @waiting() {
     if entry.open_tries > 0 { @waiting()[at] == entry }
   }
+
+  claim identical(@known_values, old @known_values)
 
   // A setting that's repeated at once always replaces the unsent one.
   claim if command.task is :set(setting, _) {

@@ -6,6 +6,7 @@ import bytes { Bytes }
 import ./backlog {
   Backlog, Entry, asks_for, ending_marks, expiry_reports, first_are_kept, hurried_order, latest_set,
   must_follow, positions, under_way_count, is_batch, is_on_its_way, is_replaceable, is_set_by,
+  value_after,
 }
 import ./commands { Command }
 import ./reports { Outcome, Reason, Refusal, Report }
@@ -56,6 +57,7 @@ pub fn Dialogue.add(edit self, command: Command, edit reports: List<Report>) {
   claim @spent_mj == old @spent_mj
 
   claim identical(@backlog.failed_settings, old @backlog.failed_settings)
+  claim identical(@backlog.known_values, old @backlog.known_values)
 
   // A rejected line stands until the next command for its setting.
   claim every setting: u8 {
@@ -158,6 +160,7 @@ pub fn Dialogue.note_rejected(edit self, setting: u8) {
   // The commands that are already waiting aren't affected.
   claim @backlog.waiting() == old @backlog.waiting()
   claim identical(@backlog.failed_settings, old @backlog.failed_settings)
+  claim identical(@backlog.known_values, old @backlog.known_values)
   claim identical(self, Dialogue { ..old self, backlog: @backlog })
   claim every other: u8 {
     @backlog.rejected_settings.has(other)
@@ -242,6 +245,7 @@ fn Dialogue.mark_unsafe_at(edit self, at: Size, edit reports: List<Report>) {
   require at < @backlog.entries.size
   proved require @backlog.waiting()[at].command.task is :run(action) and action.safe_to_repeat
   claim identical(@past(), old @past())
+  claim identical(@backlog.known_values, old @backlog.known_values)
   claim identical(self, Dialogue { ..old self, backlog: @backlog, awaited: none })
 
   spec earlier = old @backlog.waiting()
@@ -303,6 +307,8 @@ spec fn Dialogue.has_given_up(self, earlier: Dialogue, limits: Limits, report: R
   :finished(_, :not_run(reason) | :unknown(reason)) = report else return false
   is_ending(report, first, reason)
     and earlier.has_reason(limits, reason)
+    and not earlier.backlog.is_unchanged(0)
+    and @backlog.has_values_left_by(earlier.backlog, 0)
     and @backlog.waiting() == earlier.backlog.waiting()[1..]
     and identical(@backlog.rejected_settings, earlier.backlog.rejected_settings)
     and every setting: u8 {
@@ -320,17 +326,38 @@ spec fn Dialogue.could_pack(self, at: Int, limits: Limits) -> Bool {
     and @backlog.waiting()[at].tries < limits.max_tries
 }
 
-// Whether this is the earlier dialogue with one command given up, or ended because it's withdrawn
-// and would otherwise have been packed.
+// Whether this is the earlier dialogue without an unchanged setting, which no longer counts as
+// failed. No action before it was held back by that failure.
+spec fn Dialogue.has_left_out(self, earlier: Dialogue, at: Int, report: Report) -> Bool {
+  entry = earlier.backlog.waiting().get(at) else return false
+  report == :finished(entry.command.id, :unchanged)
+    and earlier.backlog.is_unchanged(at)
+    and earlier.backlog.is_clear(at)
+    and not earlier.has_doubt()
+    and @backlog.waiting() == earlier.backlog.waiting().without(at)
+    and identical(@backlog.rejected_settings, earlier.backlog.rejected_settings)
+    and every setting: u8 {
+      @backlog.known_values.get(setting) == earlier.backlog.known_values.get(setting)
+        and @backlog.failed_settings.has(setting)
+          == (earlier.backlog.failed_settings.has(setting) and not entry.command.task.sets(setting))
+    }
+}
+
+// Whether this is the earlier dialogue with one command ended, at no cost. It's an unchanged
+// setting, or is given up, or is withdrawn and would otherwise have been packed.
 spec fn Dialogue.has_ended_one(self, earlier: Dialogue, limits: Limits, report: Report) -> Bool {
   identical(self, Dialogue { ..earlier, backlog: @backlog, awaited: none })
     and @backlog.waiting().size == earlier.backlog.waiting().size - 1
-    and (@has_given_up(earlier, limits, report) or any at, entry in earlier.backlog.waiting() {
-      entry.withdrawal is some(reason)
-        and is_ending(report, entry, reason)
-        and earlier.could_pack(at, limits)
-        and @backlog.has_lost(earlier.backlog, at)
-    })
+    and if report is :finished(_, :unchanged) {
+      any at in 0..earlier.backlog.waiting().size { @has_left_out(earlier, at, report) }
+    } else {
+      @has_given_up(earlier, limits, report) or any at, entry in earlier.backlog.waiting() {
+        entry.withdrawal is some(reason)
+          and is_ending(report, entry, reason)
+          and earlier.could_pack(at, limits)
+          and @backlog.has_lost(earlier.backlog, at)
+      }
+    }
 }
 
 // Whether this is the earlier dialogue with a frame of these items packed and paid for.
@@ -341,6 +368,7 @@ spec fn Dialogue.has_packed(self, earlier: Dialogue, limits: Limits, items: [Ite
     and @spent_mj <= limits.battery.allowance_mj
     and identical(@backlog.failed_settings, earlier.backlog.failed_settings)
     and identical(@backlog.rejected_settings, earlier.backlog.rejected_settings)
+    and identical(@backlog.known_values, earlier.backlog.known_values)
     and if earlier.has_doubt() {
       @has_packed_query(earlier, limits, items)
     } else {
@@ -360,13 +388,15 @@ spec fn Dialogue.has_packed_query(self, earlier: Dialogue, limits: Limits, items
 }
 
 // A batch is the first commands, in order and as they were given, and counts as one try of each.
-// None of them is withdrawn, is out of tries, or depends on a setting that has failed.
+// None of them is withdrawn, is out of tries, or depends on a setting that has failed. Neither they
+// nor the next is an unchanged setting.
 spec fn Dialogue.has_packed_batch(self, earlier: Dialogue, limits: Limits, items: [Item]) -> Bool {
   (before, after) = (earlier.backlog.waiting(), @backlog.waiting())
   (@awaited is some(:batch(size)) and size == items.size)
     and @queries == 0
     and items.size <= after.size == before.size
     and @backlog.is_clear(items.size)
+    and (every at in 0..=items.size { not earlier.backlog.is_unchanged(at) })
     and (every at, item in items {
       asks_for(item, after[at].command.task)
         and after[at].withdrawal is none
@@ -536,13 +566,21 @@ type Plan =
 // Decides on a frame, or else why the first command has to be given up. If the frame would hold a
 // withdrawn command or an unchanged setting, or stop at such a setting, that has to end first.
 fn Dialogue.plan(self, limits: Limits) -> Plan {
-  claim if result is :give_up(reason) { @has_reason(limits, reason) }
+  claim if result is :give_up(reason) {
+    @has_reason(limits, reason) and not @backlog.is_unchanged(0)
+  }
+
+  claim if result is :end_unchanged(at) {
+    @backlog.is_unchanged(at) and @backlog.is_clear(at) and not @has_doubt()
+  }
+
   claim if result is :end_withdrawn(at, reason) {
     @could_pack(at, limits) and @backlog.waiting()[at].withdrawal == reason
   }
 
   claim if result is :send(:batch(size)) {
-    every at in 0..size { @backlog.waiting()[at].withdrawal is none }
+    (every at in 0..size { @backlog.waiting()[at].withdrawal is none })
+      and every at in 0..=size { not @backlog.is_unchanged(at) }
   }
 
   claim if result is :send(frame) {
@@ -625,6 +663,26 @@ spec fn passes_on(report: Report, entry: Entry, answer: Answer) -> Bool {
   }
 }
 
+// Whether the values are known that the first `count` commands have left. They were all done,
+// unless the last was refused. That one changed nothing, unless it had an earlier try.
+spec fn knows_answered(backlog: Backlog, earlier: Backlog, count: Int, is_refused: Bool) -> Bool {
+  before = earlier.waiting()
+  refused = if is_refused { before.get(count - 1) } else { none }
+  every setting: u8 {
+    backlog.known_values.get(setting)
+      == if refused is some(entry) and entry.open_tries > 1 and entry.command.task.sets(setting) {
+        none
+      } else {
+        value_after(
+          before,
+          if is_refused { count - 1 } else { count },
+          setting,
+          earlier.known_values.get(setting),
+        )
+      }
+  }
+}
+
 // Returns false, and changes nothing, unless the reply answers the open frame.
 pub fn Dialogue.hear(edit self, reply: Reply, edit reports: List<Report>) -> Bool {
   claim @spent_mj == old @spent_mj
@@ -655,9 +713,7 @@ pub fn Dialogue.hear(edit self, reply: Reply, edit reports: List<Report>) -> Boo
       and every at, entry in @backlog.waiting() {
         spec earlier = (old @backlog.waiting())[answered + at]
         spec closed = if answered + at < size { 1 } else { 0 }
-        entry.is_for_same(earlier)
-          and entry.open_tries == earlier.open_tries - closed
-          and entry.tries == earlier.tries - closed
+        entry.has_tried(earlier, -closed)
       }
   }
 
@@ -687,6 +743,16 @@ pub fn Dialogue.hear(edit self, reply: Reply, edit reports: List<Report>) -> Boo
       } else {
         (old @backlog.failed_settings).has(setting)
       }
+  }
+
+  claim if result {
+    spec settled = if reply.answers[..] is [:forgotten] {
+      0
+    } else {
+      reports.size - old reports.size
+    }
+
+    knows_answered(@backlog, old @backlog, settled, reply.answers.last() is some(:refused(_)))
   }
 
   // Each command that leaves is reported under its own id, with the answer that was given to it.
@@ -758,7 +824,11 @@ fn settle(edit backlog: Backlog, answers: [Answer], edit reports: List<Report>) 
       }
   }
 
-  for answer in answers {
+  claim knows_answered(backlog, old backlog, answers.size, answers.last() is some(:refused(_)))
+
+  for at, answer in answers {
+    invariant knows_answered(backlog, old backlog, at, answers.get(at - 1) is some(:refused(_)))
+
     first = backlog.entries[0]
     outcome: Outcome = match answer {
       :done(value) => :done(if first.command.task is :run(_) { value } else { none })

@@ -368,3 +368,18 @@ test "the model hurries, cancels and expires" {
   trial.send(limits, carrying_out([0, 9]))
   expect trial.withdrawn.keys() == ["c", "u"] and trial.ran_as_safe.keys() == ["u", "a"]
 }
+
+test "the model leaves out a setting that its instrument has" {
+  var trial = Trial.new(0, 1, none)
+  limits = limits_with(100_000)
+  for command in [again("a"), reading("b", [1]), again("c"), reading("d", [1])] {
+    trial.give(command)
+  }
+
+  for _ in 0..2 {
+    trial.send(limits, carrying_out([0, 9]))
+    trial.hear_latest()
+  }
+
+  expect trial.dialogue.is_finished() and trial.held == 5 and trial.packed.keys() == ["a", "b", "d"]
+}

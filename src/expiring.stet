@@ -47,6 +47,7 @@ pub spec fn Backlog.has_expired(self, earlier: Backlog, now_ms: Int) -> Bool {
       @waiting()[at] == after_expiry(before, origin, before.size, now_ms)
     })
     and identical(@failed_settings, earlier.failed_settings)
+    and identical(@known_values, earlier.known_values)
     and every setting: u8 {
       source = latest_set(before, before.size, setting)
       @rejected_settings.has(setting)
@@ -90,6 +91,7 @@ pub fn Backlog.expire(edit self, now_ms: Int, edit reports: List<Report>) -> Boo
     }
 
     invariant identical(@failed_settings, old @failed_settings) and @next_expiry == old @next_expiry
+    invariant identical(@known_values, old @known_values)
     invariant has_expired == any other in 0..at { before[other].is_overdue(now_ms) }
     invariant reports == old reports + expiry_reports(before, at, now_ms)
 

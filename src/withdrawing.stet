@@ -29,6 +29,20 @@ pub spec fn Entry.held_back_if(self, is_held_back: Bool) -> Entry {
   Entry { ..self, follows_rejection: @follows_rejection or is_held_back }
 }
 
+// Whether the same values are known as before, apart from one that the unanswered command at `gone`
+// may have changed.
+pub spec fn Backlog.has_values_left_by(self, earlier: Backlog, gone: Int) -> Bool {
+  entry = earlier.waiting().get(gone) else return false
+  every setting: u8 {
+    @known_values.get(setting)
+      == if entry.open_tries > 0 and entry.command.task.sets(setting) {
+        none
+      } else {
+        earlier.known_values.get(setting)
+      }
+  }
+}
+
 // Whether this is the earlier backlog without one command. If that was a setting, just the actions
 // that were meant to find its value are held back, including those that are still to come.
 pub spec fn Backlog.has_lost(self, earlier: Backlog, gone: Int) -> Bool {
@@ -47,6 +61,7 @@ pub spec fn Backlog.has_lost(self, earlier: Backlog, gone: Int) -> Bool {
           == (earlier.failed_settings.has(setting)
             or (before[gone].open_tries > 0 and before[gone].command.task.sets(setting)))
     }
+    and @has_values_left_by(earlier, gone)
 }
 
 // Whether this is the earlier backlog with one command withdrawn, and `report` says how it ended.
@@ -68,6 +83,7 @@ pub spec fn Backlog.has_withdrawn(
       == earlier.waiting().with_item_at(at, Entry { ..entry, withdrawal: first_reason })
     and identical(@failed_settings, earlier.failed_settings)
     and identical(@rejected_settings, earlier.rejected_settings)
+    and identical(@known_values, earlier.known_values)
 }
 
 // Ends a command, unless it's under way. Then it's only marked, so that its answer still counts.
@@ -113,6 +129,7 @@ fn Backlog.hold_back_after(edit self, at: Size) {
   }
 
   claim identical(@failed_settings, old @failed_settings) and @next_expiry == old @next_expiry
+  claim identical(@known_values, old @known_values)
 
   :set(setting, _) = copy @entries[at].command.task else return
   for later in at + 1..@entries.size {

@@ -31,6 +31,9 @@ pub type Trial {
   is_withdrawn: ProofOnly<Bool> = proof_only(false),
   withdrawn: Set<Text> = Set(),  // The commands that were cancelled or expired while they waited.
   has_packed_withdrawn: Bool = false,
+  packed: Set<Text> = Set(),  // The commands that have been in a frame.
+  has_packed_unchanged: Bool = false,
+  has_left_wrong_value: Bool = false,
   // A query can mistake an old action for a new one if frame numbers have gone all the way round.
   has_reused_number: Bool = false,
 }
@@ -43,6 +46,9 @@ pub type Trial {
   claim not @has_ignored_rejection
   // No command is packed once it has been cancelled, or its time has been found to be up.
   claim not @has_packed_withdrawn
+  // A setting that's reported as unchanged was never in a frame, and the instrument has its value.
+  claim not @has_packed_unchanged
+  claim @has_reused_number or not @has_left_wrong_value
   // Once the backlog is empty, the setting has the value that was given last, unless it has failed
   // or been withdrawn.
   claim if @dialogue.is_finished() and not @dialogue.backlog.failed_settings.has(@setting) {
@@ -82,10 +88,15 @@ pub type Trial {
           > if @dialogue.awaited is some(:batch(size)) and @done <= at < size { 1 } else { 0 }
     }
   }
-  // The backlog knows which commands were withdrawn, and which actions came after a rejected line.
+  // The backlog knows which commands were withdrawn or packed, and which actions came after a
+  // rejected line.
   claim every id in @withdrawn { @given.has(id) }
   claim every entry in @dialogue.backlog.waiting() {
     if @withdrawn.has(entry.command.id) { entry.withdrawal is not none }
+  }
+  claim every id in @packed { @given.has(id) }
+  claim every entry in @dialogue.backlog.waiting() {
+    if @packed.has(entry.command.id) { entry.was_packed }
   }
   claim (@is_rejected or @is_withdrawn) == @dialogue.backlog.rejected_settings.has(@setting)
   claim every id in @given_while_rejected { @given.has(id) }
@@ -119,6 +130,17 @@ pub type Trial {
     } else {
       @held == @settled or @dialogue.may_have_changed(@setting)
     }
+  // A known value is the settled one, unless the setting has failed since. Even then the instrument
+  // has it, unless a command that's still waiting may have changed it.
+  claim if @dialogue.backlog.known_values.get(@setting) is some(value) {
+    @dialogue.backlog.failed_settings.has(@setting) or @settled == value
+  }
+  claim if @dialogue.backlog.known_values.get(@setting) is some(value) {
+    @has_reused_number
+      or @held == value
+      or is_set_by(@dialogue.backlog.waiting(), @done, @setting)
+      or @dialogue.has_older_try(@setting)
+  }
   // It only tells a query that an action was reached if it was.
   claim every at, entry in @dialogue.backlog.waiting() {
     if entry.is_in_doubt() and not @has_reused_number {
@@ -130,15 +152,6 @@ pub type Trial {
   claim if @dialogue.awaited is some(:query(at)) and @answers is some([:done(_) | :refused(_)]) {
     @has_reused_number or at <= @done <= at + 1
   }
-
-// Returns the value that a setting would have after the first `count` commands.
-spec fn value_after(entries: [Entry], count: Int, setting: u8, initial: i32?) -> i32? {
-  claim is_set_by(entries, count, setting) or result == initial
-
-  if count <= 0 or count > entries.size { return initial }
-  if entries[count - 1].command.task is :set(code, value) and code == setting { return value }
-  value_after(entries, count - 1, setting, initial)
-}
 
 // Two backlogs that agree on a value go on agreeing for as long as they set the same values.
 proof fn keep_agreeing(
@@ -166,6 +179,12 @@ proof fn keep_agreeing(
   if count > 0 {
     keep_agreeing(a, a_start, a_initial, b, b_start, b_initial, count - 1, setting)
   }
+}
+
+// Once a command has set a value, the one that the setting began with no longer matters.
+proof fn overwritten(entries: [Entry], count: Int, setting: u8, one: i32?, other: i32?) {
+  require count <= entries.size and is_set_by(entries, count, setting)
+  claim value_after(entries, count, setting, one) == value_after(entries, count, setting, other)
 }
 
 // Dropping a command changes no value before it, nor any after it unless it was for this setting.
@@ -269,10 +288,14 @@ proof fn lost(earlier: Backlog, gone: Int, backlog: Backlog, setting: u8, initia
   reordered(before, after, origins, setting, initial)
 }
 
-// Whether the setting has failed, or has an open try in some batch before the one that's awaited.
 spec fn Dialogue.may_have_changed(self, setting: u8) -> Bool {
+  @backlog.failed_settings.has(setting) or @has_older_try(setting)
+}
+
+// Whether the setting has an open try in some batch before the one that's awaited.
+spec fn Dialogue.has_older_try(self, setting: u8) -> Bool {
   size = if @awaited is some(:batch(awaited)) { awaited } else { 0 }
-  @backlog.failed_settings.has(setting) or any at, entry in @backlog.waiting() {
+  any at, entry in @backlog.waiting() {
     entry.command.task.sets(setting) and entry.open_tries > if at < size { 1 } else { 0 }
   }
 }
@@ -393,9 +416,51 @@ pub fn Trial.mark_unsafe(edit self, at: Size) {
 
 pub fn Trial.reset_instrument(edit self) { @memory = :forgotten }
 
-// Carries on with a dialogue that has just ended one of its commands.
+// Carries on with a dialogue that has just reported this id as unchanged.
+fn Trial.note_unchanged(edit self, take dialogue: Dialogue, limits: Limits, id: Str) {
+  proved require dialogue.has_ended_one(@dialogue, limits, :finished(id, :unchanged))
+
+  spec before = @dialogue.backlog.waiting()
+  spec after = dialogue.backlog.waiting()
+  spec initial: i32? = @settled
+  gone = @dialogue.backlog.find(id) else panic("it was waiting")
+  prove dialogue.has_left_out(@dialogue, gone, :finished(id, :unchanged))
+  prove every at in gone..before.size { before[at].open_tries == 0 }
+  prove every at in 0..after.size {
+    after[at] == before[if at < gone { at } else { at + 1 }]
+  }
+
+  prove every at in 0..gone { after[at] == before[at] }
+  if @packed.has(id) { @has_packed_unchanged = true }
+  if @dialogue.backlog.entries[gone].command.task is :set(code, value) and code == @setting {
+    if @held != value { @has_left_wrong_value = true }
+    @settled = proof_only(value)
+    prove every at in 0..=gone {
+      value_after(after, at, @setting, @settled) == value
+        and value_after(before, at, @setting, initial) == initial
+    }
+
+    proof keep_agreeing(
+      before,
+      gone + 1,
+      initial,
+      after,
+      gone,
+      @settled,
+      after.size - gone,
+      @setting,
+    )
+  } else {
+    proof dropped(before, gone, after, @setting, initial)
+  }
+
+  (@dialogue, @answers, @done) = (dialogue, none, 0)
+}
+
+// Carries on with a dialogue that has just ended one of its commands in some other way.
 fn Trial.note_ending(edit self, take dialogue: Dialogue, limits: Limits, report: Report) {
   proved require dialogue.has_ended_one(@dialogue, limits, report)
+  proved require report is not :finished(_, :unchanged)
 
   spec earlier = @dialogue.backlog
   spec before = earlier.waiting()
@@ -469,7 +534,14 @@ fn Trial.note_frame(
   for at in 0..items.size {
     invariant not @has_packed_withdrawn
 
-    if @withdrawn.has(@dialogue.backlog.entries[at].command.id) { @has_packed_withdrawn = true }
+    invariant every id in @packed { @given.has(id) }
+    invariant every entry in @dialogue.backlog.waiting() {
+      if @packed.has(entry.command.id) { entry.was_packed }
+    }
+
+    id = @dialogue.backlog.entries[at].command.id
+    @packed.add(id)
+    if @withdrawn.has(id) { @has_packed_withdrawn = true }
   }
 
   if @memory is :action(number, _) and number == @dialogue.number { @has_reused_number = true }
@@ -530,7 +602,12 @@ pub fn Trial.send(edit self, limits: Limits, reception: Reception?) {
   for at, report in reports {
     invariant identical(@dialogue, (old @dialogue).after_steps(at, limits))
 
-    @note_ending(@dialogue.after_step(limits) else panic("a command ended"), limits, report)
+    next = @dialogue.after_step(limits) else panic("a command ended")
+    if report is :finished(id, :unchanged) {
+      @note_unchanged(next, limits, id)
+    } else {
+      @note_ending(next, limits, report)
+    }
   }
 
   if frame is some(items) { return @note_frame(dialogue, limits, items, reception) }
@@ -553,6 +630,8 @@ pub fn Trial.hear(edit self, reply: Reply) {
   spec before = @dialogue.backlog.waiting()
   spec initial: i32? = @settled
   spec frame = @dialogue.awaited
+  spec done = @done
+  spec known = @dialogue.backlog.known_values.get(@setting)
   if not @dialogue.hear(reply, edit reports) { return }
 
   @done = 0
@@ -563,5 +642,21 @@ pub fn Trial.hear(edit self, reply: Reply) {
   }
 
   @settled = proof_only(value_after(before, reports.size, @setting, initial))
+  prove if not @dialogue.backlog.failed_settings.has(@setting) {
+    @dialogue.backlog.known_values.get(@setting)
+      == value_after(before, reports.size, @setting, known)
+  }
+
+  proof if is_set_by(before, reports.size, @setting) {
+    overwritten(before, reports.size, @setting, initial, known)
+  }
+
+  proof if is_set_by(before, done, @setting) { overwritten(before, done, @setting, initial, known) }
+  prove if frame is some(:batch(size)) {
+    every at in reports.size..before.size {
+      after[at - reports.size].has_tried(before[at], if at < size { -1 } else { 0 })
+    }
+  }
+
   proof keep_agreeing(before, reports.size, initial, after, 0, @settled, after.size, @setting)
 }
