@@ -32,6 +32,7 @@ Each line of standard output has an `id` and a `status`. A command is first `que
 | `cancelling` | Its withdrawal is saved. It still gets one outcome |
 | `finished` | It's too late to cancel it. `outcome` is as for a `duplicate` |
 | `done` | It was carried out. An action has a `result` |
+| `unchanged` | It wasn't sent, because it has `if_changed` and the instrument has that value |
 | `refused` | The instrument refused it with this `error`. If `may_have_run` is true, an earlier try went unanswered |
 | `replaced` | It was dropped for the newer setting `by` |
 | `not_run` | It was given up, and certainly wasn't carried out |
@@ -39,7 +40,7 @@ Each line of standard output has an `id` and a `status`. A command is first `que
 
 The last two have a `reason`: `no_reply`, `battery`, `setting_failed`, `instrument_forgot`, `cancelled` or `expired`.
 
-**A `rejected` setting counts as failed,** at its place in the order and each time that it's sent. Later actions that depend on it are `not_run`, even after a restart, until a later command for that setting is done. That takes a line that's a JSON object, with an `instrument` from the site file and one of that instrument's settings as its `set`. **Any other rejected line holds nothing back,** so after a misspelled name or broken JSON, an action runs with the old value. To be sure, wait for a setting's `queued` before you send an action that needs it. A rejected line doesn't use up its id.
+**A `rejected` setting counts as failed,** at its place in the order and each time that it's sent. Later actions that depend on it are `not_run`, even after a restart, until a later command for that setting is done or unchanged. That takes a line that's a JSON object, with an `instrument` from the site file and one of that instrument's settings as its `set`. **Any other rejected line holds nothing back,** so after a misspelled name or broken JSON, an action runs with the old value. To be sure, wait for a setting's `queued` before you send an action that needs it. A rejected line doesn't use up its id.
 
 **Stop it at any time,** even by a power cut. The next run with the same `--state` carries on, and may print the last few lines again. If you're unsure which commands it took, send them all again with the same ids. That also recovers an outcome that the reader has lost:
 
@@ -61,9 +62,18 @@ A command is *under way* from when it's packed until it has an outcome, or the i
 
 **`expires_in_s`,** from 1 to 100000000, withdraws a command that has no outcome that many seconds after it was queued, with the reason `expired` and no `cancelling` line. Time while the worker is stopped counts, by the machine's clock. The first withdrawal gives the reason, and a limit doesn't pass to a replacement.
 
-**A withdrawn setting has failed unless it's `done`.** The actions after it that depend on it are given up for `setting_failed`, until a later command for that setting is done. Those before it aren't affected.
+**A withdrawn setting has failed unless it's `done`.** The actions after it that depend on it are given up for `setting_failed`, until a later command for that setting is done or unchanged. Those before it aren't affected.
 
 All of this survives a restart. Neither `urgent` nor `expires_in_s` counts toward being the same command, and a duplicate changes neither.
+
+## Sending a setting only if it has changed
+    {"id":"gain-2","instrument":"probe","set":"gain","value":2,"if_changed":true}
+
+If the instrument has that value from an earlier command that's `done`, this setting isn't transmitted and costs no energy. It ends as `unchanged`, which counts as `done` for the actions that depend on it, and the commands on either side of it can share a frame. That's decided when its turn comes, so the earlier command may still be waiting when this one is queued. Otherwise it's handled like any other setting, and so is one that has already been packed. The field has to be true or false, is only for settings, and doesn't count toward being the same command.
+
+The worker remembers the value of every setting that's done, with the field or without, through restarts and renamings. It forgets one when a command for that setting is `unknown`, or is refused with `may_have_run`. It forgets all of an instrument's if its address changes or names are swapped, and a state folder from an earlier version starts with none.
+
+**After an instrument has been replaced or changed by hand, send each of its settings without `if_changed`,** and wait until they're `done`. The worker can't see such a change, and until then it goes by the old values. A setting with the field that replaces an unsent one without it is still sent if their values are the same, but may be `unchanged` if they differ.
 
 ## The site file
 [demo/site.json](demo/site.json) is an example. These are its fields, with defaults in parentheses.
@@ -78,27 +88,28 @@ All of this survives a restart. Neither `urgent` nor `expires_in_s` counts towar
 
 **Correcting `safe_to_repeat`.** A waiting action is unsafe if it was queued as unsafe, or if the site file now says that of its code. If it has already gone out as safe and may have worked, the instrument can't be asked about it, so it ends as `unknown` for `no_reply`.
 
-**Renaming.** If one name has left the site file and another is at its address, that's the same instrument. Its spent energy, its failed settings and its ids carry over, also when it's renamed back. So a replacement needs a higher allowance, as a new battery does. A name that moves to another address keeps its past too, and if two names or addresses are swapped, each takes the worse of the two pasts. But **a new name at a new address starts from nothing.** The worker won't start if an instrument with commands waiting has lost its name or address.
+**Renaming.** If one name has left the site file and another is at its address, that's the same instrument. Its spent energy, its failed settings, its known values and its ids carry over, also when it's renamed back. So a replacement needs a higher allowance, as a new battery does. A name that moves to another address keeps its past too, apart from its values, and if two names or addresses are swapped, each takes the worse of the two pasts. But **a new name at a new address starts from nothing.** The worker won't start if an instrument with commands waiting has lost its name or address.
 
 ## What's proved, and what's only tested
-The rules are those in [NOTES.md](NOTES.md). The proofs don't rule out a panic. Those for rules 2 to 5 and 7, and for hurrying, are mostly about one instrument's queue and the frames made from it. It's only tested that the code around them passes each command, frame, reply and report to the right place unchanged.
+The rules are those in [NOTES.md](NOTES.md). The proofs don't rule out a panic. Those for rules 2 to 5, 7 and 8, and for hurrying, are mostly about one instrument's queue and the frames made from it. It's only tested that the code around them passes each command, frame, reply and report to the right place unchanged.
 
 | Rule | Proved | Only tested |
 |-|-|-|
 | 1. No overlaps | A run has one timeline, on which no two transmissions or reply windows overlap. Every frame is booked there, with room for itself and for a reply that's within the travel estimate, allowing for the link's delay. The first estimate covers the site file's ranges, and a frame's duration covers its bits. A frame is only written after waiting for its slot, and if the clock then hadn't passed its latest start. | That the wait lasts until the slot, and that each booked frame is sent, once. That replies are timed correctly, and estimates converge. That a restart pauses when it needs to, and for long enough. |
-| 2. Settings | A new command drops nothing but an unsent older value of the same setting, and only if no action after that depends on it. *Against the model,* every run of an action finds the settings that were queued before it, whatever is hurried or withdrawn, none runs if the latest line before it for one of its settings was rejected, and a setting is left with its last queued value unless it has failed or that command was withdrawn. A withdrawn setting that ends at once, or in place of a retry, holds back just the actions that were meant to find its value. A rejected line queues and drops nothing, and doesn't use up its id. | That a line's names become the right codes, dependencies and safety. Which setting a rejected line counts against. |
-| 3. Unsafe actions | While an unsafe action is in doubt, its instrument is sent nothing but status queries. It's only cleared for a retry if a query is answered "not run", or the reply to its own frame stops at a refusal before it. A run starts with no waiting action counted as safe if the site file says that its code isn't. *Against the model,* no action is carried out again once it's unsafe, even if it was safe the first time. | That the frames' bytes say what was meant. |
+| 2. Settings | A new command drops nothing but an unsent older value of the same setting, and only if no action after that depends on it. *Against the model,* every run of an action finds the settings that were queued before it, whatever is hurried, withdrawn or unchanged, none runs if the latest line before it for one of its settings was rejected, and a setting is left with its last queued value unless it has failed or that command was withdrawn. A withdrawn setting that ends at once, or in place of a retry, holds back just the actions that were meant to find its value. A rejected line queues and drops nothing, and doesn't use up its id. | That a line's names become the right codes, dependencies and safety. Which setting a rejected line counts against. |
+| 3. Unsafe actions | While an unsafe action is in doubt, its instrument is sent nothing but status queries, and once those or the energy for them have run out, it ends as `unknown`. It's only cleared for a retry if a query is answered "not run", or the reply to its own frame stops at a refusal before it. A run starts with no waiting action counted as safe if the site file says that its code isn't. *Against the model,* no action is carried out again once it's unsafe, even if it was safe the first time. | That the frames' bytes say what was meant. |
 | 4. Batteries | Each frame is charged for waking its instrument and for every byte of a full reply. None is packed that would take the total past the allowance, and no try or energy is spent during a restart's pause. Whatever an instrument is called, a run starts it with at least the spent energy, and all the failed and rejected settings, that its snapshot has at that address. | That it starts with no more than it should, that several names' energy is added up, and that a name keeps its past at a new address. |
-| 5. Outcomes | Each command that leaves an instrument's queue gets one report, with its own id. That has the answer that the reply gave to that command, or the setting that replaced it, or a true reason for giving up. One that's withdrawn ends at once unless it's under way, and the first withdrawal gives the reason. One that's given up is `unknown` if it was packed in a frame that may have worked, and otherwise `not_run`. | That every command leaves in the end, and that each report is printed as the right JSON. |
+| 5. Outcomes | Each command that leaves an instrument's queue gets one report, with its own id. That has the answer that the reply gave to that command, or the setting that replaced it, or `unchanged` as in rule 8, or a true reason for giving up. One that's withdrawn ends at once unless it's under way, and the first withdrawal gives the reason. One that's given up is `unknown` if it was packed in a frame that may have worked, and otherwise `not_run`. | That every command leaves in the end, and that each report is printed as the right JSON. |
 | 6. Duplicates | A used id is never queued again. If its command was recorded, a different one is rejected, and the same one gets the recorded outcome. Only an outcome that was reported under an id is recorded for it. | That every outcome is recorded, that a line is read as the right command, and that ids follow a renaming. |
 | 7. Withdrawals | No frame is packed with a command that's marked as withdrawn. Looking at the time limits withdraws just the commands whose time is up, and the worker does that between reading its latest line and packing. Cancelling an id that has an outcome on record changes nothing. *Against the model,* no command is packed once it has been cancelled or found to be out of time. | That a `cancel` line reaches its command's instrument, that the clock counts runs and stops correctly, and that the worker wakes when a limit runs out. |
+| 8 and 9. Unchanged settings | A setting only ends as `unchanged` if it has `if_changed`, hasn't been packed, has the remembered value and has no command for that setting before it. That spends no energy. No frame holds such a setting or stops just before one, and none is given up. *Against the model,* it was never in any frame, and the instrument has its value. | That the field is read correctly, which values are kept through a restart or a renaming, and that input without the field is otherwise handled as before. |
 | Hurrying | An urgent command and just those that it must follow move, in their order, to just behind the last that's under way or urgent. The rest keep their order, and none is lost. A setting that replaces an urgent one is urgent. | That each urgent command is moved as it arrives. |
-| Saving | Frames that have been packed, and expiries, are saved before any frame is booked, and reports are saved before they're printed. A snapshot is made with every used id, its recorded command and outcome, and every unprinted report, and a run starts with its snapshot's ids. | That a save holds the queues with their urgency, withdrawals and limits, and the spent energy, survives a power cut, and is read back. |
+| Saving | Frames that have been packed, and expiries, are saved before any frame is booked, and reports are saved before they're printed. A snapshot is made with every used id, its recorded command and outcome, and every unprinted report, and a run starts with its snapshot's ids. | That a save holds the queues with their urgency, withdrawals and limits, the known values and the spent energy, survives a power cut, and is read back. |
 
-**The model** is src/proofs/trial.stet: one instrument that follows PROTOCOL.md, and may refuse any command or forget its latest unsafe action. Any request or reply may be lost, and any reply may be late or repeated. A line for any setting may be rejected, any command hurried, cancelled or given a time limit, and any waiting action marked unsafe. It assumes that requests arrive in order and are accepted at most once, so that an echo comes before the next frame, and that nothing but the worker changes a setting. It leaves out renaming. Rule 2 also assumes that no frame gets the number of the action that the instrument remembers, which would take 2³² frames, or very bad luck with the random first number of a new state folder or a new name.
+**The model** is src/proofs/trial.stet: one instrument that follows PROTOCOL.md, and may refuse any command or forget its latest unsafe action. Any request or reply may be lost, and any reply may be late or repeated. It gets its frames by the same call as the worker. A line for any setting may be rejected, any setting given `if_changed`, any command hurried, cancelled or given a time limit, and any waiting action marked unsafe. It assumes that requests arrive in order and are accepted at most once, so that an echo comes before the next frame, and that nothing but the worker changes a setting. It leaves out renaming. Rule 2, and the value in rule 8, also assume that no frame gets the number of the action that the instrument remembers, which would take 2³² frames, or very bad luck with the random first number of a new state folder or a new name.
 
 **Checked at run time:** the site file's rules, a snapshot's checksum, and that a snapshot's open frames fit its queues.
 
-**The tests.** src/voyage.tests runs generated stories against the simulated sea, which works out time and energy for itself. They have generated sites, losses, random refusals, late and repeated replies, a modem that hears its own requests, instruments that move or reset, spoiled and repeated lines, urgent commands, cancellations, time limits, stalls, and restarts that rename an instrument or correct an action's safety. They're judged by what the instruments did, and src/witness.tests checks each frame and outcome on the way. src/together.tests runs the whole program with kills, power cuts and failing disks. The scripts in test/ run it in real time, with up to 256 instruments and 300,000 commands. It hasn't met a real modem.
+**The tests.** src/voyage.tests runs generated stories against the simulated sea, which works out time and energy for itself. They have generated sites, losses, random refusals, late and repeated replies, a modem that hears its own requests, instruments that move or reset, spoiled and repeated lines, urgent commands, cancellations, time limits, repeated values, stalls, and restarts that rename an instrument or correct an action's safety. They're judged by what the instruments did, and src/witness.tests checks each frame and outcome on the way. src/together.tests runs the whole program with kills, power cuts and failing disks. The scripts in test/ run it in real time, with up to 256 instruments and 300,000 commands. It hasn't met a real modem.
 
-Each save rewrites the whole queue and every id used so far, with its command and outcome. With a million commands waiting, that's about 85 MB for each frame, and the worker needs 1 GB of memory. Once they've finished, it's 42 MB. An urgent line takes about 3 ms for every 100,000 commands that it passes, and a cancellation in the middle of such a queue takes about 1 ms.
+Each save rewrites the whole queue and every id used so far, with its command and outcome. With a million commands waiting, that's about 90 MB for each frame, and the worker needs 1 GB of memory. Once they've finished, it's 42 MB. An urgent line takes about 3 ms for every 100,000 commands that it passes, and a cancellation in the middle of such a queue takes about 1 ms.
