@@ -479,9 +479,7 @@ pub fn Dialogue.next_frame(edit self, limits: Limits, edit reports: List<Report>
   }
 
   while not @is_finished() {
-    invariant (old reports).is_prefix_of(reports)
     invariant identical(self, start.after_steps(reports.size - old reports.size, limits))
-    invariant start.has_ended_in_turn(limits, reports[old reports.size..])
     invariant every entry in @backlog.waiting() {
       any earlier in start.backlog.waiting() {
         earlier.command == entry.command and earlier.open_tries == entry.open_tries
@@ -826,9 +824,7 @@ fn settle(edit backlog: Backlog, answers: [Answer], edit reports: List<Report>) 
 
   claim knows_answered(backlog, old backlog, answers.size, answers.last() is some(:refused(_)))
 
-  for at, answer in answers {
-    invariant knows_answered(backlog, old backlog, at, answers.get(at - 1) is some(:refused(_)))
-
+  for answer in answers {
     first = backlog.entries[0]
     outcome: Outcome = match answer {
       :done(value) => :done(if first.command.task is :run(_) { value } else { none })

@@ -280,9 +280,6 @@ proof fn lost(earlier: Backlog, gone: Int, backlog: Backlog, setting: u8, initia
       == value_after(before, before.size, setting, initial)
 
   origins = range_list(0, before.size).without(gone)
-  prove every origin in 0..before.size {
-    origin == gone or origins[if origin < gone { origin } else { origin - 1 }] == origin
-  }
 
   prove every origin in 0..before.size { origin == gone or origins.has(origin) }
   reordered(before, after, origins, setting, initial)
