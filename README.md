@@ -102,7 +102,7 @@ The rules are those in [NOTES.md](NOTES.md). The proofs don't rule out a panic. 
 | 5. Outcomes | Each command that leaves an instrument's queue gets one report, with its own id. That has the answer that the reply gave to that command, or the setting that replaced it, or `unchanged` as in rule 8, or a true reason for giving up. One that's withdrawn ends at once unless it's under way, and the first withdrawal gives the reason. One that's given up is `unknown` if it was packed in a frame that may have worked, and otherwise `not_run`. | That every command leaves in the end, and that each report is printed as the right JSON. |
 | 6. Duplicates | A used id is never queued again. If its command was recorded, a different one is rejected, and the same one gets the recorded outcome. Only an outcome that was reported under an id is recorded for it. | That every outcome is recorded, that a line is read as the right command, and that ids follow a renaming. |
 | 7. Withdrawals | No frame is packed with a command that's marked as withdrawn. Looking at the time limits withdraws just the commands whose time is up, and the worker does that between reading its latest line and packing. Cancelling an id that has an outcome on record changes nothing. *Against the model,* no command is packed once it has been cancelled or found to be out of time. | That a `cancel` line reaches its command's instrument, that the clock counts runs and stops correctly, and that the worker wakes when a limit runs out. |
-| 8 and 9. Unchanged settings | A setting only ends as `unchanged` if it has `if_changed`, hasn't been packed, has the remembered value and has no command for that setting before it. That spends no energy. No frame holds such a setting or stops just before one, and none is given up. *Against the model,* it was never in any frame, and the instrument has its value. | That the field is read correctly, which values are kept through a restart or a renaming, and that input without the field is otherwise handled as before. |
+| 8 and 9. Unchanged settings | A setting only ends as `unchanged` if it has `if_changed`, hasn't been packed, has the remembered value and has no command for that setting before it. That spends no energy. No frame holds such a setting or stops just before one, and none is given up unless it's withdrawn. *Against the model,* it was never in any frame, and the instrument has its value. | That the field is read correctly, which values are kept through a restart or a renaming, and that input without the field is otherwise handled as before. |
 | Hurrying | An urgent command and just those that it must follow move, in their order, to just behind the last that's under way or urgent. The rest keep their order, and none is lost. A setting that replaces an urgent one is urgent. | That each urgent command is moved as it arrives. |
 | Saving | Frames that have been packed, and expiries, are saved before any frame is booked, and reports are saved before they're printed. A snapshot is made with every used id, its recorded command and outcome, and every unprinted report, and a run starts with its snapshot's ids. | That a save holds the queues with their urgency, withdrawals and limits, the known values and the spent energy, survives a power cut, and is read back. |
 
