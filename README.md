@@ -91,22 +91,26 @@ The worker remembers the value of every setting that's done, with the field or w
 **Renaming.** If one name has left the site file and another is at its address, that's the same instrument. Its spent energy, its failed settings, its known values and its ids carry over, also when it's renamed back. So a replacement needs a higher allowance, as a new battery does. A name that moves to another address keeps its past too, apart from its values, and if two names or addresses are swapped, each takes the worse of the two pasts. But **a new name at a new address starts from nothing.** The worker won't start if an instrument with commands waiting has lost its name or address.
 
 ## What's proved, and what's only tested
-The rules are those in [NOTES.md](NOTES.md). The proofs don't rule out a panic. Those for rules 2 to 5, 7 and 8, and for hurrying, are mostly about one instrument's queue and the frames made from it. It's only tested that the code around them passes each command, frame, reply and report to the right place unchanged.
+The numbers are those of the rules in [NOTES.md](NOTES.md). The proofs don't rule out a panic. Most of them are about one part of the worker, such as one instrument's queue and the frames made from it. It's only tested that the code around those parts passes each command, frame, reply and report to the right place unchanged. *Against the model* means for an imagined instrument, under the assumptions that follow the table.
 
 | Rule | Proved | Only tested |
 |-|-|-|
-| 1. No overlaps | A run has one timeline, on which no two transmissions or reply windows overlap. Every frame is booked there, with room for itself and for a reply that's within the travel estimate, allowing for the link's delay. The first estimate covers the site file's ranges, and a frame's duration covers its bits. A frame is only written after waiting for its slot, and if the clock then hadn't passed its latest start. | That the wait lasts until the slot, and that each booked frame is sent, once. That replies are timed correctly, and estimates converge. That a restart pauses when it needs to, and for long enough. |
-| 2. Settings | A new command drops nothing but an unsent older value of the same setting, and only if no action after that depends on it. *Against the model,* every run of an action finds the settings that were queued before it, whatever is hurried, withdrawn or unchanged, none runs if the latest line before it for one of its settings was rejected, and a setting is left with its last queued value unless it has failed or that command was withdrawn. A withdrawn setting that ends at once, or in place of a retry, holds back just the actions that were meant to find its value. A rejected line queues and drops nothing, and doesn't use up its id. | That a line's names become the right codes, dependencies and safety. Which setting a rejected line counts against. |
-| 3. Unsafe actions | While an unsafe action is in doubt, its instrument is sent nothing but status queries, and once those or the energy for them have run out, it ends as `unknown`. It's only cleared for a retry if a query is answered "not run", or the reply to its own frame stops at a refusal before it. A run starts with no waiting action counted as safe if the site file says that its code isn't. *Against the model,* no action is carried out again once it's unsafe, even if it was safe the first time. | That the frames' bytes say what was meant. |
-| 4. Batteries | Each frame is charged for waking its instrument and for every byte of a full reply. None is packed that would take the total past the allowance, and no try or energy is spent during a restart's pause. Whatever an instrument is called, a run starts it with at least the spent energy, and all the failed and rejected settings, that its snapshot has at that address. | That it starts with no more than it should, that several names' energy is added up, and that a name keeps its past at a new address. |
-| 5. Outcomes | Each command that leaves an instrument's queue gets one report, with its own id. That has the answer that the reply gave to that command, or the setting that replaced it, or `unchanged` as in rule 8, or a true reason for giving up. One that's withdrawn ends at once unless it's under way, and the first withdrawal gives the reason. One that's given up is `unknown` if it was packed in a frame that may have worked, and otherwise `not_run`. | That every command leaves in the end, and that each report is printed as the right JSON. |
+| 1. No overlaps | Within a run, no two booked transmissions or reply windows overlap. Every frame has a booking with room for itself and its reply, if the travel estimate is right, allowing for the link's delay. The first estimate covers the site file's ranges. A frame is only handed to the modem after a wait for its slot, and if the clock then says that it isn't too late. | That the wait lasts until the slot, and that each booked frame is sent, once. That replies are timed correctly, and estimates improve. That a restart pauses when it needs to, and for long enough. That each frame gets the earliest free slot. |
+| 2. Settings | A new command only replaces an unsent older value of the same setting, and only if no action between them depends on it. A withdrawn setting holds back just the actions that needed its value, unless it's answered or given up for another reason. A rejected line queues and drops nothing, and doesn't use up its id. *Against the model,* each setting that an action depends on has the value that was queued last before that action, whatever is hurried, withdrawn or unchanged. The action doesn't run if the latest line before it for that setting was rejected. Once the queue is empty, each setting has its last queued value, unless it has failed or was withdrawn. | That a line's names become the right codes, dependencies and safety. Which setting a rejected line counts against. |
+| 3. Unsafe actions | While an unsafe action may or may not have run, its instrument is sent nothing but status queries. If the queries or the energy for them run out, it ends as `unknown`. It's only sent again if a query is answered "not run", or the reply to its frame stops at a refusal before it. If the site file says that an action is unsafe, a run starts with every waiting one marked so. *Against the model,* no action is carried out again once it's unsafe, even if it was safe the first time. | That the frames' bytes say what was meant. |
+| 4. Batteries | Each frame is charged for waking its instrument and for every byte of a full reply. None is packed that would take the total past the allowance, and no try or energy is spent during a restart's pause. Whatever an instrument is called, a run starts it with at least the spent energy, and all the failed and rejected settings, that were saved for its address. | That it starts with no more than it should, that several names' energy is added up, and that a name keeps its past at a new address. |
+| 5. Outcomes | Each command that leaves an instrument's queue gets one outcome, with its own id. That's the reply's answer to it, or the setting that replaced it, or `unchanged`, or a true reason for giving up. One that's given up is `unknown` if it was in a frame that may have worked, and otherwise `not_run`. One that's withdrawn ends at once unless it's under way, and the first withdrawal gives the reason. | That every command gets an outcome in the end, and that each report is printed as the right JSON. |
 | 6. Duplicates | A used id is never queued again. If its command was recorded, a different one is rejected, and the same one gets the recorded outcome. Only an outcome that was reported under an id is recorded for it. | That every outcome is recorded, that a line is read as the right command, and that ids follow a renaming. |
-| 7. Withdrawals | No frame is packed with a command that's marked as withdrawn. Looking at the time limits withdraws just the commands whose time is up, and the worker does that between reading its latest line and packing. Cancelling an id that has an outcome on record changes nothing. *Against the model,* no command is packed once it has been cancelled or found to be out of time. | That a `cancel` line reaches its command's instrument, that the clock counts runs and stops correctly, and that the worker wakes when a limit runs out. |
-| 8 and 9. Unchanged settings | A setting only ends as `unchanged` if it has `if_changed`, hasn't been packed, has the remembered value and has no command for that setting before it. That spends no energy. No frame holds such a setting or stops just before one, and none is given up unless it's withdrawn. *Against the model,* it was never in any frame, and the instrument has its value. | That the field is read correctly, which values are kept through a restart or a renaming, and that input without the field is otherwise handled as before. |
+| 7. Withdrawals | A withdrawn command is never packed again, though a frame that's already packed still goes out. Between reading its latest line and packing, the worker withdraws just the commands whose time is up. Cancelling an id that has an outcome on record changes nothing. | That a `cancel` line reaches its command's instrument, that the clock counts runs and stops correctly, and that the worker wakes when a limit runs out. |
+| 8 and 9. Unchanged settings | A setting only ends as `unchanged` if it has `if_changed` and the remembered value, has never been packed, and has no command for that setting ahead of it. Such a setting is never packed and costs no energy. It's only given up if it's withdrawn. *Against the model,* a setting that ends as `unchanged` was never in any frame, and the instrument has its value. | That the commands on either side of it share a frame, or that any commands do. That the field is read correctly, and which values are kept through a restart or a renaming. That input without the field is otherwise handled as before. |
 | Hurrying | An urgent command and just those that it must follow move, in their order, to just behind the last that's under way or urgent. The rest keep their order, and none is lost. A setting that replaces an urgent one is urgent. | That each urgent command is moved as it arrives. |
-| Saving | Frames that have been packed, and expiries, are saved before any frame is booked, and reports are saved before they're printed. A snapshot is made with every used id, its recorded command and outcome, and every unprinted report, and a run starts with its snapshot's ids. | That a save holds the queues with their urgency, withdrawals and limits, the known values and the spent energy, survives a power cut, and is read back. |
+| Saving | Packed frames and expiries are saved before any frame is booked, and reports are saved before they're printed. What's handed over to be saved includes every used id, its recorded command and outcome, and every unprinted report. A run starts with the ids that it has read back. | That a save also holds the queues with their urgency, withdrawals and limits, the known values and the spent energy. That it survives a power cut, and is read back. |
 
-**The model** is src/proofs/trial.stet: one instrument that follows PROTOCOL.md, and may refuse any command or forget its latest unsafe action. Any request or reply may be lost, and any reply may be late or repeated. It gets its frames by the same call as the worker. A line for any setting may be rejected, any setting given `if_changed`, any command hurried, cancelled or given a time limit, and any waiting action marked unsafe. It assumes that requests arrive in order and are accepted at most once, so that an echo comes before the next frame, and that nothing but the worker changes a setting. It leaves out renaming. Rule 2, and the value in rule 8, also assume that no frame gets the number of the action that the instrument remembers, which would take 2³² frames, or very bad luck with the random first number of a new state folder or a new name.
+**The model** is src/proofs/trial.stet. It's one instrument that follows PROTOCOL.md, and it gets its frames from the worker's own code. It may refuse any command or forget its latest unsafe action. Any request or reply may be lost, and any reply may be late or repeated. Any setting may be rejected or have `if_changed`, any command may be hurried, cancelled or given a time limit, and any waiting action may be marked unsafe. It leaves out renaming, and assumes that:
+
+- Requests arrive in order and are accepted at most once, so no echo comes after the next frame.
+- Nothing but this worker's settings changes a value: no person, no action, and no worker with another state folder.
+- No frame reuses the number of the unsafe action that the instrument remembers. That would ordinarily take 2³² frames, or very bad luck with the random first number of a new state folder or a new name. But **it can happen at once if an older copy of the state folder is put back,** and then a command that never ran can be reported `done` (see [REVIEWS.md](REVIEWS.md)).
 
 **Checked at run time:** the site file's rules, a snapshot's checksum, and that a snapshot's open frames fit its queues.
 
