@@ -48,3 +48,54 @@ I saw each of these, and each follows from what README.md or NOTES.md says. In t
 - **Sending everything again can give a misleading answer.** A rejected setting that had since been corrected counted as failed again, and held back a new action. An unsafe action that had run was `rejected`, since it had left the site file.
 - **A new name at a new address starts from nothing.** The same instrument then spent 1720 mJ of an allowance of 1000.
 - **With `max_tries` at 1,** a restart ended a command as `unknown` that had never been sent.
+
+## 2027-01-08, a second look at the same code (65f862e)
+One new bug, which shows when a setting's code is changed in the site file. No code has changed since the review above, so its bug is still open.
+
+### What I tried
+I looked where that review didn't: timing, the modem's link, the site file and older versions. All of it was with the built program, against `simulate` or a fake modem of my own that works out travel times and collisions.
+
+- 48 stories in real time at the demo's bit rate, with 5 or 10 instruments up to 6 km away. They had link delays, losses, a drifting ship, kills or stalls of up to 4 s. Every command was done, and each unsafe action ran once, with its setting. Sounds only collided after a range had jumped, or if a turnaround was wrong.
+- 300 stories that killed up to three older builds in turn (dbc1fab, 71c719d and 43cdd7a) and finished with today's, with losses, refusals, and a new `frame_bytes` and `max_tries` for each run. Every folder opened, and every outcome was true.
+- Correcting codes and dependencies between runs. Site files with zeros, the largest numbers, a typo or no instruments, and `guard_ms` down to 1.
+- Modem lines with CRLF, upper-case hex, repeats, binary noise or 200 kB of chatter.
+- Signals, closed standard streams, a full or stalled output, and a save that fails part way.
+- A restart with a million commands waiting, and cancelling 100,000 in random order (29 s).
+
+### Bug 2: changing a setting's code lets an unsafe action run after that setting has failed
+An operator would change a code on finding that it's wrong, as when the instrument refuses that setting. Use a copy of demo/site.json, an empty state folder, and one `simulate` with no losses for all four runs. It refuses negative values.
+
+1. Run `{"id":"d1","instrument":"lander","set":"delay","value":600}`, which is `done`.
+2. Run these two lines. `d2` is `refused`, and `w1` is `not_run` for `setting_failed`.
+
+       {"id":"d2","instrument":"lander","set":"delay","value":-1}
+       {"id":"w1","instrument":"lander","run":"drop_weight"}
+
+3. Run `{"id":"w2","instrument":"lander","run":"drop_weight"}`, which is also `not_run` for `setting_failed`.
+4. In the site file, change `"delay": 1` to `"delay": 3`. Run `{"id":"w3","instrument":"lander","run":"drop_weight"}`.
+
+**The right answer:** `w3` is `not_run` for `setting_failed`, since no command for `delay` has been done since `d2`. Rule 2 in NOTES.md says that an action never runs with an outdated value, and a later line that it's given up "until that setting is next done or `unchanged`". NOTES.md says that known values go by the setting's code, but no page says that of failures.
+
+**What it did:** `w3` was `done` with result 1, and there was no warning. The whole of the sea's log is:
+
+    address 2: set 1 to 600: done
+    address 2: set 1 to -1: refused
+    address 2: run 2 once with 0: done
+
+The weight also dropped after a change of code in each of these cases:
+- The setting had been `rejected`, or cancelled.
+- The site file's code was wrong, and my instrument refused it. After the correction, the setting's line was sent again and got a `duplicate` that said `refused`. The new `drop_weight` on the next line still ran, on a lander whose delay had never been set.
+- The setting was still waiting when the code was corrected. It was refused in the next run, and a `drop_weight` that was queued behind it in that run went ahead.
+
+### For the owner to decide
+I saw each of these too. None is in the list above, and none breaks what README.md or NOTES.md says.
+
+- **An urgent command waits out a retry's pause, even if that retry is cancelled.** With the demo site, six tries of `voltage` were lost. Then the lander could hear again, `voltage` was cancelled, and two urgent `drop_weight`s were queued. Nothing was sent for 222 s, and the one with a limit of 60 s expired. Should a cancellation or an urgent command cut that pause short?
+- **A stalled reader lets an action start long after its time limit.** A `drop_weight` with a limit of 2 s came with 3000 other lines, and nothing read the output for 20 s. It was first transmitted after those 20 s, and ran, since it had already been packed.
+- **Correcting `depends_on` doesn't protect a waiting action,** though correcting `safe_to_repeat` does. `gain` 1 and `sample` were waiting when `gain` was added to the dependencies of `sample`. A new `gain` 2 replaced `gain` 1, and `sample` ran with neither.
+- **A broken setting holds nothing back, and ordinary scripts can write one.** One had `"value":NaN`, as Python writes it, and another had the id `måling` in Latin-1. Each was rejected without its id, and the `sample` after it ran.
+- **An id from before outcomes were kept hides a new value.** `delay` 900 under an id that had set 600 got a bare `duplicate`, and the next `drop_weight` ran with 600.
+- **A modem that's connected but doesn't transmit uses up the allowance.** Three frames that never reached the lander took 4680 mJ of its 5000. An urgent `drop_weight` was then `not_run` for `battery`.
+- **An instrument that comes back loses its past if another has had its address.** `lander` left the site file, `spare` took its address, and `lander` came back at a new one under its own name. It spent 3120 mJ of an allowance of 2000.
+- **Many urgent lines are slow.** 100,000 lines for one instrument took 86 s to queue when every other one was urgent. That's about 7 ms for every 100,000 commands passed, where README.md says 3. A million ordinary lines took under 3 s.
+- **A turnaround that's stated too long causes collisions.** With each one a second too long, there were 8 to 16 collisions in each story of 38 to 76 frames. Every command was still done, but the retries cost energy.
