@@ -458,6 +458,71 @@ test "an earlier version's state folder opens with no values known" {
   })
 }
 
+fn write_delay_code(code: Int, lander: Str = "lander") {
+  site = site_json.replace("lander", lander).replace(`"delay": 1`, `"delay": ` + "{code}")
+  write_file("site.json", site)
+}
+
+fn held_back(id: Str) -> Text {
+  `{"id":"` + id + `","status":"not_run","reason":"setting_failed"}`
+}
+
+test "a setting whose code has changed has failed until it's set again" {
+  with_sea("", sea => {
+    _ = run_worker([delay("d1", "600")])
+    _ = run_worker(each([delay("d2", "-1")], [delay("d2", `"900"`)], List<Text>()))
+    earlier = copy sea.stdout()
+
+    write_delay_code(3)
+    for id in ["w1", "w2"] {
+      expect outcomes(run_worker([drop_weight(id)])) == [held_back(id)]
+    }
+
+    expect sea.stdout() == earlier
+    expect outcomes(run_worker([delay("d3", "900")])) == [`{"id":"d3","status":"done"}`]
+    expect outcomes(run_worker([drop_weight("w3")])) == [`{"id":"w3","status":"done","result":1}`]
+  })
+}
+
+test "that holds whatever comes of a command that was waiting with the old code" {
+  with_sea("", sea => {
+    start_worker([delay("d", each("-1", "600"))]).signal(:kill)
+    wait(1s)
+    write_delay_code(3)
+    expect run_worker([drop_weight("w")]).lines().last() == held_back("w")
+    expect not sea.stdout().contains("once")
+  })
+}
+
+test "a changed code is noticed when its instrument is renamed too" {
+  with_sea("", _ => {
+    _ = run_worker([delay("d", "600")])
+    write_delay_code(3, "lander-north")
+    lines = [
+      action_line("v", "lander-north", "voltage"),
+      action_line("w", "lander-north", "drop_weight"),
+    ]
+    expect outcomes(run_worker(lines)) == [`{"id":"v","status":"done","result":1}`, held_back("w")]
+  })
+}
+
+// The last version that kept no codes saved this, once it had set the lander's delay to 600, and
+// the probe's gain to 2 and its interval to 5.
+const fourth_snapshot: [u8] = embed "golden/fourth.snapshot"
+
+test "an earlier version's state folder takes its codes from its next run, even an idle one" {
+  with_sea("", _ => {
+    write_file("state/snapshot", fourth_snapshot)
+    write_delay_code(3)
+    start_worker([]).signal(:kill)
+    wait(1s)
+
+    (code, outcome) = each((3, `{"id":"w","status":"done","result":1}` + ""), (1, held_back("w")))
+    write_delay_code(code)
+    expect outcomes(run_worker([drop_weight("w")])) == [outcome]
+  })
+}
+
 const remote_run_line = "run --site site.json --modem seabed:7000 --state state"
 const drop = `{"id":"drop","instrument":"lander","run":"drop_weight"}`
 
