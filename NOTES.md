@@ -21,6 +21,9 @@
 - A setting that has been packed is never `unchanged`, even if the instrument stopped before it.
 - A setting's value is forgotten when a command for it ends as `unknown`, or is refused with `may_have_run`. Any other failure, or a rejected line, leaves it known.
 - Values are remembered by the setting's code. They're forgotten if the instrument's address changes, or if it's renamed while its old name stays in the site file or its new name has a past of its own, as when names are swapped.
+- A setting's last code is remembered by its name, even while it's out of the site file. It's part of its instrument's past, so where names or addresses are swapped, a code that differs from either past has changed.
+- Failures go by the setting's code, so a new name that takes an old code takes its failure too.
+- A run that can't reach the modem saves nothing, so its site file doesn't count as one that the instruments had.
 - A rejected line that has `instrument` or `set` more than once counts against every setting that it could mean.
 - An action that follows a withdrawn setting is given up when its turn comes, and not at once. It stays held back even if a later command for that setting is hurried.
 - A command that's withdrawn while under way, and then turns out not to have run, ends for `setting_failed`, `no_reply` or `battery` if it would have been given up anyway.

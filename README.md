@@ -88,7 +88,12 @@ The worker remembers the value of every setting that's done, with the field or w
 
 **Correcting `safe_to_repeat`.** A waiting action is unsafe if it was queued as unsafe, or if the site file now says that of its code. If it has already gone out as safe and may have worked, the instrument can't be asked about it, so it ends as `unknown` for `no_reply`.
 
-**Renaming.** If one name has left the site file and another is at its address, that's the same instrument. Its spent energy, its failed settings, its known values and its ids carry over, also when it's renamed back. So a replacement needs a higher allowance, as a new battery does. A name that moves to another address keeps its past too, apart from its values, and if two names or addresses are swapped, each takes the worse of the two pasts. But **a new name at a new address starts from nothing.** The worker won't start if an instrument with commands waiting has lost its name or address.
+**Correcting a setting's code.** A setting whose code differs from the one that it last had counts as failed, as if a line for it were rejected at that start. So send it again, with a new id, before any action that depends on it. That holds whatever became of its earlier commands, and also if the instrument is renamed. Commands that are already waiting keep the old code. There are two limits:
+
+- **A new name with a new code is a new setting,** which hasn't failed. To rename a setting and change its code, run the worker between the two changes.
+- **A state folder from a version that kept no codes takes them from its next run.** Run the worker on it once before you correct any.
+
+**Renaming.** If one name has left the site file and another is at its address, that's the same instrument. Its spent energy, its failed settings, its settings' codes, its known values and its ids carry over, also when it's renamed back. So a replacement needs a higher allowance, as a new battery does. A name that moves to another address keeps its past too, apart from its values, and if two names or addresses are swapped, each takes the worse of the two pasts. But **a new name at a new address starts from nothing.** The worker won't start if an instrument with commands waiting has lost its name or address.
 
 ## What's proved, and what's only tested
 The numbers are those of the rules in [NOTES.md](NOTES.md). The proofs don't rule out a panic. Most of them are about one part of the worker, such as one instrument's queue and the frames made from it. It's only tested that the code around those parts passes each command, frame, reply and report to the right place unchanged. *Against the model* means for an imagined instrument, under the assumptions that follow the table.

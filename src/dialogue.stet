@@ -26,6 +26,9 @@ pub type Dialogue {
   awaited: Frame? = none,    // That frame, until it's answered or taken as lost.
   batch_number: u32 = 0,     // of the latest frame that held commands
   queries: Size = 0,         // How many have been sent since that one.
+  // The name and last code of every setting that the instrument has had, even one that has left the
+  // site file. A name has several if the instrument has inherited pasts that disagree.
+  pub readonly codes: Set<(Text, u8)> = Set(),
 }
   // The positions in an open frame are still those of the commands that it was packed for.
   claim if @awaited is some(:batch(size)) {
@@ -175,6 +178,7 @@ pub data Past {
   spent_mj: Int = 0,
   failed_settings: Set<u8> = Set(),
   rejected_settings: Set<u8> = Set(),
+  codes: Set<(Text, u8)> = Set(),
 }
 
 pub fn Dialogue.past(self) -> Past {
@@ -182,6 +186,7 @@ pub fn Dialogue.past(self) -> Past {
     spent_mj: @spent_mj,
     failed_settings: @backlog.failed_settings,
     rejected_settings: @backlog.rejected_settings,
+    codes: @codes,
   }
 }
 
@@ -192,21 +197,56 @@ pub spec fn Past.covers(self, other: Past) -> Bool {
     and (every setting in other.rejected_settings { @rejected_settings.has(setting) })
 }
 
+pub spec fn Past.has_codes_of(self, other: Past) -> Bool {
+  every pair in other.codes { @codes.has(pair) }
+}
+
+// Whether each of these settings counts as rejected that had another code in the earlier past.
+pub spec fn Past.heeds_new_codes(self, earlier: Past, settings: Map<Text, u8>) -> Bool {
+  every pair in earlier.codes {
+    if settings.get(pair.0) is some(code) and code != pair.1 { @rejected_settings.has(code) }
+  }
+}
+
 pub fn Past.add(edit self, other: Past) {
   require @spent_mj >= 0 and other.spent_mj >= 0
   claim @covers(old self) and @covers(other)
+  claim @has_codes_of(old self) and @has_codes_of(other)
 
   @spent_mj += other.spent_mj
   @failed_settings.add_all(other.failed_settings)
   @rejected_settings.add_all(other.rejected_settings)
+  @codes.add_all(other.codes)
 }
 
 // Takes the worse of its own past and this one, which may already include it.
 pub fn Dialogue.inherit(edit self, past: Past) {
   claim @past().covers(past) and @past().covers(old @past())
+  claim @past().has_codes_of(past) and @past().has_codes_of(old @past())
 
   @spent_mj = max(@spent_mj, past.spent_mj)
   @backlog.inherit(past.failed_settings, past.rejected_settings)
+  @codes.add_all(past.codes)
+}
+
+// Takes the codes that the site file gives the settings now. A setting whose code has changed
+// counts as rejected, since none of its commands so far has gone to the new one.
+pub fn Dialogue.adopt_codes(edit self, settings: Map<Text, u8>) {
+  claim @past().covers(old @past()) and @past().heeds_new_codes(old @past(), settings)
+  claim @backlog.waiting() == old @backlog.waiting()
+
+  // These codes are remembered in place of their settings' old ones, and no other is forgotten.
+  claim every name, code in settings { @codes.has((name, code)) }
+  claim every pair in old @codes {
+    @codes.has(pair) == ((settings.get(pair.0) else pair.1) == pair.1)
+  }
+
+  for (name, last) in @codes {
+    if settings.get(name) is some(code) and code != last { @backlog.note_rejected(code) }
+  }
+
+  @codes.retain(((name, _)) => not settings.has(name))
+  for name, code in settings { @codes.add((name, code)) }
 }
 
 pub fn Dialogue.assume_values(edit self, values: Map<u8, i32>) {

@@ -1,6 +1,6 @@
 // The timing of one instrument's dialogue. Each frame is packed, booked, sent and listened for.
 import ./commands { Command }
-import ./dialogue { Dialogue, Limits }
+import ./dialogue { Dialogue, Limits, Past }
 import ./reports { Report }
 import ./site { Instrument, Modem, Site }
 import ./timeline { Shape, Slot, Timeline }
@@ -107,6 +107,10 @@ pub spec fn Lane.heeds_unsafe_actions(self) -> Bool {
       }
     }
   }
+}
+
+pub spec fn Lane.heeds_new_codes(self, earlier: Past) -> Bool {
+  @dialogue.past().heeds_new_codes(earlier, @instrument.settings)
 }
 
 // Whether every waiting command whose time is up has been withdrawn.

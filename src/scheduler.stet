@@ -87,6 +87,15 @@ pub fn Scheduler.new(site: Site, seed: u64, take snapshot: Snapshot = Snapshot {
     }
   }
 
+  // A setting counts as rejected if it had another code at that address.
+  claim if succeeds {
+    every _, earlier in snapshot.instruments {
+      if result.lanes.get(earlier.address) is some(lane) {
+        lane.heeds_new_codes(earlier.dialogue.past())
+      }
+    }
+  }
+
   Snapshot { instruments, reports, ledger, may_be_answered, clock } = take snapshot
   var saved = instruments
   var scheduler = Scheduler { site, lanes: Map(), ledger, clock: LimitClock.new(clock) }
@@ -107,13 +116,16 @@ pub fn Scheduler.new(site: Site, seed: u64, take snapshot: Snapshot = Snapshot {
   for name, instrument in site.instruments {
     invariant every _, lane in scheduler.lanes { lane.is_idle() and lane.heeds_unsafe_actions() }
     invariant every address, lane in scheduler.lanes {
-      if pasts.get(address) is some(past) { lane.dialogue.past().covers(past) }
+      if pasts.get(address) is some(past) {
+        lane.dialogue.past().covers(past) and lane.heeds_new_codes(past)
+      }
     }
 
     // If its name and its address have different pasts, either may be its own.
     var dialogue = saved.swap_remove(name)?.dialogue else Dialogue.new(u32.wrap(rng.next()))
     if pasts.get(instrument.address) is some(past) { dialogue.inherit(past) }
     dialogue.assume_values(values[name])
+    dialogue.adopt_codes(instrument.settings)
     dialogue.mark_unsafe(instrument.unsafe_codes(), edit scheduler.reports)
     scheduler.lanes[instrument.address] = Lane.new(site, instrument, dialogue)
   }
@@ -140,7 +152,9 @@ pub fn Scheduler.new(site: Site, seed: u64, take snapshot: Snapshot = Snapshot {
 // An address has several names if it was renamed under a version that kept their pasts apart.
 fn pasts_by_address(instruments: Map<Text, SavedInstrument>) -> Map<u8, Past> {
   claim every _, saved in instruments {
-    result.get(saved.address) is some(past) and past.covers(saved.dialogue.past())
+    result.get(saved.address) is some(past)
+      and past.covers(saved.dialogue.past())
+      and past.has_codes_of(saved.dialogue.past())
   }
 
   var pasts = Map<u8, Past>()

@@ -243,6 +243,28 @@ test "what an earlier version saved under each of an instrument's names is added
   expect restarted(Scheduler.new(site, 2, snapshot), site).lanes[2].dialogue.spent_mj == 3120
 }
 
+test "a setting's code follows its instrument's name and its address, even through an absence" {
+  (name, address, is_same): (Str, u8, Bool) =
+    each(("north", 2, true), ("lander", 9, true), ("north", 9, false))
+  var scheduler = used_scheduler(), site = landers([(name, address)])
+  if each(true, false) { scheduler = restarted(scheduler, landers([])) }
+  code: u8 = each(1, 3)
+  site.instruments[name].settings["delay"] = code
+  scheduler = restarted(scheduler, site)
+  scheduler.give("w", name, "drop_weight")
+  expect scheduler.complete_frames(0).is_empty() == (is_same and code == 3)
+}
+
+test "a new name with a new code is a new setting, and one with the old code isn't" {
+  var scheduler = new_scheduler(), site = demo_site()
+  scheduler.read_line(setting_line("d", "lander", "delay", "null"))
+  code: u8 = each(1, 3)
+  site.instruments["lander"].settings = Map.of_pairs([("pause", code)])
+  scheduler = restarted(scheduler, site)
+  scheduler.give("w", "lander", "drop_weight")
+  expect scheduler.complete_frames(0).is_empty() == (code == 1)
+}
+
 // The delay is 1 at address 1, where "a" is, and 2 at address 2, where "b" is.
 fn two_set_landers() -> Scheduler {
   var scheduler = Scheduler.new(landers([("a", 1), ("b", 2)]), 1)

@@ -126,6 +126,7 @@ type Planner {
 
 fn Planner.run(edit self, store: Store) {
   // Nothing is transmitted or printed that a restart wouldn't know about.
+  claim before Scheduler.book(_, _) { Store.save returned _ }
   claim before Scheduler.book(_, _) {
     after Scheduler.pack(_, _) returned true { Store.save returned _ }
   }
@@ -145,6 +146,8 @@ fn Planner.run(edit self, store: Store) {
       or (last Store.save(_, saved) returned _ and identical(saved, planner.scheduler))
   }
 
+  // The next run has to know what this one made of the site file, even if nothing else happens.
+  var is_first_pass = true
   while not tasks.is_canceled() {
     // The time is read first, so that no frame is taken as lost while its reply is in the queue.
     now = @watch.now()
@@ -156,7 +159,11 @@ fn Planner.run(edit self, store: Store) {
     if @scheduler.expire(@watch.now(), Clock.now()) { has_expired = true }
 
     has_packed = @problem is none and @scheduler.pack(now)
-    if has_packed or has_expired or not @scheduler.reports.is_empty() { store.save(@scheduler) }
+    if is_first_pass or has_packed or has_expired or not @scheduler.reports.is_empty() {
+      store.save(@scheduler)
+    }
+
+    is_first_pass = false
     @print_reports()
 
     if @problem is not none or (not @is_input_open and @scheduler.is_finished()) {
