@@ -523,6 +523,29 @@ test "an earlier version's state folder takes its codes from its next run, even 
   })
 }
 
+test "new commands are carried out, however often an older state folder is put back" {
+  with_sea("", sea => {
+    _ = run_worker([delay("d1", "600")])
+    older = scenarios.read_file_bytes("state/snapshot") else panic("it was saved")
+    expect outcomes(run_worker([drop_weight("w1")])) == [`{"id":"w1","status":"done","result":1}`]
+
+    write_file("state/snapshot", older)
+    expect outcomes(run_worker([delay("d2", "900"), drop_weight("w2")]))
+      == [`{"id":"d2","status":"done"}`, `{"id":"w2","status":"done","result":2}`]
+
+    write_file("state/snapshot", older)
+    expect outcomes(run_worker([drop_weight("w3")])) == [`{"id":"w3","status":"done","result":3}`]
+    expect sea.stdout() == """
+      address 2: set 1 to 600: done
+      address 2: run 2 once with 0: done
+      address 2: set 1 to 900: done
+      address 2: run 2 once with 0: done
+      address 2: run 2 once with 0: done
+
+      """
+  })
+}
+
 const remote_run_line = "run --site site.json --modem seabed:7000 --state state"
 const drop = `{"id":"drop","instrument":"lander","run":"drop_weight"}`
 
