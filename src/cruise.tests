@@ -1,5 +1,6 @@
-// Stories of one instrument whose operator keeps correcting the site file. Unlike a voyage, they're
-// judged by the operator's names for things, since the codes don't stay put.
+// Stories of one instrument whose operator keeps correcting the site file, or putting back copies
+// of the state folder. Unlike a voyage, they're judged by the operator's names for things, since
+// the codes don't stay put.
 // A command's id is its position in the story, and so is its value or argument.
 import bytes
 import random
@@ -26,8 +27,11 @@ type Cruise {
   now: Int = 0,
   lines: List<Line> = [],
   outcomes: Map<Int, Outcome> = Map(),
-  codes: Map<Text, u8>,        // The code that each setting last had.
-  held: Map<u8, i32> = Map(),  // The values that the instrument has.
+  codes: Map<Text, u8>,            // The code that each setting last had.
+  held: Map<u8, i32> = Map(),      // The values that the instrument has.
+  results: List<(i32, i32)> = [],  // Each value or argument that it has taken, and its answer.
+  numbers: Set<u32> = Set(),       // Those of all the frames so far.
+  has_gone_back: Bool = false,     // After that, the worker can't know which values are outdated.
 }
 
 fn site_with(name: Str, instrument: Instrument) -> Site {
@@ -55,7 +59,9 @@ fn new_cruise(seed: u64) -> Cruise {
 fn Cruise.print(edit self) {
   for report in @scheduler.reports {
     :finished(id, outcome) = report else continue
-    @outcomes[id.to_int() else panic("an id is a position")] = outcome
+    position = id.to_int() else panic("an id is a position")
+    if outcome is :done(result) { expect @results.has((i32(position), result else 0)) }
+    @outcomes[position] = outcome
   }
 
   @scheduler.note_printed()
@@ -104,12 +110,10 @@ fn Cruise.judge_run(self, position: Int) {
 }
 
 fn Cruise.note_carried_out(edit self, item: Item, answer: Answer) {
-  if answer is not :done(_) { return }
-  match item {
-    :set(code, value) => @held[code] = value
-    :run(_, argument) | :run_once(_, argument) => @judge_run(argument)
-    :query(_) => {}
-  }
+  :done(result) = answer else return
+  :set(code, value) | :run(code, value) | :run_once(code, value) = item else return
+  @results.push((value, result))
+  if item is :set(_, _) { @held[code] = value } else if not @has_gone_back { @judge_run(value) }
 }
 
 type Fate = answered | request_lost | reply_lost
@@ -119,6 +123,7 @@ fn Cruise.exchange(edit self, fate: Fate) {
   @now += 1_000_000
   _ = @scheduler.pack(@now)
   for outgoing in @scheduler.book(@now) {
+    expect @numbers.add(outgoing.request.number)
     @scheduler.note_sent(outgoing.request.address, @now)
     if fate is :request_lost { continue }
     for happening in @sea.transmit(@now, outgoing.request.encode()) {
@@ -181,7 +186,10 @@ fn Cruise.restart(edit self, corrections: [Correction]) {
     line is :run(_) and not @outcomes.has(position)
   }
 
-  if corrections.has(:rename_instrument) or is_action_waiting { @finish_queue() }
+  if corrections.has(:rename_instrument) or (is_action_waiting and not corrections.is_empty()) {
+    @finish_queue()
+  }
+
   for correction in corrections { @correct(correction) }
   @start_from(bytes.encode(@scheduler.snapshot()))
 }
@@ -214,6 +222,32 @@ test "no correction lets an action run with a failed or outdated setting" (
 ) {
   var cruise = new_cruise(seed)
   for step in story { cruise.take_step(step) }
+
+  cruise.finish()
+}
+
+type Relapse = set(Setting) | run(Job) | exchange(Fate) | restart | make_copy | put_back(choice: u8)
+type Relapses = List<Relapse> where it.size <= 60
+
+test "whichever copies are put back, a command that's done was itself carried out" (
+  story: Relapses,
+  seed: u64,
+) {
+  var cruise = new_cruise(seed)
+  var copies: List<List<u8>> = [bytes.encode(cruise.scheduler.snapshot())]
+  for step in story {
+    match step {
+      :set(setting) => cruise.set(setting, :plainly)
+      :run(job) => cruise.run(job, false)
+      :exchange(fate) => cruise.exchange(fate)
+      :restart => cruise.restart([])
+      :make_copy => copies.push(bytes.encode(cruise.scheduler.snapshot()))
+      :put_back(choice) => {
+        cruise.has_gone_back = true
+        cruise.start_from(copies[choice % copies.size])
+      }
+    }
+  }
 
   cruise.finish()
 }
