@@ -8,11 +8,13 @@
 2. A newer setting replaces an unsent older one only if no action between them depends on it, so every action runs with the settings that were queued before it. It never runs with an outdated value, whether the latest line before it for that setting was queued or rejected, if that line names its instrument and setting. That holds whatever is hurried or withdrawn.
 3. An action that isn't safe to repeat is never carried out twice. If it goes unanswered, it's only sent again once the instrument has said that it didn't run.
 4. No instrument is made to spend more than its battery allowance, even if it's renamed.
-5. Every command gets one outcome, and that outcome is true.
+5. Every command gets one outcome, and that outcome is true. A command that's `done` was itself carried out, even after an older copy of the state folder has been put back.
 6. A command that's sent again is never carried out again, and any outcome that it repeats is that command's own.
 7. Once a command is cancelled or has expired, it's never packed again, even after a restart.
 8. An `unchanged` setting was never transmitted, and cost no energy.
 9. Input that doesn't use `if_changed` is handled as it was before there was such a field.
+
+Apart from that part of rule 5, none of these can cover what a state folder has forgotten by being put back.
 
 ## Other rules
 - A setting counts as sent once it's packed, even while its frame waits for a slot. It counts as unsent again if the instrument says that it never got to it.

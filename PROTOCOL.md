@@ -7,7 +7,7 @@ Numbers are big-endian. A frame is for one instrument, and has one or more items
 | Bytes | Field |
 |-|-|
 | 1 | The instrument's address |
-| 4 | The frame's number. A reply repeats its request's. Each request to an instrument has a new one, even a retry |
+| 4 | The frame's number. A reply repeats its request's. Each request to an instrument has a new one, even a retry. They aren't in order, since each run of the worker starts at random |
 | 6 each, or 5 in a reply | The items |
 | 4 | The CRC-32 of all that comes before it |
 

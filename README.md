@@ -48,6 +48,12 @@ The last two have a `reason`: `no_reply`, `battery`, `setting_failed`, `instrume
 
 The same command means the same instrument, setting or action, and value or argument, where a missing argument is 0. A different command under a used id is `rejected`. An id that was saved by a version that kept no outcomes gets a bare `duplicate`, whatever command it comes with.
 
+**If an older copy of the state folder is put back,** new commands are carried out as usual, however often that's done. But the worker can't know what has happened since the copy was made:
+
+- **Actions can be repeated,** even unsafe ones. Those that were waiting in the copy may run again, and so will any that's sent again with an id that the copy doesn't have.
+- **Values can be outdated.** A setting may be `unchanged` by a value that the instrument no longer has, one that was waiting may undo a newer one, and later failures are forgotten. Send each setting again without `if_changed`.
+- **Energy goes uncounted.** Lower each allowance by what has been spent since the copy.
+
 ## Hurrying, cancelling and time limits
     {"id":"drop","instrument":"lander","run":"drop_weight","urgent":true,"expires_in_s":60}
     {"cancel":"drop"}
@@ -115,7 +121,8 @@ The numbers are those of the rules in [NOTES.md](NOTES.md). The proofs don't rul
 
 - Requests arrive in order and are accepted at most once, so no echo comes after the next frame.
 - Nothing but this worker's settings changes a value: no person, no action, and no worker with another state folder.
-- No frame reuses the number of the unsafe action that the instrument remembers. That would ordinarily take 2³² frames, or very bad luck with the random first number of a new state folder or a new name. But **it can happen at once if an older copy of the state folder is put back,** and then a command that never ran can be reported `done` (see [REVIEWS.md](REVIEWS.md)).
+- No frame reuses the number of the unsafe action that the instrument remembers. Each run starts its numbers at random, so the chance is about one in 2³² for each frame. That they do start afresh is only tested.
+- No older copy of the state folder is put back. It's only tested that a command that's `done` after that was itself carried out.
 
 **Checked at run time:** the site file's rules, a snapshot's checksum, and that a snapshot's open frames fit its queues.
 

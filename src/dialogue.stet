@@ -22,7 +22,7 @@ type Frame = batch(size: Size) | query(at: Size)
 pub type Dialogue {
   pub readonly backlog: Backlog = Backlog.new(),
   pub readonly spent_mj: Int = 0,
-  pub readonly number: u32,  // of the latest frame
+  pub readonly number: u32,  // of this run's latest frame
   awaited: Frame? = none,    // That frame, until it's answered or taken as lost.
   batch_number: u32 = 0,     // of the latest frame that held commands
   queries: Size = 0,         // How many have been sent since that one.
@@ -41,6 +41,15 @@ pub type Dialogue {
 pub Dialogue is Bytes
 
 pub fn Dialogue.new(number: u32) -> Dialogue { Dialogue { number } }
+
+// Takes any open frame as lost, and numbers the next ones from here. A query still asks about the
+// number that its action was sent with.
+pub fn Dialogue.renumber(edit self, number: u32) {
+  claim identical(self, Dialogue { ..old self, number, awaited: none })
+
+  @awaited = none
+  @number = number
+}
 
 pub fn Dialogue.is_finished(self) -> Bool { @backlog.entries.is_empty() }
 pub fn Dialogue.is_awaiting(self) -> Bool { @awaited is not none }

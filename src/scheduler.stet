@@ -108,8 +108,8 @@ pub fn Scheduler.new(site: Site, seed: u64, take snapshot: Snapshot = Snapshot {
   scheduler.reports = reports.filter(report => report.is_news())
   known = scheduler.reports.size
 
-  // Frame numbers start at random, so that an instrument's memory of an action from some other
-  // worker isn't taken for one of ours.
+  // Each run's frame numbers start at random. The instrument may remember a frame that the snapshot
+  // doesn't, from another worker or from after the snapshot was copied, and would take ours for it.
   var rng = random.new(seed)
   pasts = pasts_by_address(saved)
   values = Map.of(site.instruments.keys(), name => (name, values_kept(site, saved, name)))
@@ -122,7 +122,8 @@ pub fn Scheduler.new(site: Site, seed: u64, take snapshot: Snapshot = Snapshot {
     }
 
     // If its name and its address have different pasts, either may be its own.
-    var dialogue = saved.swap_remove(name)?.dialogue else Dialogue.new(u32.wrap(rng.next()))
+    var dialogue = saved.swap_remove(name)?.dialogue else Dialogue.new(0)
+    dialogue.renumber(u32.wrap(rng.next()))
     if pasts.get(instrument.address) is some(past) { dialogue.inherit(past) }
     dialogue.assume_values(values[name])
     dialogue.adopt_codes(instrument.settings)

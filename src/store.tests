@@ -6,12 +6,13 @@ import ./wire { Reply }
 const first_snapshot: [u8] = embed "golden/first.snapshot"
 
 test "a snapshot from before the dialogue had its claims is still read" {
-  var scheduler = Scheduler.new(demo_site(), 1, decode(first_snapshot) else panic("it's whole"))
+  snapshot = decode(first_snapshot) else panic("it's whole")
+  var scheduler = Scheduler.new(demo_site(), 1, snapshot)
   now = scheduler.deadline() else panic("open frames bring a pause")
   _ = scheduler.pack(now)
   [probe, lander] = scheduler.book(now) else panic("both have commands waiting")
   expect probe.request.items == [:set(1, 1), :run(1, 0)]
-  expect lander.request.items == [:query(lander.request.number -% 2)]
+  expect lander.request.items == [:query(snapshot.instruments["lander"].dialogue.number -% 1)]
 }
 
 test "an id from before outcomes were kept gets a bare duplicate, whatever it's sent with" {

@@ -34,7 +34,7 @@ pub type Trial {
   packed: Set<Text> = Set(),  // The commands that have been in a frame.
   has_packed_unchanged: Bool = false,
   has_left_wrong_value: Bool = false,
-  // A query can mistake an old action for a new one if frame numbers have gone all the way round.
+  // A query can mistake an old action for a new one if their frames have the same number.
   has_reused_number: Bool = false,
 }
   // No unsafe action is carried out twice, even if it was safe the first time.
@@ -392,6 +392,12 @@ pub fn Trial.expire(edit self, now_ms: Int) {
     proof_only(@is_withdrawn or not keeps_source(before, before.size, origins, @setting))
   proof reordered(before, after, origins, @setting, @settled)
   proof keep_agreeing(before, 0, @settled, after, 0, @settled, @done, @setting)
+}
+
+// A restart may go on from any frame number.
+pub fn Trial.renumber(edit self, number: u32) {
+  @dialogue.renumber(number)
+  @answers = none
 }
 
 // A restart may find any waiting action marked as unsafe.
