@@ -4,7 +4,7 @@ import sim
 import server/scenarios {
   HostProcess, close, listen_at, run_command, start_command, wait, write_bytes, write_file,
 }
-import ./samples { action_line, cancel_line, limited, site_json }
+import ./samples { action_line, cancel_line, limited, setting_line, site_json }
 import ./wire { Answer, Reply, Request }
 
 with scenarios
@@ -287,5 +287,87 @@ test "a command that expired on its way isn't retried, even if the clock is set 
     second = start_worker("")
     expect next_request(5m) is none
     expect second.stdout() == `{"id":"v","status":"unknown","reason":"expired"}` + "\n"
+  })
+}
+
+// Returns a worker's outcomes, once its input has ended and it has nothing more to send.
+fn last_outcomes(worker: HostProcess) -> List<Text> {
+  worker.close_input()
+  expect next_request(5m) is none and worker.exit_code() == 0
+  worker.stdout().lines().filter(line => not line.contains("queued")).map(line => copy line)
+}
+
+test "a waiting action that gains a dependency is never transmitted" {
+  with_site(() => {
+    write_file("site.json", site_json.replace(`["gain"]`, "[]"))
+    first = start_worker("{setting_line("i", "probe", "interval", "5")}\n")
+    expect next_request()?.items == [:set(2, 5)]
+    first.type_text("{setting_line("g", "probe", "gain", "1")}\n{sample}\n")
+    wait(100ms)
+    expect first.stdout().count("queued") == 3
+    scenarios.kill()
+
+    write_file("site.json", site_json)
+    second = start_worker("")
+    settings = next_request()
+    expect settings?.items == [:set(2, 5), :set(1, 1)]
+    answer(settings, [:done(0), :done(0)])
+    second.type_text("{action_line("t", "probe", "sample")}\n")
+    action = next_request()
+    expect action?.items == [:run(1, 0)]
+    answer(action, [:done(1)])
+    expect last_outcomes(second) == [
+      `{"id":"s","status":"not_run","reason":"site_changed"}`,
+      `{"id":"i","status":"done"}`,
+      `{"id":"g","status":"done"}`,
+      `{"id":"t","status":"done","result":1}`,
+    ]
+  })
+}
+
+test "an action that's under way when its setting's code changes is asked about, and not sent again" {
+  (reply, outcome): (Answer, Str) = each(
+    (:done(1), `{"id":"d","status":"done","result":1}`),
+    (:not_run, `{"id":"d","status":"not_run","reason":"site_changed"}`),
+  )
+  is_changed_back = each(false, true)
+  with_site(() => {
+    _ = start_worker("{drop}\n")
+    action = next_request() else panic("the action is sent")
+    scenarios.kill()
+    write_file("site.json", site_json.replace(`"delay": 1`, `"delay": 3`))
+    if is_changed_back {
+      _ = start_worker("")
+      expect next_request(1s) is none
+      scenarios.kill()
+      write_file("site.json", site_json)
+    }
+
+    worker = start_worker("")
+    query = next_request()
+    expect query?.items == [:query(action.number)]
+    answer(query, [reply])
+    expect last_outcomes(worker) == [outcome]
+  })
+}
+
+test "an action that gains a dependency doesn't run behind a rejected setting, and may have expired" {
+  (stop, reason) = each((1s, "site_changed"), (2m, "expired"))
+  with_site(() => {
+    write_file("site.json", site_json.replace(`"code": 2`, `"code": 2, "depends_on": []`))
+    first = start_worker("{voltage("v")}\n")
+    _ = next_request()
+    first.type_text("{setting_line("x", "lander", "delay", `"600"`)}\n{limited(drop, 60)}\n")
+    wait(100ms)
+    scenarios.kill()
+    wait(stop)
+
+    write_file("site.json", site_json)
+    second = start_worker("")
+    answer(next_request(), [:done(1)])
+    expect last_outcomes(second) == [
+      `{"id":"d","status":"not_run","reason":"` + reason + `"}`,
+      `{"id":"v","status":"done","result":1}`,
+    ]
   })
 }
