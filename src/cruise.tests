@@ -158,10 +158,12 @@ type Correction =
   // This adds the setting if it's missing. One that has the code gets the other's, or else leaves.
   | give_code(Setting, Code)
   | remove(Setting)
+  | depend(Job, List<Setting>?)
+  | move(Job)  // to another code
   | rename_instrument
 
 fn Cruise.correct(edit self, correction: Correction) {
-  edit settings = @instrument.settings
+  var settings = @instrument.settings, actions = @instrument.actions
   match correction {
     :give_code(setting, code) => {
       freed = settings.swap_remove(setting.name)
@@ -176,20 +178,22 @@ fn Cruise.correct(edit self, correction: Correction) {
       settings[setting.name] = code
     }
     :remove(setting) => _ = settings.swap_remove(setting.name)
+    :depend(job, needs) =>
+      actions[job.name].depends_on = needs.map(some_of => some_of.map(each => copy each.name))
+    :move(job) => actions[job.name].code ^= 4
     :rename_instrument => @name = if @name == "lander" { "north" } else { "lander" }
   }
+
+  for _, edit action in actions {
+    if edit action.depends_on is some(names) { names.retain(name => settings.has(name)) }
+  }
+
+  @instrument = Instrument { ..@instrument, settings, actions }
 }
 
 fn Cruise.restart(edit self, corrections: [Correction]) {
   // The worker won't start if an instrument with commands waiting has lost its name.
-  is_action_waiting = any position, line in @lines {
-    line is :run(_) and not @outcomes.has(position)
-  }
-
-  if corrections.has(:rename_instrument) or (is_action_waiting and not corrections.is_empty()) {
-    @finish_queue()
-  }
-
+  if corrections.has(:rename_instrument) { @finish_queue() }
   for correction in corrections { @correct(correction) }
   @start_from(bytes.encode(@scheduler.snapshot()))
 }

@@ -113,6 +113,21 @@ pub spec fn Lane.heeds_new_codes(self, earlier: Past) -> Bool {
   @dialogue.past().heeds_new_codes(earlier, @instrument.settings)
 }
 
+// Whether each waiting action is withdrawn, or was queued with every setting that the site file now
+// gives its code to depend on.
+pub spec fn Lane.heeds_dependencies(self) -> Bool {
+  every entry in @dialogue.backlog.waiting() {
+    if entry.command.task is :run(waiting) and entry.withdrawal is none {
+      every _, action in @instrument.actions {
+        action.code != waiting.code or every name, code in @instrument.settings {
+          waiting.depends_on.has(code)
+            or (action.depends_on is some(names) and not names.has(name))
+        }
+      }
+    }
+  }
+}
+
 // Whether every waiting command whose time is up has been withdrawn.
 pub spec fn Lane.heeds_time(self, now_ms: Int) -> Bool {
   every entry in @dialogue.backlog.waiting() {

@@ -78,6 +78,11 @@ pub fn Scheduler.new(site: Site, seed: u64, take snapshot: Snapshot = Snapshot {
     every _, lane in result.lanes { lane.heeds_unsafe_actions() }
   }
 
+  // Nor can one be packed without a setting that the site file now says it needs.
+  claim if succeeds {
+    every _, lane in result.lanes { lane.heeds_dependencies() }
+  }
+
   // Whatever an instrument is called, it starts with all that was saved at its address.
   claim if succeeds {
     every _, earlier in snapshot.instruments {
