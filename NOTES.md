@@ -5,12 +5,12 @@
 
 ## Rules that must always hold
 1. A planned reply window never overlaps another one or a transmission.
-2. A newer setting replaces an unsent older one only if no action between them depends on it, so every action runs with the settings that were queued before it. It never runs with an outdated value, whether the latest line before it for that setting was queued or rejected, if that line names its instrument and setting. That holds whatever is hurried or withdrawn.
+2. A newer setting replaces an unsent older one only if no action between them depends on it, so every action runs with the settings that were queued before it. It never runs with an outdated value, whether the latest line before it for that setting was queued or rejected, if that line names its instrument and setting. That holds whatever is hurried or withdrawn, and however codes or dependencies are corrected.
 3. An action that isn't safe to repeat is never carried out twice. If it goes unanswered, it's only sent again once the instrument has said that it didn't run.
 4. No instrument is made to spend more than its battery allowance, even if it's renamed.
 5. Every command gets one outcome, and that outcome is true. A command that's `done` was itself carried out, even after an older copy of the state folder has been put back.
 6. A command that's sent again is never carried out again, and any outcome that it repeats is that command's own.
-7. Once a command is cancelled or has expired, it's never packed again, even after a restart.
+7. Once a command is cancelled, has expired or is withdrawn for `site_changed`, it's never packed again, even after a restart.
 8. An `unchanged` setting was never transmitted, and cost no energy.
 9. Input that doesn't use `if_changed` is handled as it was before there was such a field.
 
@@ -49,6 +49,9 @@ Apart from that part of rule 5, none of these can cover what a state folder has 
 - An address that an instrument has moved from has no past, unless another took it in the same change to the site file. Nor has a name that was given up in a renaming.
 - If an earlier version saved an instrument under several names, what they spent is added up, and a setting that had failed under any of them has failed.
 - A queued command keeps the code and the dependencies that the site file gave it when it arrived.
+- A waiting action has gained a dependency if the site file's action with its name, or the one with its code, depends on a code that it wasn't queued with. So renaming a setting withdraws nothing.
+- It's also withdrawn if a setting moves from or to a code that it was queued with, even if it loses that dependency in the same change.
+- If its time limit ran out while the worker was stopped, its reason is `expired`, and not `site_changed`.
 - An id is never forgotten.
 - Whether two lines are the same command goes by the name of the setting or action, and not by its code.
 - A line is checked before its id is, so a command that's sent again after its action has left the site file is `rejected`, even if it ran.

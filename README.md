@@ -38,7 +38,7 @@ Each line of standard output has an `id` and a `status`. A command is first `que
 | `not_run` | It was given up, and certainly wasn't carried out |
 | `unknown` | It was given up, and may have been carried out |
 
-The last two have a `reason`: `no_reply`, `battery`, `setting_failed`, `instrument_forgot`, `cancelled` or `expired`.
+The last two have a `reason`: `no_reply`, `battery`, `setting_failed`, `instrument_forgot`, `cancelled`, `expired` or `site_changed`.
 
 **A `rejected` setting counts as failed,** at its place in the order and each time that it's sent. Later actions that depend on it are `not_run`, even after a restart, until a later command for that setting is done or unchanged. That takes a line that's a JSON object, with an `instrument` from the site file and one of that instrument's settings as its `set`. **Any other rejected line holds nothing back,** so after a misspelled name or broken JSON, an action runs with the old value. To be sure, wait for a setting's `queued` before you send an action that needs it. A rejected line doesn't use up its id.
 
@@ -98,6 +98,8 @@ The worker remembers the value of every setting that's done, with the field or w
 
 - **A new name with a new code is a new setting,** which hasn't failed. To rename a setting and change its code, run the worker between the two changes.
 - **A state folder from a version that kept no codes takes them from its next run.** Run the worker on it once before you correct any.
+
+**Correcting `depends_on`.** A start withdraws each waiting action that has gained a dependency, even on a new setting, or that depends on a setting whose code has changed. It ends as an expired one would, but for the reason `site_changed`: at once unless it's under way, and otherwise it's never packed again, though it may turn out to be `done`. Send it again with a new id. Losing a dependency withdraws nothing. An action with no `depends_on` gains every setting that's added.
 
 **Renaming.** If one name has left the site file and another is at its address, that's the same instrument. Its spent energy, its failed settings, its settings' codes, its known values and its ids carry over, also when it's renamed back. So a replacement needs a higher allowance, as a new battery does. A name that moves to another address keeps its past too, apart from its values, and if two names or addresses are swapped, each takes the worse of the two pasts. But **a new name at a new address starts from nothing.** The worker won't start if an instrument with commands waiting has lost its name or address.
 

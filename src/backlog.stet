@@ -1,5 +1,5 @@
 // One instrument's commands that have no outcome yet, in the order that they'll be carried out.
-part hurrying, withdrawing, expiring
+part hurrying, withdrawing, sweeping
 
 import bytes { Bytes }
 import ./commands { Action, Command, Task }
@@ -30,8 +30,6 @@ pub fn Entry.is_under_way(self) -> Bool { @open_tries > 0 }
 pub fn Entry.expiry(self) -> Int? {
   if @withdrawal is none { @command.expires_at } else { none }
 }
-
-pub fn Entry.is_overdue(self, now_ms: Int) -> Bool { @expiry() is some(due) and due <= now_ms }
 
 // Whether two entries differ in nothing but their tries.
 pub spec fn Entry.is_for_same(self, other: Entry) -> Bool {

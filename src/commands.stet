@@ -110,12 +110,11 @@ fn Line.task_for(self, order: Order, instrument: Instrument) -> Task {
     }
     :action(name) => {
       action = instrument.actions.get(name) else fail @invalid("no such action")
-      settings = action.depends_on else instrument.settings.keys()
       :run(Action {
         code: action.code,
         argument: order.number,
         safe_to_repeat: action.safe_to_repeat,
-        depends_on: settings.map(setting => instrument.settings[setting]),
+        depends_on: instrument.dependencies(action),
       })
     }
   }

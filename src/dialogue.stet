@@ -4,9 +4,9 @@ part proofs/trial
 
 import bytes { Bytes }
 import ./backlog {
-  Backlog, Entry, asks_for, ending_marks, expiry_reports, first_are_kept, hurried_order, latest_set,
-  must_follow, positions, under_way_count, is_batch, is_on_its_way, is_replaceable, is_set_by,
-  value_after,
+  Backlog, Cause, Entry, asks_for, ending_marks, sweep_reports, first_are_kept, hurried_order,
+  latest_set, must_follow, positions, under_way_count, is_batch, is_on_its_way, is_replaceable,
+  is_set_by, value_after,
 }
 import ./commands { Command }
 import ./reports { Outcome, Reason, Refusal, Report }
@@ -154,18 +154,18 @@ pub fn Dialogue.cancel(edit self, id: Str, edit reports: List<Report>) -> Bool {
   true
 }
 
-pub fn Dialogue.expire(edit self, now_ms: Int, edit reports: List<Report>) -> Bool {
-  claim @keeps_frame_of(old self) and @backlog.has_expired(old @backlog, now_ms)
-  claim every entry in @backlog.waiting() { not entry.is_overdue(now_ms) }
+pub fn Dialogue.sweep(edit self, cause: Cause, edit reports: List<Report>) -> Bool {
+  claim @keeps_frame_of(old self) and @backlog.has_swept(old @backlog, cause)
+  claim every entry in @backlog.waiting() { not entry.is_swept_by(cause) }
   spec before = old @backlog.waiting()
-  claim reports == old reports + expiry_reports(before, before.size, now_ms)
+  claim reports == old reports + sweep_reports(before, before.size, cause)
 
   proof first_are_kept(
-    ending_marks(@backlog.waiting(), now_ms),
+    ending_marks(@backlog.waiting(), cause),
     0,
     under_way_count(@backlog.waiting()),
   )
-  @backlog.expire(now_ms, edit reports)
+  @backlog.sweep(cause, edit reports)
 }
 
 pub fn Dialogue.note_rejected(edit self, setting: u8) {
@@ -329,7 +329,7 @@ spec fn Dialogue.has_reason(self, limits: Limits, reason: Reason) -> Bool {
     :setting_failed if entry.follows_rejection => true
     :setting_failed => task is :run(action)
       and any setting in action.depends_on { @backlog.failed_settings.has(setting) }
-    :instrument_forgot | :cancelled | :expired => false
+    :instrument_forgot | :cancelled | :expired | :site_changed => false
   }
 }
 

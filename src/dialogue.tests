@@ -360,7 +360,7 @@ test "the model hurries, cancels and expires" {
     trial.hurry_last()
   }
 
-  trial.expire(10)
+  trial.sweep(:time(10))
   trial.send(limits, carrying_out([0, 9]))
   expect trial.held == 5 and trial.ran_as_safe.keys() == ["u"]
 

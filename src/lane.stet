@@ -91,7 +91,7 @@ pub fn Lane.cancel(edit self, id: Str, edit reports: List<Report>) -> Bool {
 pub fn Lane.expire(edit self, now_ms: Int, edit reports: List<Report>) -> Bool {
   claim @heeds_time(now_ms)
 
-  @dialogue.expire(now_ms, edit reports)
+  @dialogue.sweep(:time(now_ms), edit reports)
 }
 
 pub fn Lane.note_rejected(edit self, setting: u8) { @dialogue.note_rejected(setting) }
@@ -120,8 +120,7 @@ pub spec fn Lane.heeds_dependencies(self) -> Bool {
     if entry.command.task is :run(waiting) and entry.withdrawal is none {
       every _, action in @instrument.actions {
         action.code != waiting.code or every name, code in @instrument.settings {
-          waiting.depends_on.has(code)
-            or (action.depends_on is some(names) and not names.has(name))
+          waiting.depends_on.has(code) or (action.depends_on is some(names) and not names.has(name))
         }
       }
     }

@@ -22,6 +22,14 @@ pub fn Ledger.of_bare_ids(ids: Set<Text>) -> Ledger {
   ledger
 }
 
+pub fn Ledger.action_name(self, id: Str) -> Str? {
+  if @records.get(id) is some(some(record)) and record.order.subject is :action(name) {
+    name
+  } else {
+    none
+  }
+}
+
 pub type Admission = new | duplicate(Outcome?) | different
 
 // Says how an order stands to the one that has its id. If there's none, the id becomes its own.

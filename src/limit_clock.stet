@@ -11,9 +11,12 @@ pub type LimitClock {
 
 pub fn LimitClock.new(saved: Reading) -> LimitClock { LimitClock { latest: saved } }
 
+// Returns what the clock says after a stop that lasted from this reading until `date`. If the
+// machine's clock has gone back, there's no telling how long that was.
+pub fn Reading.ms_after_stop(self, date: Moment) -> Int { @ms + max((date - @date).ms(), 0) }
+
 pub fn LimitClock.note_time(edit self, now: Int, date: Moment) {
-  // If the machine's clock has gone back, there's no telling how long the worker was stopped.
-  started_ms = @started_ms else (@latest.ms + max((date - @latest.date).ms(), 0) - now)
+  started_ms = @started_ms else (@latest.ms_after_stop(date) - now)
   self = LimitClock { latest: Reading { ms: started_ms + now, date }, started_ms }
 }
 

@@ -40,7 +40,7 @@ Simulate is cli.Cli { listen as "--listen HOST:PORT", loss as "--loss PERCENT" }
 fn run(site: Site, options: Run) {
   store = Store.open(options.state.path())
   seed = u64(Random.below(Int.max_value()))
-  scheduler = Scheduler.new(site, seed, store.load()) catch Stranded(e) {
+  scheduler = Scheduler.new(site, seed, store.load(), Clock.now()) catch Stranded(e) {
     fail error.other("{e.instrument} has commands waiting, so it has to keep its name and address")
   }
 

@@ -2,7 +2,14 @@
 import json
 import ./commands { Invalid }
 
-pub type Reason = battery | no_reply | setting_failed | instrument_forgot | cancelled | expired
+pub type Reason =
+  | battery
+  | no_reply
+  | setting_failed
+  | instrument_forgot
+  | cancelled
+  | expired
+  | site_changed
 
 // `may_have_run` says that an earlier try went unanswered, and perhaps wasn't refused.
 pub data Refusal { error: i32, may_have_run: Bool = false }

@@ -3,6 +3,7 @@
 import bytes { Bytes }
 import random
 import ./commands { Command, Invalid, Order }
+import ./corrections
 import ./dialogue { Dialogue, Past }
 import ./lane { Lane, Outgoing }
 import ./ledger { Ledger }
@@ -70,7 +71,13 @@ pub data SavedInstrument { address: u8, dialogue: Dialogue }
 pub data Stranded { instrument: Text }
 
 // Carries on from a snapshot, which is empty for a first run. Frames that were open count as lost.
-pub fn Scheduler.new(site: Site, seed: u64, take snapshot: Snapshot = Snapshot {}) -> Scheduler {
+// `date` is by the machine's clock.
+pub fn Scheduler.new(
+  site: Site,
+  seed: u64,
+  take snapshot: Snapshot = Snapshot {},
+  date: Moment = Moment.epoch(),
+) -> Scheduler {
   claim if succeeds { result.ledger.is_sequel_to(snapshot.ledger, result.reports) }
 
   // No waiting action counts as safe to repeat if the site file now says that it isn't.
@@ -119,7 +126,10 @@ pub fn Scheduler.new(site: Site, seed: u64, take snapshot: Snapshot = Snapshot {
   pasts = pasts_by_address(saved)
   values = Map.of(site.instruments.keys(), name => (name, values_kept(site, saved, name)))
   for name, instrument in site.instruments {
-    invariant every _, lane in scheduler.lanes { lane.is_idle() and lane.heeds_unsafe_actions() }
+    invariant every _, lane in scheduler.lanes {
+      lane.is_idle() and lane.heeds_unsafe_actions() and lane.heeds_dependencies()
+    }
+
     invariant every address, lane in scheduler.lanes {
       if pasts.get(address) is some(past) {
         lane.dialogue.past().covers(past) and lane.heeds_new_codes(past)
@@ -131,8 +141,13 @@ pub fn Scheduler.new(site: Site, seed: u64, take snapshot: Snapshot = Snapshot {
     dialogue.renumber(u32.wrap(rng.next()))
     if pasts.get(instrument.address) is some(past) { dialogue.inherit(past) }
     dialogue.assume_values(values[name])
-    dialogue.adopt_codes(instrument.settings)
     dialogue.mark_unsafe(instrument.unsafe_codes(), edit scheduler.reports)
+
+    // The first withdrawal gives the reason, and a limit that ran out during the stop came first.
+    _ = dialogue.sweep(:time(clock.ms_after_stop(date)), edit scheduler.reports)
+    outdated = corrections.outdated_actions(dialogue, instrument, scheduler.ledger)
+    _ = dialogue.sweep(:site_change(outdated), edit scheduler.reports)
+    dialogue.adopt_codes(instrument.settings)
     scheduler.lanes[instrument.address] = Lane.new(site, instrument, dialogue)
   }
 

@@ -265,6 +265,49 @@ test "a new name with a new code is a new setting, and one with the old code isn
   expect scheduler.complete_frames(0).is_empty() == (code == 1)
 }
 
+// The probe has the settings gain (1) and interval (2), and a waiting sample (1) that needs the
+// gain.
+test "a waiting action is withdrawn just if it gains a dependency, or one of them changes its code" {
+  (settings, name, code, needs, is_withdrawn): (List<(Text, u8)>, Text, u8, List<Text>?, Bool) =
+    each(
+      ([("gain", 1), ("interval", 2)], "sample", 1, ["gain"], false),
+      ([("gain", 1), ("interval", 2)], "sample", 1, [], false),
+      ([("gain", 1), ("interval", 3)], "sample", 1, ["gain"], false),
+      ([("level", 1)], "core", 1, none, false),
+      ([("gain", 1), ("interval", 2)], "core", 9, none, false),
+      ([("gain", 1), ("interval", 2)], "sample", 1, ["interval"], true),
+      ([("gain", 1), ("interval", 2)], "sample", 9, none, true),
+      ([("gain", 1), ("interval", 2)], "core", 1, none, true),
+      ([("gain", 1), ("depth", 3)], "sample", 1, none, true),
+      ([("gain", 3), ("interval", 2)], "sample", 1, [], true),
+      ([("gain", 3), ("interval", 2)], "core", 9, [], true),
+      ([("interval", 1)], "sample", 1, ["interval"], true),
+    )
+  var first = new_scheduler(), site = demo_site()
+  first.give("s", "probe", "sample")
+  first.note_printed()
+  site.instruments["probe"] = Instrument {
+    ..site.instruments["probe"],
+    settings: Map.of_pairs(settings),
+    actions: Map.of_pairs([(name, Action { code, depends_on: needs })]),
+  }
+
+  second = restarted(first, site)
+  expect second.reports.has(:finished("s", :not_run(:site_changed))) == is_withdrawn
+  expect (second.ledger.records["s"]?.outcome == :not_run(:site_changed)) == is_withdrawn
+}
+
+test "a name that comes back with a new code withdraws nothing that needs its successor" {
+  var site = demo_site()
+  edit probe = site.instruments["probe"]
+  probe.settings = Map.of_pairs([("gain", u8(1)), ("pause", 2)])
+  probe.actions["sample"].depends_on = ["pause"]
+  var scheduler = restarted(new_scheduler(), site)
+  scheduler.give("s", "probe", "sample")
+  site.instruments["probe"].settings["interval"] = 3
+  expect restarted(scheduler, site).reports == [:queued("s")]
+}
+
 // The delay is 1 at address 1, where "a" is, and 2 at address 2, where "b" is.
 fn two_set_landers() -> Scheduler {
   var scheduler = Scheduler.new(landers([("a", 1), ("b", 2)]), 1)
@@ -327,7 +370,8 @@ test "of a lost frame, only the actions that are now unsafe are dropped, whateve
   _ = first.pack(0)
   first.give("e", "probe", "sample")
   first.note_printed()
-  site.instruments["probe"].actions = Map.of_pairs([("core", Action { code: 1 })])
+  site.instruments["probe"].actions =
+    Map.of_pairs([("core", Action { code: 1, depends_on: ["gain"] })])
 
   var second = restarted(first, site)
   expect second.reports

@@ -58,6 +58,15 @@ pub fn Instrument.unsafe_codes(self) -> Set<u8> {
   Set.of(@actions.filter_map((_, action) => if action.safe_to_repeat { none } else { action.code }))
 }
 
+// Returns the codes of the settings that one of its actions depends on.
+pub fn Instrument.dependencies(self, action: Action) -> List<u8> {
+  claim every name, code in @settings {
+    result.has(code) or (action.depends_on is some(names) and not names.has(name))
+  }
+
+  (action.depends_on else @settings.keys()).map(name => @settings[name])
+}
+
 pub fn Site.round_trip_ms(self, range_m: u32) -> Int {
   // It's the last whole millisecond before sound has gone there and back.
   spec speed = Int(@sound_speed_m_per_s)

@@ -107,10 +107,11 @@ fn Voyage.give(
   task: Task = match kind {
     :set(code) => :set(code, value)
     :read(codes) | :release(codes) => {
-      depends_on = codes.map(code => u8(code))
-      code = action_code(kind is :read(_), depends_on)
-      safe_to_repeat = @site.instruments[@name_at(address)].actions["code-{code}"].safe_to_repeat
-      :run(Action { code, argument: value, safe_to_repeat, depends_on })
+      code = action_code(kind is :read(_), codes.map(setting => u8(setting)))
+      action = @site.instruments[@name_at(address)].actions["code-{code}"]
+      names = action.depends_on else panic("each action here has a list")
+      depends_on = [u8(0), 1].filter(setting => names.has("code-{setting}"))
+      :run(Action { code, argument: value, safe_to_repeat: action.safe_to_repeat, depends_on })
     }
   }
 
@@ -415,15 +416,21 @@ fn Voyage.judge_plan(self) {
 
 fn Voyage.restart(edit self) {
   @judge_plan()
-  @witness.see_restart(@site)
+  ending = @witness.see_restart(@site)
   saved = bytes.try_decode<Snapshot>(bytes.encode(@saved))
-  @scheduler = Scheduler.new(@site, @rng.next(), saved else panic("a snapshot reads back"))
+  @scheduler = Scheduler.new(
+    @site,
+    @rng.next(),
+    saved else panic("a snapshot reads back"),
+    Moment.from_ms(@now),
+  )
 
   // It prints the last saved reports on commands again, unchanged.
   repeated =
     @saved.reports.filter(report => report is :queued(_) | :cancelling(_) | :finished(_, _))
   expect @scheduler.reports.first_items(repeated.size) == repeated
-  @save_and_print(seen: repeated.size)
+  @save_and_print(has_changed: true, seen: repeated.size)
+  expect ending.all(position => @witness.cases[position].outcome == :not_run(:site_changed))
   (@started, @waiting, @planned, @slots) = (@now, [], [], Map())
 }
 
@@ -444,6 +451,13 @@ fn Voyage.rename(edit self, address: u8, name: Str) {
 // Restarts with an action marked as unsafe if it began as safe, and as safe if it began as unsafe.
 fn Voyage.correct(edit self, address: u8, code: u8) {
   @site.instruments[@name_at(address)].actions["code-{code}"].safe_to_repeat = code >= 4
+  @restart()
+}
+
+// Restarts with an action depending on these settings, whichever it began with.
+fn Voyage.redefine(edit self, address: u8, code: u8, settings: [Code]) {
+  @site.instruments[@name_at(address)].actions["code-{code}"].depends_on =
+    settings.map(setting => "code-{setting}")
   @restart()
 }
 
@@ -576,6 +590,7 @@ type Step =
   | reset(Address)
   | restart
   | correct(Address, ActionCode)
+  | redefine(Address, ActionCode, List<Code>)
   | rename(Address, Suffix)
 
 type Story = List<Step> where it.size <= 60
@@ -599,6 +614,7 @@ fn Voyage.take_step(edit self, step: Step) {
     :reset(address) => @sea.reset(address)
     :restart => @restart()
     :correct(address, code) => @correct(address, code)
+    :redefine(address, code, settings) => @redefine(address, code, settings)
     :rename(address, suffix) => @rename(address, "{address}{suffix.text}")
     :wait(ms) => {
       end = @now + ms
@@ -734,7 +750,7 @@ fn random_step(edit rng: random.Rng) -> RoughStep {
   codes = [Code(0), 1].filter(_ => rng.below(2) == 0)
   kind = [Kind.set(Code(rng.below(2))), :read(codes), :release(codes)][rng.below(3)]
   timing = Timing.all[rng.below(2)]
-  match rng.below(170) {
+  match rng.below(176) {
     0..=29 => :plain(:give(address, :set(Code(rng.below(2)))))
     30..=49 => :plain(:give(address, :read(codes)))
     50..=64 => :plain(:give(address, :release(codes)))
@@ -758,6 +774,7 @@ fn random_step(edit rng: random.Rng) -> RoughStep {
       is_urgent: rng.below(5) == 0,
       limit: if rng.below(5) == 0 { Limit(rng.between(1, 30)) } else { none },
     }))
+    170..=175 => :plain(:redefine(address, ActionCode(rng.below(8)), codes))
     else => :plain(:wait(Pause(rng.below(20_001))))
   }
 }

@@ -122,12 +122,21 @@ pub fn Witness.see_rejected(edit self, address: u8, task: Task) {
   @cases.push(Case { address, task, is_rejected: true })
 }
 
-pub fn Witness.see_restart(edit self, site: Site) {
+// Returns the actions that have to end at once, since they've gained a dependency.
+pub fn Witness.see_restart(edit self, site: Site) -> List<Int> {
+  var ending = List<Int>()
   for _, edit account in @accounts { account.awaited = none }
   for _, instrument in site.instruments {
     for position in @waiting(instrument.address) {
+      :run(action) = copy @cases[position].task else continue
+      needs = instrument.actions["code-{action.code}"].depends_on else instrument.settings.keys()
+      has_gained = needs.any(name => not action.depends_on.has(instrument.settings[name]))
+      if has_gained and @cases[position].withdrawal is none {
+        @see_withdrawal(position, :site_changed)
+        if @cases[position].open == 0 { ending.push(position) }
+      }
+
       edit case = @cases[position]
-      :run(action) = copy case.task else continue
       is_unsafe_now =
         instrument.actions.any((_, now) => now.code == action.code and not now.safe_to_repeat)
       if not action.safe_to_repeat or not is_unsafe_now { continue }
@@ -138,6 +147,8 @@ pub fn Witness.see_restart(edit self, site: Site) {
       }
     }
   }
+
+  ending
 }
 
 fn Case.item(self) -> Item {
@@ -314,7 +325,7 @@ fn Witness.justifies(self, position: Int, reason: Reason) -> Bool {
     _ if case.is_outlawed => reason is :no_reply
     _ if case.is_due_to_end => reason == case.withdrawal
     _ if @is_needless(position) => false
-    :cancelled | :expired =>
+    :cancelled | :expired | :site_changed =>
       reason == case.withdrawal and not is_query_owed and @could_pack(position)
     :no_reply if is_query_owed => account.batch.has(position) and account.queries == @site.max_tries
     :no_reply => case.unanswered == @site.max_tries

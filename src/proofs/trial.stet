@@ -29,7 +29,7 @@ pub type Trial {
   has_ignored_rejection: Bool = false,
   // Whether the last command for the setting has ended by being withdrawn.
   is_withdrawn: ProofOnly<Bool> = proof_only(false),
-  withdrawn: Set<Text> = Set(),  // The commands that were cancelled or expired while they waited.
+  withdrawn: Set<Text> = Set(),  // The commands that were cancelled or swept while they waited.
   has_packed_withdrawn: Bool = false,
   packed: Set<Text> = Set(),  // The commands that have been in a frame.
   has_packed_unchanged: Bool = false,
@@ -44,7 +44,8 @@ pub type Trial {
   claim @has_reused_number or not @has_found_wrong_value
   // No such action runs if the latest line before it for the setting was rejected.
   claim not @has_ignored_rejection
-  // No command is packed once it has been cancelled, or its time has been found to be up.
+  // No command is packed once it has been cancelled, found to be out of time, or ruled out by a
+  // change to the site file.
   claim not @has_packed_withdrawn
   // A setting that's reported as unchanged was never in a frame, and the instrument has its value.
   claim not @has_packed_unchanged
@@ -373,21 +374,26 @@ pub fn Trial.cancel(edit self, id: Str) {
   }
 }
 
-pub fn Trial.expire(edit self, now_ms: Int) {
+pub fn Trial.sweep(edit self, cause: Cause) {
   var reports = List<Report>()
   spec before = @dialogue.backlog.waiting()
   for entry in @dialogue.backlog.entries {
-    if entry.command.expires_at is some(due) and due <= now_ms { @withdrawn.add(entry.command.id) }
+    is_hit = match cause {
+      :time(now_ms) => entry.command.expires_at is some(due) and due <= now_ms
+      :site_change(ids) => ids.has(entry.command.id)
+    }
+
+    if is_hit { @withdrawn.add(entry.command.id) }
   }
 
   prove every entry in before {
-    if @withdrawn.has(entry.command.id) { entry.withdrawal is not none or entry.is_overdue(now_ms) }
+    if @withdrawn.has(entry.command.id) { entry.withdrawal is not none or entry.is_swept_by(cause) }
   }
 
-  _ = @dialogue.expire(now_ms, edit reports)
+  _ = @dialogue.sweep(cause, edit reports)
 
   spec after = @dialogue.backlog.waiting()
-  spec origins = positions(ending_marks(before, now_ms), 0, false)
+  spec origins = positions(ending_marks(before, cause), 0, false)
   @is_withdrawn =
     proof_only(@is_withdrawn or not keeps_source(before, before.size, origins, @setting))
   proof reordered(before, after, origins, @setting, @settled)
