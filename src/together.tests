@@ -546,6 +546,61 @@ test "new commands are carried out, however often an older state folder is put b
   })
 }
 
+test "a value isn't trusted once it has been asked for outright, even if that line is replaced" {
+  with_sea("", sea => {
+    _ = run_worker([if_changed(gain("a", "2"))])
+    worker = start_worker([gain("b", "3"), if_changed(gain("c", "2")), sample("s")])
+    expect sea.stdout().lines()[1..].join("\n")
+      == "address 1: set 1 to 2: done\naddress 1: run 1 with 0: done"
+
+    wait(5s)
+    type_lines(worker, [if_changed(gain("d", "2"))])
+    expect finish(worker) == [
+      `{"id":"b","status":"replaced","by":"c"}`,
+      `{"id":"c","status":"done"}`,
+      `{"id":"s","status":"done","result":1}`,
+      `{"id":"d","status":"unchanged"}`,
+    ]
+  })
+}
+
+test "nor if that line is refused, rejected, cancelled or given up for the battery" {
+  (lines, allowance, ending): (List<Text>, Str, Str) = each(
+    ([gain("b", "-1")], "500000", "refused"),
+    ([gain("b", `"2"`)], "500000", "rejected"),
+    ([gain("b", "2"), cancel_line("b")], "500000", "cancelled"),
+    ([gain("b", "2")], "1000", "battery"),
+  )
+  with_sea("", sea => {
+    _ = run_worker([if_changed(gain("a", "2"))])
+    write_file("site.json", site_json.replace("500000", allowance))
+    expect finish(start_worker(lines)).any(line => line.contains(ending))
+
+    write_file("site.json", site_json)
+    expect outcomes(run_worker([if_changed(gain("c", "2"))])) == [`{"id":"c","status":"done"}`]
+    expect sea.stdout().count("set 1 to 2: done") == 2
+  })
+}
+
+// The last version that kept a value after such a line saved this. The probe's gain was 2 and its
+// interval 5. Then its `sample` was lost, and `gain` 3 was queued without the field. The lander's
+// delay was 600, and then a line for it was rejected.
+const fifth_snapshot: [u8] = embed "golden/fifth.snapshot"
+
+test "an earlier version's values are trusted, apart from those that it should have forgotten" {
+  with_sea("", _ => {
+    write_file("state/snapshot", fifth_snapshot)
+    lines = [gain("g", "2"), interval("i", "5"), delay("d", "600")].map(line => if_changed(line))
+    expect outcomes(run_worker(lines)).sorted() == [
+      `{"id":"d","status":"done"}`,
+      `{"id":"g","status":"done"}`,
+      `{"id":"i","status":"unchanged"}`,
+      `{"id":"old-3","status":"replaced","by":"g"}`,
+      `{"id":"old-s","status":"done","result":1}`,
+    ]
+  })
+}
+
 const remote_run_line = "run --site site.json --modem seabed:7000 --state state"
 const drop = `{"id":"drop","instrument":"lander","run":"drop_weight"}`
 
