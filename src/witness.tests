@@ -64,8 +64,13 @@ pub fn Witness.see_command(
   expires_at: Int?,
   if_changed: Bool,
 ) {
+  if task is :set(setting, _) and not if_changed { @forget(address, setting) }
   @accounts[address].queue.push(@cases.size)
   @cases.push(Case { address, task, is_urgent, expires_at, if_changed })
+}
+
+fn Witness.forget(edit self, address: u8, setting: u8) {
+  _ = @accounts[address].values.swap_remove(setting)
 }
 
 fn must_follow(later: Task, earlier: Task) -> Bool {
@@ -119,6 +124,7 @@ pub fn Witness.see_time(edit self, now: Int) -> List<Int> {
 }
 
 pub fn Witness.see_rejected(edit self, address: u8, task: Task) {
+  if task is :set(setting, _) { @forget(address, setting) }
   @cases.push(Case { address, task, is_rejected: true })
 }
 
@@ -262,9 +268,6 @@ pub fn Witness.see_outcome(edit self, id: Str, outcome: Outcome) {
       :replaced(newer) => {
         expect case.open == 0 and @may_replace(position, newer)
         if case.is_urgent { @cases[@cases.size - 1].is_urgent = true }
-        if not case.if_changed and case.task == @cases[@cases.size - 1].task {
-          @cases[@cases.size - 1].if_changed = false
-        }
       }
       :unchanged => {
         expect @is_needless(position)
@@ -280,10 +283,9 @@ pub fn Witness.see_outcome(edit self, id: Str, outcome: Outcome) {
   }
 
   if case.task is :set(setting, value) {
-    edit values = @accounts[case.address].values
     match outcome {
-      :done(_) => values[setting] = value
-      :unknown(_) | :refused(Refusal { may_have_run: true, .. }) => _ = values.swap_remove(setting)
+      :done(_) => @accounts[case.address].values[setting] = value
+      :unknown(_) | :refused(Refusal { may_have_run: true, .. }) => @forget(case.address, setting)
       else => {}
     }
   }

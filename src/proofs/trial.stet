@@ -34,6 +34,8 @@ pub type Trial {
   packed: Set<Text> = Set(),  // The commands that have been in a frame.
   has_packed_unchanged: Bool = false,
   has_left_wrong_value: Bool = false,
+  // Whether the setting has been asked for outright or rejected since it was last done.
+  is_distrusted: ProofOnly<Bool> = proof_only(false),
   // A query can mistake an old action for a new one if their frames have the same number.
   has_reused_number: Bool = false,
 }
@@ -50,6 +52,8 @@ pub type Trial {
   // A setting that's reported as unchanged was never in a frame, and the instrument has its value.
   claim not @has_packed_unchanged
   claim @has_reused_number or not @has_left_wrong_value
+  // While it's distrusted the instrument may be a new one, so no value can make it unchanged.
+  claim if @is_distrusted { not @dialogue.backlog.known_values.has(@setting) }
   // Once the backlog is empty, the setting has the value that was given last, unless it has failed
   // or been withdrawn.
   claim if @dialogue.is_finished() and not @dialogue.backlog.failed_settings.has(@setting) {
@@ -315,6 +319,7 @@ pub fn Trial.give(edit self, command: Command) {
   if @is_rejected { @given_while_rejected.add(command.id) }
   if command.task is :set(code, value) and code == @setting {
     (@wanted, @is_rejected, @is_withdrawn) = (value, false, proof_only(false))
+    @is_distrusted = proof_only(@is_distrusted or not command.if_changed)
   }
 
   var reports = List<Report>()
@@ -336,7 +341,7 @@ pub fn Trial.give(edit self, command: Command) {
 }
 
 pub fn Trial.reject(edit self, setting: u8) {
-  if setting == @setting { @is_rejected = true }
+  if setting == @setting { (@is_rejected, @is_distrusted) = (true, proof_only(true)) }
   @dialogue.note_rejected(setting)
 }
 
@@ -650,6 +655,8 @@ pub fn Trial.hear(edit self, reply: Reply) {
     return
   }
 
+  spec taken = reports.size - if reply.answers.last() is some(:refused(_)) { 1 } else { 0 }
+  @is_distrusted = proof_only(@is_distrusted and not is_set_by(before, taken, @setting))
   @settled = proof_only(value_after(before, reports.size, @setting, initial))
   prove if not @dialogue.backlog.failed_settings.has(@setting) {
     @dialogue.backlog.known_values.get(@setting)
