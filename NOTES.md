@@ -1,8 +1,5 @@
 # Notes
 
-## Open questions
-- **Is a setting with `if_changed` sent if it replaces an unsent one that has no such field?** The ticket says both that the first isn't transmitted and that the second is, which matters after an instrument has been replaced. It's assumed that it's sent if the two have the same value, since that value was asked for outright. If they differ, it can be `unchanged`, and then neither is sent.
-
 ## Rules that must always hold
 1. A planned reply window never overlaps another one or a transmission.
 2. A newer setting replaces an unsent older one only if no action between them depends on it, so every action runs with the settings that were queued before it. It never runs with an outdated value, whether the latest line before it for that setting was queued or rejected, if that line names its instrument and setting. That holds whatever is hurried or withdrawn, and however codes or dependencies are corrected.
@@ -21,7 +18,8 @@ Apart from that part of rule 5, none of these can cover what a state folder has 
 - Once a setting is refused or given up, every action that depends on it is given up too, even a later one, until that setting is next done or `unchanged`.
 - A setting is found to be `unchanged` when its turn comes to be packed, and no earlier command for that setting is waiting. Until then it can be replaced, hurried or withdrawn like any other.
 - A setting that has been packed is never `unchanged`, even if the instrument stopped before it.
-- A setting's value is forgotten when a command for it ends as `unknown`, or is refused with `may_have_run`. Any other failure, or a rejected line, leaves it known.
+- A command with `if_changed` that fails leaves its setting's value known, unless it may have been carried out. A forgotten value is known again once any command for that setting is `done`, even one that was queued earlier.
+- A state folder from a version that kept no codes loses the values of the settings that have failed, or that have a command without `if_changed` waiting.
 - Values are remembered by the setting's code. They're forgotten if the instrument's address changes, or if it's renamed while its old name stays in the site file or its new name has a past of its own, as when names are swapped.
 - A setting's last code is remembered by its name, even while it's out of the site file. It's part of its instrument's past, so where names or addresses are swapped, a code that differs from either past has changed.
 - Failures go by the setting's code, so a new name that takes an old code takes its failure too.

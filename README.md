@@ -77,9 +77,15 @@ All of this survives a restart. Neither `urgent` nor `expires_in_s` counts towar
 
 If the instrument has that value from an earlier command that's `done`, this setting isn't transmitted and costs no energy. It ends as `unchanged`, which counts as `done` for the actions that depend on it, and the commands on either side of it can share a frame. That's decided when its turn comes, so the earlier command may still be waiting when this one is queued. Otherwise it's handled like any other setting, and so is one that has already been packed. The field has to be true or false, is only for settings, and doesn't count toward being the same command.
 
-The worker remembers the value of every setting that's done, with the field or without, through restarts and renamings. It forgets one when a command for that setting is `unknown`, or is refused with `may_have_run`. It forgets all of an instrument's if its address changes or names are swapped, and a state folder from an earlier version starts with none.
+The worker remembers the value of every setting that's done, with the field or without, through restarts and renamings. It forgets one, until a command for that setting is next `done`, when:
 
-**After an instrument has been replaced or changed by hand, send each of its settings without `if_changed`,** and wait until they're `done`. The worker can't see such a change, and until then it goes by the old values. A setting with the field that replaces an unsent one without it is still sent if their values are the same, but may be `unchanged` if they differ.
+- that setting is queued without `"if_changed":true`,
+- a rejected line counts against it, or its code changes, or
+- a command for it is `unknown`, or is refused with `may_have_run`.
+
+It forgets all of an instrument's values if its address changes or names are swapped, and a state folder from before `if_changed` starts with none.
+
+**After an instrument has been replaced or changed by hand, send each of its settings without `if_changed`.** The worker can't see such a change, and until then it goes by the old values. Once those lines are queued it no longer does, even if they're replaced or fail.
 
 ## The site file
 [demo/site.json](demo/site.json) is an example. These are its fields, with defaults in parentheses.

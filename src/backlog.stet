@@ -59,9 +59,7 @@ pub spec fn Entry.as_urgent(self) -> Entry {
 // The entry that this one becomes if it replaces that one.
 pub spec fn Entry.replacing(self, older: Entry) -> Entry {
   is_urgent = @command.is_urgent or older.command.is_urgent
-  is_owed = not older.command.if_changed and older.command.task == @command.task
-  if_changed = @command.if_changed and not is_owed
-  Entry { ..self, command: Command { ..@command, is_urgent, if_changed } }
+  Entry { ..self, command: Command { ..@command, is_urgent } }
 }
 
 pub type Backlog {
@@ -74,7 +72,8 @@ pub type Backlog {
   // No command expires before this, though the one that would have then may be gone.
   pub readonly next_expiry: Int? = none,
   // The value of each setting's latest command that was done, unless one that has ended since may
-  // have changed it. A command that's still waiting may have too.
+  // have changed it, or the setting has since been asked for outright or rejected. A command that's
+  // still waiting may have changed it too.
   pub readonly known_values: Map<u8, i32> = Map(),
 }
   // An action that isn't safe to repeat never has two tries that might both have worked.
@@ -210,6 +209,18 @@ pub spec fn Backlog.entry_for(self, command: Command) -> Entry {
   Entry { command, follows_rejection }
 }
 
+// Whether the same values are known as before, apart from one that the command asks for outright.
+pub spec fn Backlog.has_values_after_queuing(self, earlier: Backlog, command: Command) -> Bool {
+  every setting: u8 {
+    @known_values.get(setting)
+      == if command.task.sets(setting) and not command.if_changed {
+        none
+      } else {
+        earlier.known_values.get(setting)
+      }
+  }
+}
+
 // Adds a command at the end, and returns the older setting that it replaces, if any.
 pub fn Backlog.add(edit self, command: Command) -> Command? {
   // Nothing else is dropped, changed or reordered.
@@ -228,7 +239,7 @@ pub fn Backlog.add(edit self, command: Command) -> Command? {
     if entry.open_tries > 0 { @waiting()[at] == entry }
   }
 
-  claim identical(@known_values, old @known_values)
+  claim @has_values_after_queuing(old self, command)
 
   // A setting that's repeated at once always replaces the unsent one.
   claim if command.task is :set(setting, _) {
@@ -240,24 +251,25 @@ pub fn Backlog.add(edit self, command: Command) -> Command? {
     replaced = @entries.remove(at).command
   }
 
-  // From here on, this command's outcome decides whether its setting has failed.
-  if command.task is :set(setting, _) { @rejected_settings.swap_remove(setting) }
+  if command.task is :set(setting, _) {
+    // From here on, this command's outcome decides whether its setting has failed.
+    @rejected_settings.swap_remove(setting)
+
+    // The instrument may be a new one, whatever becomes of this command.
+    if not command.if_changed { _ = @known_values.swap_remove(setting) }
+  }
+
   follows_rejection = @rejected_settings.any(setting => command.task.depends_on(setting))
   if command.expires_at is some(due) { @next_expiry = min(due, @next_expiry else due) }
   is_urgent = command.is_urgent or replaced?.is_urgent == true
-
-  // A value that was asked for outright still goes out, since the instrument may be a new one.
-  is_owed = replaced is some(older) and not older.if_changed and older.task == command.task
-  if_changed = command.if_changed and not is_owed
-  @entries.push_back(Entry {
-    command: Command { ..command, is_urgent, if_changed },
-    follows_rejection,
-  })
-
+  @entries.push_back(Entry { command: Command { ..command, is_urgent }, follows_rejection })
   replaced
 }
 
-pub fn Backlog.note_rejected(edit self, setting: u8) { @rejected_settings.add(setting) }
+pub fn Backlog.note_rejected(edit self, setting: u8) {
+  @rejected_settings.add(setting)
+  _ = @known_values.swap_remove(setting)
+}
 
 fn find_replaceable(entries: Deque<Entry>, setting: u8) -> Size? {
   claim if result is some(found) { is_replaceable(entries.items(), found, setting) }
@@ -278,6 +290,20 @@ pub fn Backlog.inherit(edit self, failed: Set<u8>, rejected: Set<u8>) {
 }
 
 pub fn Backlog.assume_values(edit self, values: Map<u8, i32>) { @known_values = values }
+
+// Returns the known values, less those of the settings that have failed or are wanted outright.
+pub fn Backlog.undisputed_values(self) -> Map<u8, i32> {
+  var disputed = @failed_settings.union(@rejected_settings)
+  for entry in @entries {
+    if entry.command.task is :set(setting, _) and not entry.command.if_changed {
+      disputed.add(setting)
+    }
+  }
+
+  var values = @known_values
+  values.retain((setting, _) => not disputed.has(setting))
+  values
+}
 
 // Returns how many of the first commands can share the next frame.
 pub fn Backlog.batch_size(self, capacity: Size, max_tries: Size) -> Size {

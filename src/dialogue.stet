@@ -69,7 +69,7 @@ pub fn Dialogue.add(edit self, command: Command, edit reports: List<Report>) {
   claim @spent_mj == old @spent_mj
 
   claim identical(@backlog.failed_settings, old @backlog.failed_settings)
-  claim identical(@backlog.known_values, old @backlog.known_values)
+  claim @backlog.has_values_after_queuing(old @backlog, command)
 
   // A rejected line stands until the next command for its setting.
   claim every setting: u8 {
@@ -172,8 +172,12 @@ pub fn Dialogue.note_rejected(edit self, setting: u8) {
   // The commands that are already waiting aren't affected.
   claim @backlog.waiting() == old @backlog.waiting()
   claim identical(@backlog.failed_settings, old @backlog.failed_settings)
-  claim identical(@backlog.known_values, old @backlog.known_values)
   claim identical(self, Dialogue { ..old self, backlog: @backlog })
+  claim every other: u8 {
+    @backlog.known_values.get(other)
+      == if other == setting { none } else { (old @backlog.known_values).get(other) }
+  }
+
   claim every other: u8 {
     @backlog.rejected_settings.has(other)
       == (other == setting or (old @backlog.rejected_settings).has(other))

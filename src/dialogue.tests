@@ -236,21 +236,21 @@ fn rig_knowing(given: [Command]) -> Rig {
 fn Rig.known(self, code: u8) -> i32? { @dialogue.backlog.known_values.get(code) }
 
 test "a value is known from the latest command that was done, even if a query told of that" {
-  var rig = rig_knowing([setting("a", 1, 6), release("b")])
+  var rig = rig_knowing([unless_known(setting("a", 1, 6)), release("b")])
   expect rig.send().size == 2 and rig.send() is [:query(_)] and rig.known(1) == 5
   expect rig.answer([:done(9)]) and rig.known(1) == 6 and rig.known(2) is none
 }
 
 test "a refusal leaves a value known, unless an earlier try went unanswered" {
   (tries, known): (Int, i32?) = each((1, 5), (2, none))
-  var rig = rig_knowing([setting("a", 1, 6)])
+  var rig = rig_knowing([unless_known(setting("a", 1, 6))])
   for _ in 0..tries { _ = rig.send() }
   expect rig.answer([:refused(7)]) and rig.known(1) == known
 }
 
 test "a setting that's given up or cancelled leaves a value known, unless it was sent" {
   (tries, known): (Int, i32?) = each((0, 5), (1, none))
-  var rig = rig_knowing([setting("a", 1, 6)])
+  var rig = rig_knowing([unless_known(setting("a", 1, 6))])
   for _ in 0..tries { _ = rig.send() }
   if each(true, false) {
     rig.limits = limits_with(0)
@@ -280,7 +280,12 @@ test "a setting is sent if one that's waiting before it changes the value" {
 }
 
 test "an unchanged setting makes up for a failed one, but only for the actions after it" {
-  var rig = rig_knowing([setting("a", 1, 6), reading("b", [1]), again("c"), release("d", [1])])
+  var rig = rig_knowing([
+    unless_known(setting("a", 1, 6)),
+    reading("b", [1]),
+    again("c"),
+    release("d", [1]),
+  ])
   expect rig.send().size == 2 and rig.answer([:refused(7)]) and rig.send() == [:run_once(2, 0)]
   expect rig.reports[1..] == [:finished("b", :not_run(:setting_failed)), :finished("c", :unchanged)]
 }
@@ -293,11 +298,20 @@ test "a setting that has been transmitted isn't unchanged, even if it was never 
   expect rig.known(1) == 5 and rig.send() == [:set(1, 5)]
 }
 
-test "a replacement is sent if its value was asked for outright, and can be unchanged otherwise" {
+test "a replacement is sent if any value was asked for outright, and can be unchanged otherwise" {
   (older, sent): (Command, List<Item>) =
-    each((setting("a", 1, 5), [:set(1, 5)]), (setting("a", 1, 6), []), (again("a"), []))
+    each((setting("a", 1, 5), [:set(1, 5)]), (setting("a", 1, 6), [:set(1, 5)]), (again("a"), []))
   var rig = rig_knowing([older, again("b"), again("c")])
   expect rig.send() == sent
+}
+
+test "a value that was forgotten is known again once any command for it is done" {
+  var rig = rig_with([setting("a", 1, 5)])
+  _ = rig.send()
+  if each(true, false) { rig.give(setting("b", 1, 5)) } else { rig.dialogue.note_rejected(1) }
+  rig.give(again("c"))
+  expect rig.answer([:done(0)]) and rig.send() == []
+  expect rig.reports.last() == :finished("c", :unchanged)
 }
 
 fn carrying_out(results: [i32]) -> Reception { Reception { results, error: 7 } }
