@@ -4,7 +4,7 @@ import sim
 import server/scenarios {
   HostProcess, close, listen_at, run_command, start_command, wait, write_bytes, write_file,
 }
-import ./samples { action_line, cancel_line, limited, setting_line, site_json }
+import ./samples { action_line, cancel_line, limited, setting_line, site_json, urgent }
 import ./wire { Answer, Reply, Request }
 
 with scenarios
@@ -369,5 +369,45 @@ test "an action that gains a dependency doesn't run behind a rejected setting, a
       `{"id":"d","status":"not_run","reason":"` + reason + `"}`,
       `{"id":"v","status":"done","result":1}`,
     ]
+  })
+}
+
+// Returns a worker whose sixth try of `voltage` was lost 30 s ago.
+fn worker_in_long_pause() -> HostProcess {
+  worker = start_worker("{voltage("v")}\n")
+  for _ in 0..6 { expect next_request(5m)?.items == [:run(1, 0)] }
+  expect next_request(30s) is none
+  worker
+}
+
+test "an urgent command cuts a long pause short" {
+  is_cancelled = each(false, true)
+  with_site(() => {
+    worker = worker_in_long_pause()
+    if is_cancelled { worker.type_text("{cancel_line("v")}\n") }
+    queued = Clock.monotonic()
+    worker.type_text("{limited(urgent(drop), 60)}\n")
+    first = if is_cancelled { 2 } else { 1 }
+    for result in first..=2 {
+      request = next_request(20s)
+      expect request?.items == [if result == 1 { :run(1, 0) } else { :run_once(2, 0) }]
+      wait(4500ms)
+      answer(request, [:done(i32(result))])
+    }
+
+    wait(100ms)
+    expect Clock.monotonic() - queued < 20s
+    expect worker.stdout().lines().last() == `{"id":"d","status":"done","result":2}`
+    expect worker.stdout().contains(`{"id":"v","status":"done","result":1}`) != is_cancelled
+  })
+}
+
+test "a duplicate, a cancellation, a rejected line or an ordinary command doesn't" {
+  with_site(() => {
+    worker = worker_in_long_pause()
+    lines = [urgent(voltage("v")), cancel_line("v"), urgent(voltage("")), limited(drop, 60)]
+    worker.type_text("{lines.join("\n")}\n")
+    expect next_request(2m) is none
+    expect worker.stdout().lines().last() == `{"id":"d","status":"not_run","reason":"expired"}`
   })
 }

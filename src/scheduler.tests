@@ -1,4 +1,4 @@
-import ./samples { action_line, cancel_line, demo_site, if_changed, limited, setting_line }
+import ./samples { action_line, cancel_line, demo_site, if_changed, limited, setting_line, urgent }
 import ./sea { Sea }
 import ./site { Action, Instrument }
 import ./wire { Item, Reply, Request }
@@ -97,6 +97,10 @@ test "after a restart, an open unsafe action is asked about once the water is qu
   number = first.book(0)[0].request.number
 
   var second = restarted(first)
+  if each(false, true) {
+    second.read_line(urgent(action_line("b", "lander", "voltage")))
+  }
+
   expect not second.pack(pause_ms - 1) and second.book(pause_ms - 1).is_empty()
   expect second.deadline() == pause_ms and second.pack(pause_ms)
   [query] = second.book(pause_ms) else panic("there's one instrument to call")
