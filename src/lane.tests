@@ -1,4 +1,4 @@
-import ./samples { demo_site, reading }
+import ./samples { demo_site, hurried, reading, setting }
 import ./timeline { Span }
 
 // The lander's round trip is 4000 ms, give or take 200, and its turnaround is 200 ms. A frame of
@@ -82,4 +82,48 @@ test "a missed slot costs neither a try nor energy" {
   second = rig.next(9000)
   expect second?.request == first?.request and second?.slot.transmission.start == 9000
   expect rig.lane.dialogue.spent_mj == 300 + 14 * 90
+}
+
+type Step = send | book | miss | answer | read(is_urgent: Bool) | set(is_urgent: Bool) | cancel
+type Story = List<Step> where it.size <= 60
+
+// A pause is half an exchange's length, doubled for each silence since the latest reply or urgent
+// command. Each story begins after some silences, since a generated one seldom has many in a row.
+test "every pause is as long as the silences since the last urgent command make it" (story: Story) {
+  var rig = new_rig(), now = 0, silences = 0
+  var booked: Slot? = none, sent: Slot? = none
+  for id, step in List.filled(each(0, 2, 7), Step.send) + story {
+    match step {
+      :send | :book => {
+        if rig.lane.deadline() is some(deadline) { (now, silences) = (deadline, silences + 1) }
+        (booked, sent) = (booked else rig.next(now)?.slot, none)
+        if step is :send and booked.take() is some(slot) {
+          rig.lane.note_sent(slot.transmission.start)
+          sent = slot
+        }
+      }
+      :miss => if booked.take() is not none { rig.lane.note_missed() }
+      :answer => if sent.take() is some(slot) {
+        reply = Reply { address: 2, number: rig.lane.dialogue.number, answers: [:refused(1)] }
+        rig.lane.hear(slot.window.end, reply, edit rig.reports)
+        silences = 0
+      }
+      :read(is_urgent) | :set(is_urgent) => {
+        command = if step is :read(_) { reading("{id}") } else { setting("{id}", 1, 5) }
+        rig.lane.add(if is_urgent { hurried(command) } else { command }, edit rig.reports)
+
+        // A setting that replaces an urgent one is urgent too.
+        entries = rig.lane.dialogue.backlog.entries
+        if entries.any(entry => entry.command.id == "{id}" and entry.command.is_urgent) {
+          silences = 0
+        }
+      }
+      :cancel => _ = rig.lane.cancel("{id - 1}", edit rig.reports)
+    }
+
+    expect rig.lane.deadline() == sent.map(slot => {
+      exchange_ms = slot.window.end - slot.transmission.start
+      slot.window.end + exchange_ms * [1, 2, 4, 8, 16, 32][min(silences, 5)] / 2
+    })
+  }
 }
