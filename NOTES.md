@@ -1,9 +1,12 @@
 # Notes
 
+## Open questions
+- **Does a setting without `urgent` shorten the retry pauses if it replaces an urgent one?** The ticket says that an ordinary command shortens nothing, and README.md that such a setting is urgent. It's assumed that it does.
+
 ## Rules that must always hold
 1. A planned reply window never overlaps another one or a transmission.
 2. A newer setting replaces an unsent older one only if no action between them depends on it, so every action runs with the settings that were queued before it. It never runs with an outdated value, whether the latest line before it for that setting was queued or rejected, if that line names its instrument and setting. That holds whatever is hurried or withdrawn, and however codes or dependencies are corrected.
-3. An action that isn't safe to repeat is never carried out twice. If it goes unanswered, it's only sent again once the instrument has said that it didn't run.
+3. An action that isn't safe to repeat is never carried out twice. If it goes unanswered, it's only sent again once the instrument has said that it didn't run. That holds whatever is hurried or withdrawn.
 4. No instrument is made to spend more than its battery allowance, even if it's renamed.
 5. Every command gets one outcome, and that outcome is true. A command that's `done` was itself carried out, even after an older copy of the state folder has been put back.
 6. A command that's sent again is never carried out again, and any outcome that it repeats is that command's own.
@@ -39,7 +42,7 @@ Apart from that part of rule 5, none of these can cover what a state folder has 
 - A command that the allowance can't cover is given up at once, and doesn't wait for it to be raised.
 - A frame doesn't count toward a command's `max_tries` if its reply shows that the instrument stopped before that command.
 - Each try of an unsafe action gets up to `max_tries` status queries.
-- A retry waits half an exchange's length after its window closes, and that doubles with each silence in a row, up to 16 lengths. A late reply counts until the retry is packed.
+- A retry waits half an exchange's length after its window closes, and that doubles with each silence in a row, up to 16 lengths, until an urgent command is queued. A late reply counts until the retry is packed.
 - A frame that would start more than half of `guard_ms` late is logged and waits for another slot, at no cost.
 - After a restart, frames that were open count as lost tries, even one that was still waiting for its slot. With `max_tries` at 1, its command can end as `unknown` without having been sent.
 - If any frames were open at a restart, nothing is packed, sent or given up until their replies must have passed, by the site file as it is now. So another restart during that pause costs no try and no energy. Only two endings don't wait: an action's that's `unknown` because it's now marked unsafe, and a withdrawn command's that isn't under way. Travel estimates start again from the site file.

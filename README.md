@@ -62,6 +62,8 @@ A command is *under way* from when it's packed until it has an outcome, or the i
 
 **An `urgent` command** moves up its instrument's queue, to just behind the last command that's under way or urgent. It takes along the commands that it must follow, and they become urgent too. An action must follow earlier commands for the settings that it depends on. A setting must follow earlier commands for that setting, and earlier actions that depend on it. It passes all the others, even unsafe actions. A setting that replaces an urgent one is urgent. Slots that are already booked don't move.
 
+**It also cuts a retry's pause short.** The pause doubles with each silence, and can reach several minutes. When an urgent command is queued, its instrument's pauses start again from the shortest, and double as before. The present one then ends half an exchange's length after its window closes, or at once if that's past. A duplicate, a cancellation or an ordinary command shortens nothing, and a restart's pause is never shortened.
+
 **A `cancel` line** withdraws the command with that id, and gets `cancelling` or `finished`. It's `rejected` if the id is unused or the line has any other field. A command that isn't under way ends at once, as `not_run`. One that's under way is never packed again, but its reply and status queries still count, so it may be `done` or `refused`. Otherwise it ends for `cancelled` where it would have been packed again, unless it's given up for another reason first.
 
 **A frame that's already packed still goes out,** even if it's still waiting for its slot, or has missed one and waits for another. A frame is packed as soon as its instrument is free, so outside a restart's pause, a command for an idle instrument is under way by the time that it's `queued`. Neither a cancellation nor a time limit can stop that frame, so **`cancelling` doesn't mean that a command won't run.** Only its outcome says.

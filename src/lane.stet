@@ -13,7 +13,7 @@ const max_doublings = 5
 // A frame that has to start between the start of its slot and `latest_start`, or not at all.
 pub data Outgoing { request: Request, slot: Slot, latest_start: Int }
 
-type Stage = idle | packed(Request) | booked(Request, Slot) | listening(until: Int)
+type Stage = idle | packed(Request) | booked(Request, Slot) | listening(Slot, until: Int)
 
 // `due` is when the reply would begin if sound took no time.
 data Sent { number: u32, due: Int }
@@ -25,7 +25,7 @@ pub type Lane {
   pub readonly dialogue: Dialogue,
   estimate: Estimate,
   stage: Stage = :idle,
-  silences: Size = 0,
+  silences: Size = 0,  // since the latest reply or urgent command
   // A reply that's too late to settle anything still shows how far away the instrument is.
   unanswered: List<Sent> = [],
 }
@@ -44,6 +44,8 @@ pub type Lane {
       and @dialogue.awaits_answers_to(request.items)
   }
   claim if @stage is :booked(_, slot) { slot.transmission.start < slot.window.end }
+  // However a pause is shortened, no frame is taken as lost before its window has closed.
+  claim if @stage is :listening(slot, until) { slot.transmission.start < slot.window.end <= until }
   // A frame can't go out again, unpaid for and unchecked, unless it's said to have missed its slot.
   claim every method except [pack, note_missed] {
     if @stage is :packed(_) { @stage == old @stage }
@@ -81,6 +83,13 @@ pub fn Lane.new(site: Site, instrument: Instrument, dialogue: Dialogue) -> Lane 
 
 pub fn Lane.add(edit self, command: Command, edit reports: List<Report>) {
   @dialogue.add(command, edit reports)
+
+  // It may have become urgent by replacing an urgent setting.
+  if @dialogue.backlog.entries.last() is some(added) and added.command.is_urgent {
+    @silences = 0
+    if copy @stage is :listening(slot, _) { @stage = :listening(slot, end_of_pause(slot, 0)) }
+  }
+
   @dialogue.hurry_last()
 }
 
@@ -136,12 +145,12 @@ pub spec fn Lane.heeds_time(self, now_ms: Int) -> Bool {
 
 // Whether the last frame is answered or overdue.
 pub spec fn Lane.is_ready(self, now: Int) -> Bool {
-  @stage is :idle or (@stage is :listening(until) and until <= now)
+  @stage is :idle or (@stage is :listening(_, until) and until <= now)
 }
 
 // Returns when the open frame will be taken as lost.
 pub fn Lane.deadline(self) -> Int? {
-  if @stage is :listening(until) { until } else { none }
+  if @stage is :listening(_, until) { until } else { none }
 }
 
 // Returns how long an exchange could take, wherever the instrument is.
@@ -256,10 +265,13 @@ pub fn Lane.note_sent(edit self, at: Int) {
   longest_ms = @estimate.limit_ms + @modem.air_ms(@modem.frame_bytes)
   @unanswered.retain(sent => sent.due + longest_ms >= at)
   @unanswered.push(Sent { number: request.number, due: at + @reply_due_ms(request.items.size) })
+  @stage = :listening(slot, end_of_pause(slot, @silences))
+}
 
-  // The pause before a retry also lets a reply that missed its window count.
+// The pause before a retry also lets a reply that missed its window count.
+fn end_of_pause(slot: Slot, silences: Size) -> Int {
   exchange_ms = slot.window.end - slot.transmission.start
-  @stage = :listening(slot.window.end + (exchange_ms << min(@silences, max_doublings)) / 2)
+  slot.window.end + (exchange_ms << min(silences, max_doublings)) / 2
 }
 
 // Notes that the booked frame was held back because its slot had passed. It gets another.
