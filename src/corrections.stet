@@ -24,10 +24,11 @@ pub fn outdated_actions(dialogue: Dialogue, instrument: Instrument, ledger: Ledg
     name = ledger.action_name(entry.command.id)
     has_gained = all_needs.any(needs => {
       (needs.code == action.code or name == needs.name)
+        and needs.settings != action.depends_on  // This is far quicker than the next test.
         and needs.settings.any(setting => not action.depends_on.has(setting))
     })
 
-    if has_gained or action.depends_on.any(setting => changed.has(setting)) {
+    if has_gained or changed.any(setting => action.depends_on.has(setting)) {
       ids.add(entry.command.id)
     }
   }
