@@ -158,6 +158,10 @@ pub fn Dialogue.sweep(edit self, cause: Cause, edit reports: List<Report>) -> Bo
   claim @keeps_frame_of(old self) and @backlog.has_swept(old @backlog, cause)
   claim every entry in @backlog.waiting() { not entry.is_swept_by(cause) }
   spec before = old @backlog.waiting()
+  claim every entry in @backlog.waiting() {
+    any earlier in before { earlier.command == entry.command }
+  }
+
   claim reports == old reports + sweep_reports(before, before.size, cause)
 
   proof first_are_kept(
@@ -258,8 +262,12 @@ pub fn Dialogue.adopt_codes(edit self, settings: Map<Text, u8>) {
     if settings.get(name) is some(code) and code != last { @backlog.note_rejected(code) }
   }
 
-  @codes.retain(((name, _)) => not settings.has(name))
-  for name, code in settings { @codes.add((name, code)) }
+  @codes.retain(((name, last)) => (settings.get(name) else last) == last)
+  for name, code in settings {
+    invariant every pair in @codes { (settings.get(pair.0) else pair.1) == pair.1 }
+
+    @codes.add((name, code))
+  }
 }
 
 pub fn Dialogue.assume_values(edit self, values: Map<u8, i32>) {

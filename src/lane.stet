@@ -1,5 +1,6 @@
 // The timing of one instrument's dialogue. Each frame is packed, booked, sent and listened for.
 import ./commands { Command }
+import ./corrections
 import ./dialogue { Dialogue, Limits, Past }
 import ./reports { Report }
 import ./site { Instrument, Modem, Site }
@@ -82,6 +83,15 @@ pub fn Lane.new(site: Site, instrument: Instrument, dialogue: Dialogue) -> Lane 
 }
 
 pub fn Lane.add(edit self, command: Command, edit reports: List<Report>) {
+  // It goes on listening for the same window, and an urgent command leaves the shortest pause.
+  claim if old @stage is :listening(slot, _) {
+    spec shortest_end = slot.window.end + (slot.window.end - slot.transmission.start) / 2
+    (@stage is :listening(same, until) and same == slot and until == shortest_end)
+      or (@stage == old @stage and not command.is_urgent)
+  }
+
+  claim if command.is_urgent { @silences == 0 }
+
   @dialogue.add(command, edit reports)
 
   // It may have become urgent by replacing an urgent setting.
@@ -109,31 +119,15 @@ pub spec fn Lane.is_idle(self) -> Bool { @stage is :idle }
 pub spec fn Lane.is_packed(self) -> Bool { @stage is :packed(_) }
 
 pub spec fn Lane.heeds_unsafe_actions(self) -> Bool {
-  every entry in @dialogue.backlog.waiting() {
-    if entry.command.task is :run(waiting) and waiting.safe_to_repeat {
-      every _, action in @instrument.actions {
-        action.code != waiting.code or action.safe_to_repeat
-      }
-    }
-  }
+  corrections.heeds_unsafe_actions(@dialogue, @instrument)
+}
+
+pub spec fn Lane.heeds_dependencies(self) -> Bool {
+  corrections.heeds_dependencies(@dialogue, @instrument)
 }
 
 pub spec fn Lane.heeds_new_codes(self, earlier: Past) -> Bool {
   @dialogue.past().heeds_new_codes(earlier, @instrument.settings)
-}
-
-// Whether each waiting action is withdrawn, or was queued with every setting that the site file now
-// gives its code to depend on.
-pub spec fn Lane.heeds_dependencies(self) -> Bool {
-  every entry in @dialogue.backlog.waiting() {
-    if entry.command.task is :run(waiting) and entry.withdrawal is none {
-      every _, action in @instrument.actions {
-        action.code != waiting.code or every name, code in @instrument.settings {
-          waiting.depends_on.has(code) or (action.depends_on is some(names) and not names.has(name))
-        }
-      }
-    }
-  }
 }
 
 // Whether every waiting command whose time is up has been withdrawn.

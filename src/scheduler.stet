@@ -123,6 +123,7 @@ pub fn Scheduler.new(
   // Each run's frame numbers start at random. The instrument may remember a frame that the snapshot
   // doesn't, from another worker or from after the snapshot was copied, and would take ours for it.
   var rng = random.new(seed)
+  now_ms = clock.ms_after_stop(date)
   pasts = pasts_by_address(saved)
   values = Map.of(site.instruments.keys(), name => (name, values_kept(site, saved, name)))
   for name, instrument in site.instruments {
@@ -141,13 +142,7 @@ pub fn Scheduler.new(
     dialogue.renumber(u32.wrap(rng.next()))
     if pasts.get(instrument.address) is some(past) { dialogue.inherit(past) }
     dialogue.assume_values(values[name])
-    dialogue.mark_unsafe(instrument.unsafe_codes(), edit scheduler.reports)
-
-    // The first withdrawal gives the reason, and a limit that ran out during the stop came first.
-    _ = dialogue.sweep(:time(clock.ms_after_stop(date)), edit scheduler.reports)
-    outdated = corrections.outdated_actions(dialogue, instrument, scheduler.ledger)
-    _ = dialogue.sweep(:site_change(outdated), edit scheduler.reports)
-    dialogue.adopt_codes(instrument.settings)
+    corrections.apply(edit dialogue, instrument, scheduler.ledger, now_ms, edit scheduler.reports)
     scheduler.lanes[instrument.address] = Lane.new(site, instrument, dialogue)
   }
 

@@ -121,7 +121,24 @@ pub fn Backlog.sweep(edit self, cause: Cause, edit reports: List<Report>) -> Boo
     if @entries[at].is_under_way() {
       @entries[at].withdrawal = cause.reason()
     } else {
+      spec current = @waiting()
+      prove every other in 0..before.size { current[other].command == before[other].command }
+      prove every other in at..before.size { before[other].open_tries == 0 }
+      prove ending_marks(before, cause)[at]
+      prove every other in 0..before.size {
+        needs_value(current, other, at) == needs_value(before, other, at)
+      }
+
+      prove every setting: u8 {
+        latest_set(current, before.size, setting) == latest_set(before, before.size, setting)
+      }
+
       @hold_back_after(at)
+      prove every other in 0..before.size {
+        @entries[other] == current[other].held_back_if(needs_value(before, other, at))
+      }
+
+      proof ends_one_more(before, at, cause)
       reports.push(:finished(@entries[at].command.id, :not_run(cause.reason())))
     }
   }
@@ -136,6 +153,15 @@ pub fn Backlog.sweep(edit self, cause: Cause, edit reports: List<Report>) -> Boo
 
   @next_expiry = @entries.filter_map(entry => entry.expiry()).min()
   has_swept
+}
+
+proof fn ends_one_more(entries: [Entry], at: Int, cause: Cause) {
+  require 0 <= at < entries.size and ending_marks(entries, cause)[at]
+  require every other in at..entries.size { entries[other].open_tries == 0 }
+  claim every other in 0..entries.size {
+    after_sweep(entries, other, at + 1, cause)
+      == after_sweep(entries, other, at, cause).held_back_if(needs_value(entries, other, at))
+  }
 }
 
 // The positions up to the first mark are all there, in their own places.
