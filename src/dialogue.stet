@@ -263,11 +263,7 @@ pub fn Dialogue.adopt_codes(edit self, settings: Map<Text, u8>) {
   }
 
   @codes.retain(((name, last)) => (settings.get(name) else last) == last)
-  for name, code in settings {
-    invariant every pair in @codes { (settings.get(pair.0) else pair.1) == pair.1 }
-
-    @codes.add((name, code))
-  }
+  for name, code in settings { @codes.add((name, code)) }
 }
 
 pub fn Dialogue.assume_values(edit self, values: Map<u8, i32>) {
