@@ -582,9 +582,19 @@ test "nor if that line is refused, rejected, cancelled or given up for the batte
   })
 }
 
-// The last version that kept a value after such a line saved this. The probe's gain was 2 and its
-// interval 5. Then its `sample` was lost, and `gain` 3 was queued without the field. The lander's
-// delay was 600, and then a line for it was rejected.
+test "nor once its setting's code has changed, even back to the one that it was set by" {
+  with_sea("", _ => {
+    _ = run_worker([delay("d1", "600")])
+    write_delay_code(3)
+    _ = run_worker([])
+    write_delay_code(1)
+    expect outcomes(run_worker([if_changed(delay("d2", "600"))])) == [`{"id":"d2","status":"done"}`]
+  })
+}
+
+// The last version that kept a value that was asked for outright saved this. The probe's gain was 2
+// and its interval 5. Then its `sample` was lost, and `gain` 3 was queued without the field. The
+// lander's delay was 600, and then a line for it was rejected.
 const fifth_snapshot: [u8] = embed "golden/fifth.snapshot"
 
 test "an earlier version's values are trusted, apart from those that it should have forgotten" {
