@@ -118,16 +118,17 @@ The numbers are those of the rules in [NOTES.md](NOTES.md). The proofs don't rul
 |-|-|-|
 | 1. No overlaps | Within a run, no two booked transmissions or reply windows overlap. Every frame has a booking with room for itself and its reply, if the travel estimate is right, allowing for the link's delay. The first estimate covers the site file's ranges. A frame is only handed to the modem after a wait for its slot, and if the clock then says that it isn't too late. | That the wait lasts until the slot, and that each booked frame is sent, once. That replies are timed correctly, and estimates improve. That a restart pauses when it needs to, and for long enough. That each frame gets the earliest free slot. |
 | 2. Settings | A new command only replaces an unsent older value of the same setting, and only if no action between them depends on it. A withdrawn setting holds back just the actions that needed its value, unless it's answered or given up for another reason. A rejected line queues and drops nothing, and doesn't use up its id. *Against the model,* each setting that an action depends on has the value that was queued last before that action, whatever is hurried, withdrawn or unchanged. The action doesn't run if the latest line before it for that setting was rejected. Once the queue is empty, each setting has its last queued value, unless it has failed or was withdrawn. | That a line's names become the right codes, dependencies and safety. Which setting a rejected line counts against. |
+| 2. Corrections | A run starts with each setting counted as rejected that had another code in what was saved for its instrument's address. Each waiting action is withdrawn by then, unless it was queued with every setting that the site file now gives its code to depend on. | That codes are saved, and follow a name to a new address. That an action is also withdrawn if it gains a dependency under its name, or its setting's code changes. That nothing else fails or is withdrawn. So it's only tested, as a whole, that no correction lets an action run with a failed or outdated setting. |
 | 3. Unsafe actions | While an unsafe action may or may not have run, its instrument is sent nothing but status queries. If the queries or the energy for them run out, it ends as `unknown`. It's only sent again if a query is answered "not run", or the reply to its frame stops at a refusal before it. If the site file says that an action is unsafe, a run starts with every waiting one marked so. *Against the model,* no action is carried out again once it's unsafe, even if it was safe the first time. | That the frames' bytes say what was meant. |
 | 4. Batteries | Each frame is charged for waking its instrument and for every byte of a full reply. None is packed that would take the total past the allowance, and no try or energy is spent during a restart's pause. Whatever an instrument is called, a run starts it with at least the spent energy, and all the failed and rejected settings, that were saved for its address. | That it starts with no more than it should, that several names' energy is added up, and that a name keeps its past at a new address. |
 | 5. Outcomes | Each command that leaves an instrument's queue gets one outcome, with its own id. That's the reply's answer to it, or the setting that replaced it, or `unchanged`, or a true reason for giving up. One that's given up is `unknown` if it was in a frame that may have worked, and otherwise `not_run`. One that's withdrawn ends at once unless it's under way, and the first withdrawal gives the reason. | That every command gets an outcome in the end, and that each report is printed as the right JSON. |
 | 6. Duplicates | A used id is never queued again. If its command was recorded, a different one is rejected, and the same one gets the recorded outcome. Only an outcome that was reported under an id is recorded for it. | That every outcome is recorded, that a line is read as the right command, and that ids follow a renaming. |
 | 7. Withdrawals | A withdrawn command is never packed again, though a frame that's already packed still goes out. Between reading its latest line and packing, the worker withdraws just the commands whose time is up. Cancelling an id that has an outcome on record changes nothing. | That a `cancel` line reaches its command's instrument, that the clock counts runs and stops correctly, and that the worker wakes when a limit runs out. |
-| 8 and 9. Unchanged settings | A setting only ends as `unchanged` if it has `if_changed` and the remembered value, has never been packed, and has no command for that setting ahead of it. Such a setting is never packed and costs no energy. It's only given up if it's withdrawn. *Against the model,* a setting that ends as `unchanged` was never in any frame, and the instrument has its value. | That the commands on either side of it share a frame, or that any commands do. That the field is read correctly, and which values are kept through a restart or a renaming. That input without the field is otherwise handled as before. |
-| Hurrying | An urgent command and just those that it must follow move, in their order, to just behind the last that's under way or urgent. The rest keep their order, and none is lost. A setting that replaces an urgent one is urgent. | That each urgent command is moved as it arrives. |
-| Saving | Packed frames and expiries are saved before any frame is booked, and reports are saved before they're printed. What's handed over to be saved includes every used id, its recorded command and outcome, and every unprinted report. A run starts with the ids that it has read back. | That a save also holds the queues with their urgency, withdrawals and limits, the known values and the spent energy. That it survives a power cut, and is read back. |
+| 8 and 9. Unchanged settings | A setting only ends as `unchanged` if it has `if_changed` and the remembered value, has never been packed, and has no command for that setting ahead of it. Such a setting is never packed and costs no energy. It's only given up if it's withdrawn. *Against the model,* a setting that ends as `unchanged` was never in any frame, and the instrument has its value. No value is known from when its setting is queued without the field, or rejected, until a command for it is done. | That the commands on either side of it share a frame, or that any commands do. That the field is read correctly, and which values are kept through a restart or a renaming. That input without the field is otherwise handled as before. |
+| Hurrying | An urgent command and just those that it must follow move, in their order, to just behind the last that's under way or urgent. The rest keep their order, and none is lost. A setting that replaces an urgent one is urgent. A command that has `urgent` clears the count of silences and leaves the shortest present pause, and no pause ends before its window has closed. | That each urgent command is moved as it arrives, that later pauses double, and that nothing else shortens one. |
+| Saving | A run saves before it books anything. Packed frames and expiries are saved before any frame is booked, and reports are saved before they're printed. What's handed over to be saved includes every used id, its recorded command and outcome, and every unprinted report. A run starts with the ids that it has read back. | That a save also holds the queues with their urgency, withdrawals and limits, the known values, the codes and the spent energy. That it survives a power cut, and is read back. |
 
-**The model** is src/proofs/trial.stet. It's one instrument that follows PROTOCOL.md, and it gets its frames from the worker's own code. It may refuse any command or forget its latest unsafe action. Any request or reply may be lost, and any reply may be late or repeated. Any setting may be rejected or have `if_changed`, any command may be hurried, cancelled or given a time limit, and any waiting action may be marked unsafe. It leaves out renaming, and assumes that:
+**The model** is src/proofs/trial.stet. It's one instrument that follows PROTOCOL.md, and it gets its frames from the worker's own code. It may refuse any command or forget its latest unsafe action. Any request or reply may be lost, and any reply may be late or repeated. Any setting may be rejected or have `if_changed`, any command may be hurried, cancelled or given a time limit, any waiting action may be marked unsafe or withdrawn for `site_changed`, and frame numbers may start again from anywhere. It leaves out renaming and changes of code, and assumes that:
 
 - Requests arrive in order and are accepted at most once, so no echo comes after the next frame.
 - Nothing but this worker's settings changes a value: no person, no action, and no worker with another state folder.
@@ -136,6 +137,6 @@ The numbers are those of the rules in [NOTES.md](NOTES.md). The proofs don't rul
 
 **Checked at run time:** the site file's rules, a snapshot's checksum, and that a snapshot's open frames fit its queues.
 
-**The tests.** src/voyage.tests runs generated stories against the simulated sea, which works out time and energy for itself. They have generated sites, losses, random refusals, late and repeated replies, a modem that hears its own requests, instruments that move or reset, spoiled and repeated lines, urgent commands, cancellations, time limits, repeated values, stalls, and restarts that rename an instrument or correct an action's safety. They're judged by what the instruments did, and src/witness.tests checks each frame and outcome on the way. src/together.tests runs the whole program with kills, power cuts and failing disks. The scripts in test/ run it in real time, with up to 256 instruments and 300,000 commands. It hasn't met a real modem.
+**The tests.** src/voyage.tests runs generated stories against the simulated sea, which works out time and energy for itself. They have generated sites, losses, random refusals, late and repeated replies, a modem that hears its own requests, instruments that move or reset, spoiled and repeated lines, urgent commands, cancellations, time limits, repeated values, stalls, and restarts that rename an instrument or correct an action's safety or dependencies. They're judged by what the instruments did, and src/witness.tests checks each frame and outcome on the way. src/cruise.tests runs stories that correct codes and dependencies, or put back older copies of the state, and judges them by the settings' names. src/together.tests runs the whole program with kills, power cuts and failing disks. The scripts in test/ run it in real time, with up to 256 instruments and 300,000 commands. It hasn't met a real modem.
 
 Each save rewrites the whole queue and every id used so far, with its command and outcome. With a million commands waiting, that's about 90 MB for each frame, and the worker needs 1 GB of memory. Once they've finished, it's 42 MB. An urgent line takes about 3 ms for every 100,000 commands that it passes, and a cancellation in the middle of such a queue takes about 1 ms.
