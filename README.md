@@ -124,7 +124,7 @@ The numbers are those of the rules in [NOTES.md](NOTES.md). The proofs don't rul
 | 5. Outcomes | Each command that leaves an instrument's queue gets one outcome, with its own id. That's the reply's answer to it, or the setting that replaced it, or `unchanged`, or a true reason for giving up. One that's given up is `unknown` if it was in a frame that may have worked, and otherwise `not_run`. One that's withdrawn ends at once unless it's under way, and the first withdrawal gives the reason. | That every command gets an outcome in the end, and that each report is printed as the right JSON. |
 | 6. Duplicates | A used id is never queued again. If its command was recorded, a different one is rejected, and the same one gets the recorded outcome. Only an outcome that was reported under an id is recorded for it. | That every outcome is recorded, that a line is read as the right command, and that ids follow a renaming. |
 | 7. Withdrawals | A withdrawn command is never packed again, though a frame that's already packed still goes out. Between reading its latest line and packing, the worker withdraws just the commands whose time is up. Cancelling an id that has an outcome on record changes nothing. | That a `cancel` line reaches its command's instrument, that the clock counts runs and stops correctly, and that the worker wakes when a limit runs out. |
-| 8 and 9. Unchanged settings | A setting only ends as `unchanged` if it has `if_changed` and the remembered value, has never been packed, and has no command for that setting ahead of it. Such a setting is never packed and costs no energy. It's only given up if it's withdrawn. *Against the model,* a setting that ends as `unchanged` was never in any frame, and the instrument has its value. No value is known from when its setting is queued without the field, or rejected, until a command for it is done. | That the commands on either side of it share a frame, or that any commands do. That the field is read correctly, and which values are kept through a restart or a renaming. That input without the field is otherwise handled as before. |
+| 8. Unchanged settings | A setting only ends as `unchanged` if it has `if_changed` and the remembered value, has never been packed, and has no command for that setting ahead of it. Such a setting is never packed and costs no energy. It's only given up if it's withdrawn. *Against the model,* a setting that ends as `unchanged` was never in any frame, and the instrument has its value. No value is known from when its setting is queued without the field, or rejected, until a command for it is done. | That the commands on either side of it share a frame, or that any commands do. That the field is read correctly, and which values are kept through a restart or a renaming. That input without the field is otherwise handled as before. |
 | Hurrying | An urgent command and just those that it must follow move, in their order, to just behind the last that's under way or urgent. The rest keep their order, and none is lost. A setting that replaces an urgent one is urgent. A command that has `urgent` clears the count of silences and leaves the shortest present pause, and no pause ends before its window has closed. | That each urgent command is moved as it arrives, that later pauses double, and that nothing else shortens one. |
 | Saving | A run saves before it books anything. Packed frames and expiries are saved before any frame is booked, and reports are saved before they're printed. What's handed over to be saved includes every used id, its recorded command and outcome, and every unprinted report. A run starts with the ids that it has read back. | That a save also holds the queues with their urgency, withdrawals and limits, the known values, the codes and the spent energy. That it survives a power cut, and is read back. |
 
