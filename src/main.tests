@@ -1,49 +1,24 @@
 // These tests run the real main on a simulated machine, and play the modem by hand.
-import codec
-import sim
-import server/scenarios {
-  HostProcess, close, listen_at, run_command, start_command, wait, write_bytes, write_file,
+import server/scenarios { HostProcess, close, run_command, wait, write_bytes, write_file }
+import ./samples {
+  cancel_line, delay, drop_weight, gain, interval, limited, sample, site_json, urgent, voltage,
 }
-import ./samples { action_line, cancel_line, limited, setting_line, site_json, urgent }
-import ./wire { Answer, Reply, Request }
+import ./scenes/stage {
+  answer, finish_on_modem, next_request, run_line, start_on_modem, type_lines, with_modem,
+  write_delay_code,
+}
+import ./wire { Answer }
 
 with scenarios
 
-const run_line = "run --site site.json --modem 127.0.0.1:7000 --state state"
-const sample = `{"id":"s","instrument":"probe","run":"sample"}`
-const drop = `{"id":"d","instrument":"lander","run":"drop_weight"}`
-
-fn with_site(scene: fn()) {
-  sim.set_max_delay(1ms)
-  scenarios.run(main, autostart: false, files: [("site.json", site_json)], scene)
-}
-
-fn start_worker(input: Str) -> HostProcess {
-  listen_at("modem", 7000)
-  worker = start_command(run_line)
-  worker.type_text(input)
-  worker
-}
-
-// Waits for the worker to transmit one frame.
-fn next_request(timeout: Duration = 1m) -> Request? {
-  line = write_bytes("modem", [], timeout).bytes()
-  wire.decode_request(try codec.from_hex(try line.trim().strip_prefix("TX ")))
-}
-
-fn answer(request: Request?, answers: [Answer]) {
-  Request { address, number, .. } = request else panic("there was no request")
-  _ = write_bytes("modem", "RX {codec.hex(Reply { address, number, answers }.encode())}\r\n", 1ms)
-}
-
 test "commands are taken as they arrive, and the worker ends after the last outcome" {
-  with_site(() => {
-    worker = start_worker("{sample}\n")
+  with_modem(() => {
+    worker = start_on_modem([sample("s")])
     near = next_request()
     expect near?.items == [:run(1, 0)]
 
     // The last line needs no newline.
-    worker.type_text("oops\n{drop}")
+    worker.type_text("oops\n{drop_weight("d")}")
     worker.close_input()
     far = next_request()
     expect far?.items == [:run_once(2, 0)]
@@ -62,8 +37,8 @@ test "commands are taken as they arrive, and the worker ends after the last outc
 }
 
 test "a silence after an unsafe action brings a query" {
-  with_site(() => {
-    worker = start_worker("{drop}\n")
+  with_modem(() => {
+    worker = start_on_modem([drop_weight("d")])
     first = next_request() else panic("the action is sent")
     expect next_request(7s) is none
 
@@ -76,8 +51,8 @@ test "a silence after an unsafe action brings a query" {
 }
 
 test "when nothing is ever heard, an unsafe action is sent once and its outcome is unknown" {
-  with_site(() => {
-    worker = start_worker(drop)
+  with_modem(() => {
+    worker = start_on_modem([drop_weight("d")])
     worker.close_input()
     expect next_request()?.items == [:run_once(2, 0)]
     for _ in 0..8 { expect next_request(5m)?.items is some([:query(_)]) }
@@ -87,8 +62,8 @@ test "when nothing is ever heard, an unsafe action is sent once and its outcome 
 }
 
 test "the modem's chatter is skipped" {
-  with_site(() => {
-    worker = start_worker("{sample}\n")
+  with_modem(() => {
+    worker = start_on_modem([sample("s")])
     worker.close_input()
     request = next_request()
     _ = write_bytes("modem", "OK\nRX zz\nRX 00\n\n{"x".repeat(5000)}\n", 1ms)
@@ -98,8 +73,8 @@ test "the modem's chatter is skipped" {
 }
 
 test "a frame whose slot passed during a stall waits for another" {
-  with_site(() => {
-    worker = start_worker("{sample}\n{drop}\n")
+  with_modem(() => {
+    worker = start_on_modem([sample("s"), drop_weight("d")])
     expect next_request()?.address == 1
     scenarios.main_host().pause(300ms)
     expect next_request()?.address == 2
@@ -108,8 +83,8 @@ test "a frame whose slot passed during a stall waits for another" {
 }
 
 test "a broken link or a closed output ends the worker with 1" {
-  with_site(() => {
-    worker = start_worker("{sample}\n")
+  with_modem(() => {
+    worker = start_on_modem([sample("s")])
     request = next_request()
     if each(true, false) {
       close("modem")
@@ -123,7 +98,7 @@ test "a broken link or a closed output ends the worker with 1" {
 }
 
 test "a worker that can't start says why" {
-  with_site(() => {
+  with_modem(() => {
     unreachable = run_command(run_line)
     expect unreachable.exit_code == 1 and unreachable.stderr.contains("127.0.0.1:7000")
     expect run_command("run").exit_code == 2
@@ -135,13 +110,13 @@ test "a worker that can't start says why" {
 }
 
 test "a killed worker's successor asks about its unsafe action, and won't take it again" {
-  with_site(() => {
-    first = start_worker("{drop}\n")
+  with_modem(() => {
+    first = start_on_modem([drop_weight("d")])
     action = next_request() else panic("the action is sent")
     scenarios.power_loss()
     expect first.stdout() == `{"id":"d","status":"queued"}` + "\n"
 
-    second = start_worker("{drop}\n")
+    second = start_on_modem([drop_weight("d")])
     second.close_input()
     query = next_request()
     expect query?.items == [:query(action.number)]
@@ -150,7 +125,7 @@ test "a killed worker's successor asks about its unsafe action, and won't take i
     expect second.stdout().contains(`{"id":"d","status":"duplicate"}`)
     expect second.stdout().contains(`{"id":"d","status":"done","result":5}`)
 
-    third = start_worker("")
+    third = start_on_modem([])
     third.close_input()
     _ = next_request(1s)
     expect third.wait_for_exit(1s) == 0 and third.stdout() == ""
@@ -158,13 +133,13 @@ test "a killed worker's successor asks about its unsafe action, and won't take i
 }
 
 test "however often the link breaks during a restart's pause, the action is still asked about" {
-  with_site(() => {
-    var worker = start_worker("{drop}\n")
+  with_modem(() => {
+    var worker = start_on_modem([drop_weight("d")])
     action = next_request() else panic("the action is sent")
     for _ in 0..10 {
       close("modem")
       expect worker.wait_for_exit(1s) == 1
-      worker = start_worker("")
+      worker = start_on_modem([])
       expect next_request(1s) is none
     }
 
@@ -177,18 +152,18 @@ test "however often the link breaks during a restart's pause, the action is stil
 }
 
 test "nothing is acknowledged or sent unless it's saved" {
-  with_site(() => {
-    worker = start_worker("")
+  with_modem(() => {
+    worker = start_on_modem([])
     expect next_request(1s) is none
     scenarios.set_disk_fault(:full)
-    worker.type_text("{drop}\n")
+    type_lines(worker, [drop_weight("d")])
     expect next_request() is none and worker.exit_code() == 1 and worker.stdout() == ""
   })
 }
 
 test "a state that's in use, doesn't fit the site or is damaged is left alone" {
-  with_site(() => {
-    worker = start_worker("{drop}\n")
+  with_modem(() => {
+    worker = start_on_modem([drop_weight("d")])
     _ = next_request()
     expect run_command(run_line).stderr.contains("another worker is using")
     worker.signal(:kill)
@@ -210,15 +185,15 @@ type Fate = no_loss | reply_lost | request_lost | request_lost_and_killed
 
 test "an action that's cancelled on its way gets its true outcome, and isn't sent again" {
   fate = each(Fate.all)
-  with_site(() => {
-    var worker = start_worker("{drop}\n")
+  with_modem(() => {
+    var worker = start_on_modem([drop_weight("d")])
     action = next_request() else panic("the action is sent")
-    worker.type_text("{cancel_line("d")}\n".repeat(2))
+    type_lines(worker, [cancel_line("d"), cancel_line("d")])
     wait(100ms)
     expect worker.stdout().lines()[1..].join("") == `{"id":"d","status":"cancelling"}`.repeat(2)
     if fate is :request_lost_and_killed {
       scenarios.kill()
-      worker = start_worker("")
+      worker = start_on_modem([])
     }
 
     has_run = fate is :no_loss | :reply_lost
@@ -241,23 +216,21 @@ test "an action that's cancelled on its way gets its true outcome, and isn't sen
 }
 
 test "a cancellation isn't acknowledged unless it's saved" {
-  with_site(() => {
-    worker = start_worker("{drop}\n")
+  with_modem(() => {
+    worker = start_on_modem([drop_weight("d")])
     _ = next_request()
     scenarios.set_disk_fault(:full)
-    worker.type_text("{cancel_line("d")}\n")
+    type_lines(worker, [cancel_line("d")])
     expect worker.wait_for_exit(1s) == 1 and not worker.stdout().contains("cancelling")
   })
 }
 
-fn voltage(id: Str) -> Text { action_line(id, "lander", "voltage") }
-
 test "a deaf instrument's commands expire with no more input, whatever the date is set to" {
   jump = each(0s, 1h, -1h)
-  with_site(() => {
-    worker = start_worker("{limited(voltage("v1"), 2)}\n")
+  with_modem(() => {
+    worker = start_on_modem([limited(voltage("v1"), 2)])
     expect next_request()?.items == [:run(1, 0)]
-    worker.type_text("{limited(voltage("v2"), 1)}\n")
+    type_lines(worker, [limited(voltage("v2"), 1)])
     wait(100ms)
     scenarios.move_clock(jump)
     wait(850ms)
@@ -267,7 +240,7 @@ test "a deaf instrument's commands expire with no more input, whatever the date 
 
     // The first withdrawal gives the reason, and the retry is due after 7.2 s.
     wait(5s)
-    worker.type_text("{cancel_line("v1")}\n")
+    type_lines(worker, [cancel_line("v1")])
     wait(1s)
     expect worker.stdout().lines()[3..] == [`{"id":"v1","status":"cancelling"}`]
     wait(300ms)
@@ -277,46 +250,39 @@ test "a deaf instrument's commands expire with no more input, whatever the date 
 }
 
 test "a command that expired on its way isn't retried, even if the clock is set back in a stop" {
-  with_site(() => {
-    _ = start_worker("{limited(voltage("v"), 2)}\n")
+  with_modem(() => {
+    _ = start_on_modem([limited(voltage("v"), 2)])
     _ = next_request()
     wait(3s)
     scenarios.kill()
     scenarios.move_clock(-1h)
 
-    second = start_worker("")
+    second = start_on_modem([])
     expect next_request(5m) is none
     expect second.stdout() == `{"id":"v","status":"unknown","reason":"expired"}` + "\n"
   })
 }
 
-// Returns a worker's outcomes, once its input has ended and it has nothing more to send.
-fn last_outcomes(worker: HostProcess) -> List<Text> {
-  worker.close_input()
-  expect next_request(5m) is none and worker.exit_code() == 0
-  worker.stdout().lines().filter(line => not line.contains("queued")).map(line => copy line)
-}
-
 test "a waiting action that gains a dependency is never transmitted" {
-  with_site(() => {
+  with_modem(() => {
     write_file("site.json", site_json.replace(`["gain"]`, "[]"))
-    first = start_worker("{setting_line("i", "probe", "interval", "5")}\n")
+    first = start_on_modem([interval("i", "5")])
     expect next_request()?.items == [:set(2, 5)]
-    first.type_text("{setting_line("g", "probe", "gain", "1")}\n{sample}\n")
+    type_lines(first, [gain("g", "1"), sample("s")])
     wait(100ms)
     expect first.stdout().count("queued") == 3
     scenarios.kill()
 
     write_file("site.json", site_json)
-    second = start_worker("")
+    second = start_on_modem([])
     settings = next_request()
     expect settings?.items == [:set(2, 5), :set(1, 1)]
     answer(settings, [:done(0), :done(0)])
-    second.type_text("{action_line("t", "probe", "sample")}\n")
+    type_lines(second, [sample("t")])
     action = next_request()
     expect action?.items == [:run(1, 0)]
     answer(action, [:done(1)])
-    expect last_outcomes(second) == [
+    expect finish_on_modem(second) == [
       `{"id":"s","status":"not_run","reason":"site_changed"}`,
       `{"id":"i","status":"done"}`,
       `{"id":"g","status":"done"}`,
@@ -331,41 +297,41 @@ test "an action that's under way when its setting's code changes is asked about,
     (:not_run, `{"id":"d","status":"not_run","reason":"site_changed"}`),
   )
   is_changed_back = each(false, true)
-  with_site(() => {
-    _ = start_worker("{drop}\n")
+  with_modem(() => {
+    _ = start_on_modem([drop_weight("d")])
     action = next_request() else panic("the action is sent")
     scenarios.kill()
-    write_file("site.json", site_json.replace(`"delay": 1`, `"delay": 3`))
+    write_delay_code(3)
     if is_changed_back {
-      _ = start_worker("")
+      _ = start_on_modem([])
       expect next_request(1s) is none
       scenarios.kill()
       write_file("site.json", site_json)
     }
 
-    worker = start_worker("")
+    worker = start_on_modem([])
     query = next_request()
     expect query?.items == [:query(action.number)]
     answer(query, [reply])
-    expect last_outcomes(worker) == [outcome]
+    expect finish_on_modem(worker) == [outcome]
   })
 }
 
 test "an action that gains a dependency doesn't run behind a rejected setting, and may have expired" {
   (stop, reason) = each((1s, "site_changed"), (2m, "expired"))
-  with_site(() => {
+  with_modem(() => {
     write_file("site.json", site_json.replace(`"code": 2`, `"code": 2, "depends_on": []`))
-    first = start_worker("{voltage("v")}\n")
+    first = start_on_modem([voltage("v")])
     _ = next_request()
-    first.type_text("{setting_line("x", "lander", "delay", `"600"`)}\n{limited(drop, 60)}\n")
+    type_lines(first, [delay("x", `"600"`), limited(drop_weight("d"), 60)])
     wait(100ms)
     scenarios.kill()
     wait(stop)
 
     write_file("site.json", site_json)
-    second = start_worker("")
+    second = start_on_modem([])
     answer(next_request(), [:done(1)])
-    expect last_outcomes(second) == [
+    expect finish_on_modem(second) == [
       `{"id":"d","status":"not_run","reason":"` + reason + `"}`,
       `{"id":"v","status":"done","result":1}`,
     ]
@@ -374,7 +340,7 @@ test "an action that gains a dependency doesn't run behind a rejected setting, a
 
 // Returns a worker whose sixth try of `voltage` was lost 30 s ago.
 fn worker_in_long_pause() -> HostProcess {
-  worker = start_worker("{voltage("v")}\n")
+  worker = start_on_modem([voltage("v")])
   for _ in 0..6 { expect next_request(5m)?.items == [:run(1, 0)] }
   expect next_request(30s) is none
   worker
@@ -382,11 +348,11 @@ fn worker_in_long_pause() -> HostProcess {
 
 test "an urgent command cuts a long pause short" {
   is_cancelled = each(false, true)
-  with_site(() => {
+  with_modem(() => {
     worker = worker_in_long_pause()
-    if is_cancelled { worker.type_text("{cancel_line("v")}\n") }
+    if is_cancelled { type_lines(worker, [cancel_line("v")]) }
     queued = Clock.monotonic()
-    worker.type_text("{limited(urgent(drop), 60)}\n")
+    type_lines(worker, [limited(urgent(drop_weight("d")), 60)])
     first = if is_cancelled { 2 } else { 1 }
     for result in first..=2 {
       request = next_request(20s)
@@ -403,10 +369,15 @@ test "an urgent command cuts a long pause short" {
 }
 
 test "a duplicate, a cancellation, a rejected line or an ordinary command doesn't" {
-  with_site(() => {
+  with_modem(() => {
     worker = worker_in_long_pause()
-    lines = [urgent(voltage("v")), cancel_line("v"), urgent(voltage("")), limited(drop, 60)]
-    worker.type_text("{lines.join("\n")}\n")
+    lines = [
+      urgent(voltage("v")),
+      cancel_line("v"),
+      urgent(voltage("")),
+      limited(drop_weight("d"), 60),
+    ]
+    type_lines(worker, lines)
     expect next_request(2m) is none
     expect worker.stdout().lines().last() == `{"id":"d","status":"not_run","reason":"expired"}`
   })

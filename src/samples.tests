@@ -4,6 +4,7 @@ import ./commands { Action, Command }
 import ./site { Site }
 
 pub const site_json: [u8] = embed "../demo/site.json"
+pub const demo_commands: [u8] = embed "../demo/commands.jsonl"
 
 pub fn demo_site() -> Site { json.decode_strict<Site>(site_json) }
 
@@ -32,6 +33,14 @@ pub fn setting_line(id: Str, instrument: Str, setting: Str, value: Str) -> Text 
   line = json.object().put("id", id).put("instrument", instrument).put("set", setting)
   line.raw("value", value).finish()
 }
+
+// These are lines for the demo's probe and lander.
+pub fn gain(id: Str, value: Str) -> Text { setting_line(id, "probe", "gain", value) }
+pub fn interval(id: Str, value: Str) -> Text { setting_line(id, "probe", "interval", value) }
+pub fn sample(id: Str) -> Text { action_line(id, "probe", "sample") }
+pub fn delay(id: Str, value: Str) -> Text { setting_line(id, "lander", "delay", value) }
+pub fn voltage(id: Str) -> Text { action_line(id, "lander", "voltage") }
+pub fn drop_weight(id: Str) -> Text { action_line(id, "lander", "drop_weight") }
 
 // Adds a field to a line. `value` is JSON.
 pub fn with_field(line: Str, name: Str, value: Str) -> Text {

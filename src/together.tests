@@ -4,29 +4,17 @@ import sim
 import server/scenarios { HostProcess, run_command, start_command, wait, write_file }
 import ./main
 import ./samples {
-  action_line, cancel_line, demo_site, if_changed, limited, setting_line, site_json, urgent,
-  with_field,
+  action_line, cancel_line, delay, demo_commands, demo_site, drop_weight, gain, if_changed,
+  interval, limited, sample, setting_line, site_json, urgent, voltage, with_field,
+}
+import ./scenes/stage {
+  finish_at_sea, held_back, outcomes, run_at_sea, run_line, start_at_sea, type_lines, with_sea,
+  write_delay_code, write_lander,
 }
 import ./sea { Sea }
 import ./simulator
 
 with scenarios
-
-const demo_commands: [u8] = embed "../demo/commands.jsonl"
-const run_line = "run --site site.json --modem 127.0.0.1:7000 --state state"
-
-fn with_sea(options: Str, scene: fn(HostProcess)) {
-  sim.set_max_delay(5ms)
-  scenarios.run(main.main, autostart: false, files: [("site.json", site_json)], () => {
-    sea = start_command("simulate --site site.json --listen 127.0.0.1:7000 {options}")
-    wait(1s)
-    scene(sea)
-  })
-}
-
-fn outcomes(output: Str) -> List<Text> {
-  output.lines().filter(line => not line.contains("queued")).map(line => copy line)
-}
 
 test "the near instrument's work is done while the far one's reply is on its way" {
   with_sea("", sea => {
@@ -71,20 +59,9 @@ test "a slow disk delays frames, but none misses its slot or collides" {
   })
 }
 
-fn delay(id: Str, value: Str) -> Text { setting_line(id, "lander", "delay", value) }
-fn drop_weight(id: Str) -> Text { action_line(id, "lander", "drop_weight") }
-fn voltage(id: Str) -> Text { action_line(id, "lander", "voltage") }
-
-// Gives a worker these lines at once, and returns what it printed once it has finished.
-fn run_worker(lines: [Text]) -> Text {
-  result = run_command(run_line, input: lines.join("\n"))
-  expect result.exit_code == 0
-  result.stdout
-}
-
 test "a rejected setting holds back the actions after it, until it's set again" {
   with_sea("", sea => {
-    printed = outcomes(run_worker([
+    printed = outcomes(run_at_sea([
       delay("a", "5"),
       delay("b", `"600"`),
       drop_weight("c"),
@@ -114,10 +91,10 @@ test "a rejected setting holds back the actions after it, until it's set again" 
 
 test "a rejected setting spares the actions before it, outlasts the run, and leaves its id free" {
   with_sea("", _ => {
-    first = run_worker([delay("a", "5"), drop_weight("b"), delay("c", `"600"`)])
+    first = run_at_sea([delay("a", "5"), drop_weight("b"), delay("c", `"600"`)])
     expect first.contains(`{"id":"b","status":"done","result":1}`) and first.count(`"c"`) == 1
 
-    second = run_worker([drop_weight("d"), delay("c", "600"), drop_weight("e")])
+    second = run_at_sea([drop_weight("d"), delay("c", "600"), drop_weight("e")])
     expect second.contains(`{"id":"c","status":"queued"}`)
     expect outcomes(second) == [
       `{"id":"d","status":"not_run","reason":"setting_failed"}`,
@@ -129,7 +106,7 @@ test "a rejected setting spares the actions before it, outlasts the run, and lea
 
 test "a misspelled setting holds nothing back" {
   with_sea("", _ => {
-    printed = outcomes(run_worker([setting_line("a", "lander", "dealy", "600"), drop_weight("b")]))
+    printed = outcomes(run_at_sea([setting_line("a", "lander", "dealy", "600"), drop_weight("b")]))
     expect printed[0].starts_with(`{"id":"a","status":"rejected","line":1,`)
     expect printed[1..] == [`{"id":"b","status":"done","result":1}`]
   })
@@ -137,11 +114,11 @@ test "a misspelled setting holds nothing back" {
 
 test "a duplicate repeats its outcome, and another command under its id is rejected" {
   with_sea("", sea => {
-    expect outcomes(run_worker([drop_weight("a"), drop_weight("a")]))
+    expect outcomes(run_at_sea([drop_weight("a"), drop_weight("a")]))
       == [`{"id":"a","status":"duplicate"}`, `{"id":"a","status":"done","result":1}`]
 
     again = `{"id":"a","instrument":"lander","run":"drop_weight","argument":0}`
-    expect run_worker([again, delay("a", "600"), drop_weight("b")]).lines() == [
+    expect run_at_sea([again, delay("a", "600"), drop_weight("b")]).lines() == [
       `{"id":"a","status":"duplicate","outcome":{"status":"done","result":1}}`,
       `{"id":"a","status":"rejected","line":2,"problem":"its id was used for a different command"}`,
       `{"id":"b","status":"queued"}`,
@@ -150,12 +127,6 @@ test "a duplicate repeats its outcome, and another command under its id is rejec
 
     expect sea.stdout() == "address 2: run 2 once with 0: done\n"
   })
-}
-
-fn write_lander(name: Str, allowance_mj: Int) {
-  rest = `, "wake_mj": 300, "reply_byte_mj": 90`
-  site = site_json.replace("lander", name).replace("500000{rest}", "{allowance_mj}{rest}")
-  write_file("site.json", site)
 }
 
 test "spent energy follows an instrument to a new name, and back" {
@@ -169,7 +140,7 @@ test "spent energy follows an instrument to a new name, and back" {
 
     for id, (name, allowance_mj, outcome) in runs {
       write_lander(name, allowance_mj)
-      expect outcomes(run_worker([action_line("{id}", name, "voltage")]))
+      expect outcomes(run_at_sea([action_line("{id}", name, "voltage")]))
         == ["\{\"id\":\"{id}\",{outcome}}"]
     }
   })
@@ -177,11 +148,11 @@ test "spent energy follows an instrument to a new name, and back" {
 
 test "a failed setting follows an instrument to a new name" {
   with_sea("", _ => {
-    expect outcomes(run_worker([delay("a", "-1")]))
+    expect outcomes(run_at_sea([delay("a", "-1")]))
       == [`{"id":"a","status":"refused","error":1,"may_have_run":false}`]
 
     write_lander("lander-north", 500_000)
-    expect outcomes(run_worker([action_line("b", "lander-north", "drop_weight")]))
+    expect outcomes(run_at_sea([action_line("b", "lander-north", "drop_weight")]))
       == [`{"id":"b","status":"not_run","reason":"setting_failed"}`]
   })
 }
@@ -198,7 +169,7 @@ test "an unanswered action that has since been marked unsafe isn't sent again" {
     first.signal(:kill)
     wait(1s)
     write_file("site.json", site_json.replace(`true, "depends_on": []`, `false, "depends_on": []`))
-    expect outcomes(run_worker([])) == [
+    expect outcomes(run_at_sea([])) == [
       `{"id":"a","status":"unknown","reason":"no_reply"}`,
       `{"id":"b","status":"done","result":2}`,
     ]
@@ -207,32 +178,10 @@ test "an unanswered action that has since been marked unsafe isn't sent again" {
   })
 }
 
-fn gain(id: Str, value: Str) -> Text { setting_line(id, "probe", "gain", value) }
-fn interval(id: Str, value: Str) -> Text { setting_line(id, "probe", "interval", value) }
-fn sample(id: Str) -> Text { action_line(id, "probe", "sample") }
-
-// Gives a running worker these lines at once.
-fn type_lines(worker: HostProcess, lines: [Text]) { worker.type_text(lines.join("\n") + "\n") }
-
-// Returns a worker that has just sent its first frame, for these lines.
-fn start_worker(lines: [Text]) -> HostProcess {
-  worker = start_command(run_line)
-  type_lines(worker, lines)
-  wait(300ms)
-  worker
-}
-
-// Returns all of a worker's outcomes, once it has finished.
-fn finish(worker: HostProcess) -> List<Text> {
-  worker.close_input()
-  expect worker.wait_for_exit(5m) == 0
-  outcomes(worker.stdout())
-}
-
 test "an urgent action goes first, with its setting" {
   with_sea("", _ => {
     worker =
-      start_worker([voltage("v1"), voltage("v2"), delay("d", "600"), urgent(drop_weight("w"))])
+      start_at_sea([voltage("v1"), voltage("v2"), delay("d", "600"), urgent(drop_weight("w"))])
 
     // An exchange with the lander takes about 4.5 s.
     wait(6s)
@@ -249,14 +198,14 @@ test "an urgent action goes first, with its setting" {
 
 test "hurrying keeps each action's values, and a replacement stays urgent" {
   with_sea("", sea => {
-    first = start_worker([
+    first = start_at_sea([
       interval("i", "9"),
       gain("g1", "1"),
       sample("s1"),
       gain("g2", "2"),
       urgent(sample("s2")),
     ])
-    expect finish(first).size == 5
+    expect finish_at_sea(first).size == 5
     expect sea.stdout() == """
       address 1: set 1 to 1: done
       address 1: run 1 with 0: done
@@ -266,10 +215,10 @@ test "hurrying keeps each action's values, and a replacement stays urgent" {
 
       """
 
-    worker = start_worker([sample("s3"), urgent(interval("i1", "1")), interval("i2", "2")])
+    worker = start_at_sea([sample("s3"), urgent(interval("i1", "1")), interval("i2", "2")])
     expect sea.stdout().lines()[5..]
       == ["address 1: set 2 to 2: done", "address 1: run 1 with 0: done"]
-    expect finish(worker) == [
+    expect finish_at_sea(worker) == [
       `{"id":"i1","status":"replaced","by":"i2"}`,
       `{"id":"i2","status":"done"}`,
       `{"id":"s3","status":"done","result":3}`,
@@ -279,29 +228,29 @@ test "hurrying keeps each action's values, and a replacement stays urgent" {
 
 test "urgent commands wait for the one that's under way, and a duplicate may differ in urgency" {
   with_sea("", _ => {
-    worker = start_worker([voltage("v1")])
+    worker = start_at_sea([voltage("v1")])
     type_lines(worker, [voltage("v2"), urgent(drop_weight("w")), urgent(voltage("v3"))])
-    expect finish(worker) == [
+    expect finish_at_sea(worker) == [
       `{"id":"v1","status":"done","result":1}`,
       `{"id":"w","status":"done","result":2}`,
       `{"id":"v3","status":"done","result":3}`,
       `{"id":"v2","status":"done","result":4}`,
     ]
 
-    expect run_worker([urgent(voltage("v2"))]).lines()
+    expect run_at_sea([urgent(voltage("v2"))]).lines()
       == [`{"id":"v2","status":"duplicate","outcome":{"status":"done","result":4}}`]
   })
 }
 
 test "a waiting action is cancelled at once, and a finished command can't be" {
   with_sea("", sea => {
-    expect finish(start_worker([delay("d", "600"), drop_weight("w"), cancel_line("w")])) == [
+    expect finish_at_sea(start_at_sea([delay("d", "600"), drop_weight("w"), cancel_line("w")])) == [
       `{"id":"w","status":"cancelling"}`,
       `{"id":"w","status":"not_run","reason":"cancelled"}`,
       `{"id":"d","status":"done"}`,
     ]
 
-    expect run_worker([cancel_line("d"), drop_weight("w"), cancel_line("x")]).lines() == [
+    expect run_at_sea([cancel_line("d"), drop_weight("w"), cancel_line("x")]).lines() == [
       `{"id":"d","status":"finished","outcome":{"status":"done"}}`,
       `{"id":"w","status":"duplicate","outcome":{"status":"not_run","reason":"cancelled"}}`,
       `{"status":"rejected","line":3,"problem":"no command has that id"}`,
@@ -313,7 +262,7 @@ test "a waiting action is cancelled at once, and a finished command can't be" {
 
 test "a cancelled setting holds back the actions from there to the next setting, and no others" {
   with_sea("", sea => {
-    worker = start_worker([
+    worker = start_at_sea([
       gain("g1", "1"),
       sample("s1"),
       gain("g2", "2"),
@@ -323,7 +272,7 @@ test "a cancelled setting holds back the actions from there to the next setting,
       gain("g3", "3"),
       sample("s4"),
     ])
-    expect finish(worker).sorted() == [
+    expect finish_at_sea(worker).sorted() == [
       `{"id":"g1","status":"done"}`,
       `{"id":"g2","status":"cancelling"}`,
       `{"id":"g2","status":"not_run","reason":"cancelled"}`,
@@ -346,14 +295,14 @@ test "a cancelled setting holds back the actions from there to the next setting,
 
 test "a time limit runs out while the worker is stopped" {
   with_sea("", sea => {
-    first = start_worker([voltage("v")])
+    first = start_at_sea([voltage("v")])
     type_lines(first, [limited(drop_weight("w"), 3)])
     wait(100ms)
     expect first.stdout().contains(`{"id":"w","status":"queued"}`)
     first.signal(:kill)
     wait(5s)
 
-    expect outcomes(run_worker([cancel_line("w")])) == [
+    expect outcomes(run_at_sea([cancel_line("w")])) == [
       `{"id":"w","status":"not_run","reason":"expired"}`,
       `{"id":"w","status":"finished","outcome":{"status":"not_run","reason":"expired"}}`,
       `{"id":"v","status":"done","result":2}`,
@@ -376,7 +325,7 @@ test "a setting is only left out if it has the field, and the instrument has its
       wait(5s)
     }
 
-    expect finish(worker) == [
+    expect finish_at_sea(worker) == [
       `{"id":"g1","status":"done"}`,
       `{"id":"g2","status":"unchanged"}`,
       `{"id":"g3","status":"done"}`,
@@ -395,13 +344,15 @@ test "a setting is only left out if it has the field, and the instrument has its
 
 test "a value outlasts a renaming, and an unchanged setting keeps its outcome" {
   with_sea("", sea => {
-    expect outcomes(run_worker([delay("d1", "600")])) == [`{"id":"d1","status":"done"}`]
+    expect outcomes(run_at_sea([delay("d1", "600")])) == [`{"id":"d1","status":"done"}`]
 
     write_lander("lander-north", 500_000)
     d2 = setting_line("d2", "lander-north", "delay", "600")
-    expect finish(start_worker([if_changed(d2), action_line("w", "lander-north", "drop_weight")]))
-      == [`{"id":"d2","status":"unchanged"}`, `{"id":"w","status":"done","result":1}`]
-    expect run_worker([d2, cancel_line("d2")]).lines() == [
+    expect finish_at_sea(start_at_sea([
+      if_changed(d2),
+      action_line("w", "lander-north", "drop_weight"),
+    ])) == [`{"id":"d2","status":"unchanged"}`, `{"id":"w","status":"done","result":1}`]
+    expect run_at_sea([d2, cancel_line("d2")]).lines() == [
       `{"id":"d2","status":"duplicate","outcome":{"status":"unchanged"}}`,
       `{"id":"d2","status":"finished","outcome":{"status":"unchanged"}}`,
     ]
@@ -412,8 +363,8 @@ test "a value outlasts a renaming, and an unchanged setting keeps its outcome" {
 
 test "a value isn't taken for another setting's, or another instrument's" {
   with_sea("", _ => {
-    _ = run_worker([gain("g", "7")])
-    expect outcomes(run_worker([if_changed(interval("i", "7")), if_changed(delay("d", "7"))]))
+    _ = run_at_sea([gain("g", "7")])
+    expect outcomes(run_at_sea([if_changed(interval("i", "7")), if_changed(delay("d", "7"))]))
       == [`{"id":"i","status":"done"}`, `{"id":"d","status":"done"}`]
   })
 }
@@ -421,10 +372,10 @@ test "a value isn't taken for another setting's, or another instrument's" {
 test "an unchanged setting needs no energy" {
   with_sea("", sea => {
     write_lander("lander", 2000)
-    expect outcomes(run_worker([delay("d1", "600")])) == [`{"id":"d1","status":"done"}`]
-    expect outcomes(run_worker([if_changed(delay("d2", "600"))]))
+    expect outcomes(run_at_sea([delay("d1", "600")])) == [`{"id":"d1","status":"done"}`]
+    expect outcomes(run_at_sea([if_changed(delay("d2", "600"))]))
       == [`{"id":"d2","status":"unchanged"}`]
-    expect outcomes(run_worker([if_changed(delay("d3", "601"))]))
+    expect outcomes(run_at_sea([if_changed(delay("d3", "601"))]))
       == [`{"id":"d3","status":"not_run","reason":"battery"}`]
     expect sea.stdout() == "address 2: set 1 to 600: done\n"
   })
@@ -432,7 +383,7 @@ test "an unchanged setting needs no energy" {
 
 test "if_changed has to be true or false, and on a setting" {
   with_sea("", sea => {
-    printed = run_worker([
+    printed = run_at_sea([
       if_changed(sample("a")),
       with_field(gain("b", "2"), "if_changed", `"yes"`),
       with_field(gain("c", "2"), "if_changed", "null"),
@@ -448,61 +399,52 @@ const third_snapshot: [u8] = embed "golden/third.snapshot"
 test "an earlier version's state folder opens with no values known" {
   with_sea("", sea => {
     write_file("state/snapshot", third_snapshot)
-    expect outcomes(run_worker([gain("old", "2"), if_changed(gain("g", "2"))])) == [
+    expect outcomes(run_at_sea([gain("old", "2"), if_changed(gain("g", "2"))])) == [
       `{"id":"old","status":"duplicate","outcome":{"status":"done"}}`,
       `{"id":"g","status":"done"}`,
     ]
 
-    expect outcomes(run_worker([if_changed(gain("h", "2"))])) == [`{"id":"h","status":"unchanged"}`]
+    expect outcomes(run_at_sea([if_changed(gain("h", "2"))])) == [`{"id":"h","status":"unchanged"}`]
     expect sea.stdout() == "address 1: set 1 to 2: done\n"
   })
 }
 
-fn write_delay_code(code: Int, lander: Str = "lander") {
-  site = site_json.replace("lander", lander).replace(`"delay": 1`, `"delay": ` + "{code}")
-  write_file("site.json", site)
-}
-
-fn held_back(id: Str) -> Text {
-  `{"id":"` + id + `","status":"not_run","reason":"setting_failed"}`
-}
-
 test "a setting whose code has changed has failed until it's set again" {
   with_sea("", sea => {
-    _ = run_worker([delay("d1", "600")])
-    _ = run_worker(each([delay("d2", "-1")], [delay("d2", `"900"`)], List<Text>()))
+    _ = run_at_sea([delay("d1", "600")])
+    _ = run_at_sea(each([delay("d2", "-1")], [delay("d2", `"900"`)], List<Text>()))
     earlier = copy sea.stdout()
 
     write_delay_code(3)
     for id in ["w1", "w2"] {
-      expect outcomes(run_worker([drop_weight(id)])) == [held_back(id)]
+      expect outcomes(run_at_sea([drop_weight(id)])) == [held_back(id)]
     }
 
     expect sea.stdout() == earlier
-    expect outcomes(run_worker([delay("d3", "900")])) == [`{"id":"d3","status":"done"}`]
-    expect outcomes(run_worker([drop_weight("w3")])) == [`{"id":"w3","status":"done","result":1}`]
+    expect outcomes(run_at_sea([delay("d3", "900")])) == [`{"id":"d3","status":"done"}`]
+    expect outcomes(run_at_sea([drop_weight("w3")])) == [`{"id":"w3","status":"done","result":1}`]
   })
 }
 
 test "that holds whatever comes of a command that was waiting with the old code" {
   with_sea("", sea => {
-    start_worker([delay("d", each("-1", "600"))]).signal(:kill)
+    start_at_sea([delay("d", each("-1", "600"))]).signal(:kill)
     wait(1s)
     write_delay_code(3)
-    expect run_worker([drop_weight("w")]).lines().last() == held_back("w")
+    expect run_at_sea([drop_weight("w")]).lines().last() == held_back("w")
     expect not sea.stdout().contains("once")
   })
 }
 
 test "a changed code is noticed when its instrument is renamed too" {
   with_sea("", _ => {
-    _ = run_worker([delay("d", "600")])
+    _ = run_at_sea([delay("d", "600")])
     write_delay_code(3, "lander-north")
     lines = [
       action_line("v", "lander-north", "voltage"),
       action_line("w", "lander-north", "drop_weight"),
     ]
-    expect outcomes(run_worker(lines)) == [`{"id":"v","status":"done","result":1}`, held_back("w")]
+    expect outcomes(run_at_sea(lines)) == [`{"id":"v","status":"done","result":1}`, held_back("w")]
   })
 }
 
@@ -514,27 +456,27 @@ test "an earlier version's state folder takes its codes from its next run, even 
   with_sea("", _ => {
     write_file("state/snapshot", fourth_snapshot)
     write_delay_code(3)
-    start_worker([]).signal(:kill)
+    start_at_sea([]).signal(:kill)
     wait(1s)
 
     (code, outcome) = each((3, `{"id":"w","status":"done","result":1}` + ""), (1, held_back("w")))
     write_delay_code(code)
-    expect outcomes(run_worker([drop_weight("w")])) == [outcome]
+    expect outcomes(run_at_sea([drop_weight("w")])) == [outcome]
   })
 }
 
 test "new commands are carried out, however often an older state folder is put back" {
   with_sea("", sea => {
-    _ = run_worker([delay("d1", "600")])
+    _ = run_at_sea([delay("d1", "600")])
     older = scenarios.read_file_bytes("state/snapshot") else panic("it was saved")
-    expect outcomes(run_worker([drop_weight("w1")])) == [`{"id":"w1","status":"done","result":1}`]
+    expect outcomes(run_at_sea([drop_weight("w1")])) == [`{"id":"w1","status":"done","result":1}`]
 
     write_file("state/snapshot", older)
-    expect outcomes(run_worker([delay("d2", "900"), drop_weight("w2")]))
+    expect outcomes(run_at_sea([delay("d2", "900"), drop_weight("w2")]))
       == [`{"id":"d2","status":"done"}`, `{"id":"w2","status":"done","result":2}`]
 
     write_file("state/snapshot", older)
-    expect outcomes(run_worker([drop_weight("w3")])) == [`{"id":"w3","status":"done","result":3}`]
+    expect outcomes(run_at_sea([drop_weight("w3")])) == [`{"id":"w3","status":"done","result":3}`]
     expect sea.stdout() == """
       address 2: set 1 to 600: done
       address 2: run 2 once with 0: done
@@ -548,14 +490,14 @@ test "new commands are carried out, however often an older state folder is put b
 
 test "a value isn't trusted once it has been asked for outright, even if that line is replaced" {
   with_sea("", sea => {
-    _ = run_worker([if_changed(gain("a", "2"))])
-    worker = start_worker([gain("b", "3"), if_changed(gain("c", "2")), sample("s")])
+    _ = run_at_sea([if_changed(gain("a", "2"))])
+    worker = start_at_sea([gain("b", "3"), if_changed(gain("c", "2")), sample("s")])
     expect sea.stdout().lines()[1..].join("\n")
       == "address 1: set 1 to 2: done\naddress 1: run 1 with 0: done"
 
     wait(5s)
     type_lines(worker, [if_changed(gain("d", "2"))])
-    expect finish(worker) == [
+    expect finish_at_sea(worker) == [
       `{"id":"b","status":"replaced","by":"c"}`,
       `{"id":"c","status":"done"}`,
       `{"id":"s","status":"done","result":1}`,
@@ -572,23 +514,23 @@ test "nor if that line is refused, rejected, cancelled or given up for the batte
     ([gain("b", "2")], "1000", "battery"),
   )
   with_sea("", sea => {
-    _ = run_worker([if_changed(gain("a", "2"))])
+    _ = run_at_sea([if_changed(gain("a", "2"))])
     write_file("site.json", site_json.replace("500000", allowance))
-    expect finish(start_worker(lines)).any(line => line.contains(ending))
+    expect finish_at_sea(start_at_sea(lines)).any(line => line.contains(ending))
 
     write_file("site.json", site_json)
-    expect outcomes(run_worker([if_changed(gain("c", "2"))])) == [`{"id":"c","status":"done"}`]
+    expect outcomes(run_at_sea([if_changed(gain("c", "2"))])) == [`{"id":"c","status":"done"}`]
     expect sea.stdout().count("set 1 to 2: done") == 2
   })
 }
 
 test "nor once its setting's code has changed, even back to the one that it was set by" {
   with_sea("", _ => {
-    _ = run_worker([delay("d1", "600")])
+    _ = run_at_sea([delay("d1", "600")])
     write_delay_code(3)
-    _ = run_worker([])
+    _ = run_at_sea([])
     write_delay_code(1)
-    expect outcomes(run_worker([if_changed(delay("d2", "600"))])) == [`{"id":"d2","status":"done"}`]
+    expect outcomes(run_at_sea([if_changed(delay("d2", "600"))])) == [`{"id":"d2","status":"done"}`]
   })
 }
 
@@ -601,7 +543,7 @@ test "an earlier version's values are trusted, apart from those that it should h
   with_sea("", _ => {
     write_file("state/snapshot", fifth_snapshot)
     lines = [gain("g", "2"), interval("i", "5"), delay("d", "600")].map(line => if_changed(line))
-    expect outcomes(run_worker(lines)).sorted() == [
+    expect outcomes(run_at_sea(lines)).sorted() == [
       `{"id":"d","status":"done"}`,
       `{"id":"g","status":"done"}`,
       `{"id":"i","status":"unchanged"}`,
@@ -612,7 +554,6 @@ test "an earlier version's values are trusted, apart from those that it should h
 }
 
 const remote_run_line = "run --site site.json --modem seabed:7000 --state state"
-const drop = `{"id":"drop","instrument":"lander","run":"drop_weight"}`
 
 // This sea is on a machine of its own, which outlasts the worker's.
 fn with_remote_sea(scene: fn(HostProcess)) {
@@ -664,8 +605,8 @@ test "whichever disk operation or connection fails, the weight is dropped exactl
   files: [(Str, [u8])] = [("site.json", site_json)]
   scenarios.run(main.main, autostart: false, files: files, beside: steady_sea, () => {
     // A link that goes silent rightly leaves the outcome unknown, and main.tests tries that.
-    first = simulate(except: [:silence], () => run_command(run_line, input: drop))
-    second = run_command(run_line, input: drop)
+    first = simulate(except: [:silence], () => run_command(run_line, input: drop_weight("drop")))
+    second = run_command(run_line, input: drop_weight("drop"))
     expect second.exit_code == 0 and SeaLog.count("once") == 1
     expect (first.stdout + second.stdout).contains(`{"id":"drop","status":"done","result":1}`)
   })
