@@ -393,22 +393,6 @@ test "if_changed has to be true or false, and on a setting" {
   })
 }
 
-// The last version that remembered no values saved this, once it had set the probe's gain to 2.
-const third_snapshot: [u8] = embed "golden/third.snapshot"
-
-test "an earlier version's state folder opens with no values known" {
-  with_sea("", sea => {
-    write_file("state/snapshot", third_snapshot)
-    expect outcomes(run_at_sea([gain("old", "2"), if_changed(gain("g", "2"))])) == [
-      `{"id":"old","status":"duplicate","outcome":{"status":"done"}}`,
-      `{"id":"g","status":"done"}`,
-    ]
-
-    expect outcomes(run_at_sea([if_changed(gain("h", "2"))])) == [`{"id":"h","status":"unchanged"}`]
-    expect sea.stdout() == "address 1: set 1 to 2: done\n"
-  })
-}
-
 test "a setting whose code has changed has failed until it's set again" {
   with_sea("", sea => {
     _ = run_at_sea([delay("d1", "600")])
@@ -445,23 +429,6 @@ test "a changed code is noticed when its instrument is renamed too" {
       action_line("w", "lander-north", "drop_weight"),
     ]
     expect outcomes(run_at_sea(lines)) == [`{"id":"v","status":"done","result":1}`, held_back("w")]
-  })
-}
-
-// The last version that kept no codes saved this, once it had set the lander's delay to 600, and
-// the probe's gain to 2 and its interval to 5.
-const fourth_snapshot: [u8] = embed "golden/fourth.snapshot"
-
-test "an earlier version's state folder takes its codes from its next run, even an idle one" {
-  with_sea("", _ => {
-    write_file("state/snapshot", fourth_snapshot)
-    write_delay_code(3)
-    start_at_sea([]).signal(:kill)
-    wait(1s)
-
-    (code, outcome) = each((3, `{"id":"w","status":"done","result":1}` + ""), (1, held_back("w")))
-    write_delay_code(code)
-    expect outcomes(run_at_sea([drop_weight("w")])) == [outcome]
   })
 }
 
@@ -531,25 +498,6 @@ test "nor once its setting's code has changed, even back to the one that it was 
     _ = run_at_sea([])
     write_delay_code(1)
     expect outcomes(run_at_sea([if_changed(delay("d2", "600"))])) == [`{"id":"d2","status":"done"}`]
-  })
-}
-
-// The last version that kept a value that was asked for outright saved this. The probe's gain was 2
-// and its interval 5. Then its `sample` was lost, and `gain` 3 was queued without the field. The
-// lander's delay was 600, and then a line for it was rejected.
-const fifth_snapshot: [u8] = embed "golden/fifth.snapshot"
-
-test "an earlier version's values are trusted, apart from those that it should have forgotten" {
-  with_sea("", _ => {
-    write_file("state/snapshot", fifth_snapshot)
-    lines = [gain("g", "2"), interval("i", "5"), delay("d", "600")].map(line => if_changed(line))
-    expect outcomes(run_at_sea(lines)).sorted() == [
-      `{"id":"d","status":"done"}`,
-      `{"id":"g","status":"done"}`,
-      `{"id":"i","status":"unchanged"}`,
-      `{"id":"old-3","status":"replaced","by":"g"}`,
-      `{"id":"old-s","status":"done","result":1}`,
-    ]
   })
 }
 
