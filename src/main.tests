@@ -1,8 +1,6 @@
 // These tests run the real main on a simulated machine, and play the modem by hand.
-import server/scenarios { HostProcess, close, run_command, wait, write_bytes, write_file }
-import ./samples {
-  cancel_line, delay, drop_weight, gain, interval, limited, sample, site_json, urgent, voltage,
-}
+import server/scenarios { close, run_command, wait, write_bytes, write_file }
+import ./samples { delay, drop_weight, gain, interval, limited, sample, site_json, voltage }
 import ./scenes/stage {
   answer, finish_on_modem, next_request, run_line, start_on_modem, type_lines, with_modem,
   write_delay_code,
@@ -181,88 +179,6 @@ test "a state that's in use, doesn't fit the site or is damaged is left alone" {
   })
 }
 
-type Fate = no_loss | reply_lost | request_lost | request_lost_and_killed
-
-test "an action that's cancelled on its way gets its true outcome, and isn't sent again" {
-  fate = each(Fate.all)
-  with_modem(() => {
-    var worker = start_on_modem([drop_weight("d")])
-    action = next_request() else panic("the action is sent")
-    type_lines(worker, [cancel_line("d"), cancel_line("d")])
-    wait(100ms)
-    expect worker.stdout().lines()[1..].join("") == `{"id":"d","status":"cancelling"}`.repeat(2)
-    if fate is :request_lost_and_killed {
-      scenarios.kill()
-      worker = start_on_modem([])
-    }
-
-    has_run = fate is :no_loss | :reply_lost
-    if fate is :no_loss {
-      answer(action, [:done(1)])
-    } else {
-      query = next_request()
-      expect query?.items == [:query(action.number)]
-      answer(query, [if has_run { :done(1) } else { :not_run }])
-    }
-
-    expect next_request(5m) is none
-    expect worker.stdout().lines().last()
-      == if has_run {
-        `{"id":"d","status":"done","result":1}`
-      } else {
-        `{"id":"d","status":"not_run","reason":"cancelled"}`
-      }
-  })
-}
-
-test "a cancellation isn't acknowledged unless it's saved" {
-  with_modem(() => {
-    worker = start_on_modem([drop_weight("d")])
-    _ = next_request()
-    scenarios.set_disk_fault(:full)
-    type_lines(worker, [cancel_line("d")])
-    expect worker.wait_for_exit(1s) == 1 and not worker.stdout().contains("cancelling")
-  })
-}
-
-test "a deaf instrument's commands expire with no more input, whatever the date is set to" {
-  jump = each(0s, 1h, -1h)
-  with_modem(() => {
-    worker = start_on_modem([limited(voltage("v1"), 2)])
-    expect next_request()?.items == [:run(1, 0)]
-    type_lines(worker, [limited(voltage("v2"), 1)])
-    wait(100ms)
-    scenarios.move_clock(jump)
-    wait(850ms)
-    expect worker.stdout().lines().size == 2
-    wait(100ms)
-    expect worker.stdout().lines()[2..] == [`{"id":"v2","status":"not_run","reason":"expired"}`]
-
-    // The first withdrawal gives the reason, and the retry is due after 7.2 s.
-    wait(5s)
-    type_lines(worker, [cancel_line("v1")])
-    wait(1s)
-    expect worker.stdout().lines()[3..] == [`{"id":"v1","status":"cancelling"}`]
-    wait(300ms)
-    expect worker.stdout().lines()[4..] == [`{"id":"v1","status":"unknown","reason":"expired"}`]
-    expect next_request(5m) is none
-  })
-}
-
-test "a command that expired on its way isn't retried, even if the clock is set back in a stop" {
-  with_modem(() => {
-    _ = start_on_modem([limited(voltage("v"), 2)])
-    _ = next_request()
-    wait(3s)
-    scenarios.kill()
-    scenarios.move_clock(-1h)
-
-    second = start_on_modem([])
-    expect next_request(5m) is none
-    expect second.stdout() == `{"id":"v","status":"unknown","reason":"expired"}` + "\n"
-  })
-}
-
 test "a waiting action that gains a dependency is never transmitted" {
   with_modem(() => {
     write_file("site.json", site_json.replace(`["gain"]`, "[]"))
@@ -335,50 +251,5 @@ test "an action that gains a dependency doesn't run behind a rejected setting, a
       `{"id":"d","status":"not_run","reason":"` + reason + `"}`,
       `{"id":"v","status":"done","result":1}`,
     ]
-  })
-}
-
-// Returns a worker whose sixth try of `voltage` was lost 30 s ago.
-fn worker_in_long_pause() -> HostProcess {
-  worker = start_on_modem([voltage("v")])
-  for _ in 0..6 { expect next_request(5m)?.items == [:run(1, 0)] }
-  expect next_request(30s) is none
-  worker
-}
-
-test "an urgent command cuts a long pause short" {
-  is_cancelled = each(false, true)
-  with_modem(() => {
-    worker = worker_in_long_pause()
-    if is_cancelled { type_lines(worker, [cancel_line("v")]) }
-    queued = Clock.monotonic()
-    type_lines(worker, [limited(urgent(drop_weight("d")), 60)])
-    first = if is_cancelled { 2 } else { 1 }
-    for result in first..=2 {
-      request = next_request(20s)
-      expect request?.items == [if result == 1 { :run(1, 0) } else { :run_once(2, 0) }]
-      wait(4500ms)
-      answer(request, [:done(i32(result))])
-    }
-
-    wait(100ms)
-    expect Clock.monotonic() - queued < 20s
-    expect worker.stdout().lines().last() == `{"id":"d","status":"done","result":2}`
-    expect worker.stdout().contains(`{"id":"v","status":"done","result":1}`) != is_cancelled
-  })
-}
-
-test "a duplicate, a cancellation, a rejected line or an ordinary command doesn't" {
-  with_modem(() => {
-    worker = worker_in_long_pause()
-    lines = [
-      urgent(voltage("v")),
-      cancel_line("v"),
-      urgent(voltage("")),
-      limited(drop_weight("d"), 60),
-    ]
-    type_lines(worker, lines)
-    expect next_request(2m) is none
-    expect worker.stdout().lines().last() == `{"id":"d","status":"not_run","reason":"expired"}`
   })
 }

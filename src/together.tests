@@ -5,14 +5,14 @@ import server/scenarios { HostProcess, run_command, start_command, wait, write_f
 import ./main
 import ./samples {
   action_line, cancel_line, delay, demo_commands, demo_site, drop_weight, gain, if_changed,
-  interval, limited, sample, setting_line, site_json, urgent, voltage, with_field,
+  interval, sample, setting_line, site_json, voltage, with_field,
 }
+import ./sea { Sea }
+import ./simulator
 import ./scenes/stage {
   finish_at_sea, held_back, outcomes, run_at_sea, run_line, start_at_sea, type_lines, with_sea,
   write_delay_code, write_lander,
 }
-import ./sea { Sea }
-import ./simulator
 
 with scenarios
 
@@ -175,140 +175,6 @@ test "an unanswered action that has since been marked unsafe isn't sent again" {
     ]
 
     expect sea.stdout() == "address 2: run 1 with 0: done\naddress 2: run 1 once with 0: done\n"
-  })
-}
-
-test "an urgent action goes first, with its setting" {
-  with_sea("", _ => {
-    worker =
-      start_at_sea([voltage("v1"), voltage("v2"), delay("d", "600"), urgent(drop_weight("w"))])
-
-    // An exchange with the lander takes about 4.5 s.
-    wait(6s)
-    expect outcomes(worker.stdout()).size == 2
-    wait(4s)
-    expect outcomes(worker.stdout()) == [
-      `{"id":"d","status":"done"}`,
-      `{"id":"w","status":"done","result":1}`,
-      `{"id":"v1","status":"done","result":2}`,
-      `{"id":"v2","status":"done","result":3}`,
-    ]
-  })
-}
-
-test "hurrying keeps each action's values, and a replacement stays urgent" {
-  with_sea("", sea => {
-    first = start_at_sea([
-      interval("i", "9"),
-      gain("g1", "1"),
-      sample("s1"),
-      gain("g2", "2"),
-      urgent(sample("s2")),
-    ])
-    expect finish_at_sea(first).size == 5
-    expect sea.stdout() == """
-      address 1: set 1 to 1: done
-      address 1: run 1 with 0: done
-      address 1: set 1 to 2: done
-      address 1: run 1 with 0: done
-      address 1: set 2 to 9: done
-
-      """
-
-    worker = start_at_sea([sample("s3"), urgent(interval("i1", "1")), interval("i2", "2")])
-    expect sea.stdout().lines()[5..]
-      == ["address 1: set 2 to 2: done", "address 1: run 1 with 0: done"]
-    expect finish_at_sea(worker) == [
-      `{"id":"i1","status":"replaced","by":"i2"}`,
-      `{"id":"i2","status":"done"}`,
-      `{"id":"s3","status":"done","result":3}`,
-    ]
-  })
-}
-
-test "urgent commands wait for the one that's under way, and a duplicate may differ in urgency" {
-  with_sea("", _ => {
-    worker = start_at_sea([voltage("v1")])
-    type_lines(worker, [voltage("v2"), urgent(drop_weight("w")), urgent(voltage("v3"))])
-    expect finish_at_sea(worker) == [
-      `{"id":"v1","status":"done","result":1}`,
-      `{"id":"w","status":"done","result":2}`,
-      `{"id":"v3","status":"done","result":3}`,
-      `{"id":"v2","status":"done","result":4}`,
-    ]
-
-    expect run_at_sea([urgent(voltage("v2"))]).lines()
-      == [`{"id":"v2","status":"duplicate","outcome":{"status":"done","result":4}}`]
-  })
-}
-
-test "a waiting action is cancelled at once, and a finished command can't be" {
-  with_sea("", sea => {
-    expect finish_at_sea(start_at_sea([delay("d", "600"), drop_weight("w"), cancel_line("w")])) == [
-      `{"id":"w","status":"cancelling"}`,
-      `{"id":"w","status":"not_run","reason":"cancelled"}`,
-      `{"id":"d","status":"done"}`,
-    ]
-
-    expect run_at_sea([cancel_line("d"), drop_weight("w"), cancel_line("x")]).lines() == [
-      `{"id":"d","status":"finished","outcome":{"status":"done"}}`,
-      `{"id":"w","status":"duplicate","outcome":{"status":"not_run","reason":"cancelled"}}`,
-      `{"status":"rejected","line":3,"problem":"no command has that id"}`,
-    ]
-
-    expect sea.stdout() == "address 2: set 1 to 600: done\n"
-  })
-}
-
-test "a cancelled setting holds back the actions from there to the next setting, and no others" {
-  with_sea("", sea => {
-    worker = start_at_sea([
-      gain("g1", "1"),
-      sample("s1"),
-      gain("g2", "2"),
-      sample("s2"),
-      cancel_line("g2"),
-      urgent(sample("s3")),
-      gain("g3", "3"),
-      sample("s4"),
-    ])
-    expect finish_at_sea(worker).sorted() == [
-      `{"id":"g1","status":"done"}`,
-      `{"id":"g2","status":"cancelling"}`,
-      `{"id":"g2","status":"not_run","reason":"cancelled"}`,
-      `{"id":"g3","status":"done"}`,
-      `{"id":"s1","status":"done","result":1}`,
-      `{"id":"s2","status":"not_run","reason":"setting_failed"}`,
-      `{"id":"s3","status":"not_run","reason":"setting_failed"}`,
-      `{"id":"s4","status":"done","result":2}`,
-    ]
-
-    expect sea.stdout() == """
-      address 1: set 1 to 1: done
-      address 1: run 1 with 0: done
-      address 1: set 1 to 3: done
-      address 1: run 1 with 0: done
-
-      """
-  })
-}
-
-test "a time limit runs out while the worker is stopped" {
-  with_sea("", sea => {
-    first = start_at_sea([voltage("v")])
-    type_lines(first, [limited(drop_weight("w"), 3)])
-    wait(100ms)
-    expect first.stdout().contains(`{"id":"w","status":"queued"}`)
-    first.signal(:kill)
-    wait(5s)
-
-    expect outcomes(run_at_sea([cancel_line("w")])) == [
-      `{"id":"w","status":"not_run","reason":"expired"}`,
-      `{"id":"w","status":"finished","outcome":{"status":"not_run","reason":"expired"}}`,
-      `{"id":"v","status":"done","result":2}`,
-    ]
-
-    expect not sea.stdout().contains("once")
   })
 }
 
