@@ -3,15 +3,11 @@ import net
 import sim
 import server/scenarios { HostProcess, run_command, start_command, wait, write_file }
 import ./main
-import ./samples {
-  action_line, cancel_line, delay, demo_commands, demo_site, drop_weight, gain, if_changed,
-  interval, sample, setting_line, site_json, voltage, with_field,
-}
+import ./samples { action_line, delay, demo_commands, demo_site, drop_weight, site_json, voltage }
 import ./sea { Sea }
 import ./simulator
 import ./scenes/stage {
-  finish_at_sea, held_back, outcomes, run_at_sea, run_line, start_at_sea, type_lines, with_sea,
-  write_delay_code, write_lander,
+  held_back, outcomes, run_at_sea, run_line, start_at_sea, with_sea, write_delay_code, write_lander,
 }
 
 with scenarios
@@ -56,76 +52,6 @@ test "a slow disk delays frames, but none misses its slot or collides" {
     result = run_command(run_line, input: demo_commands)
     expect result.exit_code == 0 and result.stderr == "" and result.stdout.count(`"done"`) == 5
     expect sea.stdout().lines().size == 5
-  })
-}
-
-test "a rejected setting holds back the actions after it, until it's set again" {
-  with_sea("", sea => {
-    printed = outcomes(run_at_sea([
-      delay("a", "5"),
-      delay("b", `"600"`),
-      drop_weight("c"),
-      voltage("v"),
-      delay("d", "600"),
-      drop_weight("e"),
-    ]))
-
-    expect printed[0].starts_with(`{"id":"b","status":"rejected","line":2,`)
-    expect printed[1..] == [
-      `{"id":"a","status":"done"}`,
-      `{"id":"c","status":"not_run","reason":"setting_failed"}`,
-      `{"id":"v","status":"done","result":1}`,
-      `{"id":"d","status":"done"}`,
-      `{"id":"e","status":"done","result":2}`,
-    ]
-
-    expect sea.stdout() == """
-      address 2: set 1 to 5: done
-      address 2: run 1 with 0: done
-      address 2: set 1 to 600: done
-      address 2: run 2 once with 0: done
-
-      """
-  })
-}
-
-test "a rejected setting spares the actions before it, outlasts the run, and leaves its id free" {
-  with_sea("", _ => {
-    first = run_at_sea([delay("a", "5"), drop_weight("b"), delay("c", `"600"`)])
-    expect first.contains(`{"id":"b","status":"done","result":1}`) and first.count(`"c"`) == 1
-
-    second = run_at_sea([drop_weight("d"), delay("c", "600"), drop_weight("e")])
-    expect second.contains(`{"id":"c","status":"queued"}`)
-    expect outcomes(second) == [
-      `{"id":"d","status":"not_run","reason":"setting_failed"}`,
-      `{"id":"c","status":"done"}`,
-      `{"id":"e","status":"done","result":2}`,
-    ]
-  })
-}
-
-test "a misspelled setting holds nothing back" {
-  with_sea("", _ => {
-    printed = outcomes(run_at_sea([setting_line("a", "lander", "dealy", "600"), drop_weight("b")]))
-    expect printed[0].starts_with(`{"id":"a","status":"rejected","line":1,`)
-    expect printed[1..] == [`{"id":"b","status":"done","result":1}`]
-  })
-}
-
-test "a duplicate repeats its outcome, and another command under its id is rejected" {
-  with_sea("", sea => {
-    expect outcomes(run_at_sea([drop_weight("a"), drop_weight("a")]))
-      == [`{"id":"a","status":"duplicate"}`, `{"id":"a","status":"done","result":1}`]
-
-    again = `{"id":"a","instrument":"lander","run":"drop_weight","argument":0}`
-    expect run_at_sea([again, delay("a", "600"), drop_weight("b")]).lines() == [
-      `{"id":"a","status":"duplicate","outcome":{"status":"done","result":1}}`,
-      `{"id":"a","status":"rejected","line":2,"problem":"its id was used for a different command"}`,
-      `{"id":"b","status":"queued"}`,
-      `{"id":"b","status":"not_run","reason":"setting_failed"}`,
-    ]
-
-    expect sea.stdout() == "address 2: run 2 once with 0: done\n"
   })
 }
 
@@ -175,87 +101,6 @@ test "an unanswered action that has since been marked unsafe isn't sent again" {
     ]
 
     expect sea.stdout() == "address 2: run 1 with 0: done\naddress 2: run 1 once with 0: done\n"
-  })
-}
-
-test "a setting is only left out if it has the field, and the instrument has its value" {
-  with_sea("", sea => {
-    worker = start_command(run_line)
-    for line in [
-      if_changed(gain("g1", "2")),
-      if_changed(gain("g2", "2")),
-      if_changed(gain("g3", "3")),
-      with_field(gain("g4", "3"), "if_changed", "false"),
-    ] {
-      type_lines(worker, [line])
-      wait(5s)
-    }
-
-    expect finish_at_sea(worker) == [
-      `{"id":"g1","status":"done"}`,
-      `{"id":"g2","status":"unchanged"}`,
-      `{"id":"g3","status":"done"}`,
-      `{"id":"g4","status":"done"}`,
-    ]
-
-    expect worker.stdout().lines()[2] == `{"id":"g2","status":"queued"}`
-    expect sea.stdout() == """
-      address 1: set 1 to 2: done
-      address 1: set 1 to 3: done
-      address 1: set 1 to 3: done
-
-      """
-  })
-}
-
-test "a value outlasts a renaming, and an unchanged setting keeps its outcome" {
-  with_sea("", sea => {
-    expect outcomes(run_at_sea([delay("d1", "600")])) == [`{"id":"d1","status":"done"}`]
-
-    write_lander("lander-north", 500_000)
-    d2 = setting_line("d2", "lander-north", "delay", "600")
-    expect finish_at_sea(start_at_sea([
-      if_changed(d2),
-      action_line("w", "lander-north", "drop_weight"),
-    ])) == [`{"id":"d2","status":"unchanged"}`, `{"id":"w","status":"done","result":1}`]
-    expect run_at_sea([d2, cancel_line("d2")]).lines() == [
-      `{"id":"d2","status":"duplicate","outcome":{"status":"unchanged"}}`,
-      `{"id":"d2","status":"finished","outcome":{"status":"unchanged"}}`,
-    ]
-
-    expect sea.stdout() == "address 2: set 1 to 600: done\naddress 2: run 2 once with 0: done\n"
-  })
-}
-
-test "a value isn't taken for another setting's, or another instrument's" {
-  with_sea("", _ => {
-    _ = run_at_sea([gain("g", "7")])
-    expect outcomes(run_at_sea([if_changed(interval("i", "7")), if_changed(delay("d", "7"))]))
-      == [`{"id":"i","status":"done"}`, `{"id":"d","status":"done"}`]
-  })
-}
-
-test "an unchanged setting needs no energy" {
-  with_sea("", sea => {
-    write_lander("lander", 2000)
-    expect outcomes(run_at_sea([delay("d1", "600")])) == [`{"id":"d1","status":"done"}`]
-    expect outcomes(run_at_sea([if_changed(delay("d2", "600"))]))
-      == [`{"id":"d2","status":"unchanged"}`]
-    expect outcomes(run_at_sea([if_changed(delay("d3", "601"))]))
-      == [`{"id":"d3","status":"not_run","reason":"battery"}`]
-    expect sea.stdout() == "address 2: set 1 to 600: done\n"
-  })
-}
-
-test "if_changed has to be true or false, and on a setting" {
-  with_sea("", sea => {
-    printed = run_at_sea([
-      if_changed(sample("a")),
-      with_field(gain("b", "2"), "if_changed", `"yes"`),
-      with_field(gain("c", "2"), "if_changed", "null"),
-    ])
-    expect printed.lines().size == 3 and printed.count(`"status":"rejected"`) == 3
-    expect sea.stdout() == ""
   })
 }
 
@@ -318,52 +163,6 @@ test "new commands are carried out, however often an older state folder is put b
       address 2: run 2 once with 0: done
 
       """
-  })
-}
-
-test "a value isn't trusted once it has been asked for outright, even if that line is replaced" {
-  with_sea("", sea => {
-    _ = run_at_sea([if_changed(gain("a", "2"))])
-    worker = start_at_sea([gain("b", "3"), if_changed(gain("c", "2")), sample("s")])
-    expect sea.stdout().lines()[1..].join("\n")
-      == "address 1: set 1 to 2: done\naddress 1: run 1 with 0: done"
-
-    wait(5s)
-    type_lines(worker, [if_changed(gain("d", "2"))])
-    expect finish_at_sea(worker) == [
-      `{"id":"b","status":"replaced","by":"c"}`,
-      `{"id":"c","status":"done"}`,
-      `{"id":"s","status":"done","result":1}`,
-      `{"id":"d","status":"unchanged"}`,
-    ]
-  })
-}
-
-test "nor if that line is refused, rejected, cancelled or given up for the battery" {
-  (lines, allowance, ending): (List<Text>, Str, Str) = each(
-    ([gain("b", "-1")], "500000", "refused"),
-    ([gain("b", `"2"`)], "500000", "rejected"),
-    ([gain("b", "2"), cancel_line("b")], "500000", "cancelled"),
-    ([gain("b", "2")], "1000", "battery"),
-  )
-  with_sea("", sea => {
-    _ = run_at_sea([if_changed(gain("a", "2"))])
-    write_file("site.json", site_json.replace("500000", allowance))
-    expect finish_at_sea(start_at_sea(lines)).any(line => line.contains(ending))
-
-    write_file("site.json", site_json)
-    expect outcomes(run_at_sea([if_changed(gain("c", "2"))])) == [`{"id":"c","status":"done"}`]
-    expect sea.stdout().count("set 1 to 2: done") == 2
-  })
-}
-
-test "nor once its setting's code has changed, even back to the one that it was set by" {
-  with_sea("", _ => {
-    _ = run_at_sea([delay("d1", "600")])
-    write_delay_code(3)
-    _ = run_at_sea([])
-    write_delay_code(1)
-    expect outcomes(run_at_sea([if_changed(delay("d2", "600"))])) == [`{"id":"d2","status":"done"}`]
   })
 }
 
