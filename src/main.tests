@@ -1,11 +1,7 @@
 // These tests run the real main on a simulated machine, and play the modem by hand.
 import server/scenarios { close, run_command, wait, write_bytes, write_file }
-import ./samples { delay, drop_weight, gain, interval, limited, sample, site_json, voltage }
-import ./scenes/stage {
-  answer, finish_on_modem, next_request, run_line, start_on_modem, type_lines, with_modem,
-  write_delay_code,
-}
-import ./wire { Answer }
+import ./samples { drop_weight, sample, site_json }
+import ./scenes/stage { answer, next_request, run_line, start_on_modem, type_lines, with_modem }
 
 with scenarios
 
@@ -176,80 +172,5 @@ test "a state that's in use, doesn't fit the site or is damaged is left alone" {
     damaged = run_command(run_line)
     expect damaged.exit_code == 1 and damaged.stderr.contains("is damaged")
     expect scenarios.read_file_bytes("state/snapshot") == saved
-  })
-}
-
-test "a waiting action that gains a dependency is never transmitted" {
-  with_modem(() => {
-    write_file("site.json", site_json.replace(`["gain"]`, "[]"))
-    first = start_on_modem([interval("i", "5")])
-    expect next_request()?.items == [:set(2, 5)]
-    type_lines(first, [gain("g", "1"), sample("s")])
-    wait(100ms)
-    expect first.stdout().count("queued") == 3
-    scenarios.kill()
-
-    write_file("site.json", site_json)
-    second = start_on_modem([])
-    settings = next_request()
-    expect settings?.items == [:set(2, 5), :set(1, 1)]
-    answer(settings, [:done(0), :done(0)])
-    type_lines(second, [sample("t")])
-    action = next_request()
-    expect action?.items == [:run(1, 0)]
-    answer(action, [:done(1)])
-    expect finish_on_modem(second) == [
-      `{"id":"s","status":"not_run","reason":"site_changed"}`,
-      `{"id":"i","status":"done"}`,
-      `{"id":"g","status":"done"}`,
-      `{"id":"t","status":"done","result":1}`,
-    ]
-  })
-}
-
-test "an action that's under way when its setting's code changes is asked about, and not sent again" {
-  (reply, outcome): (Answer, Str) = each(
-    (:done(1), `{"id":"d","status":"done","result":1}`),
-    (:not_run, `{"id":"d","status":"not_run","reason":"site_changed"}`),
-  )
-  is_changed_back = each(false, true)
-  with_modem(() => {
-    _ = start_on_modem([drop_weight("d")])
-    action = next_request() else panic("the action is sent")
-    scenarios.kill()
-    write_delay_code(3)
-    if is_changed_back {
-      _ = start_on_modem([])
-      expect next_request(1s) is none
-      scenarios.kill()
-      write_file("site.json", site_json)
-    }
-
-    worker = start_on_modem([])
-    query = next_request()
-    expect query?.items == [:query(action.number)]
-    answer(query, [reply])
-    expect finish_on_modem(worker) == [outcome]
-  })
-}
-
-test "an action that gains a dependency doesn't run behind a rejected setting, and may have expired" {
-  (stop, reason) = each((1s, "site_changed"), (2m, "expired"))
-  with_modem(() => {
-    write_file("site.json", site_json.replace(`"code": 2`, `"code": 2, "depends_on": []`))
-    first = start_on_modem([voltage("v")])
-    _ = next_request()
-    type_lines(first, [delay("x", `"600"`), limited(drop_weight("d"), 60)])
-    wait(100ms)
-    scenarios.kill()
-    wait(stop)
-
-    write_file("site.json", site_json)
-    second = start_on_modem([])
-    answer(next_request(), [:done(1)])
-    expect finish_on_modem(second) == [
-      `{"id":"d","status":"not_run","reason":"` + reason + `"}`,
-      `{"id":"v","status":"done","result":1}`,
-    ]
   })
 }

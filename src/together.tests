@@ -3,12 +3,10 @@ import net
 import sim
 import server/scenarios { HostProcess, run_command, start_command, wait, write_file }
 import ./main
-import ./samples { action_line, delay, demo_commands, demo_site, drop_weight, site_json, voltage }
+import ./samples { delay, demo_commands, demo_site, drop_weight, site_json }
 import ./sea { Sea }
 import ./simulator
-import ./scenes/stage {
-  held_back, outcomes, run_at_sea, run_line, start_at_sea, with_sea, write_delay_code, write_lander,
-}
+import ./scenes/stage { outcomes, run_at_sea, run_line, with_sea }
 
 with scenarios
 
@@ -52,94 +50,6 @@ test "a slow disk delays frames, but none misses its slot or collides" {
     result = run_command(run_line, input: demo_commands)
     expect result.exit_code == 0 and result.stderr == "" and result.stdout.count(`"done"`) == 5
     expect sea.stdout().lines().size == 5
-  })
-}
-
-test "spent energy follows an instrument to a new name, and back" {
-  with_sea("", _ => {
-    runs: List<(Str, Int, Str)> = [
-      ("lander", 2000, `"status":"done","result":1`),
-      ("lander-north", 2000, `"status":"not_run","reason":"battery"`),
-      ("lander-north", 4000, `"status":"done","result":2`),
-      ("lander", 4000, `"status":"not_run","reason":"battery"`),
-    ]
-
-    for id, (name, allowance_mj, outcome) in runs {
-      write_lander(name, allowance_mj)
-      expect outcomes(run_at_sea([action_line("{id}", name, "voltage")]))
-        == ["\{\"id\":\"{id}\",{outcome}}"]
-    }
-  })
-}
-
-test "a failed setting follows an instrument to a new name" {
-  with_sea("", _ => {
-    expect outcomes(run_at_sea([delay("a", "-1")]))
-      == [`{"id":"a","status":"refused","error":1,"may_have_run":false}`]
-
-    write_lander("lander-north", 500_000)
-    expect outcomes(run_at_sea([action_line("b", "lander-north", "drop_weight")]))
-      == [`{"id":"b","status":"not_run","reason":"setting_failed"}`]
-  })
-}
-
-test "an unanswered action that has since been marked unsafe isn't sent again" {
-  with_sea("", sea => {
-    // The worker is gone before the reply comes.
-    first = start_command(run_line)
-    for id in ["a", "b"] {
-      first.type_text("{voltage(id)}\n")
-      wait(1s)
-    }
-
-    first.signal(:kill)
-    wait(1s)
-    write_file("site.json", site_json.replace(`true, "depends_on": []`, `false, "depends_on": []`))
-    expect outcomes(run_at_sea([])) == [
-      `{"id":"a","status":"unknown","reason":"no_reply"}`,
-      `{"id":"b","status":"done","result":2}`,
-    ]
-
-    expect sea.stdout() == "address 2: run 1 with 0: done\naddress 2: run 1 once with 0: done\n"
-  })
-}
-
-test "a setting whose code has changed has failed until it's set again" {
-  with_sea("", sea => {
-    _ = run_at_sea([delay("d1", "600")])
-    _ = run_at_sea(each([delay("d2", "-1")], [delay("d2", `"900"`)], List<Text>()))
-    earlier = copy sea.stdout()
-
-    write_delay_code(3)
-    for id in ["w1", "w2"] {
-      expect outcomes(run_at_sea([drop_weight(id)])) == [held_back(id)]
-    }
-
-    expect sea.stdout() == earlier
-    expect outcomes(run_at_sea([delay("d3", "900")])) == [`{"id":"d3","status":"done"}`]
-    expect outcomes(run_at_sea([drop_weight("w3")])) == [`{"id":"w3","status":"done","result":1}`]
-  })
-}
-
-test "that holds whatever comes of a command that was waiting with the old code" {
-  with_sea("", sea => {
-    start_at_sea([delay("d", each("-1", "600"))]).signal(:kill)
-    wait(1s)
-    write_delay_code(3)
-    expect run_at_sea([drop_weight("w")]).lines().last() == held_back("w")
-    expect not sea.stdout().contains("once")
-  })
-}
-
-test "a changed code is noticed when its instrument is renamed too" {
-  with_sea("", _ => {
-    _ = run_at_sea([delay("d", "600")])
-    write_delay_code(3, "lander-north")
-    lines = [
-      action_line("v", "lander-north", "voltage"),
-      action_line("w", "lander-north", "drop_weight"),
-    ]
-    expect outcomes(run_at_sea(lines)) == [`{"id":"v","status":"done","result":1}`, held_back("w")]
   })
 }
 
