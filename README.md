@@ -137,6 +137,6 @@ The numbers are those of the rules in [NOTES.md](NOTES.md). The proofs don't rul
 
 **Checked at run time:** the site file's rules, a snapshot's checksum, and that a snapshot's open frames fit its queues.
 
-**The tests.** src/voyage.tests runs generated stories against the simulated sea, which works out time and energy for itself. They have generated sites, losses, random refusals, late and repeated replies, a modem that hears its own requests, instruments that move or reset, spoiled and repeated lines, urgent commands, cancellations, time limits, repeated values, stalls, and restarts that rename an instrument or correct an action's safety or dependencies. They're judged by what the instruments did, and src/witness.tests checks each frame and outcome on the way. src/cruise.tests runs stories that correct codes and dependencies, or put back older copies of the state, and judges them by the settings' names. src/together.tests runs the whole program with kills, power cuts and failing disks. The scripts in test/ run it in real time, with up to 256 instruments and 300,000 commands. It hasn't met a real modem.
+**The tests.** src/voyage.tests runs generated stories against the simulated sea, which works out time and energy for itself. They have generated sites, losses, random refusals, late and repeated replies, a modem that hears its own requests, instruments that move or reset, spoiled and repeated lines, urgent commands, cancellations, time limits, repeated values, stalls, and restarts that rename an instrument or correct an action's safety or dependencies. They're judged by what the instruments did, and src/witness.tests checks each frame and outcome on the way. src/cruise.tests runs stories that correct codes and dependencies, or put back older copies of the state, and judges them by the settings' names. src/scenes/ runs the whole program with kills, power cuts and failing disks. The scripts in test/ run it in real time, with up to 256 instruments and 300,000 commands. It hasn't met a real modem.
 
 Each save rewrites the whole queue and every id used so far, with its command and outcome. With a million commands waiting, that's about 90 MB for each frame, and the worker needs 1 GB of memory. Once they've finished, it's 42 MB. An urgent line takes about 3 ms for every 100,000 commands that it passes, and a cancellation in the middle of such a queue takes about 1 ms.

@@ -1,7 +1,8 @@
-// These tests run the real main on a simulated machine, and play the modem by hand.
+// The worker's input, output, modem link and exit codes. The tests of the whole program on other
+// subjects are in scenes/.
 import server/scenarios { close, run_command, wait, write_bytes, write_file }
 import ./samples { drop_weight, sample, site_json }
-import ./scenes/stage { answer, next_request, run_line, start_on_modem, type_lines, with_modem }
+import ./scenes/stage { answer, next_request, run_line, start_on_modem, with_modem }
 
 with scenarios
 
@@ -100,77 +101,5 @@ test "a worker that can't start says why" {
     write_file("site.json", site_json.replace("safe_to_repeat", "safe"))
     misspelled = run_command(run_line)
     expect misspelled.exit_code == 2 and misspelled.stderr.contains("safe")
-  })
-}
-
-test "a killed worker's successor asks about its unsafe action, and won't take it again" {
-  with_modem(() => {
-    first = start_on_modem([drop_weight("d")])
-    action = next_request() else panic("the action is sent")
-    scenarios.power_loss()
-    expect first.stdout() == `{"id":"d","status":"queued"}` + "\n"
-
-    second = start_on_modem([drop_weight("d")])
-    second.close_input()
-    query = next_request()
-    expect query?.items == [:query(action.number)]
-    answer(query, [:done(5)])
-    expect second.wait_for_exit(1s) == 0
-    expect second.stdout().contains(`{"id":"d","status":"duplicate"}`)
-    expect second.stdout().contains(`{"id":"d","status":"done","result":5}`)
-
-    third = start_on_modem([])
-    third.close_input()
-    _ = next_request(1s)
-    expect third.wait_for_exit(1s) == 0 and third.stdout() == ""
-  })
-}
-
-test "however often the link breaks during a restart's pause, the action is still asked about" {
-  with_modem(() => {
-    var worker = start_on_modem([drop_weight("d")])
-    action = next_request() else panic("the action is sent")
-    for _ in 0..10 {
-      close("modem")
-      expect worker.wait_for_exit(1s) == 1
-      worker = start_on_modem([])
-      expect next_request(1s) is none
-    }
-
-    query = next_request()
-    expect query?.items == [:query(action.number)]
-    answer(query, [:done(5)])
-    wait(1s)
-    expect worker.stdout() == `{"id":"d","status":"done","result":5}` + "\n"
-  })
-}
-
-test "nothing is acknowledged or sent unless it's saved" {
-  with_modem(() => {
-    worker = start_on_modem([])
-    expect next_request(1s) is none
-    scenarios.set_disk_fault(:full)
-    type_lines(worker, [drop_weight("d")])
-    expect next_request() is none and worker.exit_code() == 1 and worker.stdout() == ""
-  })
-}
-
-test "a state that's in use, doesn't fit the site or is damaged is left alone" {
-  with_modem(() => {
-    worker = start_on_modem([drop_weight("d")])
-    _ = next_request()
-    expect run_command(run_line).stderr.contains("another worker is using")
-    worker.signal(:kill)
-    wait(1s)
-
-    write_file("site.json", site_json.replace("lander", "crawler"))
-    expect run_command(run_line).stderr.contains(`"lander" has commands waiting`)
-
-    var saved = scenarios.read_file_bytes("state/snapshot") else panic("it was saved")
-    saved[saved.size / 2] ^= 1
-    write_file("state/snapshot", saved)
-    damaged = run_command(run_line)
-    expect damaged.exit_code == 1 and damaged.stderr.contains("is damaged")
-    expect scenarios.read_file_bytes("state/snapshot") == saved
   })
 }
