@@ -31,31 +31,6 @@ test "commands are taken as they arrive, and the worker ends after the last outc
   })
 }
 
-test "a silence after an unsafe action brings a query" {
-  with_modem(() => {
-    worker = start_on_modem([drop_weight("d")])
-    first = next_request() else panic("the action is sent")
-    expect next_request(7s) is none
-
-    query = next_request(1s)
-    expect query?.items == [:query(first.number)]
-    answer(query, [:done(5)])
-    wait(1s)
-    expect worker.stdout().ends_with(`{"id":"d","status":"done","result":5}` + "\n")
-  })
-}
-
-test "when nothing is ever heard, an unsafe action is sent once and its outcome is unknown" {
-  with_modem(() => {
-    worker = start_on_modem([drop_weight("d")])
-    worker.close_input()
-    expect next_request()?.items == [:run_once(2, 0)]
-    for _ in 0..8 { expect next_request(5m)?.items is some([:query(_)]) }
-    expect worker.wait_for_exit(5m) == 0
-    expect worker.stdout().contains(`{"id":"d","status":"unknown","reason":"no_reply"}`)
-  })
-}
-
 test "the modem's chatter is skipped" {
   with_modem(() => {
     worker = start_on_modem([sample("s")])

@@ -1,7 +1,7 @@
 // Changes to the site file between runs: safety, codes, dependencies and names.
-import server/scenarios { start_command, wait, write_file }
+import server/scenarios { run_command, start_command, wait, write_file }
 import ../samples {
-  action_line, delay, drop_weight, gain, interval, limited, sample, site_json, voltage,
+  action_line, cancel_line, delay, drop_weight, gain, interval, limited, sample, site_json, voltage,
 }
 import ../wire { Answer }
 import ./stage {
@@ -56,6 +56,20 @@ test "a setting whose code has changed isn't mended by a command that was waitin
     write_delay_code(3)
     expect run_at_sea([drop_weight("w")]).lines().last() == held_back("w")
     expect not sea.stdout().contains("once")
+  })
+}
+
+test "a code doesn't count as changed if the run that had it couldn't reach the modem" {
+  with_sea("", _ => {
+    expect outcomes(run_at_sea([delay("d", "600")])) == [`{"id":"d","status":"done"}`]
+
+    write_delay_code(3)
+    unreachable = run_command(run_line.replace("7000", "7001"), input: drop_weight("w"))
+    expect unreachable.exit_code == 1 and unreachable.stdout == ""
+
+    write_delay_code(1)
+    expect run_at_sea([drop_weight("w")]).lines()
+      == [`{"id":"w","status":"queued"}`, `{"id":"w","status":"done","result":1}`]
   })
 }
 
@@ -131,6 +145,47 @@ test "an action that gains a dependency doesn't run behind a rejected setting, a
       `{"id":"d","status":"not_run","reason":"` + reason + `"}`,
       `{"id":"v","status":"done","result":1}`,
     ]
+  })
+}
+
+test "a new setting withdraws a waiting action that has no depends_on, and that outcome is kept" {
+  with_modem(() => {
+    first = start_on_modem([voltage("v")])
+    expect next_request()?.items == [:run(1, 0)]
+    type_lines(first, [drop_weight("w")])
+    wait(100ms)
+    expect first.stdout().lines().last() == `{"id":"w","status":"queued"}`
+    scenarios.kill()
+
+    write_file("site.json", site_json.replace(`"delay": 1`, `"delay": 1, "depth": 2`))
+    second = start_on_modem([cancel_line("w"), drop_weight("w")])
+    retry = next_request()
+    expect retry?.items == [:run(1, 0)]
+    answer(retry, [:done(1)])
+    type_lines(second, [drop_weight("x")])
+    action = next_request()
+    expect action?.items == [:run_once(2, 0)]
+    answer(action, [:done(2)])
+    expect finish_on_modem(second) == [
+      `{"id":"w","status":"not_run","reason":"site_changed"}`,
+      `{"id":"w","status":"finished","outcome":{"status":"not_run","reason":"site_changed"}}`,
+      `{"id":"w","status":"duplicate","outcome":{"status":"not_run","reason":"site_changed"}}`,
+      `{"id":"v","status":"done","result":1}`,
+      `{"id":"x","status":"done","result":2}`,
+    ]
+  })
+}
+
+test "an unanswered action that gains a dependency ends as unknown after the restart's pause" {
+  with_modem(() => {
+    _ = start_on_modem([sample("s")])
+    expect next_request()?.items == [:run(1, 0)]
+    scenarios.kill()
+
+    write_file("site.json", site_json.replace(`["gain"]`, `["gain", "interval"]`))
+    worker = start_on_modem([])
+    expect next_request(14s) is none and outcomes(worker.stdout()) == []
+    expect finish_on_modem(worker) == [`{"id":"s","status":"unknown","reason":"site_changed"}`]
   })
 }
 

@@ -4,8 +4,8 @@ import ../samples {
   cancel_line, delay, drop_weight, gain, interval, limited, sample, urgent, voltage,
 }
 import ./stage {
-  answer, finish_at_sea, next_request, outcomes, run_at_sea, start_at_sea, start_on_modem,
-  type_lines, with_modem, with_sea,
+  answer, finish_at_sea, finish_on_modem, next_request, outcomes, run_at_sea, start_at_sea,
+  start_on_modem, type_lines, with_modem, with_sea,
 }
 
 with scenarios
@@ -101,6 +101,35 @@ test "an urgent command cuts a long pause short" {
     expect Clock.monotonic() - queued < 20s
     expect worker.stdout().lines().last() == `{"id":"d","status":"done","result":2}`
     expect worker.stdout().contains(`{"id":"v","status":"done","result":1}`) != is_cancelled
+  })
+}
+
+test "a setting that becomes urgent by replacing another cuts a pause short too" {
+  is_urgent = each(true, false)
+  with_modem(() => {
+    worker = start_on_modem([drop_weight("w")])
+    action = next_request() else panic("the action is sent")
+    type_lines(worker, [if is_urgent { urgent(delay("d1", "1")) } else { delay("d1", "1") }])
+    for _ in 0..3 { expect next_request(5m)?.items == [:query(action.number)] }
+    expect next_request(12s) is none
+
+    type_lines(worker, [delay("d2", "2")])
+    if not is_urgent { expect next_request(20s) is none }
+    query = next_request(if is_urgent { 1s } else { 5m })
+    expect query?.items == [:query(action.number)]
+    answer(query, [:not_run])
+
+    retry = next_request()
+    expect retry?.items == [:run_once(2, 0)]
+    answer(retry, [:done(1)])
+    setting = next_request()
+    expect setting?.items == [:set(1, 2)]
+    answer(setting, [:done(0)])
+    expect finish_on_modem(worker) == [
+      `{"id":"d1","status":"replaced","by":"d2"}`,
+      `{"id":"w","status":"done","result":1}`,
+      `{"id":"d2","status":"done"}`,
+    ]
   })
 }
 

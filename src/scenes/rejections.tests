@@ -1,6 +1,6 @@
 // Lines that aren't queued, because they're rejected or are duplicates.
-import server/scenarios
-import ../samples { delay, drop_weight, setting_line, voltage }
+import server/scenarios { write_file }
+import ../samples { delay, drop_weight, setting_line, site_json, voltage }
 import ./stage { outcomes, run_at_sea, with_sea }
 
 with scenarios
@@ -72,5 +72,21 @@ test "a duplicate repeats its outcome, and another command under its id is rejec
     ]
 
     expect sea.stdout() == "address 2: run 2 once with 0: done\n"
+  })
+}
+
+test "a finished command is rejected while its action is out of the site file, and keeps its outcome" {
+  with_sea("", sea => {
+    expect outcomes(run_at_sea([voltage("v")])) == [`{"id":"v","status":"done","result":1}`]
+
+    entry = `"voltage": { "code": 1, "safe_to_repeat": true, "depends_on": [] },`
+    write_file("site.json", site_json.replace(entry, ""))
+    expect run_at_sea([voltage("v")]).lines()
+      == [`{"id":"v","status":"rejected","line":1,"problem":"no such action"}`]
+
+    write_file("site.json", site_json.replace(entry, entry.replace("1", "9")))
+    expect run_at_sea([voltage("v")]).lines()
+      == [`{"id":"v","status":"duplicate","outcome":{"status":"done","result":1}}`]
+    expect sea.stdout() == "address 2: run 1 with 0: done\n"
   })
 }

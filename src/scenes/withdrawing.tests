@@ -2,8 +2,8 @@
 import server/scenarios { wait }
 import ../samples { cancel_line, delay, drop_weight, gain, limited, sample, urgent, voltage }
 import ./stage {
-  answer, finish_at_sea, next_request, outcomes, run_at_sea, start_at_sea, start_on_modem,
-  type_lines, with_modem, with_sea,
+  answer, finish_at_sea, finish_on_modem, held_back, next_request, outcomes, run_at_sea,
+  start_at_sea, start_on_modem, type_lines, with_modem, with_sea,
 }
 
 with scenarios
@@ -58,6 +58,36 @@ test "a cancelled setting holds back the actions from there to the next setting,
       address 1: run 1 with 0: done
 
       """
+  })
+}
+
+test "cancelling a setting doesn't bring back the one that it replaced" {
+  with_sea("", sea => {
+    worker = start_at_sea([gain("a", "1"), gain("b", "2"), sample("s"), cancel_line("b")])
+    expect finish_at_sea(worker) == [
+      `{"id":"a","status":"replaced","by":"b"}`,
+      `{"id":"b","status":"cancelling"}`,
+      `{"id":"b","status":"not_run","reason":"cancelled"}`,
+      held_back("s"),
+    ]
+
+    expect sea.stdout() == ""
+  })
+}
+
+test "cancelling an urgent action leaves the setting that it took along in front" {
+  with_modem(() => {
+    worker =
+      start_on_modem([voltage("v"), delay("d", "600"), urgent(drop_weight("w")), cancel_line("w")])
+    request = next_request()
+    expect request?.items == [:set(1, 600), :run(1, 0)]
+    answer(request, [:done(0), :done(1)])
+    expect finish_on_modem(worker) == [
+      `{"id":"w","status":"cancelling"}`,
+      `{"id":"w","status":"not_run","reason":"cancelled"}`,
+      `{"id":"d","status":"done"}`,
+      `{"id":"v","status":"done","result":1}`,
+    ]
   })
 }
 
