@@ -29,6 +29,12 @@ const before_codes: [u8] = embed "golden/before_codes.snapshot"
 // lander's delay was 600, and then a line for it was rejected.
 const before_forgetting: [u8] = embed "golden/before_forgetting.snapshot"
 
+// The last version whose code had the saved names of all its fields and cases saved this, with its
+// reports still to be printed. For the lander, `v` was under way, `b` had replaced `a`, and `a` was
+// then cancelled. After that a line for `delay` was rejected, and `w` was queued to drop the
+// weight.
+const before_new_names: [u8] = embed "golden/before_new_names.snapshot"
+
 test "the first version's open batch and open query are both sent again" {
   snapshot = decode(before_outcomes) else panic("it's whole")
   var scheduler = Scheduler.new(demo_site(), 1, snapshot)
@@ -125,6 +131,19 @@ test "an earlier version's values are trusted, apart from those that it should h
       `{"id":"i","status":"unchanged"}`,
       `{"id":"old-3","status":"replaced","by":"g"}`,
       `{"id":"old-s","status":"done","result":1}`,
+    ]
+  })
+}
+
+test "an earlier version's unprinted outcome and rejected setting mean what they did" {
+  with_sea("", _ => {
+    write_file("state/snapshot", before_new_names)
+    expect outcomes(run_at_sea([drop_weight("x")])) == [
+      `{"id":"a","status":"replaced","by":"b"}`,
+      `{"id":"v","status":"done","result":1}`,
+      `{"id":"b","status":"done"}`,
+      held_back("w"),
+      held_back("x"),
     ]
   })
 }
