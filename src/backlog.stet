@@ -465,7 +465,7 @@ pub fn Backlog.mark_unsafe(edit self, at: Size) {
 // Removes a command. This returns its report, so that none can leave without one.
 pub fn Backlog.finish(edit self, at: Size, outcome: Outcome) -> Report {
   require at < @entries.size
-  claim result == :finished((old @waiting())[at].command.id, outcome)
+  claim result == :outcome((old @waiting())[at].command.id, outcome)
   claim @waiting() == (old @waiting())[..at] + (old @waiting())[at + 1..]
 
   // A setting has failed unless its latest command was done or unchanged.
@@ -503,14 +503,14 @@ pub fn Backlog.finish(edit self, at: Size, outcome: Outcome) -> Report {
     }
   }
 
-  :finished(id, outcome)
+  :outcome(id, outcome)
 }
 
 pub fn Backlog.give_up(edit self, at: Size, reason: Reason) -> Report {
   require at < @entries.size
 
   // Nobody is told that a command didn't run while it may have.
-  claim (result is :finished(_, :not_run(_))) == ((old @waiting())[at].open_tries == 0)
+  claim (result is :outcome(_, :not_run(_))) == ((old @waiting())[at].open_tries == 0)
 
   @finish(at, if @entries[at].open_tries == 0 { :not_run(reason) } else { :unknown(reason) })
 }

@@ -59,7 +59,7 @@ test "an unsafe action isn't packed again until its try is closed" {
 
 test "a failed setting blocks the actions that need it, until it's set again" {
   var backlog = backlog_of([setting("a", 1, 5)])
-  expect backlog.give_up(0, :battery) == :finished("a", :not_run(:battery))
+  expect backlog.give_up(0, :battery) == :outcome("a", :not_run(:battery))
   for command in [reading("b", [2]), reading("c", [1])] { _ = backlog.add(command) }
   expect backlog.batch_size(9, 8) == 1
 

@@ -58,7 +58,7 @@ fn new_cruise(seed: u64) -> Cruise {
 
 fn Cruise.print(edit self) {
   for report in @scheduler.reports {
-    :finished(id, outcome) = report else continue
+    :outcome(id, outcome) = report else continue
     position = id.to_int() else panic("an id is a position")
     if outcome is :done(result) { expect @results.has((i32(position), result else 0)) }
     @outcomes[position] = outcome

@@ -95,14 +95,14 @@ pub fn Dialogue.add(edit self, command: Command, edit reports: List<Report>) {
   } else {
     command.task is :set(setting, _) and any at, older in old @backlog.waiting() {
       is_replaceable(old @backlog.waiting(), at, setting)
-        and reports[old reports.size + 1..] == [:finished(older.command.id, :replaced(command.id))]
+        and reports[old reports.size + 1..] == [:outcome(older.command.id, :replaced(command.id))]
         and @backlog.waiting() == (old @backlog.waiting()).without(at) + [added.replacing(older)]
     }
   }
 
   reports.push(:queued(command.id))
   if @backlog.add(command) is some(older) {
-    reports.push(:finished(older.id, :replaced(command.id)))
+    reports.push(:outcome(older.id, :replaced(command.id)))
   }
 }
 
@@ -308,7 +308,7 @@ fn Dialogue.mark_unsafe_at(edit self, at: Size, edit reports: List<Report>) {
   spec earlier = old @backlog.waiting()
   claim if earlier[at].open_tries > 0 {
     @backlog.waiting() == earlier.without(at)
-      and reports == old reports + [:finished(earlier[at].command.id, :unknown(:no_reply))]
+      and reports == old reports + [:outcome(earlier[at].command.id, :unknown(:no_reply))]
   } else {
     @backlog.waiting() == earlier.with_item_at(at, earlier[at].as_unsafe())
       and reports == old reports
@@ -352,7 +352,7 @@ spec fn Dialogue.may_query(self, limits: Limits) -> Bool {
 
 // Whether this is a true report of ending that command unanswered.
 spec fn is_ending(report: Report, entry: Entry, reason: Reason) -> Bool {
-  report == :finished(
+  report == :outcome(
     entry.command.id,
     if entry.open_tries > 0 { :unknown(reason) } else { :not_run(reason) },
   )
@@ -361,7 +361,7 @@ spec fn is_ending(report: Report, entry: Entry, reason: Reason) -> Bool {
 // Whether this is the earlier dialogue with its first command given up, for a true reason.
 spec fn Dialogue.has_given_up(self, earlier: Dialogue, limits: Limits, report: Report) -> Bool {
   first = earlier.backlog.waiting().first() else return false
-  :finished(_, :not_run(reason) | :unknown(reason)) = report else return false
+  :outcome(_, :not_run(reason) | :unknown(reason)) = report else return false
   is_ending(report, first, reason)
     and earlier.has_reason(limits, reason)
     and not earlier.backlog.is_unchanged(0)
@@ -387,7 +387,7 @@ spec fn Dialogue.could_pack(self, at: Int, limits: Limits) -> Bool {
 // failed. No action before it was held back by that failure.
 spec fn Dialogue.has_left_out(self, earlier: Dialogue, at: Int, report: Report) -> Bool {
   entry = earlier.backlog.waiting().get(at) else return false
-  report == :finished(entry.command.id, :unchanged)
+  report == :outcome(entry.command.id, :unchanged)
     and earlier.backlog.is_unchanged(at)
     and earlier.backlog.is_clear(at)
     and not earlier.has_doubt()
@@ -405,7 +405,7 @@ spec fn Dialogue.has_left_out(self, earlier: Dialogue, at: Int, report: Report) 
 spec fn Dialogue.has_ended_one(self, earlier: Dialogue, limits: Limits, report: Report) -> Bool {
   identical(self, Dialogue { ..earlier, backlog: @backlog, awaited: none })
     and @backlog.waiting().size == earlier.backlog.waiting().size - 1
-    and if report is :finished(_, :unchanged) {
+    and if report is :outcome(_, :unchanged) {
       any at in 0..earlier.backlog.waiting().size { @has_left_out(earlier, at, report) }
     } else {
       @has_given_up(earlier, limits, report) or any at, entry in earlier.backlog.waiting() {
@@ -566,7 +566,7 @@ pub fn Dialogue.next_frame(edit self, limits: Limits, edit reports: List<Report>
 }
 
 spec fn ends_unknown(reports: [Report], id: Str) -> Bool {
-  any report in reports { report is :finished(ended, :unknown(_)) and ended == id }
+  any report in reports { report is :outcome(ended, :unknown(_)) and ended == id }
 }
 
 // Whether each of these reports is true of one step from this dialogue, in order.
@@ -709,7 +709,7 @@ spec fn Frame.is_answered_by(self, answers: [Answer]) -> Bool {
 
 // Whether this report passes on the instrument's answer to this command.
 spec fn passes_on(report: Report, entry: Entry, answer: Answer) -> Bool {
-  report is :finished(id, outcome) and id == entry.command.id and match answer {
+  report is :outcome(id, outcome) and id == entry.command.id and match answer {
     :done(value) if entry.command.task is :run(_) => outcome == :done(value)
     :done(_) => outcome == :done(none)
     :refused(error) => outcome == :refused(Refusal { error, may_have_run: entry.open_tries > 1 })

@@ -26,14 +26,14 @@ fn Rig.answer(edit self, answers: [Answer]) -> Bool {
 test "a replaced setting is reported at once" {
   var dialogue = Dialogue.new(0), reports = List<Report>()
   for id in ["a", "b"] { dialogue.add(setting(id, 1, 5), edit reports) }
-  expect reports == [:queued("a"), :queued("b"), :finished("a", :replaced("b"))]
+  expect reports == [:queued("a"), :queued("b"), :outcome("a", :replaced("b"))]
 }
 
 test "one reply settles each command of its frame" {
   var rig = rig_with([setting("a", 1, 5), reading("b", [1])])
   expect rig.send() == [:set(1, 5), :run(1, 0)]
   expect rig.answer([:done(0), :done(42)])
-  expect rig.reports == [:finished("a", :done(none)), :finished("b", :done(42))]
+  expect rig.reports == [:outcome("a", :done(none)), :outcome("b", :done(42))]
   expect rig.send() == [] and rig.dialogue.spent_mj == 119
 }
 
@@ -43,14 +43,14 @@ test "after a refused setting, only the actions that don't need it run" {
   expect rig.answer([:refused(7)])
   expect rig.send() == [:run(1, 0)]
   expect rig.reports
-    == [:finished("a", :refused(Refusal { error: 7 })), :finished("b", :not_run(:setting_failed))]
+    == [:outcome("a", :refused(Refusal { error: 7 })), :outcome("b", :not_run(:setting_failed))]
 }
 
 test "a refused retry admits that the first try may have run" {
   var rig = rig_with([reading("a")])
   expect rig.send() == rig.send()
   expect rig.answer([:refused(7)])
-  expect rig.reports == [:finished("a", :refused(Refusal { error: 7, may_have_run: true }))]
+  expect rig.reports == [:outcome("a", :refused(Refusal { error: 7, may_have_run: true }))]
 }
 
 test "a reply that doesn't fit the open frame is ignored" {
@@ -72,7 +72,7 @@ test "each command gets its own tries" {
   rig.dialogue.add(setting("b", 1, 5), edit rig.reports)
   expect rig.send() == [:run(1, 0), :set(1, 5)]
   expect rig.send() == [:set(1, 5)]
-  expect rig.reports == [:queued("b"), :finished("a", :unknown(:no_reply))]
+  expect rig.reports == [:queued("b"), :outcome("a", :unknown(:no_reply))]
 }
 
 test "a command isn't charged a try when the instrument stops short of it" {
@@ -83,7 +83,7 @@ test "a command isn't charged a try when the instrument stops short of it" {
 
   // Every frame was answered, so it still has all three tries.
   for _ in 0..3 { expect rig.send().size == 1 }
-  expect rig.send() == [] and rig.reports[3] == :finished("d", :unknown(:no_reply))
+  expect rig.send() == [] and rig.reports[3] == :outcome("d", :unknown(:no_reply))
 }
 
 test "retries stop at the battery allowance, which may be spent exactly" {
@@ -92,10 +92,10 @@ test "retries stop at the battery allowance, which may be spent exactly" {
   expect rig.send().size == 1
   expect rig.send() == [] and rig.dialogue.spent_mj == 238
   expect rig.reports == [
-    :finished("a", :unknown(:battery)),
-    :finished("b", :unknown(:battery)),
-    :finished("c", :unknown(:battery)),
-    :finished("d", :not_run(:battery)),
+    :outcome("a", :unknown(:battery)),
+    :outcome("b", :unknown(:battery)),
+    :outcome("c", :unknown(:battery)),
+    :outcome("d", :not_run(:battery)),
   ]
 }
 
@@ -117,13 +117,13 @@ fn rig_in_doubt(allowance_mj: Size = 100_000) -> Rig {
 test "a query that finds the action done settles its whole frame" {
   var rig = rig_in_doubt()
   expect rig.answer([:done(9)]) and rig.send() == []
-  expect rig.reports == [:finished("a", :done(none)), :finished("b", :done(9))]
+  expect rig.reports == [:outcome("a", :done(none)), :outcome("b", :done(9))]
 }
 
 test "a query can recover a refusal" {
   var rig = rig_in_doubt()
   expect rig.answer([:refused(4)]) and rig.send() == []
-  expect rig.reports[1] == :finished("b", :refused(Refusal { error: 4 }))
+  expect rig.reports[1] == :outcome("b", :refused(Refusal { error: 4 }))
 }
 
 test "an action is retried once it's known not to have run, and then asked about afresh" {
@@ -136,13 +136,13 @@ test "an action is retried once it's known not to have run, and then asked about
 test "an action that the instrument has forgotten is never retried" {
   var rig = rig_in_doubt()
   expect rig.answer([:forgotten]) and rig.send() == [:set(1, 5)]
-  expect rig.reports == [:finished("b", :unknown(:instrument_forgot))]
+  expect rig.reports == [:outcome("b", :unknown(:instrument_forgot))]
 }
 
 test "unanswered queries leave the outcome unknown" {
   var rig = rig_in_doubt()
   expect rig.send() == [:query(1)] and rig.send() == [:query(1)] and rig.send() == []
-  expect rig.reports == [:finished("a", :unknown(:no_reply)), :finished("b", :unknown(:no_reply))]
+  expect rig.reports == [:outcome("a", :unknown(:no_reply)), :outcome("b", :unknown(:no_reply))]
 }
 
 test "even the last try is asked about" {
@@ -151,15 +151,15 @@ test "even the last try is asked about" {
     expect rig.send() == [:run_once(2, 0)] and rig.send() is [:query(_)] and rig.answer([:not_run])
   }
 
-  expect rig.send() == [] and rig.reports == [:finished("a", :not_run(:no_reply))]
+  expect rig.send() == [] and rig.reports == [:outcome("a", :not_run(:no_reply))]
 }
 
 test "an unsafe action needs enough energy for one query" {
   var short = rig_with([release("a")], 2 * 114 - 1)
-  expect short.send() == [] and short.reports == [:finished("a", :not_run(:battery))]
+  expect short.send() == [] and short.reports == [:outcome("a", :not_run(:battery))]
 
   var enough = rig_in_doubt(119 + 114)
-  expect enough.send() == [] and enough.reports[1] == :finished("b", :unknown(:battery))
+  expect enough.send() == [] and enough.reports[1] == :outcome("b", :unknown(:battery))
 }
 
 test "an unsafe action behind a refusal needs no query" {
@@ -178,7 +178,7 @@ test "a retry closes up over a cancelled command, and has room for another" {
   _ = rig.send()
   rig.cancel("b")
   expect rig.send() == [:set(1, 5), :set(2, 6), :set(3, 7)]
-  expect rig.reports == [:finished("b", :unknown(:cancelled))]
+  expect rig.reports == [:outcome("b", :unknown(:cancelled))]
 }
 
 test "a cancelled setting that turns out to be done holds nothing back" {
@@ -193,7 +193,7 @@ test "an action isn't retried without its cancelled setting" {
   rig.cancel("a")
   expect rig.answer([:not_run]) and rig.send() == []
   expect rig.reports
-    == [:finished("a", :unknown(:cancelled)), :finished("b", :not_run(:setting_failed))]
+    == [:outcome("a", :unknown(:cancelled)), :outcome("b", :not_run(:setting_failed))]
 }
 
 test "the retry of an older value doesn't make up for a cancelled one" {
@@ -206,7 +206,7 @@ test "the retry of an older value doesn't make up for a cancelled one" {
   expect rig.send().size == 3
   rig.cancel("b")
   expect rig.send() == [:set(1, 5)] and rig.answer([:done(0)]) and rig.send() == []
-  expect rig.reports.last() == :finished("c", :unknown(:setting_failed))
+  expect rig.reports.last() == :outcome("c", :unknown(:setting_failed))
 }
 
 test "a cancelled command that wouldn't have been packed again ends as any other would" {
@@ -216,7 +216,7 @@ test "a cancelled command that wouldn't have been packed again ends as any other
   rig.limits.max_tries = max_tries
   _ = rig.send()
   rig.cancel("a")
-  expect rig.send() == [] and rig.reports == [:finished("a", :unknown(reason))]
+  expect rig.send() == [] and rig.reports == [:outcome("a", :unknown(reason))]
 }
 
 fn Rig.give(edit self, command: Command) {
@@ -271,7 +271,7 @@ test "the commands on either side of an unchanged setting share a frame, even a 
   }
 
   expect rig.send() == [:run(1, 0), :run(1, 0), :set(2, 6)]
-  expect rig.reports == [:finished("b", :unchanged), :finished("d", :unchanged)]
+  expect rig.reports == [:outcome("b", :unchanged), :outcome("d", :unchanged)]
 }
 
 test "a setting is sent if one that's waiting before it changes the value" {
@@ -287,7 +287,7 @@ test "an unchanged setting makes up for a failed one, but only for the actions a
     release("d", [1]),
   ])
   expect rig.send().size == 2 and rig.answer([:refused(7)]) and rig.send() == [:run_once(2, 0)]
-  expect rig.reports[1..] == [:finished("b", :not_run(:setting_failed)), :finished("c", :unchanged)]
+  expect rig.reports[1..] == [:outcome("b", :not_run(:setting_failed)), :outcome("c", :unchanged)]
 }
 
 test "a setting that has been transmitted isn't unchanged, even if it was never reached" {
@@ -311,7 +311,7 @@ test "a value that was forgotten is known again once any command for it is done"
   if each(true, false) { rig.give(setting("b", 1, 5)) } else { rig.dialogue.note_rejected(1) }
   rig.give(again("c"))
   expect rig.answer([:done(0)]) and rig.send() == []
-  expect rig.reports.last() == :finished("c", :unchanged)
+  expect rig.reports.last() == :outcome("c", :unchanged)
 }
 
 fn carrying_out(results: [i32]) -> Reception { Reception { results, error: 7 } }

@@ -49,7 +49,7 @@ test "a reply refines the estimate, and its echo doesn't" {
   rig.answer(350 + 4100 + 147, 1)
   rig.answer(350 + 4900 + 147, 1)
   expect rig.lane.estimate.expected_ms == 4050 and rig.lane.deadline() is none
-  expect rig.reports == [:finished("a", :done(7))]
+  expect rig.reports == [:outcome("a", :done(7))]
 }
 
 test "each silence brings a longer pause and a wider window" {
@@ -64,7 +64,7 @@ test "a reply counts until its retry is packed" {
   var rig = new_rig()
   _ = rig.send(0)
   rig.answer(7000, 1)
-  expect rig.reports == [:finished("a", :done(7))]
+  expect rig.reports == [:outcome("a", :done(7))]
 }
 
 test "a reply that comes after that only refines the estimate" {

@@ -71,7 +71,7 @@ pub spec fn Ledger.is_sequel_to(self, earlier: Ledger, reports: [Report]) -> Boo
       and @records[id]?.order.subject == was?.order.subject
       and @records[id]?.order.number == was?.order.number
       and (@records[id]?.outcome == was?.outcome
-        or (@records[id]?.outcome is some(outcome) and reports.has(:finished(id, outcome))))
+        or (@records[id]?.outcome is some(outcome) and reports.has(:outcome(id, outcome))))
   }
 }
 
@@ -91,17 +91,17 @@ pub fn Ledger.note_outcomes(edit self, reports: [Report]) {
     @records.has(id)
       and @records[id]?.order == earlier?.order
       and (@records[id]?.outcome == earlier?.outcome
-        or (@records[id]?.outcome is some(outcome) and reports.has(:finished(id, outcome))))
+        or (@records[id]?.outcome is some(outcome) and reports.has(:outcome(id, outcome))))
   }
 
   claim every report in reports {
-    if report is :finished(id, _) and @records.get(id) is some(some(record)) {
+    if report is :outcome(id, _) and @records.get(id) is some(some(record)) {
       record.outcome is not none
     }
   }
 
   for report in reports {
-    :finished(id, outcome) = report else continue
+    :outcome(id, outcome) = report else continue
     if edit @records[id] is some(record) { record.outcome = outcome }
   }
 }

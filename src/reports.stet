@@ -1,4 +1,5 @@
 // What the worker says about each command, one line of JSON each.
+import bytes { Bytes }
 import json
 import ./commands { Invalid }
 
@@ -29,26 +30,33 @@ pub fn Outcome.is_uncertain(self) -> Bool {
 
 pub type Report =
   | queued(id: Text)
-  | finished(id: Text, Outcome)
+  | outcome(id: Text, Outcome)
   | duplicate(id: Text)
   | repeated(id: Text, Outcome)  // a duplicate of a command that has this outcome
   | rejected(line_number: Int, Invalid)
   | cancelling(id: Text)
-  // to cancel this command. An old id may have no outcome on record.
-  | too_late(id: Text, Outcome?)
+  // It's too late to cancel this command. An old id may have no outcome on record.
+  | already_finished(id: Text, Outcome?)
+
+// State folders have these two under their first names.
+pub Report is Bytes {
+  outcome as "finished"
+  already_finished as "too_late"
+}
 
 // Whether this tells of a change to a command, and doesn't only answer a line.
-pub fn Report.is_news(self) -> Bool { self is :queued(_) | :cancelling(_) | :finished(_, _) }
+pub fn Report.is_news(self) -> Bool { self is :queued(_) | :cancelling(_) | :outcome(_, _) }
 
 pub fn Report.line(self) -> Text {
   fields = match self {
     :queued(id) => begin(id, "queued")
-    :finished(id, outcome) => outcome.fields(id)
+    :outcome(id, outcome) => outcome.fields(id)
     :duplicate(id) => begin(id, "duplicate")
     :repeated(id, outcome) => begin(id, "duplicate").object("outcome", outcome.fields(none))
     :cancelling(id) => begin(id, "cancelling")
-    :too_late(id, none) => begin(id, "finished")
-    :too_late(id, some(outcome)) => begin(id, "finished").object("outcome", outcome.fields(none))
+    :already_finished(id, none) => begin(id, "finished")
+    :already_finished(id, some(outcome)) =>
+      begin(id, "finished").object("outcome", outcome.fields(none))
     :rejected(line_number, invalid) =>
       begin(invalid.id, "rejected").put("line", line_number).put("problem", invalid.problem)
   }

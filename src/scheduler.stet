@@ -268,7 +268,7 @@ fn Scheduler.cancel(edit self, line: [u8], id: Str) {
     none => @reports[old @reports.size..] is [:rejected(_, _)] and @has_same_commands(old self)
     some(record) => if record?.outcome is some(outcome) {
       identical(self, Scheduler { ..old self, reports: @reports })
-        and @reports == old @reports + [:too_late(id, outcome)]
+        and @reports == old @reports + [:already_finished(id, outcome)]
     }
   }
 
@@ -289,7 +289,7 @@ fn Scheduler.cancel(edit self, line: [u8], id: Str) {
     }
   }
 
-  @reports.push(:too_late(id, record?.outcome))
+  @reports.push(:already_finished(id, record?.outcome))
 }
 
 spec fn Scheduler.has_same_commands(self, other: Scheduler) -> Bool {

@@ -121,7 +121,7 @@ test "a second restart during that pause keeps it, and only then is the open fra
   var third = restarted(second, site)
   third.give("b", "probe", "sample")
   expect not third.pack(pause_ms - 1) and third.pack(pause_ms)
-  expect third.reports.has(:finished("a", :unknown(:no_reply)))
+  expect third.reports.has(:outcome("a", :unknown(:no_reply)))
   expect third.book(pause_ms)[0].slot.transmission.start == pause_ms
 }
 
@@ -138,7 +138,7 @@ test "a restart with nothing open needs no pause, and repeats what may not have 
 
   var second = restarted(first)
   second.give("a", "probe", "sample")
-  expect second.reports == [:queued("a"), :finished("a", :done(1)), :repeated("a", :done(1))]
+  expect second.reports == [:queued("a"), :outcome("a", :done(1)), :repeated("a", :done(1))]
   second.give("b", "probe", "sample")
   _ = second.pack(0)
   expect second.book(0)[0].slot.transmission.start == 0
@@ -297,7 +297,7 @@ test "a waiting action is withdrawn just if it gains a dependency, or one of the
   }
 
   second = restarted(first, site)
-  expect second.reports.has(:finished("s", :not_run(:site_changed))) == is_withdrawn
+  expect second.reports.has(:outcome("s", :not_run(:site_changed))) == is_withdrawn
   expect (second.ledger.records["s"]?.outcome == :not_run(:site_changed)) == is_withdrawn
 }
 
@@ -360,9 +360,9 @@ test "twelve rounds of the same gain and a sample take three frames" {
   expect frames == [[:set(1, 2), sample], List.filled(9, sample), [sample, sample]]
   for round in 1..=12 {
     expect scheduler.reports.has(
-      :finished("g{round}", if round == 1 { :done(none) } else { :unchanged })
+      :outcome("g{round}", if round == 1 { :done(none) } else { :unchanged })
     )
-    expect scheduler.reports.has(:finished("s{round}", :done(i32(round))))
+    expect scheduler.reports.has(:outcome("s{round}", :done(i32(round))))
   }
 }
 
@@ -378,8 +378,7 @@ test "of a lost frame, only the actions that are now unsafe are dropped, whateve
     Map.of_pairs([("core", Action { code: 1, depends_on: ["gain"] })])
 
   var second = restarted(first, site)
-  expect second.reports
-    == [:finished("b", :unknown(:no_reply)), :finished("c", :unknown(:no_reply))]
+  expect second.reports == [:outcome("b", :unknown(:no_reply)), :outcome("c", :unknown(:no_reply))]
   expect second.ledger.records["b"]?.outcome == :unknown(:no_reply)
   expect restarted(second, site).deadline() == pause_ms and second.pack(pause_ms)
   expect second.book(pause_ms)[0].request.items == [:set(1, 1), :set(2, 2), :run_once(1, 0)]
@@ -413,8 +412,7 @@ test "a command that isn't under way is cancelled even during a restart's pause"
 
   var second = restarted(first)
   for id in ["a", "b"] { second.read_line(cancel_line(id)) }
-  expect second.reports
-    == [:cancelling("a"), :cancelling("b"), :finished("b", :not_run(:cancelled))]
+  expect second.reports == [:cancelling("a"), :cancelling("b"), :outcome("b", :not_run(:cancelled))]
   expect restarted(second).reports == second.reports
 }
 

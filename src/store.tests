@@ -52,7 +52,7 @@ test "an id from before outcomes were kept gets a bare duplicate, whatever it's 
   scheduler.note_sent(1, 1_000_000)
   reply = Reply { address: 1, number: request.number, answers: [:done(0), :done(7)] }
   scheduler.hear(1_001_000, reply.encode())
-  :finished(id, :done(7)) = scheduler.reports[scheduler.reports.size - 1] else panic("it's done")
+  :outcome(id, :done(7)) = scheduler.reports[scheduler.reports.size - 1] else panic("it's done")
 
   var next =
     Scheduler.new(demo_site(), 1, decode(encode(scheduler.snapshot())) else panic("it's whole"))
@@ -70,7 +70,7 @@ test "a command from before outcomes were kept can be cancelled, and is then fin
   _ = scheduler.pack(1_000_000)
   scheduler.read_line(cancel_line(id))
   expect scheduler.reports
-    == [:cancelling(id), :finished(id, :unknown(:cancelled)), :too_late(id, none)]
+    == [:cancelling(id), :outcome(id, :unknown(:cancelled)), :already_finished(id, none)]
 }
 
 test "an urgent command passes those that an earlier version left waiting" {
@@ -86,12 +86,12 @@ test "the commands that an earlier version left waiting can be cancelled" {
   for id in ["s", "v", "d"] { scheduler.read_line(cancel_line(id)) }
   expect not scheduler.pack(1_000_000)
     and scheduler.reports == [
-      :too_late("s", :done(1)),
+      :already_finished("s", :done(1)),
       :cancelling("v"),
       :cancelling("d"),
-      :finished("d", :not_run(:cancelled)),
-      :finished("v", :unknown(:cancelled)),
-      :finished("w", :not_run(:setting_failed)),
+      :outcome("d", :not_run(:cancelled)),
+      :outcome("v", :unknown(:cancelled)),
+      :outcome("w", :not_run(:setting_failed)),
     ]
 }
 

@@ -77,7 +77,7 @@ pub spec fn sweep_reports(entries: [Entry], count: Int, cause: Cause) -> [Report
   if count <= 0 or count > entries.size { return [] }
   earlier = sweep_reports(entries, count - 1, cause)
   if not ending_marks(entries, cause)[count - 1] { return earlier }
-  earlier + [:finished(entries[count - 1].command.id, :not_run(cause.reason()))]
+  earlier + [:outcome(entries[count - 1].command.id, :not_run(cause.reason()))]
 }
 
 // Withdraws the commands that the cause sweeps, and returns whether there were any. Those that end
@@ -139,7 +139,7 @@ pub fn Backlog.sweep(edit self, cause: Cause, edit reports: List<Report>) -> Boo
       }
 
       proof ends_one_more(before, at, cause)
-      reports.push(:finished(@entries[at].command.id, :not_run(cause.reason())))
+      reports.push(:outcome(@entries[at].command.id, :not_run(cause.reason())))
     }
   }
 

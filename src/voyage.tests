@@ -204,7 +204,7 @@ fn Voyage.pick(self, choice: u8) -> Int? {
 fn Voyage.send_again(edit self, position: Int) {
   case = copy @witness.cases[position]
   id_field = `"id":"` + "{position}" + `",`
-  printed = case.outcome.map(outcome => Report.finished("{position}", outcome).line())
+  printed = case.outcome.map(outcome => Report.outcome("{position}", outcome).line())
   outcome = printed.map(text => `,"outcome":` + text.trim().replace(id_field, "")) else ""
 
   // The witness isn't told, since a duplicate mustn't change its command.
@@ -221,7 +221,7 @@ fn Voyage.cancel(edit self, position: Int) {
   case = copy @witness.cases[position]
   @scheduler.read_line(cancel_line("{position}"))
   if case.outcome is some(outcome) {
-    expect @scheduler.reports == [:too_late("{position}", outcome)]
+    expect @scheduler.reports == [:already_finished("{position}", outcome)]
   } else {
     @witness.see_withdrawal(position, :cancelled)
     expect @scheduler.reports.first() == :cancelling("{position}")
@@ -278,7 +278,7 @@ fn line_for(id: Int, instrument: Str, task: Task) -> Text {
 fn Voyage.save_and_print(edit self, has_changed: Bool = false, seen: Size = 0) {
   if has_changed or not @scheduler.reports.is_empty() { @saved = @scheduler.snapshot() }
   for report in @scheduler.reports[seen..] {
-    :finished(id, outcome) = report else continue
+    :outcome(id, outcome) = report else continue
     @witness.see_outcome(id, outcome)
     if outcome is :unchanged {
       case = @witness.cases[id.to_int() else panic("an id is a position")]
@@ -426,8 +426,7 @@ fn Voyage.restart(edit self) {
   )
 
   // It prints the last saved reports on commands again, unchanged.
-  repeated =
-    @saved.reports.filter(report => report is :queued(_) | :cancelling(_) | :finished(_, _))
+  repeated = @saved.reports.filter(report => report is :queued(_) | :cancelling(_) | :outcome(_, _))
   expect @scheduler.reports.first_items(repeated.size) == repeated
   @save_and_print(has_changed: true, seen: repeated.size)
   expect ending.all(position => @witness.cases[position].outcome == :not_run(:site_changed))

@@ -75,7 +75,7 @@ pub spec fn Backlog.has_withdrawn(
   entry = earlier.waiting().get(at) else return false
   first_reason = entry.withdrawal else reason
   if entry.open_tries == 0 {
-    return report == :finished(entry.command.id, :not_run(first_reason)) and @has_lost(earlier, at)
+    return report == :outcome(entry.command.id, :not_run(first_reason)) and @has_lost(earlier, at)
   }
 
   report is none
@@ -101,7 +101,7 @@ pub fn Backlog.withdraw(edit self, at: Size, reason: Reason) -> Report? {
 pub fn Backlog.end_withdrawn(edit self, at: Size, reason: Reason) -> Report {
   require at < @entries.size
   spec entry = (old @waiting())[at]
-  claim result == :finished(
+  claim result == :outcome(
     entry.command.id,
     if entry.open_tries == 0 { :not_run(reason) } else { :unknown(reason) },
   )
@@ -112,7 +112,7 @@ pub fn Backlog.end_withdrawn(edit self, at: Size, reason: Reason) -> Report {
 
   // The instrument still has the value that earlier actions need, so `failed_settings` mustn't
   // hold them back.
-  :finished(@entries.remove(at).command.id, :not_run(reason))
+  :outcome(@entries.remove(at).command.id, :not_run(reason))
 }
 
 // If this command is a setting, holds back the actions that were meant to find its value.

@@ -432,13 +432,13 @@ pub fn Trial.reset_instrument(edit self) { @memory = :forgotten }
 
 // Carries on with a dialogue that has just reported this id as unchanged.
 fn Trial.note_unchanged(edit self, take dialogue: Dialogue, limits: Limits, id: Str) {
-  proved require dialogue.has_ended_one(@dialogue, limits, :finished(id, :unchanged))
+  proved require dialogue.has_ended_one(@dialogue, limits, :outcome(id, :unchanged))
 
   spec before = @dialogue.backlog.waiting()
   spec after = dialogue.backlog.waiting()
   spec initial: i32? = @settled
   gone = @dialogue.backlog.find(id) else panic("it was waiting")
-  prove dialogue.has_left_out(@dialogue, gone, :finished(id, :unchanged))
+  prove dialogue.has_left_out(@dialogue, gone, :outcome(id, :unchanged))
   prove every at in gone..before.size { before[at].open_tries == 0 }
   prove every at in 0..after.size {
     after[at] == before[if at < gone { at } else { at + 1 }]
@@ -474,7 +474,7 @@ fn Trial.note_unchanged(edit self, take dialogue: Dialogue, limits: Limits, id: 
 // Carries on with a dialogue that has just ended one of its commands in some other way.
 fn Trial.note_ending(edit self, take dialogue: Dialogue, limits: Limits, report: Report) {
   proved require dialogue.has_ended_one(@dialogue, limits, report)
-  proved require report is not :finished(_, :unchanged)
+  proved require report is not :outcome(_, :unchanged)
 
   spec earlier = @dialogue.backlog
   spec before = earlier.waiting()
@@ -617,7 +617,7 @@ pub fn Trial.send(edit self, limits: Limits, reception: Reception?) {
     invariant identical(@dialogue, (old @dialogue).after_steps(at, limits))
 
     next = @dialogue.after_step(limits) else panic("a command ended")
-    if report is :finished(id, :unchanged) {
+    if report is :outcome(id, :unchanged) {
       @note_unchanged(next, limits, id)
     } else {
       @note_ending(next, limits, report)
