@@ -10,12 +10,14 @@ pub data Entry {
   command: Command,
   tries: Size = 0,  // How many frames it has been in, apart from those that stopped short of it.
   open_tries: Size = 0,  // How many of those may have made the instrument carry it out.
-  // Whether it's an action, and the latest line before it for a setting that it depends on was
-  // rejected, or has ended by being withdrawn.
-  follows_rejection: Bool = false,
+  // Whether it's an action, and a setting that it depends on is missing at its place in the queue.
+  follows_missing_setting: Bool = false,
   withdrawal: Reason? = none,  // Why it was first withdrawn, if that was while it was under way.
   was_packed: Bool = false,  // Whether it has been in any frame, even one that stopped short of it.
 }
+
+// State folders have this field under its first name.
+pub Entry is Bytes { follows_missing_setting as "follows_rejection" }
 
 // Whether sending this again could do harm.
 pub fn Entry.is_in_doubt(self) -> Bool {
@@ -34,7 +36,7 @@ pub fn Entry.expiry(self) -> Int? {
 // Whether two entries differ in nothing but their tries.
 pub spec fn Entry.is_for_same(self, other: Entry) -> Bool {
   @command == other.command
-    and @follows_rejection == other.follows_rejection
+    and @follows_missing_setting == other.follows_missing_setting
     and @withdrawal == other.withdrawal
 }
 
@@ -65,10 +67,12 @@ pub spec fn Entry.replacing(self, older: Entry) -> Entry {
 pub type Backlog {
   pub readonly entries: Deque<Entry> = Deque(),
   // The settings whose latest command failed, so that the instrument may have the wrong value.
+  // These hold back the actions that reach the front, until a command for the setting works.
   pub readonly failed_settings: Set<u8> = Set(),
-  // The settings whose latest line was rejected, or has ended by being withdrawn. These only affect
-  // the actions that come next.
-  pub readonly rejected_settings: Set<u8> = Set(),
+  // The settings that no command will give the value that's wanted, since their latest line was
+  // rejected or has ended by being withdrawn, or their code has changed. These hold back the
+  // actions that are added at the end, until a command for the setting is added.
+  pub readonly missing_settings: Set<u8> = Set(),
   // No command expires before this, though the one that would have then may be gone.
   pub readonly next_expiry: Int? = none,
   // The value of each setting's latest command that was done, unless one that has ended since may
@@ -93,6 +97,11 @@ pub type Backlog {
   claim every entry in @entries {
     if entry.expiry() is some(due) { @next_expiry is some(soonest) and soonest <= due }
   }
+
+// State folders have this field under its first name.
+pub Backlog is Bytes { missing_settings as "rejected_settings" }
+
+pub fn Backlog.new() -> Backlog { Backlog {} }
 
 // The entries as a list, which a claim can slice and join.
 pub spec fn Backlog.waiting(self) -> List<Entry> {
@@ -179,18 +188,14 @@ pub spec fn asks_for(item: Item, task: Task) -> Bool {
   }
 }
 
-// Whether none of the first `size` commands depends on a setting that has failed or was rejected.
+// Whether none of the first `size` commands depends on a setting that has failed or is missing.
 pub spec fn Backlog.is_clear(self, size: Int) -> Bool {
   every at in 0..min(size, @waiting().size) {
-    not @waiting()[at].follows_rejection and every setting: u8 {
+    not @waiting()[at].follows_missing_setting and every setting: u8 {
       not (@waiting()[at].command.task.depends_on(setting) and @failed_settings.has(setting))
     }
   }
 }
-
-pub Backlog is Bytes
-
-pub fn Backlog.new() -> Backlog { Backlog {} }
 
 // Whether a command for this setting, added at the end, may take the place of the one at `at`.
 pub spec fn is_replaceable(entries: [Entry], at: Int, setting: u8) -> Bool {
@@ -205,8 +210,8 @@ pub spec fn is_replaceable(entries: [Entry], at: Int, setting: u8) -> Bool {
 
 // The entry that a command gets if it's added now.
 pub spec fn Backlog.entry_for(self, command: Command) -> Entry {
-  follows_rejection = any setting in @rejected_settings { command.task.depends_on(setting) }
-  Entry { command, follows_rejection }
+  follows_missing_setting = any setting in @missing_settings { command.task.depends_on(setting) }
+  Entry { command, follows_missing_setting }
 }
 
 // Whether the same values are known as before, apart from one that the command asks for outright.
@@ -253,21 +258,21 @@ pub fn Backlog.add(edit self, command: Command) -> Command? {
 
   if command.task is :set(setting, _) {
     // From here on, this command's outcome decides whether its setting has failed.
-    @rejected_settings.swap_remove(setting)
+    @missing_settings.swap_remove(setting)
 
     // The instrument may be a new one, whatever becomes of this command.
     if not command.if_changed { _ = @known_values.swap_remove(setting) }
   }
 
-  follows_rejection = @rejected_settings.any(setting => command.task.depends_on(setting))
+  follows_missing_setting = @missing_settings.any(setting => command.task.depends_on(setting))
   if command.expires_at is some(due) { @next_expiry = min(due, @next_expiry else due) }
   is_urgent = command.is_urgent or replaced?.is_urgent == true
-  @entries.push_back(Entry { command: Command { ..command, is_urgent }, follows_rejection })
+  @entries.push_back(Entry { command: Command { ..command, is_urgent }, follows_missing_setting })
   replaced
 }
 
-pub fn Backlog.note_rejected(edit self, setting: u8) {
-  @rejected_settings.add(setting)
+pub fn Backlog.note_missing(edit self, setting: u8) {
+  @missing_settings.add(setting)
   _ = @known_values.swap_remove(setting)
 }
 
@@ -286,14 +291,14 @@ fn find_replaceable(entries: Deque<Entry>, setting: u8) -> Size? {
 
 pub fn Backlog.inherit(edit self, failed: Set<u8>, rejected: Set<u8>) {
   @failed_settings.add_all(failed)
-  @rejected_settings.add_all(rejected)
+  @missing_settings.add_all(rejected)
 }
 
 pub fn Backlog.assume_values(edit self, values: Map<u8, i32>) { @known_values = values }
 
 // Returns the known values, less those of the settings that have failed or are wanted outright.
 pub fn Backlog.undisputed_values(self) -> Map<u8, i32> {
-  var disputed = @failed_settings.union(@rejected_settings)
+  var disputed = @failed_settings.union(@missing_settings)
   for entry in @entries {
     if entry.command.task is :set(setting, _) and not entry.command.if_changed {
       disputed.add(setting)
@@ -342,7 +347,7 @@ fn may_follow(earlier: Task, later: Task) -> Bool {
 
 // Whether this is an action that would run with a setting that didn't take.
 pub fn Backlog.is_blocked(self, entry: Entry) -> Bool {
-  entry.follows_rejection
+  entry.follows_missing_setting
     or (entry.command.task is :run(action)
       and action.depends_on.any(setting => @failed_settings.has(setting)))
 }

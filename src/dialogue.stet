@@ -71,10 +71,10 @@ pub fn Dialogue.add(edit self, command: Command, edit reports: List<Report>) {
   claim identical(@backlog.failed_settings, old @backlog.failed_settings)
   claim @backlog.has_values_after_queuing(old @backlog, command)
 
-  // A rejected line stands until the next command for its setting.
+  // A setting is missing until its next command.
   claim every setting: u8 {
-    @backlog.rejected_settings.has(setting)
-      == ((old @backlog.rejected_settings).has(setting) and not command.task.sets(setting))
+    @backlog.missing_settings.has(setting)
+      == ((old @backlog.missing_settings).has(setting) and not command.task.sets(setting))
   }
 
   // The open frame, and every command that may be in it, are left as they were.
@@ -172,7 +172,7 @@ pub fn Dialogue.sweep(edit self, cause: Cause, edit reports: List<Report>) -> Bo
   @backlog.sweep(cause, edit reports)
 }
 
-pub fn Dialogue.note_rejected(edit self, setting: u8) {
+pub fn Dialogue.note_missing(edit self, setting: u8) {
   // The commands that are already waiting aren't affected.
   claim @backlog.waiting() == old @backlog.waiting()
   claim identical(@backlog.failed_settings, old @backlog.failed_settings)
@@ -183,18 +183,18 @@ pub fn Dialogue.note_rejected(edit self, setting: u8) {
   }
 
   claim every other: u8 {
-    @backlog.rejected_settings.has(other)
-      == (other == setting or (old @backlog.rejected_settings).has(other))
+    @backlog.missing_settings.has(other)
+      == (other == setting or (old @backlog.missing_settings).has(other))
   }
 
-  @backlog.note_rejected(setting)
+  @backlog.note_missing(setting)
 }
 
 // What still counts against an instrument once its commands have finished.
 pub data Past {
   spent_mj: Int = 0,
   failed_settings: Set<u8> = Set(),
-  rejected_settings: Set<u8> = Set(),
+  missing_settings: Set<u8> = Set(),
   codes: Set<(Text, u8)> = Set(),
 }
 
@@ -202,7 +202,7 @@ pub fn Dialogue.past(self) -> Past {
   Past {
     spent_mj: @spent_mj,
     failed_settings: @backlog.failed_settings,
-    rejected_settings: @backlog.rejected_settings,
+    missing_settings: @backlog.missing_settings,
     codes: @codes,
   }
 }
@@ -211,7 +211,7 @@ pub fn Dialogue.past(self) -> Past {
 pub spec fn Past.covers(self, other: Past) -> Bool {
   @spent_mj >= other.spent_mj
     and (every setting in other.failed_settings { @failed_settings.has(setting) })
-    and (every setting in other.rejected_settings { @rejected_settings.has(setting) })
+    and (every setting in other.missing_settings { @missing_settings.has(setting) })
 }
 
 pub spec fn Past.has_codes_of(self, other: Past) -> Bool {
@@ -221,7 +221,7 @@ pub spec fn Past.has_codes_of(self, other: Past) -> Bool {
 // Whether each of these settings counts as rejected that had another code in the earlier past.
 pub spec fn Past.heeds_new_codes(self, earlier: Past, settings: Map<Text, u8>) -> Bool {
   every pair in earlier.codes {
-    if settings.get(pair.0) is some(code) and code != pair.1 { @rejected_settings.has(code) }
+    if settings.get(pair.0) is some(code) and code != pair.1 { @missing_settings.has(code) }
   }
 }
 
@@ -232,7 +232,7 @@ pub fn Past.add(edit self, other: Past) {
 
   @spent_mj += other.spent_mj
   @failed_settings.add_all(other.failed_settings)
-  @rejected_settings.add_all(other.rejected_settings)
+  @missing_settings.add_all(other.missing_settings)
   @codes.add_all(other.codes)
 }
 
@@ -242,7 +242,7 @@ pub fn Dialogue.inherit(edit self, past: Past) {
   claim @past().has_codes_of(past) and @past().has_codes_of(old @past())
 
   @spent_mj = max(@spent_mj, past.spent_mj)
-  @backlog.inherit(past.failed_settings, past.rejected_settings)
+  @backlog.inherit(past.failed_settings, past.missing_settings)
   @codes.add_all(past.codes)
 }
 
@@ -259,7 +259,7 @@ pub fn Dialogue.adopt_codes(edit self, settings: Map<Text, u8>) {
   }
 
   for (name, last) in @codes {
-    if settings.get(name) is some(code) and code != last { @backlog.note_rejected(code) }
+    if settings.get(name) is some(code) and code != last { @backlog.note_missing(code) }
   }
 
   @codes.retain(((name, last)) => (settings.get(name) else last) == last)
@@ -334,7 +334,7 @@ spec fn Dialogue.has_reason(self, limits: Limits, reason: Reason) -> Bool {
       query_mj = if task.is_unsafe_to_repeat() and entry.open_tries == 0 { price_mj } else { 0 }
       @spent_mj + price_mj + query_mj > limits.battery.allowance_mj
     }
-    :setting_failed if entry.follows_rejection => true
+    :setting_failed if entry.follows_missing_setting => true
     :setting_failed => task is :run(action)
       and any setting in action.depends_on { @backlog.failed_settings.has(setting) }
     :instrument_forgot | :cancelled | :expired | :site_changed => false
@@ -367,7 +367,7 @@ spec fn Dialogue.has_given_up(self, earlier: Dialogue, limits: Limits, report: R
     and not earlier.backlog.is_unchanged(0)
     and @backlog.has_values_left_by(earlier.backlog, 0)
     and @backlog.waiting() == earlier.backlog.waiting()[1..]
-    and identical(@backlog.rejected_settings, earlier.backlog.rejected_settings)
+    and identical(@backlog.missing_settings, earlier.backlog.missing_settings)
     and every setting: u8 {
       @backlog.failed_settings.has(setting)
         == (earlier.backlog.failed_settings.has(setting) or first.command.task.sets(setting))
@@ -392,7 +392,7 @@ spec fn Dialogue.has_left_out(self, earlier: Dialogue, at: Int, report: Report) 
     and earlier.backlog.is_clear(at)
     and not earlier.has_doubt()
     and @backlog.waiting() == earlier.backlog.waiting().without(at)
-    and identical(@backlog.rejected_settings, earlier.backlog.rejected_settings)
+    and identical(@backlog.missing_settings, earlier.backlog.missing_settings)
     and every setting: u8 {
       @backlog.known_values.get(setting) == earlier.backlog.known_values.get(setting)
         and @backlog.failed_settings.has(setting)
@@ -424,7 +424,7 @@ spec fn Dialogue.has_packed(self, earlier: Dialogue, limits: Limits, items: [Ite
     and @spent_mj == earlier.spent_mj + limits.battery.cost_mj(items.size)
     and @spent_mj <= limits.battery.allowance_mj
     and identical(@backlog.failed_settings, earlier.backlog.failed_settings)
-    and identical(@backlog.rejected_settings, earlier.backlog.rejected_settings)
+    and identical(@backlog.missing_settings, earlier.backlog.missing_settings)
     and identical(@backlog.known_values, earlier.backlog.known_values)
     and if earlier.has_doubt() {
       @has_packed_query(earlier, limits, items)
@@ -741,7 +741,7 @@ spec fn knows_answered(backlog: Backlog, earlier: Backlog, count: Int, is_refuse
 // Returns false, and changes nothing, unless the reply answers the open frame.
 pub fn Dialogue.hear(edit self, reply: Reply, edit reports: List<Report>) -> Bool {
   claim @spent_mj == old @spent_mj
-  claim identical(@backlog.rejected_settings, old @backlog.rejected_settings)
+  claim identical(@backlog.missing_settings, old @backlog.missing_settings)
   claim result
     == (reply.number == old @number
       and old @awaited is some(frame)

@@ -308,7 +308,7 @@ test "a replacement is sent if any value was asked for outright, and can be unch
 test "a value that was forgotten is known again once any command for it is done" {
   var rig = rig_with([setting("a", 1, 5)])
   _ = rig.send()
-  if each(true, false) { rig.give(setting("b", 1, 5)) } else { rig.dialogue.note_rejected(1) }
+  if each(true, false) { rig.give(setting("b", 1, 5)) } else { rig.dialogue.note_missing(1) }
   rig.give(again("c"))
   expect rig.answer([:done(0)]) and rig.send() == []
   expect rig.reports.last() == :outcome("c", :unchanged)

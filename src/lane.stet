@@ -113,7 +113,7 @@ pub fn Lane.expire(edit self, now_ms: Int, edit reports: List<Report>) -> Bool {
   @dialogue.sweep(:time(now_ms), edit reports)
 }
 
-pub fn Lane.note_rejected(edit self, setting: u8) { @dialogue.note_rejected(setting) }
+pub fn Lane.note_rejected(edit self, setting: u8) { @dialogue.note_missing(setting) }
 
 pub spec fn Lane.is_idle(self) -> Bool { @stage is :idle }
 pub spec fn Lane.is_packed(self) -> Bool { @stage is :packed(_) }

@@ -67,8 +67,8 @@ pub spec fn Backlog.has_swept(self, earlier: Backlog, cause: Cause) -> Bool {
     and identical(@known_values, earlier.known_values)
     and every setting: u8 {
       source = latest_set(before, before.size, setting)
-      @rejected_settings.has(setting)
-        == (earlier.rejected_settings.has(setting) or (source >= 0 and marks[source]))
+      @missing_settings.has(setting)
+        == (earlier.missing_settings.has(setting) or (source >= 0 and marks[source]))
     }
 }
 
@@ -106,8 +106,8 @@ pub fn Backlog.sweep(edit self, cause: Cause, edit reports: List<Report>) -> Boo
 
     invariant every setting: u8 {
       source = latest_set(before, before.size, setting)
-      @rejected_settings.has(setting)
-        == ((old @rejected_settings).has(setting)
+      @missing_settings.has(setting)
+        == ((old @missing_settings).has(setting)
           or (0 <= source < at and ending_marks(before, cause)[source]))
     }
 

@@ -26,7 +26,7 @@ pub spec fn needs_value(entries: [Entry], at: Int, source: Int) -> Bool {
 }
 
 pub spec fn Entry.held_back_if(self, is_held_back: Bool) -> Entry {
-  Entry { ..self, follows_rejection: @follows_rejection or is_held_back }
+  Entry { ..self, follows_missing_setting: @follows_missing_setting or is_held_back }
 }
 
 // Whether the same values are known as before, apart from one that the unanswered command at `gone`
@@ -54,8 +54,8 @@ pub spec fn Backlog.has_lost(self, earlier: Backlog, gone: Int) -> Bool {
       entry == before[origin].held_back_if(needs_value(before, origin, gone))
     })
     and every setting: u8 {
-      @rejected_settings.has(setting)
-          == (earlier.rejected_settings.has(setting)
+      @missing_settings.has(setting)
+          == (earlier.missing_settings.has(setting)
             or latest_set(before, before.size, setting) == gone)
         and @failed_settings.has(setting)
           == (earlier.failed_settings.has(setting)
@@ -82,7 +82,7 @@ pub spec fn Backlog.has_withdrawn(
     and @waiting()
       == earlier.waiting().with_item_at(at, Entry { ..entry, withdrawal: first_reason })
     and identical(@failed_settings, earlier.failed_settings)
-    and identical(@rejected_settings, earlier.rejected_settings)
+    and identical(@missing_settings, earlier.missing_settings)
     and identical(@known_values, earlier.known_values)
 }
 
@@ -124,8 +124,8 @@ fn Backlog.hold_back_after(edit self, at: Size) {
   }
 
   claim every setting: u8 {
-    @rejected_settings.has(setting)
-      == ((old @rejected_settings).has(setting) or latest_set(before, before.size, setting) == at)
+    @missing_settings.has(setting)
+      == ((old @missing_settings).has(setting) or latest_set(before, before.size, setting) == at)
   }
 
   claim identical(@failed_settings, old @failed_settings) and @next_expiry == old @next_expiry
@@ -140,8 +140,10 @@ fn Backlog.hold_back_after(edit self, at: Size) {
     }
 
     if @entries[later].command.task.sets(setting) { return }
-    if @entries[later].command.task.depends_on(setting) { @entries[later].follows_rejection = true }
+    if @entries[later].command.task.depends_on(setting) {
+      @entries[later].follows_missing_setting = true
+    }
   }
 
-  @rejected_settings.add(setting)
+  @missing_settings.add(setting)
 }

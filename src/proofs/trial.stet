@@ -103,11 +103,11 @@ pub type Trial {
   claim every entry in @dialogue.backlog.waiting() {
     if @packed.has(entry.command.id) { entry.was_packed }
   }
-  claim (@is_rejected or @is_withdrawn) == @dialogue.backlog.rejected_settings.has(@setting)
+  claim (@is_rejected or @is_withdrawn) == @dialogue.backlog.missing_settings.has(@setting)
   claim every id in @given_while_rejected { @given.has(id) }
   claim every entry in @dialogue.backlog.waiting() {
     if entry.command.task.depends_on(@setting) and @given_while_rejected.has(entry.command.id) {
-      entry.follows_rejection
+      entry.follows_missing_setting
     }
   }
   // Carrying out the backlog in order would give each action its value, unless it's held back.
@@ -119,7 +119,7 @@ pub type Trial {
       @settled,
     )
   claim every at, entry in @dialogue.backlog.waiting() {
-    if entry.command.task.depends_on(@setting) and not entry.follows_rejection {
+    if entry.command.task.depends_on(@setting) and not entry.follows_missing_setting {
       @given.get(entry.command.id) is some(value)
         and value == value_after(@dialogue.backlog.waiting(), at, @setting, @settled)
     }
@@ -274,7 +274,7 @@ proof fn lost(earlier: Backlog, gone: Int, backlog: Backlog, setting: u8, initia
   spec before = earlier.waiting()
   spec after = backlog.waiting()
   claim every at, entry in after {
-    if entry.command.task.depends_on(setting) and not entry.follows_rejection {
+    if entry.command.task.depends_on(setting) and not entry.follows_missing_setting {
       value_after(after, at, setting, initial)
         == value_after(before, if at < gone { at } else { at + 1 }, setting, initial)
     }
@@ -342,7 +342,7 @@ pub fn Trial.give(edit self, command: Command) {
 
 pub fn Trial.reject(edit self, setting: u8) {
   if setting == @setting { (@is_rejected, @is_distrusted) = (true, proof_only(true)) }
-  @dialogue.note_rejected(setting)
+  @dialogue.note_missing(setting)
 }
 
 pub fn Trial.hurry_last(edit self) {
