@@ -23,9 +23,10 @@ pub Entry is Bytes { follows_missing_setting as "follows_rejection" }
 pub fn Entry.is_in_doubt(self) -> Bool {
   claim result == (@command.task is :run(action) and not action.safe_to_repeat and @open_tries > 0)
 
-  @command.task.is_unsafe_to_repeat() and @open_tries > 0
+  @command.task.is_unsafe_to_repeat() and @is_under_way()
 }
 
+// Whether the instrument may have carried it out, or may be about to.
 pub fn Entry.is_under_way(self) -> Bool { @open_tries > 0 }
 
 // Returns when it has to be withdrawn, unless it already has been.
@@ -282,7 +283,7 @@ fn find_replaceable(entries: Deque<Entry>, setting: u8) -> Size? {
   for at, entry in reverse entries {
     if entry.command.task.depends_on(setting) { return none }
     if entry.command.task.sets(setting) {
-      return if entry.open_tries == 0 { at } else { none }
+      return if entry.is_under_way() { none } else { at }
     }
   }
 
@@ -438,7 +439,7 @@ fn item_for(task: Task) -> Item {
 
 // Notes the instrument's word that the action that's in doubt didn't run.
 pub fn Backlog.close_try(edit self, at: Size) {
-  require at < @entries.size and @entries[at].open_tries > 0
+  require at < @entries.size and @entries[at].is_under_way()
   proved require @waiting()[at].is_in_doubt()
 
   @entries[at].open_tries -= 1
@@ -461,7 +462,7 @@ pub fn Backlog.take_back(edit self, count: Size) {
 }
 
 pub fn Backlog.mark_unsafe(edit self, at: Size) {
-  require at < @entries.size and @entries[at].open_tries == 0
+  require at < @entries.size and not @entries[at].is_under_way()
   claim @waiting() == (old @waiting()).with_item_at(at, (old @waiting())[at].as_unsafe())
 
   if edit @entries[at].command.task is :run(action) { action.safe_to_repeat = false }
@@ -517,5 +518,5 @@ pub fn Backlog.give_up(edit self, at: Size, reason: Reason) -> Report {
   // Nobody is told that a command didn't run while it may have.
   claim (result is :outcome(_, :not_run(_))) == ((old @waiting())[at].open_tries == 0)
 
-  @finish(at, if @entries[at].open_tries == 0 { :not_run(reason) } else { :unknown(reason) })
+  @finish(at, if @entries[at].is_under_way() { :unknown(reason) } else { :not_run(reason) })
 }

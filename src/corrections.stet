@@ -52,8 +52,8 @@ pub fn apply(
   dialogue.adopt_codes(instrument.settings)
 }
 
-// What the site file says that an action depends on.
-data Needs { name: Text, code: u8, settings: List<u8> }
+// An action as the site file has it now, with the codes of the settings that it depends on.
+data ListedAction { name: Text, code: u8, depends_on: List<u8> }
 
 // Returns the ids of the waiting actions that have gained a dependency, or that depend on a setting
 // whose code has changed. The dialogue mustn't have adopted the new codes yet.
@@ -65,10 +65,10 @@ fn outdated_actions(dialogue: Dialogue, instrument: Instrument, ledger: Ledger) 
   }
 
   changed = changed_codes(dialogue.codes, instrument.settings)
-  all_needs = instrument.actions.map((name, action) => Needs {
+  listed_actions = instrument.actions.map((name, action) => ListedAction {
     name,
     code: action.code,
-    settings: instrument.dependencies(action),
+    depends_on: instrument.dependencies(action),
   })
 
   var ids = Set<Text>()
@@ -77,10 +77,10 @@ fn outdated_actions(dialogue: Dialogue, instrument: Instrument, ledger: Ledger) 
 
     // Its name says what was meant, and its code what would run. Either may have been corrected.
     name = ledger.action_name(entry.command.id)
-    has_gained = all_needs.any(needs => {
-      (needs.code == action.code or name == needs.name)
-        and needs.settings != action.depends_on  // This is far quicker than the next test.
-        and needs.settings.any(setting => not action.depends_on.has(setting))
+    has_gained = listed_actions.any(listed => {
+      (listed.code == action.code or name == listed.name)
+        and listed.depends_on != action.depends_on  // This is far quicker than the next test.
+        and listed.depends_on.any(setting => not action.depends_on.has(setting))
     })
 
     if has_gained or changed.any(setting => action.depends_on.has(setting)) {

@@ -315,7 +315,7 @@ fn Dialogue.mark_unsafe_at(edit self, at: Size, edit reports: List<Report>) {
   }
 
   @awaited = none
-  if @backlog.entries[at].open_tries > 0 {
+  if @backlog.entries[at].is_under_way() {
     reports.push(@backlog.give_up(at, :no_reply))
   } else {
     @backlog.mark_unsafe(at)

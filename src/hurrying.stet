@@ -82,7 +82,7 @@ pub fn Backlog.hurry_last(edit self) {
   if not last.command.is_urgent or last.is_under_way() { return }
 
   spec marks = taken_marks(before)
-  var taken = Deque<Entry>(), passed = Deque<Entry>(), needs = Needs {}
+  var taken = Deque<Entry>(), passed = Deque<Entry>(), used = SettingsUsed {}
   while @entries.last() is some(next)
       and (taken.is_empty() or not (next.command.is_urgent or next.is_under_way())) {
     invariant start <= @entries.size <= before.size and @entries.items() == before[..@entries.size]
@@ -99,16 +99,16 @@ pub fn Backlog.hurry_last(edit self) {
       }
 
     invariant every earlier in 0..@entries.size {
-      needs.must_follow(before[earlier].command.task) == any later in @entries.size..before.size {
+      used.must_follow(before[earlier].command.task) == any later in @entries.size..before.size {
         must_follow(before[later].command.task, before[earlier].command.task)
           and is_taken_along(before, later)
       }
     }
 
     var entry = @entries.remove(@entries.size - 1)
-    prove marks[@entries.size] == (taken.is_empty() or needs.must_follow(entry.command.task))
-    if taken.is_empty() or needs.must_follow(entry.command.task) {
-      needs.add(entry.command.task)
+    prove marks[@entries.size] == (taken.is_empty() or used.must_follow(entry.command.task))
+    if taken.is_empty() or used.must_follow(entry.command.task) {
+      used.add(entry.command.task)
       entry.command.is_urgent = true
       taken.push_front(entry)
     } else {
@@ -128,9 +128,9 @@ fn append(edit entries: Deque<Entry>, take more: Deque<Entry>) {
 }
 
 // The settings that some commands change, and those that they depend on.
-type Needs { changed: Set<u8> = Set(), depended_on: Set<u8> = Set() }
+type SettingsUsed { changed: Set<u8> = Set(), depended_on: Set<u8> = Set() }
 
-fn Needs.add(edit self, task: Task) {
+fn SettingsUsed.add(edit self, task: Task) {
   claim every earlier: Task {
     @must_follow(earlier) == ((old self).must_follow(earlier) or must_follow(task, earlier))
   }
@@ -142,7 +142,7 @@ fn Needs.add(edit self, task: Task) {
 }
 
 // Whether any of those commands must follow this earlier one.
-fn Needs.must_follow(self, earlier: Task) -> Bool {
+fn SettingsUsed.must_follow(self, earlier: Task) -> Bool {
   match earlier {
     :set(setting, _) => @changed.has(setting) or @depended_on.has(setting)
     :run(action) => action.depends_on.any(setting => @changed.has(setting))

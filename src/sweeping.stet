@@ -1,4 +1,4 @@
-// How many commands are withdrawn at once.
+// Withdraws all the commands that are out of time or ruled out, in one pass over the queue.
 part of backlog
 
 // Either their time is up, or a change to the site file rules out those with these ids.
