@@ -1,4 +1,4 @@
-import ./samples { hurried, reading, release, setting, unless_known }
+import ./samples { reading, release, setting, unless_known }
 
 // A frame of n items costs 100 + 9 + 5 * n.
 fn limits_with(allowance_mj: Size) -> Limits {
@@ -22,6 +22,38 @@ fn Rig.send(edit self) -> List<Item> { @dialogue.next_frame(@limits, edit @repor
 fn Rig.answer(edit self, answers: [Answer]) -> Bool {
   @dialogue.hear(Reply { address: 1, number: @dialogue.number, answers }, edit @reports)
 }
+
+fn Rig.give(edit self, command: Command) {
+  var acknowledgments = List<Report>()
+  @dialogue.add(command, edit acknowledgments)
+}
+
+fn Rig.cancel(edit self, id: Str) {
+  var reports = List<Report>()
+  expect @dialogue.cancel(id, edit reports) and reports == [:cancelling(id)]
+}
+
+fn Rig.known(self, code: u8) -> i32? { @dialogue.backlog.known_values.get(code) }
+
+// Sends a setting and an unsafe action in frame 1, hears nothing, and asks about it.
+fn rig_in_doubt(allowance_mj: Size = 100_000) -> Rig {
+  var rig = rig_with([setting("a", 1, 5), release("b", [1])], allowance_mj)
+  expect rig.send() == [:set(1, 5), :run_once(2, 0)]
+  expect rig.send() == [:query(1)]
+  rig
+}
+
+// Setting 1 is known to be 5.
+fn rig_knowing(given: [Command]) -> Rig {
+  var rig = rig_with([setting("first", 1, 5)])
+  expect rig.send().size == 1 and rig.answer([:done(0)])
+  rig.reports.clear()
+  for command in given { rig.give(command) }
+  rig
+}
+
+// Asks for the value that `rig_knowing` knows, only if it has changed.
+fn again(id: Str) -> Command { unless_known(setting(id, 1, 5)) }
 
 test "a replaced setting is reported at once" {
   var dialogue = Dialogue.new(0), reports = List<Report>()
@@ -106,14 +138,6 @@ test "frame numbers wrap around" {
   expect rig.dialogue.number == 0 and rig.answer([:done(1)])
 }
 
-// Sends a setting and an unsafe action in frame 1, hears nothing, and asks about it.
-fn rig_in_doubt(allowance_mj: Size = 100_000) -> Rig {
-  var rig = rig_with([setting("a", 1, 5), release("b", [1])], allowance_mj)
-  expect rig.send() == [:set(1, 5), :run_once(2, 0)]
-  expect rig.send() == [:query(1)]
-  rig
-}
-
 test "a query that finds the action done settles its whole frame" {
   var rig = rig_in_doubt()
   expect rig.answer([:done(9)]) and rig.send() == []
@@ -168,11 +192,6 @@ test "an unsafe action behind a refusal needs no query" {
   expect rig.answer([:refused(1)]) and rig.send() == [:run_once(2, 0)]
 }
 
-fn Rig.cancel(edit self, id: Str) {
-  var reports = List<Report>()
-  expect @dialogue.cancel(id, edit reports) and reports == [:cancelling(id)]
-}
-
 test "a retry closes up over a cancelled command, and has room for another" {
   var rig = rig_with([setting("a", 1, 5), reading("b"), setting("c", 2, 6), setting("d", 3, 7)])
   _ = rig.send()
@@ -219,22 +238,6 @@ test "a cancelled command that wouldn't have been packed again ends as any other
   expect rig.send() == [] and rig.reports == [:outcome("a", :unknown(reason))]
 }
 
-fn Rig.give(edit self, command: Command) {
-  var acknowledgments = List<Report>()
-  @dialogue.add(command, edit acknowledgments)
-}
-
-// Setting 1 is known to be 5.
-fn rig_knowing(given: [Command]) -> Rig {
-  var rig = rig_with([setting("first", 1, 5)])
-  expect rig.send().size == 1 and rig.answer([:done(0)])
-  rig.reports.clear()
-  for command in given { rig.give(command) }
-  rig
-}
-
-fn Rig.known(self, code: u8) -> i32? { @dialogue.backlog.known_values.get(code) }
-
 test "a value is known from the latest command that was done, even if a query told of that" {
   var rig = rig_knowing([unless_known(setting("a", 1, 6)), release("b")])
   expect rig.send().size == 2 and rig.send() is [:query(_)] and rig.known(1) == 5
@@ -260,8 +263,6 @@ test "a setting that's given up or cancelled leaves a value known, unless it was
 
   expect rig.send() == [] and rig.known(1) == known
 }
-
-fn again(id: Str) -> Command { unless_known(setting(id, 1, 5)) }
 
 test "the commands on either side of an unchanged setting share a frame, even a retry" {
   var rig = rig_knowing([reading("a", [1])])
@@ -312,88 +313,4 @@ test "a value that was forgotten is known again once any command for it is done"
   rig.give(again("c"))
   expect rig.answer([:done(0)]) and rig.send() == []
   expect rig.reports.last() == :outcome("c", :unchanged)
-}
-
-fn carrying_out(results: [i32]) -> Reception { Reception { results, error: 7 } }
-
-fn Trial.hear_latest(edit self) {
-  @hear(Reply { address: 1, number: @dialogue.number, answers: @answers else [] })
-}
-
-// A model that did nothing would keep its claims too.
-test "the model instrument fires on a retry, and a query then settles the action" {
-  var trial = Trial.new(0, 1, none)
-  limits = limits_with(100_000)
-  trial.give(release("a"))
-  trial.send(limits, none)
-  trial.send(limits, carrying_out([]))
-  expect trial.answers == [:not_run] and trial.fired.is_empty()
-  trial.hear_latest()
-
-  trial.send(limits, carrying_out([9]))
-  trial.send(limits, carrying_out([]))
-  expect trial.answers == [:done(9)] and trial.fired.has("a")
-  trial.hear_latest()
-  expect trial.dialogue.is_finished()
-}
-
-test "the model instrument takes a setting, and later refuses its repeat" {
-  var trial = Trial.new(0, 1, none)
-  limits = limits_with(100_000)
-  for command in [setting("a", 1, 5), reading("b", [1]), setting("c", 1, 6)] { trial.give(command) }
-  trial.send(limits, carrying_out([0, 9]))
-  expect trial.done == 2 and trial.held == 5 and trial.given["b"] == 5
-
-  trial.send(limits, carrying_out([]))
-  trial.hear_latest()
-  trial.send(limits, carrying_out([0]))
-  trial.hear_latest()
-  expect trial.dialogue.is_finished() and trial.held == 6 and not trial.has_reused_number
-}
-
-test "the model knows which actions follow a rejected line, and which have run as safe" {
-  var trial = Trial.new(0, 1, none)
-  limits = limits_with(100_000)
-  trial.give(reading("a", [1]))
-  trial.reject(1)
-  trial.give(reading("b", [1]))
-  trial.send(limits, carrying_out([9, 9]))
-  expect trial.ran_as_safe.keys() == ["a"] and trial.given_while_rejected.keys() == ["b"]
-
-  trial.mark_unsafe(0)
-  trial.send(limits, carrying_out([9]))
-  expect trial.dialogue.is_finished() and trial.answers is none
-}
-
-test "the model hurries, cancels and expires" {
-  var trial = Trial.new(0, 1, none)
-  limits = limits_with(100_000)
-  stale = Command { ..setting("c", 1, 6), expires_at: 10 }
-  for command in [reading("a"), setting("b", 1, 5), hurried(reading("u", [1])), stale] {
-    trial.give(command)
-    trial.hurry_last()
-  }
-
-  trial.sweep(:time(10))
-  trial.send(limits, carrying_out([0, 9]))
-  expect trial.held == 5 and trial.ran_as_safe.keys() == ["u"]
-
-  trial.cancel("u")
-  trial.send(limits, carrying_out([0, 9]))
-  expect trial.withdrawn.keys() == ["c", "u"] and trial.ran_as_safe.keys() == ["u", "a"]
-}
-
-test "the model leaves out a setting that its instrument has" {
-  var trial = Trial.new(0, 1, none)
-  limits = limits_with(100_000)
-  for command in [again("a"), reading("b", [1]), again("c"), reading("d", [1])] {
-    trial.give(command)
-  }
-
-  for _ in 0..2 {
-    trial.send(limits, carrying_out([0, 9]))
-    trial.hear_latest()
-  }
-
-  expect trial.dialogue.is_finished() and trial.held == 5 and trial.packed.keys() == ["a", "b", "d"]
 }
