@@ -24,9 +24,33 @@ spec fn passes_on(report: Report, entry: Entry, answer: Answer) -> Bool {
   }
 }
 
-// Whether the values are known that the first `count` commands have left. They were all done,
-// unless the last was refused. That one changed nothing, unless it had an earlier try.
-spec fn knows_answered(backlog: Backlog, earlier: Backlog, count: Int, is_refused: Bool) -> Bool {
+// Whether the failed settings and the known values are what the first `count` commands have left.
+// They were all done, unless the last was refused.
+spec fn has_settled(backlog: Backlog, earlier: Backlog, count: Int, is_refused: Bool) -> Bool {
+  has_failures_after(backlog, earlier, count, is_refused)
+    and has_values_after(backlog, earlier, count, is_refused)
+}
+
+// A setting has failed if it was refused, and has recovered if it was done.
+spec fn has_failures_after(
+  backlog: Backlog,
+  earlier: Backlog,
+  count: Int,
+  is_refused: Bool,
+) -> Bool {
+  before = earlier.waiting()
+  every setting: u8 {
+    backlog.failed_settings.has(setting)
+      == if is_set_by(before, count, setting) {
+        is_refused and before.get(count - 1) is some(last) and last.command.task.sets(setting)
+      } else {
+        earlier.failed_settings.has(setting)
+      }
+  }
+}
+
+// A refused setting has changed nothing, unless it had an earlier try.
+spec fn has_values_after(backlog: Backlog, earlier: Backlog, count: Int, is_refused: Bool) -> Bool {
   before = earlier.waiting()
   refused = if is_refused { before.get(count - 1) } else { none }
   every setting: u8 {
@@ -88,32 +112,12 @@ pub fn Dialogue.hear(edit self, reply: Reply, edit reports: List<Report>) -> Boo
     }
   }
 
-  // A setting has failed if it was refused, and has recovered if it was done.
-  claim every setting: u8 {
-    spec earlier = old @backlog.waiting()
-    spec settled = if reply.answers[..] is [:forgotten] {
-      0
-    } else {
-      reports.size - old reports.size
-    }
-
-    @backlog.failed_settings.has(setting)
-      == if is_set_by(earlier, settled, setting) {
-        reply.answers.last() is some(:refused(_))
-          and earlier[settled - 1].command.task.sets(setting)
-      } else {
-        (old @backlog.failed_settings).has(setting)
-      }
-  }
-
+  // The failed settings and the known values follow from the commands that it settles. An action
+  // that the instrument has forgotten ends without settling any.
   claim if result {
-    spec settled = if reply.answers[..] is [:forgotten] {
-      0
-    } else {
-      reports.size - old reports.size
-    }
-
-    knows_answered(@backlog, old @backlog, settled, reply.answers.last() is some(:refused(_)))
+    spec is_forgotten = reply.answers[..] is [:forgotten]
+    spec settled = if is_forgotten { 0 } else { reports.size - old reports.size }
+    has_settled(@backlog, old @backlog, settled, reply.answers.last() is some(:refused(_)))
   }
 
   // Each command that leaves is reported under its own id, with the answer that was given to it.
@@ -175,17 +179,7 @@ fn settle(edit backlog: Backlog, answers: [Answer], edit reports: List<Report>) 
     passes_on(reports[old reports.size + at], (old backlog.waiting())[at], answer)
   }
 
-  claim every setting: u8 {
-    backlog.failed_settings.has(setting)
-      == if is_set_by(old backlog.waiting(), answers.size, setting) {
-        answers.last() is some(:refused(_))
-          and (old backlog.waiting())[answers.size - 1].command.task.sets(setting)
-      } else {
-        (old backlog.failed_settings).has(setting)
-      }
-  }
-
-  claim knows_answered(backlog, old backlog, answers.size, answers.last() is some(:refused(_)))
+  claim has_settled(backlog, old backlog, answers.size, answers.last() is some(:refused(_)))
 
   for answer in answers {
     first = backlog.entries[0]

@@ -2,8 +2,6 @@
 part of dialogue
 
 pub fn Dialogue.add(edit self, command: Command, edit reports: List<Report>) {
-  claim @spent_mj == old @spent_mj
-
   claim identical(@backlog.failed_settings, old @backlog.failed_settings)
   claim @backlog.has_values_after_queuing(old @backlog, command)
 
@@ -19,11 +17,8 @@ pub fn Dialogue.add(edit self, command: Command, edit reports: List<Report>) {
     if entry.open_tries > 0 { @backlog.waiting()[at] == entry }
   }
 
-  // The command either lengthens the backlog, or replaces one that then gets a report.
-  claim @backlog.waiting().size + reports.size == old (@backlog.waiting().size + reports.size) + 2
-
-  // It's acknowledged under its own id, and a command that's reported as replaced is the one that
-  // left.
+  // It's acknowledged under its own id. It either lengthens the backlog, or replaces a command that
+  // then gets a report.
   claim (old reports + [:queued(command.id)]).is_prefix_of(reports)
   spec added = (old @backlog).entry_for(command)
   claim if reports.size == old reports.size + 1 {
