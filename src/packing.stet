@@ -151,9 +151,11 @@ spec fn Dialogue.has_packed_batch(self, earlier: Dialogue, limits: Limits, items
 pub fn Dialogue.next_frame(edit self, limits: Limits, edit reports: List<Report>) -> List<Item>? {
   spec start = old self
 
-  // All that it does is to end commands one by one, each with a report that has its id and a true
-  // reason, and then to pack a frame from the rest. So a command is retried until there is such a
-  // reason, or it has been withdrawn.
+  // The rule has three parts.
+  //
+  // 1. All that it does is to end commands one by one, each with a report that has its id and a
+  // true reason, and then to pack a frame from the rest. So a command is retried until there is
+  // such a reason, or it has been withdrawn.
   claim (old reports).is_prefix_of(reports)
   claim start.has_ended_in_turn(limits, reports[old reports.size..])
   claim if result is some(items) {
@@ -163,6 +165,22 @@ pub fn Dialogue.next_frame(edit self, limits: Limits, edit reports: List<Report>
     identical(self, Dialogue { ..rest, awaited: none })
   }
 
+  // 2. There's a frame unless no command is left.
+  claim if result is none { @backlog.waiting().is_empty() }
+
+  // 3. While an action is in doubt, all that goes out is a query about the frame that held it. Once
+  // no more can be sent, the action ends as unknown.
+  claim if start.has_doubt() and start.may_query(limits) {
+    result is some(items) and @has_packed_query(start, limits, items)
+  } else {
+    @awaited is not some(:query(_)) and every entry in start.backlog.waiting() {
+      if entry.is_in_doubt() { ends_unknown(reports[old reports.size..], entry.command.id) }
+    }
+  }
+
+  // The remaining claims only follow from that rule. They compare the dialogue before and after the
+  // whole call, so that a caller needn't reason about each step.
+  //
   // Every frame is paid for, since a silence doesn't show that the instrument slept through it.
   claim if result is some(items) {
     @spent_mj == old @spent_mj + limits.battery.cost_mj(items.size)
@@ -173,9 +191,14 @@ pub fn Dialogue.next_frame(edit self, limits: Limits, edit reports: List<Report>
     1 <= items.size <= limits.capacity and @awaits_answers_to(items)
   }
 
-  claim if result is none {
-    @awaited is none and @spent_mj == old @spent_mj and @backlog.waiting().is_empty()
-  }
+  claim if result is none { @awaited is none and @spent_mj == old @spent_mj }
+
+  // A reply to an earlier frame can't pass for the reply to this one.
+  claim @number == if result is none { old @number } else { old @number +% 1 }
+
+  // Each command that leaves the backlog gets a report, and none leaves before a query.
+  claim @backlog.waiting().size + reports.size == old (@backlog.waiting().size + reports.size)
+  claim if @awaited is some(:query(_)) { reports.size == old reports.size }
 
   // An action that isn't safe to repeat goes out only if no earlier try of it may have worked, and
   // from then on it's in doubt.
@@ -190,24 +213,6 @@ pub fn Dialogue.next_frame(edit self, limits: Limits, edit reports: List<Report>
       }
     }
   }
-
-  // While an action is in doubt, all that goes out is a query about the frame that held it. Once no
-  // more can be sent, the action ends as unknown.
-  claim if start.has_doubt() and start.may_query(limits) {
-    result is some(items) and @has_packed_query(start, limits, items)
-  } else {
-    @awaited is not some(:query(_)) and every entry in start.backlog.waiting() {
-      if entry.is_in_doubt() { ends_unknown(reports[old reports.size..], entry.command.id) }
-    }
-  }
-
-  claim if @awaited is some(:query(_)) { reports.size == old reports.size }
-
-  // A reply to an earlier frame can't pass for the reply to this one.
-  claim @number == if result is none { old @number } else { old @number +% 1 }
-
-  // Each command that leaves the backlog gets a report.
-  claim @backlog.waiting().size + reports.size == old (@backlog.waiting().size + reports.size)
 
   // A frame holds no withdrawn command, none that has had all of its tries, and none that depends
   // on a setting that has failed.
