@@ -85,6 +85,15 @@ pub fn Ledger.rename_instrument(edit self, from: Str, to: Str) {
   }
 }
 
+// Whether the command has an outcome on record, if this report gives it one and it has a record.
+pub spec fn Ledger.has_noted(self, report: Report) -> Bool {
+  if report is :outcome(id, _) and @records.get(id) is some(some(record)) {
+    record.outcome is not none
+  } else {
+    true
+  }
+}
+
 pub fn Ledger.note_outcomes(edit self, reports: [Report]) {
   // An id keeps its order, and can only get an outcome that was reported under that id.
   claim every id, earlier in old @records {
@@ -94,11 +103,7 @@ pub fn Ledger.note_outcomes(edit self, reports: [Report]) {
         or (@records[id]?.outcome is some(outcome) and reports.has(:outcome(id, outcome))))
   }
 
-  claim every report in reports {
-    if report is :outcome(id, _) and @records.get(id) is some(some(record)) {
-      record.outcome is not none
-    }
-  }
+  claim every report in reports { @has_noted(report) }
 
   for report in reports {
     :outcome(id, outcome) = report else continue

@@ -37,6 +37,10 @@ pub type Scheduler {
   claim every _, lane in @lanes { @quiet_until is none or lane.is_idle() }
   // No report is dropped or changed before it has been printed.
   claim every method except [note_printed] { (old @reports).is_prefix_of(@reports) }
+  // The ledger hears of each new outcome, so a method can't leave out its call of `announce`.
+  claim every method except [note_printed] {
+    every at in (old @reports).size..@reports.size { @ledger.has_noted(@reports[at]) }
+  }
 
 // What has to outlast the worker. Slots and travel estimates don't, since the ship may have moved.
 pub data Snapshot {
@@ -118,7 +122,7 @@ pub fn Scheduler.new(
 
   // A complaint about a line would mean nothing to this run's input.
   scheduler.reports = reports.filter(report => report.is_news())
-  known = scheduler.reports.size
+  var news = List<Report>()
 
   // Each run's frame numbers start at random. The instrument may remember a frame that the snapshot
   // doesn't, from another worker or from after the snapshot was copied, and would take ours for it.
@@ -142,11 +146,11 @@ pub fn Scheduler.new(
     dialogue.renumber(u32.wrap(rng.next()))
     if pasts.get(instrument.address) is some(past) { dialogue.inherit(past) }
     dialogue.assume_values(values[name])
-    corrections.apply(edit dialogue, instrument, scheduler.ledger, now_ms, edit scheduler.reports)
+    corrections.apply(edit dialogue, instrument, scheduler.ledger, now_ms, edit news)
     scheduler.lanes[instrument.address] = Lane.new(site, instrument, dialogue)
   }
 
-  scheduler.ledger.note_outcomes(scheduler.reports[known..])
+  scheduler.announce(news)
 
   // The other names have left the site. An instrument at the address of one is the same instrument.
   names = Map.of(site.instruments.keys(), name => (site.instruments[name].address, name))
@@ -235,13 +239,12 @@ pub fn Scheduler.expire(edit self, now: Int, date: Moment) -> Bool {
   claim every _, lane in @lanes { lane.heeds_time(@clock.latest.ms) }
 
   @clock.note_time(now, date)
-  known = @reports.size
-  var has_expired = false
+  var has_expired = false, news = List<Report>()
   for _, edit lane in @lanes {
-    if lane.expire(@clock.latest.ms, edit @reports) { has_expired = true }
+    if lane.expire(@clock.latest.ms, edit news) { has_expired = true }
   }
 
-  @ledger.note_outcomes(@reports[known..])
+  @announce(news)
   has_expired
 }
 
@@ -278,12 +281,12 @@ fn Scheduler.cancel(edit self, line: [u8], id: Str) {
   }
 
   if record?.outcome is none {
-    known = @reports.size
+    var news = List<Report>()
     for name, instrument in @site.instruments {
       // An id that has no record may be waiting at any instrument.
       if record is some(kept) and kept.order.instrument != name { continue }
-      if @lanes[instrument.address].cancel(id, edit @reports) {
-        @ledger.note_outcomes(@reports[known..])
+      if @lanes[instrument.address].cancel(id, edit news) {
+        @announce(news)
         return
       }
     }
@@ -335,9 +338,9 @@ fn Scheduler.submit(edit self, line: [u8], order: Order, command: Command) {
     :different =>
       @reject(line, Invalid { id: command.id, problem: "its id was used for a different command" })
     :new => {
-      known = @reports.size
-      @lanes[@site.instruments[order.instrument].address].add(command, edit @reports)
-      @ledger.note_outcomes(@reports[known..])
+      var news = List<Report>()
+      @lanes[@site.instruments[order.instrument].address].add(command, edit news)
+      @announce(news)
     }
   }
 }
@@ -363,8 +366,7 @@ pub fn Scheduler.pack(edit self, now: Int) -> Bool {
   if @quiet_until is some(until) and now < until { return false }
   @quiet_until = none
 
-  known = @reports.size
-  var has_packed = false
+  var has_packed = false, news = List<Report>()
   for _, edit lane in @lanes {
     invariant every address, earlier in old @lanes {
       if _rest.has(address) {
@@ -374,10 +376,10 @@ pub fn Scheduler.pack(edit self, now: Int) -> Bool {
       }
     }
 
-    if lane.pack(now, edit @reports) { has_packed = true }
+    if lane.pack(now, edit news) { has_packed = true }
   }
 
-  @ledger.note_outcomes(@reports[known..])
+  @announce(news)
   has_packed
 }
 
@@ -410,9 +412,16 @@ pub fn Scheduler.note_missed(edit self, address: u8) { @lanes[address].note_miss
 pub fn Scheduler.hear(edit self, at: Int, frame: [u8]) {
   reply = wire.decode_reply(frame) else return
   edit lane = @lanes.get(reply.address) else return
-  known = @reports.size
-  lane.hear(at, reply, edit @reports)
-  @ledger.note_outcomes(@reports[known..])
+  var news = List<Report>()
+  lane.hear(at, reply, edit news)
+  @announce(news)
+}
+
+// Takes the reports that the lanes have just made. They wait to be printed, and the ledger keeps
+// their outcomes, for a later duplicate or cancellation to repeat.
+fn Scheduler.announce(edit self, take news: List<Report>) {
+  @ledger.note_outcomes(news)
+  @reports.append(news)
 }
 
 pub fn Scheduler.note_printed(edit self) { @reports.clear() }
