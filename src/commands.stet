@@ -66,9 +66,18 @@ Line is Json
 
 pub data Invalid { id: Text?, problem: Text }
 
+pub type Input = command(Order, Command) | cancellation(id: Text)
+
+// A line is a cancellation if it has a `cancel` field, and otherwise it has to be a command.
+pub fn parse(site: Site, text: [u8], now_ms: Int) -> Input {
+  if has_cancel_field(text) { return :cancellation(parse_cancellation(text)) }
+  (order, command) = parse_command(site, text, now_ms)
+  :command(order, command)
+}
+
 // Returns what the line asks for, and the command with its names looked up. Its time limit counts
 // from `now_ms`.
-pub fn parse(site: Site, text: [u8], now_ms: Int) -> (Order, Command) {
+fn parse_command(site: Site, text: [u8], now_ms: Int) -> (Order, Command) {
   line = json.decode_strict<Line>(text) catch e {
     fail Invalid { id: find_id(text), problem: "{e}" }
   }
@@ -128,9 +137,15 @@ data JustCancel { cancel: json.RawJson }
 Cancellation is Json
 JustCancel is Json
 
-// Returns the id that a line cancels, or none if it has no `cancel` field.
-pub fn parse_cancellation(text: [u8]) -> Text? {
-  _ = try json.try_decode<JustCancel>(try text.utf8())
+fn has_cancel_field(text: [u8]) -> Bool {
+  // This spares a command a second decoding. JSON can also spell each of those letters as \u006X.
+  if not text.contains(`"cancel"`) and not text.contains(`\u006`) { return false }
+
+  text.utf8() is some(line) and json.try_decode<JustCancel>(line) is not none
+}
+
+// Returns the id that the line cancels.
+fn parse_cancellation(text: [u8]) -> Text {
   cancellation = json.decode_strict<Cancellation>(text) catch e {
     fail Invalid { id: find_id(text), problem: "{e}" }
   }

@@ -1,9 +1,13 @@
 import ./samples { action_line, demo_site, limited }
 
-fn task_of(line: Str) -> Task { parse(demo_site(), line, 0).1.task }
+fn task_of(line: Str) -> Task { parse_command(demo_site(), line, 0).1.task }
 
 test "names become the instrument's codes" {
-  expect parse(demo_site(), `{"id":"a","instrument":"probe","set":"interval","value":-5}`, 0)
+  expect parse_command(
+    demo_site(),
+    `{"id":"a","instrument":"probe","set":"interval","value":-5}`,
+    0,
+  )
     == (
       Order { instrument: "probe", subject: :setting("interval"), number: -5 },
       Command { id: "a", task: :set(2, -5) },
@@ -53,7 +57,7 @@ test "a wrong command says what's wrong, and which command it was" {
 test "a time limit counts from when its line is read" {
   seconds = each(1, 100_000_000)
   line = limited(action_line("a", "probe", "sample"), seconds)
-  expect parse(demo_site(), line, 7).1.expires_at == 7 + 1000 * seconds
+  expect parse_command(demo_site(), line, 7).1.expires_at == 7 + 1000 * seconds
 }
 
 test "a command needs an id" {
@@ -72,4 +76,12 @@ test "a rejected line names a setting if it's a JSON object, however odd the res
 test "a line that repeats its instrument or its setting names each that it could mean" {
   line = `{"instrument":"probe","set":"gain","set":"delay","set":7,"instrument":"lander"}`
   expect settings_named(demo_site(), line) == [(1, 1), (2, 1)]
+}
+
+test "a line is a cancellation just if it has that field, however it's spelled" {
+  name = each("cancel", `\u0063ancel`, `cance\u006C`, `\u0063\u0061\u006e\u0063\u0065\u006c`)
+  expect parse(demo_site(), `{"` + name + `":"a"}`, 0) == :cancellation("a")
+
+  command = `{"id":"` + name + `","instrument":"probe","run":"sample"}`
+  expect parse(demo_site(), command, 0) is :command(_, Command { id: "cancel", .. })
 }

@@ -251,18 +251,14 @@ pub fn Scheduler.expire(edit self, now: Int, date: Moment) -> Bool {
 pub fn Scheduler.read_line(edit self, line: [u8]) {
   @lines_read += 1
   if line.trim().is_empty() { return }
-  (order, command) = commands.parse(@site, line, @clock.latest.ms) catch invalid {
-    @read_other_line(line, invalid)
-    return
+  input = commands.parse(@site, line, @clock.latest.ms) catch invalid {
+    return @reject(line, invalid)
   }
 
-  @submit(line, order, command)
-}
-
-// Takes a line that isn't a command, for the reason in `invalid`.
-fn Scheduler.read_other_line(edit self, line: [u8], invalid: Invalid) {
-  id = commands.parse_cancellation(line) catch bad { return @reject(line, bad) }
-  if id is some(cancelled) { @cancel(line, cancelled) } else { @reject(line, invalid) }
+  match input {
+    :command(order, command) => @submit(line, order, command)
+    :cancellation(id) => @cancel(line, id)
+  }
 }
 
 fn Scheduler.cancel(edit self, line: [u8], id: Str) {
