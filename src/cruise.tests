@@ -6,9 +6,10 @@ import bytes
 import random
 import ./reports { Outcome }
 import ./samples { action_line, cancel_line, demo_site, setting_line, urgent, with_field }
-import ./scheduler { Scheduler, Snapshot }
+import ./scheduler { Scheduler }
 import ./sea { Sea }
 import ./site { Action, Instrument, Site }
+import ./snapshot { Snapshot }
 import ./wire { Answer, Item }
 
 type Setting = gain | delay | depth

@@ -1,6 +1,5 @@
 // All of the instruments, sharing one modem. This uses no ports: the caller says what happened and
 // when, and is told what to transmit and what to report.
-import bytes { Bytes }
 import random
 import ./commands { Command, Invalid, Order }
 import ./corrections
@@ -10,6 +9,7 @@ import ./ledger { Ledger }
 import ./limit_clock { LimitClock, Reading }
 import ./reports { Report }
 import ./site { Site }
+import ./snapshot { SavedInstrument, Snapshot }
 import ./timeline { Timeline }
 import ./wire
 
@@ -41,35 +41,6 @@ pub type Scheduler {
   claim every method except [note_printed] {
     every at in (old @reports).size..@reports.size { @ledger.has_noted(@reports[at]) }
   }
-
-// What has to outlast the worker. Slots and travel estimates don't, since the ship may have moved.
-pub data Snapshot {
-  instruments: Map<Text, SavedInstrument> = Map(),
-  reports: List<Report> = [],
-  ledger: Ledger = Ledger.new(),
-  may_be_answered: Bool = false,
-  clock: Reading = Reading {},
-}
-
-pub Snapshot is Bytes {
-  is_saved = true
-  version = 2
-  fn upgrade(take old: SnapshotV1) -> Snapshot {
-    SnapshotV1 { instruments, reports, used_ids, may_be_answered } = take old
-    Snapshot { instruments, reports, ledger: Ledger.of_bare_ids(used_ids), may_be_answered }
-  }
-}
-
-data SnapshotV1 {
-  instruments: Map<Text, SavedInstrument> = Map(),
-  reports: List<Report> = [],
-  used_ids: Set<Text> = Set(),
-  may_be_answered: Bool = false,
-}
-
-pub SnapshotV1 is Bytes
-
-pub data SavedInstrument { address: u8, dialogue: Dialogue }
 
 // This instrument has commands waiting, but the site has dropped it or changed its address.
 pub data Stranded { instrument: Text }

@@ -4,7 +4,8 @@ import cores
 import crc
 import error
 import io
-import ./scheduler { Scheduler, Snapshot }
+import ./scheduler { Scheduler }
+import ./snapshot { Snapshot }
 
 pub unique type Store { file: Path, _lock: io.Lock }
 

@@ -9,9 +9,10 @@ import ./commands { Action, Task }
 import ./lane { Outgoing }
 import ./reports { Reason, Report }
 import ./samples { cancel_line, if_changed, limited, urgent }
-import ./scheduler { Scheduler, Snapshot, Stranded }
+import ./scheduler { Scheduler, Stranded }
 import ./sea { Happening, Percent, Sea }
 import ./site { Battery, Instrument, Modem, Site }
+import ./snapshot { Snapshot }
 import ./timeline { Slot, Span }
 import ./wire { Answer }
 import ./witness { Case, Witness }
