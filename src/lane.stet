@@ -1,9 +1,10 @@
 // The timing of one instrument's dialogue. Each frame is packed, booked, sent and listened for.
 import ./commands { Command }
-import ./corrections
-import ./dialogue { Dialogue, Limits, Past }
+import ./dialogue { Dialogue, Limits }
 import ./reports { Report }
 import ./site { Instrument, Modem, Site }
+import ./startup/corrections
+import ./startup/pasts { Past }
 import ./timeline { Shape, Slot, Timeline }
 import ./travel { Estimate }
 import ./wire { Reply, Request }

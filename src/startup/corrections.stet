@@ -1,9 +1,9 @@
 // What a corrected site file means for an instrument's settings and waiting actions.
-import ./commands { Action }
-import ./dialogue { Dialogue }
-import ./ledger { Ledger }
-import ./reports { Report }
-import ./site { Instrument }
+import ../commands { Action }
+import ../dialogue { Dialogue }
+import ../ledger { Ledger }
+import ../reports { Report }
+import ../site { Instrument }
 
 pub spec fn heeds_unsafe_actions(dialogue: Dialogue, instrument: Instrument) -> Bool {
   every entry in dialogue.backlog.waiting() {
