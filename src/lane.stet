@@ -3,8 +3,6 @@ import ./commands { Command }
 import ./dialogue { Dialogue, Limits }
 import ./reports { Report }
 import ./site { Instrument, Modem, Site }
-import ./startup/corrections
-import ./startup/pasts { Past }
 import ./timeline { Shape, Slot, Timeline }
 import ./travel { Estimate }
 import ./wire { Reply, Request }
@@ -22,7 +20,7 @@ data Sent { number: u32, due: Int }
 
 pub type Lane {
   modem: Modem,
-  instrument: Instrument,
+  pub readonly instrument: Instrument,
   limits: Limits,
   pub readonly dialogue: Dialogue,
   estimate: Estimate,
@@ -118,18 +116,6 @@ pub fn Lane.note_rejected(edit self, setting: u8) { @dialogue.note_missing(setti
 
 pub spec fn Lane.is_idle(self) -> Bool { @stage is :idle }
 pub spec fn Lane.is_packed(self) -> Bool { @stage is :packed(_) }
-
-pub spec fn Lane.heeds_unsafe_actions(self) -> Bool {
-  corrections.heeds_unsafe_actions(@dialogue, @instrument)
-}
-
-pub spec fn Lane.heeds_dependencies(self) -> Bool {
-  corrections.heeds_dependencies(@dialogue, @instrument)
-}
-
-pub spec fn Lane.heeds_new_codes(self, earlier: Past) -> Bool {
-  @dialogue.past().heeds_new_codes(earlier, @instrument.settings)
-}
 
 // Whether every waiting command whose time is up has been withdrawn.
 pub spec fn Lane.heeds_time(self, now_ms: Int) -> Bool {

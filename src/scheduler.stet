@@ -11,7 +11,7 @@ import ./limit_clock { LimitClock, Reading }
 import ./reports { Report }
 import ./site { Site }
 import ./snapshot { SavedInstrument, Snapshot }
-import ./startup/corrections
+import ./startup/corrections { heeds_dependencies, heeds_unsafe_actions }
 import ./startup/pasts { pasts_by_address, values_kept }
 import ./timeline { Timeline }
 import ./wire
