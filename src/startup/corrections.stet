@@ -44,27 +44,31 @@ pub fn apply(
   claim dialogue.past().heeds_new_codes(old dialogue.past(), instrument.settings)
 
   dialogue.mark_unsafe(instrument.unsafe_codes(), edit reports)
+  changed_codes = dialogue.adopt_codes(instrument.settings)
 
   // The first withdrawal gives the reason, and a limit that ran out during the stop came first.
   _ = dialogue.sweep(:time(now_ms), edit reports)
-  outdated = outdated_actions(dialogue, instrument, ledger)
+  outdated = outdated_actions(dialogue, instrument, ledger, changed_codes)
   _ = dialogue.sweep(:site_change(outdated), edit reports)
-  dialogue.adopt_codes(instrument.settings)
 }
 
 // An action as the site file has it now, with the codes of the settings that it depends on.
 data ListedAction { name: Text, code: u8, depends_on: List<u8> }
 
-// Returns the ids of the waiting actions that have gained a dependency, or that depend on a setting
-// whose code has changed. The dialogue mustn't have adopted the new codes yet.
-fn outdated_actions(dialogue: Dialogue, instrument: Instrument, ledger: Ledger) -> Set<Text> {
+// Returns the ids of the waiting actions that have gained a dependency, or that depend on one of
+// the changed codes.
+fn outdated_actions(
+  dialogue: Dialogue,
+  instrument: Instrument,
+  ledger: Ledger,
+  changed_codes: Set<u8>,
+) -> Set<Text> {
   claim every entry in dialogue.backlog.waiting() {
     if entry.command.task is :run(waiting) {
       has_dependencies(waiting, instrument) or result.has(entry.command.id)
     }
   }
 
-  changed = changed_codes(dialogue.codes, instrument.settings)
   listed_actions = instrument.actions.map((name, action) => ListedAction {
     name,
     code: action.code,
@@ -83,26 +87,10 @@ fn outdated_actions(dialogue: Dialogue, instrument: Instrument, ledger: Ledger) 
         and listed.depends_on.any(setting => not action.depends_on.has(setting))
     })
 
-    if has_gained or changed.any(setting => action.depends_on.has(setting)) {
+    if has_gained or changed_codes.any(setting => action.depends_on.has(setting)) {
       ids.add(entry.command.id)
     }
   }
 
   ids
-}
-
-// Returns the codes that a setting has just moved from or to.
-fn changed_codes(earlier: Set<(Text, u8)>, settings: Map<Text, u8>) -> Set<u8> {
-  var changed = Set<u8>()
-  for (name, last) in earlier {
-    code = settings.get(name) else continue
-    if code == last { continue }
-    changed.add(code)
-
-    // While this name was out of the site file, another may have settled at its code.
-    is_kept = settings.any((other, kept) => kept == last and earlier.has((copy other, last)))
-    if not is_kept { changed.add(last) }
-  }
-
-  changed
 }

@@ -21,7 +21,7 @@ pub spec fn Past.has_codes_of(self, other: Past) -> Bool {
   every pair in other.codes { @codes.has(pair) }
 }
 
-// Whether each of these settings counts as rejected that had another code in the earlier past.
+// Whether each of these settings is missing that had another code in the earlier past.
 pub spec fn Past.heeds_new_codes(self, earlier: Past, settings: Map<Text, u8>) -> Bool {
   every pair in earlier.codes {
     if settings.get(pair.0) is some(code) and code != pair.1 { @missing_settings.has(code) }

@@ -29,9 +29,9 @@ pub fn Dialogue.inherit(edit self, past: Past) {
   @codes.add_all(past.codes)
 }
 
-// Takes the codes that the site file gives the settings now. A setting whose code has changed
-// counts as rejected, since none of its commands so far has gone to the new one.
-pub fn Dialogue.adopt_codes(edit self, settings: Map<Text, u8>) {
+// Takes the codes that the site file gives the settings now, and returns those that a setting has
+// moved from or to. Such a setting is missing, since none of its commands has gone to the new code.
+pub fn Dialogue.adopt_codes(edit self, settings: Map<Text, u8>) -> Set<u8> {
   claim @past().covers(old @past()) and @past().heeds_new_codes(old @past(), settings)
   claim @backlog.waiting() == old @backlog.waiting()
 
@@ -41,12 +41,21 @@ pub fn Dialogue.adopt_codes(edit self, settings: Map<Text, u8>) {
     @codes.has(pair) == ((settings.get(pair.0) else pair.1) == pair.1)
   }
 
+  var changed = Set<u8>()
   for (name, last) in @codes {
-    if settings.get(name) is some(code) and code != last { @backlog.note_missing(code) }
+    code = settings.get(name) else continue
+    if code == last { continue }
+    @backlog.note_missing(code)
+    changed.add(code)
+
+    // While this name was out of the site file, another may have settled at its code.
+    is_kept = settings.any((other, kept) => kept == last and @codes.has((copy other, last)))
+    if not is_kept { changed.add(last) }
   }
 
   @codes.retain(((name, last)) => (settings.get(name) else last) == last)
   for name, code in settings { @codes.add((name, code)) }
+  changed
 }
 
 pub fn Dialogue.assume_values(edit self, values: Map<u8, i32>) {

@@ -33,7 +33,7 @@ pub fn Scheduler.new(
     }
   }
 
-  // A setting counts as rejected if it had another code at that address.
+  // A setting is missing if it had another code at that address.
   claim if succeeds {
     every _, earlier in snapshot.instruments {
       if result.lanes.get(earlier.address) is some(lane) {
