@@ -297,20 +297,6 @@ pub fn Backlog.inherit(edit self, failed: Set<u8>, rejected: Set<u8>) {
 
 pub fn Backlog.assume_values(edit self, values: Map<u8, i32>) { @known_values = values }
 
-// Returns the known values, less those of the settings that have failed or are wanted outright.
-pub fn Backlog.undisputed_values(self) -> Map<u8, i32> {
-  var disputed = @failed_settings.union(@missing_settings)
-  for entry in @entries {
-    if entry.command.task is :set(setting, _) and not entry.command.if_changed {
-      disputed.add(setting)
-    }
-  }
-
-  var values = @known_values
-  values.retain((setting, _) => not disputed.has(setting))
-  values
-}
-
 // Returns how many of the first commands can share the next frame.
 pub fn Backlog.batch_size(self, capacity: Size, max_tries: Size) -> Size {
   claim result <= capacity and result <= @waiting().size

@@ -62,16 +62,7 @@ pub fn values_kept(site: Site, saved: Map<Text, SavedInstrument>, name: Str) -> 
   for old_name, earlier in saved {
     if earlier.address != site.instruments[name].address { continue }
     is_renamed = not site.instruments.has(old_name) and not saved.has(name)
-    if old_name != name and not is_renamed { continue }
-
-    // The versions that kept no codes didn't forget a value that was asked for outright or
-    // rejected.
-    backlog = earlier.dialogue.backlog
-    return if earlier.dialogue.codes.is_empty() {
-      backlog.undisputed_values()
-    } else {
-      backlog.known_values
-    }
+    if old_name == name or is_renamed { return earlier.known_values() }
   }
 
   Map()
