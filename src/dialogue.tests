@@ -169,7 +169,7 @@ test "unanswered queries leave the outcome unknown" {
   expect rig.reports == [:outcome("a", :unknown(:no_reply)), :outcome("b", :unknown(:no_reply))]
 }
 
-test "even the last try is asked about" {
+test "even an unsafe action's last try is asked about" {
   var rig = rig_with([release("a")])
   for _ in 0..3 {
     expect rig.send() == [:run_once(2, 0)] and rig.send() is [:query(_)] and rig.answer([:not_run])

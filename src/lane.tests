@@ -67,7 +67,7 @@ test "a reply counts until its retry is packed" {
   expect rig.reports == [:outcome("a", :done(7))]
 }
 
-test "a reply that comes after that only refines the estimate" {
+test "a reply that comes after its retry is packed only refines the estimate" {
   var rig = new_rig()
   _ = rig.send(0)
   _ = rig.send(7195)
