@@ -624,40 +624,12 @@ fn Voyage.take_step(edit self, step: Step) {
   }
 }
 
-test "the rules hold whatever is lost" (story: Story, loss: Percent, late_ms: Lateness, seed: u64) {
-  allowance_mj = each(900, 1_000_000_000)
-  var voyage = voyage_to(site_at([0, 900, 6000], allowance_mj), loss, seed)
-  voyage.late_ms = late_ms
-  for step in story { voyage.take_step(step) }
-  voyage.finish_and_judge()
-  expect not voyage.happenings.has(:collision) and voyage.strays == 0
-}
-
 // Returns the energy that the next run would take to have been spent, on all of the instruments.
 fn Voyage.charged_mj(self) -> Int {
   @saved.instruments.values().sum(saved => saved.dialogue.spent_mj)
 }
 
 type Lifetimes = List<Pause> where it.size <= 20
-
-// Every try and query is charged for, so a run that's charged nothing has used up none.
-test "a run that transmits nothing costs nothing" (
-  story: Story,
-  lifetimes: Lifetimes,
-  loss: Percent,
-  seed: u64,
-) {
-  var voyage = voyage_to(site_at([0, 900, 6000]), loss, seed)
-  for step in story { voyage.take_step(step) }
-  for lifetime in lifetimes {
-    voyage.restart()
-    before_mj = voyage.charged_mj()
-    voyage.take_step(:wait(lifetime))
-    expect voyage.slots.is_empty() == (voyage.charged_mj() == before_mj)
-  }
-
-  voyage.finish_and_judge()
-}
 
 type Range = u32 where it <= 10_000
 type Rate = u32 where 20 <= it <= 100_000
@@ -690,23 +662,6 @@ fn site_for(plan: Plan) -> Site {
   Site { modem, sound_speed_m_per_s, instruments }
 }
 
-// A slow modem or a thin guard leaves no room for a slip in a frame's duration, and an odd battery
-// leaves none for one in its cost.
-test "on any site, every sound keeps to its booking" (
-  plan: Plan,
-  story: Story,
-  loss: Percent,
-  seed: u64,
-) {
-  var voyage = voyage_to(site_for(plan), loss, seed)
-  voyage.late_ms = each(0, plan.guard_ms / 2)
-  voyage.link_ms = each(0, plan.guard_ms / 2)
-  voyage.give_routine(2)
-  for step in story { voyage.take_step(step) }
-  voyage.finish_and_judge()
-  expect not voyage.happenings.has(:collision) and voyage.strays == 0
-}
-
 // During a stall the worker does nothing, so it hears replies late and misses slots.
 type RoughStep = plain(Step) | move(Address, Range) | stall(Pause)
 
@@ -736,13 +691,6 @@ fn Voyage.take_rough_step(edit self, step: RoughStep) {
     :move(address, range_m) => @sea.move(address, range_m)
     :stall(ms) => @now += ms
   }
-}
-
-// Replies may collide here, since they stray from their windows. The plan still mustn't overlap.
-test "the rules hold in a rough sea" (story: RoughStory, conditions: Conditions) {
-  var voyage = rough_voyage(conditions, each(900, 1_000_000_000))
-  for step in story { voyage.take_rough_step(step) }
-  voyage.finish_and_judge()
 }
 
 fn random_step(edit rng: random.Rng) -> RoughStep {
@@ -789,6 +737,66 @@ fn long_rough_voyage(seed: u64) -> Voyage {
   voyage
 }
 
+fn Voyage.give_routine(edit self, rounds: Int) {
+  for _ in 0..rounds {
+    for address in 0..@site.instruments.size {
+      for kind in [Kind.set(0), :read([0]), :set(1), :release([0, 1])] { @give(u8(address), kind) }
+    }
+  }
+}
+
+test "the rules hold whatever is lost" (story: Story, loss: Percent, late_ms: Lateness, seed: u64) {
+  allowance_mj = each(900, 1_000_000_000)
+  var voyage = voyage_to(site_at([0, 900, 6000], allowance_mj), loss, seed)
+  voyage.late_ms = late_ms
+  for step in story { voyage.take_step(step) }
+  voyage.finish_and_judge()
+  expect not voyage.happenings.has(:collision) and voyage.strays == 0
+}
+
+// Every try and query is charged for, so a run that's charged nothing has used up none.
+test "a run that transmits nothing costs nothing" (
+  story: Story,
+  lifetimes: Lifetimes,
+  loss: Percent,
+  seed: u64,
+) {
+  var voyage = voyage_to(site_at([0, 900, 6000]), loss, seed)
+  for step in story { voyage.take_step(step) }
+  for lifetime in lifetimes {
+    voyage.restart()
+    before_mj = voyage.charged_mj()
+    voyage.take_step(:wait(lifetime))
+    expect voyage.slots.is_empty() == (voyage.charged_mj() == before_mj)
+  }
+
+  voyage.finish_and_judge()
+}
+
+// A slow modem or a thin guard leaves no room for a slip in a frame's duration, and an odd battery
+// leaves none for one in its cost.
+test "on any site, every sound keeps to its booking" (
+  plan: Plan,
+  story: Story,
+  loss: Percent,
+  seed: u64,
+) {
+  var voyage = voyage_to(site_for(plan), loss, seed)
+  voyage.late_ms = each(0, plan.guard_ms / 2)
+  voyage.link_ms = each(0, plan.guard_ms / 2)
+  voyage.give_routine(2)
+  for step in story { voyage.take_step(step) }
+  voyage.finish_and_judge()
+  expect not voyage.happenings.has(:collision) and voyage.strays == 0
+}
+
+// Replies may collide here, since they stray from their windows. The plan still mustn't overlap.
+test "the rules hold in a rough sea" (story: RoughStory, conditions: Conditions) {
+  var voyage = rough_voyage(conditions, each(900, 1_000_000_000))
+  for step in story { voyage.take_rough_step(step) }
+  voyage.finish_and_judge()
+}
+
 test "the rules hold on a long voyage in a rough sea" (seed: u64) { _ = long_rough_voyage(seed) }
 
 // If the stories stopped reaching a case, the judge would pass it without a word.
@@ -809,14 +817,6 @@ test "a rough sea brings every kind of outcome" {
   expect histories.any(answers => answers[..] is [:done(_), :refused(_)])
   expect histories.any(answers => answers[..] is [:refused(_), :done(_)])
   expect voyages.any(voyage => voyage.happenings.has(:collision))
-}
-
-fn Voyage.give_routine(edit self, rounds: Int) {
-  for _ in 0..rounds {
-    for address in 0..@site.instruments.size {
-      for kind in [Kind.set(0), :read([0]), :set(1), :release([0, 1])] { @give(u8(address), kind) }
-    }
-  }
 }
 
 test "a long, lossy voyage gets nearly everything done" {
