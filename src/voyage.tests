@@ -693,38 +693,57 @@ fn Voyage.take_rough_step(edit self, step: RoughStep) {
   }
 }
 
+// Returns one of the choices, each with a chance that's in proportion to its weight.
+fn pick_by_weight(edit rng: random.Rng, choices: [(Int, RoughStep)]) -> RoughStep {
+  var left = rng.below(choices.sum(((weight, _)) => weight))
+  for (weight, step) in choices {
+    if left < weight { return step }
+    left -= weight
+  }
+
+  panic("the draw is below the total")
+}
+
 fn random_step(edit rng: random.Rng) -> RoughStep {
   address = Address(rng.below(3))
+  code = Code(rng.below(2))
   codes = [Code(0), 1].filter(_ => rng.below(2) == 0)
-  kind = [Kind.set(Code(rng.below(2))), :read(codes), :release(codes)][rng.below(3)]
+  kind = [Kind.set(code), :read(codes), :release(codes)][rng.below(3)]
+  action = ActionCode(rng.below(8))
   timing = Timing.all[rng.below(2)]
-  match rng.below(176) {
-    0..=29 => :plain(:give(address, :set(Code(rng.below(2)))))
-    30..=49 => :plain(:give(address, :read(codes)))
-    50..=64 => :plain(:give(address, :release(codes)))
-    65..=67 => :plain(:give_bad(address, :set(Code(rng.below(2)))))
-    68..=70 => :plain(:reset(address))
-    71 => :plain(:restart)
-    72 => :move(address, Range(rng.below(10_001)))
-    73..=74 => :stall(Pause(rng.below(2000)))
-    75..=77 => :plain(:give_flawed(address, Code(rng.below(2)), Flaw.all[rng.below(Flaw.all.size)]))
-    78..=80 => :plain(:send_again(u8(rng.below(256))))
-    81 => :plain(:reuse_id(u8(rng.below(256)), Difference.all[rng.below(4)]))
-    82 => :plain(:rename(address, Suffix.all[rng.below(3)]))
-    83 | 116..=118 => :plain(:correct(address, ActionCode(rng.below(8))))
-    84..=95 => :plain(:hurry(address, kind, timing))
-    96..=97 => :plain(:cancel(u8(rng.below(256))))
-    98..=105 => :plain(:cancel_waiting(address, u8(rng.below(8)), timing))
-    106..=115 => :plain(:give_limited(address, kind, Limit(rng.between(1, 30)), rng.below(3) == 0))
-    140..=169 => :plain(:repeat(address, Code(rng.below(2)), Repeat {
-      lines_back: LinesBack(rng.below(3)),
-      has_field: rng.below(5) > 0,
-      is_urgent: rng.below(5) == 0,
-      limit: if rng.below(5) == 0 { Limit(rng.between(1, 30)) } else { none },
-    }))
-    170..=175 => :plain(:redefine(address, ActionCode(rng.below(8)), codes))
-    else => :plain(:wait(Pause(rng.below(20_001))))
+  limit = Limit(rng.between(1, 30))
+  choice = u8(rng.below(256))
+  repeat = Repeat {
+    lines_back: LinesBack(rng.below(3)),
+    has_field: rng.below(5) > 0,
+    is_urgent: rng.below(5) == 0,
+    limit: if rng.below(5) == 0 { limit } else { none },
   }
+
+  choices: List<(Int, RoughStep)> = [
+    (30, :plain(:give(address, :set(code)))),
+    (30, :plain(:repeat(address, code, repeat))),
+    (21, :plain(:wait(Pause(rng.below(20_001))))),
+    (20, :plain(:give(address, :read(codes)))),
+    (15, :plain(:give(address, :release(codes)))),
+    (12, :plain(:hurry(address, kind, timing))),
+    (10, :plain(:give_limited(address, kind, limit, rng.below(3) == 0))),
+    (8, :plain(:cancel_waiting(address, choice % 8, timing))),
+    (6, :plain(:redefine(address, action, codes))),
+    (4, :plain(:correct(address, action))),
+    (3, :plain(:give_bad(address, :set(code)))),
+    (3, :plain(:give_flawed(address, code, Flaw.all[rng.below(Flaw.all.size)]))),
+    (3, :plain(:send_again(choice))),
+    (3, :plain(:reset(address))),
+    (2, :plain(:cancel(choice))),
+    (2, :stall(Pause(rng.below(2000)))),
+    (1, :plain(:reuse_id(choice, Difference.all[rng.below(4)]))),
+    (1, :plain(:rename(address, Suffix.all[rng.below(3)]))),
+    (1, :plain(:restart)),
+    (1, :move(address, Range(rng.below(10_001)))),
+  ]
+
+  pick_by_weight(edit rng, choices)
 }
 
 // Generated stories are short, and mostly extreme. This one keeps several commands in each frame.
