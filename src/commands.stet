@@ -83,9 +83,10 @@ fn parse_command(site: Site, text: [u8], now_ms: Int) -> (Order, Command) {
   }
 
   instrument = site.instruments.get(line.instrument) else fail line.invalid("no such instrument")
-  order = line.order()
-  task = line.task_for(order, instrument)
+  (subject, number) = line.subject_and_number()
+  task = line.task_for(subject, number, instrument)
   (expires_at, if_changed) = (line.expiry(now_ms), line.is_only_if_changed())
+  order = Order { instrument: line.instrument, subject, number }
   (order, Command { id: line.id, task, is_urgent: line.urgent, expires_at, if_changed })
 }
 
@@ -101,27 +102,25 @@ fn Line.expiry(self, now_ms: Int) -> Int? {
   now_ms + 1000 * seconds
 }
 
-fn Line.order(self) -> Order {
-  (subject, number): (Subject, i32) = match (@set, @value, @run, @argument) {
+fn Line.subject_and_number(self) -> (Subject, i32) {
+  match (@set, @value, @run, @argument) {
     (some(name), some(value), none, none) => (:setting(name), value)
     (none, none, some(name), argument) => (:action(name), argument else 0)
     else => fail @invalid("expected either set and value, or run and an optional argument")
   }
-
-  Order { instrument: @instrument, subject, number }
 }
 
-fn Line.task_for(self, order: Order, instrument: Instrument) -> Task {
-  match order.subject {
+fn Line.task_for(self, subject: Subject, number: i32, instrument: Instrument) -> Task {
+  match subject {
     :setting(name) => {
       code = instrument.settings.get(name) else fail @invalid("no such setting")
-      :set(code, order.number)
+      :set(code, number)
     }
     :action(name) => {
       action = instrument.actions.get(name) else fail @invalid("no such action")
       :run(Action {
         code: action.code,
-        argument: order.number,
+        argument: number,
         safe_to_repeat: action.safe_to_repeat,
         depends_on: instrument.dependencies(action),
       })

@@ -33,7 +33,7 @@ pub fn Ledger.action_name(self, id: Str) -> Str? {
 pub type Admission = new | duplicate(Outcome?) | different
 
 // Says how an order stands to the one that has its id. If there's none, the id becomes its own.
-pub fn Ledger.admit(edit self, id: Str, order: Order) -> Admission {
+pub fn Ledger.admit(edit self, id: Str, take order: Order) -> Admission {
   claim result == match (old @records).get(id) {
     none => :new
     some(none) => :duplicate(none)

@@ -93,7 +93,7 @@ pub fn Scheduler.read_line(edit self, line: [u8]) {
     return @reject(line, invalid)
   }
 
-  match input {
+  match take input {
     :command(order, command) => @submit(line, order, command)
     :cancellation(id) => @cancel(line, id)
   }
@@ -147,7 +147,7 @@ fn Scheduler.reject(edit self, line: [u8], invalid: Invalid) {
   }
 }
 
-fn Scheduler.submit(edit self, line: [u8], order: Order, command: Command) {
+fn Scheduler.submit(edit self, line: [u8], take order: Order, take command: Command) {
   claim @ledger.records.has(command.id)
 
   // A used id queues nothing, and only repeats an outcome to the order that it belongs to.
@@ -166,6 +166,7 @@ fn Scheduler.submit(edit self, line: [u8], order: Order, command: Command) {
         ]
   }
 
+  address = @site.instruments[order.instrument].address
   match @ledger.admit(command.id, order) {
     :duplicate(none) => @reports.push(:duplicate(command.id))
     :duplicate(some(outcome)) => @reports.push(:repeated(command.id, outcome))
@@ -173,7 +174,7 @@ fn Scheduler.submit(edit self, line: [u8], order: Order, command: Command) {
       @reject(line, Invalid { id: command.id, problem: "its id was used for a different command" })
     :new => {
       var news = List<Report>()
-      @lanes[@site.instruments[order.instrument].address].add(command, edit news)
+      @lanes[address].add(command, edit news)
       @announce(news)
     }
   }
