@@ -7,7 +7,7 @@ import ./commands { Command, Invalid, Order }
 import ./dialogue { Dialogue }
 import ./lane { Lane, Outgoing }
 import ./ledger { Ledger }
-import ./limit_clock { LimitClock, Reading }
+import ./limit_clock { LimitClock }
 import ./reports { Report }
 import ./site { Site }
 import ./snapshot { SavedInstrument, Snapshot }

@@ -58,7 +58,9 @@ pub fn Scheduler.new(
     quiet_until,
   }
 
+  spec saved_ledger = scheduler.ledger
   scheduler.announce(news)
+  prove scheduler.ledger.is_sequel_to(saved_ledger, scheduler.reports)
   scheduler.retired = rename_or_retire(site, saved, edit scheduler.ledger)
   scheduler
 }
@@ -80,6 +82,13 @@ fn resume_lanes(
   now_ms: Int,
   edit reports: List<Report>,
 ) -> Map<u8, Lane> {
+  claim every _, earlier in old saved {
+    if result.get(earlier.address) is some(lane) {
+      lane.dialogue.past().covers(earlier.dialogue.past())
+        and lane.dialogue.past().heeds_new_codes(earlier.dialogue.past(), lane.instrument.settings)
+    }
+  }
+
   pasts = pasts_by_address(saved)
   values = Map.of(site.instruments.keys(), name => (name, values_kept(site, saved, name)))
   var lanes = Map<u8, Lane>(), rng = random.new(seed)
@@ -126,6 +135,8 @@ fn rename_or_retire(
   departed: Map<Text, SavedInstrument>,
   edit ledger: Ledger,
 ) -> Map<Text, SavedInstrument> {
+  claim ledger.is_sequel_to(old ledger, [])
+
   names = Map.of(site.instruments.keys(), name => (site.instruments[name].address, name))
   var retired = Map<Text, SavedInstrument>()
   for name, earlier in departed {
