@@ -29,10 +29,9 @@ const before_codes: [u8] = embed "golden/before_codes.snapshot"
 // lander's delay was 600, and then a line for it was rejected.
 const before_forgetting: [u8] = embed "golden/before_forgetting.snapshot"
 
-// The last version whose code had the saved names of all its fields and cases saved this, with its
-// reports still to be printed. For the lander, `v` was under way, `b` had replaced `a`, and `a` was
-// then cancelled. After that a line for `delay` was rejected, and `w` was queued to drop the
-// weight.
+// The last version before some saved fields and reports were renamed saved this, with its reports
+// still to be printed. For the lander, `v` was under way, `b` had replaced `a`, and `a` was then
+// cancelled. After that a line for `delay` was rejected, and `w` was queued to drop the weight.
 const before_new_names: [u8] = embed "golden/before_new_names.snapshot"
 
 test "the first version's open batch and open query are both sent again" {

@@ -1,4 +1,4 @@
-// A model that did nothing would keep its claims too, so these show that each of its steps acts.
+// A model that did nothing would keep its claims too, so these show that it acts.
 import ../samples { hurried, reading, release, setting }
 
 fn carrying_out(results: [i32]) -> Reception { Reception { results, error: 7 } }
